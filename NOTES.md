@@ -1,0 +1,35 @@
+# Notes
+
+## Open questions
+1. **If the load fails more than once, where do the missed boardings go?** The brief says "where the load first fails", so all of them go at that one stop. Loads of 4, −1, 6, −3 get 3 boardings at the second stop. Adding 1 there and 2 at the fourth would take as few, and would keep the stretches between them lower.
+2. **Does the order at a stop matter?** We take it that it doesn't. The load is the number aboard as the tram leaves a stop, so 3 off and 5 on at the first stop is a load of 2, and no fault. Likewise, a load that first fails at the last stop gets its boardings there, and no stretch changes.
+3. **What is "busiest"?** We take the highest average load, for each line in each direction. The highest load on any one trip is shown beside it.
+4. **May a planner review a sheet that they counted?** We say no, so a team whose only planner also counts needs a second one.
+
+## Rules that always hold
+### Who may do what
+- A **visitor** sees only the forms for signing in and joining. Whoever joins is a counter.
+- A **counter** sees the lines and their own sheets, and nothing of anyone else's. They hand in sheets, and correct or withdraw their own.
+- A **planner** can also see every sheet, accept or return other people's, see the busiest stretch, set up lines, and invite or disable counters.
+- An **admin** is a planner who also gives out roles.
+
+### Repairs
+- A repaired trip never carries fewer than zero people.
+- A repaired trip ends empty.
+- A repair adds the fewest boardings that make this possible. It adds them where the load first fails, adds exits only at the last stop, and takes nothing away.
+- A sheet that adds up is left as it is.
+
+### Sheets
+- The counter's original figures are always kept. A correction is a new version, a repair is saved beside the figures, and no version, decision or sheet is ever changed or removed.
+- Nobody but its counter can hand in, correct or withdraw a sheet.
+- A repair can't be accepted if the counter has since changed the sheet, even if they've changed it back.
+- The repair that's accepted is the one that the app proposed for those figures.
+- Only a planner can accept or return a sheet, and never their own.
+- An accepted sheet can't be changed until a planner returns it.
+- No trip is counted twice: of the sheets with the same line, direction, date and departure time, only one can be accepted at a time.
+- A sheet has figures for each stop of its line.
+
+### Lines and the report
+- Only a planner can add or change a line, and no line is ever removed.
+- Once a line has sheets, no stop can be added, removed or moved in an edit. Its name can still be corrected.
+- The busiest stretch is worked out from the repaired loads of accepted trips, and from no others.

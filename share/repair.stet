@@ -1,0 +1,76 @@
+// Finds what's impossible in a trip's counts, and proposes the smallest repair. The server and the
+// page both use this, so what a counter sees while typing is what the planner will be offered.
+import ./loads { Count, Counts, load_after }
+
+// People whom the counter must have missed. `missed_ons` get on at the position `stop`, and
+// `missed_offs` get off at the last stop.
+pub data Repair { stop: Size = 0, missed_ons: Size = 0, missed_offs: Size = 0 }
+
+pub fn Repair.is_needed(self) -> Bool { @missed_ons > 0 or @missed_offs > 0 }
+
+pub fn Repair.ons_at(self, stop: Int) -> Int {
+  if stop == @stop { @missed_ons } else { 0 }
+}
+
+pub fn Repair.offs_at(self, stop: Int, stop_count: Int) -> Int {
+  if stop == stop_count - 1 { @missed_offs } else { 0 }
+}
+
+// The load as the tram leaves a stop, once the repair's people have been added.
+pub spec fn repaired_load(counts: [Count], repair: Repair, stop: Int) -> Int {
+  got_on = if repair.stop <= stop { repair.missed_ons } else { 0 }
+  got_off = if stop == counts.size - 1 { repair.missed_offs } else { 0 }
+  load_after(counts, stop) + got_on - got_off
+}
+
+// The trip never carries fewer than zero people, and ends empty.
+pub spec fn is_possible(counts: [Count], repair: Repair) -> Bool {
+  repaired_load(counts, repair, counts.size - 1) == 0
+    and every stop in 0..counts.size { repaired_load(counts, repair, stop) >= 0 }
+}
+
+pub fn propose(counts: Counts) -> Repair {
+  claim is_possible(counts, result)
+
+  // It adds just enough boardings to lift the lowest load to zero.
+  claim result.missed_ons == 0
+    or any stop in 0..counts.size { load_after(counts, stop) == -result.missed_ons }
+
+  // They go where the load first fails.
+  claim result.stop < counts.size
+  claim every stop in 0..result.stop { load_after(counts, stop) >= 0 }
+  claim (result.missed_ons > 0) == (load_after(counts, result.stop) < 0)
+
+  // Counts that add up are left alone.
+  claim if is_possible(counts, Repair {}) { result == Repair {} }
+
+  counted = loads.loads(counts)
+  missed_ons = max(0, -(counted.min() else never))
+  Repair {
+    stop: counted.find_where(load => load < 0) else 0,
+    missed_ons,
+    missed_offs: counted[counted.size - 1] + missed_ons,
+  }
+}
+
+// Returns the load after each stop, with the repair's people added.
+pub fn Repair.loads(self, counts: Counts) -> List<Int> {
+  claim result.size == counts.size
+  claim every stop in 0..counts.size { result[stop] == repaired_load(counts, self, stop) }
+
+  var found = loads.loads(counts)
+  for stop in @stop..found.size { found[stop] += @missed_ons }
+  found[found.size - 1] -= @missed_offs
+  found
+}
+
+// Take any other way of adding people, at any stops at all. If it keeps the load from going below
+// zero, it adds at least as many boardings as the proposal does.
+pub proof fn adds_fewest_boardings(counts: Counts, added_ons: [Size], added_offs: [Size]) {
+  require added_ons.size == counts.size and added_offs.size == counts.size
+  require every stop in 0..counts.size {
+    load_after(counts, stop) + added_ons[..stop + 1].sum() - added_offs[..stop + 1].sum() >= 0
+  }
+
+  claim propose(counts).missed_ons <= added_ons.sum()
+}

@@ -1,9 +1,13 @@
 import server/access_test { Customer }
 import server/scenarios { anonymous }
 import server/two_worlds
+import /share/trip { Figures, Route }
+import ./lines { LineDetails }
 import ./account { joined, signed_in }
 import ./main { play }
 import ./people { invited }
+import ./team { Team, balanced, figures, green_line }
+import ./sheets
 
 // This fails if a user can see or change what's another's, or use what's only for staff. It finds
 // each export by itself, so whatever is meant to be shared is listed here.
@@ -13,6 +17,7 @@ test "each route keeps users apart" with scenarios {
     :shared("/_calls/account/join"),
     :shared("/_calls/reset/*"),
     :shared("/_calls/lines/list /_calls/lines/one"),
+    :shared_input("/_calls/sheets/hand_in", "line_id"),
   ])
 }
 
@@ -31,6 +36,19 @@ test "only planners can tell what a counter's email address is" with scenarios {
   })
 }
 
+test "a counter can't tell that someone else has handed in a sheet" with scenarios {
+  set_time_limit(5m)
+  two_worlds.run(play, worlds => {
+    (crew, bo) = (Team(), joined("bo"))
+    _ = worlds.secretly(
+      owner: crew.ann,
+      outsiders: [bo, anonymous()],
+      () => crew.ann.post_call(Server.sheets.hand_in(crew.route, figures(balanced))),
+    )
+    _ = bo.send(Server.sheets.hand_in(crew.route, figures(balanced)))
+  })
+}
+
 // List what a lower role may use after `except`, so that a route that's added later is refused too.
 const only_for_admins = """
   /_calls/people/* except /_calls/people/list /_calls/people/invite /_calls/people/withdraw
@@ -44,6 +62,12 @@ fn set_up_users(name: Str) -> Customer {
   expect signed_out.post("/_calls/sign_out", "").status() == 204
   ((planner, _), (leaver, leaver_id)) =
     (invited("planner-{name}", :planner), invited("left-{name}", :planner))
+  line_id = admin.send(Server.lines.add(LineDetails { ..green_line(), name: "Line {name.size}" }))
+  route = Route { line_id, direction: :outbound }
+  for counter in [copy user, copy leaver] {
+    _ = counter.send(Server.sheets.hand_in(route, Figures { ..figures(balanced), note: name }))
+  }
+
   Customer {
     people: [user],
     staff: [copy admin, copy planner],  // They may see every user's data.

@@ -1,13 +1,10 @@
 import test_tabs { css }
-import server/scenarios { TestClient, anonymous }
+import server/scenarios { anonymous }
 import ./account { joined, signed_in }
 import ./main { play }
+import ./team { green_line }
 
 with scenarios
-
-pub fn green_line() -> LineDetails {
-  LineDetails { name: "Green", capacity: 40, stops: "Harbor\nMarket\nMuseum\nCollege\nAirport" }
-}
 
 test "a planner adds a line, and a counter sees its stops in order" with test_tabs {
   play(() => {

@@ -1,9 +1,12 @@
 // What the server saves, and the rules that every change has to follow.
 import server/members
+import server/private_rows { Private }
 import server/saved_state
 import server/store
 import ../share/line { Line }
 import ./roles { Role }
+import ./sheet { Sheet }
+import ./sheet_rules
 
 // A form shows the message that follows each `where`.
 pub type UserName = Text
@@ -13,6 +16,9 @@ pub type State {
   // By user id. Show these to others, and not email addresses.
   pub names: store.Table<Text, UserName> = store.Table(),
   pub lines: store.Table<Text, Line> = store.Table(),  // by id
+
+  // By id. A sheet says where someone was and how their work was judged, so it's private to them.
+  pub sheets: store.Table<Text, Private<Sheet>> = store.Table(),
 }
 
 pub State is store.Tables
@@ -36,7 +42,7 @@ pub State is saved_state.Stored {
   // This runs after every change, and nothing is saved if a rule is broken. Each `proved require`
   // says that no mutation can break its rule, including any that's added later.
   fn rules(before: State, after: State, edit tx: saved_state.Tx) {
-    State { names, lines } = after
+    State { names, lines, sheets } = after
     is_planner = tx.role >= Role.planner.rank()
 
     only_own_name = names.all_changes(before.names, (member_id, _, _) => member_id == tx.user_id)
@@ -45,5 +51,38 @@ pub State is saved_state.Stored {
     by_planner = lines.all_changes(before.lines, (_, _, line) => is_planner and line is not none)
     kept_lines = tx.keeps_rule("only a planner changes a line, and none is removed", by_planner)
     proved require kept_lines
+
+    only_grows = sheets.all_changes(before.sheets, (_, old_row, new_row) => {
+      was = old_row else return true
+      new_row is some(now)
+        and now.owner == was.owner
+        and sheet_rules.keeps_history(inside(was), inside(now))
+    })
+
+    kept_history = tx.keeps_rule("the counter's figures are always kept", only_grows)
+    proved require kept_history
+
+    by_counter = sheets.all_new_values(
+      before.sheets,
+      row => (row.owner, inside(row).versions.size),
+      ((counter_id, _)) => counter_id == tx.user_id,
+    )
+    kept_counter = tx.keeps_rule("only its counter puts figures on a sheet", by_counter)
+    proved require kept_counter
+
+    has_every_stop = sheets.all_new_values(
+      before.sheets,
+      row => (copy inside(row).route.line_id, inside(row).figures().counts.size),
+      ((line_id, stop_count)) => lines.get(line_id) is some(line) and line.stops.size == stop_count,
+    )
+    kept_stops = tx.keeps_rule("a sheet has figures for each stop of its line", has_every_stop)
+    proved require kept_stops
   }
+}
+
+// The rules have to look inside everyone's sheets. Nothing else may call this.
+fn inside(stored: Private<Sheet>) -> read Sheet {
+  from stored
+
+  stored.read(private_rows.read_as(stored.owner)) else never
 }

@@ -1,13 +1,29 @@
 // These tests break each rule on purpose. The mutations never do, so nothing else would notice if
 // one were weakened.
+import ./sheet { Version }
+import ./team { figures }
+import /share/trip { Route }
 
 fn short_line() -> Line {
   Line { name: "Green", color: :green, capacity: 40, stops: ["A", "B"] }
 }
 
+// Three people get on, and `offs` get off.
+fn version(offs: Int) -> Version {
+  Version { figures: figures([(3, 0), (0, offs)]), handed_in_at: Moment.epoch() }
+}
+
+fn sheet_with(versions: List<Version>) -> Sheet {
+  Sheet { route: Route { line_id: "green", direction: :outbound }, versions }
+}
+
+// Ann has handed in one sheet, and corrected it once.
+fn anns_sheet() -> Sheet { sheet_with([version(1), version(2)]) }
+
 fn sample_state() -> State {
   var sample = State {}
   sample.lines.insert("green", short_line())
+  sample.sheets.insert("1", Private("ann", anns_sheet()))
   sample
 }
 
@@ -33,4 +49,34 @@ test "only a planner changes a line, and none is removed" {
   expect broken_rule("pat", db => db.lines.put(id, renamed)) is none
   expect broken_rule("ann", db => db.lines.put(id, renamed)) == rule
   expect broken_rule("pat", db => db.lines.remove("green")) == rule
+}
+
+fn rule_against_saving(user_id: Str, changed: Sheet, id: Str = "1") -> Text? {
+  broken_rule(user_id, db => db.sheets.put(id, Private("ann", changed)))
+}
+
+test "the counter's figures are always kept" {
+  rule = "the counter's figures are always kept"
+  expect rule_against_saving("ann", sheet_with([version(1), version(2), version(3)])) is none
+  expect rule_against_saving("ann", sheet_with([version(3), version(2), version(3)])) == rule
+  expect rule_against_saving("ann", sheet_with([version(1), version(3)])) == rule
+  expect rule_against_saving("ann", sheet_with([version(1)])) == rule
+  turned = Sheet { ..anns_sheet(), route: Route { line_id: "green", direction: :inbound } }
+  expect rule_against_saving("ann", turned) == rule
+  expect broken_rule(each("ann", "pat"), db => db.sheets.remove("1")) == rule
+  expect broken_rule("bo", db => db.sheets.put("1", Private("bo", anns_sheet()))) == rule
+}
+
+test "only its counter puts figures on a sheet" {
+  longer = sheet_with([version(1), version(2), version(3)])
+  expect rule_against_saving(each("bo", "pat"), longer, id: each("1", "new"))
+    == "only its counter puts figures on a sheet"
+}
+
+test "a sheet has figures for each stop of its line" {
+  rule = "a sheet has figures for each stop of its line"
+  three_stops = Version { ..version(1), figures: figures([(3, 0), (0, 1), (0, 2)]) }
+  expect rule_against_saving("ann", sheet_with([three_stops]), id: "new") == rule
+  lost = Sheet { ..anns_sheet(), route: Route { line_id: "nowhere", direction: :inbound } }
+  expect rule_against_saving("ann", lost, id: "new") == rule
 }

@@ -1,0 +1,49 @@
+// What a counter does with their own sheets.
+import calls
+import time
+import server/backend { Tx, User }
+import server/private_rows { Private }
+import ../share/line { Line }
+import ../share/trip { Figures, Route }
+import ./access
+import ./sheet { Sheet, Version }
+import ./state { State }
+
+export mutation hand_in(
+  user: User,
+  edit db: State,
+  edit tx: Tx,
+  route: Route,
+  figures: Figures,
+) -> Text {
+  line = access.line(db, route.line_id)
+  if line.is_retired {
+    fail calls.invalid("A planner has retired this line, so it takes no new sheets.")
+  }
+
+  check_figures(figures, line, tx.now)
+  id = tx.new_id()
+  first = Version { figures, handed_in_at: tx.now }
+  db.sheets.insert(id, Private(user.id, Sheet { route, versions: [first] }))
+  id
+}
+
+// The server doesn't know the line's time zone, and no clock is further ahead of UTC than this.
+const furthest_zone = 14h
+
+fn check_figures(figures: Figures, line: Line, now: Moment) {
+  if figures.counts.size != line.stops.size {
+    fail calls.invalid(
+      "This line has {line.stops.size} stops, and the sheet needs figures for each."
+    )
+  }
+
+  if figures.date > time.date(now + furthest_zone) {
+    fail calls.invalid("That day hasn't come yet.", field: "date")
+  }
+
+  // Otherwise one trip could be counted twice, under times that look the same.
+  if figures.departure.second != 0 or figures.departure.ms != 0 {
+    fail calls.invalid("Give the time in whole minutes.", field: "departure")
+  }
+}

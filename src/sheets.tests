@@ -1,0 +1,50 @@
+import server/scenarios { anonymous, kill, start }
+import ./account { joined }
+import ./main { play }
+import ./team { Team, balanced, faulty, figures }
+import ./sheet_page
+
+with scenarios
+
+test "a sheet is saved as it was counted, even if its loads are impossible" {
+  play(() => {
+    crew = Team()
+    id = crew.hand_in(figures(faulty))
+    kill()
+    start([])
+    expect crew.page(id).versions.map(version => version.figures) == [figures(faulty)]
+    expect crew.page(id).counter == "ann"
+  })
+}
+
+test "a sheet can't be read by another counter or a visitor" {
+  play(() => {
+    crew = Team()
+    reading = Server.sheet_page.get(crew.hand_in(figures(balanced)))
+    _ = crew.ann.send(reading)
+    expect joined("bo").send(reading) fails e and e.message == "There's no such sheet."
+    expect anonymous().send(reading) fails e and e.kind is :signed_out
+  })
+}
+
+test "a sheet needs each stop, a day that has come, and a whole minute" {
+  play(() => {
+    crew = Team()
+    for (sheet, refusal) in [
+      (figures(balanced[1..]), "This line has 5 stops, and the sheet needs figures for each."),
+      (figures(balanced, date: "2027-03-02"), "That day hasn't come yet."),
+      (figures(balanced, departure: "08:15:01"), "Give the time in whole minutes."),
+    ] {
+      expect crew.hand_in(sheet) fails e and e.message == refusal
+    }
+  })
+}
+
+test "a sheet can be for last year, or for a day that has only begun in the far east" {
+  play(() => {
+    crew = Team()
+    _ = crew.hand_in(figures(balanced, date: "2026-01-31"))
+    scenarios.wait(1h)
+    _ = crew.hand_in(figures(balanced, date: "2027-03-02"))
+  })
+}

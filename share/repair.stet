@@ -8,6 +8,11 @@ pub data Repair { stop: Size = 0, missed_ons: Size = 0, missed_offs: Size = 0 }
 
 pub fn Repair.is_needed(self) -> Bool { @missed_ons > 0 or @missed_offs > 0 }
 
+// A repair that adds over a tenth to what was counted deserves a closer look.
+pub fn Repair.is_large(self, counts: Counts) -> Bool {
+  10 * (@missed_ons + @missed_offs) > loads.total_ons(counts) + loads.total_offs(counts)
+}
+
 pub fn Repair.ons_at(self, stop: Int) -> Int {
   if stop == @stop { @missed_ons } else { 0 }
 }

@@ -49,3 +49,9 @@ fn repair_by_riding(trip: Counts) -> Repair {
 test "a proposal matches the slow model" (trip: Counts) {
   expect propose(trip) == repair_by_riding(trip)
 }
+
+test "a repair is large once it adds over a tenth to the ons and offs" {
+  trip = counted([(11, 0), (0, 9)])
+  expect not Repair { missed_ons: 1, missed_offs: 1 }.is_large(trip)
+  expect Repair { missed_ons: 1, missed_offs: 2 }.is_large(trip)
+}

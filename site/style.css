@@ -3,6 +3,11 @@
 /* The page is blue, so that red can always mean a fault, and amber a repair. */
 @palette { color: #1f5f9e }
 
+:root {
+  --counted: light-dark(#4a86c2, #4f8cc9);
+  --added: light-dark(#f5b83d, #e0a52e);
+}
+
 .account { display: flex; gap: 0.5rem; align-items: center; color: inherit; text-decoration: none }
 .short-form { max-width: 32rem }
 .stop-list { min-height: 12rem }
@@ -13,6 +18,33 @@
   gap: 1rem;
   align-items: start;
 }
+
+/* On a wide screen the aside is on the right. On a narrow one it stays in its order. */
+.with-aside { display: grid; grid-template-columns: minmax(0, 1fr); gap: 1.25rem; align-items: start }
+
+@media (min-width: 60rem) {
+  .with-aside { grid-template-columns: minmax(0, 1fr) 21rem }
+  .with-aside > * { grid-row: 1 }
+  .with-aside > aside { grid-column: 2 }
+}
+
+.card > .stats { display: grid; grid-template-columns: repeat(3, 1fr); gap: 1rem }
+.card > .stats > div { padding: 0; border: 0 }
+.card.stack { --gap: 0.75rem }
+
+/* A table of figures that has to fit a phone, so its first column wraps. */
+.snug td:first-child { white-space: normal }
+
+@media (max-width: 40rem) {
+  .snug :is(td, th) { padding-inline: 0.3rem }
+}
+
+.legend { display: flex; flex-wrap: wrap; gap: 0.25rem 1.25rem; margin: 0; padding: 0; list-style: none }
+.legend li { display: flex; gap: 0.4rem; align-items: center; margin: 0; color: var(--muted-foreground); font-size: 0.8125rem }
+.legend li::before { content: ""; width: 0.75rem; height: 0.75rem; border-radius: 2px; background: var(--swatch) }
+.legend .counted { --swatch: var(--counted) }
+.legend .fault { --swatch: var(--destructive) }
+.legend .added { --swatch: var(--added) }
 
 .sign-in { width: 100%; max-width: 24rem; margin-inline: auto }
 .signed-out { visibility: hidden }

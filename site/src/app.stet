@@ -6,6 +6,7 @@ import ./account_screen
 import ./line_screens
 import ./people_screen
 import ./reset_screens
+import ./sheet_screen
 import ./welcome { Welcome }
 
 const config = site.Config {}

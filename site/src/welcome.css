@@ -1,13 +1,18 @@
 .welcome {
   display: grid;
-  grid-template-columns: repeat(auto-fit, minmax(min(20rem, 100%), 1fr));
-  gap: 2rem 4rem;
+  grid-template-columns: minmax(0, 1fr);
+  gap: 1.5rem 4rem;
   align-content: center;
   align-items: center;
-  max-width: 60rem;
+  max-width: 64rem;
   min-height: 100dvh;
   margin-inline: auto;
   padding: 1.5rem;
+}
+
+@media (min-width: 52rem) {
+  .welcome { grid-template-columns: minmax(0, 1fr) 22rem }
+  .welcome > :global(.sign-in) { grid-area: 1 / 2 / 3 }
 }
 
 .emblem { width: 3.5rem; height: 3.5rem; color: var(--primary-text) }

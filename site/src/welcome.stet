@@ -1,6 +1,18 @@
 // What a visitor sees.
 import icons { Icon }
+import ../../share/loads { Count, Counts }
+import ../../share/repair
+import ./load_chart { LoadChart }
 import ./sign_in { SignInForm }
+
+// A trip on which the counter has missed a few people.
+const example_stops: List<Text> = [
+  "Harbor", "Market", "Museum", "Central", "Park", "Zoo", "Airport",
+]
+
+const example_counts: Counts = [(9, 0), (4, 6), (1, 11), (22, 2), (6, 9), (2, 8), (0, 7)].map(
+  ((ons, offs)) => Count { ons, offs }
+)
 
 pub view Welcome() {
   <main class="welcome">
@@ -12,5 +24,13 @@ pub view Welcome() {
       </p>
     </div>
     <SignInForm/>
+    <div class="example">
+      <LoadChart
+        stops={example_stops}
+        color={:blue}
+        counts={example_counts}
+        repair={repair.propose(example_counts)}
+      />
+    </div>
   </main>
 }

@@ -1,0 +1,72 @@
+// A trip's figures, stop by stop. What the repair adds is shown beside them, and never in their
+// place.
+import fields
+import extra/data_table { Query, column }
+import ../../share/line { max_stops }
+import ../../share/loads { Counts }
+import ../../share/repair { Repair }
+import ./words
+
+data StopRow {
+  position: Int,
+  stop: Text,
+  ons: Int,
+  offs: Int,
+  added_ons: Int,
+  added_offs: Int,
+  load: Int,
+  repaired: Int,
+}
+
+StopRow is fields.Fields
+
+fn stop_rows(stops: [Text], counts: Counts, repair: Repair) -> List<StopRow> {
+  (counted, repaired) = (loads.loads(counts), repair.loads(counts))
+  List.filled_by(counts.size, i => StopRow {
+    position: i,
+    stop: stops[i],
+    ons: counts[i].ons,
+    offs: counts[i].offs,
+    added_ons: repair.ons_at(i),
+    added_offs: repair.offs_at(i, counts.size),
+    load: counted[i],
+    repaired: repaired[i],
+  })
+}
+
+pub view StopTable(stops: [Text], counts: Counts, repair: Repair) {
+  live columns = [
+    column("stop", "Stop", sortable: false),
+    column("ons", "On", sortable: false),
+    column("offs", "Off", sortable: false),
+    column("load", "Load", sortable: false),
+    column("repaired", "Repaired", sortable: false),
+  ]
+  live shown = @columns.filter(it => it.field != "repaired" or repair.is_needed())
+  live table = data_table.table(
+    stop_rows(stops, counts, repair),
+    row => "{row.position}",
+    @shown,
+    Query { page_size: max_stops },
+  )
+
+  <data_table.Table table={@table} label="Figures for each stop" cards={false} class="snug">
+    view cell(row, field) {
+      is_fault = row.load < 0 or (row.position == counts.size - 1 and row.load != 0)
+      match field {
+        "ons" => <Figure counted={row.ons} added={row.added_ons}/>
+        "offs" => <Figure counted={row.offs} added={row.added_offs}/>
+        "load" => <span class.fault={is_fault}>{words.signed(row.load)}</span>
+        "repaired" => <span class.repaired={row.repaired != row.load}>"{row.repaired}"</span>
+        else => "{row.stop}"
+      }
+    }
+  </data_table.Table>
+}
+
+view Figure(counted: Int, added: Int) {
+  if added > 0 {
+    <ins class="badge warning" title="Added by the repair">"+{added}"</ins> " "
+  }
+  "{counted}"
+}

@@ -12,8 +12,11 @@ pub fn stops_along(line: Line, direction: Direction) -> List<Text> {
   if direction is :outbound { line.stops } else { line.stops.reversed() }
 }
 
-pub fn terminus(line: Line, direction: Direction) -> Text {
-  line.stops[if direction is :outbound { line.stops.size - 1 } else { 0 }]
+// What it says on the front of the tram. A loop ends where it began, so that also names the way.
+pub fn destination(line: Line, direction: Direction) -> Text {
+  stops = stops_along(line, direction)
+  last = stops[stops.size - 1]
+  if last == stops[0] { "{last} via {stops[1]}" } else { last }
 }
 
 pub type Note = Text where it.char_count() <= 1_000, "Keep the note to 1,000 characters."

@@ -10,6 +10,7 @@
 
 .account { display: flex; gap: 0.5rem; align-items: center; color: inherit; text-decoration: none }
 .short-form { max-width: 32rem }
+.full-form { max-width: none }
 .stop-list { min-height: 12rem }
 
 .cards {

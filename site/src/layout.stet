@@ -1,5 +1,6 @@
 // What the screens share.
 import avatar { Avatar }
+import drafts
 import icons { Icon }
 import router
 import widgets/dialog
@@ -34,6 +35,7 @@ pub view Shell(children: view()) in Layout {
     <header>
       <a class="brand" href="/"><Icon name={icons.tram_front}/>"Ons and Offs"</a>
       <nav>
+        <NavLink section="count" href="/count"><Icon name={icons.tally_5}/>"Count"</NavLink>
         <NavLink section="" href="/"><Icon name={icons.route}/>"Lines"</NavLink>
         if @is_planner {
           <NavLink section="people" href="/people"><Icon name={icons.users}/>"People"</NavLink>
@@ -47,7 +49,7 @@ pub view Shell(children: view()) in Layout {
         <button class="ghost small" on.click={Server.sign_out("/")}>"Sign out"</button>
       </div>
     </header>
-    <main class="flow">children()</main>
+    <main class="flow">children()<drafts.UnsavedDrafts/></main>
   </div>
   <dialog.ConfirmDialog/>
   <toasts.ToastList/>

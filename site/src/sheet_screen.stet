@@ -16,7 +16,7 @@ view SheetScreen(id: Text) at "/sheets/{id}" in Shell {
   live stops = trip.stops_along(@page.line, @page.route.direction)
   live proposal = repair.propose(@figures.counts)
   live heading =
-    "{words.clock(@figures.departure)} to {trip.terminus(@page.line, @page.route.direction)}"
+    "{words.clock(@figures.departure)} to {trip.destination(@page.line, @page.route.direction)}"
 
   <title>{@heading}</title>
   <header>

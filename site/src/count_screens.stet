@@ -1,0 +1,100 @@
+// Choosing a tram, and counting its trip.
+import drafts
+import editing { Draft }
+import icons { Icon }
+import locale
+import router
+import widgets/dialog
+import widgets/toasts
+import ../../share/line { Line }
+import ../../share/loads { Count }
+import ../../share/trip { Direction, Figures, Route }
+import ../../src/lines
+import ../../src/sheets
+import ./count_fields { CountFields }
+import ./layout { Shell }
+import ./line_views { LineBadge }
+
+view ChooseTram() at "/count" in Shell {
+  live all_lines = await Server.lines.list()
+  live running = @all_lines.filter(listed => not listed.line.is_retired)
+
+  <title>"Count a trip"</title>
+  <hgroup><h1>"Count a trip"</h1><p>"Which tram are you on?"</p></hgroup>
+  if @running.is_empty() {
+    <p class="empty">"There are no lines to count yet. A planner has to add one first."</p>
+  }
+  <div class="cards">
+    for listed in @running { <LineChoice id={listed.id} line={listed.line}/> }
+  </div>
+}
+
+view LineChoice(id: Str, line: Line) {
+  <article class="card stack">
+    <h2><LineBadge name={line.name} color={line.color}/></h2>
+    for direction in Direction.all {
+      destination = trip.destination(line, direction)
+      path: Href = "/count/{id}/{direction.name}"
+      <a class="choice" href={path} aria-label="{line.name} to {destination}">
+        <span>
+          <strong>"To {destination}"</strong>
+          <small class="muted">"From {trip.stops_along(line, direction)[0]}"</small>
+        </span>
+        if drafts.on_other_screens().any(draft => draft.path == "{path}") {
+          <span class="badge warning">"Unfinished"</span>
+        }
+        <Icon name={icons.chevron_right}/>
+      </a>
+    }
+  </article>
+}
+
+view CountScreen(line_id: Text, direction: Direction) at "/count/{line_id}/{direction}" in Shell {
+  live line = await Server.lines.one(line_id)
+  var today = locale.local_date(Clock.now())
+  var draft = Draft<Figures>.blank().preset((edit new) => {
+    new.counts.set(List.filled(@line.stops.size, Count {}))
+    if @today is some(date) { new.date.set(date) }
+  })
+
+  <title>"Count a trip"</title>
+  <hgroup>
+    <h1>
+      <LineBadge name={@line.name} color={@line.color}/>" to {trip.destination(@line, direction)}"
+    </h1>
+    <p>"Count each stop as you reach it. You only need a signal to hand the sheet in."</p>
+  </hgroup>
+  if @line.is_retired {
+    <p class="alert warning">"This line has been retired, so it takes no new sheets."</p>
+  }
+  <form
+    class="full-form"
+    edits={edit @draft}
+    key="{line_id} {direction.name}"
+    on.submit={
+      id = await Server.sheets.hand_in(Route { line_id, direction }, form)
+      form.reset()
+      toasts.show("Your sheet has been handed in.", kind: :success)
+      router.push("/sheets/{id}")
+    }
+  >
+    <drafts.Autosave name="count"/>
+    <CountFields figures={edit @draft} line={@line} direction={direction}>
+      <button
+        type="button"
+        on.click={
+          if await dialog.confirm(
+            "Clear everything that you've counted?",
+            accept: "Clear",
+            is_destructive: true,
+          ) {
+            form.reset()
+          }
+        }
+      >
+        "Start over"
+      </button>
+      <button class="primary">"Hand in"</button>
+    </CountFields>
+  </form>
+}

@@ -1,0 +1,114 @@
+// Counting a trip on the page.
+import test_tabs { BrowserTab, css, wait }
+import server/scenarios
+import ./main { play }
+import ./team { Team, faulty, figures }
+
+with scenarios, test_tabs
+
+fn start_counting(crew: Team, tram: Str = "Green to Airport") -> BrowserTab {
+  tab = crew.ann.open_tab("/count")
+  tab.click(tram)
+  tab.type("Left the first stop at", "08:15")
+  tab
+}
+
+fn shown_sheet_id(tab: BrowserTab) -> Text {
+  tab.address().strip_prefix("/sheets/") else panic("no sheet is open")
+}
+
+test "a counter types a trip, sees its load as they go, and hands it in" {
+  play(() => {
+    crew = Team()
+    tab = start_counting(crew)
+    for i, stop in ["Harbor", "Market", "Museum", "College", "Airport"] {
+      tab.type("On at {stop}", "{faulty[i].0}")
+      tab.type("Off at {stop}", "{faulty[i].1}")
+    }
+
+    expect tab.texts(css(".load")) == ["4 aboard", "−1 aboard", "−3 aboard", "5 aboard", "2 aboard"]
+    expect tab.is_visible("14 on, 12 off")
+      and tab.is_visible("The trip ends with 2 people still aboard.")
+    tab.click("Hand in")
+    expect crew.page(shown_sheet_id(tab)).versions[0].figures == figures(faulty)
+  })
+}
+
+test "the way back has the stops in reverse, and the buttons tally but never go below zero" {
+  play(() => {
+    crew = Team()
+    tab = start_counting(crew, tram: "Green to Harbor")
+    expect tab.texts(css("li strong")) == ["Airport", "College", "Museum", "Market", "Harbor"]
+    for _ in 0..3 { tab.click("One more on at Airport") }
+    tab.click("One fewer on at Airport")
+    tab.click("One fewer off at College")
+    tab.click("One more off at Market")
+    tab.click("Hand in")
+    expect crew.page(shown_sheet_id(tab)).versions[0].figures
+      == figures([(2, 0), (0, 0), (0, 0), (0, 1), (0, 0)])
+    expect tab.is_visible("1 missed exit at Harbor")
+  })
+}
+
+test "a mistake is explained, and what was counted stays" {
+  play(() => {
+    tab = start_counting(Team())
+    tab.type("On at Harbor", "7")
+    tab.type("Off at Market", "-2")
+    tab.click("Hand in")
+    expect tab.is_visible("Enter a number from 0 to 2,000.")
+    tab.type("Off at Market", "2")
+    tab.type("Date", "2027-03-09")
+    tab.click("Hand in")
+    expect tab.is_visible("That day hasn't come yet.") and tab.value("On at Harbor") == "7"
+  })
+}
+
+test "a count survives a tunnel, a reload and a look at another screen" {
+  play(() => {
+    crew = Team()
+    tab = start_counting(crew)
+    tab.set_network(:offline)
+    tab.click("One more on at Harbor")
+    wait(10m)
+    tab.click("One more on at Harbor")
+    tab.set_network(:ok)
+    wait(5s)
+    tab.reload()
+    expect tab.value("On at Harbor") == "2"
+
+    tab.click("Count")
+    expect tab.has_text("Green to Airport", "Unfinished")
+      and not tab.has_text("Green to Harbor", "Unfinished")
+    tab.click("Green to Airport")
+    tab.click("Hand in")
+    expect crew.page(shown_sheet_id(tab)).versions[0].figures.counts[0].ons == 2
+  })
+}
+
+test "the next trip starts from zero, as does one that's started over" {
+  play(() => {
+    tab = start_counting(Team())
+    tab.type("On at Harbor", "7")
+    tab.click("Start over")
+    tab.click("Clear")
+    expect tab.value("On at Harbor") == "0"
+
+    tab.type("Left the first stop at", "08:30")
+    tab.type("On at Harbor", "5")
+    tab.click("Hand in")
+    tab.click("Count")
+    tab.click("Green to Airport")
+    expect tab.value("On at Harbor") == "0" and tab.value("Date") == "2027-03-01"
+  })
+}
+
+test "Enter moves to the next figure, and doesn't hand the sheet in" {
+  play(() => {
+    tab = start_counting(Team())
+    tab.press_in("Off at Harbor", "enter")
+    expect tab.is_focused("On at Market")
+    tab.press_in("Off at Airport", "enter")
+    expect tab.is_visible("Hand in")
+  })
+}

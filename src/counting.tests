@@ -109,6 +109,6 @@ test "Enter moves to the next figure, and doesn't hand the sheet in" {
     tab.press_in("Off at Harbor", "enter")
     expect tab.is_focused("On at Market")
     tab.press_in("Off at Airport", "enter")
-    expect tab.is_visible("Hand in")
+    expect tab.is_focused("Note for the planner")
   })
 }

@@ -4,10 +4,7 @@
 
 @media (min-width: 60rem) {
   .sheet { grid-template-columns: 26rem minmax(0, 1fr) }
-}
-
-@media (min-width: 60rem) and (min-height: 48rem) {
-  .summary { position: sticky; top: 4.5rem }
+  .summary { position: sticky; grid-area: 1 / 2 / 3; top: 4.5rem }
 }
 
 ol { margin: 0; padding: 0; list-style: none }

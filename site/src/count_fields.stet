@@ -46,12 +46,14 @@ pub view CountFields(
         <LoadChart stops={@stops} color={line.color} counts={counts}/>
         <Faults stops={@stops} counts={counts}/>
       }
+    </div>
+    <div class="stack">
       <p class="muted">
         "Hand in what you saw, even if it doesn't add up. Your figures are kept, and a planner can accept a repair."
       </p>
       <label>
         "Note for the planner"
-        <textarea value={edit @figures.note} placeholder="Optional"></textarea>
+        <textarea id="figure-{2 * @stops.size}" value={edit @figures.note} placeholder="Optional"></textarea>
       </label>
       <div class="row buttons">children()</div>
     </div>

@@ -4,6 +4,7 @@ import calls
 import server/backend { User }
 import server/private_rows { Private }
 import ../share/line { Line }
+import ../share/review { Action, Status }
 import ./roles { Role }
 import ./sheet { Sheet }
 import ./state { State }
@@ -33,4 +34,37 @@ pub fn sheet(db: State, user: User, id: Str) -> (Text, Sheet) {
   }
 
   fail calls.not_found("There's no such sheet.")
+}
+
+// The same, for someone who means to do `action`. If they may not, the page shows them why.
+pub fn sheet_to(action: Action, db: State, user: User, id: Str) -> (Text, Sheet) {
+  (counter_id, found) = sheet(db, user, id)
+  if refusal(action, found.status(), is_own: counter_id == user.id, is_planner: is_planner(user))
+      is some(reason) {
+    fail calls.forbidden(reason)
+  }
+
+  (counter_id, found)
+}
+
+// The page offers just these, so it can't disagree with the server.
+pub fn allowed(user: User, counter_id: Str, status: Status) -> List<Action> {
+  Action.all.filter(
+    action => refusal(action, status, is_own: counter_id == user.id, is_planner: is_planner(user))
+      is none
+  )
+}
+
+// The first row that matches wins.
+table refusal(action: Action, status: Status, is_own: Bool, is_planner: Bool) -> Str? {
+  :correct or :withdraw | _          | false | _     => "Only the person who counted a sheet can change it."
+  :correct or :withdraw | :accepted  | _     | _     => "This sheet has been accepted. To change it, ask a planner to return it."
+  :withdraw             | :withdrawn | _     | _     => "You've already withdrawn this sheet."
+  :correct or :withdraw | _          | _     | _     => none
+  _                     | _          | _     | false => "Only a planner can review a sheet."
+  _                     | _          | true  | _     => "You counted this trip, so another planner has to review it."
+  _                     | :withdrawn | _     | _     => "The counter has withdrawn this sheet."
+  _                     | :returned  | _     | _     => "This sheet has been returned to its counter."
+  :accept               | :accepted  | _     | _     => "This sheet has already been accepted."
+  _                     | _          | _     | _     => none
 }

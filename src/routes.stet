@@ -6,6 +6,7 @@ import ./account_mail
 import ./lines
 import ./people
 import ./reset
+import ./reviews
 import ./sheet_page
 import ./sheets
 import ./state { database }
@@ -22,6 +23,7 @@ pub fn add(edit router: backend.Router) {
   lines.add_routes(edit router)
   people.add_routes(edit router)
   reset.add_routes(edit router)
+  reviews.add_routes(edit router)
   sheet_page.add_routes(edit router)
   sheets.add_routes(edit router)
   backend.add_sign_out(edit router, database)

@@ -1,9 +1,47 @@
-// A counter's sheet for one trip, with everything that has happened to it.
+// A counter's sheet for one trip, with everything that has happened to it. Both of its lists only
+// ever grow, and its status follows from them.
+import time
+import ../share/review { Standing, Status, Verdict }
 import ../share/trip { Figures, Route }
 
 pub data Version { figures: Figures, handed_in_at: Moment }
 
-// Versions are numbered from 1, oldest first.
-pub data Sheet { route: Route, versions: List<Version> } where not versions.is_empty()
+// `version` is the number of the version that it's about.
+pub data Decision { version: Int, verdict: Verdict, by_id: Text, at: Moment }
+
+// Both lists have the oldest first, and versions are numbered from 1.
+pub data Sheet { route: Route, versions: List<Version>, decisions: List<Decision> = [] }
+  where not versions.is_empty()
 
 pub fn Sheet.figures(self) -> read Figures { @versions[@versions.size - 1].figures }
+
+// The latest decision, unless the counter has handed in new figures since.
+pub fn Sheet.verdict(self) -> Verdict? {
+  latest = try @decisions.last()
+  if latest.version == @versions.size { latest.verdict } else { none }
+}
+
+pub fn Sheet.status(self) -> Status {
+  match @verdict() {
+    none => :waiting
+    some(:accepted(_)) => :accepted
+    some(:returned(_)) => :returned
+    some(:withdrawn) => :withdrawn
+  }
+}
+
+pub fn Sheet.standing(self, id: Str) -> Standing {
+  Standing { id, version: @versions.size, status: @status() }
+}
+
+pub fn Sheet.decide(edit self, take verdict: Verdict, by_id: Str, at: Moment) {
+  @decisions.push(Decision { version: @versions.size, verdict, by_id, at })
+}
+
+// Sheets with the same key are for the same trip.
+pub type TripKey = (Text, Int, time.Date, Int)
+
+pub fn Sheet.trip_key(self) -> TripKey {
+  figures = @figures()
+  (@route.line_id, Int(@route.direction), figures.date, figures.departure.ms_since_midnight())
+}

@@ -1,31 +1,50 @@
 // All that a sheet's screen shows.
 import server/backend { User }
 import ../share/line { Line }
+import ../share/review { Action, Standing, Verdict }
 import ../share/trip { Figures, Route }
 import ./access
 import ./account
+import ./sheet { Sheet }
 import ./state { State }
 
-pub data ShownVersion { key number: Int, figures: Figures, handed_in_at: Moment }
+pub data ShownDecision { verdict: Verdict, by_name: Text, at: Moment }
 
-pub data SheetPage { route: Route, line: Line, counter: Text, versions: List<ShownVersion> }
-  where not versions.is_empty()
+pub data ShownVersion {
+  key number: Int,
+  figures: Figures,
+  handed_in_at: Moment,
+  decisions: List<ShownDecision>,
+}
+
+pub data SheetPage {
+  standing: Standing,
+  route: Route,
+  line: Line,
+  counter: Text,
+  versions: List<ShownVersion>,
+  allowed: List<Action>,
+} where not versions.is_empty()
 
 export query get(user: User, db: State, id: Text) -> SheetPage {
   (counter_id, sheet) = access.sheet(db, user, id)
-  var versions = List<ShownVersion>()
-  for index, version in sheet.versions {
-    versions.push(ShownVersion {
-      number: index + 1,
-      figures: version.figures,
-      handed_in_at: version.handed_in_at,
-    })
-  }
-
   SheetPage {
+    standing: sheet.standing(id),
     route: sheet.route,
     line: access.line(db, sheet.route.line_id),
     counter: account.name_of(db, counter_id),
-    versions,
+    versions: List.filled_by(sheet.versions.size, index => shown_version(db, sheet, index + 1)),
+    allowed: access.allowed(user, counter_id, sheet.status()),
   }
+}
+
+fn shown_version(db: State, sheet: Sheet, number: Int) -> ShownVersion {
+  version = sheet.versions[number - 1]
+  decisions = sheet.decisions.filter(it => it.version == number).map(it => ShownDecision {
+    verdict: it.verdict,
+    by_name: account.name_of(db, it.by_id),
+    at: it.at,
+  })
+
+  ShownVersion { number, figures: version.figures, handed_in_at: version.handed_in_at, decisions }
 }

@@ -1,9 +1,10 @@
 // What a counter does with their own sheets.
-import calls
+import calls { Edit, Seen }
 import time
 import server/backend { Tx, User }
 import server/private_rows { Private }
 import ../share/line { Line }
+import ../share/review { Standing }
 import ../share/trip { Figures, Route }
 import ./access
 import ./sheet { Sheet, Version }
@@ -26,6 +27,33 @@ export mutation hand_in(
   first = Version { figures, handed_in_at: tx.now }
   db.sheets.insert(id, Private(user.id, Sheet { route, versions: [first] }))
   id
+}
+
+// A sheet that was returned or withdrawn goes back to the planners even if nothing has changed,
+// since its counter may stand by their figures.
+export mutation correct(
+  user: User,
+  edit db: State,
+  edit tx: Tx,
+  id: Text,
+  change: Edit<Figures>,
+) -> Figures {
+  var (counter_id, sheet) = access.sheet_to(:correct, db, user, id)
+  figures = change.over(sheet.figures())
+  if figures == sheet.figures() and sheet.status() is :waiting { return figures }
+
+  check_figures(figures, access.line(db, sheet.route.line_id), tx.now)
+  sheet.versions.push(Version { figures, handed_in_at: tx.now })
+  db.sheets.put(id, Private(counter_id, sheet))
+  figures
+}
+
+export mutation withdraw(user: User, edit db: State, edit tx: Tx, seen: Seen<Standing>) {
+  id = seen.value.id
+  var (counter_id, sheet) = access.sheet_to(:withdraw, db, user, id)
+  seen.check_unchanged(sheet.standing(id))
+  sheet.decide(:withdrawn, tx.user_id, tx.now)
+  db.sheets.put(id, Private(counter_id, sheet))
 }
 
 // The server doesn't know the line's time zone, and no clock is further ahead of UTC than this.

@@ -5,12 +5,23 @@ import server/saved_state
 import server/store
 import ../share/line { Line }
 import ./roles { Role }
-import ./sheet { Sheet }
+import ./sheet { Sheet, TripKey }
 import ./sheet_rules
 
 // A form shows the message that follows each `where`.
 pub type UserName = Text
   where not it.is_blank() and it.char_count() <= 100, "Enter a name of up to 100 characters."
+
+pub data SheetIndexes { accepted_trip: store.Index<TripKey> }
+
+pub SheetIndexes is store.Indexes<Text, Private<Sheet>> {
+  fn add_keys(edit self, _id: Text, stored: Private<Sheet>) {
+    saved = stored.read_for_index(@accepted_trip)
+
+    // The store refuses a second row with this key, so no trip is counted twice.
+    if saved.status() is :accepted { @accepted_trip.add_unique(saved.trip_key()) }
+  }
+}
 
 pub type State {
   // By user id. Show these to others, and not email addresses.
@@ -18,7 +29,7 @@ pub type State {
   pub lines: store.Table<Text, Line> = store.Table(),  // by id
 
   // By id. A sheet says where someone was and how their work was judged, so it's private to them.
-  pub sheets: store.Table<Text, Private<Sheet>> = store.Table(),
+  pub sheets: store.Table<Text, Private<Sheet>, store.InMemory, SheetIndexes> = store.Table(),
 }
 
 pub State is store.Tables
@@ -77,7 +88,45 @@ pub State is saved_state.Stored {
     )
     kept_stops = tx.keeps_rule("a sheet has figures for each stop of its line", has_every_stop)
     proved require kept_stops
+
+    stays_accepted = every_edit(before, after, (_, was, now) => {
+      was is not some(earlier) or sheet_rules.respects_acceptance(earlier, now)
+    })
+
+    kept_accepted =
+      tx.keeps_rule("an accepted sheet can't be changed until it's returned", stays_accepted)
+    proved require kept_accepted
+
+    on_latest = every_edit(before, after, (_, was, now) => sheet_rules.decides_on_latest(was, now))
+    kept_latest = tx.keeps_rule("a decision is about the counter's latest figures", on_latest)
+    proved require kept_latest
+
+    by_reviewer = every_edit(before, after, (counter_id, was, now) => {
+      decision = sheet_rules.new_decision(was, now) else return true
+      sheet_rules.may_make(decision, tx.user_id, is_planner, counter_id)
+    })
+
+    kept_reviewer =
+      tx.keeps_rule("another planner reviews a sheet, and its counter withdraws it", by_reviewer)
+    proved require kept_reviewer
+
+    as_proposed = every_edit(before, after, (_, was, now) => {
+      decision = sheet_rules.new_decision(was, now) else return true
+      sheet_rules.accepts_the_proposal(decision, now)
+    })
+
+    kept_proposal =
+      tx.keeps_rule("the repair that's accepted is the one that was proposed", as_proposed)
+    proved require kept_proposal
   }
+}
+
+// Tests each sheet that was added or edited, given its counter's id and how it was and is.
+fn every_edit(before: State, after: State, is_right: fn(Str, Sheet?, Sheet) -> Bool) -> Bool {
+  after.sheets.all_changes(before.sheets, (_, old_row, new_row) => {
+    now = new_row else return true
+    is_right(now.owner, old_row.map(row => copy inside(row)), inside(now))
+  })
 }
 
 // The rules have to look inside everyone's sheets. Nothing else may call this.

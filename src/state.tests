@@ -1,7 +1,9 @@
 // These tests break each rule on purpose. The mutations never do, so nothing else would notice if
 // one were weakened.
-import ./sheet { Version }
+import ./sheet { Decision, Version }
 import ./team { figures }
+import /share/repair { Repair }
+import /share/review { Verdict }
 import /share/trip { Route }
 
 fn short_line() -> Line {
@@ -20,10 +22,26 @@ fn sheet_with(versions: List<Version>) -> Sheet {
 // Ann has handed in one sheet, and corrected it once.
 fn anns_sheet() -> Sheet { sheet_with([version(1), version(2)]) }
 
+fn decided(verdict: Verdict, by_id: Str, about: Int = 2) -> Sheet {
+  Sheet {
+    ..anns_sheet(),
+    decisions: [Decision { version: about, verdict, by_id, at: Moment.epoch() }],
+  }
+}
+
+// This is for the way back, so it's another trip.
+fn accepted_sheet() -> Sheet {
+  Sheet { ..decided(acceptance, "pat"), route: Route { line_id: "green", direction: :inbound } }
+}
+
+const acceptance: Verdict = :accepted(Repair { missed_offs: 1 })
+
 fn sample_state() -> State {
   var sample = State {}
   sample.lines.insert("green", short_line())
   sample.sheets.insert("1", Private("ann", anns_sheet()))
+  sample.sheets.insert("pats", Private("pat", anns_sheet()))
+  sample.sheets.insert("accepted", Private("ann", accepted_sheet()))
   sample
 }
 
@@ -63,6 +81,8 @@ test "the counter's figures are always kept" {
   expect rule_against_saving("ann", sheet_with([version(1)])) == rule
   turned = Sheet { ..anns_sheet(), route: Route { line_id: "green", direction: :inbound } }
   expect rule_against_saving("ann", turned) == rule
+  expect rule_against_saving("pat", Sheet { ..accepted_sheet(), decisions: [] }, id: "accepted")
+    == rule
   expect broken_rule(each("ann", "pat"), db => db.sheets.remove("1")) == rule
   expect broken_rule("bo", db => db.sheets.put("1", Private("bo", anns_sheet()))) == rule
 }
@@ -79,4 +99,38 @@ test "a sheet has figures for each stop of its line" {
   expect rule_against_saving("ann", sheet_with([three_stops]), id: "new") == rule
   lost = Sheet { ..anns_sheet(), route: Route { line_id: "nowhere", direction: :inbound } }
   expect rule_against_saving("ann", lost, id: "new") == rule
+}
+
+test "an accepted sheet can't be changed until it's returned" {
+  var corrected = accepted_sheet(), withdrawn = accepted_sheet(), returned = accepted_sheet()
+  corrected.versions.push(version(3))
+  withdrawn.decide(:withdrawn, "ann", Moment.epoch())
+  returned.decide(:returned("Why?"), "pat", Moment.epoch())
+  expect rule_against_saving("ann", each(corrected, withdrawn), id: "accepted")
+    == "an accepted sheet can't be changed until it's returned"
+  expect rule_against_saving("pat", returned, id: "accepted") is none
+}
+
+test "a decision is about the counter's latest figures" {
+  rule = "a decision is about the counter's latest figures"
+  expect rule_against_saving("pat", decided(acceptance, "pat")) is none
+  expect rule_against_saving("pat", decided(acceptance, "pat", about: each(1, 3))) == rule
+  expect rule_against_saving("ann", decided(acceptance, "pat"), id: "new") == rule
+}
+
+test "another planner reviews a sheet, and its counter withdraws it" {
+  rule = "another planner reviews a sheet, and its counter withdraws it"
+  verdict: Verdict = each(acceptance, :returned("Why?"))
+  expect rule_against_saving("bo", decided(verdict, "bo")) == rule
+  expect rule_against_saving("quinn", decided(verdict, "pat")) == rule
+  expect rule_against_saving("pat", decided(:withdrawn, "pat")) == rule
+  expect rule_against_saving("ann", decided(:withdrawn, "ann")) is none
+  expect broken_rule("pat", db => db.sheets.put("pats", Private("pat", decided(verdict, "pat"))))
+    == rule
+}
+
+test "the repair that's accepted is the one that was proposed" {
+  other = each(Repair {}, Repair { missed_ons: 1, missed_offs: 2 })
+  expect rule_against_saving("pat", decided(:accepted(other), "pat"))
+    == "the repair that's accepted is the one that was proposed"
 }

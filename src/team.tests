@@ -1,12 +1,15 @@
 // The people and the trips that the scenes share. A scene starts on Monday 2027-03-01, at 09:00
 // UTC.
+import calls { Edit, Seen }
 import time
 import server/scenarios { TestClient }
 import /share/loads { counted }
+import /share/review { Standing }
 import /share/trip { Figures, Route }
 import ./account { joined }
 import ./lines { LineDetails }
 import ./people { invited }
+import ./reviews
 import ./sheet_page { SheetPage }
 import ./sheets
 
@@ -43,3 +46,18 @@ pub fn Team.hand_in(self, sheet: Figures) -> Text {
 }
 
 pub fn Team.page(self, id: Str) -> SheetPage { @pat.send(Server.sheet_page.get(id)) }
+
+// The sheet as someone who looks now would see it.
+pub fn Team.seen(self, id: Str) -> Seen<Standing> { Seen.of(@page(id).standing) }
+
+pub fn Team.correct(self, id: Str, sheet: Figures) {
+  latest = @page(id).versions.last()?.figures else never
+  _ = @ann.send(Server.sheets.correct(id, Edit.of(latest, sheet)))
+}
+
+pub fn Team.withdraw(self, id: Str) { @ann.send(Server.sheets.withdraw(@seen(id))) }
+pub fn Team.accept(self, id: Str) { @pat.send(Server.reviews.accept(@seen(id))) }
+
+pub fn Team.send_back(self, id: Str) {
+  @pat.send(Server.reviews.send_back(@seen(id), "Check Market."))
+}

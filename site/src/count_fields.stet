@@ -53,7 +53,11 @@ pub view CountFields(
       </p>
       <label>
         "Note for the planner"
-        <textarea id="figure-{2 * @stops.size}" value={edit @figures.note} placeholder="Optional"></textarea>
+        <textarea
+          id="figure-{2 * @stops.size}"
+          value={edit @figures.note}
+          placeholder="Optional"
+        ></textarea>
       </label>
       <div class="row buttons">children()</div>
     </div>

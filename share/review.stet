@@ -1,0 +1,17 @@
+// Where a sheet stands, and what people can do about it.
+import ./repair { Repair }
+
+pub type Status = waiting | returned | accepted | withdrawn
+
+pub type Action = correct | withdraw | accept | send_back
+
+pub type Reason = Text
+  where not it.is_blank() and it.char_count() <= 1_000,
+    "Tell the counter what to look at, in up to 1,000 characters."
+
+// An accepted sheet keeps its repair, which adds nobody if the counts were already possible.
+pub type Verdict = accepted(Repair) | returned(Reason) | withdrawn
+
+// A sheet as someone saw it when they decided. A version only goes up, and never comes back to a
+// status that it has left, so a sheet that has changed can't look the same again.
+pub data Standing { id: Text, version: Int, status: Status }

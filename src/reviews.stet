@@ -1,0 +1,47 @@
+// What a planner does with a sheet that has been handed in.
+import calls { Seen }
+import server/backend { Staff, Tx, User }
+import server/private_rows { Private }
+import ../share/repair
+import ../share/review { Reason, Standing }
+import ./access
+import ./sheet { Sheet }
+import ./state { State }
+
+// The repair is worked out here from the saved figures, so a caller can't supply their own.
+export mutation accept(planner: Staff, edit db: State, edit tx: Tx, seen: Seen<Standing>) {
+  id = seen.value.id
+  var (counter_id, sheet) = access.sheet_to(:accept, db, User.of_staff(planner), id)
+  check_unchanged(seen, sheet)
+  if db.sheets.find(it => it.accepted_trip, sheet.trip_key()) is not none {
+    fail calls.invalid("Another sheet for this trip has been accepted. Return that one first.")
+  }
+
+  sheet.decide(:accepted(repair.propose(sheet.figures().counts)), tx.user_id, tx.now)
+  db.sheets.put(id, Private(counter_id, sheet))
+}
+
+// This also takes back an acceptance, so that the trip leaves the report.
+export mutation send_back(
+  planner: Staff,
+  edit db: State,
+  edit tx: Tx,
+  seen: Seen<Standing>,
+  reason: Reason,
+) {
+  id = seen.value.id
+  var (counter_id, sheet) = access.sheet_to(:send_back, db, User.of_staff(planner), id)
+  check_unchanged(seen, sheet)
+  sheet.decide(:returned(reason), tx.user_id, tx.now)
+  db.sheets.put(id, Private(counter_id, sheet))
+}
+
+fn check_unchanged(seen: Seen<Standing>, sheet: Sheet) {
+  message = if seen.value.version != sheet.versions.size {
+    "The counter has changed this sheet since you saw it. Look at the new figures, and then decide."
+  } else {
+    "Another planner has accepted this sheet since you saw it."
+  }
+
+  seen.check_unchanged(sheet.standing(seen.value.id), message: message)
+}

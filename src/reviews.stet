@@ -1,6 +1,6 @@
 // What a planner does with a sheet that has been handed in.
 import calls { Seen }
-import server/backend { Staff, Tx, User }
+import server/backend { Tx, User }
 import server/private_rows { Private }
 import ../share/repair
 import ../share/review { Reason, Standing }
@@ -9,9 +9,9 @@ import ./sheet { Sheet }
 import ./state { State }
 
 // The repair is worked out here from the saved figures, so a caller can't supply their own.
-export mutation accept(planner: Staff, edit db: State, edit tx: Tx, seen: Seen<Standing>) {
+export mutation accept(user: User, edit db: State, edit tx: Tx, seen: Seen<Standing>) {
   id = seen.value.id
-  var (counter_id, sheet) = access.sheet_to(:accept, db, User.of_staff(planner), id)
+  var (counter_id, sheet) = access.sheet_to(:accept, db, user, id)
   check_unchanged(seen, sheet)
   if db.sheets.find(it => it.accepted_trip, sheet.trip_key()) is not none {
     fail calls.invalid("Another sheet for this trip has been accepted. Return that one first.")
@@ -23,14 +23,14 @@ export mutation accept(planner: Staff, edit db: State, edit tx: Tx, seen: Seen<S
 
 // This also takes back an acceptance, so that the trip leaves the report.
 export mutation send_back(
-  planner: Staff,
+  user: User,
   edit db: State,
   edit tx: Tx,
   seen: Seen<Standing>,
   reason: Reason,
 ) {
   id = seen.value.id
-  var (counter_id, sheet) = access.sheet_to(:send_back, db, User.of_staff(planner), id)
+  var (counter_id, sheet) = access.sheet_to(:send_back, db, user, id)
   check_unchanged(seen, sheet)
   sheet.decide(:returned(reason), tx.user_id, tx.now)
   db.sheets.put(id, Private(counter_id, sheet))

@@ -20,14 +20,9 @@
   align-items: start;
 }
 
-/* On a wide screen the aside is on the right. On a narrow one it stays in its order. */
-.with-aside { display: grid; grid-template-columns: minmax(0, 1fr); gap: 1.25rem; align-items: start }
-
-@media (min-width: 60rem) {
-  .with-aside { grid-template-columns: minmax(0, 1fr) 21rem }
-  .with-aside > * { grid-row: 1 }
-  .with-aside > aside { grid-column: 2 }
-}
+/* Something that a person wrote. */
+.remark, .returned { white-space: pre-line; overflow-wrap: anywhere }
+.remark { margin: 0.25rem 0 0; padding: 0.4rem 0.6rem; border: 0; border-radius: var(--radius); background: var(--muted) }
 
 .card > .stats { display: grid; grid-template-columns: repeat(3, 1fr); gap: 1rem }
 .card > .stats > div { padding: 0; border: 0 }

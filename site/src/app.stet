@@ -3,6 +3,7 @@ import calls { CallError }
 import site
 import ./layout { Layout }
 import ./account_screen
+import ./correct_screen
 import ./count_screens
 import ./line_screens
 import ./people_screen

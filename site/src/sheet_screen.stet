@@ -1,54 +1,82 @@
-// One sheet: its load, what's wrong with it, and the repair.
+// One sheet: its load, what's wrong with it, the repair, and what has been decided.
 import ../../share/loads { Counts }
 import ../../share/repair { Repair }
 import ../../share/trip
-import ../../src/sheet_page
+import ../../src/sheet_page { SheetPage, ShownVersion }
 import ./findings { Additions, Faults }
+import ./history { History }
 import ./layout { Shell }
 import ./line_views { LineBadge }
 import ./load_chart { LoadChart }
+import ./sheet_actions { SheetActions }
+import ./status_badge { StatusBadge }
 import ./stop_table { StopTable }
 import ./words
 
-view SheetScreen(id: Text) at "/sheets/{id}" in Shell {
+// It shows the latest version, unless the address asks for another.
+view SheetScreen(id: Text, version: Int? = none) at "/sheets/{id}" in Shell {
   live page = await Server.sheet_page.get(id)
-  live figures = @page.versions[@page.versions.size - 1].figures
+  live latest = @page.versions[@page.versions.size - 1]
+  live shown = @page.versions.first_where(it => it.number == version) else @latest
+  live counts = @shown.figures.counts
   live stops = trip.stops_along(@page.line, @page.route.direction)
-  live proposal = repair.propose(@figures.counts)
-  live heading =
-    "{words.clock(@figures.departure)} to {trip.destination(@page.line, @page.route.direction)}"
+  live repair = accepted_repair(@shown) else repair.propose(@counts)
+  live heading = "{words.clock(@shown.figures.departure)} to {trip.destination(@page.line, @page.route.direction)}"
 
   <title>{@heading}</title>
-  <header>
-    <hgroup>
-      <h1><LineBadge name={@page.line.name} color={@page.line.color}/>" {@heading}"</h1>
-      <p>"{words.day(@figures.date)}, counted by {@page.counter}"</p>
-    </hgroup>
-  </header>
-  <div class="with-aside">
-    <aside class="stack">
+  <hgroup>
+    <h1><LineBadge name={@page.line.name} color={@page.line.color}/>" {@heading}"</h1>
+    <p>"{words.day(@shown.figures.date)}, counted by {@page.counter}"</p>
+  </hgroup>
+  if @shown.number == @latest.number {
+    <ReturnNotice latest={@latest}/>
+  } else {
+    <p class="alert warning">
+      <span>"This is version {@shown.number} of {@latest.number}. "<a href="/sheets/{id}">"See the latest"</a></span>
+    </p>
+  }
+  <div class="sheet">
+    <Assessment page={@page} shown={@shown} stops={@stops} repair={@repair}/>
+    <div class="stack figures">
       <div class="card stack">
-        <h2>"What the check found"</h2>
-        <Faults stops={@stops} counts={@figures.counts}/>
-        if @proposal.is_needed() {
-          <h2>"Proposed repair"</h2>
-          <Additions stops={@stops} counts={@figures.counts} repair={@proposal}/>
-        }
+        <Totals counts={@counts} repair={@repair} capacity={@page.line.capacity}/>
+        <LoadChart stops={@stops} color={@page.line.color} counts={@counts} repair={@repair}/>
       </div>
-    </aside>
-    <div class="stack">
-      <div class="card stack">
-        <Totals counts={@figures.counts} repair={@proposal} capacity={@page.line.capacity}/>
-        <LoadChart
-          stops={@stops}
-          color={@page.line.color}
-          counts={@figures.counts}
-          repair={@proposal}
-        />
-      </div>
-      <StopTable stops={@stops} counts={@figures.counts} repair={@proposal}/>
+      <StopTable stops={@stops} counts={@counts} repair={@repair}/>
+    </div>
+    <div class="card stack">
+      <h2>"History"</h2>
+      <History page={@page} stops={@stops} shown_number={@shown.number}/>
     </div>
   </div>
+}
+
+fn accepted_repair(version: ShownVersion) -> Repair? {
+  if version.decisions.last()?.verdict is some(:accepted(accepted)) { accepted } else { none }
+}
+
+pub view ReturnNotice(latest: ShownVersion) {
+  if latest.decisions.last() is some(decision) and decision.verdict is :returned(reason) {
+    <p class="alert danger returned"><span><strong>"{decision.by_name} returned this sheet: "</strong>{reason}</span></p>
+  }
+}
+
+// Only the latest version can be decided on, so an earlier one has no buttons.
+view Assessment(page: SheetPage, shown: ShownVersion, stops: [Text], repair: Repair) {
+  live is_latest = shown.number == page.standing.version
+
+  <aside class="card stack">
+    <div class="row">
+      <h2>"What the check found"</h2>
+      if @is_latest { <span class="end"><StatusBadge status={page.standing.status}/></span> }
+    </div>
+    <Faults stops={stops} counts={shown.figures.counts}/>
+    if repair.is_needed() {
+      <h2>if accepted_repair(shown) is none { "Proposed repair" } else { "Accepted repair" }</h2>
+      <Additions stops={stops} counts={shown.figures.counts} repair={repair}/>
+    }
+    <SheetActions standing={page.standing} allowed={if @is_latest { page.allowed } else { [] }}/>
+  </aside>
 }
 
 view Totals(counts: Counts, repair: Repair, capacity: Int) {

@@ -1,0 +1,67 @@
+// The buttons with which a sheet is accepted, returned, corrected or withdrawn.
+import calls
+import icons { Icon }
+import widgets/dialog
+import widgets/toasts
+import ../../share/review { Action, Standing }
+import ../../src/reviews
+import ../../src/sheets
+
+pub view SheetActions(standing: Standing, allowed: [Action]) {
+  // If the sheet changes while it's on the screen, this stops the next press and says why. It lets
+  // a button through if its label is new, so "Accept" mustn't be worded to suit the figures.
+  live decision = calls.deciding_on(standing)
+  var is_returning = false
+
+  action withdraw() {
+    skip if running
+
+    detail = "Planners won't review it. Its figures are kept, and you can hand it in again."
+    if await dialog.confirm("Withdraw this sheet?", detail: detail, accept: "Withdraw it") {
+      await Server.sheets.withdraw(@decision.seen)
+    }
+  }
+
+  if not allowed.is_empty() {
+    <div class="row">
+      if allowed.has(:accept) {
+        <button
+          class="primary"
+          on.click={
+            await Server.reviews.accept(@decision.seen)
+            toasts.show("Accepted. The trip is now in the report.", kind: :success)
+          }
+        >
+          <Icon name={icons.check}/>"Accept"
+        </button>
+      }
+      if allowed.has(:send_back) {
+        <button on.click={@is_returning = true}><Icon name={icons.undo_2}/>"Return to counter"</button>
+      }
+      if allowed.has(:correct) {
+        <a class="button" class.primary={standing.status is :returned} href="/sheets/{standing.id}/correct">
+          <Icon name={icons.pencil}/>"Correct"
+        </a>
+      }
+      if allowed.has(:withdraw) { <button class="ghost" on.click={withdraw()}>"Withdraw"</button> }
+    </div>
+  }
+  if @is_returning {
+    <dialog.Dialog aria-label="Return this sheet" on.close={@is_returning = false}>
+      <form
+        on.submit={
+          await Server.reviews.send_back(@decision.seen, form)
+          @is_returning = false
+        }
+      >
+        <h2>"Return this sheet"</h2>
+        if standing.status is :accepted { <p>"The trip will leave the report until it's accepted again."</p> }
+        <div><label>"What should the counter look at?" <textarea name="reason" required autofocus></textarea></label></div>
+        <footer>
+          <button type="button" on.click={@is_returning = false}>"Cancel"</button>
+          <button class="primary">"Return it"</button>
+        </footer>
+      </form>
+    </dialog.Dialog>
+  }
+}

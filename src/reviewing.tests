@@ -1,0 +1,101 @@
+// Reviewing and correcting a sheet on the page.
+import test_tabs { css, wait }
+import server/scenarios { becomes_true }
+import ./main { play }
+import ./team { Team, balanced, faulty, figures }
+
+with scenarios, test_tabs
+
+test "a sheet is returned, corrected and accepted, and its original can still be seen" {
+  play(() => {
+    crew = Team()
+    id = crew.hand_in(figures(faulty))
+    (pat, ann) = (crew.pat.open_tab("/sheets/{id}"), crew.ann.open_tab("/sheets/{id}"))
+    expect not ann.is_visible("Accept") and not pat.is_visible("Correct")
+    pat.click("Return to counter")
+    pat.type("What should the counter look at?", "Six off at Market?")
+    pat.click("Return it")
+    expect becomes_true(15s, () => ann.is_visible("pat returned this sheet: Six off at Market?"))
+
+    ann.click("Correct")
+    ann.type("Off at Market", "2")
+    ann.type("On at College", "8")
+    ann.type("Left the first stop at", "08:20")
+    ann.type("Note for the planner", "I misread my tally.")
+    ann.click("Hand in again")
+    pat.reload()
+    expect pat.texts(css(".history small"))
+      == ["Time: 08:15 → 08:20", "Off at Market: 6 → 2", "On at College: 9 → 8"]
+    expect pat.is_visible("I misread my tally.") and pat.is_visible("5 missed exits at Airport")
+    pat.click("Accept")
+    expect pat.is_visible("Accepted repair") and not pat.is_visible("Accept")
+    expect pat.texts(css(".history p")) == [
+      "pat accepted it",
+      "ann handed in version 2",
+      "pat returned it",
+      "ann handed in the original",
+    ]
+
+    pat.click("the original")
+    expect pat.texts(css("h1")) == ["Green 08:15 to Airport"]
+    expect pat.texts(css("tbody td:nth-child(3)")) == ["0", "6", "2", "1", "+5 3"]
+    expect pat.is_visible("Proposed repair") and not pat.is_visible("Return to counter")
+  })
+}
+
+test "a correction that overtakes Accept stops it, and the planner is told" {
+  play(() => {
+    crew = Team()
+    id = crew.hand_in(figures(faulty))
+    pat = crew.pat.open_tab("/sheets/{id}")
+    pat.set_network(:late_request(2s))
+    pat.click("Accept")
+    crew.correct(id, figures(balanced))
+    expect becomes_true(10s, () => pat.has_text(css("body"), "The counter has changed this sheet"))
+    expect crew.page(id).standing.status is :waiting
+  })
+}
+
+test "Accept is stopped once if the figures have changed before the planner's eyes" {
+  play(() => {
+    crew = Team()
+    id = crew.hand_in(figures(balanced))
+    pat = crew.pat.open_tab("/sheets/{id}")
+    crew.correct(id, figures(faulty))
+    expect becomes_true(15s, () => pat.is_visible("Proposed repair"))
+    pat.click("Accept")
+    expect pat.has_text(css("body"), "changed since") and crew.page(id).standing.status is :waiting
+    pat.click("Accept")
+    expect crew.page(id).standing.status is :accepted
+  })
+}
+
+test "a counter whose sheet is accepted while they correct it is told, and keeps their typing" {
+  play(() => {
+    crew = Team()
+    id = crew.hand_in(figures(faulty))
+    ann = crew.ann.open_tab("/sheets/{id}/correct")
+    ann.type("On at Harbor", "7")
+    crew.accept(id)
+    ann.click("Hand in again")
+    expect ann.is_visible("This sheet has been accepted. To change it, ask a planner to return it.")
+    expect ann.value("On at Harbor") == "7" and crew.page(id).versions.size == 1
+  })
+}
+
+test "a counter withdraws a sheet, and hands it in again once though the reply is lost" {
+  play(() => {
+    crew = Team()
+    id = crew.hand_in(figures(faulty))
+    ann = crew.ann.open_tab("/sheets/{id}")
+    ann.click("Withdraw")
+    ann.click("Withdraw it")
+    expect ann.is_visible("Withdrawn") and ann.is_visible("ann withdrew it")
+    ann.click("Correct")
+    ann.set_network(:lost_reply(1))
+    ann.click("Hand in again")
+    wait(45s)
+    expect ann.is_visible("Waiting")
+      and ann.texts(css(".history small")) == ["The figures are the same."]
+  })
+}

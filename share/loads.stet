@@ -28,5 +28,10 @@ pub fn loads(counts: Counts) -> List<Int> {
   found
 }
 
+// Whether one of a trip's loads can't be right, because it's below zero or is left at the end.
+pub fn is_fault(trip_loads: [Int], stop: Int) -> Bool {
+  trip_loads[stop] < 0 or (stop == trip_loads.size - 1 and trip_loads[stop] != 0)
+}
+
 pub fn total_ons(counts: Counts) -> Int { counts.sum(count => count.ons) }
 pub fn total_offs(counts: Counts) -> Int { counts.sum(count => count.offs) }

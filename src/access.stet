@@ -27,13 +27,27 @@ pub fn open(user: User, stored: Private<Sheet>) -> read Sheet? {
   stored.read(private_rows.read_as(stored.owner))
 }
 
-// Returns the counter's id and the sheet. Someone who may not see it can't tell that it exists.
-pub fn sheet(db: State, user: User, id: Str) -> (Text, Sheet) {
-  if db.sheets.get(id) is some(stored) and open(user, stored) is some(found) {
-    return (stored.owner, found)
+pub data VisibleSheet { id: Text, counter_id: Text, sheet: Sheet }
+
+pub fn visible_sheets(db: State, user: User) -> List<VisibleSheet> {
+  ids = if is_planner(user) {
+    db.sheets.all().keys()
+  } else {
+    db.sheets.all_with_key(it => it.counter, user.id).keys()
   }
 
-  fail calls.not_found("There's no such sheet.")
+  ids.filter_map(id => find_sheet(db, user, id))
+}
+
+fn find_sheet(db: State, user: User, id: Str) -> VisibleSheet? {
+  stored = try db.sheets.get(id)
+  VisibleSheet { id, counter_id: stored.owner, sheet: try open(user, stored) }
+}
+
+// Returns the counter's id and the sheet. Someone who may not see it can't tell that it exists.
+pub fn sheet(db: State, user: User, id: Str) -> (Text, Sheet) {
+  found = find_sheet(db, user, id) else fail calls.not_found("There's no such sheet.")
+  (found.counter_id, found.sheet)
 }
 
 // The same, for someone who means to do `action`. If they may not, the page shows them why.

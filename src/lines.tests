@@ -8,11 +8,11 @@ with scenarios
 
 test "a planner adds a line, and a counter sees its stops in order" with test_tabs {
   play(() => {
-    counter = joined("ann").open_tab("/")
+    counter = joined("ann").open_tab("/lines")
     expect counter.has_text(css("main"), "There are no lines yet.")
     expect not counter.is_visible("Add a line")
 
-    planner = signed_in("admin").open_tab("/")
+    planner = signed_in("admin").open_tab("/lines")
     planner.click("Add a line")
     planner.type("Name", "Blue")
     planner.type("Color", "blue")

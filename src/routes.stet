@@ -7,6 +7,7 @@ import ./lines
 import ./people
 import ./reset
 import ./reviews
+import ./sheet_list
 import ./sheet_page
 import ./sheets
 import ./state { database }
@@ -24,6 +25,7 @@ pub fn add(edit router: backend.Router) {
   people.add_routes(edit router)
   reset.add_routes(edit router)
   reviews.add_routes(edit router)
+  sheet_list.add_routes(edit router)
   sheet_page.add_routes(edit router)
   sheets.add_routes(edit router)
   backend.add_sign_out(edit router, database)

@@ -9,6 +9,7 @@ import ./line_screens
 import ./people_screen
 import ./reset_screens
 import ./sheet_screen
+import ./sheets_screen
 import ./welcome { Welcome }
 
 const config = site.Config {}

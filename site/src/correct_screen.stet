@@ -22,7 +22,9 @@ view CorrectScreen(id: Text) at "/sheets/{id}/correct" in Shell {
   </hgroup>
   <ReturnNotice latest={@latest}/>
   if not @page.allowed.has(:correct) {
-    <p class="alert warning">"A sheet can only be corrected by its counter, and not while it's accepted."</p>
+    <p class="alert warning">
+      "A sheet can only be corrected by its counter, and not while it's accepted."
+    </p>
   }
   <form
     class="full-form"
@@ -36,7 +38,15 @@ view CorrectScreen(id: Text) at "/sheets/{id}/correct" in Shell {
   >
     <drafts.Autosave name="correction"/>
     <CountFields figures={edit @draft} line={@page.line} direction={@page.route.direction}>
-      <button type="button" on.click={form.reset(); router.push("/sheets/{id}")}>"Cancel"</button>
+      <button
+        type="button"
+        on.click={
+          form.reset()
+          router.push("/sheets/{id}")
+        }
+      >
+        "Cancel"
+      </button>
       <button class="primary">"Hand in again"</button>
     </CountFields>
   </form>

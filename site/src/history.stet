@@ -8,7 +8,10 @@ import ./words
 // Lists what the counter changed between two versions.
 fn changes(stops: [Text], was: Figures, now: Figures) -> List<Text> {
   var found = List<Text>()
-  if was.date != now.date { found.push("Date: {words.day(was.date)} → {words.day(now.date)}") }
+  if was.date != now.date {
+    found.push("Date: {words.day(was.date)} → {words.day(now.date)}")
+  }
+
   if was.departure != now.departure {
     found.push("Time: {words.clock(was.departure)} → {words.clock(now.departure)}")
   }
@@ -35,17 +38,27 @@ pub view History(page: SheetPage, stops: [Text], shown_number: Int) {
       <li>
         <p>
           "{page.counter} handed in "
-          <a href="/sheets/{page.standing.id}?version={version.number}" aria-current={if version.number == shown_number { "true" }}>
+          <a
+            href="/sheets/{page.standing.id}?version={version.number}"
+            aria-current={if version.number == shown_number { "true" }}
+          >
             if version.number == 1 { "the original" } else { "version {version.number}" }
           </a>
         </p>
         <RelativeTime at={version.handed_in_at} is_past={true} class="muted"/>
         if version.number > 1 {
-          for i, change in changes(stops, page.versions[version.number - 2].figures, version.figures) key i {
+          for i, change in changes(
+            stops,
+            page.versions[version.number - 2].figures,
+            version.figures,
+          )
+              key i {
             <small>{change}</small>
           }
         }
-        if not version.figures.note.is_blank() { <blockquote class="remark">{version.figures.note}</blockquote> }
+        if not version.figures.note.is_blank() {
+          <blockquote class="remark">{version.figures.note}</blockquote>
+        }
       </li>
     }
   </ol>

@@ -35,8 +35,9 @@ pub view Shell(children: view()) in Layout {
     <header>
       <a class="brand" href="/"><Icon name={icons.tram_front}/>"Ons and Offs"</a>
       <nav>
+        <NavLink section="sheets" href="/"><Icon name={icons.clipboard_list}/>"Sheets"</NavLink>
         <NavLink section="count" href="/count"><Icon name={icons.tally_5}/>"Count"</NavLink>
-        <NavLink section="" href="/"><Icon name={icons.route}/>"Lines"</NavLink>
+        <NavLink section="lines" href="/lines"><Icon name={icons.route}/>"Lines"</NavLink>
         if @is_planner {
           <NavLink section="people" href="/people"><Icon name={icons.users}/>"People"</NavLink>
         }
@@ -57,7 +58,7 @@ pub view Shell(children: view()) in Layout {
 
 // `section` is the first segment of the addresses for which the link is marked.
 view NavLink(section: Str, children: view(), ...a) {
-  live is_current = (router.segments().first() else "") == section
+  live is_current = (router.segments().first() else "sheets") == section
 
   <a aria-current={if @is_current { "page" }} ...>
     children()

@@ -8,7 +8,7 @@ import ../../src/lines { LineDetails, ListedLine }
 import ./layout { Field, Shell }
 import ./line_views { LineBadge, StopStrip }
 
-view LinesScreen() at "/" in Shell {
+view LinesScreen() at "/lines" in Shell {
   live all_lines = await Server.lines.list()
   live is_planner = await Server.account.is_planner()
 
@@ -48,7 +48,7 @@ view NewLineScreen() at "/lines/new" in Shell {
     key={1}
     on.submit={
       _ = await Server.lines.add(form)
-      router.push("/")
+      router.push("/lines")
     }
   >
     <LineFields details={edit @draft}/>
@@ -79,7 +79,7 @@ view LineFields(edit details: Draft<LineDetails>) {
     </small>
   </div>
   <footer>
-    <button type="button" on.click={router.push("/")}>"Cancel"</button>
+    <button type="button" on.click={router.push("/lines")}>"Cancel"</button>
     <button class="primary">"Save"</button>
   </footer>
 }

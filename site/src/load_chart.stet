@@ -20,7 +20,7 @@ pub view LoadChart(stops: [Text], color: Color, counts: Counts, repair: Repair =
         scale={@scale}
         counted={load}
         repaired={if stop == @last { load } else { @repaired[stop] }}
-        is_fault={load < 0 or (stop == @last and load != 0)}
+        is_fault={loads.is_fault(@counted, stop)}
       />
     }
     if repair.missed_ons > 0 {

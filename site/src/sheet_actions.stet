@@ -36,14 +36,22 @@ pub view SheetActions(standing: Standing, allowed: [Action]) {
         </button>
       }
       if allowed.has(:send_back) {
-        <button on.click={@is_returning = true}><Icon name={icons.undo_2}/>"Return to counter"</button>
+        <button on.click={@is_returning = true}>
+          <Icon name={icons.undo_2}/>"Return to counter"
+        </button>
       }
       if allowed.has(:correct) {
-        <a class="button" class.primary={standing.status is :returned} href="/sheets/{standing.id}/correct">
+        <a
+          class="button"
+          class.primary={standing.status is :returned}
+          href="/sheets/{standing.id}/correct"
+        >
           <Icon name={icons.pencil}/>"Correct"
         </a>
       }
-      if allowed.has(:withdraw) { <button class="ghost" on.click={withdraw()}>"Withdraw"</button> }
+      if allowed.has(:withdraw) {
+        <button class="ghost" on.click={withdraw()}>"Withdraw"</button>
+      }
     </div>
   }
   if @is_returning {
@@ -55,8 +63,15 @@ pub view SheetActions(standing: Standing, allowed: [Action]) {
         }
       >
         <h2>"Return this sheet"</h2>
-        if standing.status is :accepted { <p>"The trip will leave the report until it's accepted again."</p> }
-        <div><label>"What should the counter look at?" <textarea name="reason" required autofocus></textarea></label></div>
+        if standing.status is :accepted {
+          <p>"The trip will leave the report until it's accepted again."</p>
+        }
+        <div>
+          <label>
+            "What should the counter look at?"
+            <textarea name="reason" required autofocus></textarea>
+          </label>
+        </div>
         <footer>
           <button type="button" on.click={@is_returning = false}>"Cancel"</button>
           <button class="primary">"Return it"</button>

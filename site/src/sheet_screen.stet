@@ -32,7 +32,10 @@ view SheetScreen(id: Text, version: Int? = none) at "/sheets/{id}" in Shell {
     <ReturnNotice latest={@latest}/>
   } else {
     <p class="alert warning">
-      <span>"This is version {@shown.number} of {@latest.number}. "<a href="/sheets/{id}">"See the latest"</a></span>
+      <span>
+        "This is version {@shown.number} of {@latest.number}. "
+        <a href="/sheets/{id}">"See the latest"</a>
+      </span>
     </p>
   }
   <div class="sheet">
@@ -57,7 +60,9 @@ fn accepted_repair(version: ShownVersion) -> Repair? {
 
 pub view ReturnNotice(latest: ShownVersion) {
   if latest.decisions.last() is some(decision) and decision.verdict is :returned(reason) {
-    <p class="alert danger returned"><span><strong>"{decision.by_name} returned this sheet: "</strong>{reason}</span></p>
+    <p class="alert danger returned">
+      <span><strong>"{decision.by_name} returned this sheet: "</strong>{reason}</span>
+    </p>
   }
 }
 
@@ -68,11 +73,15 @@ view Assessment(page: SheetPage, shown: ShownVersion, stops: [Text], repair: Rep
   <aside class="card stack">
     <div class="row">
       <h2>"What the check found"</h2>
-      if @is_latest { <span class="end"><StatusBadge status={page.standing.status}/></span> }
+      if @is_latest {
+        <span class="end"><StatusBadge status={page.standing.status}/></span>
+      }
     </div>
     <Faults stops={stops} counts={shown.figures.counts}/>
     if repair.is_needed() {
-      <h2>if accepted_repair(shown) is none { "Proposed repair" } else { "Accepted repair" }</h2>
+      <h2>
+        if accepted_repair(shown) is none { "Proposed repair" } else { "Accepted repair" }
+      </h2>
       <Additions stops={stops} counts={shown.figures.counts} repair={repair}/>
     }
     <SheetActions standing={page.standing} allowed={if @is_latest { page.allowed } else { [] }}/>

@@ -15,4 +15,4 @@ table tone(status: Status) -> Literal {
   :withdrawn => "muted"
 }
 
-pub view StatusBadge(status: Status) {<span class="badge {tone(status)}">{label(status)}</span>}
+pub view StatusBadge(status: Status) { <span class="badge {tone(status)}">{label(status)}</span> }

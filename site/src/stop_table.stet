@@ -15,6 +15,7 @@ data StopRow {
   added_ons: Int,
   added_offs: Int,
   load: Int,
+  is_fault: Bool,
   repaired: Int,
 }
 
@@ -30,6 +31,7 @@ fn stop_rows(stops: [Text], counts: Counts, repair: Repair) -> List<StopRow> {
     added_ons: repair.ons_at(i),
     added_offs: repair.offs_at(i, counts.size),
     load: counted[i],
+    is_fault: loads.is_fault(counted, i),
     repaired: repaired[i],
   })
 }
@@ -52,11 +54,10 @@ pub view StopTable(stops: [Text], counts: Counts, repair: Repair) {
 
   <data_table.Table table={@table} label="Figures for each stop" cards={false} class="snug">
     view cell(row, field) {
-      is_fault = row.load < 0 or (row.position == counts.size - 1 and row.load != 0)
       match field {
         "ons" => <Figure counted={row.ons} added={row.added_ons}/>
         "offs" => <Figure counted={row.offs} added={row.added_offs}/>
-        "load" => <span class.fault={is_fault}>{words.signed(row.load)}</span>
+        "load" => <span class.fault={row.is_fault}>{words.signed(row.load)}</span>
         "repaired" => <span class.repaired={row.repaired != row.load}>"{row.repaired}"</span>
         else => "{row.stop}"
       }

@@ -6,7 +6,7 @@ import server/private_rows { Private }
 import ../share/line { Line }
 import ../share/review { Action, Status }
 import ./roles { Role }
-import ./sheet { Sheet }
+import ./sheet { Sheet, TripKey }
 import ./state { State }
 
 // Everyone who is signed in may see every line.
@@ -37,6 +37,22 @@ pub fn visible_sheets(db: State, user: User) -> List<VisibleSheet> {
   }
 
   ids.filter_map(id => find_sheet(db, user, id))
+}
+
+// Returns the id of the sheet that has waited longest, of those that this user may review.
+pub fn next_to_review(db: State, user: User) -> Text? {
+  if not is_planner(user) { return none }
+  for row in db.sheets.all_by(it => it.waiting_since) {
+    if row.value().owner != user.id { return row.key() }
+  }
+
+  none
+}
+
+// Returns the id of the accepted sheet for this trip, if there is one and the user may see it.
+pub fn accepted_for(db: State, user: User, trip: TripKey) -> Text? {
+  (id, stored) = try db.sheets.find(it => it.accepted_trip, trip)
+  if open(user, stored) is none { none } else { id }
 }
 
 fn find_sheet(db: State, user: User, id: Str) -> VisibleSheet? {

@@ -1,7 +1,10 @@
 // Reviewing and correcting a sheet on the page.
 import test_tabs { css, wait }
 import server/scenarios { becomes_true }
+import ./account { joined }
 import ./main { play }
+import ./sheet_page { SheetPage }
+import ./sheets
 import ./team { Team, balanced, faulty, figures }
 
 with scenarios, test_tabs
@@ -97,5 +100,41 @@ test "a counter withdraws a sheet, and hands it in again once though the reply i
     wait(45s)
     expect ann.is_visible("Waiting")
       and ann.texts(css(".history small")) == ["The figures are the same."]
+  })
+}
+
+test "a planner is led to the sheet that has waited longest, passing over their own" {
+  play(() => {
+    crew = Team()
+    _ = crew.pat.send(Server.sheets.hand_in(crew.route, figures(faulty, departure: "05:00")))
+    corrected = crew.hand_in(figures(faulty, departure: "06:00"))
+    (second, first) =
+      (crew.hand_in(figures(faulty)), crew.hand_in(figures(faulty, departure: "07:00")))
+    wait(1m)
+    crew.correct(corrected, figures(balanced, departure: "06:00"))
+
+    pat = crew.pat.open_tab("/sheets/{first}")
+    for next in [second, corrected] {
+      pat.click("Accept")
+      pat.click("Review the next sheet")
+      expect pat.address() == "/sheets/{next}"
+    }
+
+    pat.click("Accept")
+    expect not pat.is_visible("Review the next sheet")
+  })
+}
+
+test "a planner is shown the sheet that was accepted for the same trip, and another counter isn't" {
+  play(() => {
+    (crew, bo) = (Team(), joined("bo"))
+    (anns, bos) =
+      (crew.hand_in(figures(faulty)), bo.send(Server.sheets.hand_in(crew.route, figures(balanced))))
+    crew.accept(anns)
+    expect bo.send(Server.sheet_page.get(bos))
+      is SheetPage { accepted_instead: none, next_to_review: none, .. }
+    pat = crew.pat.open_tab("/sheets/{bos}")
+    pat.click("Another sheet")
+    expect pat.address() == "/sheets/{anns}" and not pat.is_visible("Another sheet")
   })
 }

@@ -13,7 +13,8 @@ pub data Decision { version: Int, verdict: Verdict, by_id: Text, at: Moment }
 pub data Sheet { route: Route, versions: List<Version>, decisions: List<Decision> = [] }
   where not versions.is_empty()
 
-pub fn Sheet.figures(self) -> read Figures { @versions[@versions.size - 1].figures }
+pub fn Sheet.latest(self) -> read Version { @versions[@versions.size - 1] }
+pub fn Sheet.figures(self) -> read Figures { @latest().figures }
 
 // The latest decision, unless the counter has handed in new figures since.
 pub fn Sheet.verdict(self) -> Verdict? {

@@ -24,10 +24,13 @@ pub data SheetPage {
   counter: Text,
   versions: List<ShownVersion>,
   allowed: List<Action>,
+  accepted_instead: Text?,  // The id of another sheet for the same trip.
+  next_to_review: Text?,
 } where not versions.is_empty()
 
 export query get(user: User, db: State, id: Text) -> SheetPage {
   (counter_id, sheet) = access.sheet(db, user, id)
+  accepted_id = access.accepted_for(db, user, sheet.trip_key())
   SheetPage {
     standing: sheet.standing(id),
     route: sheet.route,
@@ -35,6 +38,8 @@ export query get(user: User, db: State, id: Text) -> SheetPage {
     counter: account.name_of(db, counter_id),
     versions: List.filled_by(sheet.versions.size, index => shown_version(db, sheet, index + 1)),
     allowed: access.allowed(user, counter_id, sheet.status()),
+    accepted_instead: if accepted_id == id { none } else { accepted_id },
+    next_to_review: access.next_to_review(db, user),
   }
 }
 

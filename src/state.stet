@@ -12,12 +12,13 @@ import ./sheet_rules
 pub type UserName = Text
   where not it.is_blank() and it.char_count() <= 100, "Enter a name of up to 100 characters."
 
-pub data SheetIndexes { counter: store.Index<Text>, accepted_trip: store.Index<TripKey> }
+pub data SheetIndexes { counter: store.Index<Text>, waiting_since: store.Index<Moment>, accepted_trip: store.Index<TripKey> }
 
 pub SheetIndexes is store.Indexes<Text, Private<Sheet>> {
   fn add_keys(edit self, _id: Text, stored: Private<Sheet>) {
     @counter.add(stored.owner)
     saved = stored.read_for_index(@accepted_trip)
+    if saved.status() is :waiting { @waiting_since.add(saved.latest().handed_in_at) }
 
     // The store refuses a second row with this key, so no trip is counted twice.
     if saved.status() is :accepted { @accepted_trip.add_unique(saved.trip_key()) }

@@ -1,4 +1,5 @@
 // One sheet: its load, what's wrong with it, the repair, and what has been decided.
+import icons { Icon }
 import ../../share/loads { Counts }
 import ../../share/repair { Repair }
 import ../../share/trip
@@ -85,7 +86,22 @@ view Assessment(page: SheetPage, shown: ShownVersion, stops: [Text], repair: Rep
       <Additions stops={stops} counts={shown.figures.counts} repair={repair}/>
     }
     <SheetActions standing={page.standing} allowed={if @is_latest { page.allowed } else { [] }}/>
+    if @is_latest { <NextStep page={page}/> }
   </aside>
+}
+
+view NextStep(page: SheetPage) {
+  if page.accepted_instead is some(id) {
+    <p class="alert warning">
+      <span><a href="/sheets/{id}">"Another sheet"</a>" for this trip has been accepted, and only one can be."</span>
+    </p>
+  }
+  if page.standing.status is :waiting and page.allowed.has(:correct) {
+    <p class="muted">"You counted this trip, so someone else will review it. You can correct it until then."</p>
+  }
+  if not page.allowed.has(:accept) and page.next_to_review is some(id) {
+    <a class="button primary" href="/sheets/{id}">"Review the next sheet"<Icon name={icons.arrow_right}/></a>
+  }
 }
 
 view Totals(counts: Counts, repair: Repair, capacity: Int) {

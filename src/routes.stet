@@ -5,6 +5,7 @@ import ./account
 import ./account_mail
 import ./lines
 import ./people
+import ./report
 import ./reset
 import ./reviews
 import ./sheet_list
@@ -23,6 +24,7 @@ pub fn add(edit router: backend.Router) {
   account.add_routes(edit router)
   lines.add_routes(edit router)
   people.add_routes(edit router)
+  report.add_routes(edit router)
   reset.add_routes(edit router)
   reviews.add_routes(edit router)
   sheet_list.add_routes(edit router)

@@ -12,7 +12,11 @@ import ./sheet_rules
 pub type UserName = Text
   where not it.is_blank() and it.char_count() <= 100, "Enter a name of up to 100 characters."
 
-pub data SheetIndexes { counter: store.Index<Text>, waiting_since: store.Index<Moment>, accepted_trip: store.Index<TripKey> }
+pub data SheetIndexes {
+  counter: store.Index<Text>,
+  waiting_since: store.Index<Moment>,
+  accepted_trip: store.Index<TripKey>,
+}
 
 pub SheetIndexes is store.Indexes<Text, Private<Sheet>> {
   fn add_keys(edit self, _id: Text, stored: Private<Sheet>) {

@@ -93,14 +93,21 @@ view Assessment(page: SheetPage, shown: ShownVersion, stops: [Text], repair: Rep
 view NextStep(page: SheetPage) {
   if page.accepted_instead is some(id) {
     <p class="alert warning">
-      <span><a href="/sheets/{id}">"Another sheet"</a>" for this trip has been accepted, and only one can be."</span>
+      <span>
+        <a href="/sheets/{id}">"Another sheet"</a>
+        " for this trip has been accepted, and only one can be."
+      </span>
     </p>
   }
   if page.standing.status is :waiting and page.allowed.has(:correct) {
-    <p class="muted">"You counted this trip, so someone else will review it. You can correct it until then."</p>
+    <p class="muted">
+      "You counted this trip, so someone else will review it. You can correct it until then."
+    </p>
   }
   if not page.allowed.has(:accept) and page.next_to_review is some(id) {
-    <a class="button primary" href="/sheets/{id}">"Review the next sheet"<Icon name={icons.arrow_right}/></a>
+    <a class="button primary" href="/sheets/{id}">
+      "Review the next sheet"<Icon name={icons.arrow_right}/>
+    </a>
   }
 }
 

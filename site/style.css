@@ -5,6 +5,8 @@
 
 :root {
   --counted: light-dark(#4a86c2, #4f8cc9);
+  --busiest: light-dark(#12385f, #b5dafc);
+  --fullest: light-dark(#dbe8f5, #263a4f);
   --added: light-dark(#f5b83d, #e0a52e);
 }
 
@@ -39,6 +41,8 @@
 .legend li { display: flex; gap: 0.4rem; align-items: center; margin: 0; color: var(--muted-foreground); font-size: 0.8125rem }
 .legend li::before { content: ""; width: 0.75rem; height: 0.75rem; border-radius: 2px; background: var(--swatch) }
 .legend .counted { --swatch: var(--counted) }
+.legend .busiest { --swatch: var(--busiest) }
+.legend .fullest { --swatch: var(--fullest) }
 .legend .fault { --swatch: var(--destructive) }
 .legend .added { --swatch: var(--added) }
 

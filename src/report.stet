@@ -9,8 +9,15 @@ import ./state { State }
 
 pub data PeriodReport { key period: Period, crowding: Crowding }
 
-// `periods` leaves out those that had no trips.
-pub data RouteReport { route: Route, line: Line, crowding: Crowding, periods: List<PeriodReport> }
+// `periods` leaves out those that had no trips. `is_busiest` is true of each route that ties for
+// the highest average load.
+pub data RouteReport {
+  route: Route,
+  line: Line,
+  crowding: Crowding,
+  periods: List<PeriodReport>,
+  is_busiest: Bool = false,
+}
 
 // The route whose busiest stretch has the highest average load is first. One that has no accepted
 // trips is left out.
@@ -26,6 +33,10 @@ export query routes(planner: Staff, db: State, covering: Survey) -> List<RouteRe
   }
 
   reports.sort_with((a, b) => is_busier(a.crowding, b.crowding))
+  for i in 0..reports.size {
+    reports[i].is_busiest = not is_busier(reports[0].crowding, reports[i].crowding)
+  }
+
   reports
 }
 

@@ -1,5 +1,7 @@
 import server/scenarios
+import /share/trip { Route }
 import ./main { play }
+import ./sheets
 import ./team { Team, balanced, faulty, figures }
 
 with scenarios
@@ -32,5 +34,16 @@ test "only accepted trips count, with their repairs and their latest figures" {
 test "a counter can't read the report" {
   play(() => {
     expect Team().ann.send(Server.report.routes(Survey {})) fails e and e.kind is :forbidden
+  })
+}
+
+test "two routes with the same average are both the busiest" {
+  play(() => {
+    crew = Team()
+    crew.accept(crew.hand_in(figures(balanced)))
+    crew.accept(crew.hand_in(figures(balanced, departure: "09:00")))
+    way_back = Route { ..crew.route, direction: :inbound }
+    crew.accept(crew.ann.send(Server.sheets.hand_in(way_back, figures(balanced))))
+    expect crew.pat.send(Server.report.routes(Survey {})).map(it => it.is_busiest) == [true, true]
   })
 }

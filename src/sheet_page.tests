@@ -49,7 +49,7 @@ test "the chart draws the counted loads to scale, with the repair on top" {
     expect tab.texts(css(".marker[x='20%']")) == ["+3 on"]
     expect tab.texts(css(".marker[x='80%']")) == ["+5 off"]
 
-    // The scale runs from 10 down to -3, in the 180 pixels below y = 50.
+    // The scale runs from 8 down to -3, in the 180 pixels below y = 50.
     for (bar, top, people) in [
       ("rect.counted[x^='0.8']", 4.0, 4.0),
       ("rect.fault[x^='40.']", 0.0, 3.0),
@@ -57,8 +57,8 @@ test "the chart draws the counted loads to scale, with the repair on top" {
       ("rect.added[x^='60.']", 8.0, 3.0),
     ] {
       (y, height) = measures(tab, bar)
-      expect (y - (50.0 + (10.0 - top) * 180.0 / 13.0)).abs() < 0.01
-      expect (height - people * 180.0 / 13.0).abs() < 0.01
+      expect (y - (50.0 + (8.0 - top) * 180.0 / 11.0)).abs() < 0.01
+      expect (height - people * 180.0 / 11.0).abs() < 0.01
     }
   })
 }

@@ -7,6 +7,7 @@ import ./correct_screen
 import ./count_screens
 import ./line_screens
 import ./people_screen
+import ./report_screen
 import ./reset_screens
 import ./sheet_screen
 import ./sheets_screen

@@ -37,6 +37,11 @@ pub view Shell(children: view()) in Layout {
       <nav>
         <NavLink section="sheets" href="/"><Icon name={icons.clipboard_list}/>"Sheets"</NavLink>
         <NavLink section="count" href="/count"><Icon name={icons.tally_5}/>"Count"</NavLink>
+        if @is_planner {
+          <NavLink section="report" href="/report">
+            <Icon name={icons.chart_column}/>"Report"
+          </NavLink>
+        }
         <NavLink section="lines" href="/lines"><Icon name={icons.route}/>"Lines"</NavLink>
         if @is_planner {
           <NavLink section="people" href="/people"><Icon name={icons.users}/>"People"</NavLink>

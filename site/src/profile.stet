@@ -18,12 +18,12 @@ pub fn Scale.covering(loads: [Int]) -> Scale {
   Scale { low, high: high.ceil_div(step) * step, step }
 }
 
-// Returns the least of 1, 2, 5, 10, 20 and so on that cuts `span` into at most five parts.
+// Returns the least of 1, 2, 5, 10, 20 and so on that cuts `span` into at most six parts.
 fn round_step(span: Int) -> Int {
   var power = 1
   loop {
     for factor in [1, 2, 5] {
-      if span <= 5 * factor * power { return factor * power }
+      if span <= 6 * factor * power { return factor * power }
     }
 
     power *= 10

@@ -15,3 +15,11 @@ pub fn clock(at: time.TimeOfDay) -> Text { "{at.hour.zero_pad(2)}:{at.minute.zer
 pub fn day(date: time.Date) -> Text {
   "{locale.weekday_name(date.weekday(), short: true)}, {locale.date(date)}"
 }
+
+// These two round a half upward. They work in whole numbers, since a float might round it down.
+pub fn average(total: Int, count: Int) -> Text {
+  tenths = (20 * total + count) / (2 * count)
+  "{tenths / 10}.{tenths % 10}"
+}
+
+pub fn percent(part: Int, whole: Int) -> Text { "{(200 * part + whole) / (2 * whole)}%" }

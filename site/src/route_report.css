@@ -1,0 +1,1 @@
+.headline { font-size: 1.5rem }

@@ -14,6 +14,10 @@ pub fn line(db: State, id: Str) -> Line {
   db.lines.get(id) else fail calls.not_found("There's no such line.")
 }
 
+pub fn line_of(db: State, saved: Sheet) -> Line {
+  db.lines.get(saved.route.line_id) else panic("a sheet's line is never removed")
+}
+
 pub fn is_planner(user: User) -> Bool { user.role >= Role.planner.rank() }
 
 // No query or mutation has any other way to look inside a sheet, as main.stet claims.

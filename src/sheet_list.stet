@@ -68,7 +68,7 @@ export query list(user: User, db: State, asked: Pile?, query: Query) -> SheetLis
 
 fn row_for(db: State, visible: VisibleSheet) -> SheetRow {
   VisibleSheet { id, counter_id, sheet } = visible
-  (line, figures) = (access.line(db, sheet.route.line_id), sheet.figures())
+  (line, figures) = (access.line_of(db, sheet), sheet.figures())
   SheetRow {
     id,
     line: line.name,

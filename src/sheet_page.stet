@@ -34,7 +34,7 @@ export query get(user: User, db: State, id: Text) -> SheetPage {
   SheetPage {
     standing: sheet.standing(id),
     route: sheet.route,
-    line: access.line(db, sheet.route.line_id),
+    line: access.line_of(db, sheet),
     counter: account.name_of(db, counter_id),
     versions: List.filled_by(sheet.versions.size, index => shown_version(db, sheet, index + 1)),
     allowed: access.allowed(user, counter_id, sheet.status()),

@@ -42,7 +42,7 @@ export mutation correct(
   figures = change.over(sheet.figures())
   if figures == sheet.figures() and sheet.status() is :waiting { return figures }
 
-  check_figures(figures, access.line(db, sheet.route.line_id), tx.now)
+  check_figures(figures, access.line_of(db, sheet), tx.now)
   sheet.versions.push(Version { figures, handed_in_at: tx.now })
   db.sheets.put(id, Private(counter_id, sheet))
   figures

@@ -1,4 +1,5 @@
 // The busiest stretch on the network, and on each route.
+import icons { Icon }
 import time
 import ../../share/survey { Days, Period, Survey }
 import ../../share/trip { Direction, Route }
@@ -25,6 +26,7 @@ view ReportScreen(
   <title>"Busiest stretch"</title>
   <header>
     <hgroup><h1>"Busiest stretch"</h1><p>"Across accepted trips, with their repairs"</p></hgroup>
+    <a class="button" href="/accepted-trips.csv" download><Icon name={icons.download}/>"Download all accepted trips"</a>
   </header>
   <div class="filters">
     <Field label="From" type="date" value={edit @from}/>

@@ -1,0 +1,27 @@
+import server/scenarios { anonymous }
+import ./main { play }
+import ./team { Team, balanced, faulty, figures }
+
+with scenarios
+
+test "the download has each accepted trip, with its repair beside the counted figures" {
+  play(() => {
+    crew = Team()
+    crew.accept(crew.hand_in(figures(faulty)))
+    _ = crew.hand_in(figures(balanced, departure: "08:30"))
+    expect crew.pat.get("/accepted-trips.csv").body.lines()[1..] == [
+      "Green,Airport,2027-03-01,08:15:00,1,Harbor,4,0,0,0,4",
+      "Green,Airport,2027-03-01,08:15:00,2,Market,1,6,3,0,2",
+      "Green,Airport,2027-03-01,08:15:00,3,Museum,0,2,0,0,0",
+      "Green,Airport,2027-03-01,08:15:00,4,College,9,1,0,0,8",
+      "Green,Airport,2027-03-01,08:15:00,5,Airport,0,3,0,5,0",
+    ]
+  })
+}
+
+test "only a planner can download it" {
+  play(() => {
+    expect Team().ann.get("/accepted-trips.csv").status() == 403
+    expect anonymous().get("/accepted-trips.csv").status() == 401
+  })
+}

@@ -31,5 +31,5 @@
 
 ### Lines and the report
 - Only a planner can add or change a line, and no line is ever removed.
-- Once a line has sheets, no stop can be added, removed or moved in an edit. Its name can still be corrected.
+- An edit can correct a stop's name, but can't add, remove or move a stop, since a trip may be being counted at that moment. For new stops, a planner retires the line and copies it.
 - The busiest stretch is worked out from the repaired loads of accepted trips, and from no others.

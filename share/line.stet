@@ -13,14 +13,36 @@ pub type Stops = List<Text> where 2 <= it.size <= max_stops, "A line has from 2 
 
 pub type Color = green | blue | red | orange | purple | teal | pink | gray
 
-// `capacity` is how many people one tram can carry. A retired line takes no new sheets.
+// `capacity` is how many people one tram can carry. A retired line only takes sheets for the
+// days on which it still ran.
 pub data Line {
   name: LineName,
   color: Color,
   capacity: Capacity,
   stops: Stops,
-  is_retired: Bool = false,
+  retired_at: Moment? = none,
 }
 
 // Everyone who is signed in may see all of a line, so the saved row is sent as it is.
 pub Line is Json
+
+pub fn Line.is_retired(self) -> Bool { @retired_at is not none }
+
+// A line's replacement may have the same name, so this tells them apart.
+pub fn Line.title(self) -> Text {
+  if @is_retired() { "{@name} (retired)" } else { @name }
+}
+
+// Counts go by a stop's position, both on saved sheets and on trips that are being counted now. So
+// a stop's name can be corrected, but no name may leave its position and turn up at another.
+pub fn are_same_stops(was: [Text], now: [Text]) -> Bool {
+  if was.size != now.size { return false }
+  var gone = List<Text>(), arrived = List<Text>()
+  for i, name in was {
+    if now[i] == name { continue }
+    gone.push(name)
+    arrived.push(now[i])
+  }
+
+  not gone.any(name => arrived.has(name))
+}

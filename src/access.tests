@@ -71,7 +71,13 @@ fn set_up_users(name: Str) -> Customer {
   Customer {
     people: [user],
     staff: [copy admin, copy planner],  // They may see every user's data.
-    staff_only: ["/_calls/people/*", "/_calls/lines/add", "/_calls/reviews/*", "/_calls/report/*", "/accepted-trips.csv"],
+    staff_only: [
+      "/_calls/people/*",
+      "/_calls/lines/* except /_calls/lines/list /_calls/lines/one",
+      "/_calls/reviews/*",
+      "/_calls/report/*",
+      "/accepted-trips.csv",
+    ],
     refused: [(signed_out, "/_calls/account/my_name"), (planner, only_for_admins)],
     leavers: [(leaver, admin.new_call(Server.people.set_disabled(leaver_id, true)))],
   }

@@ -41,7 +41,7 @@ fn accepted_trips(db: State, user: User) -> csv.Writer {
 fn write_trip(edit file: csv.Writer, line: Line, sheet: Sheet, repair: Repair) {
   (figures, direction) = (sheet.figures(), sheet.route.direction)
   which: List<Text> = [
-    line.name,
+    line.title(),
     trip.destination(line, direction),
     "{figures.date}",
     "{figures.departure}",

@@ -1,5 +1,5 @@
 // The lines that counters ride, which planners set up.
-import calls
+import calls { Edit }
 import unicode
 import server/backend { Staff, Tx, User }
 import ../share/line { Capacity, Color, Line, LineName, Stops }
@@ -9,7 +9,13 @@ import ./state { State }
 pub data ListedLine { key id: Text, line: Line }
 
 // A line as a planner types it, with one stop on each row of `stops`.
-pub data LineDetails { name: LineName, color: Color = :green, capacity: Capacity, stops: Text }
+pub data LineDetails {
+  name: LineName,
+  color: Color = :green,
+  capacity: Capacity,
+  stops: Text,
+  is_retired: Bool = false,
+}
 
 // Lines are in the order that they were added.
 export query list(_user: User, db: State) -> List<ListedLine> {
@@ -18,24 +24,66 @@ export query list(_user: User, db: State) -> List<ListedLine> {
 
 export query one(_user: User, db: State, id: Text) -> Line { access.line(db, id) }
 
+// What a planner's form starts from. Without an id, that's nothing.
+export query details(_planner: Staff, db: State, id: Text?) -> LineDetails? {
+  details_of(access.line(db, try id))
+}
+
 export mutation add(_planner: Staff, edit db: State, edit tx: Tx, details: LineDetails) -> Text {
-  id = tx.new_id()
-  check_name_is_free(db, id, details.name)
-  db.lines.insert(id, read_line(details))
+  (id, added) = (tx.new_id(), read_line(details, retired_at: tx.now))
+  check_name_is_free(db, id, added)
+  db.lines.insert(id, added)
   id
 }
 
-fn check_name_is_free(db: State, id: Str, name: Str) {
+export mutation update(
+  _planner: Staff,
+  edit db: State,
+  edit tx: Tx,
+  id: Text,
+  change: Edit<LineDetails>,
+) -> LineDetails {
+  saved = access.line(db, id)
+  edited = read_line(change.over(details_of(saved)), retired_at: saved.retired_at else tx.now)
+  if not line.are_same_stops(saved.stops, edited.stops) {
+    fail calls.invalid(
+      "Stops can be renamed, but not added, removed or moved. For new stops, retire this line and copy it.",
+      field: "stops",
+    )
+  }
+
+  check_name_is_free(db, id, edited)
+  db.lines.put(id, edited)
+  details_of(edited)
+}
+
+fn check_name_is_free(db: State, id: Str, wanted: Line) {
+  if wanted.is_retired() { return }
   for row in db.lines.all() {
-    if row.key() != id and unicode.name_key(row.value().name) == unicode.name_key(name) {
+    other = row.value()
+    if row.key() != id
+        and not other.is_retired()
+        and unicode.name_key(other.name) == unicode.name_key(wanted.name) {
       fail calls.invalid("Another line has that name.", field: "name")
     }
   }
 }
 
-fn read_line(details: LineDetails) -> Line {
-  LineDetails { name, color, capacity, stops } = details
-  Line { name, color, capacity, stops: read_stops(stops) }
+fn details_of(saved: Line) -> LineDetails {
+  Line { name, color, capacity, stops, .. } = saved
+  LineDetails { name, color, capacity, stops: stops.join("\n"), is_retired: saved.is_retired() }
+}
+
+// `retired_at` is only used if the details say that the line is retired.
+fn read_line(details: LineDetails, retired_at: Moment) -> Line {
+  LineDetails { name, color, capacity, stops, is_retired } = details
+  Line {
+    name,
+    color,
+    capacity,
+    stops: read_stops(stops),
+    retired_at: if is_retired { retired_at } else { none },
+  }
 }
 
 fn read_stops(typed: Str) -> Stops {

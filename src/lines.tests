@@ -1,8 +1,9 @@
+import calls { Edit }
 import test_tabs { css }
-import server/scenarios { anonymous }
+import server/scenarios { anonymous, wait }
 import ./account { joined, signed_in }
 import ./main { play }
-import ./team { green_line }
+import ./team { Team, balanced, figures, green_line }
 
 with scenarios
 
@@ -42,9 +43,69 @@ test "a line needs two stops with short names, and a name of its own" {
   })
 }
 
-test "a counter can't add a line, and a visitor can't see any" {
+test "a counter can't add or edit a line, and a visitor can't see any" {
   play(() => {
-    expect joined("ann").send(Server.lines.add(green_line())) fails e and e.kind is :forbidden
+    crew = Team()
+    expect crew.ann.send(Server.lines.add(green_line())) fails e and e.kind is :forbidden
+    editing = Server.lines.update(crew.route.line_id, Edit.of(green_line(), green_line()))
+    expect crew.ann.send(editing) fails e and e.kind is :forbidden
     expect anonymous().send(Server.lines.list()) fails e and e.kind is :signed_out
+  })
+}
+
+test "a planner corrects a stop's name, but can't move a stop" with test_tabs {
+  play(() => {
+    crew = Team()
+    id = crew.hand_in(figures(balanced))
+    tab = crew.pat.open_tab("/lines")
+    tab.click("Edit Green")
+    tab.type("Stops", "Harbor\nMuseum\nMarket\nCollege\nAirport")
+    tab.click("Save")
+    expect tab.has_text(
+      css(".field-error"),
+      "Stops can be renamed, but not added, removed or moved.",
+    )
+    tab.type("Stops", "Harbor\nFish Market\nMuseum\nCollege\nAirport")
+    tab.click("Save")
+    expect tab.address() == "/lines" and crew.page(id).line.stops[1] == "Fish Market"
+  })
+}
+
+test "a line is retired and copied with a new stop, and still takes trips from when it ran"
+    with test_tabs {
+  play(() => {
+    crew = Team()
+    tab = crew.pat.open_tab("/lines")
+    tab.click("Edit Green")
+    tab.click("This line no longer runs")
+    tab.click("Save")
+    tab.click("Copy Green (retired)")
+    tab.type("Stops", "{tab.value("Stops")}\nCargo")
+    tab.click("Save")
+    expect tab.texts(css(".line-badge")) == ["Green", "Green (retired)"]
+    choices = crew.ann.open_tab("/count")
+    expect choices.is_visible("Green to Cargo")
+      and not choices.is_visible("Green (retired) to Airport")
+    tab.close()
+    choices.close()
+
+    wait(24h)
+    _ = crew.hand_in(figures(balanced, date: "2027-03-01"))
+    expect crew.hand_in(figures(balanced, date: "2027-03-02")) fails e
+      and e.message == "This line had been retired by that day."
+  })
+}
+
+test "a planner's edit doesn't undo one that they haven't seen" {
+  play(() => {
+    crew = Team()
+    id = crew.route.line_id
+    _ = crew.pat.send(Server.lines.update(id, Edit.of(green_line(), LineDetails {
+      ..green_line(),
+      capacity: 90,
+    })))
+
+    late = Edit.of(green_line(), LineDetails { ..green_line(), name: "Lime" })
+    expect crew.pat.send(Server.lines.update(id, late)) fails e and e.code == "changed_elsewhere"
   })
 }

@@ -71,7 +71,7 @@ fn row_for(db: State, visible: VisibleSheet) -> SheetRow {
   (line, figures) = (access.line_of(db, sheet), sheet.figures())
   SheetRow {
     id,
-    line: line.name,
+    line: line.title(),
     color: line.color,
     destination: trip.destination(line, sheet.route.direction),
     date: figures.date,

@@ -17,12 +17,7 @@ export mutation hand_in(
   route: Route,
   figures: Figures,
 ) -> Text {
-  line = access.line(db, route.line_id)
-  if line.is_retired {
-    fail calls.invalid("A planner has retired this line, so it takes no new sheets.")
-  }
-
-  check_figures(figures, line, tx.now)
+  check_figures(figures, access.line(db, route.line_id), tx.now)
   id = tx.new_id()
   first = Version { figures, handed_in_at: tx.now }
   db.sheets.insert(id, Private(user.id, Sheet { route, versions: [first] }))
@@ -68,6 +63,10 @@ fn check_figures(figures: Figures, line: Line, now: Moment) {
 
   if figures.date > time.date(now + furthest_zone) {
     fail calls.invalid("That day hasn't come yet.", field: "date")
+  }
+
+  if line.retired_at is some(retired_at) and figures.date > time.date(retired_at + furthest_zone) {
+    fail calls.invalid("This line had been retired by that day.", field: "date")
   }
 
   // Otherwise one trip could be counted twice, under times that look the same.

@@ -65,9 +65,19 @@ pub State is saved_state.Stored {
     only_own_name = names.all_changes(before.names, (member_id, _, _) => member_id == tx.user_id)
     tx.guard_rule("only a planner can set someone else's name", only_own_name or is_planner)
 
-    by_planner = lines.all_changes(before.lines, (_, _, line) => is_planner and line is not none)
+    by_planner = lines.all_changes(before.lines, (_, _, now) => is_planner and now is not none)
     kept_lines = tx.keeps_rule("only a planner changes a line, and none is removed", by_planner)
     proved require kept_lines
+
+    same_stops = lines.all_changes(
+      before.lines,
+      (_, old_line, new_line) => match (old_line, new_line) {
+        (some(was), some(now)) => line.are_same_stops(was.stops, now.stops)
+        else => true
+      },
+    )
+    kept_order = tx.keeps_rule("a line's stops aren't added, removed or moved", same_stops)
+    proved require kept_order
 
     only_grows = sheets.all_changes(before.sheets, (_, old_row, new_row) => {
       was = old_row else return true
@@ -90,7 +100,8 @@ pub State is saved_state.Stored {
     has_every_stop = sheets.all_new_values(
       before.sheets,
       row => (copy inside(row).route.line_id, inside(row).figures().counts.size),
-      ((line_id, stop_count)) => lines.get(line_id) is some(line) and line.stops.size == stop_count,
+      ((line_id, stop_count)) => lines.get(line_id) is some(ridden)
+        and ridden.stops.size == stop_count,
     )
     kept_stops = tx.keeps_rule("a sheet has figures for each stop of its line", has_every_stop)
     proved require kept_stops

@@ -2,6 +2,7 @@
 // one were weakened.
 import ./sheet { Decision, Version }
 import ./team { figures }
+import /share/line { Stops }
 import /share/repair { Repair }
 import /share/review { Verdict }
 import /share/trip { Route }
@@ -133,4 +134,12 @@ test "the repair that's accepted is the one that was proposed" {
   other = each(Repair {}, Repair { missed_ons: 1, missed_offs: 2 })
   expect rule_against_saving("pat", decided(:accepted(other), "pat"))
     == "the repair that's accepted is the one that was proposed"
+}
+
+test "a line's stops aren't added, removed or moved" {
+  expect broken_rule("pat", db => db.lines.put("green", Line { ..short_line(), stops: ["A", "C"] }))
+    is none
+  stops: Stops = each(["B", "A"], ["A", "B", "C"])
+  expect broken_rule("pat", db => db.lines.put("green", Line { ..short_line(), stops }))
+    == "a line's stops aren't added, removed or moved"
 }

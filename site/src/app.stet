@@ -5,7 +5,8 @@ import ./layout { Layout }
 import ./account_screen
 import ./correct_screen
 import ./count_screens
-import ./line_screens
+import ./line_forms
+import ./lines_screen
 import ./people_screen
 import ./report_screen
 import ./reset_screens

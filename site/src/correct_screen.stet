@@ -17,7 +17,7 @@ view CorrectScreen(id: Text) at "/sheets/{id}/correct" in Shell {
 
   <title>"Correct a sheet"</title>
   <hgroup>
-    <h1><LineBadge name={@page.line.name} color={@page.line.color}/>" Correct a sheet"</h1>
+    <h1><LineBadge name={@page.line.title()} color={@page.line.color}/>" Correct a sheet"</h1>
     <p>"This makes a new version. The figures that you handed in before are kept."</p>
   </hgroup>
   <ReturnNotice latest={@latest}/>

@@ -17,7 +17,8 @@ import ./line_views { LineBadge }
 
 view ChooseTram() at "/count" in Shell {
   live all_lines = await Server.lines.list()
-  live running = @all_lines.filter(listed => not listed.line.is_retired)
+  live running = @all_lines.filter(listed => not listed.line.is_retired())
+  live retired = @all_lines.filter(listed => listed.line.is_retired())
 
   <title>"Count a trip"</title>
   <hgroup><h1>"Count a trip"</h1><p>"Which tram are you on?"</p></hgroup>
@@ -27,15 +28,23 @@ view ChooseTram() at "/count" in Shell {
   <div class="cards">
     for listed in @running { <LineChoice id={listed.id} line={listed.line}/> }
   </div>
+  if not @retired.is_empty() {
+    <details>
+      <summary>"Retired lines"</summary>
+      <div class="cards">
+        for listed in @retired { <LineChoice id={listed.id} line={listed.line}/> }
+      </div>
+    </details>
+  }
 }
 
 view LineChoice(id: Str, line: Line) {
   <article class="card stack">
-    <h2><LineBadge name={line.name} color={line.color}/></h2>
+    <h2><LineBadge name={line.title()} color={line.color}/></h2>
     for direction in Direction.all {
       destination = trip.destination(line, direction)
       path: Href = "/count/{id}/{direction.name}"
-      <a class="choice" href={path} aria-label="{line.name} to {destination}">
+      <a class="choice" href={path} aria-label="{line.title()} to {destination}">
         <span>
           <strong>"To {destination}"</strong>
           <small class="muted">"From {trip.stops_along(line, direction)[0]}"</small>
@@ -60,12 +69,15 @@ view CountScreen(line_id: Text, direction: Direction) at "/count/{line_id}/{dire
   <title>"Count a trip"</title>
   <hgroup>
     <h1>
-      <LineBadge name={@line.name} color={@line.color}/>" to {trip.destination(@line, direction)}"
+      <LineBadge name={@line.title()} color={@line.color}/>
+      " to {trip.destination(@line, direction)}"
     </h1>
     <p>"Count each stop as you reach it. You only need a signal to hand the sheet in."</p>
   </hgroup>
-  if @line.is_retired {
-    <p class="alert warning">"This line has been retired, so it takes no new sheets."</p>
+  if @line.is_retired() {
+    <p class="alert warning">
+      "This line has been retired, so it only takes trips from when it ran."
+    </p>
   }
   <form
     class="full-form"

@@ -26,7 +26,9 @@ view ReportScreen(
   <title>"Busiest stretch"</title>
   <header>
     <hgroup><h1>"Busiest stretch"</h1><p>"Across accepted trips, with their repairs"</p></hgroup>
-    <a class="button" href="/accepted-trips.csv" download><Icon name={icons.download}/>"Download all accepted trips"</a>
+    <a class="button" href="/accepted-trips.csv" download>
+      <Icon name={icons.download}/>"Download all accepted trips"
+    </a>
   </header>
   <div class="filters">
     <Field label="From" type="date" value={edit @from}/>
@@ -71,12 +73,12 @@ view RouteButton(found: RouteReport, is_open: Bool, on.open) {
 
   <button
     class="plain"
-    aria-label="{found.line.name} to {@destination}"
+    aria-label="{found.line.title()} to {@destination}"
     aria-pressed={is_open}
     on.click={on.open()}
   >
     <span class="route">
-      <LineBadge name={found.line.name} color={found.line.color}/>" to {@destination}"
+      <LineBadge name={found.line.title()} color={found.line.color}/>" to {@destination}"
     </span>
     <small class="muted">{busiest_name(found, found.crowding)}</small>
     <strong class="number">{busiest_average(found.crowding)}</strong>

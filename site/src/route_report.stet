@@ -33,7 +33,7 @@ pub view RouteDetail(found: RouteReport) {
       <hgroup>
         <p>
           if found.is_busiest { "Busiest of all routes: " }
-          "{found.line.name} to {trip.destination(found.line, found.route.direction)}"
+          "{found.line.title()} to {trip.destination(found.line, found.route.direction)}"
         </p>
         <h2 class="headline">{busiest_name(found, @crowding)}</h2>
       </hgroup>

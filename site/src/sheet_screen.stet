@@ -26,7 +26,7 @@ view SheetScreen(id: Text, version: Int? = none) at "/sheets/{id}" in Shell {
 
   <title>{@heading}</title>
   <hgroup>
-    <h1><LineBadge name={@page.line.name} color={@page.line.color}/>" {@heading}"</h1>
+    <h1><LineBadge name={@page.line.title()} color={@page.line.color}/>" {@heading}"</h1>
     <p>"{words.day(@shown.figures.date)}, counted by {@page.counter}"</p>
   </hgroup>
   if @shown.number == @latest.number {

@@ -31,6 +31,12 @@ pub fn open(user: User, stored: Private<Sheet>) -> read Sheet? {
   stored.read(private_rows.read_as(stored.owner))
 }
 
+// The sheet that's saved under an id, for claims to talk about. This is never built.
+pub spec fn saved(db: State, id: Str) -> Sheet? {
+  stored = try db.sheets.row(id)
+  stored.read(private_rows.read_as(stored.owner))
+}
+
 pub data VisibleSheet { id: Text, counter_id: Text, sheet: Sheet }
 
 pub fn visible_sheets(db: State, user: User) -> List<VisibleSheet> {
@@ -101,4 +107,12 @@ table refusal(action: Action, status: Status, is_own: Bool, is_planner: Bool) ->
   _                     | :returned  | _     | _     => "This sheet has been returned to its counter."
   :accept               | :accepted  | _     | _     => "This sheet has already been accepted."
   _                     | _          | _     | _     => none
+}
+
+// No sheet gets stuck. Another planner can accept any that's waiting, and its counter can correct
+// any that hasn't been accepted.
+claim refusal(:accept, :waiting, is_own: false, is_planner: true) is none
+
+claim every status: Status {
+  status is :accepted or refusal(:correct, status, is_own: true, is_planner: false) is none
 }

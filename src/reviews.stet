@@ -10,6 +10,18 @@ import ./state { State }
 
 // The repair is worked out here from the saved figures, so a caller can't supply their own.
 export mutation accept(user: User, edit db: State, edit tx: Tx, seen: Seen<Standing>) {
+  // Only the version that the planner saw is ever accepted, and its repaired trip is possible.
+  claim if succeeds {
+    access.saved(old db, seen.value.id) is some(was)
+      and access.saved(db, seen.value.id) is some(now)
+      and was.versions.size == seen.value.version
+      and identical((now.route, now.versions), (was.route, was.versions))
+      and now.decisions.size == was.decisions.size + 1
+      and now.verdict() is some(:accepted(accepted))
+      and accepted == repair.propose(was.figures().counts)
+      and repair.is_possible(was.figures().counts, accepted)
+  }
+
   id = seen.value.id
   var (counter_id, sheet) = access.sheet_to(:accept, db, user, id)
   check_unchanged(seen, sheet)

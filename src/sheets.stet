@@ -17,6 +17,14 @@ export mutation hand_in(
   route: Route,
   figures: Figures,
 ) -> Text {
+  // The figures are saved just as they were given.
+  claim if succeeds {
+    access.saved(db, result) is some(sheet)
+      and sheet.route == route
+      and sheet.versions.size == 1
+      and sheet.figures() == figures
+  }
+
   check_figures(figures, access.line(db, route.line_id), tx.now)
   id = tx.new_id()
   first = Version { figures, handed_in_at: tx.now }
@@ -33,6 +41,14 @@ export mutation correct(
   id: Text,
   change: Edit<Figures>,
 ) -> Figures {
+  // New figures always get a new number, which is how a planner's out-of-date screen is noticed.
+  claim if succeeds {
+    access.saved(old db, id) is some(was)
+      and access.saved(db, id) is some(now)
+      and now.figures() == result
+      and (result == was.figures() or now.versions.size > was.versions.size)
+  }
+
   var (counter_id, sheet) = access.sheet_to(:correct, db, user, id)
   figures = change.over(sheet.figures())
   if figures == sheet.figures() and sheet.status() is :waiting { return figures }

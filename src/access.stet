@@ -15,6 +15,8 @@ pub fn line(db: State, id: Str) -> Line {
 }
 
 pub fn line_of(db: State, saved: Sheet) -> Line {
+  claim db.lines.row(saved.route.line_id) == result
+
   db.lines.get(saved.route.line_id) else panic("a sheet's line is never removed")
 }
 

@@ -5,6 +5,7 @@ import server/private_rows { Private }
 import ../share/repair
 import ../share/review { Reason, Standing }
 import ./access
+import ./roles { Role }
 import ./sheet { Sheet }
 import ./state { State }
 
@@ -20,6 +21,13 @@ export mutation accept(user: User, edit db: State, edit tx: Tx, seen: Seen<Stand
       and now.verdict() is some(:accepted(accepted))
       and accepted == repair.propose(was.figures().counts)
       and repair.is_possible(was.figures().counts, accepted)
+  }
+
+  // It's accepted in the name of the planner who called, and they aren't its counter.
+  claim if succeeds {
+    user.role >= Role.planner.rank()
+      and db.sheets.row(seen.value.id)?.owner != user.id
+      and access.saved(db, seen.value.id)?.decisions.last()?.by_id == tx.user_id
   }
 
   id = seen.value.id

@@ -1,50 +1,100 @@
-// How a saved sheet may change. `State.rules` holds every change to these. They're written apart
-// from the code that makes the changes, so that one slip can't get into both.
+// How saved sheets may change, for `State.rules`. These are written apart from the code that makes
+// the changes, so that one slip can't get into both.
+import server/private_rows { Private }
 import ../share/repair
 import ./sheet { Decision, Sheet }
+import ./state { State }
 
-// All that was on the sheet is still there, as it was.
-pub fn keeps_history(was: Sheet, now: Sheet) -> Bool {
-  now.route == was.route
-    and begins_with(now.versions, was.versions)
-    and begins_with(now.decisions, was.decisions)
+// No sheet is removed, and all that was on one is still there, as it was.
+pub fn keep_history(before: State, after: State) -> Bool {
+  after.sheets.all_changes(before.sheets, (_, old_row, new_row) => {
+    old_stored = old_row else return true
+    new_stored = new_row else return false
+    (was, now) = (inside(old_stored), inside(new_stored))
+    new_stored.owner == old_stored.owner
+      and now.route == was.route
+      and begins_with(now.versions, was.versions)
+      and begins_with(now.decisions, was.decisions)
+  })
+}
+
+pub fn get_figures_from(user_id: Str, before: State, after: State) -> Bool {
+  after.sheets.all_new_values(
+    before.sheets,
+    row => (row.owner, inside(row).versions.size),
+    ((counter_id, _)) => counter_id == user_id,
+  )
+}
+
+pub fn fit_their_lines(before: State, after: State) -> Bool {
+  after.sheets.all_new_values(
+    before.sheets,
+    row => (copy inside(row).route.line_id, inside(row).figures().counts.size),
+    ((line_id, stop_count)) => after.lines.get(line_id) is some(line)
+      and line.stops.size == stop_count,
+  )
+}
+
+// The counter can neither correct nor withdraw a sheet while it's accepted.
+pub fn respect_acceptance(before: State, after: State) -> Bool {
+  every_edit(before, after, (_, old_sheet, now) => {
+    was = old_sheet else return true
+    was.status() != :accepted
+      or (now.versions.size == was.versions.size and now.status() != :withdrawn)
+  })
+}
+
+// One change adds at most one decision to a sheet. It's about the figures that were the latest
+// beforehand, and it leaves them so.
+pub fn are_decided_on_latest(before: State, after: State) -> Bool {
+  every_edit(before, after, (_, old_sheet, now) => {
+    was = old_sheet else return now.decisions.is_empty()
+    decision = new_decision(old_sheet, now) else return true
+    now.decisions.size == was.decisions.size + 1
+      and now.versions.size == was.versions.size
+      and decision.version == was.versions.size
+  })
+}
+
+pub fn may_be_decided_by(user_id: Str, is_planner: Bool, before: State, after: State) -> Bool {
+  every_edit(before, after, (counter_id, old_sheet, now) => {
+    decision = new_decision(old_sheet, now) else return true
+    if decision.by_id != user_id { return false }
+    if decision.verdict is :withdrawn {
+      user_id == counter_id
+    } else {
+      is_planner and user_id != counter_id
+    }
+  })
+}
+
+pub fn are_repaired_as_proposed(before: State, after: State) -> Bool {
+  every_edit(before, after, (_, old_sheet, now) => {
+    decision = new_decision(old_sheet, now) else return true
+    :accepted(accepted) = decision.verdict else return true
+    accepted == repair.propose(now.figures().counts)
+  })
+}
+
+// Tests each sheet that was added or edited, given its counter's id and how it was and is.
+fn every_edit(before: State, after: State, is_right: fn(Str, Sheet?, Sheet) -> Bool) -> Bool {
+  after.sheets.all_changes(before.sheets, (_, old_row, new_row) => {
+    now = new_row else return true
+    is_right(now.owner, old_row.map(row => copy inside(row)), inside(now))
+  })
+}
+
+fn new_decision(was: Sheet?, now: Sheet) -> Decision? {
+  now.decisions.get(was?.decisions.size else 0)
 }
 
 fn begins_with<T: Equal>(items: [T], start: [T]) -> Bool {
   start.size <= items.size and items[..start.size] == start
 }
 
-// The counter can neither correct nor withdraw a sheet while it's accepted.
-pub fn respects_acceptance(was: Sheet, now: Sheet) -> Bool {
-  was.status() != :accepted
-    or (now.versions.size == was.versions.size and now.status() != :withdrawn)
-}
+// The claim in main.stet stops anything but `State.rules` from reaching this.
+fn inside(stored: Private<Sheet>) -> read Sheet {
+  from stored
 
-// One change adds at most one decision. It's about the figures that were the latest beforehand, and
-// it leaves them so. `was` is none for a new sheet.
-pub fn decides_on_latest(was: Sheet?, now: Sheet) -> Bool {
-  earlier = was else return now.decisions.is_empty()
-  if now.decisions.size <= earlier.decisions.size { return true }
-  now.decisions.size == earlier.decisions.size + 1
-    and now.versions.size == earlier.versions.size
-    and now.decisions[earlier.decisions.size].version == earlier.versions.size
-}
-
-// The decision that a change has added, if it has added any.
-pub fn new_decision(was: Sheet?, now: Sheet) -> Decision? {
-  now.decisions.get(was?.decisions.size else 0)
-}
-
-pub fn may_make(decision: Decision, user_id: Str, is_planner: Bool, counter_id: Str) -> Bool {
-  if decision.by_id != user_id { return false }
-  if decision.verdict is :withdrawn {
-    user_id == counter_id
-  } else {
-    is_planner and user_id != counter_id
-  }
-}
-
-pub fn accepts_the_proposal(decision: Decision, sheet: Sheet) -> Bool {
-  :accepted(accepted) = decision.verdict else return true
-  accepted == repair.propose(sheet.figures().counts)
+  stored.read(private_rows.read_as(stored.owner)) else never
 }

@@ -71,6 +71,8 @@ export mutation withdraw(user: User, edit db: State, edit tx: Tx, seen: Seen<Sta
 const furthest_zone = 14h
 
 fn check_figures(figures: Figures, line: Line, now: Moment) {
+  claim if succeeds { figures.counts.size == line.stops.size }
+
   if figures.counts.size != line.stops.size {
     fail calls.invalid(
       "This line has {line.stops.size} stops, and the sheet needs figures for each."

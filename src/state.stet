@@ -59,7 +59,7 @@ pub State is saved_state.Stored {
   // This runs after every change, and nothing is saved if a rule is broken. Each `proved require`
   // says that no mutation can break its rule, including any that's added later.
   fn rules(before: State, after: State, edit tx: saved_state.Tx) {
-    State { names, lines, sheets } = after
+    State { names, lines, sheets: _ } = after
     is_planner = tx.role >= Role.planner.rank()
 
     only_own_name = names.all_changes(before.names, (member_id, _, _) => member_id == tx.user_id)
@@ -79,76 +79,46 @@ pub State is saved_state.Stored {
     kept_order = tx.keeps_rule("a line's stops aren't added, removed or moved", same_stops)
     proved require kept_order
 
-    only_grows = sheets.all_changes(before.sheets, (_, old_row, new_row) => {
-      was = old_row else return true
-      new_row is some(now)
-        and now.owner == was.owner
-        and sheet_rules.keeps_history(inside(was), inside(now))
-    })
-
-    kept_history = tx.keeps_rule("the counter's figures are always kept", only_grows)
+    kept_history = tx.keeps_rule(
+      "the counter's figures are always kept",
+      sheet_rules.keep_history(before, after),
+    )
     proved require kept_history
 
-    by_counter = sheets.all_new_values(
-      before.sheets,
-      row => (row.owner, inside(row).versions.size),
-      ((counter_id, _)) => counter_id == tx.user_id,
+    kept_counter = tx.keeps_rule(
+      "only its counter puts figures on a sheet",
+      sheet_rules.get_figures_from(tx.user_id, before, after),
     )
-    kept_counter = tx.keeps_rule("only its counter puts figures on a sheet", by_counter)
     proved require kept_counter
 
-    has_every_stop = sheets.all_new_values(
-      before.sheets,
-      row => (copy inside(row).route.line_id, inside(row).figures().counts.size),
-      ((line_id, stop_count)) => lines.get(line_id) is some(ridden)
-        and ridden.stops.size == stop_count,
+    kept_stops = tx.keeps_rule(
+      "a sheet has figures for each stop of its line",
+      sheet_rules.fit_their_lines(before, after),
     )
-    kept_stops = tx.keeps_rule("a sheet has figures for each stop of its line", has_every_stop)
     proved require kept_stops
 
-    stays_accepted = every_edit(before, after, (_, was, now) => {
-      was is not some(earlier) or sheet_rules.respects_acceptance(earlier, now)
-    })
-
-    kept_accepted =
-      tx.keeps_rule("an accepted sheet can't be changed until it's returned", stays_accepted)
+    kept_accepted = tx.keeps_rule(
+      "an accepted sheet can't be changed until it's returned",
+      sheet_rules.respect_acceptance(before, after),
+    )
     proved require kept_accepted
 
-    on_latest = every_edit(before, after, (_, was, now) => sheet_rules.decides_on_latest(was, now))
-    kept_latest = tx.keeps_rule("a decision is about the counter's latest figures", on_latest)
+    kept_latest = tx.keeps_rule(
+      "a decision is about the counter's latest figures",
+      sheet_rules.are_decided_on_latest(before, after),
+    )
     proved require kept_latest
 
-    by_reviewer = every_edit(before, after, (counter_id, was, now) => {
-      decision = sheet_rules.new_decision(was, now) else return true
-      sheet_rules.may_make(decision, tx.user_id, is_planner, counter_id)
-    })
-
-    kept_reviewer =
-      tx.keeps_rule("another planner reviews a sheet, and its counter withdraws it", by_reviewer)
+    kept_reviewer = tx.keeps_rule(
+      "another planner reviews a sheet, and its counter withdraws it",
+      sheet_rules.may_be_decided_by(tx.user_id, is_planner, before, after),
+    )
     proved require kept_reviewer
 
-    as_proposed = every_edit(before, after, (_, was, now) => {
-      decision = sheet_rules.new_decision(was, now) else return true
-      sheet_rules.accepts_the_proposal(decision, now)
-    })
-
-    kept_proposal =
-      tx.keeps_rule("the repair that's accepted is the one that was proposed", as_proposed)
+    kept_proposal = tx.keeps_rule(
+      "the repair that's accepted is the one that was proposed",
+      sheet_rules.are_repaired_as_proposed(before, after),
+    )
     proved require kept_proposal
   }
-}
-
-// Tests each sheet that was added or edited, given its counter's id and how it was and is.
-fn every_edit(before: State, after: State, is_right: fn(Str, Sheet?, Sheet) -> Bool) -> Bool {
-  after.sheets.all_changes(before.sheets, (_, old_row, new_row) => {
-    now = new_row else return true
-    is_right(now.owner, old_row.map(row => copy inside(row)), inside(now))
-  })
-}
-
-// The rules have to look inside everyone's sheets. Nothing else may call this.
-fn inside(stored: Private<Sheet>) -> read Sheet {
-  from stored
-
-  stored.read(private_rows.read_as(stored.owner)) else never
 }

@@ -1,12 +1,13 @@
+import calls { Edit }
 import server/access_test { Customer }
-import server/scenarios { anonymous }
+import server/scenarios { TestClient, anonymous }
 import server/two_worlds
-import /share/trip { Figures, Route }
+import /share/trip { Direction, Figures, Route }
 import ./lines { LineDetails }
 import ./account { joined, signed_in }
 import ./main { play }
 import ./people { invited }
-import ./team { Team, balanced, figures, green_line }
+import ./team { Team, balanced, faulty, figures, green_line }
 import ./sheets
 
 // This fails if a user can see or change what's another's, or use what's only for staff. It finds
@@ -26,13 +27,14 @@ test "each route keeps users apart" with scenarios {
 test "only planners can tell what a counter's email address is" with scenarios {
   set_time_limit(5m)
   two_worlds.run(play, worlds => {
-    (admin, (bo, _)) = (signed_in("admin"), invited("bo"))
+    (crew, admin, (bo, _)) = (Team(), signed_in("admin"), invited("bo"))
     _ = worlds.secretly_either(
       owner: admin,
       outsiders: [bo, anonymous()],
-      () => admin.post_call(Server.people.invite("Ann", "ann@example.com", :counter)),
-      () => admin.post_call(Server.people.invite("Ann", "amy@example.com", :counter)),
+      () => admin.post_call(Server.people.invite("Cy", "cy@example.com", :counter)),
+      () => admin.post_call(Server.people.invite("Cy", "di@example.com", :counter)),
     )
+    try_each_write(bo, crew.route)
   })
 }
 
@@ -45,8 +47,15 @@ test "a counter can't tell that someone else has handed in a sheet" with scenari
       outsiders: [bo, anonymous()],
       () => crew.ann.post_call(Server.sheets.hand_in(crew.route, figures(balanced))),
     )
-    _ = bo.send(Server.sheets.hand_in(crew.route, figures(balanced)))
+    try_each_write(bo, crew.route)
   })
+}
+
+// The test can't make up these calls by itself.
+fn try_each_write(outsider: TestClient, route: Route) {
+  id = outsider.send(Server.sheets.hand_in(route, figures(balanced)))
+  _ = outsider.send(Server.sheets.correct(id, Edit.of(figures(balanced), figures(faulty))))
+  _ = outsider.post_call(Server.lines.add(green_line()))
 }
 
 // List what a lower role may use after `except`, so that a route that's added later is refused too.
@@ -63,8 +72,12 @@ fn set_up_users(name: Str) -> Customer {
   ((planner, _), (leaver, leaver_id)) =
     (invited("planner-{name}", :planner), invited("left-{name}", :planner))
   line_id = admin.send(Server.lines.add(LineDetails { ..green_line(), name: "Line {name.size}" }))
-  route = Route { line_id, direction: :outbound }
-  for counter in [copy user, copy leaver] {
+  for (counter, direction) in [
+    (copy user, Direction.outbound),
+    (copy user, Direction.inbound),
+    (copy leaver, Direction.outbound),
+  ] {
+    route = Route { line_id, direction }
     _ = counter.send(Server.sheets.hand_in(route, Figures { ..figures(balanced), note: name }))
   }
 

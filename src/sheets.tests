@@ -1,6 +1,8 @@
+import calls { Edit }
 import server/scenarios { anonymous, kill, start }
 import ./account { joined }
 import ./main { play }
+import ./reviews
 import ./team { Team, balanced, faulty, figures }
 import ./sheet_page
 
@@ -24,6 +26,21 @@ test "a sheet can't be read by another counter or a visitor" {
     _ = crew.ann.send(reading)
     expect joined("bo").send(reading) fails e and e.message == "There's no such sheet."
     expect anonymous().send(reading) fails e and e.kind is :signed_out
+  })
+}
+
+test "nobody but its counter can correct or withdraw a sheet, and no counter can review one" {
+  play(() => {
+    (crew, bo) = (Team(), joined("bo"))
+    id = crew.hand_in(figures(faulty))
+    change = Edit.of(figures(faulty), figures(balanced))
+    expect bo.send(Server.sheets.correct(id, change)) fails e and e.kind is :not_found
+    expect bo.send(Server.sheets.withdraw(crew.seen(id))) fails e and e.kind is :not_found
+    expect bo.send(Server.reviews.accept(crew.seen(id))) fails e and e.kind is :not_found
+    expect crew.ann.send(Server.reviews.accept(crew.seen(id))) fails e
+      and e.message == "Only a planner can review a sheet."
+    expect crew.pat.send(Server.sheets.correct(id, change)) fails e
+      and e.message == "Only the person who counted a sheet can change it."
   })
 }
 

@@ -41,14 +41,17 @@ pub spec fn saved(db: State, id: Str) -> Sheet? {
 
 pub data VisibleSheet { id: Text, counter_id: Text, sheet: Sheet }
 
-pub fn visible_sheets(db: State, user: User) -> List<VisibleSheet> {
+// Visits each sheet that the user may see. It copies one at a time, since histories can be long.
+pub fn each_sheet(db: State, user: User, visit: fn(VisibleSheet)) {
   ids = if is_planner(user) {
     db.sheets.all().keys()
   } else {
     db.sheets.all_with_key(it => it.counter, user.id).keys()
   }
 
-  ids.filter_map(id => find_sheet(db, user, id))
+  for id in ids {
+    if find_sheet(db, user, id) is some(visible) { visit(visible) }
+  }
 }
 
 // Returns the id of the sheet that has waited longest, of those that this user may review.

@@ -29,11 +29,11 @@ const headings: List<Text> = [
 fn accepted_trips(db: State, user: User) -> csv.Writer {
   var file = csv.Writer.for_people(',', [:words, :words, :general, :general, :general, :words])
   file.write_row(headings)
-  for visible in access.visible_sheets(db, user) {
+  access.each_sheet(db, user, visible => {
     if visible.sheet.verdict() is some(:accepted(repair)) {
       write_trip(edit file, access.line_of(db, visible.sheet), visible.sheet, repair)
     }
-  }
+  })
 
   file
 }

@@ -42,14 +42,14 @@ export query routes(planner: Staff, db: State, covering: Survey) -> List<RouteRe
 
 fn accepted_trips(db: State, user: User, covering: Survey) -> Map<Route, List<(Period, Trip)>> {
   var by_route = Map<Route, List<(Period, Trip)>>()
-  for visible in access.visible_sheets(db, user) {
+  access.each_sheet(db, user, visible => {
     (sheet, figures) = (visible.sheet, visible.sheet.figures())
     if sheet.verdict() is some(:accepted(repair))
         and covering.covers(figures.date, figures.departure) {
       accepted = Trip { counts: figures.counts, repair }
       by_route.get_or_insert(sheet.route, []).push((survey.period_of(figures.departure), accepted))
     }
-  }
+  })
 
   by_route
 }

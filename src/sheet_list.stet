@@ -51,19 +51,19 @@ pub data SheetList {
 // Unless they ask for another pile, a planner gets the sheets that are waiting.
 export query list(user: User, db: State, asked: Pile?, query: Query) -> SheetList {
   pile = asked else if access.is_planner(user) { :waiting } else { :everything }
-  visible = access.visible_sheets(db, user)
+  var rows = List<SheetRow>(), statuses = List<Status>(), returned_to_me = 0
+  access.each_sheet(db, user, visible => {
+    status = visible.sheet.status()
+    statuses.push(status)
+    if status is :returned and visible.counter_id == user.id { returned_to_me += 1 }
+    if pile.holds(status) { rows.push(row_for(db, visible)) }
+  })
+
   words = query.search_words()
-  var rows = visible.filter(it => pile.holds(it.sheet.status())).map(it => row_for(db, it))
   rows.retain(row => words.all(word => mentions(row, word)))
   sort(edit rows, query.order("-date"))
-  SheetList {
-    pile,
-    page: query.page_of(rows),
-    pile_sizes: Pile.all.map(other => Int(visible.count(it => other.holds(it.sheet.status())))),
-    returned_to_me: visible.count(
-      it => it.counter_id == user.id and it.sheet.status() is :returned
-    ),
-  }
+  pile_sizes = Pile.all.map(other => Int(statuses.count(status => other.holds(status))))
+  SheetList { pile, page: query.page_of(rows), pile_sizes, returned_to_me }
 }
 
 fn row_for(db: State, visible: VisibleSheet) -> SheetRow {

@@ -11,6 +11,13 @@
 }
 
 .account { display: flex; gap: 0.5rem; align-items: center; color: inherit; text-decoration: none }
+/* A planner's links leave no room for their name on a tablet. */
+@media (max-width: 64rem) {
+  .account-name { display: none }
+}
+
+.brand { white-space: nowrap }
+.alert { max-width: none }
 .short-form { max-width: 32rem }
 .full-form { max-width: none }
 .stop-list { min-height: 12rem }
@@ -29,6 +36,7 @@
 .card > .stats { display: grid; grid-template-columns: repeat(3, 1fr); gap: 1rem }
 .card > .stats > div { padding: 0; border: 0 }
 .card.stack { --gap: 0.75rem }
+.card.stack > p { margin: 0 }
 
 /* A table of figures that has to fit a phone, so its first column wraps. */
 .snug td:first-child { white-space: normal }

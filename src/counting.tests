@@ -112,3 +112,34 @@ test "Enter moves to the next figure, and doesn't hand the sheet in" {
     expect tab.is_focused("Note for the planner")
   })
 }
+
+test "a sheet that can't be sent stays on the phone, and is handed in the next day with its own date" {
+  play(() => {
+    crew = Team()
+    tab = start_counting(crew)
+    tab.type("On at Harbor", "7")
+    tab.set_network(:offline)
+    tab.click("Hand in")
+    wait(1m)
+    expect tab.has_text(css("body"), "can't be reached") and tab.value("On at Harbor") == "7"
+    address = tab.address()
+    tab.close()
+
+    wait(24h)
+    later = crew.ann.open_tab(address)
+    later.set_network(:ok)
+    later.click("Continue here")
+    later.click("Hand in")
+    expect crew.page(shown_sheet_id(later)).versions[0].figures
+      == figures([(7, 0), (0, 0), (0, 0), (0, 0), (0, 0)])
+  })
+}
+
+test "a figure that's tapped is replaced by what's typed" {
+  play(() => {
+    tab = start_counting(Team())
+    tab.click("On at Harbor")
+    tab.press("5")
+    expect tab.value("On at Harbor") == "5"
+  })
+}

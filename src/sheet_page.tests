@@ -82,6 +82,7 @@ test "a small shortfall at the last stop isn't called large, and an overfull tra
       "1 missed boarding at Airport",
     ]
     expect not tab.has_text(css("aside"), "large repair")
+    expect tab.has_text(css("aside"), "So no stretch's load changes.")
     expect tab.is_visible("There's only room for 40")
   })
 }

@@ -36,6 +36,7 @@ li::after {
 li:focus-within::after { background: currentColor }
 strong { grid-area: 1 / 1 / 2 / 3; padding-right: 5.5rem; color: var(--foreground) }
 .load { grid-area: 1 / 2; justify-self: end; color: var(--muted-foreground); font-variant-numeric: tabular-nums }
+li > small { grid-column: 1 / 3 }
 .below-zero { color: var(--destructive); font-weight: 600 }
 
 .tally { display: grid; grid-template-columns: 2.25rem minmax(0, 1fr) 4.25rem; gap: 2px; color: var(--foreground) }

@@ -1,5 +1,6 @@
 // The fields of a sheet, for counting a trip or correcting one. They're laid out for a thumb on a
 // moving tram, and Tab goes straight from figure to figure for someone who is typing up paper.
+import browser
 import editing { Draft }
 import icons { Icon }
 import ../../share/line { Line }
@@ -35,7 +36,13 @@ pub view CountFields(
       if @counts is some(counts) and counts.size == @stops.size {
         <ol style.color={paint(line.color)}>
           for i, load in loads.loads(counts) key i {
-            <StopFields position={i} stop={@stops[i]} load={load} count={edit @figures.counts[i]}/>
+            <StopFields
+              is_last={i == counts.size - 1}
+              position={i}
+              stop={@stops[i]}
+              load={load}
+              count={edit @figures.counts[i]}
+            />
           }
         </ol>
       }
@@ -64,12 +71,15 @@ pub view CountFields(
   </div>
 }
 
-view StopFields(position: Int, stop: Str, load: Int, edit count: Draft<Count>) {
+view StopFields(position: Int, is_last: Bool, stop: Str, load: Int, edit count: Draft<Count>) {
   <li>
     <strong>{stop}</strong>
     <span class="load" class.below-zero={load < 0}>"{words.signed(load)} aboard"</span>
     <Tally order={2 * position} what="On" stop={stop} people={edit @count.ons}/>
     <Tally order={2 * position + 1} what="Off" stop={stop} people={edit @count.offs}/>
+    if is_last {
+      <small class="muted">"Leave out anyone who gets on for the next trip."</small>
+    }
   </li>
 }
 
@@ -98,6 +108,7 @@ view Tally(order: Int, what: Str, stop: Str, edit people: Draft<People>) {
         event.prevent_default()
         Window.focus("figure-{order + 1}")
       }
+      on.focus={select_all(event.handle)}
       aria-label="{what} at {stop}"
       inputmode="numeric"
       autocomplete="off"
@@ -114,4 +125,9 @@ view Tally(order: Int, what: Str, stop: Str, edit people: Draft<People>) {
       <Icon name={icons.plus}/>{what}
     </button>
   </div>
+}
+
+// Otherwise a tap could put the caret before the 0, and typing 5 would make 50.
+fn select_all(focusing: EventHandle) {
+  if browser.event_of(focusing)?.target?.as<HTMLInputElement>() is some(field) { field.select() }
 }

@@ -72,7 +72,7 @@ view CountScreen(line_id: Text, direction: Direction) at "/count/{line_id}/{dire
       <LineBadge name={@line.title()} color={@line.color}/>
       " to {trip.destination(@line, direction)}"
     </h1>
-    <p>"Count each stop as you reach it. You only need a signal to hand the sheet in."</p>
+    <p>"Keep this page open as you ride, and you'll only need a signal to hand the sheet in."</p>
   </hgroup>
   if @line.is_retired() {
     <p class="alert warning">

@@ -61,6 +61,11 @@ pub view Additions(stops: [Text], counts: Counts, repair: Repair) {
       <li><Icon name={icons.circle_plus} class="warning"/><strong>{addition}</strong></li>
     }
   </ul>
+  if repair.missed_ons > 0 and repair.stop == counts.size - 1 {
+    <p class="muted">
+      "They must have got on earlier, but the counts can't show where. So no stretch's load changes."
+    </p>
+  }
   if repair.is_large(counts) {
     <p class="alert warning">
       "This is a large repair. It adds more than 1 for every 10 ons and offs that were counted."

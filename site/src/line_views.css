@@ -4,7 +4,7 @@
   border-radius: 0.35em;
   color: white;
   font-weight: 600;
-  white-space: nowrap;
+  overflow-wrap: anywhere;
   print-color-adjust: exact;
 }
 

@@ -44,13 +44,14 @@ pub fn across(position: F64, stop_count: Int) -> F64 { 100.0 * position / F64(st
 
 pub view Profile(stops: [Text], color: Color, scale: Scale, label: Str, children: view()) {
   live longest_name = stops.map(stop => shortened(stop).char_count()).max() else 0
+  live least_column_width = if scale.high > 100 { 25 } else { 20 }
 
   <div class="profile" tabindex="0" role="group" aria-label="Chart">
     <svg
       role="img"
       aria-label={label}
       height={292 + @longest_name * 5}
-      style.min-width="{stops.size * 20}px"
+      style.min-width="{stops.size * @least_column_width}px"
     >
       for load in scale.rules() {
         y = scale.y(F64(load))

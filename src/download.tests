@@ -19,6 +19,15 @@ test "the download has each accepted trip, with its repair beside the counted fi
   })
 }
 
+test "a trip on the way back has its stops in the order that it reached them" {
+  play(() => {
+    crew = Team()
+    crew.accept(crew.hand_in_way_back(figures(faulty)))
+    expect crew.pat.get("/accepted-trips.csv").body.lines()[2]
+      == "Green,Harbor,2027-03-01,08:15:00,2,College,1,6,3,0,2"
+  })
+}
+
 test "only a planner can download it" {
   play(() => {
     expect Team().ann.get("/accepted-trips.csv").status() == 403

@@ -89,7 +89,14 @@ test "a line is retired and copied with a new stop, and still takes trips from w
     tab.close()
     choices.close()
 
+    // Editing it again doesn't move the day on which it was retired.
     wait(24h)
+    retired = LineDetails { ..green_line(), is_retired: true }
+    _ = crew.pat.send(Server.lines.update(crew.route.line_id, Edit.of(retired, LineDetails {
+      ..retired,
+      capacity: 50,
+    })))
+
     _ = crew.hand_in(figures(balanced, date: "2027-03-01"))
     expect crew.hand_in(figures(balanced, date: "2027-03-02")) fails e
       and e.message == "This line had been retired by that day."

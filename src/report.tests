@@ -1,7 +1,5 @@
 import server/scenarios
-import /share/trip { Route }
 import ./main { play }
-import ./sheets
 import ./team { Team, balanced, faulty, figures }
 
 with scenarios
@@ -42,8 +40,7 @@ test "two routes with the same average are both the busiest" {
     crew = Team()
     crew.accept(crew.hand_in(figures(balanced)))
     crew.accept(crew.hand_in(figures(balanced, departure: "09:00")))
-    way_back = Route { ..crew.route, direction: :inbound }
-    crew.accept(crew.ann.send(Server.sheets.hand_in(way_back, figures(balanced))))
+    crew.accept(crew.hand_in_way_back(figures(balanced)))
     expect crew.pat.send(Server.report.routes(Survey {})).map(it => it.is_busiest) == [true, true]
   })
 }

@@ -1,9 +1,7 @@
 // What the report's screen shows, compared with answers that were worked out by hand.
 import test_tabs { css, wait }
 import server/scenarios
-import /share/trip { Route }
 import ./main { play }
-import ./sheets
 import ./team { Team, balanced, faulty, figures }
 
 with scenarios, test_tabs
@@ -20,9 +18,7 @@ fn surveyed_team() -> Team {
     )
   )
   back = figures([(20, 0), (0, 0), (0, 17), (0, 0), (0, 3)], departure: "08:00")
-  crew.accept(
-    crew.ann.send(Server.sheets.hand_in(Route { ..crew.route, direction: :inbound }, back))
-  )
+  crew.accept(crew.hand_in_way_back(back))
   crew
 }
 

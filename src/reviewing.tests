@@ -138,3 +138,14 @@ test "a planner is shown the sheet that was accepted for the same trip, and anot
     expect pat.address() == "/sheets/{anns}" and not pat.is_visible("Another sheet")
   })
 }
+
+test "each correction is compared with the version just before it" {
+  play(() => {
+    crew = Team()
+    id = crew.hand_in(figures(faulty))
+    crew.correct(id, figures(faulty, date: "2027-02-28"))
+    crew.correct(id, figures(faulty, date: "2027-02-28", departure: "09:05"))
+    expect crew.pat.open_tab("/sheets/{id}").texts(css(".history small"))
+      == ["Time: 08:15 → 09:05", "Date: Mon, Mar 1, 2027 → Sun, Feb 28, 2027"]
+  })
+}

@@ -76,6 +76,7 @@ test "only one sheet for a trip can be accepted at a time" {
     expect crew.accept(second) fails e and e.message.starts_with("Another sheet for this trip")
     crew.accept(crew.hand_in(figures(faulty, departure: "08:16")))
     crew.accept(crew.hand_in(figures(faulty, date: "2027-02-28")))
+    crew.accept(crew.hand_in_way_back(figures(faulty)))
     crew.send_back(first)
     crew.accept(second)
   })

@@ -35,6 +35,11 @@ test "a planner starts at the waiting sheets, and can sort and search them" {
     expect tab.count(css("rect[fill='var(--destructive)']")) == 3
     expect not tab.is_visible("Show returned sheets")
 
+    bars = [1, 2, 3, 4, 5].map(
+      n => tab.attribute(css("tbody tr:last-child rect:nth-of-type({n})"), "y") else ""
+    )
+    expect bars == ["-4", "0", "0", "-5", "-2"]
+
     tab.click("Counter")
     expect rows(tab, 6) == [anns, bos]
     tab.click("Repair")
@@ -91,5 +96,16 @@ test "a sheet is listed once, whatever the network does while it's handed in" {
     wait(45s)
     tab.click("Sheets")
     expect tab.count(css("tbody tr")) == 1
+  })
+}
+
+test "sorting by tram puts a route's sheets together" {
+  play(() => {
+    crew = busy_team()
+    _ = crew.hand_in(figures(faulty, departure: "08:30"))
+    tab = crew.pat.open_tab("/")
+    tab.click("Tram")
+    expect tab.texts(css(".row-link"))
+      == ["Green to Airport", "Green to Airport", "Green to Harbor"]
   })
 }

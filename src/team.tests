@@ -45,6 +45,10 @@ pub fn Team.hand_in(self, sheet: Figures) -> Text {
   @ann.send(Server.sheets.hand_in(@route, sheet))
 }
 
+pub fn Team.hand_in_way_back(self, sheet: Figures) -> Text {
+  @ann.send(Server.sheets.hand_in(Route { ..@route, direction: :inbound }, sheet))
+}
+
 pub fn Team.page(self, id: Str) -> SheetPage { @pat.send(Server.sheet_page.get(id)) }
 
 // The sheet as someone who looks now would see it.

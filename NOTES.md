@@ -33,3 +33,17 @@
 - Only a planner can add or change a line, and no line is ever removed.
 - An edit can correct a stop's name, but can't add, remove or move a stop, since a trip may be being counted at that moment. For new stops, a planner retires the line and copies it.
 - The busiest stretch is worked out from the repaired loads of accepted trips, and from no others.
+
+## Other rules that people will notice
+- A sheet can be handed in though it doesn't add up. It can be for any day that has begun somewhere on Earth, however long ago, and its time is in whole minutes.
+- A sheet's line and direction can't be corrected. The counter withdraws it and hands in another.
+- A returned or withdrawn sheet goes back to the planners when it's handed in again, even unchanged. Saving a waiting sheet unchanged makes no new version.
+- Returning a sheet needs a reason. Returning an accepted one takes its trip out of the report.
+- A repair is called large if it adds more than a tenth to the ons and offs that were counted. That's only a warning, as is a load above the tram's capacity.
+- An unfinished count is kept on the counter's device, one for each line and direction. The page needs a signal to open.
+- "Review the next sheet" goes to the one that has waited longest, apart from the planner's own.
+- A line has 2 to 200 stops, and the way back has the same ones in reverse. A count is from 0 to 2,000.
+- No two running lines share a name. A retired line only takes trips up to the day that it was retired, and stays in the report.
+- Stretches or routes that tie are all called the busiest.
+- A trip's time of day goes by when it left its first stop. The peaks are 07:00 to 09:59 and 16:00 to 18:59.
+- The download has every accepted trip, whatever the report's filters say.

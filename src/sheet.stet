@@ -3,6 +3,7 @@
 import time
 import ../share/review { Standing, Status, Verdict }
 import ../share/trip { Figures, Route }
+import ./sheet_rules
 
 pub data Version { figures: Figures, handed_in_at: Moment }
 
@@ -14,7 +15,12 @@ pub data Sheet { route: Route, versions: List<Version>, decisions: List<Decision
   where not versions.is_empty()
 
 pub fn Sheet.latest(self) -> read Version { @versions[@versions.size - 1] }
-pub fn Sheet.figures(self) -> read Figures { @latest().figures }
+
+pub fn Sheet.figures(self) -> read Figures {
+  claim result == sheet_rules.latest_figures(self)
+
+  @latest().figures
+}
 
 // The latest decision, unless the counter has handed in new figures since.
 pub fn Sheet.verdict(self) -> Verdict? {
@@ -23,6 +29,8 @@ pub fn Sheet.verdict(self) -> Verdict? {
 }
 
 pub fn Sheet.status(self) -> Status {
+  claim result == sheet_rules.status_of(self)
+
   match @verdict() {
     none => :waiting
     some(:accepted(_)) => :accepted

@@ -1,9 +1,24 @@
 // How saved sheets may change, for `State.rules`. These are written apart from the code that makes
-// the changes, so that one slip can't get into both.
+// the changes, so that one slip can't get into both. That's why they call none of Sheet's methods.
 import server/private_rows { Private }
 import ../share/repair
+import ../share/review { Status }
+import ../share/trip { Figures }
 import ./sheet { Decision, Sheet }
 import ./state { State }
+
+// A sheet waits until someone decides on its latest version, and then the last decision stands.
+pub fn status_of(sheet: Sheet) -> Status {
+  decision = sheet.decisions.last() else return :waiting
+  match decision.verdict {
+    _ if decision.version != sheet.versions.size => :waiting
+    :accepted(_) => :accepted
+    :returned(_) => :returned
+    :withdrawn => :withdrawn
+  }
+}
+
+pub fn latest_figures(sheet: Sheet) -> read Figures { (sheet.versions.last() else never).figures }
 
 // No sheet is removed, and all that was on one is still there, as it was.
 pub fn keep_history(before: State, after: State) -> Bool {
@@ -29,7 +44,7 @@ pub fn get_figures_from(user_id: Str, before: State, after: State) -> Bool {
 pub fn fit_their_lines(before: State, after: State) -> Bool {
   after.sheets.all_new_values(
     before.sheets,
-    row => (copy inside(row).route.line_id, inside(row).figures().counts.size),
+    row => (copy inside(row).route.line_id, latest_figures(inside(row)).counts.size),
     ((line_id, stop_count)) => after.lines.get(line_id) is some(line)
       and line.stops.size == stop_count,
   )
@@ -39,8 +54,8 @@ pub fn fit_their_lines(before: State, after: State) -> Bool {
 pub fn respect_acceptance(before: State, after: State) -> Bool {
   every_edit(before, after, (_, old_sheet, now) => {
     was = old_sheet else return true
-    was.status() != :accepted
-      or (now.versions.size == was.versions.size and now.status() != :withdrawn)
+    status_of(was) != :accepted
+      or (now.versions.size == was.versions.size and status_of(now) != :withdrawn)
   })
 }
 
@@ -53,6 +68,19 @@ pub fn are_decided_on_latest(before: State, after: State) -> Bool {
     now.decisions.size == was.decisions.size + 1
       and now.versions.size == was.versions.size
       and decision.version == was.versions.size
+  })
+}
+
+// A version never comes back to a status that it has left, so a `Standing` can't be seen twice.
+pub fn are_decided_in_order(before: State, after: State) -> Bool {
+  every_edit(before, after, (_, old_sheet, now) => {
+    was = old_sheet else return true
+    decision = new_decision(old_sheet, now) else return true
+    match decision.verdict {
+      :accepted(_) => status_of(was) is :waiting
+      :returned(_) => status_of(was) is :waiting | :accepted
+      :withdrawn => status_of(was) is :waiting | :returned
+    }
   })
 }
 
@@ -72,7 +100,7 @@ pub fn are_repaired_as_proposed(before: State, after: State) -> Bool {
   every_edit(before, after, (_, old_sheet, now) => {
     decision = new_decision(old_sheet, now) else return true
     :accepted(accepted) = decision.verdict else return true
-    accepted == repair.propose(now.figures().counts)
+    accepted == repair.propose(latest_figures(now).counts)
   })
 }
 

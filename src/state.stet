@@ -109,6 +109,12 @@ pub State is saved_state.Stored {
     )
     proved require kept_latest
 
+    kept_sequence = tx.keeps_rule(
+      "only a waiting sheet is accepted, and no version returns to an earlier status",
+      sheet_rules.are_decided_in_order(before, after),
+    )
+    proved require kept_sequence
+
     kept_reviewer = tx.keeps_rule(
       "another planner reviews a sheet, and its counter withdraws it",
       sheet_rules.may_be_decided_by(tx.user_id, is_planner, before, after),

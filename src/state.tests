@@ -47,9 +47,8 @@ fn sample_state() -> State {
 }
 
 // Returns the name of the rule that stops this edit, if any does. Pat and Quinn are planners.
-fn broken_rule(user_id: Str, make_edit: fn(edit State)) -> Text? {
+fn broken_rule(user_id: Str, make_edit: fn(edit State), before: State = sample_state()) -> Text? {
   role: Role = if user_id is "pat" | "quinn" { :planner } else { :counter }
-  before = sample_state()
   var after = copy before, tx = saved_state.fake_tx(user_id, Moment.epoch(), role.rank())
   make_edit(edit after)
   saved_state.run_rules(before, after, edit tx)
@@ -117,6 +116,26 @@ test "a decision is about the counter's latest figures" {
   expect rule_against_saving("pat", decided(acceptance, "pat")) is none
   expect rule_against_saving("pat", decided(acceptance, "pat", about: each(1, 3))) == rule
   expect rule_against_saving("ann", decided(acceptance, "pat"), id: "new") == rule
+}
+
+test "only a waiting sheet is accepted, and no version returns to an earlier status" {
+  // A sheet starts out waiting, and may skip any of these.
+  steps: List<(Verdict, Text)> = [
+    (acceptance, "pat"),
+    (:returned("Why?"), "pat"),
+    (:withdrawn, "ann"),
+  ]
+  (first, second) = (each(0..3), each(0..3))
+  var before = sample_state(), changed = decided(steps[first].0, steps[first].1)
+  before.sheets.put("1", Private("ann", changed))
+  (verdict, user_id) = steps[second]
+  changed.decide(verdict, user_id, Moment.epoch())
+  broken = broken_rule(user_id, db => db.sheets.put("1", Private("ann", changed)), before: before)
+  expect broken == match (first, second) {
+    (0, 1) | (1, 2) => none
+    (0, 2) => "an accepted sheet can't be changed until it's returned"
+    else => "only a waiting sheet is accepted, and no version returns to an earlier status"
+  }
 }
 
 test "another planner reviews a sheet, and its counter withdraws it" {

@@ -6,16 +6,20 @@ import ../share/repair
 import ../share/review { Reason, Standing }
 import ./access
 import ./roles { Role }
-import ./sheet { Sheet }
+import ./sheet { Decision, Sheet }
+import ./sheet_rules { adds_decision, is_as_seen, latest_figures, status_of }
 import ./state { State }
 
 // The repair is worked out here from the saved figures, so a caller can't supply their own.
 export mutation accept(user: User, edit db: State, edit tx: Tx, seen: Seen<Standing>) {
-  // Only the version that the planner saw is ever accepted, and its repaired trip is possible.
+  // Only a waiting sheet is ever accepted, at the version that the planner saw, and its repaired
+  // trip is possible.
   claim if succeeds {
     access.saved(old db, seen.value.id) is some(was)
       and access.saved(db, seen.value.id) is some(now)
-      and was.versions.size == seen.value.version
+      and is_as_seen(was, seen.value)
+      and status_of(was) is :waiting
+      and status_of(now) is :accepted
       and identical((now.route, now.versions), (was.route, was.versions))
       and now.decisions.size == was.decisions.size + 1
       and now.verdict() is some(:accepted(accepted))
@@ -29,6 +33,8 @@ export mutation accept(user: User, edit db: State, edit tx: Tx, seen: Seen<Stand
       and db.sheets.row(seen.value.id)?.owner != user.id
       and access.saved(db, seen.value.id)?.decisions.last()?.by_id == tx.user_id
   }
+
+  claim db.sheets.differs_only_at(old db.sheets, seen.value.id)
 
   id = seen.value.id
   var (counter_id, sheet) = access.sheet_to(:accept, db, user, id)
@@ -49,6 +55,28 @@ export mutation send_back(
   seen: Seen<Standing>,
   reason: Reason,
 ) {
+  // It goes through just when another planner saw the sheet as it is, and it's waiting or accepted.
+  claim succeeds
+    == (access.saved(old db, seen.value.id) is some(was)
+      and user.role >= Role.planner.rank()
+      and (old db).sheets.row(seen.value.id)?.owner != user.id
+      and is_as_seen(was, seen.value)
+      and status_of(was) is :waiting | :accepted)
+
+  // The version that they saw is returned with their reason, and no other sheet changes.
+  claim if succeeds {
+    access.saved(old db, seen.value.id) is some(was)
+      and access.saved(db, seen.value.id) is some(now)
+      and adds_decision(was, now, Decision {
+        version: seen.value.version,
+        verdict: :returned(reason),
+        by_id: tx.user_id,
+        at: tx.now,
+      })
+  }
+
+  claim db.sheets.differs_only_at(old db.sheets, seen.value.id)
+
   id = seen.value.id
   var (counter_id, sheet) = access.sheet_to(:send_back, db, user, id)
   check_unchanged(seen, sheet)

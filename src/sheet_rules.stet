@@ -2,7 +2,7 @@
 // the changes, so that one slip can't get into both. That's why they call none of Sheet's methods.
 import server/private_rows { Private }
 import ../share/repair
-import ../share/review { Status }
+import ../share/review { Standing, Status }
 import ../share/trip { Figures }
 import ./sheet { Decision, Sheet }
 import ./state { State }
@@ -19,6 +19,17 @@ pub fn status_of(sheet: Sheet) -> Status {
 }
 
 pub fn latest_figures(sheet: Sheet) -> read Figures { (sheet.versions.last() else never).figures }
+
+// The sheet has the version and the status that someone saw.
+pub spec fn is_as_seen(sheet: Sheet, seen: Standing) -> Bool {
+  sheet.versions.size == seen.version and status_of(sheet) == seen.status
+}
+
+// `now` is `was` with this one decision added.
+pub spec fn adds_decision(was: Sheet, now: Sheet, decision: Decision) -> Bool {
+  identical((now.route, now.versions), (was.route, was.versions))
+    and now.decisions == was.decisions + [decision]
+}
 
 // No sheet is removed, and all that was on one is still there, as it was.
 pub fn keep_history(before: State, after: State) -> Bool {

@@ -7,7 +7,8 @@ import ../share/line { Line }
 import ../share/review { Standing }
 import ../share/trip { Figures, Route }
 import ./access
-import ./sheet { Sheet, Version }
+import ./sheet { Decision, Sheet, Version }
+import ./sheet_rules { adds_decision, is_as_seen, latest_figures, status_of }
 import ./state { State }
 
 export mutation hand_in(
@@ -60,6 +61,27 @@ export mutation correct(
 }
 
 export mutation withdraw(user: User, edit db: State, edit tx: Tx, seen: Seen<Standing>) {
+  // It goes through just when its counter saw the sheet as it is, and it's waiting or returned.
+  claim succeeds
+    == (access.saved(old db, seen.value.id) is some(was)
+      and (old db).sheets.row(seen.value.id)?.owner == user.id
+      and is_as_seen(was, seen.value)
+      and status_of(was) is :waiting | :returned)
+
+  // The version that they saw is withdrawn, and no other sheet changes.
+  claim if succeeds {
+    access.saved(old db, seen.value.id) is some(was)
+      and access.saved(db, seen.value.id) is some(now)
+      and adds_decision(was, now, Decision {
+        version: seen.value.version,
+        verdict: :withdrawn,
+        by_id: tx.user_id,
+        at: tx.now,
+      })
+  }
+
+  claim db.sheets.differs_only_at(old db.sheets, seen.value.id)
+
   id = seen.value.id
   var (counter_id, sheet) = access.sheet_to(:withdraw, db, user, id)
   seen.check_unchanged(sheet.standing(id))

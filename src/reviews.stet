@@ -7,18 +7,26 @@ import ../share/review { Reason, Standing }
 import ./access
 import ./roles { Role }
 import ./sheet { Decision, Sheet }
-import ./sheet_rules { adds_decision, is_as_seen, latest_figures, status_of }
+import ./sheet_rules { adds_decision, are_same_trip, is_as_seen, latest_figures, status_of }
 import ./state { State }
 
 // The repair is worked out here from the saved figures, so a caller can't supply their own.
 export mutation accept(user: User, edit db: State, edit tx: Tx, seen: Seen<Standing>) {
-  // Only a waiting sheet is ever accepted, at the version that the planner saw, and its repaired
-  // trip is possible.
+  // It goes through just when another planner saw the sheet as it is, it's waiting, and its trip
+  // hasn't been counted already.
+  claim succeeds
+    == (access.saved(old db, seen.value.id) is some(was)
+      and user.role >= Role.planner.rank()
+      and (old db).sheets.row(seen.value.id)?.owner != user.id
+      and is_as_seen(was, seen.value)
+      and status_of(was) is :waiting
+      and not is_counted(old db, was))
+
+  // Only the version that the planner saw is ever accepted, and its repaired trip is possible.
   claim if succeeds {
     access.saved(old db, seen.value.id) is some(was)
       and access.saved(db, seen.value.id) is some(now)
-      and is_as_seen(was, seen.value)
-      and status_of(was) is :waiting
+      and was.versions.size == seen.value.version
       and status_of(now) is :accepted
       and identical((now.route, now.versions), (was.route, was.versions))
       and now.decisions.size == was.decisions.size + 1
@@ -39,10 +47,7 @@ export mutation accept(user: User, edit db: State, edit tx: Tx, seen: Seen<Stand
   id = seen.value.id
   var (counter_id, sheet) = access.sheet_to(:accept, db, user, id)
   check_unchanged(seen, sheet)
-  if db.sheets.find(it => it.accepted_trip, sheet.trip_key()) is not none {
-    fail calls.invalid("Another sheet for this trip has been accepted. Return that one first.")
-  }
-
+  check_not_counted(db, sheet)
   sheet.decide(:accepted(repair.propose(sheet.figures().counts)), tx.user_id, tx.now)
   db.sheets.put(id, Private(counter_id, sheet))
 }
@@ -92,4 +97,21 @@ fn check_unchanged(seen: Seen<Standing>, sheet: Sheet) {
   }
 
   seen.check_unchanged(sheet.standing(seen.value.id), message: message)
+}
+
+// Some sheet for the same trip is accepted.
+spec fn is_counted(db: State, sheet: Sheet) -> Bool {
+  any id: Text {
+    access.saved(db, id) is some(other)
+      and status_of(other) is :accepted
+      and are_same_trip(other, sheet)
+  }
+}
+
+fn check_not_counted(db: State, sheet: Sheet) {
+  claim fails == is_counted(db, sheet)
+
+  if db.sheets.find(it => it.accepted_trip, sheet.trip_key()) is not none {
+    fail calls.invalid("Another sheet for this trip has been accepted. Return that one first.")
+  }
 }

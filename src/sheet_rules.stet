@@ -31,6 +31,12 @@ pub spec fn adds_decision(was: Sheet, now: Sheet, decision: Decision) -> Bool {
     and now.decisions == was.decisions + [decision]
 }
 
+pub spec fn are_same_trip(a: Sheet, b: Sheet) -> Bool {
+  a.route == b.route
+    and latest_figures(a).date == latest_figures(b).date
+    and latest_figures(a).departure == latest_figures(b).departure
+}
+
 // No sheet is removed, and all that was on one is still there, as it was.
 pub fn keep_history(before: State, after: State) -> Bool {
   after.sheets.all_changes(before.sheets, (_, old_row, new_row) => {

@@ -18,6 +18,11 @@ export mutation hand_in(
   route: Route,
   figures: Figures,
 ) -> Text {
+  claim succeeds == (db.lines.row(route.line_id) is some(line) and are_valid(figures, line, tx.now))
+  claim if succeeds {
+    db.sheets.row(result)?.owner == user.id and db.sheets.differs_only_at(old db.sheets, result)
+  }
+
   // The figures are saved just as they were given.
   claim if succeeds {
     access.saved(db, result) is some(sheet)
@@ -42,12 +47,34 @@ export mutation correct(
   id: Text,
   change: Edit<Figures>,
 ) -> Figures {
+  // The figures that are saved are the ones that the counter sent, in place of those that they saw.
+  claim if succeeds {
+    access.saved(old db, id) is some(was)
+      and access.saved(db, id) is some(now)
+      and latest_figures(was) == change.stand_in().was
+      and latest_figures(now) == change.stand_in().now
+  }
+
+  // It goes through if the sheet is theirs, isn't accepted and is as they saw it.
+  claim if access.saved(old db, id) is some(was)
+      and (old db).sheets.row(id)?.owner == user.id
+      and status_of(was) != :accepted
+      and latest_figures(was) == change.stand_in().was
+      and (old db).lines.row(was.route.line_id) is some(line)
+      and are_valid(change.stand_in().now, line, tx.now) {
+    succeeds
+  }
+
+  claim db.sheets.differs_only_at(old db.sheets, id)
+
   // New figures always get a new number, which is how a planner's out-of-date screen is noticed.
   claim if succeeds {
     access.saved(old db, id) is some(was)
       and access.saved(db, id) is some(now)
       and now.figures() == result
       and (result == was.figures() or now.versions.size > was.versions.size)
+      and (now.versions.size == was.versions.size)
+        == (result == was.figures() and status_of(was) is :waiting)
   }
 
   var (counter_id, sheet) = access.sheet_to(:correct, db, user, id)
@@ -92,8 +119,16 @@ export mutation withdraw(user: User, edit db: State, edit tx: Tx, seen: Seen<Sta
 // The server doesn't know the line's time zone, and no clock is further ahead of UTC than this.
 const furthest_zone = 14h
 
+// Whether the counts add up plays no part in this.
+spec fn are_valid(figures: Figures, line: Line, now: Moment) -> Bool {
+  figures.counts.size == line.stops.size
+    and figures.date <= time.date(now + 14h)
+    and (if line.retired_at is some(retired_at) { figures.date <= time.date(retired_at + 14h) })
+    and (figures.departure.second, figures.departure.ms) == (0, 0)
+}
+
 fn check_figures(figures: Figures, line: Line, now: Moment) {
-  claim if succeeds { figures.counts.size == line.stops.size }
+  claim succeeds == are_valid(figures, line, now)
 
   if figures.counts.size != line.stops.size {
     fail calls.invalid(

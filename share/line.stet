@@ -34,11 +34,36 @@ pub fn Line.title(self) -> Text {
 }
 
 // Counts go by a stop's position, both on saved sheets and on trips that are being counted now. So
-// a stop's name can be corrected, but no name may leave its position and turn up at another.
+// a stop's name can be corrected, but one edit can't take a name from its position and give it to
+// another. This is the rule as `State.rules` tests it, written apart from `are_same_stops`.
+pub fn keep_their_positions(was: [Text], now: [Text]) -> Bool {
+  was.size == now.size and every from in 0..was.size {
+    every to in 0..was.size {
+      now[to] != was[from] or now[from] == was[from] or now[to] == was[to]
+    }
+  }
+}
+
+// Names are compared letter for letter, and only with the last ones that were saved. NOTES.md says
+// what that lets through.
 pub fn are_same_stops(was: [Text], now: [Text]) -> Bool {
+  claim result == keep_their_positions(was, now)
+
   if was.size != now.size { return false }
   var gone = List<Text>(), arrived = List<Text>()
   for i, name in was {
+    invariant every at in 0..i {
+      now[at] == was[at] or (gone.has(was[at]) and arrived.has(now[at]))
+    }
+
+    invariant every left in gone {
+      any at in 0..i { was[at] == left and now[at] != left }
+    }
+
+    invariant every came in arrived {
+      any at in 0..i { now[at] == came and was[at] != came }
+    }
+
     if now[i] == name { continue }
     gone.push(name)
     arrived.push(now[i])

@@ -5,3 +5,16 @@ test "stops are the same if they're only renamed, even to close a loop" {
   expect not are_same_stops(was, ["Hub", "New", "East", "Hbu"])
   expect not are_same_stops(was, ["Hub", "East", "West"])
 }
+
+test "a name can't move in one edit, even on a loop, which has it twice" {
+  expect not are_same_stops(["A", "B", "C"], ["B", "C", "A"])
+  expect not are_same_stops(["A", "B", "C", "A"], ["X", "A", "C", "A"])
+  expect are_same_stops(["A", "B", "C", "A"], ["X", "B", "C", "X"])
+}
+
+// NOTES.md and README.md tell planners of these limits, so change those too if this fails.
+test "a move passes for a renaming if the names are respelled, or if it takes two edits" {
+  expect are_same_stops(["A", "B", "C"], ["A", "c", "b"])
+  expect are_same_stops(["A", "B", "C"], ["A", "X", "Y"])
+  expect are_same_stops(["A", "X", "Y"], ["A", "C", "B"])
+}

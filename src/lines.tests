@@ -71,6 +71,21 @@ test "a planner corrects a stop's name, but can't move a stop" with test_tabs {
   })
 }
 
+test "renaming stops leaves a sheet's figures at their positions, even if the names change places" {
+  play(() => {
+    crew = Team()
+    id = crew.hand_in(figures(balanced))
+    var details = green_line()
+    for stops in ["Harbor\nX\nY\nCollege\nAirport", "Harbor\nMuseum\nMarket\nCollege\nAirport"] {
+      renaming = Edit.of(details, LineDetails { ..details, stops })
+      details = crew.pat.send(Server.lines.update(crew.route.line_id, renaming))
+    }
+
+    expect crew.page(id).line.stops == ["Harbor", "Museum", "Market", "College", "Airport"]
+    expect crew.page(id).versions.map(it => it.figures) == [figures(balanced)]
+  })
+}
+
 test "a line is retired and copied with a new stop, and still takes trips from when it ran"
     with test_tabs {
   play(() => {

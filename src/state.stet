@@ -72,11 +72,12 @@ pub State is saved_state.Stored {
     same_stops = lines.all_changes(
       before.lines,
       (_, old_line, new_line) => match (old_line, new_line) {
-        (some(was), some(now)) => line.are_same_stops(was.stops, now.stops)
+        (some(was), some(now)) => line.keep_their_positions(was.stops, now.stops)
         else => true
       },
     )
-    kept_order = tx.keeps_rule("a line's stops aren't added, removed or moved", same_stops)
+    kept_order =
+      tx.keeps_rule("an edit keeps a line's number of stops, and moves no name", same_stops)
     proved require kept_order
 
     kept_history = tx.keeps_rule(

@@ -155,10 +155,10 @@ test "the repair that's accepted is the one that was proposed" {
     == "the repair that's accepted is the one that was proposed"
 }
 
-test "a line's stops aren't added, removed or moved" {
+test "an edit keeps a line's number of stops, and moves no name" {
   expect broken_rule("pat", db => db.lines.put("green", Line { ..short_line(), stops: ["A", "C"] }))
     is none
   stops: Stops = each(["B", "A"], ["A", "B", "C"])
   expect broken_rule("pat", db => db.lines.put("green", Line { ..short_line(), stops }))
-    == "a line's stops aren't added, removed or moved"
+    == "an edit keeps a line's number of stops, and moves no name"
 }

@@ -13,11 +13,11 @@ pub fn Repair.is_large(self, counts: Counts) -> Bool {
   10 * (@missed_ons + @missed_offs) > loads.total_ons(counts) + loads.total_offs(counts)
 }
 
-pub fn Repair.ons_at(self, stop: Int) -> Int {
+fn Repair.ons_at(self, stop: Int) -> Int {
   if stop == @stop { @missed_ons } else { 0 }
 }
 
-pub fn Repair.offs_at(self, stop: Int, stop_count: Int) -> Int {
+fn Repair.offs_at(self, stop: Int, stop_count: Int) -> Int {
   if stop == stop_count - 1 { @missed_offs } else { 0 }
 }
 
@@ -69,6 +69,40 @@ pub fn Repair.loads(self, counts: Counts) -> List<Int> {
   found
 }
 
+// One stop of a repaired trip, as a sheet's table and the download show it.
+pub data RepairedStop { counted: Count, added_ons: Int, added_offs: Int, load: Int }
+
+pub fn Repair.stops(self, counts: Counts) -> List<RepairedStop> {
+  claim result.size == counts.size
+  claim every at, row in result {
+    row.counted == counts[at] and row.load == repaired_load(counts, self, at)
+  }
+
+  // A reader who adds up the people on each row gets the load that's beside them.
+  claim every at, row in result {
+    row.load
+      == (if at == 0 { 0 } else { result[at - 1].load })
+        + row.counted.ons
+        + row.added_ons
+        - row.counted.offs
+        - row.added_offs
+  }
+
+  // Boardings are only added at the repair's stop, and exits only at the last.
+  claim every at, row in result {
+    row.added_ons == (if at == @stop { @missed_ons } else { 0 })
+      and row.added_offs == (if at == counts.size - 1 { @missed_offs } else { 0 })
+  }
+
+  repaired = @loads(counts)
+  List.filled_by(counts.size, at => RepairedStop {
+    counted: counts[at],
+    added_ons: @ons_at(at),
+    added_offs: @offs_at(at, counts.size),
+    load: repaired[at],
+  })
+}
+
 // Take any other way of adding people, at any stops at all. If it keeps the load from going below
 // zero, it adds at least as many boardings as the proposal does.
 pub proof fn adds_fewest_boardings(counts: Counts, added_ons: [Size], added_offs: [Size]) {
@@ -78,4 +112,12 @@ pub proof fn adds_fewest_boardings(counts: Counts, added_ons: [Size], added_offs
   }
 
   claim propose(counts).missed_ons <= added_ons.sum()
+}
+
+// A repair is offered just when some stop is marked as a fault, which is just when the counts are
+// impossible as they stand.
+pub proof fn is_needed_for_faults(counts: Counts) {
+  claim propose(counts).is_needed() == not is_possible(counts, Repair {})
+  claim propose(counts).is_needed()
+    == any stop in 0..counts.size { loads.is_fault(loads.loads(counts), stop) }
 }

@@ -26,6 +26,14 @@ test "the load can first fail at either end" {
   expect propose(counted([(3, 0), (0, 7)])) == Repair { stop: 1, missed_ons: 4 }
 }
 
+test "each stop shows who was added there, even when the last has boardings too" {
+  trip = counted([(3, 0), (0, 7)])
+  expect Repair { stop: 1, missed_ons: 5, missed_offs: 1 }.stops(trip) == [
+    RepairedStop { counted: trip[0], added_ons: 0, added_offs: 0, load: 3 },
+    RepairedStop { counted: trip[1], added_ons: 5, added_offs: 1, load: 0 },
+  ]
+}
+
 test "the largest figures on the longest line are repaired" {
   expect propose(List.filled(200, Count { offs: 2_000 })) == Repair { missed_ons: 400_000 }
   expect propose(List.filled(200, Count { ons: 2_000 })) == Repair { missed_offs: 400_000 }

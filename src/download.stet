@@ -46,16 +46,10 @@ fn write_trip(edit file: csv.Writer, line: Line, sheet: Sheet, repair: Repair) {
     "{figures.date}",
     "{figures.departure}",
   ]
-  repaired = repair.loads(figures.counts)
+  repaired = repair.stops(figures.counts)
   for at, stop in trip.stops_along(line, direction) {
-    count = figures.counts[at]
-    numbers: [Int] = [
-      count.ons,
-      count.offs,
-      repair.ons_at(at),
-      repair.offs_at(at, repaired.size),
-      repaired[at],
-    ]
+    row = repaired[at]
+    numbers: [Int] = [row.counted.ons, row.counted.offs, row.added_ons, row.added_offs, row.load]
     for cell in which { file.write_cell(cell) }
     file.write_cell("{at + 1}")
     file.write_cell(stop)

@@ -22,17 +22,17 @@ data StopRow {
 StopRow is fields.Fields
 
 fn stop_rows(stops: [Text], counts: Counts, repair: Repair) -> List<StopRow> {
-  (counted, repaired) = (loads.loads(counts), repair.loads(counts))
+  (counted, repaired) = (loads.loads(counts), repair.stops(counts))
   List.filled_by(counts.size, i => StopRow {
     position: i,
     stop: stops[i],
-    ons: counts[i].ons,
-    offs: counts[i].offs,
-    added_ons: repair.ons_at(i),
-    added_offs: repair.offs_at(i, counts.size),
+    ons: repaired[i].counted.ons,
+    offs: repaired[i].counted.offs,
+    added_ons: repaired[i].added_ons,
+    added_offs: repaired[i].added_offs,
     load: counted[i],
     is_fault: loads.is_fault(counted, i),
-    repaired: repaired[i],
+    repaired: repaired[i].load,
   })
 }
 

@@ -1,6 +1,6 @@
 // Adds up trips on one route, to find its busiest stretch. Stretch 0 is from the first stop to the
 // second.
-import ../share/loads { Counts }
+import ../share/loads { Counts, load_after }
 import ../share/repair { Repair, repaired_load }
 
 pub data Trip { counts: Counts, repair: Repair }
@@ -11,33 +11,48 @@ pub data Stretch { total: Int = 0, repaired: Int = 0, highest: Int = 0 }
 // `busiest` has the position of each stretch that ties for the highest total.
 pub data Crowding { trip_count: Int, stretches: List<Stretch>, busiest: List<Int> }
 
+// Every figure in `crowding` is right for these trips.
+pub spec fn describes(crowding: Crowding, trips: [Trip]) -> Bool {
+  Crowding { trip_count, stretches, busiest } = crowding
+  trip_count == trips.size > 0
+    and (every trip in trips { trip.counts.size == stretches.size + 1 })
+    and (every at, stretch in stretches { describes_stretch(stretch, trips, at) })
+    and not busiest.is_empty()
+    and (every at in busiest { 0 <= at < stretches.size })
+    // A stretch is called the busiest just when no other carried more people.
+    and every at in 0..stretches.size {
+      busiest.has(at)
+        == every other in 0..stretches.size { carried(trips, other) <= carried(trips, at) }
+    }
+}
+
+spec fn describes_stretch(stretch: Stretch, trips: [Trip], at: Int) -> Bool {
+  stretch.total == carried(trips, at)
+    and stretch.repaired == carried(trips, at) - trips.sum(trip => load_after(trip.counts, at))
+    and stretch.highest >= 0
+    and (every trip in trips { load_on(trip, at) <= stretch.highest })
+    and (stretch.highest == 0 or any trip in trips { load_on(trip, at) == stretch.highest })
+}
+
+spec fn carried(trips: [Trip], at: Int) -> Int { trips.sum(trip => load_on(trip, at)) }
+spec fn load_on(trip: Trip, at: Int) -> Int { repaired_load(trip.counts, trip.repair, at) }
+
 // There has to be a trip, and all of them have to have the same stops.
 pub fn add_up(trips: [Trip]) -> Crowding {
   require not trips.is_empty()
   require every trip in trips { trip.counts.size == trips[0].counts.size }
 
-  claim result.trip_count == trips.size and result.stretches.size == trips[0].counts.size - 1
-  claim every at in 0..result.stretches.size { result.stretches[at].total == carried(trips, at) }
-
-  // A stretch is called the busiest just when no other carried more people.
-  claim every at in 0..result.stretches.size {
-    result.busiest.has(at)
-      == every other in 0..result.stretches.size { carried(trips, other) <= carried(trips, at) }
-  }
+  claim describes(result, trips)
 
   stretches = sum_stretches(trips)
   Crowding { trip_count: trips.size, busiest: fullest(stretches), stretches }
-}
-
-spec fn carried(trips: [Trip], at: Int) -> Int {
-  trips.sum(trip => repaired_load(trip.counts, trip.repair, at))
 }
 
 fn sum_stretches(trips: [Trip]) -> List<Stretch> {
   require not trips.is_empty()
   require every trip in trips { trip.counts.size == trips[0].counts.size }
   claim result.size == trips[0].counts.size - 1
-  claim every at in 0..result.size { result[at].total == carried(trips, at) }
+  claim every at in 0..result.size { describes_stretch(result[at], trips, at) }
 
   var stretches = List.filled(trips[0].counts.size - 1, Stretch {})
   for trip in trips {
@@ -54,6 +69,8 @@ fn sum_stretches(trips: [Trip]) -> List<Stretch> {
 }
 
 fn fullest(stretches: [Stretch]) -> List<Int> {
+  claim result.is_empty() == stretches.is_empty()
+  claim every at in result { 0 <= at < stretches.size }
   claim every at in 0..stretches.size {
     result.has(at)
       == every other in 0..stretches.size { stretches[other].total <= stretches[at].total }

@@ -41,15 +41,23 @@ pub spec fn saved(db: State, id: Str) -> Sheet? {
 
 pub data VisibleSheet { id: Text, counter_id: Text, sheet: Sheet }
 
-// Visits each sheet that the user may see. It copies one at a time, since histories can be long.
-pub fn each_sheet(db: State, user: User, visit: fn(VisibleSheet)) {
-  ids = if is_planner(user) {
+// Every sheet's id, in order, for claims to talk about.
+pub spec fn saved_ids(db: State) -> [Text] { db.sheets.entries().map(entry => entry.0) }
+
+// The ids of the sheets that the user may see.
+pub fn sheet_ids(db: State, user: User) -> List<Text> {
+  claim if user.role >= Role.planner.rank() { result == saved_ids(db) }
+
+  if is_planner(user) {
     db.sheets.all().keys()
   } else {
     db.sheets.all_with_key(it => it.counter, user.id).keys()
   }
+}
 
-  for id in ids {
+// Visits each sheet that the user may see. It copies one at a time, since histories can be long.
+pub fn each_sheet(db: State, user: User, visit: fn(VisibleSheet)) {
+  for id in sheet_ids(db, user) {
     if find_sheet(db, user, id) is some(visible) { visit(visible) }
   }
 }

@@ -5,6 +5,8 @@ import ../share/survey { Period, Survey }
 import ../share/trip { Route }
 import ./access
 import ./crowding { Crowding, Trip }
+import ./report_spec { chosen, groups, reports_on, trips_in }
+import ./roles { Role }
 import ./state { State }
 
 pub data PeriodReport { key period: Period, crowding: Crowding }
@@ -22,14 +24,27 @@ pub data RouteReport {
 // The route whose busiest stretch has the highest average load is first. One that has no accepted
 // trips is left out.
 export query routes(planner: Staff, db: State, covering: Survey) -> List<RouteReport> {
+  spec ids = access.saved_ids(db)
+
+  // Each route's figures come from all of its accepted trips that the survey covers, and no others.
+  claim if succeeds and planner.role >= Role.planner.rank() {
+    every found in result {
+      db.lines.row(found.route.line_id) == found.line
+        and reports_on(found, chosen(db, ids, covering, found.route))
+    }
+  }
+
+  // A route is listed once if it has such a trip.
+  claim if succeeds and planner.role >= Role.planner.rank() {
+    every route: Route {
+      result.count(found => found.route == route)
+        == if chosen(db, ids, covering, route).is_empty() { 0 } else { 1 }
+    }
+  }
+
   var reports = List<RouteReport>()
   for route, trips in accepted_trips(db, User.of_staff(planner), covering) {
-    reports.push(RouteReport {
-      route,
-      line: access.line(db, route.line_id),
-      crowding: crowding.add_up(trips.map(((_, accepted)) => accepted)),
-      periods: Period.all.filter_map(period => period_report(period, trips)),
-    })
+    reports.push(route_report(route, access.line(db, route.line_id), trips))
   }
 
   reports.sort_with((a, b) => is_busier(a.crowding, b.crowding))
@@ -41,20 +56,45 @@ export query routes(planner: Staff, db: State, covering: Survey) -> List<RouteRe
 }
 
 fn accepted_trips(db: State, user: User, covering: Survey) -> Map<Route, List<(Period, Trip)>> {
+  claim if succeeds and user.role >= Role.planner.rank() {
+    groups(result, db, access.saved_ids(db), covering)
+  }
+
   var by_route = Map<Route, List<(Period, Trip)>>()
-  access.each_sheet(db, user, visible => {
-    (sheet, figures) = (visible.sheet, visible.sheet.figures())
+  ids = access.sheet_ids(db, user)
+  for done, id in ids {
+    invariant groups(by_route, db, ids[..done], covering)
+
+    (_, sheet) = access.sheet(db, user, id)
+    figures = sheet.figures()
     if sheet.verdict() is some(:accepted(repair))
         and covering.covers(figures.date, figures.departure) {
       accepted = Trip { counts: figures.counts, repair }
       by_route.get_or_insert(sheet.route, []).push((survey.period_of(figures.departure), accepted))
     }
-  })
+  }
 
   by_route
 }
 
+fn route_report(route: Route, line: Line, trips: [(Period, Trip)]) -> RouteReport {
+  claim result.route == route and result.line == line and reports_on(result, trips)
+
+  RouteReport {
+    route,
+    line,
+    crowding: crowding.add_up(trips.map(((_, accepted)) => accepted)),
+    periods: Period.all.filter_map(period => period_report(period, trips)),
+  }
+}
+
 fn period_report(period: Period, trips: [(Period, Trip)]) -> PeriodReport? {
+  claim if result is some(part) {
+    part.period == period and crowding.describes(part.crowding, trips_in(period, trips))
+  } else {
+    trips_in(period, trips).is_empty()
+  }
+
   within = trips.filter(it => it.0 == period).map(it => it.1)
   if within.is_empty() { none } else { PeriodReport { period, crowding: crowding.add_up(within) } }
 }

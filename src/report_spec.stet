@@ -1,0 +1,51 @@
+// What the report has to say, for the claims in report.stet. None of this is built, and it's
+// written apart from that code, so that one slip can't get into both.
+import ../share/survey { Period, Survey }
+import ../share/trip { Route }
+import ./access
+import ./crowding { Trip, describes }
+import ./report { RouteReport }
+import ./sheet_rules { latest_figures, status_of }
+import ./state { State }
+
+// What one sheet adds to a route's report: its latest figures, with the repair that was accepted.
+spec fn trip_of(db: State, id: Text, covering: Survey, route: Route) -> (Period, Trip)? {
+  sheet = try access.saved(db, id)
+  figures = latest_figures(sheet)
+  if sheet.route != route or status_of(sheet) != :accepted { return none }
+  if not covering.covers(figures.date, figures.departure) { return none }
+  :accepted(repair) = (try sheet.decisions.last()).verdict else return none
+  (survey.period_of(figures.departure), Trip { counts: figures.counts, repair })
+}
+
+pub spec fn chosen(db: State, ids: [Text], covering: Survey, route: Route) -> [(Period, Trip)] {
+  ids.filter_map(id => trip_of(db, id, covering, route))
+}
+
+// Each route has just its own trips from these sheets, and one that has none is left out.
+pub spec fn groups(
+  by_route: Map<Route, List<(Period, Trip)>>,
+  db: State,
+  ids: [Text],
+  covering: Survey,
+) -> Bool {
+  (every route, trips in by_route {
+    not trips.is_empty() and trips == chosen(db, ids, covering, route)
+  })
+    and every route: Route {
+      by_route.has(route) or chosen(db, ids, covering, route).is_empty()
+    }
+}
+
+pub spec fn trips_in(period: Period, trips: [(Period, Trip)]) -> [Trip] {
+  trips.filter(it => it.0 == period).map(it => it.1)
+}
+
+// The figures are right for the whole day, and for each period that had a trip.
+pub spec fn reports_on(found: RouteReport, trips: [(Period, Trip)]) -> Bool {
+  describes(found.crowding, trips.map(it => it.1))
+    and (every part in found.periods { describes(part.crowding, trips_in(part.period, trips)) })
+    and every period: Period {
+      trips_in(period, trips).is_empty() or any part in found.periods { part.period == period }
+    }
+}

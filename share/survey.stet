@@ -40,8 +40,8 @@ pub data Survey {
 
 pub fn Survey.covers(self, date: time.Date, departure: time.TimeOfDay) -> Bool {
   // A trip is left out just when one of the filters rules it out.
-  claim not result
-    == ((@from is some(first) and date < first)
+  claim result
+    == not ((@from is some(first) and date < first)
       or (@to is some(last) and date > last)
       or (@days is :weekdays and date.weekday() is 6 | 7)
       or (@days is :weekends and date.weekday() is 1..=5)

@@ -5,7 +5,9 @@ import ../share/survey { Period, Survey }
 import ../share/trip { Route }
 import ./access
 import ./crowding { Crowding, Trip }
-import ./report_spec { chosen, groups, reports_on, trips_in }
+import ./report_spec {
+  are_in_order, are_marked, chosen, groups, has_higher_peak, names_peak, reports_on, trips_in,
+}
 import ./roles { Role }
 import ./state { State }
 
@@ -27,6 +29,7 @@ export query routes(planner: Staff, db: State, covering: Survey) -> List<RouteRe
   spec ids = access.saved_ids(db)
 
   // Each route's figures come from all of its accepted trips that the survey covers, and no others.
+  // The server only lets planners call this, but a proof isn't told that of `Staff`.
   claim if succeeds and planner.role >= Role.planner.rank() {
     every found in result {
       db.lines.row(found.route.line_id) == found.line
@@ -42,17 +45,43 @@ export query routes(planner: Staff, db: State, covering: Survey) -> List<RouteRe
     }
   }
 
+  claim if succeeds { are_in_order(result) and are_marked(result) }
+
   var reports = List<RouteReport>()
   for route, trips in accepted_trips(db, User.of_staff(planner), covering) {
     reports.push(route_report(route, access.line(db, route.line_id), trips))
   }
 
+  sort_by_peak(edit reports)
+  mark_busiest(edit reports)
+  reports
+}
+
+fn sort_by_peak(edit reports: List<RouteReport>) {
+  proved require every found in reports { names_peak(found.crowding) }
+  claim is_permutation(reports, old reports) and are_in_order(reports)
+
+  // The sort's own claims need a comparison that always answers.
+  prove every a in reports {
+    every b in reports {
+      is_busier(a.crowding, b.crowding) returns _
+        and is_busier(a.crowding, b.crowding) == has_higher_peak(a.crowding, b.crowding)
+    }
+  }
+
   reports.sort_with((a, b) => is_busier(a.crowding, b.crowding))
+}
+
+fn mark_busiest(edit reports: List<RouteReport>) {
+  proved require are_in_order(reports) and every found in reports { names_peak(found.crowding) }
+  claim reports.size == old reports.size and are_marked(reports)
+  claim every i, found in reports {
+    identical(found, RouteReport { ..(old reports)[i], is_busiest: found.is_busiest })
+  }
+
   for i in 0..reports.size {
     reports[i].is_busiest = not is_busier(reports[0].crowding, reports[i].crowding)
   }
-
-  reports
 }
 
 fn accepted_trips(db: State, user: User, covering: Survey) -> Map<Route, List<(Period, Trip)>> {
@@ -101,5 +130,8 @@ fn period_report(period: Period, trips: [(Period, Trip)]) -> PeriodReport? {
 
 // This compares two averages exactly, without dividing.
 fn is_busier(a: Crowding, b: Crowding) -> Bool {
-  a.stretches[a.busiest[0]].total * b.trip_count > b.stretches[b.busiest[0]].total * a.trip_count
+  claim if names_peak(a) and names_peak(b) { result == has_higher_peak(a, b) }
+
+  i128(a.stretches[a.busiest[0]].total) * b.trip_count
+    > i128(b.stretches[b.busiest[0]].total) * a.trip_count
 }

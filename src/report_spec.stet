@@ -3,7 +3,7 @@
 import ../share/survey { Period, Survey }
 import ../share/trip { Route }
 import ./access
-import ./crowding { Trip, describes }
+import ./crowding { Crowding, Trip, describes }
 import ./report { RouteReport }
 import ./sheet_rules { latest_figures, status_of }
 import ./state { State }
@@ -48,4 +48,43 @@ pub spec fn reports_on(found: RouteReport, trips: [(Period, Trip)]) -> Bool {
     and every period: Period {
       trips_in(period, trips).is_empty() or any part in found.periods { part.period == period }
     }
+}
+
+// The fullest of a's stretches has a higher average load than the fullest of b's.
+pub spec fn has_higher_peak(a: Crowding, b: Crowding) -> Bool {
+  peak(a) * b.trip_count > peak(b) * a.trip_count
+}
+
+pub spec fn peak(crowding: Crowding) -> Int { crowding.stretches.map(it => it.total).max() else 0 }
+
+// No route is listed after a quieter one.
+pub spec fn are_in_order(reports: [RouteReport]) -> Bool {
+  every i in 0..reports.size {
+    every earlier in 0..i {
+      not has_higher_peak(reports[i].crowding, reports[earlier].crowding)
+    }
+  }
+}
+
+// A route is called the busiest just when no other is above it.
+pub spec fn are_marked(reports: [RouteReport]) -> Bool {
+  every found in reports {
+    found.is_busiest
+      == every other in reports { not has_higher_peak(other.crowding, found.crowding) }
+  }
+}
+
+// Comparing averages without dividing is still an order that routes can be sorted by.
+pub proof fn averages_are_ordered(a: Crowding, b: Crowding, c: Crowding) {
+  require a.trip_count > 0 and b.trip_count > 0 and c.trip_count > 0
+
+  about has_higher_peak(a, c), has_higher_peak(a, b)
+  claim if has_higher_peak(a, c) { has_higher_peak(a, b) or has_higher_peak(b, c) }
+}
+
+// The first of the busiest stretches has the highest total.
+pub spec fn names_peak(crowding: Crowding) -> Bool {
+  crowding.trip_count > 0
+    and crowding.busiest.first() is some(at)
+    and crowding.stretches.get(at)?.total == peak(crowding)
 }

@@ -9,6 +9,7 @@ import ./report_spec {
   are_in_order, are_marked, chosen, groups, has_higher_peak, names_peak, reports_on, trips_in,
 }
 import ./roles { Role }
+import ./sound_sheets
 import ./state { State }
 
 pub data PeriodReport { key period: Period, crowding: Crowding }
@@ -45,6 +46,7 @@ export query routes(planner: Staff, db: State, covering: Survey) -> List<RouteRe
     }
   }
 
+  claim if sound_sheets.is_valid(db) and planner.role >= Role.planner.rank() { succeeds }
   claim if succeeds { are_in_order(result) and are_marked(result) }
 
   var reports = List<RouteReport>()
@@ -85,8 +87,8 @@ fn mark_busiest(edit reports: List<RouteReport>) {
 }
 
 fn accepted_trips(db: State, user: User, covering: Survey) -> Map<Route, List<(Period, Trip)>> {
-  claim if succeeds and user.role >= Role.planner.rank() {
-    groups(result, db, access.saved_ids(db), covering)
+  claim if user.role >= Role.planner.rank() {
+    succeeds and groups(result, db, access.saved_ids(db), covering)
   }
 
   var by_route = Map<Route, List<(Period, Trip)>>()

@@ -1,11 +1,13 @@
 // What the report has to say, for the claims in report.stet. None of this is built, and it's
 // written apart from that code, so that one slip can't get into both.
+import ../share/repair
 import ../share/survey { Period, Survey }
 import ../share/trip { Route }
 import ./access
 import ./crowding { Crowding, Trip, describes }
 import ./report { RouteReport }
 import ./sheet_rules { latest_figures, status_of }
+import ./sound_sheets
 import ./state { State }
 
 // What one sheet adds to a route's report: its latest figures, with the repair that was accepted.
@@ -48,6 +50,21 @@ pub spec fn reports_on(found: RouteReport, trips: [(Period, Trip)]) -> Bool {
     and every period: Period {
       trips_in(period, trips).is_empty() or any part in found.periods { part.period == period }
     }
+}
+
+// Whatever was counted, a planner is only shown trips that are possible and fit their line, and no
+// stretch carries fewer than zero people.
+pub proof fn shows_possible_loads(db: State, covering: Survey, found: RouteReport) {
+  spec trips = chosen(db, access.saved_ids(db), covering, found.route)
+
+  require sound_sheets.is_valid(db) and reports_on(found, trips)
+
+  claim every (_, it) in trips {
+    repair.is_possible(it.counts, it.repair)
+      and db.lines.row(found.route.line_id)?.stops.size == it.counts.size
+  }
+
+  claim every stretch in found.crowding.stretches { 0 <= stretch.highest <= stretch.total }
 }
 
 // The fullest of a's stretches has a higher average load than the fullest of b's.

@@ -9,6 +9,7 @@ import ../share/trip { Figures, Route }
 import ./access
 import ./sheet { Decision, Sheet, Version }
 import ./sheet_rules { adds_decision, is_as_seen, latest_figures, status_of }
+import ./sound_sheets
 import ./state { State }
 
 export mutation hand_in(
@@ -63,6 +64,11 @@ export mutation correct(
       and (old db).lines.row(was.route.line_id) is some(line)
       and are_valid(change.stand_in().now, line, tx.now) {
     succeeds
+  }
+
+  // No earlier decision covers the new figures, so they wait for a planner.
+  claim if succeeds and sound_sheets.is_valid(old db) {
+    access.saved(db, id) is some(now) and status_of(now) is :waiting
   }
 
   claim db.sheets.differs_only_at(old db.sheets, id)

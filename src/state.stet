@@ -7,6 +7,7 @@ import ../share/line { Line }
 import ./roles { Role }
 import ./sheet { Sheet, TripKey }
 import ./sheet_rules
+import ./sound_sheets
 
 // A form shows the message that follows each `where`.
 pub type UserName = Text
@@ -127,5 +128,27 @@ pub State is saved_state.Stored {
       sheet_rules.are_repaired_as_proposed(before, after),
     )
     proved require kept_proposal
+
+    // No mutation leaves the rows invalid, so the invariants are only there for other releases'
+    // rows.
+    if not tx.skips_proof {
+      proved require if sound_sheets.is_valid(before) { sound_sheets.is_valid(after) }
+    }
+  }
+
+  // This runs after `rules`. A release also runs it on all the rows that another one saved, and
+  // doesn't start if they fail.
+  fn invariants(before: State, after: State, edit checks: saved_state.Checks) {
+    checks.guard_rule(
+      "a sheet fits its line, and its accepted repairs make the trip possible",
+      sound_sheets.changed_sheets_are_sound(before, after),
+    )
+    checks.guard_rule(
+      "a line keeps the stops that its sheets have figures for",
+      sound_sheets.lines_still_fit(before, after),
+    )
+    proved require if sound_sheets.is_valid(before) and checks.have_passed() {
+      sound_sheets.is_valid(after)
+    }
   }
 }

@@ -162,3 +162,32 @@ test "an edit keeps a line's number of stops, and moves no name" {
   expect broken_rule("pat", db => db.lines.put("green", Line { ..short_line(), stops }))
     == "an edit keeps a line's number of stops, and moves no name"
 }
+
+// A release starts by testing every row against an empty State.
+fn would_start_on(sheet: Sheet) -> Bool {
+  var found = sample_state()
+  found.sheets.put("1", Private("ann", sheet))
+  sound_sheets.changed_sheets_are_sound(State {}, found)
+}
+
+test "a release only starts if every version fits its line and every accepted trip is possible" {
+  three_stops = Version { ..version(1), figures: figures([(3, 0), (0, 1), (0, 2)]) }
+  expect would_start_on(decided(acceptance, "pat"))
+  expect would_start_on(decided(:accepted(Repair { missed_ons: 1, missed_offs: 2 }), "pat"))
+  expect not would_start_on(
+    each(
+      sheet_with([three_stops, version(1)]),
+      Sheet { ..anns_sheet(), route: Route { line_id: "nowhere", direction: :inbound } },
+      decided(:withdrawn, "ann", about: 0),
+      decided(:withdrawn, "ann", about: 3),
+      decided(:accepted(Repair {}), "pat"),
+      decided(acceptance, "pat", about: 1),
+    )
+  )
+}
+
+test "a change that passes the rules is still refused if an earlier version doesn't fit the line" {
+  three_stops = Version { ..version(1), figures: figures([(3, 0), (0, 1), (0, 2)]) }
+  expect rule_against_saving("ann", sheet_with([three_stops, version(1)]), id: "new")
+    == "a sheet fits its line, and its accepted repairs make the trip possible"
+}

@@ -8,6 +8,7 @@ import ./account { joined, signed_in }
 import ./main { play }
 import ./people { invited }
 import ./team { Team, balanced, faulty, figures, green_line }
+import ./reviews
 import ./sheets
 
 // This fails if a user can see or change what's another's, or use what's only for staff. It finds
@@ -48,6 +49,30 @@ test "a counter can't tell that someone else has handed in a sheet" with scenari
       () => crew.ann.post_call(Server.sheets.hand_in(crew.route, figures(balanced))),
     )
     try_each_write(bo, crew.route)
+  })
+}
+
+// Bo counts the same trip, so his own sheet's screen and the refusals of his calls could give it
+// away.
+test "a counter can't tell what was decided about someone else's sheet for the same trip"
+    with scenarios {
+  set_time_limit(5m)
+  two_worlds.run(play, worlds => {
+    (crew, bo) = (Team(), joined("bo"))
+    seen = crew.seen(crew.hand_in(figures(faulty)))
+    _ = worlds.secretly_either(
+      owner: crew.pat,
+      outsiders: [bo, anonymous()],
+      () => crew.pat.post_call(Server.reviews.accept(seen)),
+      () => crew.pat.post_call(Server.reviews.send_back(seen, "Check Market.")),
+    )
+    try_each_write(bo, crew.route)
+    _ = bo.post_call(
+      Server.sheets.correct(seen.value.id, Edit.of(figures(faulty), figures(balanced)))
+    )
+    _ = bo.post_call(Server.sheets.withdraw(seen))
+    _ = bo.post_call(Server.reviews.accept(seen))
+    _ = bo.post_call(Server.reviews.send_back(seen, "Why?"))
   })
 }
 

@@ -10,6 +10,7 @@ import ../share/repair { Repair }
 import ../share/trip
 import ./access
 import ./sheet { Sheet }
+import ./sheet_rules
 import ./state { State, database }
 
 pub fn add_routes(edit router: backend.Router) {
@@ -39,6 +40,10 @@ fn accepted_trips(db: State, user: User) -> csv.Writer {
 }
 
 fn write_trip(edit file: csv.Writer, line: Line, sheet: Sheet, repair: Repair) {
+  // Only an accepted sheet is written, with the repair that was accepted.
+  proved require sheet_rules.status_of(sheet) is :accepted
+  proved require sheet.decisions.last()?.verdict == :accepted(repair)
+
   (figures, direction) = (sheet.figures(), sheet.route.direction)
   which: List<Text> = [
     line.title(),

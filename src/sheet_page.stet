@@ -5,7 +5,9 @@ import ../share/review { Action, Standing, Verdict }
 import ../share/trip { Figures, Route }
 import ./access
 import ./account
+import ./roles { Role }
 import ./sheet { Sheet }
+import ./sheet_rules
 import ./state { State }
 
 pub data ShownDecision { verdict: Verdict, by_name: Text, at: Moment }
@@ -29,6 +31,25 @@ pub data SheetPage {
 } where not versions.is_empty()
 
 export query get(user: User, db: State, id: Text) -> SheetPage {
+  spec is_planner = user.role >= Role.planner.rank()
+  claim succeeds == (db.sheets.row(id) is some(stored) and (is_planner or stored.owner == user.id))
+
+  // Every version is sent as it was handed in, and the standing that a decision will name is for
+  // the last of them.
+  claim if succeeds {
+    access.saved(db, id) is some(saved)
+      and result.standing.id == id
+      and sheet_rules.is_as_seen(saved, result.standing)
+      and result.versions.size == saved.versions.size
+      and every i, shown in result.versions { shown.number == i + 1 and shown.figures == saved.versions[i].figures }
+  }
+
+  // A counter isn't pointed to anyone else's sheet.
+  claim if succeeds and not is_planner {
+    result.next_to_review is none
+      and if result.accepted_instead is some(other) { db.sheets.row(other)?.owner == user.id }
+  }
+
   (counter_id, sheet) = access.sheet(db, user, id)
   accepted_id = access.accepted_for(db, user, sheet.trip_key())
   SheetPage {

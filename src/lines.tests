@@ -43,6 +43,17 @@ test "a line needs two stops with short names, and a name of its own" {
   })
 }
 
+test "a line can't be given a running line's name, or come back from retirement under one" {
+  play(() => {
+    crew = Team()
+    retired = LineDetails { ..green_line(), is_retired: true }
+    other = each(retired, LineDetails { ..green_line(), name: "Blue" })
+    id = crew.pat.send(Server.lines.add(other))
+    expect crew.pat.send(Server.lines.update(id, Edit.of(other, green_line()))) fails e
+      and e.message == "Another line has that name."
+  })
+}
+
 test "a counter can't add or edit a line, and a visitor can't see any" {
   play(() => {
     crew = Team()

@@ -2,6 +2,7 @@
 // uses none of the server's code. People often act on what they saw some steps ago.
 import calls { Edit, Seen }
 import random
+import extra/data_table { Query }
 import server/scenarios { TestClient, kill, start }
 import /share/review { Action, Standing, Status }
 import /share/survey { Survey }
@@ -10,7 +11,7 @@ import ./main { play }
 import ./people { invited }
 import ./report
 import ./reviews
-import ./sheet_page
+import ./sheet_list
 import ./sheets
 import ./team { Team, balanced, faulty, figures }
 
@@ -33,9 +34,11 @@ fn Paper.standing(self) -> Standing {
   Standing { id: @id, version: @versions.size, status: @status }
 }
 
+fn Paper.adds_up(self) -> Bool { @latest().counts == figures(balanced).counts }
+
 // The repaired load after each stop, worked out by hand.
 fn Paper.loads(self) -> List<Int> {
-  if @latest().counts == figures(balanced).counts { [10, 14, 9, 6, 0] } else { [4, 2, 0, 8, 0] }
+  if @adds_up() { [10, 14, 9, 6, 0] } else { [4, 2, 0, 8, 0] }
 }
 
 fn is_taken(paper: Paper, papers: [Paper]) -> Bool {
@@ -102,6 +105,14 @@ fn compare(crew: Team, papers: [Paper]) {
       and page.versions.map(it => it.figures) == paper.versions
   }
 
+  for (who, person) in [(Who.ann, crew.ann), (Who.pat, crew.pat)] {
+    theirs = papers.filter(it => who is :pat or it.counter == who)
+    listed =
+      person.send(Server.sheet_list.list(:everything, Query {})).page.rows.sorted_by(row => row.id)
+    expect listed.map(row => (row.id, row.status, row.departure, row.repair.is_needed()))
+      == theirs.map(it => (it.id, it.status, it.latest().departure, not it.adds_up()))
+  }
+
   reports = crew.pat.send(Server.report.routes(Survey {}))
   accepted = papers.filter(paper => paper.status is :accepted)
   for direction in Direction.all {
@@ -119,7 +130,7 @@ fn compare(crew: Team, papers: [Paper]) {
     == accepted.flat_map(paper => paper.loads())
 }
 
-test "the sheets, the report and the download agree with a plain list" (seed: u8) {
+test "the sheets, their list, the report and the download agree with a plain list" (seed: u8) {
   set_time_limit(5m)
   play(() => {
     (crew, (quinn, _)) = (Team(), invited("quinn", :planner))

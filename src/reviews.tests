@@ -154,6 +154,23 @@ test "when two planners and the counter act at once, just one of them does" {
   })
 }
 
+test "when two planners accept different sheets for one trip at once, it's counted once" {
+  play(() => {
+    (crew, (quinn, _)) = (Team(), invited("quinn", :planner))
+    ids = [crew.hand_in(figures(faulty)), crew.hand_in(figures(balanced))]
+    (planners, seen) = ([crew.pat, quinn], ids.map(id => crew.seen(id)))
+    replies = simulate(
+      only: [],
+      () => tasks.map_index(2, i => planners[i].post_call(Server.reviews.accept(seen[i]))),
+    )
+    expect replies.map(reply => reply.status()).sorted() == [200, 400]
+    for i, id in ids {
+      expect crew.page(id).standing.status
+        == if replies[i].status() == 200 { :accepted } else { :waiting }
+    }
+  })
+}
+
 test "an acceptance is saved once, even if the server crashes or its disk fails" {
   play(() => {
     crew = Team()

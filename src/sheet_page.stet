@@ -41,7 +41,9 @@ export query get(user: User, db: State, id: Text) -> SheetPage {
       and result.standing.id == id
       and sheet_rules.is_as_seen(saved, result.standing)
       and result.versions.size == saved.versions.size
-      and every i, shown in result.versions { shown.number == i + 1 and shown.figures == saved.versions[i].figures }
+      and every i, shown in result.versions {
+        shown.number == i + 1 and shown.figures == saved.versions[i].figures
+      }
   }
 
   // A counter isn't pointed to anyone else's sheet.

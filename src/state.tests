@@ -83,6 +83,8 @@ test "the counter's figures are always kept" {
   expect rule_against_saving("ann", turned) == rule
   expect rule_against_saving("pat", Sheet { ..accepted_sheet(), decisions: [] }, id: "accepted")
     == rule
+  rewritten = Sheet { ..accepted_sheet(), decisions: decided(acceptance, "quinn").decisions }
+  expect rule_against_saving("quinn", rewritten, id: "accepted") == rule
   expect broken_rule(each("ann", "pat"), db => db.sheets.remove("1")) == rule
   expect broken_rule("bo", db => db.sheets.put("1", Private("bo", anns_sheet()))) == rule
 }
@@ -116,6 +118,12 @@ test "a decision is about the counter's latest figures" {
   expect rule_against_saving("pat", decided(acceptance, "pat")) is none
   expect rule_against_saving("pat", decided(acceptance, "pat", about: each(1, 3))) == rule
   expect rule_against_saving("ann", decided(acceptance, "pat"), id: "new") == rule
+
+  // The rules only judge one decision, so a change can't slip in a second, or new figures after it.
+  var twice = decided(:withdrawn, "ann"), overtaken = decided(:withdrawn, "ann")
+  twice.decide(acceptance, "pat", Moment.epoch())
+  overtaken.versions.push(version(3))
+  expect rule_against_saving("ann", each(twice, overtaken)) == rule
 }
 
 test "only a waiting sheet is accepted, and no version returns to an earlier status" {

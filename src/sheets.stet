@@ -66,6 +66,13 @@ export mutation correct(
     succeeds
   }
 
+  // A correction is checked as a new sheet is.
+  claim if succeeds and not identical(db, old db) {
+    access.saved(old db, id) is some(was)
+      and db.lines.row(was.route.line_id) is some(line)
+      and are_valid(result, line, tx.now)
+  }
+
   // No earlier decision covers the new figures, so they wait for a planner.
   claim if succeeds and sound_sheets.is_valid(old db) {
     access.saved(db, id) is some(now) and status_of(now) is :waiting

@@ -24,11 +24,12 @@
 - The counter's original figures are always kept. A correction is a new version, a repair is saved beside the figures, and no version, decision or sheet is ever changed or removed.
 - Nobody but its counter can hand in, correct or withdraw a sheet.
 - A repair can't be accepted if the counter has since changed the sheet, even if they've changed it back.
+- Only a waiting sheet can be accepted. Accepting, returning and withdrawing act only on the version and status that the person saw.
 - The repair that's accepted is the one that the app proposed for those figures.
 - Only a planner can accept or return a sheet, and never their own.
 - An accepted sheet can't be changed until a planner returns it.
 - No trip is counted twice: of the sheets with the same line, direction, date and departure time, only one can be accepted at a time.
-- A sheet has figures for each stop of its line.
+- Every version of a sheet has figures for each stop of its line.
 
 ### Lines and the report
 - Only a planner can add or change a line, and no line is ever removed.

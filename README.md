@@ -13,21 +13,38 @@ Whoever joins is a counter, and an admin makes planners on the People screen. Ad
 | For every input | Where |
 |-|-|
 | A repaired trip never carries fewer than zero people and ends empty. No other way of adding people takes fewer boardings. They go where the load first fails, and counts that add up are left alone. | share/repair.stet |
-| A new sheet is saved with the figures that were handed in, and no mutation can change or remove an earlier version or decision. Only a sheet's counter adds figures to it. | src/sheets.stet, `State.rules` |
-| New figures get a new version number, and Accept only succeeds if it names the latest. The repair that it saves is the proposed one. | src/sheets.stet, src/reviews.stet |
-| Only a planner other than its counter accepts or returns a sheet, and only a planner changes a line. | `State.rules` |
-| The one function through which a query can look inside a sheet opens it just for its counter and for planners. | src/access.stet, src/main.stet |
-| Given a route's trips, each stretch's total is the sum of their repaired loads, and the busiest are just those with the highest total. | src/crowding.stet |
+| In the rows that a sheet's table and the download are made from, each stop's counted and added people lead from the load before to the repaired load beside them. | `Repair.stops` |
+| A new sheet or a correction is saved with the figures that the counter sent. New figures get a new version number, and wait for review. | src/sheets.stet |
+| No mutation can change or remove an earlier version or decision, or change an accepted sheet's figures. Only a sheet's counter adds figures to it or withdraws it. | `State.rules` |
+| Only a waiting sheet is accepted, and the repair that's saved is the proposed one. Only a planner other than its counter accepts or returns a sheet. | `State.rules` |
+| Accept, Return and Withdraw only act on the version and status that the caller saw, and on no other sheet. Accept refuses a trip that's already counted. | src/reviews.stet, src/sheets.stet |
+| Handing in, correcting, withdrawing, accepting and returning aren't refused when NOTES.md allows them. | the same two |
+| Each route's report is made from the repaired loads of all its accepted trips that the filters cover, and no others. That goes for each stretch's total, highest load and share from repairs, for the busiest stretches, and for each time of day. | src/report.stet, src/crowding.stet, share/survey.stet |
+| Routes are listed by their busiest stretch's average, and just those that tie for the highest are called the busiest. Every trip in the report is possible. | src/report.stet, src/report_spec.stet |
+| The download writes no trip but an accepted one. | src/download.stet |
+| Only a planner changes a line. Its number of stops never changes, and no single edit takes a name from one position and gives it, spelled the same, to another. | `State.rules`, share/line.stet |
+| The one function through which a query can look inside a sheet opens it just for its counter and for planners. A sheet's screen is sent every version's figures as they were saved, and points a counter to nobody else's sheet. | src/access.stet, src/main.stet, src/sheet_page.stet |
 
-The proofs assume that Stet's store and accounts work as documented.
+The rules have their own definitions of a sheet's status and of a moved stop, and the code's are proved equal to them.
+
+### Where the proofs stop
+- **Stops can still be reordered.** A, B, C can become A, c, b in one edit, or A, C, B in two. Sheets keep their figures by position, so those are then shown under the wrong names. See question 5 in NOTES.md.
+- **They end at what the server returns,** and cover calls that don't panic or run out of memory. They assume that Stet's store and accounts work as documented, and for the report, that only planners reach an export that takes `Staff`.
+- **`State.rules` is about this release's changes.** Sheets that another release saved are only checked, as below. Two of the sentences above rely on that check: that a correction waits for review, and that the report's trips are possible.
+
+## What's checked as it runs
+- That no trip is counted twice, whichever mutation tries it. A unique index checks every change.
+- That only a planner sets someone else's name.
+- That every saved version fits its line, every decision is about a version that exists, and every accepted repair makes its trip possible. No mutation can break that, and a release won't start on another's rows if they do (`State.invariants`).
 
 ## What's only tested
-- That a permitted call succeeds, and what each refusal says.
-- Reading a sheet's status from its history, and telling a renamed stop from a moved one. The rules that an accepted sheet is locked and that stops don't move are proved for every mutation, but they share those two functions with the code.
-- That no trip is counted twice, which a unique index checks on every change.
-- Choosing the report's trips, ranking its routes, its other figures, and the download.
-- That a counter can't tell what other sheets exist.
-- All of the page, including that it sends the version that it showed. Scenes read back its figures and charts, and try stale screens, races, lost replies and crashes.
+- What each refusal says, and that a line is saved as it was typed, under a name of its own.
+- The list of sheets, and which sheet is next to review.
+- That the download has every accepted trip, with its latest figures, and with each number in the right column.
+- That a counter can't tell what other sheets exist, or what was decided about them.
+- Joining, signing in and giving out roles.
+- Races and crashes. src/model.tests also compares the server with a plain list, over long mixes of fresh and stale calls.
+- All of the page, including its averages and that it sends the version that it showed. Scenes read back its figures and charts, and try stale screens, races, lost replies and crashes.
 
 Run `stet prove --thorough`, and then `stet test --thorough --scripts`. With `TRIPS=20000`, test/large_survey.py found that the report and the list each took 0.05 s on our machine. Both read every sheet, so they slow down in proportion.
 

@@ -29,6 +29,7 @@ export mutation hand_in(
     access.saved(db, result) is some(sheet)
       and sheet.route == route
       and sheet.versions.size == 1
+      and status_of(sheet) is :waiting
       and sheet.figures() == figures
   }
 

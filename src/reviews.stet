@@ -28,11 +28,15 @@ export mutation accept(user: User, edit db: State, edit tx: Tx, seen: Seen<Stand
       and access.saved(db, seen.value.id) is some(now)
       and was.versions.size == seen.value.version
       and status_of(now) is :accepted
-      and identical((now.route, now.versions), (was.route, was.versions))
-      and now.decisions.size == was.decisions.size + 1
       and now.verdict() is some(:accepted(accepted))
-      and accepted == repair.propose(was.figures().counts)
-      and repair.is_possible(was.figures().counts, accepted)
+      and adds_decision(was, now, Decision {
+        version: seen.value.version,
+        verdict: :accepted(accepted),
+        by_id: tx.user_id,
+        at: tx.now,
+      })
+      and accepted == repair.propose(latest_figures(was).counts)
+      and repair.is_possible(latest_figures(was).counts, accepted)
   }
 
   // It's accepted in the name of the planner who called, and they aren't its counter.

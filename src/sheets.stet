@@ -79,7 +79,18 @@ export mutation correct(
     access.saved(db, id) is some(now) and status_of(now) is :waiting
   }
 
+  // At most one version is added, to this sheet, and nothing else changes.
+  claim identical(db, State { ..old db, sheets: db.sheets })
   claim db.sheets.differs_only_at(old db.sheets, id)
+  claim if succeeds and not identical(db, old db) {
+    access.saved(old db, id) is some(was)
+      and access.saved(db, id) is some(now)
+      and (old db).sheets.row(id)?.owner == user.id
+      and db.sheets.row(id)?.owner == user.id
+      and status_of(was) != :accepted
+      and identical((now.route, now.decisions), (was.route, was.decisions))
+      and now.versions == was.versions + [Version { figures: result, handed_in_at: tx.now }]
+  }
 
   // New figures always get a new number, which is how a planner's out-of-date screen is noticed.
   claim if succeeds {

@@ -182,3 +182,27 @@ test "an acceptance is saved once, even if the server crashes or its disk fails"
     expect crew.page(id).versions[0].decisions.size == 1
   })
 }
+
+// That's room for a counter who saves at every stop of a line with 100 of them.
+test "a sheet takes 100 versions and no more, and can then still be reviewed or replaced" {
+  set_time_limit(2m)
+  play(() => {
+    crew = Team()
+    at_version = List.filled_by(102, number => figures([(number, 0)] + faulty[1..]))
+    id = crew.hand_in(at_version[1])
+    for number in 2..=100 {
+      _ = crew.ann.send(
+        Server.sheets.correct(id, Edit.of(at_version[number - 1], at_version[number]))
+      )
+    }
+
+    expect crew.correct(id, at_version[101]) fails e
+      and e.message == "This sheet has had 100 versions. Withdraw it, and hand in a new one."
+    expect crew.ann.send(Server.sheet_page.get(id)).allowed == [:withdraw]
+    crew.accept(id)
+    crew.send_back(id)
+    crew.withdraw(id)
+    crew.accept(crew.hand_in(at_version[101]))
+    expect crew.page(id).versions.map(it => it.figures) == at_version[1..101]
+  })
+}

@@ -58,6 +58,12 @@ pub fn get_figures_from(user_id: Str, before: State, after: State) -> Bool {
   )
 }
 
+// A version has at most three decisions, by `are_decided_in_order`, so this bounds the whole sheet.
+// One that was saved with more versions can still be decided on.
+pub fn stay_small(before: State, after: State) -> Bool {
+  after.sheets.all_new_values(before.sheets, row => inside(row).versions.size, size => size <= 100)
+}
+
 pub fn fit_their_lines(before: State, after: State) -> Bool {
   after.sheets.all_new_values(
     before.sheets,

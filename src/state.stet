@@ -93,6 +93,10 @@ pub State is saved_state.Stored {
     )
     proved require kept_counter
 
+    kept_size =
+      tx.keeps_rule("no sheet grows past 100 versions", sheet_rules.stay_small(before, after))
+    proved require kept_size
+
     kept_stops = tx.keeps_rule(
       "a sheet has figures for each stop of its line",
       sheet_rules.fit_their_lines(before, after),

@@ -95,6 +95,20 @@ test "only its counter puts figures on a sheet" {
     == "only its counter puts figures on a sheet"
 }
 
+test "no sheet grows past 100 versions, but one that already has can be decided on" {
+  full = sheet_with([version(1)] + List.filled(99, version(2)))
+  longer = sheet_with(full.versions + [version(2)])
+  expect rule_against_saving("ann", full) is none
+  expect rule_against_saving("ann", longer, id: each("1", "new"))
+    == "no sheet grows past 100 versions"
+
+  var before = sample_state(), accepted = copy longer
+  before.sheets.put("1", Private("ann", longer))
+  accepted.decide(acceptance, "pat", Moment.epoch())
+  expect broken_rule("pat", db => db.sheets.put("1", Private("ann", accepted)), before: before)
+    is none
+}
+
 test "a sheet has figures for each stop of its line" {
   rule = "a sheet has figures for each stop of its line"
   three_stops = Version { ..version(1), figures: figures([(3, 0), (0, 1), (0, 2)]) }

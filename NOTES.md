@@ -30,6 +30,7 @@
 - An accepted sheet can't be changed until a planner returns it.
 - No trip is counted twice: of the sheets with the same line, direction, date and departure time, only one can be accepted at a time.
 - Every version of a sheet has figures for each stop of its line.
+- No sheet grows past 100 versions. After that it can still be reviewed, and to change it, its counter withdraws it and hands in another.
 
 ### Lines and the report
 - Only a planner can add or change a line, and no line is ever removed.

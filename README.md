@@ -15,7 +15,7 @@ Whoever joins is a counter, and an admin makes planners on the People screen. Ad
 | A repaired trip never carries fewer than zero people and ends empty. No other way of adding people takes fewer boardings. They go where the load first fails, and counts that add up are left alone. | share/repair.stet |
 | In the rows that a sheet's table and the download are made from, each stop's counted and added people lead from the load before to the repaired load beside them. | `Repair.stops` |
 | A new sheet or a correction is saved with the figures that the counter sent. New figures get a new version number, and wait for review. | src/sheets.stet |
-| No mutation can change or remove an earlier version or decision, or change an accepted sheet's figures. Only a sheet's counter adds figures to it or withdraws it. | `State.rules` |
+| No mutation can change or remove an earlier version or decision, or change an accepted sheet's figures. Only a sheet's counter adds figures to it or withdraws it, and no sheet grows past 100 versions. | `State.rules` |
 | Only a waiting sheet is accepted, and the repair that's saved is the proposed one. Only a planner other than its counter accepts or returns a sheet. | `State.rules` |
 | Accept, Return and Withdraw only act on the version and status that the caller saw, and on no other sheet. Accept refuses a trip that's already counted. | src/reviews.stet, src/sheets.stet |
 | Handing in, correcting, withdrawing, accepting and returning aren't refused when NOTES.md allows them. | the same two |

@@ -5,6 +5,10 @@ pub type Status = waiting | returned | accepted | withdrawn
 
 pub type Action = correct | withdraw | accept | send_back
 
+// Every change to a sheet saves all of its versions again, and its screen is sent them all. With no
+// limit, one counter could fill the disk.
+pub const max_versions = 100
+
 pub type Reason = Text
   where not it.is_blank() and it.char_count() <= 1_000,
     "Tell the counter what to look at, in up to 1,000 characters."

@@ -4,7 +4,7 @@ import calls
 import server/backend { User }
 import server/private_rows { Private }
 import ../share/line { Line }
-import ../share/review { Action, Status }
+import ../share/review { Action, Status, max_versions }
 import ./roles { Role }
 import ./sheet { Sheet, TripKey }
 import ./state { State }
@@ -92,20 +92,26 @@ pub fn sheet(db: State, user: User, id: Str) -> (Text, Sheet) {
 // The same, for someone who means to do `action`. If they may not, the page shows them why.
 pub fn sheet_to(action: Action, db: State, user: User, id: Str) -> (Text, Sheet) {
   (counter_id, found) = sheet(db, user, id)
-  if refusal(action, found.status(), is_own: counter_id == user.id, is_planner: is_planner(user))
-      is some(reason) {
-    fail calls.forbidden(reason)
-  }
-
+  if refusal_for(action, user, counter_id, found) is some(reason) { fail calls.forbidden(reason) }
   (counter_id, found)
 }
 
 // The page offers just these, so it can't disagree with the server.
-pub fn allowed(user: User, counter_id: Str, status: Status) -> List<Action> {
-  Action.all.filter(
-    action => refusal(action, status, is_own: counter_id == user.id, is_planner: is_planner(user))
-      is none
-  )
+pub fn allowed(user: User, counter_id: Str, found: Sheet) -> List<Action> {
+  Action.all.filter(action => refusal_for(action, user, counter_id, found) is none)
+}
+
+fn refusal_for(action: Action, user: User, counter_id: Str, found: Sheet) -> Text? {
+  if refusal(action, found.status(), is_own: counter_id == user.id, is_planner: is_planner(user))
+      is some(reason) {
+    return reason
+  }
+
+  if action is :correct and found.versions.size >= max_versions {
+    return "This sheet has had {max_versions} versions. Withdraw it, and hand in a new one."
+  }
+
+  none
 }
 
 // The first row that matches wins.
@@ -122,8 +128,8 @@ table refusal(action: Action, status: Status, is_own: Bool, is_planner: Bool) ->
   _                     | _          | _     | _     => none
 }
 
-// No sheet gets stuck. Another planner can accept any that's waiting, and its counter can correct
-// any that hasn't been accepted.
+// No status leaves a sheet stuck. Another planner can accept any that's waiting, and its counter
+// can correct any that hasn't been accepted, while it has room for another version.
 claim refusal(:accept, :waiting, is_own: false, is_planner: true) is none
 
 claim every status: Status {

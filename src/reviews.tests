@@ -1,6 +1,7 @@
 // What happens between a counter and the planners.
 import calls { Edit }
 import tasks
+import test_tabs { css }
 import server/scenarios { TestClient, kill, start }
 import /share/repair { Repair }
 import /share/review { Action, Status }
@@ -184,7 +185,8 @@ test "an acceptance is saved once, even if the server crashes or its disk fails"
 }
 
 // That's room for a counter who saves at every stop of a line with 100 of them.
-test "a sheet takes 100 versions and no more, and can then still be reviewed or replaced" {
+test "a sheet takes 100 versions and no more, and can then still be reviewed or replaced"
+    with test_tabs {
   set_time_limit(2m)
   play(() => {
     crew = Team()
@@ -199,6 +201,7 @@ test "a sheet takes 100 versions and no more, and can then still be reviewed or 
     expect crew.correct(id, at_version[101]) fails e
       and e.message == "This sheet has had 100 versions. Withdraw it, and hand in a new one."
     expect crew.ann.send(Server.sheet_page.get(id)).allowed == [:withdraw]
+    expect crew.ann.open_tab("/sheets/{id}").has_text(css("aside"), "no room for another version")
     crew.accept(id)
     crew.send_back(id)
     crew.withdraw(id)

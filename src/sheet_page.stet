@@ -60,7 +60,7 @@ export query get(user: User, db: State, id: Text) -> SheetPage {
     line: access.line_of(db, sheet),
     counter: account.name_of(db, counter_id),
     versions: List.filled_by(sheet.versions.size, index => shown_version(db, sheet, index + 1)),
-    allowed: access.allowed(user, counter_id, sheet.status()),
+    allowed: access.allowed(user, counter_id, sheet),
     accepted_instead: if accepted_id == id { none } else { accepted_id },
     next_to_review: access.next_to_review(db, user),
   }

@@ -57,10 +57,11 @@ export mutation correct(
       and latest_figures(now) == change.stand_in().now
   }
 
-  // It goes through if the sheet is theirs, isn't accepted and is as they saw it.
+  // It goes through if the sheet is theirs, isn't accepted or full, and is as they saw it.
   claim if access.saved(old db, id) is some(was)
       and (old db).sheets.row(id)?.owner == user.id
       and status_of(was) != :accepted
+      and was.versions.size < 100
       and latest_figures(was) == change.stand_in().was
       and (old db).lines.row(was.route.line_id) is some(line)
       and are_valid(change.stand_in().now, line, tx.now) {
@@ -88,6 +89,7 @@ export mutation correct(
       and (old db).sheets.row(id)?.owner == user.id
       and db.sheets.row(id)?.owner == user.id
       and status_of(was) != :accepted
+      and was.versions.size < 100
       and identical((now.route, now.decisions), (was.route, was.decisions))
       and now.versions == was.versions + [Version { figures: result, handed_in_at: tx.now }]
   }

@@ -3,6 +3,7 @@ import drafts
 import editing { Draft }
 import router
 import widgets/toasts
+import ../../share/review { max_versions }
 import ../../src/sheet_page
 import ../../src/sheets
 import ./count_fields { CountFields }
@@ -23,7 +24,7 @@ view CorrectScreen(id: Text) at "/sheets/{id}/correct" in Shell {
   <ReturnNotice latest={@latest}/>
   if not @page.allowed.has(:correct) {
     <p class="alert warning">
-      "A sheet can only be corrected by its counter, and not while it's accepted."
+      "A sheet can only be corrected by its counter, and not while it's accepted or once it has {max_versions} versions."
     </p>
   }
   <form

@@ -104,6 +104,11 @@ view NextStep(page: SheetPage) {
       "You counted this trip, so someone else will review it. You can correct it until then."
     </p>
   }
+  if page.allowed == [:withdraw] {
+    <p class="muted">
+      "This sheet has no room for another version. To change it, withdraw it and count the trip again."
+    </p>
+  }
   if not page.allowed.has(:accept) and page.next_to_review is some(id) {
     <a class="button primary" href="/sheets/{id}">
       "Review the next sheet"<Icon name={icons.arrow_right}/>

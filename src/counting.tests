@@ -113,6 +113,14 @@ test "Enter moves to the next figure, and doesn't hand the sheet in" {
   })
 }
 
+test "Enter after the departure time goes on to the first figure" {
+  play(() => {
+    tab = start_counting(Team())
+    tab.press_in("Left the first stop at", "enter")
+    expect tab.address().starts_with("/count/") and tab.is_focused("On at Harbor")
+  })
+}
+
 test "a sheet that can't be sent stays on the phone, and is handed in the next day with its own date" {
   play(() => {
     crew = Team()

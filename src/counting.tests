@@ -121,6 +121,33 @@ test "Enter after the departure time goes on to the first figure" {
   })
 }
 
+test "only the button hands a sheet in, and no Enter in a field does, when counting or correcting" {
+  set_time_limit(2m)
+  play(() => {
+    crew = Team()
+    id = crew.hand_in(figures(faulty))
+    (address, button) = each(
+      ("/count/{crew.route.line_id}/outbound", "Hand in"),
+      ("/sheets/{id}/correct", "Hand in again"),
+    )
+    tab = crew.ann.open_tab(address)
+    tab.type("Left the first stop at", "08:30")
+    var fields: List<Text> = ["Date", "Left the first stop at"]
+    for stop in crew.page(id).line.stops { fields.extend(["On at {stop}", "Off at {stop}"]) }
+    expect tab.count(css("form input")) == fields.size
+
+    for field in fields {
+      for key in ["enter", "shift+enter", "ctrl+enter"] {
+        tab.press_in(field, key)
+        expect tab.address() == address
+      }
+    }
+
+    tab.press_in(button, "enter")
+    expect crew.page(shown_sheet_id(tab)).versions.last()?.figures.departure.minute == 30
+  })
+}
+
 test "a sheet that can't be sent stays on the phone, and is handed in the next day with its own date" {
   play(() => {
     crew = Team()

@@ -28,10 +28,27 @@ pub view CountFields(
   }))
 
   <div class="sheet">
-    <div class="stack">
+    // A browser would send the form at an Enter in any of these fields, and hand in half a trip.
+    <div
+      class="stack"
+      on.keydown={if event.key == "Enter" and event.in_text_field { event.prevent_default() }}
+    >
       <div class="when">
-        <Field label="Date" type="date" value={edit @figures.date} required/>
-        <Field label="Left the first stop at" type="time" value={edit @figures.departure} required/>
+        <Field
+          label="Date"
+          type="date"
+          on.keydown.enter={Window.focus("departure")}
+          value={edit @figures.date}
+          required
+        />
+        <Field
+          label="Left the first stop at"
+          id="departure"
+          type="time"
+          on.keydown.enter={Window.focus("figure-0")}
+          value={edit @figures.departure}
+          required
+        />
       </div>
       if @counts is some(counts) and counts.size == @stops.size {
         <ol style.color={paint(line.color)}>
@@ -83,7 +100,7 @@ view StopFields(position: Int, is_last: Bool, stop: Str, load: Int, edit count: 
   </li>
 }
 
-// Enter goes on to the field whose `order` is next, so that it can't hand in half a trip.
+// Enter goes on to the field whose `order` is next.
 view Tally(order: Int, what: Str, stop: Str, edit people: Draft<People>) {
   live where_to = "{what.lower_ascii()} at {stop}"
 
@@ -104,10 +121,7 @@ view Tally(order: Int, what: Str, stop: Str, edit people: Draft<People>) {
     <input
       id="figure-{order}"
       enterkeyhint="next"
-      on.keydown.enter={
-        event.prevent_default()
-        Window.focus("figure-{order + 1}")
-      }
+      on.keydown.enter={Window.focus("figure-{order + 1}")}
       on.focus={select_all(event.handle)}
       aria-label="{what} at {stop}"
       inputmode="numeric"

@@ -12,11 +12,17 @@ pub fn stops_along(line: Line, direction: Direction) -> List<Text> {
   if direction is :outbound { line.stops } else { line.stops.reversed() }
 }
 
-// What it says on the front of the tram. A loop ends where it began, so that also names the way.
+// What it says on the front of the tram. A loop ends where it began, so that also names the
+// first stop at which its two directions part. If they never do, only the direction is left.
 pub fn destination(line: Line, direction: Direction) -> Text {
   stops = stops_along(line, direction)
   last = stops[stops.size - 1]
-  if last == stops[0] { "{last} via {stops[1]}" } else { last }
+  if last != stops[0] { return last }
+  for at, stop in stops {
+    if stop != stops[stops.size - 1 - at] { return "{last} via {stop}" }
+  }
+
+  "{last} ({direction.name})"
 }
 
 pub type Note = Text where it.char_count() <= 1_000, "Keep the note to 1,000 characters."

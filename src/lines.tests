@@ -54,6 +54,23 @@ test "a line can't be given a running line's name, or come back from retirement 
   })
 }
 
+test "a line that's replaced twice needs another name to retire under" {
+  play(() => {
+    crew = Team()
+    retired = LineDetails { ..green_line(), is_retired: true }
+    _ = crew.pat.send(Server.lines.update(crew.route.line_id, Edit.of(green_line(), retired)))
+    second = crew.pat.send(Server.lines.add(green_line()))
+    expect crew.pat.send(Server.lines.update(second, Edit.of(green_line(), retired))) fails e
+      and e.message == "A retired line has that name. Give this one another, such as with its year."
+
+    renamed = LineDetails { ..retired, name: "Green 2027" }
+    _ = crew.pat.send(Server.lines.update(second, Edit.of(green_line(), renamed)))
+    _ = crew.pat.send(Server.lines.add(green_line()))
+    expect crew.ann.send(Server.lines.list()).map(it => it.line.title())
+      == ["Green (retired)", "Green 2027 (retired)", "Green"]
+  })
+}
+
 test "a counter can't add or edit a line, and a visitor can't see any" {
   play(() => {
     crew = Team()

@@ -1,4 +1,5 @@
 // What the server saves, and the rules that every change has to follow.
+import unicode
 import server/members
 import server/private_rows { Private }
 import server/saved_state
@@ -69,6 +70,14 @@ pub State is saved_state.Stored {
     by_planner = lines.all_changes(before.lines, (_, _, now) => is_planner and now is not none)
     kept_lines = tx.keeps_rule("only a planner changes a line, and none is removed", by_planner)
     proved require kept_lines
+
+    // Only a title that's new is tested, since two saved lines may already share one.
+    own_titles = lines.all_new_values(
+      before.lines,
+      it => unicode.name_key(it.title()),
+      title => lines.all().values().count(it => unicode.name_key(it.title()) == title) == 1,
+    )
+    tx.guard_rule("no line takes the title that another is shown under", own_titles)
 
     same_stops = lines.all_changes(
       before.lines,

@@ -69,6 +69,20 @@ test "only a planner changes a line, and none is removed" {
   expect broken_rule("pat", db => db.lines.remove("green")) == rule
 }
 
+test "no line takes the title that another is shown under" {
+  retired = Line { ..short_line(), retired_at: Moment.epoch() }
+  var before = sample_state()
+  before.lines.insert("old", retired)
+  expect broken_rule("pat", db => db.lines.put("new", retired)) is none
+  twin = each(Line { ..short_line(), name: "GREEN" }, retired, Line {
+    ..short_line(),
+    name: retired.title(),
+  })
+
+  expect broken_rule("pat", db => db.lines.put("new", twin), before: before)
+    == "no line takes the title that another is shown under"
+}
+
 fn rule_against_saving(user_id: Str, changed: Sheet, id: Str = "1") -> Text? {
   broken_rule(user_id, db => db.sheets.put(id, Private("ann", changed)))
 }

@@ -49,7 +49,8 @@
 - "Review the next sheet" goes to the one that has waited longest, apart from the planner's own.
 - A line has 2 to 200 stops, and the way back has the same ones in reverse. A count is from 0 to 2,000.
 - A direction is named by its last stop. A loop's also names the first stop at which the two directions part, or says "outbound" or "inbound" if they never do.
-- No two running lines share a name. A retired line only takes trips up to the day that it was retired, and stays in the report.
+- No two running lines share a name, and nor do two retired ones, so a line that's replaced a second time is renamed as it retires.
+- A retired line only takes trips up to the day that it was retired, and stays in the report.
 - Stretches or routes that tie are all called the busiest.
 - A trip's time of day goes by when it left its first stop. The peaks are 07:00 to 09:59 and 16:00 to 18:59.
 - The download has every accepted trip, whatever the report's filters say.

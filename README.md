@@ -34,11 +34,13 @@ The rules have their own definitions of a sheet's status and of a moved stop, an
 
 ## What's checked as it runs
 - That no trip is counted twice, whichever mutation tries it. A unique index checks every change.
+- That no line takes a title that another is shown under. Two retired lines that already share one keep it until either is edited.
 - That only a planner sets someone else's name.
 - That every saved version fits its line, every decision is about a version that exists, and every accepted repair makes its trip possible. No mutation can break that, and a release won't start on another's rows if they do (`State.invariants`).
 
 ## What's only tested
-- What each refusal says, and that a line is saved as it was typed, under a name of its own.
+- What each refusal says, and that a line is saved as it was typed.
+- That a line's two directions have different names, and that the way back has its stops in reverse.
 - The list of sheets, and which sheet is next to review.
 - That the download has every accepted trip, with its latest figures, and with each number in the right column.
 - That a counter can't tell what other sheets exist, or what was decided about them.

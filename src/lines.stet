@@ -31,7 +31,7 @@ export query details(_planner: Staff, db: State, id: Text?) -> LineDetails? {
 
 export mutation add(_planner: Staff, edit db: State, edit tx: Tx, details: LineDetails) -> Text {
   (id, added) = (tx.new_id(), read_line(details, retired_at: tx.now))
-  check_name_is_free(db, id, added)
+  check_title_is_free(db, id, added)
   db.lines.insert(id, added)
   id
 }
@@ -52,19 +52,23 @@ export mutation update(
     )
   }
 
-  check_name_is_free(db, id, edited)
+  check_title_is_free(db, id, edited)
   db.lines.put(id, edited)
   details_of(edited)
 }
 
-fn check_name_is_free(db: State, id: Str, wanted: Line) {
-  if wanted.is_retired() { return }
+// A title is all that the report and the download have to tell two lines apart.
+fn check_title_is_free(db: State, id: Str, wanted: Line) {
   for row in db.lines.all() {
     other = row.value()
-    if row.key() != id
-        and not other.is_retired()
-        and unicode.name_key(other.name) == unicode.name_key(wanted.name) {
-      fail calls.invalid("Another line has that name.", field: "name")
+    if row.key() != id and unicode.name_key(other.title()) == unicode.name_key(wanted.title()) {
+      message = if other.is_retired() {
+        "A retired line has that name. Give this one another, such as with its year."
+      } else {
+        "Another line has that name."
+      }
+
+      fail calls.invalid(message, field: "name")
     }
   }
 }

@@ -1,6 +1,6 @@
 import calls { Edit }
 import test_tabs { css }
-import server/scenarios { anonymous, wait }
+import server/scenarios { anonymous, kill, start, wait }
 import ./account { joined, signed_in }
 import ./main { play }
 import ./team { Team, balanced, figures, green_line }
@@ -99,18 +99,28 @@ test "a planner corrects a stop's name, but can't move a stop" with test_tabs {
   })
 }
 
-test "renaming stops leaves a sheet's figures at their positions, even if the names change places" {
+fn rename_stops(crew: Team, stops: Str) {
+  saved = crew.pat.send(Server.lines.details(crew.route.line_id)) else never
+  renaming = Edit.of(saved, LineDetails { ..saved, stops })
+  _ = crew.pat.send(Server.lines.update(crew.route.line_id, renaming))
+}
+
+test "two stops can't change places in two edits, or in capitals, but a renaming can be undone" {
   play(() => {
     crew = Team()
-    id = crew.hand_in(figures(balanced))
-    var details = green_line()
-    for stops in ["Harbor\nX\nY\nCollege\nAirport", "Harbor\nMuseum\nMarket\nCollege\nAirport"] {
-      renaming = Edit.of(details, LineDetails { ..details, stops })
-      details = crew.pat.send(Server.lines.update(crew.route.line_id, renaming))
-    }
-
-    expect crew.page(id).line.stops == ["Harbor", "Museum", "Market", "College", "Airport"]
-    expect crew.page(id).versions.map(it => it.figures) == [figures(balanced)]
+    crew.accept(crew.hand_in(figures(balanced)))
+    download = crew.pat.get("/accepted-trips.csv").body
+    (first, swapped) = each(
+      ("Harbor\nX\nY\nCollege\nAirport", "Harbor\nMuseum\nMarket\nCollege\nAirport"),
+      (green_line().stops, "Harbor\nMUSEUM\nMARKET\nCollege\nAirport"),
+    )
+    rename_stops(crew, first)
+    kill()
+    start([])
+    expect rename_stops(crew, swapped) fails e
+      and e.message.starts_with("Stops can be renamed, but not added, removed or moved.")
+    rename_stops(crew, green_line().stops)
+    expect crew.pat.get("/accepted-trips.csv").body == download
   })
 }
 

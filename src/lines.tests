@@ -1,4 +1,5 @@
 import calls { Edit }
+import random
 import test_tabs { css }
 import server/scenarios { anonymous, kill, start, wait }
 import ./account { joined, signed_in }
@@ -121,6 +122,31 @@ test "two stops can't change places in two edits, or in capitals, but a renaming
       and e.message.starts_with("Stops can be renamed, but not added, removed or moved.")
     rename_stops(crew, green_line().stops)
     expect crew.pat.get("/accepted-trips.csv").body == download
+  })
+}
+
+// The stops are always given different names, so a name that has had two positions has moved.
+test "a renaming goes through just when it gives no name a second position" (seed: u8) {
+  set_time_limit(2m)
+  play(() => {
+    crew = Team()
+    var dice = random.new(seed), stops = green_line().stops.lines().map(name => Text(name))
+    var positions = Map<Text, Int>()
+    for at, name in stops { positions[name.lower_ascii()] = at }
+    for _ in 0..25 {
+      (at, name) = (dice.below(5), ["Market", "MUSEUM", "harbor", "X", "x", "Y", "Z"][dice.below(7)])
+      if stops.any(other => other.equals_no_case_ascii(name)) { continue }
+      var renamed = copy stops
+      renamed[at] = name
+      if positions.get_or_insert(name.lower_ascii(), at) == at {
+        rename_stops(crew, renamed.join("\n"))
+        stops = renamed
+      } else {
+        expect rename_stops(crew, renamed.join("\n")) fails e and e.kind is :invalid
+      }
+    }
+
+    expect crew.ann.send(Server.lines.one(crew.route.line_id)).stops == stops
   })
 }
 

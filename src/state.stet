@@ -1,10 +1,10 @@
 // What the server saves, and the rules that every change has to follow.
-import unicode
 import server/members
 import server/private_rows { Private }
 import server/saved_state
 import server/store
-import ../share/line { Line }
+import ../share/line { Line, Stops }
+import ./line_rules
 import ./roles { Role }
 import ./sheet { Sheet, TripKey }
 import ./sheet_rules
@@ -36,6 +36,10 @@ pub type State {
   pub names: store.Table<Text, UserName> = store.Table(),
   pub lines: store.Table<Text, Line> = store.Table(),  // by id
 
+  // The names that a line's stops had before each renaming, by the line's id and then one of its
+  // own.
+  pub earlier_stops: store.Table<(Text, Text), Stops> = store.Table(),
+
   // By id. A sheet says where someone was and how their work was judged, so it's private to them.
   pub sheets: store.Table<Text, Private<Sheet>, store.InMemory, SheetIndexes> = store.Table(),
 }
@@ -61,7 +65,7 @@ pub State is saved_state.Stored {
   // This runs after every change, and nothing is saved if a rule is broken. Each `proved require`
   // says that no mutation can break its rule, including any that's added later.
   fn rules(before: State, after: State, edit tx: saved_state.Tx) {
-    State { names, lines, sheets: _ } = after
+    State { names, lines, earlier_stops: _, sheets: _ } = after
     is_planner = tx.role >= Role.planner.rank()
 
     only_own_name = names.all_changes(before.names, (member_id, _, _) => member_id == tx.user_id)
@@ -71,13 +75,10 @@ pub State is saved_state.Stored {
     kept_lines = tx.keeps_rule("only a planner changes a line, and none is removed", by_planner)
     proved require kept_lines
 
-    // Only a title that's new is tested, since two saved lines may already share one.
-    own_titles = lines.all_new_values(
-      before.lines,
-      it => unicode.name_key(it.title()),
-      title => lines.all().values().count(it => unicode.name_key(it.title()) == title) == 1,
+    tx.guard_rule(
+      "no line takes the title that another is shown under",
+      line_rules.have_own_titles(before, after),
     )
-    tx.guard_rule("no line takes the title that another is shown under", own_titles)
 
     same_stops = lines.all_changes(
       before.lines,
@@ -89,6 +90,12 @@ pub State is saved_state.Stored {
     kept_order =
       tx.keeps_rule("an edit keeps a line's number of stops, and moves no name", same_stops)
     proved require kept_order
+
+    tx.guard_rule("a stop's earlier names are kept", line_rules.keep_earlier_names(before, after))
+    tx.guard_rule(
+      "no name moves from a position that it has ever had",
+      line_rules.move_no_earlier_name(before, after),
+    )
 
     kept_history = tx.keeps_rule(
       "the counter's figures are always kept",

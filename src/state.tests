@@ -191,12 +191,31 @@ test "the repair that's accepted is the one that was proposed" {
     == "the repair that's accepted is the one that was proposed"
 }
 
+fn rename(edit db: State, stops: Stops) {
+  was = db.lines.get("green")?.stops else never
+  db.earlier_stops.insert(("green", "{db.earlier_stops.size()}"), was)
+  db.lines.put("green", Line { ..short_line(), stops })
+}
+
 test "an edit keeps a line's number of stops, and moves no name" {
-  expect broken_rule("pat", db => db.lines.put("green", Line { ..short_line(), stops: ["A", "C"] }))
-    is none
+  expect broken_rule("pat", db => rename(edit db, ["A", "C"])) is none
   stops: Stops = each(["B", "A"], ["A", "B", "C"])
-  expect broken_rule("pat", db => db.lines.put("green", Line { ..short_line(), stops }))
+  expect broken_rule("pat", db => rename(edit db, stops))
     == "an edit keeps a line's number of stops, and moves no name"
+}
+
+test "a stop's earlier names are kept, and none of them moves" {
+  var before = sample_state()
+  rename(edit before, ["X", "Y"])
+  rule = "a stop's earlier names are kept"
+  renamed = Line { ..short_line(), stops: ["X", "Z"] }
+  expect broken_rule("pat", db => db.lines.put("green", renamed), before: before) == rule
+  expect broken_rule("pat", db => db.earlier_stops.remove(("green", "0")), before: before) == rule
+
+  expect broken_rule("pat", db => rename(edit db, ["A", "B"]), before: before) is none
+  stops: Stops = each(["B", "A"], ["X", "A"], ["y", "x"])
+  expect broken_rule("pat", db => rename(edit db, stops), before: before)
+    == "no name moves from a position that it has ever had"
 }
 
 // A release starts by testing every row against an empty State.

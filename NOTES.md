@@ -5,7 +5,7 @@
 2. **Does the order at a stop matter?** We take it that it doesn't. The load is the number aboard as the tram leaves a stop, so 3 off and 5 on at the first stop is a load of 2, and no fault. Likewise, a load that first fails at the last stop gets its boardings there, and no stretch changes.
 3. **What is "busiest"?** We take the highest average load, for each line in each direction. The highest load on any one trip is shown beside it.
 4. **May a planner review a sheet that they counted?** We say no, so a team whose only planner also counts needs a second one.
-5. **Should a stop's name be fixed once its line has sheets?** We let planners correct names at any time, and the app can't tell every move from a renaming. Stops A, B, C can become A, c, b in one edit, or A, C, B in two, by way of A, X, Y. Figures that were counted at B are then shown under C, on old sheets, in the report and in the download, and the old names aren't kept. Fixing the names would prevent that, but a typo would then take a new line.
+5. **Should a stop's name be fixed once its line has sheets?** We let planners correct names at any time, and refuse any name that would move. But the app can't tell that a reworded name is the same stop, so A, B, C can become A, C Street, B Street. Figures that were counted at B are then shown under C Street, on old sheets, in the report and in the download. The old names are saved, but no screen shows them. Fixing the names would prevent that, but a typo would then take a new line.
 
 ## Rules that always hold
 ### Who may do what
@@ -35,7 +35,7 @@
 ### Lines and the report
 - Only a planner can add or change a line, and no line is ever removed.
 - A line's number of stops never changes, and a sheet's figures stay at their positions, under whatever names those have now. For new stops, a planner retires the line and copies it.
-- No single edit takes a name from one position and gives it, spelled just the same, to another. That catches a slip, but doesn't stop a planner from reordering the names (open question 5).
+- A stop's earlier names are kept. No edit, and no series of them, takes a name from one position and gives it to another, even in different capitals. That goes for a name that was put on the wrong stop by mistake too. A renaming can always be undone.
 - The busiest stretch is worked out from the repaired loads of accepted trips, and from no others.
 
 ## Other rules that people will notice

@@ -28,12 +28,13 @@ Whoever joins is a counter, and an admin makes planners on the People screen. Ad
 The rules have their own definitions of a sheet's status and of a moved stop, and the code's are proved equal to them.
 
 ### Where the proofs stop
-- **Stops can still be reordered.** A, B, C can become A, c, b in one edit, or A, C, B in two. Sheets keep their figures by position, so those are then shown under the wrong names. See question 5 in NOTES.md.
+- **Stops can be reordered if they're reworded too.** A, B, C can become A, C Street, B Street. Sheets keep their figures by position, so those are then shown under the wrong names. See question 5 in NOTES.md.
 - **They end at what the server returns,** and cover calls that don't panic or run out of memory. They assume that Stet's store and accounts work as documented, and for the report, that only planners reach an export that takes `Staff`.
 - **`State.rules` is about this release's changes.** Sheets that another release saved are only checked, as below. Two of the sentences above rely on that check: that a correction waits for review, and that the report's trips are possible.
 
 ## What's checked as it runs
 - That no trip is counted twice, whichever mutation tries it. A unique index checks every change.
+- That a stop's earlier names are kept, and that none of them moves to another position, in any number of edits or in different capitals. Names that were replaced before this check was added aren't known.
 - That no line takes a title that another is shown under. Two retired lines that already share one keep it until either is edited.
 - That only a planner sets someone else's name.
 - That every saved version fits its line, every decision is about a version that exists, and every accepted repair makes its trip possible. No mutation can break that, and a release won't start on another's rows if they do (`State.invariants`).

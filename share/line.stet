@@ -44,8 +44,7 @@ pub fn keep_their_positions(was: [Text], now: [Text]) -> Bool {
   }
 }
 
-// Names are compared letter for letter, and only with the last ones that were saved. NOTES.md says
-// what that lets through.
+// Names are compared letter for letter, so to ignore their case, pass their keys.
 pub fn are_same_stops(was: [Text], now: [Text]) -> Bool {
   claim result == keep_their_positions(was, now)
 

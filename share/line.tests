@@ -12,9 +12,7 @@ test "a name can't move in one edit, even on a loop, which has it twice" {
   expect are_same_stops(["A", "B", "C", "A"], ["X", "B", "C", "X"])
 }
 
-// NOTES.md and README.md tell planners of these limits, so change those too if this fails.
-test "a move passes for a renaming if the names are respelled, or if it takes two edits" {
-  expect are_same_stops(["A", "B", "C"], ["A", "c", "b"])
-  expect are_same_stops(["A", "B", "C"], ["A", "X", "Y"])
-  expect are_same_stops(["A", "X", "Y"], ["A", "C", "B"])
+// NOTES.md and README.md tell planners of this limit, so change those too if this fails.
+test "a move passes for a renaming if every name that moves is reworded" {
+  expect are_same_stops(["A", "B", "C"], ["A", "C Street", "B Street"])
 }

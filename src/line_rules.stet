@@ -26,8 +26,9 @@ pub fn keep_earlier_names(before: State, after: State) -> Bool {
 pub fn move_no_earlier_name(before: State, after: State) -> Bool {
   after.lines.all_changes(before.lines, (id, _, new_line) => {
     now = (new_line else return true).stops.map(name => unicode.name_key(name))
-    after.earlier_stops.all().under(id).values().all(
-      was => line.keep_their_positions(was.map(name => unicode.name_key(name)), now)
-    )
+    after.earlier_stops.all()
+      .under(id)
+      .values()
+      .all(was => line.keep_their_positions(was.map(name => unicode.name_key(name)), now))
   })
 }

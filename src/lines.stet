@@ -45,17 +45,30 @@ export mutation update(
 ) -> LineDetails {
   saved = access.line(db, id)
   edited = read_line(change.over(details_of(saved)), retired_at: saved.retired_at else tx.now)
-  if not line.are_same_stops(saved.stops, edited.stops) {
+
+  // The first test is the one that `State.rules` is proved from. The second goes further.
+  if not line.are_same_stops(saved.stops, edited.stops)
+      or moves_a_name(db.earlier_stops.all().under(id).values() + [saved.stops], edited.stops) {
     fail calls.invalid(
-      "Stops can be renamed, but not added, removed or moved. For new stops, retire this line and copy it.",
+      "Stops can be renamed, but not added, removed or moved. Nor can one take a name that another used to have. For new stops, retire this line and copy it.",
       field: "stops",
     )
   }
 
   check_title_is_free(db, id, edited)
+  if edited.stops != saved.stops { db.earlier_stops.insert((id, tx.new_id()), saved.stops) }
   db.lines.put(id, edited)
   details_of(edited)
 }
+
+// Otherwise two stops could change places by way of other names, or in capitals, and one's figures
+// would be shown under the other.
+fn moves_a_name(history: [Stops], wanted: Stops) -> Bool {
+  now = name_keys(wanted)
+  history.any(was => not line.are_same_stops(name_keys(was), now))
+}
+
+fn name_keys(stops: Stops) -> List<Text> { stops.map(name => unicode.name_key(name)) }
 
 // A title is all that the report and the download have to tell two lines apart.
 fn check_title_is_free(db: State, id: Str, wanted: Line) {

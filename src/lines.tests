@@ -134,7 +134,8 @@ test "a renaming goes through just when it gives no name a second position" (see
     var positions = Map<Text, Int>()
     for at, name in stops { positions[name.lower_ascii()] = at }
     for _ in 0..25 {
-      (at, name) = (dice.below(5), ["Market", "MUSEUM", "harbor", "X", "x", "Y", "Z"][dice.below(7)])
+      (at, name) =
+        (dice.below(5), ["Market", "MUSEUM", "harbor", "X", "x", "Y", "Z"][dice.below(7)])
       if stops.any(other => other.equals_no_case_ascii(name)) { continue }
       var renamed = copy stops
       renamed[at] = name

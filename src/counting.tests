@@ -103,6 +103,16 @@ test "the next trip starts from zero, as does one that's started over" {
   })
 }
 
+test "a count that's started over the next day has that day's date" {
+  play(() => {
+    tab = start_counting(Team())
+    wait(16h)
+    tab.click("Start over")
+    tab.click("Clear")
+    expect tab.value("Date") == "2027-03-02"
+  })
+}
+
 test "Enter moves to the next figure, and doesn't hand the sheet in" {
   play(() => {
     tab = start_counting(Team())

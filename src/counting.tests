@@ -105,11 +105,34 @@ test "the next trip starts from zero, as does one that's started over" {
 
 test "a count that's started over the next day has that day's date" {
   play(() => {
-    tab = start_counting(Team())
-    wait(16h)
+    crew = Team()
+    wait(14h + 55m)
+    tab = start_counting(crew)
+    wait(10m)
     tab.click("Start over")
     tab.click("Clear")
     expect tab.value("Date") == "2027-03-02"
+  })
+}
+
+test "however long the page has been open, a trip has the date on which its count began" {
+  play(() => {
+    crew = Team()
+    wait(14h + 55m)
+    tab = crew.ann.open_tab("/count/{crew.route.line_id}/outbound")
+    tab.set_network(:offline)
+
+    // It's 23:55, so either of these waits passes midnight.
+    (before, during) = (each(0m, 10m), each(0m, 10m))
+    wait(before)
+    tab.type("Left the first stop at", "08:15")
+    tab.click("One more on at Harbor")
+    wait(during)
+    tab.set_network(:ok)
+    tab.click("Hand in")
+    date = if before == 0m { "2027-03-01" } else { "2027-03-02" }
+    expect crew.page(shown_sheet_id(tab)).versions[0].figures
+      == figures([(1, 0), (0, 0), (0, 0), (0, 0), (0, 0)], date: date)
   })
 }
 

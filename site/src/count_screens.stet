@@ -66,6 +66,14 @@ view CountScreen(line_id: Text, direction: Direction) at "/count/{line_id}/{dire
     if @today is some(date) { new.date.set(date) }
   })
 
+  // The page may be left open overnight. A count that has begun keeps its date.
+  task follow_date {
+    loop {
+      await sleep(10s)
+      @today = locale.local_date(Clock.now())
+    }
+  }
+
   <title>"Count a trip"</title>
   <hgroup>
     <h1>

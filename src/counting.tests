@@ -50,6 +50,15 @@ test "the way back has the stops in reverse, and the buttons tally but never go 
   })
 }
 
+test "a tap doesn't wipe a figure that has a stray key in it" {
+  play(() => {
+    tab = start_counting(Team())
+    tab.type("On at Harbor", "17.")
+    tab.click("One more on at Harbor")
+    expect tab.value("On at Harbor") == "17." and tab.is_focused("On at Harbor")
+  })
+}
+
 test "a mistake is explained, and what was counted stays" {
   play(() => {
     tab = start_counting(Team())

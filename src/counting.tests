@@ -59,6 +59,28 @@ test "a tap doesn't wipe a figure that has a stray key in it" {
   })
 }
 
+test "a tap changes a figure by one person, or else leaves what was typed" {
+  play(() => {
+    tab = start_counting(Team())
+    for (typed, fewer, more) in [
+      ("", "", "1"),
+      ("0", "0", "1"),
+      ("17", "16", "18"),
+      ("2000", "1999", "2000"),
+      ("2001", "2001", "2001"),
+      ("-3", "-3", "-3"),
+      ("1.5", "1.5", "1.5"),
+      ("1 7x", "1 7x", "1 7x"),
+    ] {
+      for (button, expected) in [("fewer", fewer), ("more", more)] {
+        tab.type("Off at Market", typed)
+        tab.click("One {button} off at Market")
+        expect tab.value("Off at Market") == expected
+      }
+    }
+  })
+}
+
 test "a mistake is explained, and what was counted stays" {
   play(() => {
     tab = start_counting(Team())

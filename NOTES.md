@@ -45,6 +45,7 @@
 - Returning a sheet needs a reason. Returning an accepted one takes its trip out of the report.
 - A repair is called large if it adds more than a tenth to the ons and offs that were counted. That's only a warning, as is a load above the tram's capacity.
 - While counting or correcting, Enter moves to the next field. Only the button hands a sheet in.
+- A tally button leaves a figure that can't be read as it is, and goes to its field.
 - A count is offered the date on which it was begun, by the counter's own clock, however long the page has been open.
 - An unfinished count is kept on the counter's device, one for each line and direction. The page needs a signal to open.
 - "Review the next sheet" goes to the one that has waited longest, apart from the planner's own.

@@ -105,6 +105,12 @@ view Tally(order: Int, what: Str, stop: Str, edit people: Draft<People>) {
   live where_to = "{what.lower_ascii()} at {stop}"
 
   fn step(change: Int) {
+    // Counting on from 0 would wipe a figure that only has a stray key in it.
+    if @people.value() is none and not @people.text().is_blank() {
+      Window.focus("figure-{order}")
+      return
+    }
+
     if People.of((@people.value() else 0) + change) is some(next) { @people.set(next) }
   }
 

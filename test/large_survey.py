@@ -2,7 +2,9 @@
 """Runs a large survey through the built server, and checks the report against its own sums.
 
 It has the longest line with the largest figures, and TRIPS ordinary trips on a line of 30 stops.
+Last come enough trips on the longest line to make a download too large for one request's memory.
 """
+import csv
 import datetime
 import http.cookiejar
 import itertools
@@ -18,6 +20,7 @@ import uuid
 from concurrent.futures import ThreadPoolExecutor
 
 TRIPS = int(os.environ.get("TRIPS", 1000))
+WIDE_TRIPS = 1500
 PASSWORD = "a-password"
 
 
@@ -65,9 +68,9 @@ def repaired_loads(counts):
     return [load - min(loads) if i >= first_failure else load for i, load in enumerate(loads[:-1])]
 
 
-def survey(planner, counter, name, trips):
+def survey(planner, counter, name, trips, filler="x"):
     """Has the trips handed in and accepted on a new line, and returns each stretch's total."""
-    stops = "\n".join(f"Stop {i}".ljust(60, "x") for i in range(len(trips[0])))
+    stops = "\n".join(f"Stop {i}".ljust(60, filler) for i in range(len(trips[0])))
     details = dict(name=name, color="red", capacity=2000, stops=stops, is_retired=False)
     route = dict(line_id=planner.call("lines/add", details=details), direction="outbound")
 
@@ -108,6 +111,15 @@ def check():
     assert listed["page"]["total"] == TRIPS + 2
     rows = timed("download", lambda: planner.get("/accepted-trips.csv")).splitlines()
     assert len(rows) == 1 + 2 * 200 + TRIPS * 30
+
+    wide = [[dict(ons=draw(20), offs=draw(20)) for _ in range(200)] for _ in range(WIDE_TRIPS)]
+    wide_totals = survey(planner, counter, "Wide", wide, filler="🚋")
+    longer = timed("large download", lambda: planner.get("/accepted-trips.csv")).splitlines()
+    assert longer[: len(rows)] == rows and len(longer) == len(rows) + WIDE_TRIPS * 200
+    downloaded = [0] * 200
+    for row in csv.reader(longer[len(rows) :]):
+        downloaded[int(row[4]) - 1] += int(row[10])
+    assert downloaded == wide_totals + [0]
 
 
 settings = dict(os.environ, SMTP="log", ADMIN_EMAIL="admin@example.com", ADMIN_PASSWORD=PASSWORD)

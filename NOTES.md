@@ -55,4 +55,4 @@
 - A retired line only takes trips up to the day that it was retired, and stays in the report.
 - Stretches or routes that tie are all called the busiest.
 - A trip's time of day goes by when it left its first stop. The peaks are 07:00 to 09:59 and 16:00 to 18:59.
-- The download has every accepted trip, whatever the report's filters say.
+- The download has every trip that was accepted when it began, whatever the report's filters say.

@@ -21,7 +21,7 @@ Whoever joins is a counter, and an admin makes planners on the People screen. Ad
 | Handing in, correcting, withdrawing, accepting and returning aren't refused when NOTES.md allows them. | the same two |
 | Each route's report is made from the repaired loads of all its accepted trips that the filters cover, and no others. That goes for each stretch's total, highest load and share from repairs, for the busiest stretches, and for each time of day. | src/report.stet, src/crowding.stet, share/survey.stet |
 | Routes are listed by their busiest stretch's average, and just those that tie for the highest are called the busiest. Every trip in the report is possible. | src/report.stet, src/report_spec.stet |
-| The download writes no trip but an accepted one. | src/download.stet |
+| Each trip that's taken for the download is an accepted sheet's latest figures, with the repair that was accepted. | src/download.stet |
 | Only a planner changes a line. Its number of stops never changes, and no single edit takes a name from one position and gives it, spelled the same, to another. | `State.rules`, share/line.stet |
 | The one function through which a query can look inside a sheet opens it just for its counter and for planners. A sheet's screen is sent every version's figures as they were saved, and points a counter to nobody else's sheet. | src/access.stet, src/main.stet, src/sheet_page.stet |
 
@@ -43,7 +43,7 @@ The rules have their own definitions of a sheet's status and of a moved stop, an
 - What each refusal says, and that a line is saved as it was typed.
 - That a line's two directions have different names, and that the way back has its stops in reverse.
 - The list of sheets, and which sheet is next to review.
-- That the download has every accepted trip, with its latest figures, and with each number in the right column.
+- That the download has every accepted trip and nothing else, with each number in the right column.
 - That a counter can't tell what other sheets exist, or what was decided about them.
 - Joining, signing in and giving out roles.
 - Races and crashes. src/model.tests also compares the server with a plain list, over long mixes of fresh and stale calls.

@@ -7,18 +7,32 @@ import server/sheets
 import server/verbs { Verbs }
 import ../share/line { Line }
 import ../share/repair { Repair }
-import ../share/trip
+import ../share/trip { Figures, Route }
 import ./access
 import ./sheet { Sheet }
 import ./sheet_rules
 import ./state { State, database }
 
+// The file repeats several names on every row, so it can be too large to hold. The trips are taken
+// all at one time, and then written as fast as the planner's browser reads them.
 pub fn add_routes(edit router: backend.Router) {
-  router.read(
+  router.stream(
     "GET /accepted-trips.csv",
-    (planner: Staff, request: http.Request) => database.read(request, db => {
-      sheets.download("accepted-trips.csv", accepted_trips(db, User.of_staff(planner)))
-    }),
+    (planner: Staff, edit out: http.Stream, request: http.Request) => {
+      found = database.read(request, db => accepted_trips(db, User.of_staff(planner)))
+      response = http.bytes(200, sheets.content_type, []).as_attachment("accepted-trips.csv")
+      out.send_with(response, to => {
+        var file =
+          csv.Writer.for_people(',', [:words, :words, :general, :general, :general, :words])
+        file.write_row(headings)
+        to.add("\u{feff}{file.take_text()}")  // Excel needs this mark to read it as UTF-8.
+        for accepted in found.trips {
+          line = found.lines.get(accepted.route.line_id) else panic("each trip's line was taken")
+          write_trip(edit file, line, accepted)
+          to.add(file.take_text())
+        }
+      })
+    },
   )
 }
 
@@ -27,31 +41,42 @@ const headings: List<Text> = [
   "Added off", "Repaired load",
 ]
 
-fn accepted_trips(db: State, user: User) -> csv.Writer {
-  var file = csv.Writer.for_people(',', [:words, :words, :general, :general, :general, :words])
-  file.write_row(headings)
+data AcceptedTrip { route: Route, figures: Figures, repair: Repair }
+
+// `lines` is by id.
+data AcceptedTrips { trips: List<AcceptedTrip> = [], lines: Map<Text, Line> = Map() }
+
+fn accepted_trips(db: State, user: User) -> AcceptedTrips {
+  var found = AcceptedTrips {}
+  for row in db.lines.all() { found.lines[row.key()] = row.value() }
   access.each_sheet(db, user, visible => {
     if visible.sheet.verdict() is some(:accepted(repair)) {
-      write_trip(edit file, access.line_of(db, visible.sheet), visible.sheet, repair)
+      found.trips.push(trip_of(visible.sheet, repair))
     }
   })
 
-  file
+  found
 }
 
-fn write_trip(edit file: csv.Writer, line: Line, sheet: Sheet, repair: Repair) {
-  // Only an accepted sheet is written, with the repair that was accepted.
+fn trip_of(sheet: Sheet, repair: Repair) -> AcceptedTrip {
+  // Only an accepted sheet is taken, with its latest figures and the repair that was accepted.
   proved require sheet_rules.status_of(sheet) is :accepted
   proved require sheet.decisions.last()?.verdict == :accepted(repair)
+  claim result.route == sheet.route and result.repair == repair
+  claim result.figures == Figures { ..sheet_rules.latest_figures(sheet), note: "" }
 
-  (figures, direction) = (sheet.figures(), sheet.route.direction)
+  AcceptedTrip { route: sheet.route, figures: Figures { ..sheet.figures(), note: "" }, repair }
+}
+
+fn write_trip(edit file: csv.Writer, line: Line, accepted: AcceptedTrip) {
+  (figures, direction) = (accepted.figures, accepted.route.direction)
   which: List<Text> = [
     line.title(),
     trip.destination(line, direction),
     "{figures.date}",
     "{figures.departure}",
   ]
-  repaired = repair.stops(figures.counts)
+  repaired = accepted.repair.stops(figures.counts)
   for at, stop in trip.stops_along(line, direction) {
     row = repaired[at]
     numbers: [Int] = [row.counted.ons, row.counted.offs, row.added_ons, row.added_offs, row.load]

@@ -53,6 +53,16 @@ test "a retired line's trips stay in the download and the report, apart from its
   })
 }
 
+test "it's saved as a file, with its headings and the mark that Excel needs" {
+  play(() => {
+    reply = Team().pat.get("/accepted-trips.csv")
+    expect reply.header("content-type") == "text/csv; charset=utf-8"
+    expect reply.header("content-disposition").contains("accepted-trips.csv")
+    expect reply.body
+      == "\u{feff}Line,To,Date,Departure,Stop number,Stop,Counted on,Counted off,Added on,Added off,Repaired load\r\n"
+  })
+}
+
 test "only a planner can download it" {
   play(() => {
     expect Team().ann.get("/accepted-trips.csv").status() == 403

@@ -147,6 +147,7 @@ test "a count that's started over the next day has that day's date" {
 }
 
 test "however long the page has been open, a trip has the date on which its count began" {
+  set_time_limit(2m)
   play(() => {
     crew = Team()
     wait(14h + 55m)

@@ -22,13 +22,16 @@ Whoever joins is a counter, and an admin makes planners on the People screen. Ad
 | Each route's report is made from the repaired loads of all its accepted trips that the filters cover, and no others. That goes for each stretch's total, highest load and share from repairs, for the busiest stretches, and for each time of day. | src/report.stet, src/crowding.stet, share/survey.stet |
 | Routes are listed by their busiest stretch's average, and just those that tie for the highest are called the busiest. Every trip in the report is possible. | src/report.stet, src/report_spec.stet |
 | Each trip that's taken for the download is an accepted sheet's latest figures, with the repair that was accepted. | src/download.stet |
+| An outbound trip's stops are the line's as they're listed, and an inbound one's are those in reverse. | share/trip.stet |
+| A counter's rank is below a planner's, and a planner's below an admin's. | src/roles.stet |
 | Only a planner changes a line. Its number of stops never changes, and no single edit takes a name from one position and gives it, spelled the same, to another. | `State.rules`, share/line.stet |
-| The one function through which a query can look inside a sheet opens it just for its counter and for planners. A sheet's screen is sent every version's figures as they were saved, and points a counter to nobody else's sheet. | src/access.stet, src/main.stet, src/sheet_page.stet |
+| The one function through which a query can look inside a sheet opens it just for its counter and for planners. A sheet's screen is sent every version's figures as they were saved, with its own line and direction, and points a counter to nobody else's sheet. | src/access.stet, src/main.stet, src/sheet_page.stet |
 
 The rules have their own definitions of a sheet's status and of a moved stop, and the code's are proved equal to them.
 
 ### Where the proofs stop
 - **Stops can be reordered if they're reworded too.** A, B, C can become A, C Street, B Street. Sheets keep their figures by position, so those are then shown under the wrong names. See question 5 in NOTES.md.
+- **`State.rules` can't tell what a planner saw.** That's proved of Accept, Return and Withdraw themselves, so a new way to accept, such as "Accept all", needs the same claims.
 - **They end at what the server returns,** and cover calls that don't panic or run out of memory. They assume that Stet's store and accounts work as documented, and for the report, that only planners reach an export that takes `Staff`.
 - **`State.rules` is about this release's changes.** Sheets that another release saved are only checked, as below. Two of the sentences above rely on that check: that a correction waits for review, and that the report's trips are possible.
 
@@ -41,7 +44,7 @@ The rules have their own definitions of a sheet's status and of a moved stop, an
 
 ## What's only tested
 - What each refusal says, and that a line is saved as it was typed.
-- That a line's two directions have different names, and that the way back has its stops in reverse.
+- That a line's two directions have different names.
 - The list of sheets, and which sheet is next to review.
 - That the download has every accepted trip and nothing else, with each number in the right column.
 - That a counter can't tell what other sheets exist, or what was decided about them.

@@ -9,6 +9,11 @@ pub type Direction = outbound | inbound
 pub data Route { line_id: Text, direction: Direction }
 
 pub fn stops_along(line: Line, direction: Direction) -> List<Text> {
+  claim result.size == line.stops.size
+  claim every at, stop in result {
+    stop == line.stops[if direction is :outbound { at } else { line.stops.size - 1 - at }]
+  }
+
   if direction is :outbound { line.stops } else { line.stops.reversed() }
 }
 

@@ -11,6 +11,10 @@ pub table Role.rank(self) -> Int {
   :admin   => 5
 }
 
+// Whoever joins has rank 0. Every claim about planners goes by this table, so without this they
+// would all still hold if that made everyone a planner.
+claim 0 == Role.counter.rank() < Role.planner.rank() < Role.admin.rank()
+
 pub fn with_rank(rank: Int) -> Role {
   Role.all.filter(role => role.rank() <= rank).max_by(role => role.rank()) else :counter
 }

@@ -46,6 +46,13 @@ export query get(user: User, db: State, id: Text) -> SheetPage {
       }
   }
 
+  // The figures are sent with their own line and direction, which put names to their stops.
+  claim if succeeds {
+    access.saved(db, id) is some(saved)
+      and result.route == saved.route
+      and db.lines.row(saved.route.line_id) == result.line
+  }
+
   // A counter isn't pointed to anyone else's sheet.
   claim if succeeds and not is_planner {
     result.next_to_review is none

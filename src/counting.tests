@@ -135,6 +135,7 @@ test "the next trip starts from zero, as does one that's started over" {
 }
 
 test "a count that's started over the next day has that day's date" {
+  set_time_limit(2m)
   play(() => {
     crew = Team()
     wait(14h + 55m)
@@ -165,6 +166,22 @@ test "however long the page has been open, a trip has the date on which its coun
     date = if before == 0m { "2027-03-01" } else { "2027-03-02" }
     expect crew.page(shown_sheet_id(tab)).versions[0].figures
       == figures([(1, 0), (0, 0), (0, 0), (0, 0), (0, 0)], date: date)
+  })
+}
+
+test "a count that goes on past midnight keeps its date through a reload" {
+  set_time_limit(2m)
+  play(() => {
+    crew = Team()
+    wait(14h + 55m)
+    tab = start_counting(crew)
+    wait(10m)
+    tab.click("One more on at Harbor")
+    wait(5s)
+    tab.reload()
+    tab.click("Continue here")
+    wait(1m)
+    expect tab.value("Date") == "2027-03-01" and tab.value("On at Harbor") == "1"
   })
 }
 

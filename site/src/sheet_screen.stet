@@ -106,7 +106,7 @@ view NextStep(page: SheetPage) {
   }
   if page.allowed == [:withdraw] {
     <p class="muted">
-      "This sheet has no room for another version. To change it, withdraw it and count the trip again."
+      "This sheet has no room for another version. To change it, withdraw it and hand in a new one."
     </p>
   }
   if not page.allowed.has(:accept) and page.next_to_review is some(id) {

@@ -6,6 +6,9 @@
 3. **What is "busiest"?** We take the highest average load, for each line in each direction. The highest load on any one trip is shown beside it.
 4. **May a planner review a sheet that they counted?** We say no, so a team whose only planner also counts needs a second one.
 5. **Should a stop's name be fixed once its line has sheets?** We let planners correct names at any time, and refuse any name that would move. But the app can't tell that a reworded name is the same stop, so A, B, C can become A, C Street, B Street. Figures that were counted at B are then shown under C Street, on old sheets, in the report and in the download. The old names are saved, but no screen shows them. Fixing the names would prevent that, but a typo would then take a new line.
+6. **Should strangers be able to join, and is there a limit to what one counter hands in?** Anyone with an email address may join, under any name, and hand in as many sheets as they like. Sheets are never removed, and disabling their counter leaves them waiting. In a trial, two accounts handed in 160,000 long sheets in 75 seconds, and the planners' first screen then ran out of memory and wouldn't open. Setting `anyone_may_join` to false keeps strangers out. A daily quota would only slow them down, since they can join again.
+7. **Is a line's replacement the same line?** We say no. A copy takes trips from before it was added, so one trip can be accepted on both the retired line and its copy. The report keeps them apart, but the download has it twice. The same goes for the two directions of a line that reads the same both ways. Giving each line a first and a last day would prevent the former, but last year's paper sheets would then need those set by hand.
+8. **Should a correction be stopped if the sheet was returned or withdrawn on its way?** We only stop one whose figures have changed. So a correction that crosses a planner's return puts the sheet back in the queue, and the counter only finds the reason in its history. Stopping it would make them read the reason first, and press again.
 
 ## Rules that always hold
 ### Who may do what
@@ -52,7 +55,7 @@
 - A line has 2 to 200 stops, and the way back has the same ones in reverse. A count is from 0 to 2,000.
 - A direction is named by its last stop. A loop's also names the first stop at which the two directions part, or says "outbound" or "inbound" if they never do.
 - No two running lines share a name, and nor do two retired ones, so a line that's replaced a second time is renamed as it retires.
-- A retired line only takes trips up to the day that it was retired, and stays in the report.
+- A retired line only takes trips up to the day that it was retired, and stays in the report. That's the latest day that had begun anywhere on Earth, so it may be the planner's tomorrow.
 - Stretches or routes that tie are all called the busiest.
 - A trip's time of day goes by when it left its first stop. The peaks are 07:00 to 09:59 and 16:00 to 18:59.
 - The download has every trip that was accepted when it began, whatever the report's filters say.

@@ -33,6 +33,7 @@ The rules have their own definitions of a sheet's status and of a moved stop, an
 - **Stops can be reordered if they're reworded too.** A, B, C can become A, C Street, B Street. Sheets keep their figures by position, so those are then shown under the wrong names. See question 5 in NOTES.md.
 - **`State.rules` can't tell what a planner saw.** That's proved of Accept, Return and Withdraw themselves, so a new way to accept, such as "Accept all", needs the same claims.
 - **They end at what the server returns,** and cover calls that don't panic or run out of memory. They assume that Stet's store and accounts work as documented, and for the report, that only planners reach an export that takes `Staff`.
+- **A sheet that another release saved may have over 100 versions.** It can be reviewed, but not corrected.
 - **`State.rules` is about this release's changes.** Sheets that another release saved are only checked, as below. Two of the sentences above rely on that check: that a correction waits for review, and that the report's trips are possible.
 
 ## What's checked as it runs
@@ -52,7 +53,7 @@ The rules have their own definitions of a sheet's status and of a moved stop, an
 - Races and crashes. src/model.tests also compares the server with a plain list, over long mixes of fresh and stale calls.
 - All of the page, including its averages and that it sends the version that it showed. Scenes read back its figures and charts, and try stale screens, races, lost replies and crashes.
 
-Run `stet prove --thorough`, and then `stet test --thorough --scripts`. With `TRIPS=20000`, test/large_survey.py found that the report and the list each took 0.05 s on our machine. Both read every sheet, so they slow down in proportion.
+Run `stet prove --thorough`, and then `stet test --thorough --scripts`. With `TRIPS=20000`, test/large_survey.py found that the report and the list each took 0.05 s on our machine. Both read every sheet, so they slow down in proportion. The list ran out of memory between 120,000 and 160,000 sheets of 200 stops (question 6 in NOTES.md). The download is sent a trip at a time, and has been tried with 40,000.
 
 ## Finding your way
 share/ has the arithmetic that both sides use, so start at share/repair.stet. src/ is the server, with its data and rules in state.stet, and who may do what in access.stet. site/ is the page. After changing a saved type, run `stet accept`.

@@ -1,35 +1,32 @@
 # Notes
 
 ## Open questions
-1. **If the load fails more than once, where do the missed boardings go?** The brief says "where the load first fails", so all of them go at that one stop. Loads of 4, −1, 6, −3 get 3 boardings at the second stop. Adding 1 there and 2 at the fourth would take as few, and would keep the stretches between them lower.
-2. **Does the order at a stop matter?** We take it that it doesn't. The load is the number aboard as the tram leaves a stop, so 3 off and 5 on at the first stop is a load of 2, and no fault. Likewise, a load that first fails at the last stop gets its boardings there, and no stretch changes.
-3. **What is "busiest"?** We take the highest average load, for each line in each direction. The highest load on any one trip is shown beside it.
-4. **May a planner review a sheet that they counted?** We say no, so a team whose only planner also counts needs a second one.
-5. **Should a stop's name be fixed once its line has sheets?** We let planners correct names at any time, and refuse any name that would move. But the app can't tell that a reworded name is the same stop, so A, B, C can become A, C Street, B Street. Figures that were counted at B are then shown under C Street, on old sheets, in the report and in the download. The old names are saved, but no screen shows them. Fixing the names would prevent that, but a typo would then take a new line.
-6. **Should strangers be able to join, and is there a limit to what one counter hands in?** Anyone with an email address may join, under any name, and hand in as many sheets as they like. Sheets are never removed, and disabling their counter leaves them waiting. In a trial, two accounts handed in 160,000 long sheets in 75 seconds, and the planners' first screen then ran out of memory and wouldn't open. Setting `anyone_may_join` to false keeps strangers out. A daily quota would only slow them down, since they can join again.
-7. **Is a line's replacement the same line?** We say no. A copy takes trips from before it was added, so one trip can be accepted on both the retired line and its copy. The report keeps them apart, but the download has it twice. The same goes for the two directions of a line that reads the same both ways. Giving each line a first and a last day would prevent the former, but last year's paper sheets would then need those set by hand.
-8. **Should a correction be stopped if the sheet was returned or withdrawn on its way?** We only stop one whose figures have changed. So a correction that crosses a planner's return puts the sheet back in the queue, and the counter only finds the reason in its history. Stopping it would make them read the reason first, and press again.
+There are none.
 
 ## Rules that always hold
 ### Who may do what
-- A **visitor** sees only the forms for signing in and joining. Whoever joins is a counter.
-- A **counter** sees the lines and their own sheets, and nothing of anyone else's. They hand in sheets, and correct or withdraw their own.
+- As the app ships, only the admin named at start-up and people whom a planner invited can get an account. Accounts that were made while joining was open keep working.
+- A **visitor** sees only the forms for signing in and choosing a password, and is told to ask a planner for an invitation. If `anyone_may_join` is switched on, they can also join, as a counter.
+- A **counter** sees the lines and their own sheets, and nothing of anyone else's. They hand in sheets, with no quota, and correct or withdraw their own.
 - A **planner** can also see every sheet, accept or return other people's, see the busiest stretch, set up lines, and invite or disable counters.
 - An **admin** is a planner who also gives out roles.
 
 ### Repairs
+- The load is the number aboard as the tram leaves a stop, and the order of ons and offs there doesn't matter. So 3 off and 5 on at the first stop is a load of 2, and no fault. A load that first fails at the last stop gets its boardings there, and no stretch changes.
 - A repaired trip never carries fewer than zero people.
 - A repaired trip ends empty.
 - A repair adds the fewest boardings that make this possible. It adds them where the load first fails, adds exits only at the last stop, and takes nothing away.
+- If the load fails more than once, all of the missed boardings still go at the first of those stops. Loads of 4, −1, 6, −3 get 3 boardings at the second stop.
 - A sheet that adds up is left as it is.
 
 ### Sheets
 - The counter's original figures are always kept. A correction is a new version, a repair is saved beside the figures, and no version, decision or sheet is ever changed or removed.
 - Nobody but its counter can hand in, correct or withdraw a sheet.
 - A repair can't be accepted if the counter has since changed the sheet, even if they've changed it back.
+- A correction never puts a sheet back in the queue over a return or a withdrawal that its counter hasn't been shown, and being stopped loses nothing that they typed.
 - Only a waiting sheet can be accepted. Accepting, returning and withdrawing act only on the version and status that the person saw.
 - The repair that's accepted is the one that the app proposed for those figures.
-- Only a planner can accept or return a sheet, and never their own.
+- Only a planner can accept or return a sheet, and never their own. So a team whose only planner also counts needs a second one.
 - An accepted sheet can't be changed until a planner returns it.
 - No trip is counted twice: of the sheets with the same line, direction, date and departure time, only one can be accepted at a time.
 - Every version of a sheet has figures for each stop of its line.
@@ -39,12 +36,16 @@
 - Only a planner can add or change a line, and no line is ever removed.
 - A line's number of stops never changes, and a sheet's figures stay at their positions, under whatever names those have now. For new stops, a planner retires the line and copies it.
 - A stop's earlier names are kept. No edit, and no series of them, takes a name from one position and gives it to another, even in different capitals. That goes for a name that was put on the wrong stop by mistake too. A renaming can always be undone.
+- A stop's name can be corrected at any time, even once its line has sheets. The app can't tell that a reworded name is the same stop, so A, B, C can become A, C Street, B Street. No screen shows the earlier names.
+- A line's replacement is another line, so one trip can be accepted on both. The report keeps them apart, and the download has it twice. The same goes for the two directions of a line that reads the same both ways.
+- The busiest stretch is the one with the highest average load, for each line in each direction. The highest load on any one trip is shown beside it.
 - The busiest stretch is worked out from the repaired loads of accepted trips, and from no others.
 
 ## Other rules that people will notice
 - A sheet can be handed in though it doesn't add up. It can be for any day that has begun somewhere on Earth, however long ago, and its time is in whole minutes.
 - A sheet's line and direction can't be corrected. The counter withdraws it and hands in another.
 - A returned or withdrawn sheet goes back to the planners when it's handed in again, even unchanged. Saving a waiting sheet unchanged makes no new version.
+- If a sheet has been returned or withdrawn since its counter opened Correct, their next press saves nothing, and the form says what happened, with each planner's reason. That holds even if they've since handed it in again on another device. The press after that goes through, changed or not, unless it has been returned or withdrawn yet again.
 - Returning a sheet needs a reason. Returning an accepted one takes its trip out of the report.
 - A repair is called large if it adds more than a tenth to the ons and offs that were counted. That's only a warning, as is a load above the tram's capacity.
 - While counting or correcting, Enter moves to the next field. Only the button hands a sheet in.

@@ -1,13 +1,28 @@
 # Ons and Offs
 
-Passenger counters hand in stop-by-stop tram counts. The app draws the load along each trip, notices when it goes below zero or doesn't end there, and proposes a small repair beside the counter's own figures. A planner accepts the repair or returns the sheet, and sees the busiest stretch across accepted trips. NOTES.md has the rules, and the questions that the brief left open.
+Passenger counters hand in stop-by-stop tram counts. The app draws the load along each trip, notices when it goes below zero or doesn't end there, and proposes a small repair beside the counter's own figures. A planner accepts the repair or returns the sheet, and sees the busiest stretch across accepted trips. NOTES.md has the rules.
 
-## Starting it
-    ADMIN_EMAIL=you@example.com ADMIN_PASSWORD=a-long-password stet run --watch
+## First steps
+You need Node 22.15 or later, and no mail server. You'll play two people, since nobody reviews their own sheet.
 
-That needs Node 22.15 or later. Open http://127.0.0.1:8081, sign in as the admin, and add a line. Then create an account in a private window, with the code that the server prints, and count a trip. It takes two people, since nobody reviews their own sheet. The server also starts with no settings, but then nobody is in charge.
+1. Start the app, and wait until it prints `ready 8080`.
 
-Whoever joins is a counter, and an admin makes planners on the People screen. Admins can demote or disable each other. No sheet is ever deleted, so if strangers can reach your server, set `anyone_may_join` to false in share/joining.stet and invite your counters.
+       ADMIN_EMAIL=you@example.com ADMIN_PASSWORD=a-long-password stet run
+
+2. Open http://127.0.0.1:8080, and sign in with that email and password. You're the admin, who is also a planner.
+3. Press **Add your first line**. Name it Green, give it room for 40, list the stops A, B and C, one to a row, and press **Save**.
+4. Under **People**, enter the name Cy and the email cy@example.com, and press **Invite**.
+5. No mail is sent. The terminal prints it instead, with a link like `http://127.0.0.1:8080/reset#…`. Copy that without its quotes, and open it in a private window, so that you stay signed in as the admin.
+6. There, choose a password of at least 8 characters, press **Set password** and then **Sign in with it**, and sign in as cy@example.com.
+7. Press **Count a trip**, and then **To C**. Enter a time, 2 on at A, 5 off at B and 1 off at C, and press **Hand in**.
+8. In the admin's window, open **Sheets** and then Cy's sheet. It proposes 4 missed boardings at B. Press **Accept**, and the trip is in the **Report**.
+
+To work on the code, start it with `SMTP=log SITE_URL=http://127.0.0.1:8081 stet run --watch`, and open that address. Without those settings, an invitation's link opens a blank page under `--watch`.
+
+## Who gets an account
+Nobody can create their own. Planners invite counters on the People screen, and an admin can also invite or make planners. Admins can demote or disable each other. A server that has never been given ADMIN_EMAIL starts, but has nobody to do the inviting. Accounts that were made while joining was open keep working, so look through People for strangers.
+
+To open joining, set `anyone_may_join` to true in share/joining.stet, and remove the test in src/joining.tests that expects it to be closed. **Anyone who can reach the server and has an email address can then join, under any name, see the lines, and hand in any number of sheets.** There's no quota, no sheet is ever removed, and disabling a counter leaves their sheets waiting. So a stranger could bury the real sheets, or fill the server's memory and disk until nobody can save anything. In a trial, two accounts handed in 160,000 long sheets in 75 seconds.
 
 ## What's proved
 | For every input | Where |
@@ -23,6 +38,7 @@ Whoever joins is a counter, and an admin makes planners on the People screen. Ad
 | Routes are listed by their busiest stretch's average, and just those that tie for the highest are called the busiest. Every trip in the report is possible. | src/report.stet, src/report_spec.stet |
 | Each trip that's taken for the download is an accepted sheet's latest figures, with the repair that was accepted. | src/download.stet |
 | An outbound trip's stops are the line's as they're listed, and an inbound one's are those in reverse. | share/trip.stet |
+| While joining is closed, a request to join fails before it can make an account or ask for a code to be mailed. | src/account.stet |
 | A counter's rank is below a planner's, and a planner's below an admin's. | src/roles.stet |
 | Only a planner changes a line. Its number of stops never changes, and no single edit takes a name from one position and gives it, spelled the same, to another. | `State.rules`, share/line.stet |
 | The one function through which a query can look inside a sheet opens it just for its counter and for planners. A sheet's screen is sent every version's figures as they were saved, with its own line and direction, and points a counter to nobody else's sheet. | src/access.stet, src/main.stet, src/sheet_page.stet |
@@ -30,7 +46,8 @@ Whoever joins is a counter, and an admin makes planners on the People screen. Ad
 The rules have their own definitions of a sheet's status and of a moved stop, and the code's are proved equal to them.
 
 ### Where the proofs stop
-- **Stops can be reordered if they're reworded too.** A, B, C can become A, C Street, B Street. Sheets keep their figures by position, so those are then shown under the wrong names. See question 5 in NOTES.md.
+- **Stops can be reordered if they're reworded too.** A, B, C can become A, C Street, B Street. Sheets keep their figures by position, so those are then shown under the wrong names.
+- **A line's replacement is another line.** A trip that's accepted on both is in the download twice.
 - **`State.rules` can't tell what a planner saw.** That's proved of Accept, Return and Withdraw themselves, so a new way to accept, such as "Accept all", needs the same claims.
 - **They end at what the server returns,** and cover calls that don't panic or run out of memory. They assume that Stet's store and accounts work as documented, and for the report, that only planners reach an export that takes `Staff`.
 - **A sheet that another release saved may have over 100 versions.** It can be reviewed, but not corrected.
@@ -49,7 +66,7 @@ The rules have their own definitions of a sheet's status and of a moved stop, an
 - The list of sheets, and which sheet is next to review.
 - That the download has every accepted trip and nothing else, with each number in the right column.
 - That a counter can't tell what other sheets exist, or what was decided about them.
-- Joining, signing in and giving out roles.
+- That the app ships with joining closed, and that only a planner can invite. Signing in, and giving out roles.
 - Races and crashes. src/model.tests also compares the server with a plain list, over long mixes of fresh and stale calls.
 - All of the page, including its averages and that it sends the version that it showed. Scenes read back its figures and charts, and try stale screens, races, lost replies and crashes.
 
@@ -73,4 +90,4 @@ For a hosting service, run `stet release --verify --target x86_64-linux-gnu` and
 - STET_BEHIND_PROXY=https says that a proxy in front of it handles TLS. With no proxy, as on a local network, set it to `none`. Passwords and cookies then travel unencrypted.
 - DATA is the folder that it saves in, which has to be on a disk that lasts. After the first start, set DATA_THERE=1, so that it won't start empty if that disk is missing. Back it up with `out/backup --from FOLDER --to NEW_FOLDER`, and never with cp.
 - ADMIN_EMAIL and ADMIN_PASSWORD add an admin. Use an address that's yours, since its mail can reset the password. If no admin can sign in, a new address adds another.
-- SMTP is the mail relay's HOST:PORT, and SMTP_LOGIN is user:password@HOST if it needs a login. MAIL_FROM is the sender's address, and SITE_URL is where a mail's links lead.
+- SMTP is the mail relay's HOST:PORT, and SMTP_LOGIN is user:password@HOST if it needs a login. MAIL_FROM is the sender's address, and SITE_URL is where a mail's links lead. Invitations go by mail, so set these before you invite anyone.

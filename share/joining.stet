@@ -1,2 +1,3 @@
 // Whether people can create their own accounts. If not, a planner has to invite each of them.
-pub const anyone_may_join = true
+// README.md says what opening this risks.
+pub const anyone_may_join = false

@@ -29,6 +29,9 @@ export mutation join(
 ) by anyone {
   safe to repeat
 
+  // While joining is closed, no account is made and no code is mailed.
+  claim anyone_may_join or (fails and backend.sign_up_with_code never called)
+
   if not anyone_may_join { fail calls.forbidden("You need an invitation to join.") }
   account_mail.check_can_send()
   backend.sign_up_with_code(edit session, email, password, code, database, (draft, user) => {

@@ -53,12 +53,14 @@ def eventually(attempt):
     return attempt()
 
 
-def join(email):
-    person = Person()
-    details = dict(name="Ann", email=email, password=PASSWORD)
-    person.call("account/join", **details, code=None)
-    code = eventually(lambda: re.findall(r"mail: +(\w{4}-\w{4}-\w{4})", open("server.log").read())[0])
-    person.call("account/join", **details, code=code)
+def invite(planner, name):
+    """Returns a new counter, who has used the link that a server with no mail relay prints."""
+    person, email = Person(), f"{name.lower()}@example.com"
+    planner.call("people/invite", name=name, email=email, role="counter")
+    link = rf'to "{email}".*?/reset#(\w+)'
+    code = eventually(lambda: re.findall(link, open("server.log").read(), re.DOTALL)[0])
+    person.call("reset/set_password", code=code, password=PASSWORD)
+    person.call("account/sign_in", email=email, password=PASSWORD)
     return person
 
 
@@ -97,7 +99,7 @@ def check():
     planner = Person()
     eventually(lambda: planner.get("/healthz"))
     planner.call("account/sign_in", email="admin@example.com", password=PASSWORD)
-    counter = join("ann@example.com")
+    counter = invite(planner, "Ann")
 
     draw = random.Random(1).randrange
     ordinary = [[dict(ons=draw(20), offs=draw(20)) for _ in range(30)] for _ in range(TRIPS)]

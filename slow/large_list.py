@@ -1,0 +1,95 @@
+#!/usr/bin/env python3
+"""Has two counters hand in SHEETS sheets of 200 stops, and checks their lists against its own.
+
+It takes minutes, so the gate leaves it out. Run `stet build`, and then this from the project's top.
+The names are as long as they can be, since a list that kept them for each sheet wouldn't fit.
+"""
+import datetime
+import itertools
+import os
+import random
+import sys
+import tempfile
+from concurrent.futures import ThreadPoolExecutor
+
+sys.path.append(os.path.abspath("test"))
+from built_server import invite, run, timed
+
+SHEETS = int(os.environ.get("SHEETS", 160_000))
+PILES = ["everything", "waiting", "returned", "accepted", "withdrawn"]
+SORT_KEYS = {
+    "date": lambda sheet: 0,
+    "line": lambda sheet: sheet["direction"] == "outbound",
+    "counter": lambda sheet: sheet["counter"],
+    "repair": lambda sheet: sheet["repair"],
+}
+
+
+def repair_size(counts):
+    loads = list(itertools.accumulate(count["ons"] - count["offs"] for count in counts))
+    return loads[-1] + 2 * max(0, -min(loads))
+
+
+def hand_in(planner, counters):
+    stops = "\n".join(f"Stop {i:03}".ljust(60, "🚋") for i in range(200))
+    details = dict(name="Long".ljust(30, "🚋"), color="red", capacity=200, stops=stops, is_retired=False)
+    line_id = planner.call("lines/add", details=details)
+    draw = random.Random(1).randrange
+    trips = [[dict(ons=draw(20), offs=draw(20)) for _ in range(200)] for _ in range(101)]
+    repairs = [repair_size(counts) for counts in trips]
+
+    def one(number):
+        counter, direction = ["Ann", "Bo"][number % 2], ["outbound", "inbound"][number // 2 % 2]
+        day, minute = divmod(number * 7919 % SHEETS, 1440)
+        date = datetime.date(2020, 1, 1) + datetime.timedelta(day)
+        when = dict(date=str(date), departure=f"{minute // 60:02}:{minute % 60:02}:00")
+        figures = dict(**when, counts=trips[number % 101], note="")
+        route = dict(line_id=line_id, direction=direction)
+        id = counters[counter].call("sheets/hand_in", route=route, figures=figures)
+        return dict(id=id, counter=counter, direction=direction, repair=repairs[number % 101], **when)
+
+    with ThreadPoolExecutor(8) as pool:
+        return list(pool.map(one, range(SHEETS)))
+
+
+def check_list(person, pile, sheets, search=""):
+    """Checks the first, a middle and the last page in each order."""
+    by_trip = sorted(sheets, key=lambda sheet: (sheet["date"], sheet["departure"], sheet["id"]))
+    last = max(1, -(-len(sheets) // 1000))
+    for field, key in SORT_KEYS.items():
+        ids = [sheet["id"] for sheet in sorted(by_trip, key=key)]
+        for sort, expected in [(field, ids), ("-" + field, ids[::-1])]:
+            for page in {1, (last + 1) // 2, last}:
+                query = dict(search=search, sort=sort, page=page, page_size=1000)
+                found = person.call("sheet_list/list", asked=pile, query=query)["page"]
+                assert found["total"] == len(sheets)
+                assert [row["id"] for row in found["rows"]] == expected[(page - 1) * 1000 :][:1000]
+
+
+def pile_sizes(person):
+    return dict(zip(PILES, person.call("sheet_list/list", asked=None, query={})["pile_sizes"]))
+
+
+def check(planner):
+    counters = {name: invite(planner, name, shown=name.ljust(100, "🚋")) for name in ["Ann", "Bo"]}
+    sheets = timed("handing in", lambda: hand_in(planner, counters))
+    anns = [sheet for sheet in sheets if sheet["counter"] == "Ann"]
+
+    assert timed("the planner's list", lambda: pile_sizes(planner))["waiting"] == SHEETS
+    assert f">{SHEETS}<" in timed("their first screen", lambda: planner.get("/"))
+    for pile in PILES:
+        is_full = pile in ["everything", "waiting"]
+        timed(f"{pile}, every order", lambda: check_list(planner, pile, sheets if is_full else []))
+        check_list(counters["Ann"], pile, anns if is_full else [])
+    timed("search for Ann", lambda: check_list(planner, "waiting", anns, search="ann"))
+    many_words = " ".join("🚋" * size for size in range(1, 98))
+    timed("search for many words", lambda: check_list(planner, "waiting", sheets, search=many_words))
+
+    planner.call("reviews/accept", seen=dict(id=sheets[0]["id"], version=1, status="waiting"))
+    assert list(pile_sizes(planner).values()) == [SHEETS, SHEETS - 1, 0, 1, 0]
+
+
+os.environ.update(PROGRAM=os.path.abspath("tmp/main"), PORT="8097", URL="http://127.0.0.1:8097")
+with tempfile.TemporaryDirectory() as folder:
+    os.chdir(folder)
+    run(check)

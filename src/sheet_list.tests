@@ -1,10 +1,12 @@
+import random
 import test_tabs { BrowserTab, css, wait }
 import server/scenarios
-import /share/trip { Route }
+import /share/trip { Direction, Route }
 import ./account { joined, signed_in }
+import ./lines { LineDetails }
 import ./main { play }
 import ./sheets
-import ./team { Team, balanced, faulty, figures }
+import ./team { Team, balanced, faulty, figures, green_line }
 
 with scenarios, test_tabs
 
@@ -107,5 +109,72 @@ test "sorting by tram puts a route's sheets together" {
     tab.click("Tram")
     expect tab.texts(css(".row-link"))
       == ["Green to Airport", "Green to Airport", "Green to Harbor"]
+  })
+}
+
+// A sheet as the plain list below has it, with its names in lower case.
+data Listed { id: Text, tram: Text, counter: Text, when: Text, added: Int, status: Status }
+
+// Sheets that tie are in the order of their trips, and then as they were handed in.
+fn in_order(listed: [Listed], sort: Str) -> List<Text> {
+  ids = listed
+    .sorted_by(it => match sort.strip_prefix("-") else sort {
+      "line" => (copy it.tram, 0, copy it.when)
+      "counter" => (copy it.counter, 0, copy it.when)
+      "repair" => (Text(""), it.added, copy it.when)
+      else => (Text(""), 0, copy it.when)
+    })
+    .map(it => it.id)
+
+  if sort.starts_with("-") { ids.reversed() } else { ids }
+}
+
+// There are few dates, times and repairs, so that sheets often tie.
+fn hand_in_at_random(crew: Team, seed: u8) -> List<Listed> {
+  amber = crew.pat.send(Server.lines.add(LineDetails { ..green_line(), name: "amber" }))
+  counters = [("ann", crew.ann), ("bo", joined("bo"))]
+  var dice = random.new(seed), listed = List<Listed>()
+  for _ in 0..12 {
+    ((counter, person), is_green) = (counters[dice.below(2)], dice.below(2) == 0)
+    (direction, is_faulty) = (Direction.all[dice.below(2)], dice.below(2) == 0)
+    (date, departure) = ("2027-02-0{1 + dice.below(2)}", "0{7 + dice.below(2)}:00")
+    route = Route { line_id: if is_green { crew.route.line_id } else { amber }, direction }
+    sheet = figures(if is_faulty { faulty } else { balanced }, date: date, departure: departure)
+    id = person.send(Server.sheets.hand_in(route, sheet))
+    status: Status = if dice.below(3) == 0 { :returned } else { :waiting }
+    if status is :returned { crew.send_back(id) }
+    line_name = if is_green { "green" } else { "amber" }
+    tram = "{line_name} {if direction is :outbound { "airport" } else { "harbor" }}"
+    added = if is_faulty { 8 } else { 0 }
+    listed.push(Listed { id, tram, counter, when: "{date} {departure}", added, status })
+  }
+
+  listed
+}
+
+test "each pile, search, order and page has the rows that a plain list does" (seed: u8) {
+  set_time_limit(2m)
+  play(() => {
+    crew = Team()
+    listed = hand_in_at_random(crew, seed)
+    for (pile, search) in [(Pile.everything, ""), (:waiting, "ann"), (:everything, "harbor bo")] {
+      matching = listed.filter(
+        it => (pile is :everything or it.status is :waiting)
+          and search.words().list().all(word => "{it.tram} {it.counter}".contains(word))
+      )
+      returned = listed.count(it => it.status is :returned)
+      for sort in ["date", "-date", "line", "-line", "counter", "-counter", "repair", "-repair"] {
+        pages = in_order(matching, sort).chunks(7).map(ids => ids.map(id => copy id))
+
+        // A page that's past the end gives the last one.
+        for (page, expected) in [(1, pages.first()), (3, pages.last())] {
+          query = Query { search, sort, page, page_size: 7 }
+          found = crew.pat.send(Server.sheet_list.list(pile, query))
+          expect found.page.rows.map(row => row.id) == (expected else [])
+          expect found.page.total == matching.size and found.page.query == query
+          expect found.pile_sizes == [12, 12 - returned, returned, 0, 0]
+        }
+      }
+    }
   })
 }

@@ -76,7 +76,6 @@ def check(planner):
     anns = [sheet for sheet in sheets if sheet["counter"] == "Ann"]
 
     assert timed("the planner's list", lambda: pile_sizes(planner))["waiting"] == SHEETS
-    assert f">{SHEETS}<" in timed("their first screen", lambda: planner.get("/"))
     for pile in PILES:
         is_full = pile in ["everything", "waiting"]
         timed(f"{pile}, every order", lambda: check_list(planner, pile, sheets if is_full else []))

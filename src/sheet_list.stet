@@ -8,7 +8,7 @@ import ../share/line { Color }
 import ../share/loads
 import ../share/repair { Repair }
 import ../share/review { Status }
-import ../share/trip
+import ../share/trip { Route }
 import ./access { VisibleSheet }
 import ./account
 import ./state { State }
@@ -48,26 +48,68 @@ pub data SheetList {
   returned_to_me: Int,
 }
 
+// What the list is sorted by. One is held for every matching sheet, and they all have to fit in a
+// request's memory, so it has nothing that grows with a sheet's stops, and shares its names.
+data Entry {
+  id: Text,
+  date: time.Date,
+  departure: time.TimeOfDay,
+  repair_size: Int,
+  names: Frozen<SortNames>,
+}
+
+data SortNames { tram: Text, counter: Text }
+
 // Unless they ask for another pile, a planner gets the sheets that are waiting.
 export query list(user: User, db: State, asked: Pile?, query: Query) -> SheetList {
   pile = asked else if access.is_planner(user) { :waiting } else { :everything }
-  var rows = List<SheetRow>(), statuses = List<Status>(), returned_to_me = 0
+  words = query.search_words()
+  var entries = List<Entry>(), statuses = List<Status>(), returned_to_me = 0
+
+  // The search is only tried once for each route and counter.
+  var searched = Map<(Route, Text), Frozen<SortNames>?>()
   access.each_sheet(db, user, visible => {
     status = visible.sheet.status()
     statuses.push(status)
     if status is :returned and visible.counter_id == user.id { returned_to_me += 1 }
-    if pile.holds(status) { rows.push(row_for(db, visible)) }
+    if not pile.holds(status) { return }
+
+    key = (visible.sheet.route, visible.counter_id)
+    if not searched.has(key) { searched[key] = names_if_found(db, visible, words) }
+    if searched[key] is some(names) { entries.push(entry_for(visible, names)) }
   })
 
-  words = query.search_words()
-  rows.retain(row => words.all(word => mentions(row, word)))
-  sort(edit rows, query.order("-date"))
+  sort(edit entries, query.order("-date"))
+  found = query.page_of(entries)
+  rows = found.rows.map(entry => row_for(db, user, entry.id))
+  page = ServerPage { rows, total: found.total, query: found.query }
   pile_sizes = Pile.all.map(other => Int(statuses.count(status => other.holds(status))))
-  SheetList { pile, page: query.page_of(rows), pile_sizes, returned_to_me }
+  SheetList { pile, page, pile_sizes, returned_to_me }
 }
 
-fn row_for(db: State, visible: VisibleSheet) -> SheetRow {
-  VisibleSheet { id, counter_id, sheet } = visible
+// Returns none unless the sheet's line, destination and counter have all of the words.
+fn names_if_found(db: State, visible: VisibleSheet, words: [Text]) -> Frozen<SortNames>? {
+  line = access.line_of(db, visible.sheet)
+  tram = "{line.title()} {trip.destination(line, visible.sheet.route.direction)}"
+  counter = account.name_of(db, visible.counter_id)
+  if not words.all(word => text_search.contains("{tram} {counter}", word)) { return none }
+  Frozen.of(SortNames { tram: text_search.fold(tram), counter: text_search.fold(counter) })
+}
+
+fn entry_for(visible: VisibleSheet, names: Frozen<SortNames>) -> Entry {
+  figures = visible.sheet.figures()
+  proposed = repair.propose(figures.counts)
+  Entry {
+    id: visible.id,
+    date: figures.date,
+    departure: figures.departure,
+    repair_size: proposed.missed_ons + proposed.missed_offs,
+    names,
+  }
+}
+
+fn row_for(db: State, user: User, id: Str) -> SheetRow {
+  (counter_id, sheet) = access.sheet(db, user, id)
   (line, figures) = (access.line_of(db, sheet), sheet.figures())
   SheetRow {
     id,
@@ -83,19 +125,15 @@ fn row_for(db: State, visible: VisibleSheet) -> SheetRow {
   }
 }
 
-fn mentions(row: SheetRow, word: Str) -> Bool {
-  text_search.contains("{row.line} {row.destination} {row.counter}", word)
-}
-
-// Rows that tie stay in the order of their trips.
-fn sort(edit rows: List<SheetRow>, order: data_table.Sort) {
-  rows.sort_by(row => (row.date, row.departure))
+// Sheets that tie stay in the order of their trips.
+fn sort(edit entries: List<Entry>, order: data_table.Sort) {
+  entries.sort_by(entry => (entry.date, entry.departure))
   match order.field {
-    "line" => rows.sort_by(row => text_search.fold("{row.line} {row.destination}"))
-    "counter" => rows.sort_by(row => text_search.fold(row.counter))
-    "repair" => rows.sort_by(row => row.repair.missed_ons + row.repair.missed_offs)
+    "line" => entries.sort_by(entry => entry.names.tram[..])
+    "counter" => entries.sort_by(entry => entry.names.counter[..])
+    "repair" => entries.sort_by(entry => entry.repair_size)
     else => {}
   }
 
-  if order.is_descending { rows.reverse() }
+  if order.is_descending { entries.reverse() }
 }

@@ -1,5 +1,6 @@
 #!/usr/bin/env python3
 """Has two counters hand in SHEETS sheets of 200 stops, and checks their lists against its own.
+Then it has them all accepted, and opens the report and the download.
 
 It takes minutes, so the gate leaves it out. Run `stet build`, and then this from the project's top.
 The names are as long as they can be, since a list that kept them for each sheet wouldn't fit.
@@ -70,6 +71,22 @@ def pile_sizes(person):
     return dict(zip(PILES, person.call("sheet_list/list", asked=None, query={})["pile_sizes"]))
 
 
+def accept(planners, sheets):
+    """The store takes 100,000 changes a day from one account, so the planners share the work."""
+
+    def one(number):
+        seen = dict(id=sheets[number]["id"], version=1, status="waiting")
+        planners[number % len(planners)].call("reviews/accept", seen=seen)
+
+    with ThreadPoolExecutor(8) as pool:
+        list(pool.map(one, range(len(sheets))))
+
+
+def downloaded_rows(planner):
+    with planner.opener.open(os.environ["URL"] + "/accepted-trips.csv") as file:
+        return sum(part.count(b"\n") for part in iter(lambda: file.read(1 << 20), b""))
+
+
 def check(planner):
     counters = {name: invite(planner, name, shown=name.ljust(100, "🚋")) for name in ["Ann", "Bo"]}
     sheets = timed("handing in", lambda: hand_in(planner, counters))
@@ -84,8 +101,15 @@ def check(planner):
     many_words = " ".join("🚋" * size for size in range(1, 98))
     timed("search for many words", lambda: check_list(planner, "waiting", sheets, search=many_words))
 
-    planner.call("reviews/accept", seen=dict(id=sheets[0]["id"], version=1, status="waiting"))
+    accept([planner], sheets[:1])
     assert list(pile_sizes(planner).values()) == [SHEETS, SHEETS - 1, 0, 1, 0]
+
+    planners = [planner, invite(planner, "Pat", role="planner")]
+    timed("accepting", lambda: accept(planners, sheets[1:]))
+    check_list(planner, "accepted", sheets)
+    report = timed("report", lambda: planner.call("report/routes", covering={}))
+    assert sum(route["crowding"]["trip_count"] for route in report) == SHEETS
+    assert timed("download", lambda: downloaded_rows(planner)) == 1 + SHEETS * 200
 
 
 os.environ.update(PROGRAM=os.path.abspath("tmp/main"), PORT="8097", URL="http://127.0.0.1:8097")

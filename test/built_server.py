@@ -41,10 +41,10 @@ def eventually(attempt):
     return attempt()
 
 
-def invite(planner, name, shown=None):
-    """Returns a new counter, who has used the link that a server with no mail relay prints."""
+def invite(planner, name, shown=None, role="counter"):
+    """Returns a new person, who has used the link that a server with no mail relay prints."""
     person, email = Person(), f"{name.lower()}@example.com"
-    planner.call("people/invite", name=shown or name, email=email, role="counter")
+    planner.call("people/invite", name=shown or name, email=email, role=role)
     link = rf'to "{email}".*?/reset#(\w+)'
     code = eventually(lambda: re.findall(link, open("server.log").read(), re.DOTALL)[0])
     person.call("reset/set_password", code=code, password=PASSWORD)

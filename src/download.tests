@@ -1,9 +1,12 @@
 import calls { Edit }
+import tasks
+import server/backend { fake_user }
 import server/scenarios { anonymous }
 import /share/survey { Survey }
 import /share/trip { Route }
 import ./lines { LineDetails }
 import ./main { play }
+import ./memory
 import ./report
 import ./team { Team, balanced, faulty, figures, green_line }
 
@@ -68,4 +71,10 @@ test "only a planner can download it" {
     expect Team().ann.get("/accepted-trips.csv").status() == 403
     expect anonymous().get("/accepted-trips.csv").status() == 401
   })
+}
+
+test "a large survey's trips are picked in a request's memory" {
+  db = memory.large_survey()
+  found = tasks.isolated(limits: memory.limits, () => accepted_trips(db, fake_user("ann")))
+  expect found.trips.size == memory.sheet_count
 }

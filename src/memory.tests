@@ -1,24 +1,26 @@
-// A request may hold 256 MiB, and a survey may have 160,000 sheets. So these run a smaller survey
+// A request may hold 256 MiB, and a survey may have 160,000 sheets. So this runs a smaller survey
 // in its share of that, with each thing that a sheet can bring at its largest.
 import tasks
 import extra/data_table { Query }
 import server/backend { fake_user }
 import server/private_rows { Private }
 import /share/line { Line }
+import /share/repair
 import /share/trip { Direction, Figures, Route }
 import ./sheet { Sheet, Version }
 import ./sheet_list
 import ./state { State }
 import ./team { figures }
 
-const sheet_count = 2_000
+pub const sheet_count = 2_000
 
 // This is half of the share, so that there's room to spare.
-const limits = tasks.Limits { memory: (128 << 20) / 160_000 * sheet_count }
+pub const limits = tasks.Limits { memory: (128 << 20) / 160_000 * sheet_count }
 
 fn long(size: Int) -> Text { "🚋".repeat(size) }
 
-fn large_survey() -> State {
+// All of the sheets are Ann's, and have been accepted.
+pub fn large_survey() -> State {
   var db = State {}
   db.names.insert("ann", long(100))
   db.lines.insert("long", Line {
@@ -31,7 +33,13 @@ fn large_survey() -> State {
   counted = Figures { ..figures(List.filled(200, (1, 2))), note: long(1_000) }
   for number in 0..sheet_count {
     route = Route { line_id: "long", direction: Direction.all[number % 2] }
-    sheet = Sheet { route, versions: [Version { figures: counted, handed_in_at: Moment.epoch() }] }
+    daily = Figures { ..counted, date: counted.date.plus_days(-number) else never }
+    var sheet = Sheet {
+      route,
+      versions: [Version { figures: daily, handed_in_at: Moment.epoch() }],
+    }
+
+    sheet.decide(:accepted(repair.propose(counted.counts)), "pat", Moment.epoch())
     db.sheets.insert(number.zero_pad(32), Private("ann", sheet))
   }
 

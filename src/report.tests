@@ -1,5 +1,8 @@
+import tasks
+import server/backend { fake_user }
 import server/scenarios
 import ./main { play }
+import ./memory
 import ./team { Team, balanced, faulty, figures }
 
 with scenarios
@@ -43,4 +46,13 @@ test "two routes with the same average are both the busiest" {
     crew.accept(crew.hand_in_way_back(figures(balanced)))
     expect crew.pat.send(Server.report.routes(Survey {})).map(it => it.is_busiest) == [true, true]
   })
+}
+
+test "a large survey's trips are added up in a request's memory" {
+  db = memory.large_survey()
+  route_count = tasks.isolated(
+    limits: memory.limits,
+    () => accepted_trips(db, fake_user("ann"), Survey {}).size,
+  )
+  expect route_count == 2
 }

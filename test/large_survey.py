@@ -41,6 +41,20 @@ def survey(planner, counter, name, trips, filler="x"):
     return [sum(loads) for loads in zip(*map(repaired_loads, trips))]
 
 
+def download_during_a_change(planner, counter):
+    """Has the newest sheet returned and corrected once the download has begun."""
+    with planner.opener.open(os.environ["URL"] + "/accepted-trips.csv", timeout=60) as file:
+        begun = file.read(1000)
+        query = dict(search="Wide")
+        sheet_id = planner.call("sheet_list/list", asked="accepted", query=query)["page"]["rows"][0]["id"]
+        page = planner.call("sheet_page/get", id=sheet_id)
+        planner.call("reviews/send_back", seen=page["standing"], reason="Why?")
+        was = page["versions"][0]["figures"]
+        change = dict(was=was, now=dict(was, counts=[dict(ons=1, offs=0)] * 200))
+        counter.call("sheets/correct", id=sheet_id, change=change)
+        return (begun + file.read()).decode()
+
+
 def check(planner):
     counter = invite(planner, "Ann")
 
@@ -59,7 +73,7 @@ def check(planner):
 
     wide = [[dict(ons=draw(20), offs=draw(20)) for _ in range(200)] for _ in range(WIDE_TRIPS)]
     wide_totals = survey(planner, counter, "Wide", wide, filler="🚋")
-    longer = timed("large download", lambda: planner.get("/accepted-trips.csv")).splitlines()
+    longer = timed("large download", lambda: download_during_a_change(planner, counter)).splitlines()
     assert longer[: len(rows)] == rows and len(longer) == len(rows) + WIDE_TRIPS * 200
     downloaded = [0] * 200
     for row in csv.reader(longer[len(rows) :]):

@@ -37,35 +37,43 @@ spec fn describes_stretch(stretch: Stretch, trips: [Trip], at: Int) -> Bool {
 spec fn carried(trips: [Trip], at: Int) -> Int { trips.sum(trip => load_on(trip, at)) }
 spec fn load_on(trip: Trip, at: Int) -> Int { repaired_load(trip.counts, trip.repair, at) }
 
-// There has to be a trip, and all of them have to have the same stops.
-pub fn add_up(trips: [Trip]) -> Crowding {
-  require not trips.is_empty()
-  require every trip in trips { trip.counts.size == trips[0].counts.size }
+// The sums of the trips that have been added so far. A large survey's trips don't all fit in a
+// request's memory, so none of them is kept.
+pub data Tally { trip_count: Int = 0, stretches: List<Stretch> = [] }
 
-  claim describes(result, trips)
-
-  stretches = sum_stretches(trips)
-  Crowding { trip_count: trips.size, busiest: fullest(stretches), stretches }
+pub spec fn sums(tally: Tally, trips: [Trip]) -> Bool {
+  tally.trip_count == trips.size
+    and (every trip in trips { trip.counts.size == tally.stretches.size + 1 })
+    and every at, stretch in tally.stretches { describes_stretch(stretch, trips, at) }
 }
 
-fn sum_stretches(trips: [Trip]) -> List<Stretch> {
-  require not trips.is_empty()
-  require every trip in trips { trip.counts.size == trips[0].counts.size }
-  claim result.size == trips[0].counts.size - 1
-  claim every at in 0..result.size { describes_stretch(result[at], trips, at) }
+// All of the trips have to have the same stops.
+pub fn Tally.add(edit self, trip: Trip) {
+  require @trip_count == 0 or trip.counts.size == @stretches.size + 1
 
-  var stretches = List.filled(trips[0].counts.size - 1, Stretch {})
-  for trip in trips {
-    (counted, repaired) = (loads.loads(trip.counts), trip.repair.loads(trip.counts))
-    for at in 0..stretches.size {
-      edit stretch = stretches[at]
-      stretch.total += repaired[at]
-      stretch.repaired += repaired[at] - counted[at]
-      stretch.highest = max(stretch.highest, repaired[at])
-    }
+  claim every trips: [Trip] {
+    if sums(old self, trips) { sums(self, trips + [trip]) }
   }
 
-  stretches
+  if @trip_count == 0 { @stretches = List.filled(trip.counts.size - 1, Stretch {}) }
+  @trip_count += 1
+  (counted, repaired) = (loads.loads(trip.counts), trip.repair.loads(trip.counts))
+  for at in 0..@stretches.size {
+    edit stretch = @stretches[at]
+    stretch.total += repaired[at]
+    stretch.repaired += repaired[at] - counted[at]
+    stretch.highest = max(stretch.highest, repaired[at])
+  }
+}
+
+pub fn Tally.crowding(self) -> Crowding {
+  require @trip_count > 0 and not @stretches.is_empty()
+
+  claim every trips: [Trip] {
+    if sums(self, trips) { describes(result, trips) }
+  }
+
+  Crowding { trip_count: @trip_count, stretches: @stretches, busiest: fullest(@stretches) }
 }
 
 fn fullest(stretches: [Stretch]) -> List<Int> {

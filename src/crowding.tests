@@ -4,6 +4,12 @@ fn repaired(pairs: [(Int, Int)]) -> Trip {
   Trip { counts: counted(pairs), repair: repair.propose(counted(pairs)) }
 }
 
+fn add_up(trips: [Trip]) -> Crowding {
+  var tally = Tally {}
+  for trip in trips { tally.add(trip) }
+  tally.crowding()
+}
+
 test "the busiest stretch has the most people in all, though another had the fullest tram" {
   // The loads are 9, 5, 1 and then, once they're repaired, 1, 7, 0.
   found =

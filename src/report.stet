@@ -4,9 +4,9 @@ import ../share/line { Line }
 import ../share/survey { Period, Survey }
 import ../share/trip { Route }
 import ./access
-import ./crowding { Crowding, Trip }
+import ./crowding { Crowding, Tally, Trip }
 import ./report_spec {
-  are_in_order, are_marked, chosen, groups, has_higher_peak, names_peak, reports_on, trips_in,
+  are_in_order, are_marked, chosen, groups, has_higher_peak, names_peak, reports_on, tallies,
 }
 import ./roles { Role }
 import ./sound_sheets
@@ -50,8 +50,25 @@ export query routes(planner: Staff, db: State, covering: Survey) -> List<RouteRe
   claim if succeeds { are_in_order(result) and are_marked(result) }
 
   var reports = List<RouteReport>()
-  for route, trips in accepted_trips(db, User.of_staff(planner), covering) {
-    reports.push(route_report(route, access.line(db, route.line_id), trips))
+  by_route = accepted_trips(db, User.of_staff(planner), covering)
+  for route, tally in by_route {
+    invariant if planner.role >= Role.planner.rank() {
+      every found in reports {
+        db.lines.row(found.route.line_id) == found.line
+          and reports_on(found, chosen(db, ids, covering, found.route))
+      }
+    }
+
+    invariant every other: Route {
+      reports.count(found => found.route == other)
+        == if by_route.has(other) and not _rest.has(other) { 1 } else { 0 }
+    }
+
+    prove if planner.role >= Role.planner.rank() {
+      tallies(tally, chosen(db, ids, covering, route))
+    }
+
+    reports.push(route_report(route, access.line(db, route.line_id), tally))
   }
 
   sort_by_peak(edit reports)
@@ -86,12 +103,24 @@ fn mark_busiest(edit reports: List<RouteReport>) {
   }
 }
 
-fn accepted_trips(db: State, user: User, covering: Survey) -> Map<Route, List<(Period, Trip)>> {
+// `periods` only has those that had a trip.
+pub data RouteTally { day: Tally = Tally {}, periods: Map<Period, Tally> = Map() }
+
+fn RouteTally.add(edit self, period: Period, trip: Trip) {
+  claim every trips: [(Period, Trip)] {
+    if tallies(old self, trips) { tallies(self, trips + [(period, trip)]) }
+  }
+
+  @day.add(trip)
+  @periods.get_or_insert(period, Tally {}).add(trip)
+}
+
+fn accepted_trips(db: State, user: User, covering: Survey) -> Map<Route, RouteTally> {
   claim if user.role >= Role.planner.rank() {
     succeeds and groups(result, db, access.saved_ids(db), covering)
   }
 
-  var by_route = Map<Route, List<(Period, Trip)>>()
+  var by_route = Map<Route, RouteTally>()
   ids = access.sheet_ids(db, user)
   for done, id in ids {
     invariant groups(by_route, db, ids[..done], covering)
@@ -101,33 +130,30 @@ fn accepted_trips(db: State, user: User, covering: Survey) -> Map<Route, List<(P
     if sheet.verdict() is some(:accepted(repair))
         and covering.covers(figures.date, figures.departure) {
       accepted = Trip { counts: figures.counts, repair }
-      by_route.get_or_insert(sheet.route, []).push((survey.period_of(figures.departure), accepted))
+      by_route.get_or_insert(sheet.route, RouteTally {})
+        .add(survey.period_of(figures.departure), accepted)
     }
   }
 
   by_route
 }
 
-fn route_report(route: Route, line: Line, trips: [(Period, Trip)]) -> RouteReport {
-  claim result.route == route and result.line == line and reports_on(result, trips)
+fn route_report(route: Route, line: Line, tally: RouteTally) -> RouteReport {
+  claim result.route == route and result.line == line and names_peak(result.crowding)
+  claim every trips: [(Period, Trip)] {
+    if tallies(tally, trips) { reports_on(result, trips) }
+  }
 
   RouteReport {
     route,
     line,
-    crowding: crowding.add_up(trips.map(((_, accepted)) => accepted)),
-    periods: Period.all.filter_map(period => period_report(period, trips)),
+    crowding: tally.day.crowding(),
+    periods: Period.all.filter_map(period => period_report(period, tally)),
   }
 }
 
-fn period_report(period: Period, trips: [(Period, Trip)]) -> PeriodReport? {
-  claim if result is some(part) {
-    part.period == period and crowding.describes(part.crowding, trips_in(period, trips))
-  } else {
-    trips_in(period, trips).is_empty()
-  }
-
-  within = trips.filter(it => it.0 == period).map(it => it.1)
-  if within.is_empty() { none } else { PeriodReport { period, crowding: crowding.add_up(within) } }
+fn period_report(period: Period, tally: RouteTally) -> PeriodReport? {
+  PeriodReport { period, crowding: (try tally.periods.get(period)).crowding() }
 }
 
 // This compares two averages exactly, without dividing.

@@ -4,8 +4,8 @@ import ../share/repair
 import ../share/survey { Period, Survey }
 import ../share/trip { Route }
 import ./access
-import ./crowding { Crowding, Trip, describes }
-import ./report { RouteReport }
+import ./crowding { Crowding, Trip, describes, sums }
+import ./report { RouteReport, RouteTally }
 import ./sheet_rules { latest_figures, status_of }
 import ./sound_sheets
 import ./state { State }
@@ -24,15 +24,16 @@ pub spec fn chosen(db: State, ids: [Text], covering: Survey, route: Route) -> [(
   ids.filter_map(id => trip_of(db, id, covering, route))
 }
 
-// Each route has just its own trips from these sheets, and one that has none is left out.
+// Each route has the sums of just its own trips from these sheets, and one that has none is left
+// out.
 pub spec fn groups(
-  by_route: Map<Route, List<(Period, Trip)>>,
+  by_route: Map<Route, RouteTally>,
   db: State,
   ids: [Text],
   covering: Survey,
 ) -> Bool {
-  (every route, trips in by_route {
-    not trips.is_empty() and trips == chosen(db, ids, covering, route)
+  (every route, tally in by_route {
+    tally.day.trip_count > 0 and tallies(tally, chosen(db, ids, covering, route))
   })
     and every route: Route {
       by_route.has(route) or chosen(db, ids, covering, route).is_empty()
@@ -41,6 +42,16 @@ pub spec fn groups(
 
 pub spec fn trips_in(period: Period, trips: [(Period, Trip)]) -> [Trip] {
   trips.filter(it => it.0 == period).map(it => it.1)
+}
+
+pub spec fn tallies(tally: RouteTally, trips: [(Period, Trip)]) -> Bool {
+  sums(tally.day, trips.map(it => it.1)) and every period: Period {
+    if tally.periods.get(period) is some(part) {
+      sums(part, trips_in(period, trips))
+    } else {
+      trips_in(period, trips).is_empty()
+    }
+  }
 }
 
 // The figures are right for the whole day, and for each period that had a trip.

@@ -1,4 +1,5 @@
 // A correction that crosses a return or a withdrawal.
+import random
 import test_tabs { BrowserTab, css, wait }
 import server/scenarios { TestClient }
 import /share/review { Reason, Status }
@@ -115,5 +116,71 @@ test "a return that lands while the correction is on its way stops it" {
     expect ann.is_visible("pat returned this sheet: Check the offs at B")
     press(ann)
     expect case.standing() == (:waiting, 2) and case.versions()[1].note == "rain"
+  })
+}
+
+// What can happen between two presses. `amend` and `hand_in_same` are done on Ann's laptop.
+type Event = send_back | withdraw | accept | hand_in_same | amend
+
+// Makes it happen if the sheet allows, and returns what Ann then has to be told.
+fn Case.happen(self, event: Event, step: Int) -> Text? {
+  (status, latest) = (@standing().0, @versions().last() else never)
+  match (event, status) {
+    (:send_back, :waiting | :accepted) => {
+      @send_back("Reason {step}.")
+      return "pat returned this sheet: Reason {step}."
+    }
+    (:withdraw, :waiting | :returned) => {
+      @crew.withdraw(@id)
+      return "This sheet has been withdrawn"
+    }
+    (:accept, :waiting) => @crew.accept(@id)
+    (:hand_in_same, :returned | :withdrawn) => @crew.correct(@id, latest)
+    (:amend, :returned | :withdrawn) =>
+      @crew.correct(@id, Figures { ..latest, date: latest.date.plus_days(-1) else never })
+    else => {}
+  }
+
+  none
+}
+
+test "whatever happens to a sheet, a press is stopped just when there's something to be told" (
+  seed: u8,
+) {
+  set_time_limit(5m)
+  play(() => {
+    case = Case()
+    phone = case.open_form()
+    var dice = random.new(seed), untold = List<Text>()
+    for round in 0..10 {
+      phone.type("Note for the planner", "note {round}")
+
+      // Things happen either before the press, or while it's on its way.
+      is_on_its_way = dice.below(2) == 0
+      if is_on_its_way {
+        phone.set_network(:late_request(1s))
+        press(phone)
+      }
+
+      for step in 0..dice.below(5) {
+        if case.happen(Event.all[dice.below(5)], 10 * round + step) is some(news) {
+          untold.push(news)
+        }
+      }
+
+      before = case.standing()
+      if not is_on_its_way { press(phone) }
+      wait(2s)
+      if untold.is_empty() and before.0 != :accepted {
+        expect case.standing() == (:waiting, before.1 + 1)
+        expect case.versions().last()?.note == "note {round}"
+        phone.click("Correct")
+        continue
+      }
+
+      expect case.standing() == before and phone.value("Note for the planner") == "note {round}"
+      for news in untold { expect phone.has_text(css("main"), news) }
+      untold.clear()
+    }
   })
 }

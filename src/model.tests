@@ -26,6 +26,7 @@ data Paper {
   direction: Direction,
   versions: List<Figures>,
   status: Status = :waiting,
+  setbacks: Int = 0,  // How many times it has been returned or withdrawn.
 }
 
 fn Paper.latest(self) -> Figures { @versions[@versions.size - 1] }
@@ -61,21 +62,20 @@ fn expected(
   is_own = who == now.counter
   may_review = who != :ann and not is_own
   is_current = seen.standing() == now.standing()
+  may_correct = is_own and seen.latest() == now.latest() and seen.setbacks == now.setbacks
   match (action, now.status) {
-    (:correct, :waiting | :returned | :withdrawn)
-      if is_own and seen.latest() == now.latest() => if now.status is :waiting
-          and typed == now.latest() {
-            now
-          } else {
-            Paper { ..now, versions: now.versions + [typed], status: :waiting }
-          }
+    (:correct, :waiting) if may_correct and typed == now.latest() => now
+    (:correct, :waiting | :returned | :withdrawn) if may_correct =>
+      Paper { ..now, versions: now.versions + [typed], status: :waiting }
     (:withdraw, :waiting | :returned) if is_own and is_current => Paper {
       ..now,
       status: :withdrawn,
+      setbacks: now.setbacks + 1,
     }
     (:send_back, :waiting | :accepted) if may_review and is_current => Paper {
       ..now,
       status: :returned,
+      setbacks: now.setbacks + 1,
     }
     (:accept, :waiting) if may_review and is_current and not is_taken(now, papers) => Paper {
       ..now,

@@ -68,7 +68,7 @@ test "a counter can't tell what was decided about someone else's sheet for the s
     )
     try_each_write(bo, crew.route)
     _ = bo.post_call(
-      Server.sheets.correct(seen.value.id, Edit.of(figures(faulty), figures(balanced)))
+      Server.sheets.correct(seen.value.id, 0, Edit.of(figures(faulty), figures(balanced)))
     )
     _ = bo.post_call(Server.sheets.withdraw(seen))
     _ = bo.post_call(Server.reviews.accept(seen))
@@ -79,7 +79,7 @@ test "a counter can't tell what was decided about someone else's sheet for the s
 // The test can't make up these calls by itself.
 fn try_each_write(outsider: TestClient, route: Route) {
   id = outsider.send(Server.sheets.hand_in(route, figures(balanced)))
-  _ = outsider.send(Server.sheets.correct(id, Edit.of(figures(balanced), figures(faulty))))
+  _ = outsider.send(Server.sheets.correct(id, 0, Edit.of(figures(balanced), figures(faulty))))
   _ = outsider.post_call(Server.lines.add(green_line()))
 }
 
@@ -103,7 +103,9 @@ fn set_up_users(name: Str) -> Customer {
     (copy leaver, Direction.outbound),
   ] {
     route = Route { line_id, direction }
-    _ = counter.send(Server.sheets.hand_in(route, Figures { ..figures(balanced), note: name }))
+    id = counter.send(Server.sheets.hand_in(route, figures(balanced)))
+    noted = Edit.of(figures(balanced), Figures { ..figures(balanced), note: name })
+    _ = counter.send(Server.sheets.correct(id, 0, noted))
   }
 
   Customer {

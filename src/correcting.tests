@@ -1,27 +1,29 @@
 // A correction that crosses a return or a withdrawal.
+import calls { Edit }
 import random
-import test_tabs { BrowserTab, css, wait }
+import tasks
+import test_tabs { BrowserTab, becomes_true, browser_only, css, wait }
 import server/scenarios { TestClient }
 import /share/review { Reason, Status }
 import /share/trip { Figures, Route }
-import ./account { sign_in_by_form }
 import ./lines { LineDetails }
 import ./main { play }
 import ./reviews
+import ./sheets
 import ./team { Team, figures, green_line }
 
 with scenarios, test_tabs
 
 const original: [(Int, Int)] = [(2, 0), (0, 5), (0, 1)]
 
-// Ann's waiting sheet on the line A, B, C.
+// Ann's waiting sheet, which is on the line A, B, C unless a test says otherwise.
 data Case { crew: Team, id: Text }
 
-fn Case.new() -> Case {
+fn Case.new(stops: Str = "A\nB\nC", counted: [(Int, Int)] = original) -> Case {
   var crew = Team()
-  details = LineDetails { ..green_line(), name: "Blue", stops: "A\nB\nC" }
+  details = LineDetails { ..green_line(), name: "Blue", stops }
   crew.route.line_id = crew.pat.send(Server.lines.add(details))
-  Case { id: crew.hand_in(figures(original)), crew }
+  Case { id: crew.hand_in(figures(counted)), crew }
 }
 
 fn Case.open_form(self) -> BrowserTab { @crew.ann.open_tab("/sheets/{@id}/correct") }
@@ -52,7 +54,7 @@ test "a return stops the next press, and the form keeps what was typed and gives
     press(ann)
     expect case.standing() == (:returned, 1)
     expect ann.is_visible("pat returned this sheet: Check the offs at B")
-    expect ann.has_text(css("main"), "Nothing was saved")
+    expect ann.has_text(css("main"), "Nothing was saved") and ann.is_focused(css("#setbacks"))
     expect ann.value("Note for the planner") == "rain"
 
     ann.type("Off at B", "1")
@@ -99,7 +101,7 @@ test "a second return stops a form that was opened after the first" {
     case.send_back("B is still wrong")
     press(phone)
     expect case.standing() == (:returned, 2)
-    expect phone.texts(css(".returned")) == ["pat returned this sheet: B is still wrong"]
+    expect phone.texts(css("form .returned")) == ["pat returned this sheet: B is still wrong"]
   })
 }
 
@@ -116,6 +118,51 @@ test "a return that lands while the correction is on its way stops it" {
     expect ann.is_visible("pat returned this sheet: Check the offs at B")
     press(ann)
     expect case.standing() == (:waiting, 2) and case.versions()[1].note == "rain"
+  })
+}
+
+test "a press that goes to an unreadable figure doesn't count as showing the reason" {
+  play(() => {
+    case = Case()
+    ann = case.open_form()
+    ann.type("On at A", "6.")
+    case.send_back("Check B")
+    press(ann)
+    ann.type("On at A", "6")
+    press(ann)
+    expect case.standing() == (:returned, 1) and ann.is_focused(css("#setbacks"))
+  })
+}
+
+// A reload keeps the scroll position, so the reason at the top may never come into sight.
+test "a reload keeps what a stopped press held, with the reason beside the button" {
+  play(() => {
+    case = Case()
+    ann = case.open_form()
+    ann.type("Note for the planner", "rain")
+    case.send_back("Check B")
+    press(ann)
+    wait(5s)
+    ann.reload()
+    expect ann.value("Note for the planner") == "rain"
+    expect ann.texts(css(".buttons .returned")) == ["pat returned this sheet: Check B"]
+  })
+}
+
+test "a correction and a return that are sent at once never both go through" {
+  play(() => {
+    case = Case()
+    (crew, seen) = (case.crew, case.crew.seen(case.id))
+    change = Edit.of(figures(original), figures(original, departure: "09:00"))
+    replies = simulate(only: [], () => tasks.map_index(2, i => if i == 0 {
+      crew.ann.post_call(Server.sheets.correct(case.id, 0, change))
+    } else {
+      crew.pat.post_call(Server.reviews.send_back(seen, "Check B"))
+    }))
+
+    expect replies.count(reply => reply.status() == 200) == 1
+    expect case.standing()
+      == if replies[0].status() == 200 { (:waiting, 2) } else { (:returned, 1) }
   })
 }
 
@@ -182,5 +229,38 @@ test "whatever happens to a sheet, a press is stopped just when there's somethin
       for news in untold { expect phone.has_text(css("main"), news) }
       untold.clear()
     }
+  })
+}
+
+type Trouble = nothing_else | longest_reason | late | amended | late_and_amended
+
+// Only a real browser has a layout, so this needs `stet test --browser`.
+test "a phone shows the whole reason without scrolling, on a long form" {
+  browser_only()
+  set_time_limit(5m)
+  play(() => {
+    (stops, counted) = (List.filled_by(30, i => "Stop {i}"), List.filled(30, (1, 1)))
+    (case, trouble) = (Case(stops: stops.join("\n"), counted: counted), Trouble.all[each(0..5)])
+    (phone, is_late) = (case.open_form(), trouble is :late | :late_and_amended)
+    phone.resize(360, 640)
+    phone.type("Note for the planner", "rain")
+    if is_late {
+      phone.set_network(:late_request(1s))
+      press(phone)
+    }
+
+    if trouble is :amended | :late_and_amended {
+      case.crew.correct(case.id, figures(counted, departure: "09:00"))
+    }
+
+    case.send_back("Check the offs at B.".repeat(if trouble is :longest_reason { 50 } else { 1 }))
+    if not is_late { press(phone) }
+    wait(3s)
+    (header, reason) =
+      (phone.bounding_box(css("header")), phone.bounding_box(css("form .returned")))
+    expect header.y + header.height <= reason.y
+    expect reason.y + reason.height <= phone.bounding_box(css("nav")).y
+    press(phone)
+    expect becomes_true(5s, () => case.standing().0 is :waiting)
   })
 }

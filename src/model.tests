@@ -65,8 +65,11 @@ fn expected(
   may_correct = is_own and seen.latest() == now.latest() and seen.setbacks == now.setbacks
   match (action, now.status) {
     (:correct, :waiting) if may_correct and typed == now.latest() => now
-    (:correct, :waiting | :returned | :withdrawn) if may_correct =>
-      Paper { ..now, versions: now.versions + [typed], status: :waiting }
+    (:correct, :waiting | :returned | :withdrawn) if may_correct => Paper {
+      ..now,
+      versions: now.versions + [typed],
+      status: :waiting,
+    }
     (:withdraw, :waiting | :returned) if is_own and is_current => Paper {
       ..now,
       status: :withdrawn,
@@ -88,7 +91,8 @@ fn expected(
 fn goes_through(action: Action, person: TestClient, seen: Paper, typed: Figures) -> Bool {
   standing = Seen.of(seen.standing())
   reply = match action {
-    :correct => person.post_call(Server.sheets.correct(seen.id, Edit.of(seen.latest(), typed)))
+    :correct =>
+      person.post_call(Server.sheets.correct(seen.id, seen.setbacks, Edit.of(seen.latest(), typed)))
     :withdraw => person.post_call(Server.sheets.withdraw(standing))
     :accept => person.post_call(Server.reviews.accept(standing))
     :send_back => person.post_call(Server.reviews.send_back(standing, "Why?"))

@@ -65,7 +65,8 @@ test "a correction is checked as a new sheet is, and doesn't overwrite another d
       and e.message.starts_with("This line has 5 stops")
     crew.correct(id, figures(balanced))
     late = Edit.of(figures(faulty), figures(faulty, departure: "09:00"))
-    expect crew.ann.send(Server.sheets.correct(id, late)) fails e and e.code == "changed_elsewhere"
+    expect crew.ann.send(Server.sheets.correct(id, 0, late)) fails e
+      and e.code == "changed_elsewhere"
   })
 }
 
@@ -96,7 +97,7 @@ test "a planner can't review a sheet that they counted" {
 fn succeeds_at(action: Action, person: TestClient, crew: Team, id: Str) -> Bool {
   change = Edit.of(crew.page(id).versions[0].figures, figures(balanced))
   reply = match action {
-    :correct => person.post_call(Server.sheets.correct(id, change))
+    :correct => person.post_call(Server.sheets.correct(id, crew.page(id).setbacks.size, change))
     :withdraw => person.post_call(Server.sheets.withdraw(crew.seen(id)))
     :accept => person.post_call(Server.reviews.accept(crew.seen(id)))
     :send_back => person.post_call(Server.reviews.send_back(crew.seen(id), "Why?"))
@@ -143,8 +144,9 @@ test "when two planners and the counter act at once, just one of them does" {
       replies = tasks.map_index(3, i => match i {
         0 => crew.pat.post_call(Server.reviews.accept(seen))
         1 => quinn.post_call(Server.reviews.accept(seen))
-        else =>
-          crew.ann.post_call(Server.sheets.correct(id, Edit.of(figures(faulty), figures(balanced))))
+        else => crew.ann.post_call(
+          Server.sheets.correct(id, 0, Edit.of(figures(faulty), figures(balanced)))
+        )
       })
 
       expect replies.count(reply => reply.status() == 200) == 1
@@ -194,7 +196,7 @@ test "a sheet takes 100 versions and no more, and can then still be reviewed or 
     id = crew.hand_in(at_version[1])
     for number in 2..=100 {
       _ = crew.ann.send(
-        Server.sheets.correct(id, Edit.of(at_version[number - 1], at_version[number]))
+        Server.sheets.correct(id, 0, Edit.of(at_version[number - 1], at_version[number]))
       )
     }
 

@@ -39,6 +39,13 @@ pub fn Sheet.status(self) -> Status {
   }
 }
 
+// Its returns and withdrawals, oldest first.
+pub fn Sheet.setbacks(self) -> List<Decision> {
+  claim result == sheet_rules.setbacks_of(self)
+
+  @decisions.filter(decision => decision.verdict is not :accepted(_))
+}
+
 pub fn Sheet.standing(self, id: Str) -> Standing {
   Standing { id, version: @versions.size, status: @status() }
 }

@@ -6,11 +6,11 @@ import ../share/trip { Figures, Route }
 import ./access
 import ./account
 import ./roles { Role }
-import ./sheet { Sheet }
+import ./sheet { Decision, Sheet }
 import ./sheet_rules
 import ./state { State }
 
-pub data ShownDecision { verdict: Verdict, by_name: Text, at: Moment }
+pub data ShownDecision { version: Int, verdict: Verdict, by_name: Text, at: Moment }
 
 pub data ShownVersion {
   key number: Int,
@@ -25,6 +25,7 @@ pub data SheetPage {
   line: Line,
   counter: Text,
   versions: List<ShownVersion>,
+  setbacks: List<ShownDecision>,  // Its returns and withdrawals, oldest first.
   allowed: List<Action>,
   accepted_instead: Text?,  // The id of another sheet for the same trip.
   next_to_review: Text?,
@@ -44,6 +45,13 @@ export query get(user: User, db: State, id: Text) -> SheetPage {
       and every i, shown in result.versions {
         shown.number == i + 1 and shown.figures == saved.versions[i].figures
       }
+  }
+
+  // Every return is sent with its reason, and so is every withdrawal. A correction counts these.
+  claim if succeeds {
+    access.saved(db, id) is some(saved)
+      and result.setbacks.map(it => it.verdict)
+        == sheet_rules.setbacks_of(saved).map(it => it.verdict)
   }
 
   // The figures are sent with their own line and direction, which put names to their stops.
@@ -67,6 +75,7 @@ export query get(user: User, db: State, id: Text) -> SheetPage {
     line: access.line_of(db, sheet),
     counter: account.name_of(db, counter_id),
     versions: List.filled_by(sheet.versions.size, index => shown_version(db, sheet, index + 1)),
+    setbacks: sheet.setbacks().map(it => shown_decision(db, it)),
     allowed: access.allowed(user, counter_id, sheet),
     accepted_instead: if accepted_id == id { none } else { accepted_id },
     next_to_review: access.next_to_review(db, user),
@@ -75,11 +84,11 @@ export query get(user: User, db: State, id: Text) -> SheetPage {
 
 fn shown_version(db: State, sheet: Sheet, number: Int) -> ShownVersion {
   version = sheet.versions[number - 1]
-  decisions = sheet.decisions.filter(it => it.version == number).map(it => ShownDecision {
-    verdict: it.verdict,
-    by_name: account.name_of(db, it.by_id),
-    at: it.at,
-  })
-
+  decisions = sheet.decisions.filter(it => it.version == number).map(it => shown_decision(db, it))
   ShownVersion { number, figures: version.figures, handed_in_at: version.handed_in_at, decisions }
+}
+
+fn shown_decision(db: State, decision: Decision) -> ShownDecision {
+  Decision { version, verdict, by_id, at } = decision
+  ShownDecision { version, verdict, by_name: account.name_of(db, by_id), at }
 }

@@ -20,6 +20,10 @@ pub fn status_of(sheet: Sheet) -> Status {
 
 pub fn latest_figures(sheet: Sheet) -> read Figures { (sheet.versions.last() else never).figures }
 
+pub spec fn setbacks_of(sheet: Sheet) -> [Decision] {
+  sheet.decisions.filter(decision => decision.verdict is :returned(_) | :withdrawn)
+}
+
 // The sheet has the version and the status that someone saw.
 pub spec fn is_as_seen(sheet: Sheet, seen: Standing) -> Bool {
   sheet.versions.size == seen.version and status_of(sheet) == seen.status

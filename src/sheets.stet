@@ -8,7 +8,7 @@ import ../share/review { Standing }
 import ../share/trip { Figures, Route }
 import ./access
 import ./sheet { Decision, Sheet, Version }
-import ./sheet_rules { adds_decision, is_as_seen, latest_figures, status_of }
+import ./sheet_rules { adds_decision, is_as_seen, latest_figures, setbacks_of, status_of }
 import ./sound_sheets
 import ./state { State }
 
@@ -41,14 +41,29 @@ export mutation hand_in(
 }
 
 // A sheet that was returned or withdrawn goes back to the planners even if nothing has changed,
-// since its counter may stand by their figures.
+// since its counter may stand by their figures. But first they have to have been shown why.
+// `setbacks_shown` is how many of its returns and withdrawals they know of, and those only grow.
 export mutation correct(
   user: User,
   edit db: State,
   edit tx: Tx,
   id: Text,
+  setbacks_shown: Int,
   change: Edit<Figures>,
 ) -> Figures {
+  // It never goes through over a return or a withdrawal that they haven't been shown.
+  claim if succeeds {
+    access.saved(old db, id) is some(was) and setbacks_of(was).size == setbacks_shown
+  }
+
+  // So if it puts a sheet back in the queue, what took that out is the last one that they were
+  // shown.
+  claim if succeeds and access.saved(old db, id) is some(was) and status_of(was) != :waiting {
+    setbacks_of(was).get(setbacks_shown - 1) == was.decisions.last()
+  }
+
+  claim if fails { identical(db, old db) }
+
   // The figures that are saved are the ones that the counter sent, in place of those that they saw.
   claim if succeeds {
     access.saved(old db, id) is some(was)
@@ -63,6 +78,7 @@ export mutation correct(
       and status_of(was) != :accepted
       and was.versions.size < 100
       and latest_figures(was) == change.stand_in().was
+      and setbacks_of(was).size == setbacks_shown
       and (old db).lines.row(was.route.line_id) is some(line)
       and are_valid(change.stand_in().now, line, tx.now) {
     succeeds
@@ -106,6 +122,11 @@ export mutation correct(
 
   var (counter_id, sheet) = access.sheet_to(:correct, db, user, id)
   figures = change.over(sheet.figures())
+  if sheet.setbacks().size != setbacks_shown {
+    fail calls.invalid("This sheet has been returned or withdrawn since you opened the form.")
+      .with_code("set_back")
+  }
+
   if figures == sheet.figures() and sheet.status() is :waiting { return figures }
 
   check_figures(figures, access.line_of(db, sheet), tx.now)

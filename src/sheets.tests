@@ -34,12 +34,12 @@ test "nobody but its counter can correct or withdraw a sheet, and no counter can
     (crew, bo) = (Team(), joined("bo"))
     id = crew.hand_in(figures(faulty))
     change = Edit.of(figures(faulty), figures(balanced))
-    expect bo.send(Server.sheets.correct(id, change)) fails e and e.kind is :not_found
+    expect bo.send(Server.sheets.correct(id, 0, change)) fails e and e.kind is :not_found
     expect bo.send(Server.sheets.withdraw(crew.seen(id))) fails e and e.kind is :not_found
     expect bo.send(Server.reviews.accept(crew.seen(id))) fails e and e.kind is :not_found
     expect crew.ann.send(Server.reviews.accept(crew.seen(id))) fails e
       and e.message == "Only a planner can review a sheet."
-    expect crew.pat.send(Server.sheets.correct(id, change)) fails e
+    expect crew.pat.send(Server.sheets.correct(id, 0, change)) fails e
       and e.message == "Only the person who counted a sheet can change it."
   })
 }

@@ -55,8 +55,9 @@ pub fn Team.page(self, id: Str) -> SheetPage { @pat.send(Server.sheet_page.get(i
 pub fn Team.seen(self, id: Str) -> Seen<Standing> { Seen.of(@page(id).standing) }
 
 pub fn Team.correct(self, id: Str, sheet: Figures) {
-  latest = @page(id).versions.last()?.figures else never
-  _ = @ann.send(Server.sheets.correct(id, Edit.of(latest, sheet)))
+  page = @page(id)
+  latest = page.versions.last()?.figures else never
+  _ = @ann.send(Server.sheets.correct(id, page.setbacks.size, Edit.of(latest, sheet)))
 }
 
 pub fn Team.withdraw(self, id: Str) { @ann.send(Server.sheets.withdraw(@seen(id))) }

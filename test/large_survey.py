@@ -51,7 +51,7 @@ def download_during_a_change(planner, counter):
         planner.call("reviews/send_back", seen=page["standing"], reason="Why?")
         was = page["versions"][0]["figures"]
         change = dict(was=was, now=dict(was, counts=[dict(ons=1, offs=0)] * 200))
-        counter.call("sheets/correct", id=sheet_id, change=change)
+        counter.call("sheets/correct", id=sheet_id, setbacks_shown=1, change=change)
         return (begun + file.read()).decode()
 
 

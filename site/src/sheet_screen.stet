@@ -3,7 +3,7 @@ import icons { Icon }
 import ../../share/loads { Counts }
 import ../../share/repair { Repair }
 import ../../share/trip
-import ../../src/sheet_page { SheetPage, ShownVersion }
+import ../../src/sheet_page { SheetPage, ShownDecision, ShownVersion }
 import ./findings { Additions, Faults }
 import ./history { History }
 import ./layout { Shell }
@@ -30,7 +30,7 @@ view SheetScreen(id: Text, version: Int? = none) at "/sheets/{id}" in Shell {
     <p>"{words.day(@shown.figures.date)}, counted by {@page.counter}"</p>
   </hgroup>
   if @shown.number == @latest.number {
-    <ReturnNotice latest={@latest}/>
+    if @latest.decisions.last() is some(decision) { <ReturnNotice decision={decision}/> }
   } else {
     <p class="alert warning">
       <span>
@@ -59,8 +59,8 @@ fn accepted_repair(version: ShownVersion) -> Repair? {
   if version.decisions.last()?.verdict is some(:accepted(accepted)) { accepted } else { none }
 }
 
-pub view ReturnNotice(latest: ShownVersion) {
-  if latest.decisions.last() is some(decision) and decision.verdict is :returned(reason) {
+pub view ReturnNotice(decision: ShownDecision) {
+  if decision.verdict is :returned(reason) {
     <p class="alert danger returned">
       <span><strong>"{decision.by_name} returned this sheet: "</strong>{reason}</span>
     </p>

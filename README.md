@@ -30,13 +30,14 @@ To open joining, set `anyone_may_join` to true in share/joining.stet, and remove
 | A repaired trip never carries fewer than zero people and ends empty. No other way of adding people takes fewer boardings. They go where the load first fails, and counts that add up are left alone. | share/repair.stet |
 | In the rows that a sheet's table and the download are made from, each stop's counted and added people lead from the load before to the repaired load beside them. | `Repair.stops` |
 | A new sheet or a correction is saved with the figures that the counter sent. New figures get a new version number, and wait for review. | src/sheets.stet |
+| A correction only goes through if it gives the number of times that its sheet has been returned or withdrawn, and one that's refused saves nothing. The form is sent each of those, with its reason. That it shows them before it counts them is only tested. | src/sheets.stet, src/sheet_page.stet |
 | No mutation can change or remove an earlier version or decision, or change an accepted sheet's figures. Only a sheet's counter adds figures to it or withdraws it, and no sheet grows past 100 versions. | `State.rules` |
 | Only a waiting sheet is accepted, and the repair that's saved is the proposed one. Only a planner other than its counter accepts or returns a sheet. | `State.rules` |
 | Accept, Return and Withdraw only act on the version and status that the caller saw, and on no other sheet. Accept refuses a trip that's already counted. | src/reviews.stet, src/sheets.stet |
 | Handing in, correcting, withdrawing, accepting and returning aren't refused when NOTES.md allows them. | the same two |
 | Each route's report is made from the repaired loads of all its accepted trips that the filters cover, and no others. That goes for each stretch's total, highest load and share from repairs, for the busiest stretches, and for each time of day. | src/report.stet, src/crowding.stet, share/survey.stet |
 | Routes are listed by their busiest stretch's average, and just those that tie for the highest are called the busiest. Every trip in the report is possible. | src/report.stet, src/report_spec.stet |
-| Each trip that's taken for the download is an accepted sheet's latest figures, with the repair that was accepted. | src/download.stet |
+| Each trip that's picked for the download is an accepted sheet's latest version, with the repair that was accepted, and the figures that are read for it are that version's. | src/download.stet |
 | An outbound trip's stops are the line's as they're listed, and an inbound one's are those in reverse. | share/trip.stet |
 | While joining is closed, a request to join fails before it can make an account or ask for a code to be mailed. | src/account.stet |
 | A counter's rank is below a planner's, and a planner's below an admin's. | src/roles.stet |
@@ -48,7 +49,7 @@ The rules have their own definitions of a sheet's status and of a moved stop, an
 ### Where the proofs stop
 - **Stops can be reordered if they're reworded too.** A, B, C can become A, C Street, B Street. Sheets keep their figures by position, so those are then shown under the wrong names.
 - **A line's replacement is another line.** A trip that's accepted on both is in the download twice.
-- **`State.rules` can't tell what a planner saw.** That's proved of Accept, Return and Withdraw themselves, so a new way to accept, such as "Accept all", needs the same claims.
+- **`State.rules` can't tell what someone saw.** That's proved of Accept, Return, Withdraw and corrections themselves, so a new way to accept or correct, such as "Accept all", needs the same claims.
 - **They end at what the server returns,** and cover calls that don't panic or run out of memory. They assume that Stet's store and accounts work as documented, and for the report, that only planners reach an export that takes `Staff`.
 - **A sheet that another release saved may have over 100 versions.** It can be reviewed, but not corrected.
 - **`State.rules` is about this release's changes.** Sheets that another release saved are only checked, as below. Two of the sentences above rely on that check: that a correction waits for review, and that the report's trips are possible.
@@ -63,14 +64,20 @@ The rules have their own definitions of a sheet's status and of a moved stop, an
 ## What's only tested
 - What each refusal says, and that a line is saved as it was typed.
 - That a line's two directions have different names.
-- The list of sheets, and which sheet is next to review.
+- The list of sheets, which is compared with a plain one, and which sheet is next to review.
+- That the list, the report and the download fit in a request's memory.
 - That the download has every accepted trip and nothing else, with each number in the right column.
 - That a counter can't tell what other sheets exist, or what was decided about them.
 - That the app ships with joining closed, and that only a planner can invite. Signing in, and giving out roles.
 - Races and crashes. src/model.tests also compares the server with a plain list, over long mixes of fresh and stale calls.
-- All of the page, including its averages and that it sends the version that it showed. Scenes read back its figures and charts, and try stale screens, races, lost replies and crashes.
+- All of the page, including its averages and that it sends the version that it showed. Scenes read back its figures and charts, and try stale screens, races, lost replies and crashes. That a stopped correction's reason is in sight on a phone takes a real browser, so run `stet test --browser src/correcting.tests` after changing that form.
 
-Run `stet prove --thorough`, and then `stet test --thorough --scripts`. With `TRIPS=20000`, test/large_survey.py found that the report and the list each took 0.05 s on our machine. Both read every sheet, so they slow down in proportion. The list ran out of memory between 120,000 and 160,000 sheets of 200 stops (question 6 in NOTES.md). The download is sent a trip at a time, and has been tried with 40,000.
+Run `stet prove --thorough`, and then `stet test --thorough --scripts`.
+
+## How large it can get
+**The largest survey that has been tried is 160,000 sheets of 200 stops,** by slow/large_list.py, which the gate doesn't run. On our machine the list then opened in about 0.3 s, in every pile and order, and with a search. With all of them accepted, the report took 0.3 s, and the download was complete. The list and the report read every sheet, so they slow down in proportion.
+
+Stet's store takes 100,000 changes a day from one account, and refuses any more until some are a day old.
 
 ## Finding your way
 share/ has the arithmetic that both sides use, so start at share/repair.stet. src/ is the server, with its data and rules in state.stet, and who may do what in access.stet. site/ is the page. After changing a saved type, run `stet accept`.

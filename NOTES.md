@@ -45,7 +45,7 @@ There are none.
 - A sheet can be handed in though it doesn't add up. It can be for any day that has begun somewhere on Earth, however long ago, and its time is in whole minutes.
 - A sheet's line and direction can't be corrected. The counter withdraws it and hands in another.
 - A returned or withdrawn sheet goes back to the planners when it's handed in again, even unchanged. Saving a waiting sheet unchanged makes no new version.
-- If a sheet has been returned or withdrawn since its counter opened Correct, their next press saves nothing, and the form says what happened, with each planner's reason. That holds even if they've since handed it in again on another device. The press after that goes through, changed or not, unless it has been returned or withdrawn yet again. If another device has changed a field that they've also changed, they still have to choose which to keep.
+- If a sheet has been returned or withdrawn since its counter opened Correct, their next press saves nothing, and the form says what happened, with each planner's reason. That holds even if they've since handed it in again on another device. The press after that goes through, changed or not, unless it has been returned or withdrawn yet again. Figures that another device has changed also stop a press, and where both have changed a field, they choose which to keep.
 - The form for a correction also shows a return or a withdrawal that still stands just above its button.
 - Returning a sheet needs a reason. Returning an accepted one takes its trip out of the report.
 - A repair is called large if it adds more than a tenth to the ons and offs that were counted. That's only a warning, as is a load above the tram's capacity.

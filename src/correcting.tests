@@ -201,6 +201,7 @@ test "whatever happens to a sheet, a press is stopped just when there's somethin
     var dice = random.new(seed), untold = List<Text>()
     for round in 0..10 {
       phone.type("Note for the planner", "note {round}")
+      date_at_first = case.versions().last()?.date
 
       // Things happen either before the press, or while it's on its way.
       is_on_its_way = dice.below(2) == 0
@@ -218,7 +219,10 @@ test "whatever happens to a sheet, a press is stopped just when there's somethin
       before = case.standing()
       if not is_on_its_way { press(phone) }
       wait(2s)
-      if untold.is_empty() and before.0 != :accepted {
+
+      // Figures that another device has changed stop a press too.
+      is_amended = case.versions()[before.1 - 1].date != date_at_first
+      if untold.is_empty() and not is_amended and before.0 != :accepted {
         expect case.standing() == (:waiting, before.1 + 1)
         expect case.versions().last()?.note == "note {round}"
         phone.click("Correct")

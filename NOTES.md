@@ -1,7 +1,8 @@
 # Notes
 
 ## Open questions
-There are none.
+- **May a planner who counted a part see the rest of that trip?** The ticket says that a part's counter never sees the other parts, and that a planner who opens a part does. Today they see it, since planners see every sheet, but they can't accept or return any of it.
+- **Does a planner's late part bar them from returning the crew that was accepted?** Today it doesn't, since a late part "changes nothing in the accepted trip". Nor does a part of theirs that has been returned or withdrawn bar them from its trip.
 
 ## Rules that always hold
 ### Who may do what
@@ -24,13 +25,25 @@ There are none.
 - Nobody but its counter can hand in, correct or withdraw a sheet.
 - A repair can't be accepted if the counter has since changed the sheet, even if they've changed it back.
 - A correction never puts a sheet back in the queue over a return or a withdrawal that its counter hasn't been shown, and being stopped loses nothing that they typed.
-- Only a waiting sheet can be accepted. Accepting, returning and withdrawing act only on the version and status that the person saw.
+- Only a waiting sheet can be accepted. Accepting, returning and withdrawing act only on the version and status that the person saw, and not if its trip has been reopened since.
 - The repair that's accepted is the one that the app proposed for those figures.
 - Only a planner can accept or return a sheet, and never their own. So a team whose only planner also counts needs a second one.
 - An accepted sheet can't be changed until a planner returns it.
-- No trip is counted twice: of the sheets with the same line, direction, date and departure time, only one can be accepted at a time.
+- No trip is counted twice: of the sheets with the same line, direction, date and departure time, only one single sheet or one crew can be accepted at a time.
 - Every version of a sheet has figures for each stop of its line.
 - No sheet grows past 100 versions. After that it can still be reviewed, and to change it, its counter withdraws it and hands in another.
+
+### Crews
+- A sheet is one part of a crew of 1 to 8. A crew of 1 is a single sheet, as is every sheet and unfinished count from before there were crews. The rest of these rules are for larger crews.
+- A part has no load warnings or repair of its own.
+- A counter sees their own part's figures, status and history, and never the other parts, the sums, the trip's repair or the reason why another part was returned.
+- Waiting parts with the same line, direction, date, departure minute and crew size make one trip. It's complete when each part number has exactly one waiting sheet, and only then can it be accepted.
+- An accepted crew's trip is the sum of exactly one sheet for each part, each as the planner saw it. The sums get one repair, by the rules above, and may pass 2,000.
+- A crew's parts are accepted all together or not at all. A late part waits, and changes nothing in the accepted trip.
+- A planner with a part in a trip can neither accept it nor return any of it.
+- Returning a part of an accepted trip takes the whole trip out of the report. Its other parts wait again at the same version, and their history says that the trip was reopened. That isn't a return of theirs, so it stops no correction.
+- A crew's acceptance is never changed or removed. Planners see each one, with its repair and the versions that it covered.
+- The report and the download have an accepted crew as one trip, with the sums as its counted figures.
 
 ### Lines and the report
 - Only a planner can add or change a line, and no line is ever removed.
@@ -53,7 +66,11 @@ There are none.
 - A tally button leaves a figure that can't be read as it is, and goes to its field.
 - A count is offered the date on which it was begun, by the counter's own clock, however long the page has been open.
 - An unfinished count is kept on the counter's device, one for each line and direction. The page needs a signal to open.
-- "Review the next sheet" goes to the one that has waited longest, apart from the planner's own.
+- "Review the next sheet" goes to the one that has waited longest. It skips the planner's own, and trips with a missing part or with a part of theirs. A reopened part has waited since it was handed in.
+- The crew's size and the part are kept with an unfinished count, and can be corrected like the time. Each new count starts as a crew of 1. One person may hand in several parts.
+- A part that's returned or withdrawn is in no trip, so a planner who opens it sees just its own figures and history.
+- In a planner's list, a part shows and sorts by its trip's load and repair. Without a repair it sorts as needing none, and if it's waiting it says "Incomplete", whether a part is missing or doubled. In a counter's list, a part has none of those.
+- A chart that's too wide for its screen says that it scrolls. The report's chart gives each average to one decimal place, as its headline does.
 - A line has 2 to 200 stops, and the way back has the same ones in reverse. A count is from 0 to 2,000.
 - A direction is named by its last stop. A loop's also names the first stop at which the two directions part, or says "outbound" or "inbound" if they never do.
 - No two running lines share a name, and nor do two retired ones, so a line that's replaced a second time is renamed as it retires.

@@ -260,3 +260,20 @@ test "a figure that's tapped is replaced by what's typed" {
     expect tab.value("On at Harbor") == "5"
   })
 }
+
+// The last release without crews stored this, after 08:15 and 7 on at Harbor had been typed.
+const count_before_crews: Str = embed "count_before_crews.json"
+
+test "a count that was left unfinished before there were crews is still there" {
+  play(() => {
+    (crew, key) = (Team(), "stet-draft/f15670ec-abe4-4296-b461-e52157b7b00e")
+    tab = crew.ann.open_tab("/count")
+    tab.store(:unsent, key, count_before_crews.replace("LINE_ID", crew.route.line_id))
+    tab.reload()
+    expect tab.has_text("Green to Airport", "Unfinished")
+    tab.click("Green to Airport")
+    tab.click("Hand in")
+    expect crew.page(shown_sheet_id(tab)).versions[0].figures
+      == figures([(7, 0), (0, 0), (0, 0), (0, 0), (0, 0)])
+  })
+}

@@ -1,6 +1,6 @@
 // Finds what's impossible in a trip's counts, and proposes the smallest repair. The server and the
 // page both use this, so what a counter sees while typing is what the planner will be offered.
-import ./loads { Count, Counts, load_after }
+import ./loads { Sum, Sums, load_after }
 
 // People whom the counter must have missed. `missed_ons` get on at the position `stop`, and
 // `missed_offs` get off at the last stop.
@@ -9,7 +9,7 @@ pub data Repair { stop: Size = 0, missed_ons: Size = 0, missed_offs: Size = 0 }
 pub fn Repair.is_needed(self) -> Bool { @missed_ons > 0 or @missed_offs > 0 }
 
 // A repair that adds over a tenth to what was counted deserves a closer look.
-pub fn Repair.is_large(self, counts: Counts) -> Bool {
+pub fn Repair.is_large(self, counts: Sums) -> Bool {
   10 * (@missed_ons + @missed_offs) > loads.total_ons(counts) + loads.total_offs(counts)
 }
 
@@ -22,19 +22,19 @@ fn Repair.offs_at(self, stop: Int, stop_count: Int) -> Int {
 }
 
 // The load as the tram leaves a stop, once the repair's people have been added.
-pub spec fn repaired_load(counts: [Count], repair: Repair, stop: Int) -> Int {
+pub spec fn repaired_load(counts: [Sum], repair: Repair, stop: Int) -> Int {
   got_on = if repair.stop <= stop { repair.missed_ons } else { 0 }
   got_off = if stop == counts.size - 1 { repair.missed_offs } else { 0 }
   load_after(counts, stop) + got_on - got_off
 }
 
 // The trip never carries fewer than zero people, and ends empty.
-pub spec fn is_possible(counts: [Count], repair: Repair) -> Bool {
+pub spec fn is_possible(counts: [Sum], repair: Repair) -> Bool {
   repaired_load(counts, repair, counts.size - 1) == 0
     and every stop in 0..counts.size { repaired_load(counts, repair, stop) >= 0 }
 }
 
-pub fn propose(counts: Counts) -> Repair {
+pub fn propose(counts: Sums) -> Repair {
   claim is_possible(counts, result)
 
   // It adds just enough boardings to lift the lowest load to zero.
@@ -59,7 +59,7 @@ pub fn propose(counts: Counts) -> Repair {
 }
 
 // Returns the load after each stop, with the repair's people added.
-pub fn Repair.loads(self, counts: Counts) -> List<Int> {
+pub fn Repair.loads(self, counts: Sums) -> List<Int> {
   claim result.size == counts.size
   claim every stop in 0..counts.size { result[stop] == repaired_load(counts, self, stop) }
 
@@ -70,9 +70,9 @@ pub fn Repair.loads(self, counts: Counts) -> List<Int> {
 }
 
 // One stop of a repaired trip, as a sheet's table and the download show it.
-pub data RepairedStop { counted: Count, added_ons: Int, added_offs: Int, load: Int }
+pub data RepairedStop { counted: Sum, added_ons: Int, added_offs: Int, load: Int }
 
-pub fn Repair.stops(self, counts: Counts) -> List<RepairedStop> {
+pub fn Repair.stops(self, counts: Sums) -> List<RepairedStop> {
   claim result.size == counts.size
   claim every at, row in result {
     row.counted == counts[at] and row.load == repaired_load(counts, self, at)
@@ -105,7 +105,7 @@ pub fn Repair.stops(self, counts: Counts) -> List<RepairedStop> {
 
 // Take any other way of adding people, at any stops at all. If it keeps the load from going below
 // zero, it adds at least as many boardings as the proposal does.
-pub proof fn adds_fewest_boardings(counts: Counts, added_ons: [Size], added_offs: [Size]) {
+pub proof fn adds_fewest_boardings(counts: Sums, added_ons: [Size], added_offs: [Size]) {
   require added_ons.size == counts.size and added_offs.size == counts.size
   require every stop in 0..counts.size {
     load_after(counts, stop) + added_ons[..stop + 1].sum() - added_offs[..stop + 1].sum() >= 0
@@ -116,7 +116,7 @@ pub proof fn adds_fewest_boardings(counts: Counts, added_ons: [Size], added_offs
 
 // A repair is offered just when some stop is marked as a fault, which is just when the counts are
 // impossible as they stand.
-pub proof fn is_needed_for_faults(counts: Counts) {
+pub proof fn is_needed_for_faults(counts: Sums) {
   claim propose(counts).is_needed() == not is_possible(counts, Repair {})
   claim propose(counts).is_needed()
     == any stop in 0..counts.size { loads.is_fault(loads.loads(counts), stop) }

@@ -1,9 +1,9 @@
 // Adds up trips on one route, to find its busiest stretch. Stretch 0 is from the first stop to the
 // second.
-import ../share/loads { Counts, load_after }
+import ../share/loads { Sums, load_after }
 import ../share/repair { Repair, repaired_load }
 
-pub data Trip { counts: Counts, repair: Repair }
+pub data Trip { counts: Sums, repair: Repair }
 
 // `total` is the sum of the trips' loads, and `repaired` is the part of that which repairs added.
 pub data Stretch { total: Int = 0, repaired: Int = 0, highest: Int = 0 }

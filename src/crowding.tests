@@ -1,7 +1,7 @@
-import /share/loads { counted }
+import /share/loads { summed }
 
 fn repaired(pairs: [(Int, Int)]) -> Trip {
-  Trip { counts: counted(pairs), repair: repair.propose(counted(pairs)) }
+  Trip { counts: summed(pairs), repair: repair.propose(summed(pairs)) }
 }
 
 fn add_up(trips: [Trip]) -> Crowding {

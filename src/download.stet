@@ -6,6 +6,7 @@ import server/http
 import server/sheets
 import server/verbs { Verbs }
 import ../share/line { Line }
+import ../share/loads
 import ../share/repair { Repair }
 import ../share/trip { Figures, Route }
 import ./access
@@ -93,7 +94,7 @@ fn write_trip(edit file: csv.Writer, line: Line, accepted: AcceptedTrip) {
     "{figures.date}",
     "{figures.departure}",
   ]
-  repaired = accepted.repair.stops(figures.counts)
+  repaired = accepted.repair.stops(loads.alone(figures.counts))
   for at, stop in trip.stops_along(line, direction) {
     row = repaired[at]
     numbers: [Int] = [row.counted.ons, row.counted.offs, row.added_ons, row.added_offs, row.load]

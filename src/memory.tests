@@ -5,6 +5,7 @@ import extra/data_table { Query }
 import server/backend { fake_user }
 import server/private_rows { Private }
 import /share/line { Line }
+import /share/loads
 import /share/repair
 import /share/trip { Direction, Figures, Route }
 import ./sheet { Sheet, Version }
@@ -39,7 +40,7 @@ pub fn large_survey() -> State {
       versions: [Version { figures: daily, handed_in_at: Moment.epoch() }],
     }
 
-    sheet.decide(:accepted(repair.propose(counted.counts)), "pat", Moment.epoch())
+    sheet.decide(:accepted(repair.propose(loads.alone(counted.counts))), "pat", Moment.epoch())
     db.sheets.insert(number.zero_pad(32), Private("ann", sheet))
   }
 

@@ -1,6 +1,7 @@
 // The busiest stretch of each route, across accepted trips.
 import server/backend { Staff, User }
 import ../share/line { Line }
+import ../share/loads
 import ../share/survey { Period, Survey }
 import ../share/trip { Route }
 import ./access
@@ -129,7 +130,7 @@ fn accepted_trips(db: State, user: User, covering: Survey) -> Map<Route, RouteTa
     figures = sheet.figures()
     if sheet.verdict() is some(:accepted(repair))
         and covering.covers(figures.date, figures.departure) {
-      accepted = Trip { counts: figures.counts, repair }
+      accepted = Trip { counts: loads.alone(figures.counts), repair }
       by_route.get_or_insert(sheet.route, RouteTally {})
         .add(survey.period_of(figures.departure), accepted)
     }

@@ -1,5 +1,6 @@
 // What the report has to say, for the claims in report.stet. None of this is built, and it's
 // written apart from that code, so that one slip can't get into both.
+import ../share/loads
 import ../share/repair
 import ../share/survey { Period, Survey }
 import ../share/trip { Route }
@@ -17,7 +18,7 @@ spec fn trip_of(db: State, id: Text, covering: Survey, route: Route) -> (Period,
   if sheet.route != route or status_of(sheet) != :accepted { return none }
   if not covering.covers(figures.date, figures.departure) { return none }
   :accepted(repair) = (try sheet.decisions.last()).verdict else return none
-  (survey.period_of(figures.departure), Trip { counts: figures.counts, repair })
+  (survey.period_of(figures.departure), Trip { counts: loads.alone(figures.counts), repair })
 }
 
 pub spec fn chosen(db: State, ids: [Text], covering: Survey, route: Route) -> [(Period, Trip)] {

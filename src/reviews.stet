@@ -2,6 +2,7 @@
 import calls { Seen }
 import server/backend { Tx, User }
 import server/private_rows { Private }
+import ../share/loads
 import ../share/repair
 import ../share/review { Reason, Standing }
 import ./access
@@ -35,8 +36,8 @@ export mutation accept(user: User, edit db: State, edit tx: Tx, seen: Seen<Stand
         by_id: tx.user_id,
         at: tx.now,
       })
-      and accepted == repair.propose(latest_figures(was).counts)
-      and repair.is_possible(latest_figures(was).counts, accepted)
+      and accepted == repair.propose(loads.alone(latest_figures(was).counts))
+      and repair.is_possible(loads.alone(latest_figures(was).counts), accepted)
   }
 
   // It's accepted in the name of the planner who called, and they aren't its counter.
@@ -52,7 +53,7 @@ export mutation accept(user: User, edit db: State, edit tx: Tx, seen: Seen<Stand
   var (counter_id, sheet) = access.sheet_to(:accept, db, user, id)
   check_unchanged(seen, sheet)
   check_not_counted(db, sheet)
-  sheet.decide(:accepted(repair.propose(sheet.figures().counts)), tx.user_id, tx.now)
+  sheet.decide(:accepted(repair.propose(loads.alone(sheet.figures().counts))), tx.user_id, tx.now)
   db.sheets.put(id, Private(counter_id, sheet))
 }
 

@@ -98,7 +98,7 @@ fn names_if_found(db: State, visible: VisibleSheet, words: [Text]) -> Frozen<Sor
 
 fn entry_for(visible: VisibleSheet, names: Frozen<SortNames>) -> Entry {
   figures = visible.sheet.figures()
-  proposed = repair.propose(figures.counts)
+  proposed = repair.propose(loads.alone(figures.counts))
   Entry {
     id: visible.id,
     date: figures.date,
@@ -120,8 +120,8 @@ fn row_for(db: State, user: User, id: Str) -> SheetRow {
     departure: figures.departure,
     counter: account.name_of(db, counter_id),
     status: sheet.status(),
-    loads: loads.loads(figures.counts),
-    repair: repair.propose(figures.counts),
+    loads: loads.loads(loads.alone(figures.counts)),
+    repair: repair.propose(loads.alone(figures.counts)),
   }
 }
 

@@ -1,6 +1,7 @@
 // How saved sheets may change, for `State.rules`. These are written apart from the code that makes
 // the changes, so that one slip can't get into both. That's why they call none of Sheet's methods.
 import server/private_rows { Private }
+import ../share/loads
 import ../share/repair
 import ../share/review { Standing, Status }
 import ../share/trip { Figures }
@@ -127,7 +128,7 @@ pub fn are_repaired_as_proposed(before: State, after: State) -> Bool {
   every_edit(before, after, (_, old_sheet, now) => {
     decision = new_decision(old_sheet, now) else return true
     :accepted(accepted) = decision.verdict else return true
-    accepted == repair.propose(latest_figures(now).counts)
+    accepted == repair.propose(loads.alone(latest_figures(now).counts))
   })
 }
 

@@ -1,6 +1,7 @@
 // What's true of every saved sheet, whichever release saved it. `State.invariants` tests this, and
 // the claims that say `is_valid` rest on it.
 import server/private_rows { Private }
+import ../share/loads
 import ../share/repair
 import ./access
 import ./sheet { Decision, Sheet, Version }
@@ -26,7 +27,7 @@ spec fn is_sound(sheet: Sheet, stop_count: Int) -> Bool {
 spec fn fits(decision: Decision, versions: [Version]) -> Bool {
   versions.get(decision.version - 1) is some(version)
     and if decision.verdict is :accepted(accepted) {
-      repair.is_possible(version.figures.counts, accepted)
+      repair.is_possible(loads.alone(version.figures.counts), accepted)
     }
 }
 
@@ -44,7 +45,7 @@ fn decision_passes(decision: Decision, versions: [Version]) -> Bool {
 
   if not 1 <= decision.version <= versions.size { return false }
   :accepted(accepted) = decision.verdict else return true
-  repaired = accepted.loads(versions[decision.version - 1].figures.counts)
+  repaired = accepted.loads(loads.alone(versions[decision.version - 1].figures.counts))
   repaired.all(load => load >= 0) and repaired[repaired.size - 1] == 0
 }
 

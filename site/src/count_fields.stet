@@ -4,7 +4,7 @@ import browser
 import editing { Draft }
 import icons { Icon }
 import ../../share/line { Line }
-import ../../share/loads { Count, Counts, People }
+import ../../share/loads { Count, People, Sum, Sums }
 import ../../share/trip { Direction, Figures }
 import ./findings { Faults }
 import ./layout { Field }
@@ -22,7 +22,7 @@ pub view CountFields(
   live stops = trip.stops_along(line, direction)
 
   // A figure that can't be read is drawn as 0, and stops the form from being sent.
-  live counts = Counts.of(@figures.counts.map(count => Count {
+  live counts = Sums.of(@figures.counts.map(count => Sum {
     ons: count.ons.value() else 0,
     offs: count.offs.value() else 0,
   }))

@@ -1,10 +1,10 @@
 // What's impossible in a trip's counts, and what the repair does about it, in words.
 import icons { Icon }
-import ../../share/loads { Counts }
+import ../../share/loads { Sums }
 import ../../share/repair { Repair }
 import ./words
 
-pub fn faults(stops: [Text], counts: Counts) -> List<Text> {
+pub fn faults(stops: [Text], counts: Sums) -> List<Text> {
   counted = loads.loads(counts)
   var found = List<Text>()
   if counted.find_where(load => load < 0) is some(first) {
@@ -39,7 +39,7 @@ fn additions(stops: [Text], repair: Repair) -> List<Text> {
   found
 }
 
-pub view Faults(stops: [Text], counts: Counts) {
+pub view Faults(stops: [Text], counts: Sums) {
   live found = faults(stops, counts)
 
   <ul class="findings">
@@ -55,7 +55,7 @@ pub view Faults(stops: [Text], counts: Counts) {
   </ul>
 }
 
-pub view Additions(stops: [Text], counts: Counts, repair: Repair) {
+pub view Additions(stops: [Text], counts: Sums, repair: Repair) {
   <ul class="findings">
     for addition in additions(stops, repair) {
       <li><Icon name={icons.circle_plus} class="warning"/><strong>{addition}</strong></li>

@@ -1,11 +1,11 @@
 // One trip's load, as it was counted, with a repair drawn on top.
 import ../../share/line { Color }
-import ../../share/loads { Counts }
+import ../../share/loads { Sums }
 import ../../share/repair { Repair }
 import ./profile { Bar, BarLabel, Profile, Scale }
 import ./words
 
-pub view LoadChart(stops: [Text], color: Color, counts: Counts, repair: Repair = Repair {}) {
+pub view LoadChart(stops: [Text], color: Color, counts: Sums, repair: Repair = Repair {}) {
   live counted = loads.loads(counts)
   live repaired = repair.loads(counts)
   live scale = Scale.covering(@counted + @repaired)

@@ -1,6 +1,6 @@
 // One sheet: its load, what's wrong with it, the repair, and what has been decided.
 import icons { Icon }
-import ../../share/loads { Counts }
+import ../../share/loads { Sums }
 import ../../share/repair { Repair }
 import ../../share/trip
 import ../../src/sheet_page { SheetPage, ShownDecision, ShownVersion }
@@ -19,7 +19,7 @@ view SheetScreen(id: Text, version: Int? = none) at "/sheets/{id}" in Shell {
   live page = await Server.sheet_page.get(id)
   live latest = @page.versions[@page.versions.size - 1]
   live shown = @page.versions.first_where(it => it.number == version) else @latest
-  live counts = @shown.figures.counts
+  live counts = loads.alone(@shown.figures.counts)
   live stops = trip.stops_along(@page.line, @page.route.direction)
   live repair = accepted_repair(@shown) else repair.propose(@counts)
   live heading = "{words.clock(@shown.figures.departure)} to {trip.destination(@page.line, @page.route.direction)}"
@@ -78,12 +78,12 @@ view Assessment(page: SheetPage, shown: ShownVersion, stops: [Text], repair: Rep
         <span class="end"><StatusBadge status={page.standing.status}/></span>
       }
     </div>
-    <Faults stops={stops} counts={shown.figures.counts}/>
+    <Faults stops={stops} counts={loads.alone(shown.figures.counts)}/>
     if repair.is_needed() {
       <h2>
         if accepted_repair(shown) is none { "Proposed repair" } else { "Accepted repair" }
       </h2>
-      <Additions stops={stops} counts={shown.figures.counts} repair={repair}/>
+      <Additions stops={stops} counts={loads.alone(shown.figures.counts)} repair={repair}/>
     }
     <SheetActions standing={page.standing} allowed={if @is_latest { page.allowed } else { [] }}/>
     if @is_latest { <NextStep page={page}/> }
@@ -116,7 +116,7 @@ view NextStep(page: SheetPage) {
   }
 }
 
-view Totals(counts: Counts, repair: Repair, capacity: Int) {
+view Totals(counts: Sums, repair: Repair, capacity: Int) {
   live highest = repair.loads(counts).max() else 0
 
   <dl class="stats">

@@ -3,7 +3,7 @@
 import fields
 import extra/data_table { Query, column }
 import ../../share/line { max_stops }
-import ../../share/loads { Counts }
+import ../../share/loads { Sums }
 import ../../share/repair { Repair }
 import ./words
 
@@ -21,7 +21,7 @@ data StopRow {
 
 StopRow is fields.Fields
 
-fn stop_rows(stops: [Text], counts: Counts, repair: Repair) -> List<StopRow> {
+fn stop_rows(stops: [Text], counts: Sums, repair: Repair) -> List<StopRow> {
   (counted, repaired) = (loads.loads(counts), repair.stops(counts))
   List.filled_by(counts.size, i => StopRow {
     position: i,
@@ -36,7 +36,7 @@ fn stop_rows(stops: [Text], counts: Counts, repair: Repair) -> List<StopRow> {
   })
 }
 
-pub view StopTable(stops: [Text], counts: Counts, repair: Repair) {
+pub view StopTable(stops: [Text], counts: Sums, repair: Repair) {
   live columns = [
     column("stop", "Stop", sortable: false),
     column("ons", "On", sortable: false),

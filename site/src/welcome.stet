@@ -1,6 +1,6 @@
 // What a visitor sees.
 import icons { Icon }
-import ../../share/loads { Count, Counts }
+import ../../share/loads { Sum, Sums }
 import ../../share/repair
 import ./load_chart { LoadChart }
 import ./sign_in { SignInForm }
@@ -10,9 +10,8 @@ const example_stops: List<Text> = [
   "Harbor", "Market", "Museum", "Central", "Park", "Zoo", "Airport",
 ]
 
-const example_counts: Counts = [(9, 0), (4, 6), (1, 11), (22, 2), (6, 9), (2, 8), (0, 7)].map(
-  ((ons, offs)) => Count { ons, offs }
-)
+const example_counts: Sums =
+  [(9, 0), (4, 6), (1, 11), (22, 2), (6, 9), (2, 8), (0, 7)].map(((ons, offs)) => Sum { ons, offs })
 
 pub view Welcome() {
   <main class="welcome">

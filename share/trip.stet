@@ -1,7 +1,7 @@
 // What a counter says about one trip.
 import time
 import ./line { Line }
-import ./loads { Counts }
+import ./loads { Counts, max_crew }
 
 // An outbound tram calls at a line's stops as they're listed, and an inbound one in reverse.
 pub type Direction = outbound | inbound
@@ -32,5 +32,19 @@ pub fn destination(line: Line, direction: Direction) -> Text {
 
 pub type Note = Text where it.char_count() <= 1_000, "Keep the note to 1,000 characters."
 
+pub type CrewSize = Int where 1 <= it <= max_crew, "Choose a number from 1 to 8."
+
+// How many people are counting the tram, and which of them this is.
+pub data Part { number: CrewSize = 1, crew_size: CrewSize = 1 }
+  where number <= crew_size, "Choose a part that the crew has."
+
+pub fn Part.is_alone(self) -> Bool { @crew_size == 1 }
+
 // `date` and `departure` are when the tram left its first stop, by the local clock.
-pub data Figures { date: time.Date, departure: time.TimeOfDay, counts: Counts, note: Note = "" }
+pub data Figures {
+  date: time.Date,
+  departure: time.TimeOfDay,
+  counts: Counts,
+  note: Note = "",
+  part: Part = Part {},
+}

@@ -113,8 +113,8 @@ fn compare(crew: Team, papers: [Paper]) {
     theirs = papers.filter(it => who is :pat or it.counter == who)
     listed =
       person.send(Server.sheet_list.list(:everything, Query {})).page.rows.sorted_by(row => row.id)
-    expect listed.map(row => (row.id, row.status, row.departure, row.repair.is_needed()))
-      == theirs.map(it => (it.id, it.status, it.latest().departure, not it.adds_up()))
+    expect listed.map(row => (row.id, row.status, row.departure, row.repair?.is_needed()))
+      == theirs.map(it => (it.id, it.status, it.latest().departure, some(not it.adds_up())))
   }
 
   reports = crew.pat.send(Server.report.routes(Survey {}))

@@ -5,12 +5,13 @@ import time
 import extra/data_table { Query, ServerPage }
 import server/backend { User }
 import ../share/line { Color }
-import ../share/loads
+import ../share/loads { Sums }
 import ../share/repair { Repair }
 import ../share/review { Status }
-import ../share/trip { Route }
+import ../share/trip { Part, Route }
 import ./access { VisibleSheet }
 import ./account
+import ./sheet { Sheet }
 import ./state { State }
 
 // All the sheets, or those with one status.
@@ -25,6 +26,7 @@ table Pile.holds(self, status: Status) -> Bool {
   _           | _          => false
 }
 
+// A part has no loads or repair of its own.
 pub data SheetRow {
   id: Text,
   line: Text,
@@ -33,9 +35,10 @@ pub data SheetRow {
   date: time.Date,
   departure: time.TimeOfDay,
   counter: Text,
+  part: Part,
   status: Status,
   loads: List<Int>,
-  repair: Repair,
+  repair: Repair?,
 }
 
 pub SheetRow is fields.Fields
@@ -98,7 +101,7 @@ fn names_if_found(db: State, visible: VisibleSheet, words: [Text]) -> Frozen<Sor
 
 fn entry_for(visible: VisibleSheet, names: Frozen<SortNames>) -> Entry {
   figures = visible.sheet.figures()
-  proposed = repair.propose(loads.alone(figures.counts))
+  proposed = sums_for(visible.sheet).map(sums => repair.propose(sums)) else Repair {}
   Entry {
     id: visible.id,
     date: figures.date,
@@ -111,6 +114,7 @@ fn entry_for(visible: VisibleSheet, names: Frozen<SortNames>) -> Entry {
 fn row_for(db: State, user: User, id: Str) -> SheetRow {
   (counter_id, sheet) = access.sheet(db, user, id)
   (line, figures) = (access.line_of(db, sheet), sheet.figures())
+  sums = sums_for(sheet)
   SheetRow {
     id,
     line: line.title(),
@@ -119,10 +123,15 @@ fn row_for(db: State, user: User, id: Str) -> SheetRow {
     date: figures.date,
     departure: figures.departure,
     counter: account.name_of(db, counter_id),
+    part: figures.part,
     status: sheet.status(),
-    loads: loads.loads(loads.alone(figures.counts)),
-    repair: repair.propose(loads.alone(figures.counts)),
+    loads: sums.map(it => loads.loads(it)) else [],
+    repair: sums.map(it => repair.propose(it)),
   }
+}
+
+fn sums_for(sheet: Sheet) -> Sums? {
+  if sheet.figures().part.is_alone() { loads.alone(sheet.figures().counts) } else { none }
 }
 
 // Sheets that tie stay in the order of their trips.

@@ -4,8 +4,8 @@ import browser
 import editing { Draft }
 import icons { Icon }
 import ../../share/line { Line }
-import ../../share/loads { Count, People, Sum, Sums }
-import ../../share/trip { Direction, Figures }
+import ../../share/loads { Count, People, Sum, Sums, max_crew }
+import ../../share/trip { Direction, Figures, Part }
 import ./findings { Faults }
 import ./layout { Field }
 import ./line_views { paint }
@@ -27,15 +27,20 @@ pub view CountFields(
     offs: count.offs.value() else 0,
   }))
 
+  // A part needn't add up by itself, so it has no load.
+  live is_alone = @figures.part.crew_size.value() == 1
+
   <div class="sheet">
     // A browser would send the form at an Enter in any of these fields, and hand in half a trip.
     <div
       class="stack"
       on.keydown={if event.key == "Enter" and event.in_text_field { event.prevent_default() }}
     >
+      <PartFields part={edit @figures.part}/>
       <div class="when">
         <Field
           label="Date"
+          id="date"
           type="date"
           on.keydown.enter={Window.focus("departure")}
           value={edit @figures.date}
@@ -57,7 +62,7 @@ pub view CountFields(
               is_last={i == counts.size - 1}
               position={i}
               stop={@stops[i]}
-              load={load}
+              load={if @is_alone { load } else { none }}
               count={edit @figures.counts[i]}
             />
           }
@@ -67,8 +72,12 @@ pub view CountFields(
     <div class="card stack summary">
       if @counts is some(counts) and counts.size == @stops.size {
         <h2>"{loads.total_ons(counts)} on, {loads.total_offs(counts)} off"</h2>
-        <LoadChart stops={@stops} color={line.color} counts={counts}/>
-        <Faults stops={@stops} counts={counts}/>
+        if @is_alone {
+          <LoadChart stops={@stops} color={line.color} counts={counts}/>
+          <Faults stops={@stops} counts={counts}/>
+        } else {
+          <p class="muted">"Count just your own doors. A part needn't add up by itself."</p>
+        }
       }
     </div>
     <div class="stack">
@@ -88,10 +97,45 @@ pub view CountFields(
   </div>
 }
 
-view StopFields(position: Int, is_last: Bool, stop: Str, load: Int, edit count: Draft<Count>) {
+view PartFields(edit part: Draft<Part>) {
+  live (size, number) = (@part.crew_size.value() else 1, @part.number.value() else 1)
+
+  // Some browsers send the form at an Enter in a select, too.
+  <div class="when" on.keydown.enter={event.prevent_default()}>
+    <div>
+      <label>
+        "People counting"
+        <select
+          value={edit @part.crew_size}
+          on.change={if @number > @size { @part.number.set(@size) }}
+          on.keydown.enter={Window.focus(if @size > 1 { "part" } else { "date" })}
+        >
+          for choice in 1..=max_crew key choice { <option value="{choice}">"{choice}"</option> }
+        </select>
+      </label>
+    </div>
+    // Another device's correction can leave a part that the crew doesn't have.
+    if max(@size, @number) > 1 {
+      <div>
+        <label>
+          "Your part"
+          <select id="part" value={edit @part.number} on.keydown.enter={Window.focus("date")}>
+            for choice in 1..=max(@size, @number) key choice {
+              <option value="{choice}">"Part {choice} of {@size}"</option>
+            }
+          </select>
+        </label>
+      </div>
+    }
+  </div>
+}
+
+view StopFields(position: Int, is_last: Bool, stop: Str, load: Int?, edit count: Draft<Count>) {
   <li>
     <strong>{stop}</strong>
-    <span class="load" class.below-zero={load < 0}>"{words.signed(load)} aboard"</span>
+    if load is some(aboard) {
+      <span class="load" class.below-zero={aboard < 0}>"{words.signed(aboard)} aboard"</span>
+    }
     <Tally order={2 * position} what="On" stop={stop} people={edit @count.ons}/>
     <Tally order={2 * position + 1} what="Off" stop={stop} people={edit @count.offs}/>
     if is_last {

@@ -16,6 +16,8 @@ fn changes(stops: [Text], was: Figures, now: Figures) -> List<Text> {
     found.push("Time: {words.clock(was.departure)} → {words.clock(now.departure)}")
   }
 
+  if was.part != now.part { found.push("{words.part(was.part)} → {words.part(now.part)}") }
+
   for i, stop in stops {
     (before, after) = (was.counts[i], now.counts[i])
     if before.ons != after.ons { found.push("On at {stop}: {before.ons} → {after.ons}") }

@@ -21,13 +21,18 @@ view SheetScreen(id: Text, version: Int? = none) at "/sheets/{id}" in Shell {
   live shown = @page.versions.first_where(it => it.number == version) else @latest
   live counts = loads.alone(@shown.figures.counts)
   live stops = trip.stops_along(@page.line, @page.route.direction)
-  live repair = accepted_repair(@shown) else repair.propose(@counts)
+  live checked = checked_trip(@shown)
   live heading = "{words.clock(@shown.figures.departure)} to {trip.destination(@page.line, @page.route.direction)}"
 
   <title>{@heading}</title>
   <hgroup>
     <h1><LineBadge name={@page.line.title()} color={@page.line.color}/>" {@heading}"</h1>
-    <p>"{words.day(@shown.figures.date)}, counted by {@page.counter}"</p>
+    <p>
+      "{words.day(@shown.figures.date)}, counted by {@page.counter}"
+      if not @shown.figures.part.is_alone() {
+        " " <span class="badge">{words.part(@shown.figures.part)}</span>
+      }
+    </p>
   </hgroup>
   if @shown.number == @latest.number {
     if @latest.decisions.last() is some(decision) { <ReturnNotice decision={decision}/> }
@@ -40,13 +45,17 @@ view SheetScreen(id: Text, version: Int? = none) at "/sheets/{id}" in Shell {
     </p>
   }
   <div class="sheet">
-    <Assessment page={@page} shown={@shown} stops={@stops} repair={@repair}/>
+    <Assessment page={@page} shown={@shown} stops={@stops} checked={@checked}/>
     <div class="stack figures">
-      <div class="card stack">
-        <Totals counts={@counts} repair={@repair} capacity={@page.line.capacity}/>
-        <LoadChart stops={@stops} color={@page.line.color} counts={@counts} repair={@repair}/>
-      </div>
-      <StopTable stops={@stops} counts={@counts} repair={@repair}/>
+      if @checked is some(CheckedTrip { sums, repair, .. }) {
+        <div class="card stack">
+          <Totals counts={sums} repair={repair} capacity={@page.line.capacity}/>
+          <LoadChart stops={@stops} color={@page.line.color} counts={sums} repair={repair}/>
+        </div>
+        <StopTable stops={@stops} counts={sums} repair={repair}/>
+      } else {
+        <StopTable stops={@stops} counts={@counts} repair={Repair {}} has_loads={false}/>
+      }
     </div>
     <div class="card stack">
       <h2>"History"</h2>
@@ -55,8 +64,17 @@ view SheetScreen(id: Text, version: Int? = none) at "/sheets/{id}" in Shell {
   </div>
 }
 
-fn accepted_repair(version: ShownVersion) -> Repair? {
-  if version.decisions.last()?.verdict is some(:accepted(accepted)) { accepted } else { none }
+data CheckedTrip { sums: Sums, repair: Repair, is_accepted: Bool }
+
+// A part needn't add up by itself, so it isn't checked.
+fn checked_trip(version: ShownVersion) -> CheckedTrip? {
+  if not version.figures.part.is_alone() { return none }
+  sums = loads.alone(version.figures.counts)
+  if version.decisions.last()?.verdict is some(:accepted(accepted)) {
+    CheckedTrip { sums, repair: accepted, is_accepted: true }
+  } else {
+    CheckedTrip { sums, repair: repair.propose(sums), is_accepted: false }
+  }
 }
 
 pub view ReturnNotice(decision: ShownDecision) {
@@ -68,22 +86,24 @@ pub view ReturnNotice(decision: ShownDecision) {
 }
 
 // Only the latest version can be decided on, so an earlier one has no buttons.
-view Assessment(page: SheetPage, shown: ShownVersion, stops: [Text], repair: Repair) {
+view Assessment(page: SheetPage, shown: ShownVersion, stops: [Text], checked: CheckedTrip?) {
   live is_latest = shown.number == page.standing.version
 
   <aside class="card stack">
     <div class="row">
-      <h2>"What the check found"</h2>
+      <h2>if checked is none { "Part of a crew's count" } else { "What the check found" }</h2>
       if @is_latest {
         <span class="end"><StatusBadge status={page.standing.status}/></span>
       }
     </div>
-    <Faults stops={stops} counts={loads.alone(shown.figures.counts)}/>
-    if repair.is_needed() {
-      <h2>
-        if accepted_repair(shown) is none { "Proposed repair" } else { "Accepted repair" }
-      </h2>
-      <Additions stops={stops} counts={loads.alone(shown.figures.counts)} repair={repair}/>
+    if checked is some(CheckedTrip { sums, repair, is_accepted }) {
+      <Faults stops={stops} counts={sums}/>
+      if repair.is_needed() {
+        <h2>if is_accepted { "Accepted repair" } else { "Proposed repair" }</h2>
+        <Additions stops={stops} counts={sums} repair={repair}/>
+      }
+    } else {
+      <p class="muted">"A part needn't add up by itself. The crew's parts are reviewed together."</p>
     }
     <SheetActions standing={page.standing} allowed={if @is_latest { page.allowed } else { [] }}/>
     if @is_latest { <NextStep page={page}/> }

@@ -114,11 +114,12 @@ view Cell(row: SheetRow, field: Str) {
   match field {
     "line" => <a class="row-link" href="/sheets/{row.id}">
       <LineBadge name={row.line} color={row.color}/>" to {row.destination}"
+      if not row.part.is_alone() { " " <span class="badge">{words.part(row.part)}</span> }
     </a>
     "date" => "{words.day(row.date)}, {words.clock(row.departure)}"
     "counter" => "{row.counter}"
-    "loads" => <Sparkline counted={row.loads}/>
-    "repair" => <RepairSize repair={row.repair}/>
+    "loads" => if not row.loads.is_empty() { <Sparkline counted={row.loads}/> }
+    "repair" => if row.repair is some(repair) { <RepairSize repair={repair}/> }
     else => <StatusBadge status={row.status}/>
   }
 }

@@ -36,7 +36,7 @@ fn stop_rows(stops: [Text], counts: Sums, repair: Repair) -> List<StopRow> {
   })
 }
 
-pub view StopTable(stops: [Text], counts: Sums, repair: Repair) {
+pub view StopTable(stops: [Text], counts: Sums, repair: Repair, has_loads: Bool = true) {
   live columns = [
     column("stop", "Stop", sortable: false),
     column("ons", "On", sortable: false),
@@ -44,7 +44,12 @@ pub view StopTable(stops: [Text], counts: Sums, repair: Repair) {
     column("load", "Load", sortable: false),
     column("repaired", "Repaired", sortable: false),
   ]
-  live shown = @columns.filter(it => it.field != "repaired" or repair.is_needed())
+  live shown = @columns.filter(it => match it.field {
+    "load" => has_loads
+    "repaired" => repair.is_needed()
+    else => true
+  })
+
   live table = data_table.table(
     stop_rows(stops, counts, repair),
     row => "{row.position}",

@@ -1,6 +1,7 @@
 // How figures are put into words, on any screen.
 import locale
 import time
+import ../../share/trip { Part }
 
 // Uses a real minus sign, since a hyphen is easy to miss.
 pub fn signed(number: Int) -> Text {
@@ -8,6 +9,10 @@ pub fn signed(number: Int) -> Text {
 }
 
 pub fn people(count: Int) -> Text { count.with_noun("person", "people") }
+
+pub fn part(which: Part) -> Text {
+  if which.is_alone() { "Counted alone" } else { "Part {which.number} of {which.crew_size}" }
+}
 
 // Timetables use the 24-hour clock.
 pub fn clock(at: time.TimeOfDay) -> Text { "{at.hour.zero_pad(2)}:{at.minute.zero_pad(2)}" }

@@ -1,0 +1,48 @@
+// The tram that the scenes about crews share: the 08:00 to D on 4 January 2027, on the line A, B,
+// C, D.
+import calls { Edit }
+import server/scenarios { TestClient }
+import /share/review { Reason, Status }
+import /share/trip { Figures, Part }
+import ./account { joined }
+import ./lines { LineDetails }
+import ./reviews
+import ./sheet_page
+import ./sheets
+import ./team { Team, figures, green_line }
+
+// The sums are 6/0, 1/9, 5/2 and 0/2, so they need 2 boardings at B and 1 exit.
+pub const front_doors: [(Int, Int)] = [(6, 0), (1, 0), (0, 2), (0, 1)]
+pub const back_doors: [(Int, Int)] = [(0, 0), (0, 9), (5, 0), (0, 1)]
+
+pub fn part(number: Int, crew_size: Int, pairs: [(Int, Int)], departure: Str = "08:00") -> Figures {
+  Figures {
+    ..figures(pairs, date: "2027-01-04", departure: departure),
+    part: Part { number, crew_size },
+  }
+}
+
+// Ann, Bo and Cy are counters, and Pat is a planner.
+pub data Tram { team: Team, ann: TestClient, bo: TestClient, cy: TestClient, pat: TestClient }
+
+pub fn Tram.new() -> Tram {
+  var team = Team()
+  details = LineDetails { ..green_line(), name: "Blue", stops: "A\nB\nC\nD" }
+  team.route.line_id = team.pat.send(Server.lines.add(details))
+  Tram { ann: team.ann, bo: joined("bo"), cy: joined("cy"), pat: team.pat, team }
+}
+
+pub fn Tram.hand_in(self, counter: TestClient, sheet: Figures) -> Text {
+  counter.send(Server.sheets.hand_in(@team.route, sheet))
+}
+
+// Returns the ids of Ann's part 1 of 2 and Bo's part 2 of 2.
+pub fn Tram.hand_in_both(self) -> (Text, Text) {
+  (@hand_in(@ann, part(1, 2, front_doors)), @hand_in(@bo, part(2, 2, back_doors)))
+}
+
+pub fn Tram.correct(self, counter: TestClient, id: Str, sheet: Figures) {
+  Team { ..@team, ann: counter }.correct(id, sheet)
+}
+
+pub fn Tram.status(self, id: Str) -> Status { @team.page(id).standing.status }

@@ -13,8 +13,9 @@ pub type Reason = Text
   where not it.is_blank() and it.char_count() <= 1_000,
     "Tell the counter what to look at, in up to 1,000 characters."
 
-// An accepted sheet keeps its repair, which adds nobody if the counts were already possible.
-pub type Verdict = accepted(Repair) | returned(Reason) | withdrawn
+// An accepted sheet keeps its repair, which adds nobody if the counts were already possible. A
+// part's counter mustn't see their trip's, so a part only has the id of its crew's acceptance.
+pub type Verdict = accepted(Repair) | returned(Reason) | withdrawn | accepted_in_crew(Text)
 
 // A sheet as someone saw it when they decided. A version only goes up, and never comes back to a
 // status that it has left, so a sheet that has changed can't look the same again.

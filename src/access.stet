@@ -6,7 +6,7 @@ import server/private_rows { Private }
 import ../share/line { Line }
 import ../share/review { Action, Status, max_versions }
 import ./roles { Role }
-import ./sheet { Sheet, TripKey }
+import ./sheet { CrewAcceptance, Sheet, TripKey }
 import ./state { State }
 
 // Everyone who is signed in may see every line.
@@ -37,6 +37,40 @@ pub fn open(user: User, stored: Private<Sheet>) -> read Sheet? {
 pub spec fn saved(db: State, id: Str) -> Sheet? {
   stored = try db.sheets.row(id)
   stored.read(private_rows.read_as(stored.owner))
+}
+
+// Nor has any another way to look inside a crew's acceptance.
+pub fn open_acceptance(user: User, stored: Private<CrewAcceptance>) -> read CrewAcceptance? {
+  from stored
+
+  claim (result is not none) == (user.role >= Role.planner.rank())
+
+  if not is_planner(user) { return none }
+  stored.read(private_rows.read_as(stored.owner))
+}
+
+pub spec fn saved_acceptance(db: State, id: Str) -> CrewAcceptance? {
+  stored = try db.crew_acceptances.row(id)
+  stored.read(private_rows.read_as(stored.owner))
+}
+
+// Returns none to a counter.
+pub fn acceptance(db: State, user: User, id: Str) -> CrewAcceptance? {
+  claim result == if user.role >= Role.planner.rank() { saved_acceptance(db, id) } else { none }
+
+  stored = try db.crew_acceptances.get(id)
+  try open_acceptance(user, stored)
+}
+
+// The ids of the parts in this part's trip, its own among them. A single sheet has none, and nor
+// has a part that's returned or withdrawn. Only a planner may learn of the others.
+pub fn crew_ids(db: State, user: User, part: Sheet) -> List<Text> {
+  if not is_planner(user) or part.figures().part.is_alone() { return [] }
+  match part.status() {
+    :waiting => db.sheets.all_with_key(it => it.waiting_crew, part.crew_key()).keys()
+    :accepted => db.sheets.all_with_key(it => it.accepted_trip, part.trip_key()).keys()
+    :returned | :withdrawn => []
+  }
 }
 
 pub data VisibleSheet { id: Text, counter_id: Text, sheet: Sheet }
@@ -72,10 +106,10 @@ pub fn next_to_review(db: State, user: User) -> Text? {
   none
 }
 
-// Returns the id of the accepted sheet for this trip, if there is one and the user may see it.
+// Returns the id of an accepted sheet for this trip, if there is one that the user may see.
 pub fn accepted_for(db: State, user: User, trip: TripKey) -> Text? {
-  (id, stored) = try db.sheets.find(it => it.accepted_trip, trip)
-  if open(user, stored) is none { none } else { id }
+  ids = db.sheets.all_with_key(it => it.accepted_trip, trip).keys()
+  try ids.first_where(id => find_sheet(db, user, id) is not none)
 }
 
 fn find_sheet(db: State, user: User, id: Str) -> VisibleSheet? {
@@ -86,6 +120,12 @@ fn find_sheet(db: State, user: User, id: Str) -> VisibleSheet? {
 // Returns the counter's id and the sheet. Someone who may not see it can't tell that it exists.
 pub fn sheet(db: State, user: User, id: Str) -> (Text, Sheet) {
   found = find_sheet(db, user, id) else fail calls.not_found("There's no such sheet.")
+  (found.counter_id, found.sheet)
+}
+
+// The same, for an id that this user has just been given from the saved rows.
+pub fn listed_sheet(db: State, user: User, id: Str) -> (Text, Sheet) {
+  found = find_sheet(db, user, id) else panic("a sheet is never removed")
   (found.counter_id, found.sheet)
 }
 

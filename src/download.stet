@@ -6,8 +6,9 @@ import server/http
 import server/sheets
 import server/verbs { Verbs }
 import ../share/line { Line }
-import ../share/loads
+import ../share/loads { Sums }
 import ../share/repair { Repair }
+import ../share/review { Verdict }
 import ../share/trip { Figures, Route }
 import ./access
 import ./sheet { Sheet }
@@ -45,10 +46,11 @@ const headings: List<Text> = [
   "Added off", "Repaired load",
 ]
 
-// A saved version never changes, so this names the same figures whatever happens to its sheet.
-data PickedTrip { id: Text, version: Int, repair: Repair }
+// A saved version never changes, and nor does a crew's acceptance, so this names the same figures
+// whatever happens to its sheet. A crew is picked by its part 1.
+data PickedTrip { id: Text, version: Int, verdict: Verdict }
 
-data AcceptedTrip { route: Route, figures: Figures, repair: Repair }
+data AcceptedTrip { route: Route, figures: Figures, sums: Sums, repair: Repair }
 
 // `lines` is by id.
 data AcceptedTrips { trips: List<PickedTrip> = [], lines: Map<Text, Line> = Map() }
@@ -57,33 +59,53 @@ fn accepted_trips(db: State, user: User) -> AcceptedTrips {
   var found = AcceptedTrips {}
   for row in db.lines.all() { found.lines[row.key()] = row.value() }
   access.each_sheet(db, user, visible => {
-    if visible.sheet.verdict() is some(:accepted(repair)) {
-      found.trips.push(pick(visible.id, visible.sheet, repair))
+    verdict = visible.sheet.verdict() else return
+    if verdict is :accepted(_) | :accepted_in_crew(_) and visible.sheet.figures().part.number == 1 {
+      found.trips.push(pick(visible.id, visible.sheet, verdict))
     }
   })
 
   found
 }
 
-fn pick(id: Str, sheet: Sheet, repair: Repair) -> PickedTrip {
+fn pick(id: Str, sheet: Sheet, verdict: Verdict) -> PickedTrip {
   // Only an accepted sheet is taken, with its latest figures and the repair that was accepted.
   proved require sheet_rules.status_of(sheet) is :accepted
-  proved require sheet.decisions.last()?.verdict == :accepted(repair)
-  claim result.id == id and result.repair == repair
+  proved require sheet.decisions.last()?.verdict == verdict
+  claim result.id == id and result.verdict == verdict
   claim sheet.versions.get(result.version - 1)?.figures == sheet_rules.latest_figures(sheet)
 
-  PickedTrip { id, version: sheet.versions.size, repair }
+  PickedTrip { id, version: sheet.versions.size, verdict }
 }
 
 fn read_trip(db: State, user: User, picked: PickedTrip) -> AcceptedTrip {
   claim access.saved(db, picked.id) is some(saved)
     and result.route == saved.route
     and saved.versions.get(picked.version - 1)?.figures == result.figures
-    and result.repair == picked.repair
+  claim match picked.verdict {
+    :accepted(repair) =>
+      result.sums == loads.alone(result.figures.counts) and result.repair == repair
+    :accepted_in_crew(id) => access.saved_acceptance(db, id) is some(crew)
+      and result.sums == crew.sums
+      and result.repair == crew.repair
+    else => false
+  }
 
-  (_, sheet) = access.sheet(db, user, picked.id) catch _ { panic("a sheet is never removed") }
+  (_, sheet) = access.listed_sheet(db, user, picked.id)
   figures = sheet.versions[picked.version - 1].figures
-  AcceptedTrip { route: sheet.route, figures, repair: picked.repair }
+  match picked.verdict {
+    :accepted(repair) => AcceptedTrip {
+      route: sheet.route,
+      sums: loads.alone(figures.counts),
+      figures,
+      repair,
+    }
+    :accepted_in_crew(id) => {
+      crew = access.acceptance(db, user, id) else panic("an acceptance is never removed")
+      AcceptedTrip { route: sheet.route, figures, sums: crew.sums, repair: crew.repair }
+    }
+    else => panic("only accepted sheets are picked")
+  }
 }
 
 fn write_trip(edit file: csv.Writer, line: Line, accepted: AcceptedTrip) {
@@ -94,7 +116,7 @@ fn write_trip(edit file: csv.Writer, line: Line, accepted: AcceptedTrip) {
     "{figures.date}",
     "{figures.departure}",
   ]
-  repaired = accepted.repair.stops(loads.alone(figures.counts))
+  repaired = accepted.repair.stops(accepted.sums)
   for at, stop in trip.stops_along(line, direction) {
     row = repaired[at]
     numbers: [Int] = [row.counted.ons, row.counted.offs, row.added_ons, row.added_offs, row.load]

@@ -18,9 +18,10 @@ import ./routes
 import ./state { database }
 
 // Apart from the rules and invariants, which send nothing, only access.open can look inside a saved
-// sheet.
+// sheet, and only access.open_acceptance inside a crew's acceptance.
 claim never uses private_rows.read_as except [
   access.open,
+  access.open_acceptance,
   state.State.rules,
   state.State.invariants,
 ]

@@ -10,6 +10,7 @@ import ./report_spec {
   are_in_order, are_marked, chosen, groups, has_higher_peak, names_peak, reports_on, tallies,
 }
 import ./roles { Role }
+import ./sheet { Sheet }
 import ./sound_sheets
 import ./state { State }
 
@@ -128,15 +129,26 @@ fn accepted_trips(db: State, user: User, covering: Survey) -> Map<Route, RouteTa
 
     (_, sheet) = access.sheet(db, user, id)
     figures = sheet.figures()
-    if sheet.verdict() is some(:accepted(repair))
-        and covering.covers(figures.date, figures.departure) {
-      accepted = Trip { counts: loads.alone(figures.counts), repair }
+    if covering.covers(figures.date, figures.departure)
+        and counted_trip(db, user, sheet) is some(accepted) {
       by_route.get_or_insert(sheet.route, RouteTally {})
         .add(survey.period_of(figures.departure), accepted)
     }
   }
 
   by_route
+}
+
+// A crew's trip is counted once, by its part 1.
+fn counted_trip(db: State, user: User, sheet: Sheet) -> Trip? {
+  match sheet.verdict() {
+    some(:accepted(repair)) => Trip { counts: loads.alone(sheet.figures().counts), repair }
+    some(:accepted_in_crew(id)) if sheet.figures().part.number == 1 => {
+      crew = access.acceptance(db, user, id) else panic("an acceptance is never removed")
+      Trip { counts: crew.sums, repair: crew.repair }
+    }
+    else => none
+  }
 }
 
 fn route_report(route: Route, line: Line, tally: RouteTally) -> RouteReport {

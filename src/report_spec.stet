@@ -12,13 +12,21 @@ import ./sound_sheets
 import ./state { State }
 
 // What one sheet adds to a route's report: its latest figures, with the repair that was accepted.
+// A crew's part 1 adds the sums and the repair that were accepted, and its other parts add nothing.
 spec fn trip_of(db: State, id: Text, covering: Survey, route: Route) -> (Period, Trip)? {
   sheet = try access.saved(db, id)
   figures = latest_figures(sheet)
   if sheet.route != route or status_of(sheet) != :accepted { return none }
   if not covering.covers(figures.date, figures.departure) { return none }
-  :accepted(repair) = (try sheet.decisions.last()).verdict else return none
-  (survey.period_of(figures.departure), Trip { counts: loads.alone(figures.counts), repair })
+  period = survey.period_of(figures.departure)
+  match (try sheet.decisions.last()).verdict {
+    :accepted(repair) => (period, Trip { counts: loads.alone(figures.counts), repair })
+    :accepted_in_crew(acceptance_id) if figures.part.number == 1 => {
+      crew = try access.saved_acceptance(db, acceptance_id)
+      (period, Trip { counts: crew.sums, repair: crew.repair })
+    }
+    else => none
+  }
 }
 
 pub spec fn chosen(db: State, ids: [Text], covering: Survey, route: Route) -> [(Period, Trip)] {

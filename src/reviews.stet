@@ -6,8 +6,9 @@ import ../share/loads
 import ../share/repair
 import ../share/review { Reason, Standing }
 import ./access
+import ./crews
 import ./roles { Role }
-import ./sheet { Decision, Sheet }
+import ./sheet { CrewAcceptance, Decision, Sheet, SheetVersion }
 import ./sheet_rules { adds_decision, are_same_trip, is_as_seen, latest_figures, status_of }
 import ./state { State }
 
@@ -60,6 +61,52 @@ export mutation accept(user: User, edit db: State, edit tx: Tx, seen: Seen<Stand
   check_not_counted(db, sheet)
   sheet.decide(:accepted(repair.propose(loads.alone(sheet.figures().counts))), tx.user_id, tx.now)
   db.sheets.put(id, Private(counter_id, sheet))
+}
+
+// `seen` has each of the trip's parts, in order.
+export mutation accept_crew(user: User, edit db: State, edit tx: Tx, seen: Seen<List<Standing>>) {
+  check_crew(db, user, seen.value)
+  ids = seen.value.map(standing => standing.id)
+  sums = crews.sums_of(db, user, ids)
+  parts = seen.value.map(standing => SheetVersion { id: standing.id, version: standing.version })
+  acceptance_id = tx.new_id()
+  acceptance = CrewAcceptance { parts, repair: repair.propose(sums), sums }
+  db.crew_acceptances.insert(acceptance_id, Private(tx.user_id, acceptance))
+  for id in ids {
+    var (counter_id, part) = access.listed_sheet(db, user, id)
+    part.decide(:accepted_in_crew(acceptance_id), tx.user_id, tx.now)
+    db.sheets.put(id, Private(counter_id, part))
+  }
+}
+
+fn check_crew(db: State, user: User, seen: [Standing]) {
+  for standing in seen {
+    check_part_unchanged(standing, access.sheet(db, user, standing.id).1)
+    _ = access.sheet_to(:accept, db, user, standing.id)
+  }
+
+  (_, first) = access.sheet(db, user, seen.first()?.id else "")
+  roll = crews.roll(db, user, first) else fail calls.invalid("This sheet isn't part of a crew.")
+  ids = roll.complete() else fail calls.invalid(roll.gaps().join(" "))
+  Seen.of(seen.map(standing => standing.id)).check_unchanged(
+    ids,
+    message: "The trip's parts have changed since you saw it. Look again, and then decide.",
+  )
+  check_not_counted(db, first)
+}
+
+fn check_part_unchanged(seen: Standing, part: Sheet) {
+  now = part.standing(seen.id)
+  deed = if seen.version != now.version or now.status is :waiting {
+    "changed"
+  } else {
+    now.status.name
+  }
+
+  Seen.of(seen).check_unchanged(
+    now,
+    message: "Part {part.figures().part.number} has been {deed} since you saw the trip. Look again, and then decide.",
+  )
 }
 
 // This also takes back an acceptance, so that the trip leaves the report.
@@ -121,7 +168,7 @@ spec fn is_counted(db: State, sheet: Sheet) -> Bool {
 fn check_not_counted(db: State, sheet: Sheet) {
   claim fails == is_counted(db, sheet)
 
-  if db.sheets.find(it => it.accepted_trip, sheet.trip_key()) is not none {
+  if db.sheets.count_by(it => it.accepted_trip, sheet.trip_key()) > 0 {
     fail calls.invalid("Another sheet for this trip has been accepted. Return that one first.")
   }
 }

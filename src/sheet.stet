@@ -1,6 +1,8 @@
 // A counter's sheet for one trip, with everything that has happened to it. Both of its lists only
 // ever grow, and its status follows from them.
 import time
+import ../share/loads { Sums }
+import ../share/repair { Repair }
 import ../share/review { Standing, Status, Verdict }
 import ../share/trip { Figures, Route }
 import ./sheet_rules
@@ -33,7 +35,7 @@ pub fn Sheet.status(self) -> Status {
 
   match @verdict() {
     none => :waiting
-    some(:accepted(_)) => :accepted
+    some(:accepted(_) | :accepted_in_crew(_)) => :accepted
     some(:returned(_)) => :returned
     some(:withdrawn) => :withdrawn
   }
@@ -43,7 +45,7 @@ pub fn Sheet.status(self) -> Status {
 pub fn Sheet.setbacks(self) -> List<Decision> {
   claim result == sheet_rules.setbacks_of(self)
 
-  @decisions.filter(decision => decision.verdict is not :accepted(_))
+  @decisions.filter(decision => decision.verdict is :returned(_) | :withdrawn)
 }
 
 pub fn Sheet.standing(self, id: Str) -> Standing {
@@ -61,3 +63,14 @@ pub fn Sheet.trip_key(self) -> TripKey {
   figures = @figures()
   (@route.line_id, Int(@route.direction), figures.date, figures.departure.ms_since_midnight())
 }
+
+// Waiting parts with the same key make one trip.
+pub type CrewKey = (TripKey, Int)
+
+pub fn Sheet.crew_key(self) -> CrewKey { (@trip_key(), Int(@figures().part.crew_size)) }
+
+pub data SheetVersion { id: Text, version: Int }
+
+// What a planner accepted of a crew, with its parts in order. It's never changed, and it's in the
+// report for as long as it's the verdict on those parts.
+pub data CrewAcceptance { parts: List<SheetVersion>, sums: Sums, repair: Repair }

@@ -13,7 +13,7 @@ pub fn status_of(sheet: Sheet) -> Status {
   decision = sheet.decisions.last() else return :waiting
   match decision.verdict {
     _ if decision.version != sheet.versions.size => :waiting
-    :accepted(_) => :accepted
+    :accepted(_) | :accepted_in_crew(_) => :accepted
     :returned(_) => :returned
     :withdrawn => :withdrawn
   }
@@ -36,7 +36,7 @@ pub spec fn adds_decision(was: Sheet, now: Sheet, decision: Decision) -> Bool {
     and now.decisions == was.decisions + [decision]
 }
 
-pub spec fn are_same_trip(a: Sheet, b: Sheet) -> Bool {
+pub fn are_same_trip(a: Sheet, b: Sheet) -> Bool {
   a.route == b.route
     and latest_figures(a).date == latest_figures(b).date
     and latest_figures(a).departure == latest_figures(b).departure
@@ -105,7 +105,7 @@ pub fn are_decided_in_order(before: State, after: State) -> Bool {
     was = old_sheet else return true
     decision = new_decision(old_sheet, now) else return true
     match decision.verdict {
-      :accepted(_) => status_of(was) is :waiting
+      :accepted(_) | :accepted_in_crew(_) => status_of(was) is :waiting
       :returned(_) => status_of(was) is :waiting | :accepted
       :withdrawn => status_of(was) is :waiting | :returned
     }
@@ -124,11 +124,13 @@ pub fn may_be_decided_by(user_id: Str, is_planner: Bool, before: State, after: S
   })
 }
 
+// A part has no repair of its own.
 pub fn are_repaired_as_proposed(before: State, after: State) -> Bool {
   every_edit(before, after, (_, old_sheet, now) => {
     decision = new_decision(old_sheet, now) else return true
     :accepted(accepted) = decision.verdict else return true
-    accepted == repair.propose(loads.alone(latest_figures(now).counts))
+    latest_figures(now).part.crew_size == 1
+      and accepted == repair.propose(loads.alone(latest_figures(now).counts))
   })
 }
 
@@ -149,7 +151,7 @@ fn begins_with<T: Equal>(items: [T], start: [T]) -> Bool {
 }
 
 // The claim in main.stet stops anything but `State.rules` from reaching this.
-fn inside(stored: Private<Sheet>) -> read Sheet {
+pub fn inside<T>(stored: Private<T>) -> read T {
   from stored
 
   stored.read(private_rows.read_as(stored.owner)) else never

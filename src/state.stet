@@ -4,9 +4,10 @@ import server/private_rows { Private }
 import server/saved_state
 import server/store
 import ../share/line { Line, Stops }
+import ./crew_rules
 import ./line_rules
 import ./roles { Role }
-import ./sheet { Sheet, TripKey }
+import ./sheet { CrewAcceptance, CrewKey, Sheet, TripKey }
 import ./sheet_rules
 import ./sound_sheets
 
@@ -17,17 +18,28 @@ pub type UserName = Text
 pub data SheetIndexes {
   counter: store.Index<Text>,
   waiting_since: store.Index<Moment>,
+  waiting_crew: store.Index<CrewKey>,
   accepted_trip: store.Index<TripKey>,
+  counted_trip: store.Index<TripKey>,
 }
 
 pub SheetIndexes is store.Indexes<Text, Private<Sheet>> {
   fn add_keys(edit self, _id: Text, stored: Private<Sheet>) {
     @counter.add(stored.owner)
     saved = stored.read_for_index(@accepted_trip)
-    if saved.status() is :waiting { @waiting_since.add(saved.latest().handed_in_at) }
+    part = saved.figures().part
+    if saved.status() is :waiting {
+      @waiting_since.add(saved.latest().handed_in_at)
+      if not part.is_alone() { @waiting_crew.add(saved.crew_key()) }
+    }
 
-    // The store refuses a second row with this key, so no trip is counted twice.
-    if saved.status() is :accepted { @accepted_trip.add_unique(saved.trip_key()) }
+    if saved.status() is :accepted {
+      @accepted_trip.add(saved.trip_key())
+
+      // A trip is counted by its single sheet or its part 1. The store refuses a second row with
+      // this key, so no trip is counted twice.
+      if part.number == 1 { @counted_trip.add_unique(saved.trip_key()) }
+    }
   }
 }
 
@@ -42,6 +54,9 @@ pub type State {
 
   // By id. A sheet says where someone was and how their work was judged, so it's private to them.
   pub sheets: store.Table<Text, Private<Sheet>, store.InMemory, SheetIndexes> = store.Table(),
+
+  // By id. A counter could work out the other parts from one, so only planners can open these.
+  pub crew_acceptances: store.Table<Text, Private<CrewAcceptance>> = store.Table(),
 }
 
 pub State is store.Tables
@@ -65,7 +80,7 @@ pub State is saved_state.Stored {
   // This runs after every change, and nothing is saved if a rule is broken. Each `proved require`
   // says that no mutation can break its rule, including any that's added later.
   fn rules(before: State, after: State, edit tx: saved_state.Tx) {
-    State { names, lines, earlier_stops: _, sheets: _ } = after
+    State { names, lines, earlier_stops: _, sheets: _, crew_acceptances: _ } = after
     is_planner = tx.role >= Role.planner.rank()
 
     only_own_name = names.all_changes(before.names, (member_id, _, _) => member_id == tx.user_id)
@@ -149,6 +164,15 @@ pub State is saved_state.Stored {
     )
     proved require kept_proposal
 
+    tx.guard_rule(
+      "an accepted crew is the sum of one sheet for each part, with the proposed repair",
+      crew_rules.add_up_their_parts(before, after),
+    )
+    tx.guard_rule(
+      "a crew's parts are accepted all together or not at all",
+      crew_rules.stand_together(before, after),
+    )
+
     // No mutation leaves the rows invalid, so the invariants are only there for other releases'
     // rows.
     if not tx.skips_proof {
@@ -166,6 +190,10 @@ pub State is saved_state.Stored {
     checks.guard_rule(
       "a line keeps the stops that its sheets have figures for",
       sound_sheets.lines_still_fit(before, after),
+    )
+    checks.guard_rule(
+      "a crew's acceptance is never changed or removed",
+      after.crew_acceptances.all_old_rows(before.crew_acceptances, _ => false),
     )
     proved require if sound_sheets.is_valid(before) and checks.have_passed() {
       sound_sheets.is_valid(after)

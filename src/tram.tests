@@ -1,13 +1,14 @@
 // The tram that the scenes about crews share: the 08:00 to D on 4 January 2027, on the line A, B,
 // C, D.
-import calls { Edit }
+import calls { Seen }
 import server/scenarios { TestClient }
-import /share/review { Reason, Status }
+import /share/review { Reason, Standing, Status }
+import /share/survey { Survey }
 import /share/trip { Figures, Part }
 import ./account { joined }
 import ./lines { LineDetails }
+import ./report
 import ./reviews
-import ./sheet_page
 import ./sheets
 import ./team { Team, figures, green_line }
 
@@ -46,3 +47,24 @@ pub fn Tram.correct(self, counter: TestClient, id: Str, sheet: Figures) {
 }
 
 pub fn Tram.status(self, id: Str) -> Status { @team.page(id).standing.status }
+
+// These parts as someone who looks now would see them.
+pub fn Tram.seen(self, ids: [Text]) -> Seen<List<Standing>> {
+  Seen.of(ids.map(id => @team.page(id).standing))
+}
+
+pub fn Tram.accept(self, ids: [Text]) { @pat.send(Server.reviews.accept_crew(@seen(ids))) }
+
+pub fn Tram.withdraw(self, counter: TestClient, id: Str) {
+  Team { ..@team, ann: counter }.withdraw(id)
+}
+
+pub fn Tram.send_back(self, id: Str, reason: Reason = "Check B") {
+  @pat.send(Server.reviews.send_back(@team.seen(id), reason))
+}
+
+// The number of trips in the report, and the total load on each stretch.
+pub fn Tram.report(self) -> (Int, List<Int>) {
+  found = @pat.send(Server.report.routes(Survey {})).first() else return (0, [])
+  (found.crowding.trip_count, found.crowding.stretches.map(stretch => stretch.total))
+}

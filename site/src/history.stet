@@ -16,7 +16,9 @@ fn changes(stops: [Text], was: Figures, now: Figures) -> List<Text> {
     found.push("Time: {words.clock(was.departure)} → {words.clock(now.departure)}")
   }
 
-  if was.part != now.part { found.push("{words.part(was.part)} → {words.part(now.part)}") }
+  if was.part != now.part {
+    found.push("{words.part(was.part)} → {words.part(now.part)}")
+  }
 
   for i, stop in stops {
     (before, after) = (was.counts[i], now.counts[i])
@@ -28,9 +30,10 @@ fn changes(stops: [Text], was: Figures, now: Figures) -> List<Text> {
 }
 
 table deed(verdict: Verdict) -> Str {
-  :accepted(_) => "accepted it"
-  :returned(_) => "returned it"
-  :withdrawn   => "withdrew it"
+  :accepted(_)         => "accepted it"
+  :accepted_in_crew(_) => "accepted it"
+  :returned(_)         => "returned it"
+  :withdrawn           => "withdrew it"
 }
 
 pub view History(page: SheetPage, stops: [Text], shown_number: Int) {

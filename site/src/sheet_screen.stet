@@ -91,7 +91,9 @@ view Assessment(page: SheetPage, shown: ShownVersion, stops: [Text], checked: Ch
 
   <aside class="card stack">
     <div class="row">
-      <h2>if checked is none { "Part of a crew's count" } else { "What the check found" }</h2>
+      <h2>
+        if checked is none { "Part of a crew's count" } else { "What the check found" }
+      </h2>
       if @is_latest {
         <span class="end"><StatusBadge status={page.standing.status}/></span>
       }
@@ -99,11 +101,15 @@ view Assessment(page: SheetPage, shown: ShownVersion, stops: [Text], checked: Ch
     if checked is some(CheckedTrip { sums, repair, is_accepted }) {
       <Faults stops={stops} counts={sums}/>
       if repair.is_needed() {
-        <h2>if is_accepted { "Accepted repair" } else { "Proposed repair" }</h2>
+        <h2>
+          if is_accepted { "Accepted repair" } else { "Proposed repair" }
+        </h2>
         <Additions stops={stops} counts={sums} repair={repair}/>
       }
     } else {
-      <p class="muted">"A part needn't add up by itself. The crew's parts are reviewed together."</p>
+      <p class="muted">
+        "A part needn't add up by itself. The crew's parts are reviewed together."
+      </p>
     }
     <SheetActions standing={page.standing} allowed={if @is_latest { page.allowed } else { [] }}/>
     if @is_latest { <NextStep page={page}/> }

@@ -1,0 +1,45 @@
+// Finds the parts that make up a crew's trip.
+import server/backend { User }
+import ../share/loads { Sums }
+import ./access
+import ./sheet { Sheet }
+import ./state { State }
+
+// The ids of a trip's sheets, for each of its parts in turn.
+pub data Roll { parts: List<List<Text>> }
+
+// Returns none if the sheet is in no crew's trip, or the user is a counter.
+pub fn roll(db: State, user: User, part: Sheet) -> Roll? {
+  ids = access.crew_ids(db, user, part)
+  if ids.is_empty() { return none }
+  var parts = List.filled(part.figures().part.crew_size, List<Text>())
+  for id in take ids {
+    (_, other) = access.listed_sheet(db, user, id)
+    parts[other.figures().part.number - 1].push(id)
+  }
+
+  Roll { parts }
+}
+
+// Returns the one sheet for each part, or none if a part is missing or doubled.
+pub fn Roll.complete(self) -> List<Text>? {
+  if @parts.all(ids => ids.size == 1) { @parts.map(ids => ids[0]) } else { none }
+}
+
+// Has a sentence for each part that's missing or doubled.
+pub fn Roll.gaps(self) -> List<Text> {
+  var found = List<Text>()
+  for i, ids in @parts {
+    if ids.is_empty() { found.push("Part {i + 1} is missing.") }
+    if ids.size > 1 {
+      found.push("Part {i + 1} is doubled, with {ids.size} sheets waiting.")
+    }
+  }
+
+  found
+}
+
+// Takes a complete trip's parts.
+pub fn sums_of(db: State, user: User, ids: [Text]) -> Sums {
+  loads.add_up(ids.map(id => access.listed_sheet(db, user, id).1.figures().counts))
+}

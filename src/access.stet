@@ -73,6 +73,11 @@ pub fn crew_ids(db: State, user: User, part: Sheet) -> List<Text> {
   }
 }
 
+// Whether this planner counted any of the parts in this part's trip.
+fn is_in_crew(db: State, user: User, part: Sheet) -> Bool {
+  crew_ids(db, user, part).any(id => db.sheets.get(id)?.owner == user.id)
+}
+
 pub data VisibleSheet { id: Text, counter_id: Text, sheet: Sheet }
 
 // Every sheet's id, in order, for claims to talk about.
@@ -132,19 +137,26 @@ pub fn listed_sheet(db: State, user: User, id: Str) -> (Text, Sheet) {
 // The same, for someone who means to do `action`. If they may not, the page shows them why.
 pub fn sheet_to(action: Action, db: State, user: User, id: Str) -> (Text, Sheet) {
   (counter_id, found) = sheet(db, user, id)
-  if refusal_for(action, user, counter_id, found) is some(reason) { fail calls.forbidden(reason) }
+  if refusal_for(action, db, user, counter_id, found) is some(reason) {
+    fail calls.forbidden(reason)
+  }
+
   (counter_id, found)
 }
 
 // The page offers just these, so it can't disagree with the server.
-pub fn allowed(user: User, counter_id: Str, found: Sheet) -> List<Action> {
-  Action.all.filter(action => refusal_for(action, user, counter_id, found) is none)
+pub fn allowed(db: State, user: User, counter_id: Str, found: Sheet) -> List<Action> {
+  Action.all.filter(action => refusal_for(action, db, user, counter_id, found) is none)
 }
 
-fn refusal_for(action: Action, user: User, counter_id: Str, found: Sheet) -> Text? {
+fn refusal_for(action: Action, db: State, user: User, counter_id: Str, found: Sheet) -> Text? {
   if refusal(action, found.status(), is_own: counter_id == user.id, is_planner: is_planner(user))
       is some(reason) {
     return reason
+  }
+
+  if action is :accept | :send_back and is_in_crew(db, user, found) {
+    return "You counted part of this trip, so another planner has to review it."
   }
 
   if action is :correct and found.versions.size >= max_versions {

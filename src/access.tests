@@ -1,13 +1,15 @@
-import calls { Edit }
+import calls { Edit, Seen }
 import server/access_test { Customer }
 import server/scenarios { TestClient, anonymous }
 import server/two_worlds
+import /share/review { Standing }
 import /share/trip { Direction, Figures, Route }
 import ./lines { LineDetails }
 import ./account { joined, signed_in }
 import ./main { play }
 import ./people { invited }
 import ./team { Team, balanced, faulty, figures, green_line }
+import ./tram { Tram, back_doors, front_doors, part }
 import ./reviews
 import ./sheets
 
@@ -76,11 +78,49 @@ test "a counter can't tell what was decided about someone else's sheet for the s
   })
 }
 
+// Bo counts part 2. In one world Ann's part 1 completes his trip, and in the other it doesn't.
+test "a counter can't tell whether their trip is complete" with scenarios {
+  set_time_limit(5m)
+  two_worlds.run(play, worlds => {
+    tram = Tram()
+    _ = tram.hand_in(tram.bo, part(2, 2, back_doors))
+    _ = worlds.secretly(
+      owner: tram.ann,
+      outsiders: [tram.bo, anonymous()],
+      () => tram.ann.post_call(Server.sheets.hand_in(tram.team.route, part(1, 2, front_doors))),
+    )
+    try_each_write(tram.bo, tram.team.route)
+  })
+}
+
+test "a counter can't tell what the other part's figures are, or the repair, even once it's accepted"
+    with scenarios {
+  set_time_limit(5m)
+  two_worlds.run(play, worlds => {
+    tram = Tram()
+    (anns, bos) = tram.hand_in_both()
+    was = part(1, 2, front_doors)
+    changes = [9, 90].map(ons => Edit.of(was, part(1, 2, [(ons, 0)] + front_doors[1..])))
+    _ = worlds.secretly_either(
+      owner: tram.ann,
+      outsiders: [tram.bo, anonymous()],
+      () => tram.ann.post_call(Server.sheets.correct(anns, 0, changes[0])),
+      () => tram.ann.post_call(Server.sheets.correct(anns, 0, changes[1])),
+    )
+    tram.accept([anns, bos])
+    try_each_write(tram.bo, tram.team.route)
+  })
+}
+
 // The test can't make up these calls by itself.
 fn try_each_write(outsider: TestClient, route: Route) {
-  id = outsider.send(Server.sheets.hand_in(route, figures(balanced)))
-  _ = outsider.send(Server.sheets.correct(id, 0, Edit.of(figures(balanced), figures(faulty))))
+  stop_count = outsider.send(Server.lines.one(route.line_id)).stops.size
+  (first, second) = (figures(balanced[..stop_count]), figures(faulty[..stop_count]))
+  id = outsider.send(Server.sheets.hand_in(route, first))
+  _ = outsider.send(Server.sheets.correct(id, 0, Edit.of(first, second)))
   _ = outsider.post_call(Server.lines.add(green_line()))
+  standing = Standing { id, version: 2, status: :waiting }
+  _ = outsider.post_call(Server.reviews.accept_crew(Seen.of([standing])))
 }
 
 // List what a lower role may use after `except`, so that a route that's added later is refused too.
@@ -107,6 +147,15 @@ fn set_up_users(name: Str) -> Customer {
     noted = Edit.of(figures(balanced), Figures { ..figures(balanced), note: name })
     _ = counter.send(Server.sheets.correct(id, 0, noted))
   }
+
+  parts = [1, 2].map(number => {
+    id = user.send(
+      Server.sheets.hand_in(Route { line_id, direction: :outbound }, part(number, 2, balanced))
+    )
+    Standing { id, version: 1, status: :waiting }
+  })
+
+  admin.send(Server.reviews.accept_crew(Seen.of(parts)))
 
   Customer {
     people: [user],

@@ -39,15 +39,19 @@ pub fn add_up_their_parts(before: State, after: State) -> Bool {
   })
 }
 
-// A part only joins an acceptance as that's made, and when one part leaves it, they all do.
+// A part only joins an acceptance as that's made. They all leave it at once, when one is returned
+// and the others wait again.
 pub fn stand_together(before: State, after: State) -> Bool {
   after.sheets.all_changes(before.sheets, (sheet_id, old_row, new_row) => {
     was = if old_row is some(stored) { acceptance_of(inside(stored)) } else { none }
     now = if new_row is some(stored) { acceptance_of(inside(stored)) } else { none }
     match (was, now) {
       (none, some(id)) => not before.crew_acceptances.has(id) and part_ids(after, id).has(sheet_id)
-      (some(id), none) => part_ids(before, id)
-        .all(it => sheet_in(after, it) is some(part) and acceptance_of(part) != id)
+      (some(id), none) => {
+        statuses = part_ids(before, id).map(it => sheet_in(after, it).map(status_of))
+        statuses.count(it => it == :returned) == 1
+          and statuses.count(it => it == :waiting) == statuses.size - 1
+      }
       else => was == now
     }
   })

@@ -1,11 +1,15 @@
 // What the server does with a crew's parts.
+import calls { Edit }
 import tasks
 import server/scenarios { kill, start }
+import /share/review { Standing }
+import ./account { signed_in }
 import ./main { play }
 import ./people { invited }
 import ./reviews
 import ./tram { Tram, back_doors, front_doors, part }
 import ./sheets
+import ./sheet_page
 
 with scenarios
 
@@ -142,5 +146,80 @@ test "a crew is accepted once and whole, even if the server crashes or its disk 
     same_call.send(accepting)
     expect [anns, bos].all(id => tram.team.page(id).versions[0].decisions.size == 1)
     expect tram.report() == (1, [6, 0, 3])
+  })
+}
+
+test "returning one part takes the trip out of the report, and the other waits again" {
+  play(() => {
+    tram = Tram()
+    (anns, bos) = tram.hand_in_both()
+    tram.accept([anns, bos])
+    tram.send_back(bos)
+    expect tram.report().0 == 0 and tram.pat.get("/accepted-trips.csv").body.lines().size == 1
+    page = tram.ann.send(Server.sheet_page.get(anns))
+    expect page.standing == Standing { id: anns, version: 1, status: :waiting, reopenings: 1 }
+    expect page.setbacks.is_empty() and page.versions[0].decisions[1].verdict is :reopened
+
+    tram.correct(tram.bo, bos, part(2, 2, [(0, 0), (0, 3), (2, 0), (0, 3)]))
+    tram.accept([anns, bos])
+    expect tram.report() == (1, [6, 4, 4])
+    expect tram.team.page(bos).versions[0].figures == part(2, 2, back_doors)
+  })
+}
+
+test "a reopening stops no correction, but does stop a return that was meant for the earlier trip" {
+  play(() => {
+    tram = Tram()
+    (anns, bos) = tram.hand_in_both()
+    tram.accept([anns, bos])
+    first_look = tram.team.seen(anns)
+    tram.send_back(bos)
+    cys = tram.hand_in(tram.cy, part(2, 2, back_doors))
+    tram.accept([anns, cys])
+    expect tram.pat.send(Server.reviews.send_back(first_look, "Why?")) fails e
+      and e.message.starts_with("This trip has been reopened")
+
+    tram.send_back(cys)
+    change = Edit.of(part(1, 2, front_doors), part(1, 2, back_doors))
+    _ = tram.ann.send(Server.sheets.correct(anns, 0, change))
+  })
+}
+
+test "a crew takes a returned single sheet's place, and a late part changes nothing" {
+  play(() => {
+    (tram, alone) = (Tram(), part(1, 1, [(5, 0), (0, 0), (0, 0), (0, 5)]))
+    (anns, bos) = tram.hand_in_both()
+    cys = tram.hand_in(tram.cy, alone)
+    tram.team.accept(cys)
+    expect tram.accept([anns, bos]) fails e and e.message.starts_with("Another sheet for this")
+    tram.send_back(cys)
+    tram.accept([anns, bos])
+    tram.correct(tram.cy, cys, alone)
+    expect tram.team.accept(cys) fails e and e.message.starts_with("Another sheet for this")
+
+    late = tram.hand_in(tram.cy, part(2, 2, front_doors))
+    expect tram.status(late) is :waiting and tram.report() == (1, [6, 0, 3])
+    expect tram.accept([late]) fails e and e.message == "Part 1 is missing."
+    tram.send_back(late)
+    expect tram.status(anns) is :accepted and tram.report() == (1, [6, 0, 3])
+  })
+}
+
+test "a planner with a part can neither accept the trip nor return any of it, and the admin can" {
+  play(() => {
+    (tram, admin) = (Tram(), signed_in("admin"))
+    anns = tram.hand_in(tram.ann, part(1, 2, front_doors))
+    pats = tram.hand_in(tram.pat, part(2, 2, back_doors))
+    refusal = "You counted part of this trip, so another planner has to review it."
+    expect tram.accept([anns, pats]) fails e and e.message == refusal
+    if each(true, false) {
+      admin.send(Server.reviews.accept_crew(tram.seen([anns, pats])))
+    }
+
+    expect tram.send_back(anns) fails e and e.message == refusal
+    expect tram.send_back(pats) fails e and e.kind is :forbidden
+    expect tram.team.page(anns).allowed.is_empty()
+    admin.send(Server.reviews.send_back(tram.team.seen(anns), "Why?"))
+    expect tram.status(anns) is :returned and tram.status(pats) is :waiting
   })
 }

@@ -109,7 +109,8 @@ fn check_part_unchanged(seen: Standing, part: Sheet) {
   )
 }
 
-// This also takes back an acceptance, so that the trip leaves the report.
+// This also takes back an acceptance, so that the trip leaves the report. A crew's other parts then
+// wait again.
 export mutation send_back(
   user: User,
   edit db: State,
@@ -142,6 +143,15 @@ export mutation send_back(
   id = seen.value.id
   var (counter_id, sheet) = access.sheet_to(:send_back, db, user, id)
   check_unchanged(seen, sheet)
+  if sheet.status() is :accepted {
+    for other_id in access.crew_ids(db, user, sheet) {
+      if other_id == id { continue }
+      var (other_counter_id, other) = access.listed_sheet(db, user, other_id)
+      other.decide(:reopened, tx.user_id, tx.now)
+      db.sheets.put(other_id, Private(other_counter_id, other))
+    }
+  }
+
   sheet.decide(:returned(reason), tx.user_id, tx.now)
   db.sheets.put(id, Private(counter_id, sheet))
 }
@@ -149,6 +159,8 @@ export mutation send_back(
 fn check_unchanged(seen: Seen<Standing>, sheet: Sheet) {
   message = if seen.value.version != sheet.versions.size {
     "The counter has changed this sheet since you saw it. Look at the new figures, and then decide."
+  } else if seen.value.reopenings != sheet.standing(seen.value.id).reopenings {
+    "This trip has been reopened since you saw it. Look again, and then decide."
   } else {
     "Another planner has accepted this sheet since you saw it."
   }

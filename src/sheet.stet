@@ -34,7 +34,7 @@ pub fn Sheet.status(self) -> Status {
   claim result == sheet_rules.status_of(self)
 
   match @verdict() {
-    none => :waiting
+    none | some(:reopened) => :waiting
     some(:accepted(_) | :accepted_in_crew(_)) => :accepted
     some(:returned(_)) => :returned
     some(:withdrawn) => :withdrawn
@@ -49,7 +49,8 @@ pub fn Sheet.setbacks(self) -> List<Decision> {
 }
 
 pub fn Sheet.standing(self, id: Str) -> Standing {
-  Standing { id, version: @versions.size, status: @status() }
+  reopenings = @decisions.count(decision => decision.verdict is :reopened)
+  Standing { id, version: @versions.size, status: @status(), reopenings }
 }
 
 pub fn Sheet.decide(edit self, take verdict: Verdict, by_id: Str, at: Moment) {

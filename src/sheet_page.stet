@@ -76,7 +76,7 @@ export query get(user: User, db: State, id: Text) -> SheetPage {
     counter: account.name_of(db, counter_id),
     versions: List.filled_by(sheet.versions.size, index => shown_version(db, sheet, index + 1)),
     setbacks: sheet.setbacks().map(it => shown_decision(db, it)),
-    allowed: access.allowed(user, counter_id, sheet),
+    allowed: access.allowed(db, user, counter_id, sheet),
     accepted_instead: if sheet.status() is :accepted { none } else { accepted_id },
     next_to_review: access.next_to_review(db, user),
   }

@@ -16,6 +16,7 @@ pub fn status_of(sheet: Sheet) -> Status {
     :accepted(_) | :accepted_in_crew(_) => :accepted
     :returned(_) => :returned
     :withdrawn => :withdrawn
+    :reopened => :waiting
   }
 }
 
@@ -25,9 +26,11 @@ pub spec fn setbacks_of(sheet: Sheet) -> [Decision] {
   sheet.decisions.filter(decision => decision.verdict is :returned(_) | :withdrawn)
 }
 
-// The sheet has the version and the status that someone saw.
+// The sheet has the version and the status that someone saw, and hasn't been reopened since.
 pub spec fn is_as_seen(sheet: Sheet, seen: Standing) -> Bool {
-  sheet.versions.size == seen.version and status_of(sheet) == seen.status
+  sheet.versions.size == seen.version
+    and status_of(sheet) == seen.status
+    and sheet.decisions.count(decision => decision.verdict is :reopened) == seen.reopenings
 }
 
 // `now` is `was` with this one decision added.
@@ -63,7 +66,8 @@ pub fn get_figures_from(user_id: Str, before: State, after: State) -> Bool {
   )
 }
 
-// A version has at most three decisions, by `are_decided_in_order`, so this bounds the whole sheet.
+// A version has at most three decisions, by `are_decided_in_order`, and two more each time that a
+// planner reopens it. So a counter can't make a sheet any larger than this allows.
 // One that was saved with more versions can still be decided on.
 pub fn stay_small(before: State, after: State) -> Bool {
   after.sheets.all_new_values(before.sheets, row => inside(row).versions.size, size => size <= 100)
@@ -99,7 +103,8 @@ pub fn are_decided_on_latest(before: State, after: State) -> Bool {
   })
 }
 
-// A version never comes back to a status that it has left, so a `Standing` can't be seen twice.
+// A version only comes back to a status by being reopened, which only an accepted part can be. A
+// `Standing` counts those times, so it can't be seen twice.
 pub fn are_decided_in_order(before: State, after: State) -> Bool {
   every_edit(before, after, (_, old_sheet, now) => {
     was = old_sheet else return true
@@ -108,6 +113,7 @@ pub fn are_decided_in_order(before: State, after: State) -> Bool {
       :accepted(_) | :accepted_in_crew(_) => status_of(was) is :waiting
       :returned(_) => status_of(was) is :waiting | :accepted
       :withdrawn => status_of(was) is :waiting | :returned
+      :reopened => status_of(was) is :accepted and latest_figures(was).part.crew_size > 1
     }
   })
 }

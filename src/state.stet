@@ -147,7 +147,7 @@ pub State is saved_state.Stored {
     proved require kept_latest
 
     kept_sequence = tx.keeps_rule(
-      "only a waiting sheet is accepted, and no version returns to an earlier status",
+      "only a waiting sheet is accepted, and only a reopened part returns to an earlier status",
       sheet_rules.are_decided_in_order(before, after),
     )
     proved require kept_sequence

@@ -1,11 +1,12 @@
 // These tests break each rule on purpose. The mutations never do, so nothing else would notice if
 // one were weakened.
-import ./sheet { Decision, Version }
+import ./sheet { Decision, SheetVersion, Version }
 import ./team { figures }
 import /share/line { Stops }
+import /share/loads { summed }
 import /share/repair { Repair }
 import /share/review { Verdict }
-import /share/trip { Route }
+import /share/trip { Figures, Part, Route }
 
 fn short_line() -> Line {
   Line { name: "Green", color: :green, capacity: 40, stops: ["A", "B"] }
@@ -154,7 +155,7 @@ test "a decision is about the counter's latest figures" {
   expect rule_against_saving("ann", each(twice, overtaken)) == rule
 }
 
-test "only a waiting sheet is accepted, and no version returns to an earlier status" {
+test "only a waiting sheet is accepted, and only a reopened part returns to an earlier status" {
   // A sheet starts out waiting, and may skip any of these.
   steps: List<(Verdict, Text)> = [
     (acceptance, "pat"),
@@ -170,7 +171,8 @@ test "only a waiting sheet is accepted, and no version returns to an earlier sta
   expect broken == match (first, second) {
     (0, 1) | (1, 2) => none
     (0, 2) => "an accepted sheet can't be changed until it's returned"
-    else => "only a waiting sheet is accepted, and no version returns to an earlier status"
+    else =>
+      "only a waiting sheet is accepted, and only a reopened part returns to an earlier status"
   }
 }
 
@@ -189,6 +191,124 @@ test "the repair that's accepted is the one that was proposed" {
   other = each(Repair {}, Repair { missed_ons: 1, missed_offs: 2 })
   expect rule_against_saving("pat", decided(:accepted(other), "pat"))
     == "the repair that's accepted is the one that was proposed"
+}
+
+// Three people get on at the doors that this part watches, and one gets off.
+fn part(number: Int, crew_size: Int = 2, departure: Str = "08:15") -> Sheet {
+  counted = figures([(3, 0), (0, 1)], departure: departure)
+  sheet_with([
+    Version { ..version(1), figures: Figures { ..counted, part: Part { number, crew_size } } },
+  ])
+}
+
+// Ann has parts 1 and 2 of a trip waiting, and several that don't go with that part 1.
+fn waiting_crew() -> State {
+  var sample = sample_state()
+  for (id, sheet) in [
+    ("front", part(1)),
+    ("back", part(2)),
+    ("second front", part(1)),
+    ("of three", part(2, crew_size: 3)),
+    ("later", part(2, departure: "08:16")),
+  ] {
+    sample.sheets.insert(id, Private("ann", sheet))
+  }
+
+  sample
+}
+
+fn crew_of(ids: [Str]) -> CrewAcceptance {
+  CrewAcceptance {
+    parts: ids.map(id => SheetVersion { id, version: 1 }),
+    sums: summed([(6, 0), (0, 2)]),
+    repair: Repair { missed_offs: 4 },
+  }
+}
+
+fn decide(edit db: State, id: Str, verdict: Verdict) {
+  var changed = copy sheet_rules.inside(db.sheets.get(id) else never)
+  changed.decide(verdict, "pat", Moment.epoch())
+  db.sheets.put(id, Private("ann", changed))
+}
+
+fn accept_crew(edit db: State, crew: CrewAcceptance, ids: [Str] = ["front", "back"]) {
+  db.crew_acceptances.put("crew", Private("pat", crew))
+  for id in ids { decide(edit db, id, :accepted_in_crew("crew")) }
+}
+
+fn rule_against_accepting(crew: CrewAcceptance, ids: [Str] = ["front", "back"]) -> Text? {
+  broken_rule("pat", db => accept_crew(edit db, crew, ids: ids), before: waiting_crew())
+}
+
+test "an accepted crew is the sum of one sheet for each part, with the proposed repair" {
+  rule = "an accepted crew is the sum of one sheet for each part, with the proposed repair"
+  right = crew_of(["front", "back"])
+  expect rule_against_accepting(right) is none
+  expect rule_against_accepting(right, ids: ["front"]) == rule
+  for wrong in [
+    crew_of(["back", "front"]),
+    CrewAcceptance { ..right, sums: summed([(7, 0), (0, 3)]) },
+    CrewAcceptance { ..right, repair: Repair { missed_ons: 1, missed_offs: 5 } },
+    CrewAcceptance { ..right, parts: [right.parts[0], SheetVersion { id: "back", version: 2 }] },
+  ] {
+    expect rule_against_accepting(wrong) == rule
+  }
+
+  for other in ["of three", "later"] {
+    expect rule_against_accepting(crew_of(["front", other]), ids: ["front", other]) == rule
+  }
+
+  expect rule_against_accepting(crew_of(["front", "front"]), ids: ["front"]) == rule
+}
+
+test "a crew's parts are accepted all together or not at all" {
+  rule = "a crew's parts are accepted all together or not at all"
+  expect rule_against_accepting(crew_of(["front", "back"]), ids: ["front", "back", "later"]) == rule
+
+  var accepted = waiting_crew()
+  accept_crew(edit accepted, crew_of(["front", "back"]))
+  alone: Verdict = each(:returned("Why?"), :reopened)
+  expect broken_rule("pat", db => decide(edit db, "back", alone), before: accepted) == rule
+
+  var reopened = copy accepted
+  decide(edit reopened, "back", :returned("Why?"))
+  decide(edit reopened, "front", :reopened)
+  expect broken_rule("pat", db => db.sheets = copy reopened.sheets, before: accepted) is none
+  expect broken_rule(
+    "pat",
+    db => decide(edit db, "front", :accepted_in_crew("crew")),
+    before: reopened,
+  ) == rule
+}
+
+test "a part has no repair of its own, and a single sheet is never reopened" {
+  own: Verdict = :accepted(Repair { missed_offs: 2 })
+  expect broken_rule("pat", db => decide(edit db, "front", own), before: waiting_crew())
+    == "the repair that's accepted is the one that was proposed"
+  expect broken_rule("pat", db => decide(edit db, each("1", "accepted"), :reopened))
+    == "only a waiting sheet is accepted, and only a reopened part returns to an earlier status"
+}
+
+test "a crew's acceptance is never changed or removed" {
+  rule = "a crew's acceptance is never changed or removed"
+  var before = waiting_crew()
+  accept_crew(edit before, crew_of(["front", "back"]))
+  other = Private("pat", crew_of(["second front", "back"]))
+  expect broken_rule("pat", db => db.crew_acceptances.put("crew", other), before: before) == rule
+  expect broken_rule("pat", db => db.crew_acceptances.remove("crew"), before: before) == rule
+}
+
+test "a release only starts if each accepted crew's trip fits its line and is possible" {
+  right = crew_of(["front", "back"])
+  for (crew, starts) in [
+    (copy right, true),
+    (CrewAcceptance { ..right, repair: Repair {} }, false),
+    (CrewAcceptance { ..right, sums: summed([(6, 0), (0, 2), (0, 0)]) }, false),
+  ] {
+    var found = waiting_crew()
+    accept_crew(edit found, crew)
+    expect sound_sheets.changed_sheets_are_sound(State {}, found) == starts
+  }
 }
 
 fn rename(edit db: State, stops: Stops) {

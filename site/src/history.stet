@@ -34,6 +34,7 @@ table deed(verdict: Verdict) -> Str {
   :accepted_in_crew(_) => "accepted it"
   :returned(_)         => "returned it"
   :withdrawn           => "withdrew it"
+  :reopened            => "reopened the trip"
 }
 
 pub view History(page: SheetPage, stops: [Text], shown_number: Int) {

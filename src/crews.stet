@@ -1,7 +1,10 @@
 // Finds the parts that make up a crew's trip.
 import server/backend { User }
 import ../share/loads { Sums }
+import ../share/repair
 import ./access
+import ./crowding { Trip }
+import ./roles { Role }
 import ./sheet { Sheet }
 import ./state { State }
 
@@ -42,4 +45,18 @@ pub fn Roll.gaps(self) -> List<Text> {
 // Takes a complete trip's parts.
 pub fn sums_of(db: State, user: User, ids: [Text]) -> Sums {
   loads.add_up(ids.map(id => access.listed_sheet(db, user, id).1.figures().counts))
+}
+
+// The sums and the repair of the trip that this part is in, if that's accepted or complete. A
+// counter gets none.
+pub fn trip_of(db: State, user: User, part: Sheet) -> Trip? {
+  claim user.role >= Role.planner.rank() or result is none
+
+  if part.verdict() is some(:accepted_in_crew(id)) {
+    accepted = try access.acceptance(db, user, id)
+    return Trip { counts: accepted.sums, repair: accepted.repair }
+  }
+
+  sums = sums_of(db, user, try (try roll(db, user, part)).complete())
+  Trip { repair: repair.propose(sums), counts: sums }
 }

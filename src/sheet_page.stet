@@ -1,10 +1,13 @@
 // All that a sheet's screen shows.
 import server/backend { User }
 import ../share/line { Line }
+import ../share/repair { Repair }
 import ../share/review { Action, Standing, Verdict }
 import ../share/trip { Figures, Route }
 import ./access
 import ./account
+import ./crews
+import ./crowding { Trip }
 import ./roles { Role }
 import ./sheet { Decision, Sheet }
 import ./sheet_rules
@@ -19,6 +22,16 @@ pub data ShownVersion {
   decisions: List<ShownDecision>,
 }
 
+pub data ShownPart { standing: Standing, counter: Text, figures: Figures }
+
+// `parts` is in the order of their numbers. There's no `trip` while one is missing or doubled, and
+// `gaps` then says which.
+pub data ShownCrew { parts: List<ShownPart>, gaps: List<Text>, trip: Trip? }
+
+pub data CoveredPart { id: Text, version: Int, counter: Text }
+
+pub data ShownAcceptance { id: Text, parts: List<CoveredPart>, repair: Repair }
+
 pub data SheetPage {
   standing: Standing,
   route: Route,
@@ -29,6 +42,8 @@ pub data SheetPage {
   allowed: List<Action>,
   accepted_instead: Text?,  // The id of another sheet for the same trip.
   next_to_review: Text?,
+  crew: ShownCrew?,                    // The trip that this part is in, for a planner.
+  acceptances: List<ShownAcceptance>,  // Each time that it was accepted in a crew, for a planner.
 } where not versions.is_empty()
 
 export query get(user: User, db: State, id: Text) -> SheetPage {
@@ -67,7 +82,12 @@ export query get(user: User, db: State, id: Text) -> SheetPage {
       and if result.accepted_instead is some(other) { db.sheets.row(other)?.owner == user.id }
   }
 
+  // Nor are they sent another part, the sums or a crew's repair.
+  claim if succeeds and not is_planner { result.crew is none and result.acceptances.is_empty() }
+
   (counter_id, sheet) = access.sheet(db, user, id)
+  crew = shown_crew(db, user, sheet)
+  is_incomplete = crew is some(shown) and shown.trip is none
   accepted_id = access.accepted_for(db, user, sheet.trip_key())
   SheetPage {
     standing: sheet.standing(id),
@@ -76,10 +96,40 @@ export query get(user: User, db: State, id: Text) -> SheetPage {
     counter: account.name_of(db, counter_id),
     versions: List.filled_by(sheet.versions.size, index => shown_version(db, sheet, index + 1)),
     setbacks: sheet.setbacks().map(it => shown_decision(db, it)),
-    allowed: access.allowed(db, user, counter_id, sheet),
+    allowed: access.allowed(db, user, counter_id, sheet)
+      .filter(it => it != :accept or not is_incomplete),
     accepted_instead: if sheet.status() is :accepted { none } else { accepted_id },
     next_to_review: access.next_to_review(db, user),
+    crew,
+    acceptances: sheet.decisions.filter_map(it => shown_acceptance(db, user, it.verdict)),
   }
+}
+
+fn shown_crew(db: State, user: User, sheet: Sheet) -> ShownCrew? {
+  roll = try crews.roll(db, user, sheet)
+  parts = roll.parts.flat_map(ids => ids.map(id => shown_part(db, user, id)))
+  ShownCrew { parts, gaps: roll.gaps(), trip: crews.trip_of(db, user, sheet) }
+}
+
+fn shown_part(db: State, user: User, id: Str) -> ShownPart {
+  (counter_id, part) = access.listed_sheet(db, user, id)
+  ShownPart {
+    standing: part.standing(id),
+    counter: account.name_of(db, counter_id),
+    figures: part.figures(),
+  }
+}
+
+fn shown_acceptance(db: State, user: User, verdict: Verdict) -> ShownAcceptance? {
+  :accepted_in_crew(id) = verdict else return none
+  accepted = try access.acceptance(db, user, id)
+  parts = accepted.parts.map(part => CoveredPart {
+    id: part.id,
+    version: part.version,
+    counter: account.name_of(db, access.listed_sheet(db, user, part.id).0),
+  })
+
+  ShownAcceptance { id, parts, repair: accepted.repair }
 }
 
 fn shown_version(db: State, sheet: Sheet, number: Int) -> ShownVersion {

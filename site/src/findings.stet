@@ -22,7 +22,7 @@ pub fn faults(stops: [Text], counts: Sums) -> List<Text> {
   found
 }
 
-fn additions(stops: [Text], repair: Repair) -> List<Text> {
+pub fn additions(stops: [Text], repair: Repair) -> List<Text> {
   var found = List<Text>()
   if repair.missed_ons > 0 {
     found.push(

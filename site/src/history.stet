@@ -2,7 +2,8 @@
 import widgets/relative_time { RelativeTime }
 import ../../share/review { Verdict }
 import ../../share/trip { Figures }
-import ../../src/sheet_page { SheetPage, ShownDecision }
+import ../../src/sheet_page { SheetPage, ShownAcceptance, ShownDecision }
+import ./findings
 import ./words
 
 // Lists what the counter changed between two versions.
@@ -40,7 +41,9 @@ table deed(verdict: Verdict) -> Str {
 pub view History(page: SheetPage, stops: [Text], shown_number: Int) {
   <ol class="history">
     for version in page.versions.reversed() {
-      for i, decision in version.decisions.reversed() key i { <DecisionEntry decision={decision}/> }
+      for i, decision in version.decisions.reversed() key i {
+        <DecisionEntry decision={decision} acceptances={page.acceptances} stops={stops}/>
+      }
       <li>
         <p>
           "{page.counter} handed in "
@@ -70,10 +73,32 @@ pub view History(page: SheetPage, stops: [Text], shown_number: Int) {
   </ol>
 }
 
-view DecisionEntry(decision: ShownDecision) {
+view DecisionEntry(decision: ShownDecision, acceptances: [ShownAcceptance], stops: [Text]) {
   <li>
     <p>"{decision.by_name} {deed(decision.verdict)}"</p>
     <RelativeTime at={decision.at} is_past={true} class="muted"/>
     if decision.verdict is :returned(reason) { <blockquote class="remark">{reason}</blockquote> }
+    if decision.verdict is :reopened { <small>"This part went back to waiting, as it was."</small> }
+    for acceptance in acceptances
+        if decision.verdict == :accepted_in_crew(acceptance.id)
+        key acceptance.id {
+      <Acceptance acceptance={acceptance} stops={stops}/>
+    }
   </li>
+}
+
+view Acceptance(acceptance: ShownAcceptance, stops: [Text]) {
+  for i, part in acceptance.parts key i {
+    <small>
+      "Part {i + 1}: {part.counter}, "
+      <a href="/sheets/{part.id}?version={part.version}">"version {part.version}"</a>
+    </small>
+  }
+  <small>
+    if acceptance.repair.is_needed() {
+      "Repair: {findings.additions(stops, acceptance.repair).join(", and ")}"
+    } else {
+      "The sums needed no repair."
+    }
+  </small>
 }

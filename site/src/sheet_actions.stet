@@ -7,10 +7,12 @@ import ../../share/review { Action, Standing }
 import ../../src/reviews
 import ../../src/sheets
 
-pub view SheetActions(standing: Standing, allowed: [Action]) {
+// `crew` has each part of the trip, if this sheet is one.
+pub view SheetActions(standing: Standing, crew: List<Standing>, allowed: [Action]) {
   // If the sheet changes while it's on the screen, this stops the next press and says why. It lets
   // a button through if its label is new, so "Accept" mustn't be worded to suit the figures.
   live decision = calls.deciding_on(standing)
+  live crew_decision = calls.deciding_on(crew)
   var is_returning = false
 
   action withdraw() {
@@ -28,7 +30,12 @@ pub view SheetActions(standing: Standing, allowed: [Action]) {
         <button
           class="primary"
           on.click={
-            await Server.reviews.accept(@decision.seen)
+            if crew.is_empty() {
+              await Server.reviews.accept(@decision.seen)
+            } else {
+              await Server.reviews.accept_crew(@crew_decision.seen)
+            }
+
             toasts.show("Accepted. The trip is now in the report.", kind: :success)
           }
         >
@@ -63,6 +70,9 @@ pub view SheetActions(standing: Standing, allowed: [Action]) {
         }
       >
         <h2>"Return this sheet"</h2>
+        if crew.size > 1 {
+          <p>"Only this part goes back, and the other counters won't see your reason."</p>
+        }
         if standing.status is :accepted {
           <p>"The trip will leave the report until it's accepted again."</p>
         }

@@ -2,8 +2,10 @@
 import icons { Icon }
 import ../../share/loads { Sums }
 import ../../share/repair { Repair }
+import ../../share/review { Standing }
 import ../../share/trip
-import ../../src/sheet_page { SheetPage, ShownDecision, ShownVersion }
+import ../../src/sheet_page { SheetPage, ShownCrew, ShownDecision, ShownVersion }
+import ./crew_views { CrewList, PartsTable }
 import ./findings { Additions, Faults }
 import ./history { History }
 import ./layout { Shell }
@@ -21,7 +23,8 @@ view SheetScreen(id: Text, version: Int? = none) at "/sheets/{id}" in Shell {
   live shown = @page.versions.first_where(it => it.number == version) else @latest
   live counts = loads.alone(@shown.figures.counts)
   live stops = trip.stops_along(@page.line, @page.route.direction)
-  live checked = checked_trip(@shown)
+  live crew = if @shown.number == @latest.number { @page.crew } else { none }
+  live checked = checked_trip(@shown, @crew)
   live heading = "{words.clock(@shown.figures.departure)} to {trip.destination(@page.line, @page.route.direction)}"
 
   <title>{@heading}</title>
@@ -45,15 +48,19 @@ view SheetScreen(id: Text, version: Int? = none) at "/sheets/{id}" in Shell {
     </p>
   }
   <div class="sheet">
-    <Assessment page={@page} shown={@shown} stops={@stops} checked={@checked}/>
+    <Assessment page={@page} shown={@shown} stops={@stops} crew={@crew} checked={@checked}/>
     <div class="stack figures">
       if @checked is some(CheckedTrip { sums, repair, .. }) {
         <div class="card stack">
           <Totals counts={sums} repair={repair} capacity={@page.line.capacity}/>
           <LoadChart stops={@stops} color={@page.line.color} counts={sums} repair={repair}/>
         </div>
+      }
+      if @crew is some(crew) { <PartsTable stops={@stops} parts={crew.parts}/> }
+      if @checked is some(CheckedTrip { sums, repair, .. }) {
+        if @crew is not none { <h2>"The parts added up"</h2> }
         <StopTable stops={@stops} counts={sums} repair={repair}/>
-      } else {
+      } else if @crew is none {
         <StopTable stops={@stops} counts={@counts} repair={Repair {}} has_loads={false}/>
       }
     </div>
@@ -66,11 +73,17 @@ view SheetScreen(id: Text, version: Int? = none) at "/sheets/{id}" in Shell {
 
 data CheckedTrip { sums: Sums, repair: Repair, is_accepted: Bool }
 
-// A part needn't add up by itself, so it isn't checked.
-fn checked_trip(version: ShownVersion) -> CheckedTrip? {
-  if not version.figures.part.is_alone() { return none }
+// A part needn't add up by itself, so only its crew's whole trip is checked.
+fn checked_trip(version: ShownVersion, crew: ShownCrew?) -> CheckedTrip? {
+  verdict = version.decisions.last()?.verdict
+  if not version.figures.part.is_alone() {
+    whole = try crew?.trip
+    is_accepted = verdict is some(:accepted_in_crew(_))
+    return CheckedTrip { sums: whole.counts, repair: whole.repair, is_accepted }
+  }
+
   sums = loads.alone(version.figures.counts)
-  if version.decisions.last()?.verdict is some(:accepted(accepted)) {
+  if verdict is some(:accepted(accepted)) {
     CheckedTrip { sums, repair: accepted, is_accepted: true }
   } else {
     CheckedTrip { sums, repair: repair.propose(sums), is_accepted: false }
@@ -86,19 +99,31 @@ pub view ReturnNotice(decision: ShownDecision) {
 }
 
 // Only the latest version can be decided on, so an earlier one has no buttons.
-view Assessment(page: SheetPage, shown: ShownVersion, stops: [Text], checked: CheckedTrip?) {
+view Assessment(
+  page: SheetPage,
+  shown: ShownVersion,
+  stops: [Text],
+  crew: ShownCrew?,
+  checked: CheckedTrip?,
+) {
   live is_latest = shown.number == page.standing.version
 
   <aside class="card stack">
     <div class="row">
       <h2>
-        if checked is none { "Part of a crew's count" } else { "What the check found" }
+        if shown.figures.part.is_alone() {
+          "What the check found"
+        } else {
+          "Counted by a crew of {shown.figures.part.crew_size}"
+        }
       </h2>
       if @is_latest {
         <span class="end"><StatusBadge status={page.standing.status}/></span>
       }
     </div>
+    if crew is some(parts) { <CrewList crew={parts} open_id={page.standing.id}/> }
     if checked is some(CheckedTrip { sums, repair, is_accepted }) {
+      if crew is not none { <h2>"What the check found in the sums"</h2> }
       <Faults stops={stops} counts={sums}/>
       if repair.is_needed() {
         <h2>
@@ -106,14 +131,22 @@ view Assessment(page: SheetPage, shown: ShownVersion, stops: [Text], checked: Ch
         </h2>
         <Additions stops={stops} counts={sums} repair={repair}/>
       }
-    } else {
+    } else if crew is none {
       <p class="muted">
         "A part needn't add up by itself. The crew's parts are reviewed together."
       </p>
     }
-    <SheetActions standing={page.standing} allowed={if @is_latest { page.allowed } else { [] }}/>
+    <SheetActions
+      standing={page.standing}
+      crew={standings(page)}
+      allowed={if @is_latest { page.allowed } else { [] }}
+    />
     if @is_latest { <NextStep page={page}/> }
   </aside>
+}
+
+fn standings(page: SheetPage) -> List<Standing> {
+  page.crew?.parts.map(part => part.standing) else []
 }
 
 view NextStep(page: SheetPage) {
@@ -130,12 +163,17 @@ view NextStep(page: SheetPage) {
       "You counted this trip, so someone else will review it. You can correct it until then."
     </p>
   }
+  if page.crew is not none and page.allowed.is_empty() {
+    <p class="muted">"You counted part of this trip, so only another planner can review it."</p>
+  }
   if page.allowed == [:withdraw] {
     <p class="muted">
       "This sheet has no room for another version. To change it, withdraw it and hand in a new one."
     </p>
   }
-  if not page.allowed.has(:accept) and page.next_to_review is some(id) {
+  if not page.allowed.has(:accept)
+      and page.next_to_review is some(id)
+      and not standings(page).any(part => part.id == id) {
     <a class="button primary" href="/sheets/{id}">
       "Review the next sheet"<Icon name={icons.arrow_right}/>
     </a>

@@ -1,0 +1,183 @@
+// What a part's screen shows a planner, compared with answers that were worked out by hand.
+import test_tabs { BrowserTab, css, wait }
+import server/scenarios { becomes_true }
+import ./main { play }
+import ./tram { Tram, back_doors, front_doors, part }
+
+with scenarios, test_tabs
+
+fn rows(tab: BrowserTab, table: Str, columns: Int) -> List<Text> {
+  tab.texts(css("{table} tbody td")).chunks(columns).map(row => row.join("|"))
+}
+
+const parts_table = ".parts"
+const sums_table = ".figures > :not(.parts)"
+
+// The pause lets the page catch up, and keeps a press from being taken for half of a double click.
+fn press(tab: BrowserTab, button: Str) {
+  wait(15s)
+  tab.click(button)
+}
+
+fn send_back(tab: BrowserTab, reason: Str) {
+  tab.click("Return to counter")
+  tab.type("What should the counter look at?", reason)
+  tab.click("Return it")
+}
+
+test "either part shows both, with their sums and one repair, and one press accepts them" {
+  play(() => {
+    tram = Tram()
+    (anns, bos) = tram.hand_in_both()
+    tab = tram.pat.open_tab("/sheets/{each(anns, bos)}")
+    expect tab.texts(css(".parts th")) == ["Stop", "Part 1: ann", "Part 2: bo"]
+    expect rows(tab, parts_table, 3)
+      == ["A|6 / 0|0 / 0", "B|1 / 0|0 / 9", "C|0 / 2|5 / 0", "D|0 / 1|0 / 1"]
+    expect rows(tab, sums_table, 5) == ["A|6|0|6|6", "B|+2 1|9|−2|0", "C|5|2|1|3", "D|0|+1 2|−1|0"]
+    expect tab.texts(css(".findings li")) == [
+      "The load drops to −2 at B.",
+      "In all, 1 more got off than got on.",
+      "2 missed boardings at B",
+      "1 missed exit at D",
+    ]
+    expect tab.texts(css(".marker")) == ["+2 on", "+1 off"] and tab.is_visible("Proposed repair")
+
+    tab.click("Accept")
+    expect tram.status(anns) is :accepted and tram.status(bos) is :accepted
+    expect tab.is_visible("Accepted repair") and not tab.is_visible("Another sheet")
+    tab.click("Report")
+    expect tab.texts(css(".headline")) == ["A → B"]
+  })
+}
+
+test "nothing that a counter is sent has the other part, the sums or the repair" {
+  play(() => {
+    tram = Tram()
+    (anns, bos) = tram.hand_in_both()
+    tram.correct(tram.ann, anns, part(1, 2, [(1_234, 0)] + front_doors[1..]))
+    if each(true, false) { tram.accept([anns, bos]) }
+    tab = tram.bo.open_tab("/")
+    tab.click(css(".row-link"))
+    expect rows(tab, sums_table, 3) == ["A|0|0", "B|0|9", "C|5|0", "D|0|1"]
+    for secret in ["\"ann\"", anns, ":1234", "missed_o"] {
+      expect not tab.received_text().contains(secret)
+    }
+  })
+}
+
+test "Accept is stopped each time that another part changes or is replaced" {
+  play(() => {
+    tram = Tram()
+    (anns, bos) = tram.hand_in_both()
+    tab = tram.pat.open_tab("/sheets/{anns}")
+    tram.correct(tram.bo, bos, part(2, 2, [(0, 0), (0, 3), (5, 0), (0, 1)]))
+    tram.correct(tram.bo, bos, part(2, 2, back_doors))
+    press(tab, "Accept")
+    expect tab.has_text(css("body"), "changed since") and tram.status(anns) is :waiting
+
+    tram.withdraw(tram.bo, bos)
+    if each(true, false) {
+      expect becomes_true(15s, () => tab.is_visible("Part 2 is missing."))
+    }
+
+    cys = tram.hand_in(tram.cy, part(2, 2, back_doors))
+    press(tab, "Accept")
+    expect tram.status(anns) is :waiting
+    press(tab, "Accept")
+    expect [anns, bos, cys].map(id => tram.status(id)) == [:accepted, :withdrawn, :accepted]
+  })
+}
+
+test "a change that overtakes Accept stops it, and the planner is told which part it was" {
+  play(() => {
+    tram = Tram()
+    (anns, bos) = tram.hand_in_both()
+    tab = tram.pat.open_tab("/sheets/{anns}")
+    tab.set_network(:late_request(2s))
+    tab.click("Accept")
+    tram.withdraw(tram.bo, bos)
+    expect becomes_true(10s, () => tab.has_text(css("body"), "Part 2 has been withdrawn since"))
+  })
+}
+
+test "a missing or doubled part is named, and there's no repair or Accept until that's settled" {
+  play(() => {
+    tram = Tram()
+    anns = tram.hand_in(tram.ann, part(1, 2, front_doors))
+    bos = tram.hand_in(tram.bo, part(2, 3, back_doors))
+    tab = tram.pat.open_tab("/sheets/{anns}")
+    expect tab.is_visible("Part 2 is missing.") and rows(tab, parts_table, 2)[0] == "A|6 / 0"
+    expect tab.count(css(".findings, .profile")) == 0 and not tab.is_visible("Accept")
+
+    tram.correct(tram.bo, bos, part(2, 2, back_doors))
+    _ = tram.hand_in(tram.cy, part(2, 2, front_doors))
+    tab.reload()
+    expect tab.is_visible("Part 2 is doubled, with 2 sheets waiting.")
+    expect rows(tab, parts_table, 4)[1] == "B|1 / 0|0 / 9|1 / 0"
+    expect tab.count(css(".findings, .profile")) == 0 and not tab.is_visible("Accept")
+    expect not tab.is_visible("Review the next sheet")
+
+    tab.click(css("a", text: "Part 2: cy"))
+    send_back(tab, "Bo counted those doors.")
+    tab.click("Review the next sheet")
+    tab.click("Accept")
+    expect tram.status(anns) is :accepted and tram.status(bos) is :accepted
+  })
+}
+
+test "a reopened part's counter isn't told why, and planners still see the first acceptance" {
+  play(() => {
+    tram = Tram()
+    (anns, bos) = tram.hand_in_both()
+    tram.accept([anns, bos])
+    pat = tram.pat.open_tab("/sheets/{bos}")
+    send_back(pat, "Check B")
+    expect tram.bo.open_tab("/sheets/{bos}").is_visible("pat returned this sheet: Check B")
+
+    ann = tram.ann.open_tab("/")
+    expect not ann.is_visible("Show returned sheets")
+    ann.click(css(".row-link"))
+    expect ann.is_visible("Waiting") and not ann.received_text().contains("Check B")
+    expect ann.texts(css(".history p"))
+      == ["pat reopened the trip", "pat accepted it", "ann handed in the original"]
+    expect ann.texts(css(".history small")) == ["This part went back to waiting, as it was."]
+
+    tram.correct(tram.bo, bos, part(2, 2, [(0, 0), (0, 3), (2, 0), (0, 3)]))
+    pat.visit("/sheets/{anns}")
+    pat.click("Accept")
+    expect pat.texts(css(".history small")) == [
+      "Part 1: ann, version 1",
+      "Part 2: bo, version 2",
+      "The sums needed no repair.",
+      "This part went back to waiting, as it was.",
+      "Part 1: ann, version 1",
+      "Part 2: bo, version 1",
+      "Repair: 2 missed boardings at B, and 1 missed exit at D",
+    ]
+    pat.click(css(".history a[href='/sheets/{bos}?version=1']"))
+    expect rows(pat, sums_table, 3)[1] == "B|0|9" and pat.count(css(".findings")) == 0
+  })
+}
+
+test "a planner with a part sees the trip, and is told why they can't review it" {
+  play(() => {
+    tram = Tram()
+    anns = tram.hand_in(tram.ann, part(1, 2, front_doors))
+    _ = tram.hand_in(tram.pat, part(2, 2, back_doors))
+    tab = tram.pat.open_tab("/sheets/{anns}")
+    expect tab.has_text(css("aside"), "You counted part of this trip")
+    expect not tab.is_visible("Accept") and not tab.is_visible("Return to counter")
+  })
+}
+
+test "a crew of eight's sums and repair pass 2,000" {
+  play(() => {
+    tram = Tram()
+    full: [(Int, Int)] = [(2_000, 0), (0, 0), (0, 0), (0, 0)]
+    ids = List.filled_by(8, i => tram.hand_in(tram.cy, part(i + 1, 8, full)))
+    tab = tram.pat.open_tab("/sheets/{ids[5]}")
+    expect tab.is_visible("16,000 missed exits at D") and tab.count(css(".parts th")) == 9
+    tab.click("Accept")
+    expect tram.report() == (1, [16_000, 16_000, 16_000])
+  })
+}

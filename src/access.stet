@@ -5,8 +5,9 @@ import server/backend { User }
 import server/private_rows { Private }
 import ../share/line { Line }
 import ../share/review { Action, Status, max_versions }
+import ./crews
 import ./roles { Role }
-import ./sheet { CrewAcceptance, Sheet, TripKey }
+import ./sheet { CrewAcceptance, CrewKey, Sheet, TripKey }
 import ./state { State }
 
 // Everyone who is signed in may see every line.
@@ -101,11 +102,18 @@ pub fn each_sheet(db: State, user: User, visit: fn(VisibleSheet)) {
   }
 }
 
-// Returns the id of the sheet that has waited longest, of those that this user may review.
+// Returns the id of the sheet that has waited longest, of those that this user may review. A trip
+// with a missing part isn't ready for that.
 pub fn next_to_review(db: State, user: User) -> Text? {
   if not is_planner(user) { return none }
+  var skipped = Set<CrewKey>()
   for row in db.sheets.all_by(it => it.waiting_since) {
-    if row.value().owner != user.id { return row.key() }
+    stored = row.value()
+    waiting = open(user, stored) else never
+    if stored.owner == user.id or skipped.has(waiting.crew_key()) { continue }
+    roll = crews.roll(db, user, waiting) else return row.key()
+    if not roll.has_missing_part() and not is_in_crew(db, user, waiting) { return row.key() }
+    skipped.add(waiting.crew_key())
   }
 
   none

@@ -29,6 +29,8 @@ pub fn Roll.complete(self) -> List<Text>? {
   if @parts.all(ids => ids.size == 1) { @parts.map(ids => ids[0]) } else { none }
 }
 
+pub fn Roll.has_missing_part(self) -> Bool { @parts.any(ids => ids.is_empty()) }
+
 // Has a sentence for each part that's missing or doubled.
 pub fn Roll.gaps(self) -> List<Text> {
   var found = List<Text>()
@@ -57,6 +59,9 @@ pub fn trip_of(db: State, user: User, part: Sheet) -> Trip? {
     return Trip { counts: accepted.sums, repair: accepted.repair }
   }
 
+  // This saves reading all of a trip's sheets when a part has been handed in many times over.
+  waiting = db.sheets.count_by(it => it.waiting_crew, part.crew_key())
+  if waiting != part.figures().part.crew_size { return none }
   sums = sums_of(db, user, try (try roll(db, user, part)).complete())
   Trip { repair: repair.propose(sums), counts: sums }
 }

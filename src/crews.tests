@@ -223,3 +223,24 @@ test "a planner with a part can neither accept the trip nor return any of it, an
     expect tram.status(anns) is :returned and tram.status(pats) is :waiting
   })
 }
+
+test "the next sheet to review isn't in a trip with a missing part, or with the planner's own" {
+  play(() => {
+    (tram, admin) = (Tram(), signed_in("admin"))
+    anns = tram.hand_in(tram.ann, part(1, 2, front_doors))
+    bos = tram.hand_in(tram.bo, part(2, 3, back_doors))
+    for _ in 0..2 { _ = tram.hand_in(tram.cy, part(3, 3, back_doors)) }
+    with_pat = tram.hand_in(tram.cy, part(1, 2, front_doors, departure: "09:00"))
+    _ = tram.hand_in(tram.pat, part(2, 2, back_doors, departure: "09:00"))
+    expect tram.team.page(anns).next_to_review is none
+    expect admin.send(Server.sheet_page.get(anns)).next_to_review == with_pat
+
+    single = tram.hand_in(tram.cy, part(1, 1, front_doors))
+    expect tram.team.page(anns).next_to_review == single
+
+    // A doubled part is for a planner to settle.
+    tram.correct(tram.bo, bos, part(2, 2, back_doors))
+    if each(true, false) { _ = tram.hand_in(tram.cy, part(2, 2, back_doors)) }
+    expect tram.team.page(single).next_to_review == anns
+  })
+}

@@ -5,13 +5,15 @@ import time
 import extra/data_table { Query, ServerPage }
 import server/backend { User }
 import ../share/line { Color }
-import ../share/loads { Sums }
+import ../share/loads
 import ../share/repair { Repair }
 import ../share/review { Status }
 import ../share/trip { Part, Route }
 import ./access { VisibleSheet }
 import ./account
-import ./sheet { Sheet }
+import ./crews
+import ./crowding { Trip }
+import ./sheet { CrewKey, Sheet }
 import ./state { State }
 
 // All the sheets, or those with one status.
@@ -26,7 +28,8 @@ table Pile.holds(self, status: Status) -> Bool {
   _           | _          => false
 }
 
-// A part has no loads or repair of its own.
+// A part has no loads or repair of its own. A planner gets its trip's, or `is_incomplete` if that's
+// waiting with a part missing or doubled.
 pub data SheetRow {
   id: Text,
   line: Text,
@@ -39,6 +42,7 @@ pub data SheetRow {
   status: Status,
   loads: List<Int>,
   repair: Repair?,
+  is_incomplete: Bool,
 }
 
 pub SheetRow is fields.Fields
@@ -57,7 +61,7 @@ data Entry {
   id: Text,
   date: time.Date,
   departure: time.TimeOfDay,
-  repair_size: Int,
+  repair_size: Int,  // This is only worked out if the list is sorted by it.
   names: Frozen<SortNames>,
 }
 
@@ -66,11 +70,12 @@ data SortNames { tram: Text, counter: Text }
 // Unless they ask for another pile, a planner gets the sheets that are waiting.
 export query list(user: User, db: State, asked: Pile?, query: Query) -> SheetList {
   pile = asked else if access.is_planner(user) { :waiting } else { :everything }
-  words = query.search_words()
+  (words, order) = (query.search_words(), query.order("-date"))
   var entries = List<Entry>(), statuses = List<Status>(), returned_to_me = 0
 
   // The search is only tried once for each route and counter.
   var searched = Map<(Route, Text), Frozen<SortNames>?>()
+  var crew_repairs = Map<(CrewKey, Status), Int>()
   access.each_sheet(db, user, visible => {
     status = visible.sheet.status()
     statuses.push(status)
@@ -79,10 +84,17 @@ export query list(user: User, db: State, asked: Pile?, query: Query) -> SheetLis
 
     key = (visible.sheet.route, visible.counter_id)
     if not searched.has(key) { searched[key] = names_if_found(db, visible, words) }
-    if searched[key] is some(names) { entries.push(entry_for(visible, names)) }
+    names = searched[key] else return
+    size = if order.field == "repair" {
+      repair_size(db, user, visible.sheet, edit crew_repairs)
+    } else {
+      0
+    }
+
+    entries.push(entry_for(visible, size, names))
   })
 
-  sort(edit entries, query.order("-date"))
+  sort(edit entries, order)
   found = query.page_of(entries)
   rows = found.rows.map(entry => row_for(db, user, entry.id))
   page = ServerPage { rows, total: found.total, query: found.query }
@@ -99,22 +111,29 @@ fn names_if_found(db: State, visible: VisibleSheet, words: [Text]) -> Frozen<Sor
   Frozen.of(SortNames { tram: text_search.fold(tram), counter: text_search.fold(counter) })
 }
 
-fn entry_for(visible: VisibleSheet, names: Frozen<SortNames>) -> Entry {
+fn entry_for(visible: VisibleSheet, repair_size: Int, names: Frozen<SortNames>) -> Entry {
   figures = visible.sheet.figures()
-  proposed = sums_for(visible.sheet).map(sums => repair.propose(sums)) else Repair {}
-  Entry {
-    id: visible.id,
-    date: figures.date,
-    departure: figures.departure,
-    repair_size: proposed.missed_ons + proposed.missed_offs,
-    names,
-  }
+  Entry { id: visible.id, date: figures.date, departure: figures.departure, repair_size, names }
+}
+
+// `known` has the crews that have been added up, so that it isn't done again for each part.
+fn repair_size(
+  db: State,
+  user: User,
+  sheet: Sheet,
+  edit known: Map<(CrewKey, Status), Int>,
+) -> Int {
+  key = (sheet.crew_key(), sheet.status())
+  if known.get(key) is some(size) { return size }
+  size = trip_for(db, user, sheet).map(it => it.repair.missed_ons + it.repair.missed_offs) else 0
+  if not sheet.figures().part.is_alone() { known[key] = size }
+  size
 }
 
 fn row_for(db: State, user: User, id: Str) -> SheetRow {
   (counter_id, sheet) = access.sheet(db, user, id)
   (line, figures) = (access.line_of(db, sheet), sheet.figures())
-  sums = sums_for(sheet)
+  whole = trip_for(db, user, sheet)
   SheetRow {
     id,
     line: line.title(),
@@ -125,13 +144,16 @@ fn row_for(db: State, user: User, id: Str) -> SheetRow {
     counter: account.name_of(db, counter_id),
     part: figures.part,
     status: sheet.status(),
-    loads: sums.map(it => loads.loads(it)) else [],
-    repair: sums.map(it => repair.propose(it)),
+    loads: whole.map(it => loads.loads(it.counts)) else [],
+    repair: whole?.repair,
+    is_incomplete: access.is_planner(user) and sheet.status() is :waiting and whole is none,
   }
 }
 
-fn sums_for(sheet: Sheet) -> Sums? {
-  if sheet.figures().part.is_alone() { loads.alone(sheet.figures().counts) } else { none }
+fn trip_for(db: State, user: User, sheet: Sheet) -> Trip? {
+  if not sheet.figures().part.is_alone() { return crews.trip_of(db, user, sheet) }
+  sums = loads.alone(sheet.figures().counts)
+  Trip { repair: repair.propose(sums), counts: sums }
 }
 
 // Sheets that tie stay in the order of their trips.

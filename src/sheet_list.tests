@@ -7,6 +7,7 @@ import ./lines { LineDetails }
 import ./main { play }
 import ./sheets
 import ./team { Team, balanced, faulty, figures, green_line }
+import ./tram { Tram, back_doors, front_doors, part }
 
 with scenarios, test_tabs
 
@@ -109,6 +110,50 @@ test "sorting by tram puts a route's sheets together" {
     tab.click("Tram")
     expect tab.texts(css(".row-link"))
       == ["Green to Airport", "Green to Airport", "Green to Harbor"]
+  })
+}
+
+test "a part's row has its trip's repair for a planner, and sorts by it" {
+  play(() => {
+    tram = Tram()
+    (anns, bos) = tram.hand_in_both()
+    _ = tram.hand_in(tram.cy, part(1, 1, [(1, 0), (0, 0), (0, 0), (0, 0)], departure: "09:00"))
+    _ = tram.hand_in(tram.bo, part(2, 3, back_doors, departure: "10:00"))
+    tram.send_back(tram.hand_in(tram.cy, part(1, 2, front_doors)))
+    status = each("Waiting", "Accepted")
+    if status == "Accepted" { tram.accept([anns, bos]) }
+
+    tab = tram.pat.open_tab("/?pile=everything&sort=repair")
+    expect rows(tab, 6) == [
+      "Blue to D Part 1 of 2|Mon, Jan 4, 2027, 08:00|cy|||Returned",
+      "Blue to D Part 2 of 3|Mon, Jan 4, 2027, 10:00|bo||Incomplete|Waiting",
+      "Blue to D|Mon, Jan 4, 2027, 09:00|cy||+1 off|Waiting",
+      "Blue to D Part 1 of 2|Mon, Jan 4, 2027, 08:00|ann||+2 on +1 off|{status}",
+      "Blue to D Part 2 of 2|Mon, Jan 4, 2027, 08:00|bo||+2 on +1 off|{status}",
+    ]
+    expect tab.count(css("svg[aria-label='From -2 to 6 aboard']")) == 2
+
+    // Bo's order would give the repair away.
+    expect rows(tram.bo.open_tab("/?sort=repair"), 5) == [
+      "Blue to D Part 2 of 2|Mon, Jan 4, 2027, 08:00|||{status}",
+      "Blue to D Part 2 of 3|Mon, Jan 4, 2027, 10:00|||Waiting",
+    ]
+  })
+}
+
+test "a doubled trip is incomplete, and so is a late part beside its accepted trip" {
+  play(() => {
+    tram = Tram()
+    (anns, bos) = tram.hand_in_both()
+    is_late = each(true, false)
+    if is_late { tram.accept([anns, bos]) }
+    _ = tram.hand_in(tram.cy, part(2, 2, back_doors))
+    expect tram.pat.open_tab("/?pile=everything&sort=repair").texts(css("tbody td:nth-child(5)"))
+      == if is_late {
+        ["Incomplete", "+2 on +1 off", "+2 on +1 off"]
+      } else {
+        ["Incomplete", "Incomplete", "Incomplete"]
+      }
   })
 }
 

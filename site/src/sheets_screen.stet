@@ -119,7 +119,11 @@ view Cell(row: SheetRow, field: Str) {
     "date" => "{words.day(row.date)}, {words.clock(row.departure)}"
     "counter" => "{row.counter}"
     "loads" => if not row.loads.is_empty() { <Sparkline counted={row.loads}/> }
-    "repair" => if row.repair is some(repair) { <RepairSize repair={repair}/> }
+    "repair" => if row.repair is some(repair) {
+      <RepairSize repair={repair}/>
+    } else if row.is_incomplete {
+      <span class="muted">"Incomplete"</span>
+    }
     else => <StatusBadge status={row.status}/>
   }
 }

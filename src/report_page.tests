@@ -51,7 +51,7 @@ test "a route shows its loads on each stretch and through the day" {
     expect tab.has_text(css(".periods li:first-child"), "07:00–09:59, 2 trips")
 
     // The scale runs from 50 down to 0, in the 180 pixels below y = 50.
-    expect tab.texts(css("text.figure")) == ["5", "6", "17", "5"]
+    expect tab.texts(css("text.figure")) == ["5.0", "5.7", "17.0", "4.7"]
     expect tab.attribute(css("rect.busiest[x^='40.']"), "y")?.to_float()?.round() == 169.0
     expect tab.attribute(css("rect.fullest[x^='40.']"), "y")?.to_float()?.round() == 79.0
     expect tab.attribute(css("line.capacity"), "y1")?.to_float() == 86.0

@@ -2,14 +2,24 @@
 import ../../share/line { Line }
 import ../../src/crowding { Crowding }
 import ./profile { Bar, BarLabel, Profile, Scale }
+import ./words
 
 pub view CrowdingChart(stops: [Text], line: Line, crowding: Crowding) {
   live scale = Scale.covering(crowding.stretches.map(stretch => stretch.highest))
+  live averages =
+    crowding.stretches.map(stretch => words.average(stretch.total, crowding.trip_count))
+  live figure_size = @averages.map(text => text.size).max() else 0
 
   // Drawing a capacity that's far above the loads would flatten them.
   live shows_capacity = line.capacity <= @scale.high
 
-  <Profile stops={stops} color={line.color} scale={@scale} label="The average load on each stretch">
+  <Profile
+    stops={stops}
+    color={line.color}
+    scale={@scale}
+    label="The average load on each stretch"
+    figure_size={@figure_size}
+  >
     for at, stretch in crowding.stretches key at {
       average = F64(stretch.total) / F64(crowding.trip_count)
       <Bar
@@ -28,8 +38,13 @@ pub view CrowdingChart(stops: [Text], line: Line, crowding: Crowding) {
         from={0.0}
         to={average}
       />
-      <BarLabel class="figure" stop={at} stop_count={stops.size} y={@scale.y(average) - 6.0}>
-        {average.round().to_fixed(0)}
+      <BarLabel
+        class="figure"
+        stop={at}
+        stop_count={stops.size}
+        y={label_y(@scale.y(average), @scale.y(F64(stretch.highest)))}
+      >
+        {@averages[at]}
       </BarLabel>
     }
     if @shows_capacity {
@@ -43,4 +58,10 @@ pub view CrowdingChart(stops: [Text], line: Line, crowding: Crowding) {
     <li class="counted">"Average load"</li>
     <li class="fullest">"Fullest trip"</li>
   </ul>
+}
+
+// A label goes just above its average's bar, inside the pale one. If that has no room for it, it
+// goes above both, so that the pale bar's edge doesn't cross it.
+fn label_y(average_y: F64, fullest_y: F64) -> F64 {
+  if average_y - fullest_y >= 22.0 { average_y - 6.0 } else { fullest_y - 6.0 }
 }

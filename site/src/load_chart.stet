@@ -9,9 +9,16 @@ pub view LoadChart(stops: [Text], color: Color, counts: Sums, repair: Repair = R
   live counted = loads.loads(counts)
   live repaired = repair.loads(counts)
   live scale = Scale.covering(@counted + @repaired)
+  live figure_size = (@counted + @repaired).map(load => "{load.abs()}".size).max() else 0
   live last = counts.size - 1
 
-  <Profile stops={stops} color={color} scale={@scale} label="The load after each stop">
+  <Profile
+    stops={stops}
+    color={color}
+    scale={@scale}
+    label="The load after each stop"
+    figure_size={@figure_size}
+  >
     for stop, load in @counted key stop {
       // After the last stop there's no stretch to repair, and anyone who's aboard is a fault.
       <Column

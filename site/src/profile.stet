@@ -1,6 +1,7 @@
 // The frame that both charts share: a scale of people, and the line's stops along the bottom.
 // Positions across are percentages and positions down are pixels, so the text keeps its size at any
 // width.
+import icons { Icon }
 import ../../share/line { Color }
 import ./line_views { paint }
 import ./words
@@ -42,25 +43,38 @@ pub fn Scale.rules(self) -> List<Int> {
 // Each stop has a column, which starts at that stop. A whole `position` is the stop itself.
 pub fn across(position: F64, stop_count: Int) -> F64 { 100.0 * position / F64(stop_count) }
 
-pub view Profile(stops: [Text], color: Color, scale: Scale, label: Str, children: view()) {
-  live longest_name = stops.map(stop => shortened(stop).char_count()).max() else 0
-  live least_column_width = if scale.high > 100 { 25 } else { 20 }
+// A figure is at most this many pixels wide for each of its characters.
+const character_width = 8
 
-  <div class="profile" tabindex="0" role="group" aria-label="Chart">
-    <svg
-      role="img"
-      aria-label={label}
-      height={292 + @longest_name * 5}
-      style.min-width="{stops.size * @least_column_width}px"
-    >
-      for load in scale.rules() {
-        y = scale.y(F64(load))
-        <line class="rule" class.zero={load == 0} x1="0" x2="100%" y1={y} y2={y}/>
-        <text class="tick" x="-8" y={y + 4.0}>{words.signed(load)}</text>
-      }
-      children()
-      <Track stops={stops} color={color}/>
-    </svg>
+// `figure_size` is how many characters a column has to have room for.
+pub view Profile(
+  stops: [Text],
+  color: Color,
+  scale: Scale,
+  label: Str,
+  figure_size: Int,
+  children: view(),
+) {
+  live longest_name = stops.map(stop => shortened(stop).char_count()).max() else 0
+  live least_width = stops.size * max(20, figure_size * character_width + 1)
+  live longest_tick = scale.rules().map(load => words.signed(load).char_count()).max() else 0
+  live scale_width = (max(@longest_tick, 3) + 1) * character_width
+
+  <div class="frame" style.--least-width="{@least_width}px" style.--scale-width="{@scale_width}px">
+    <p class="scrolls" aria-hidden="true">
+      <span>"Scroll sideways for all {stops.size} stops"<Icon name={icons.move_horizontal}/></span>
+    </p>
+    <div class="profile" tabindex="0" role="group" aria-label="Chart">
+      <svg role="img" aria-label={label} height={292 + @longest_name * 5}>
+        for load in scale.rules() {
+          y = scale.y(F64(load))
+          <line class="rule" class.zero={load == 0} x1="0" x2="100%" y1={y} y2={y}/>
+          <text class="tick" x="-8" y={y + 4.0}>{words.signed(load)}</text>
+        }
+        children()
+        <Track stops={stops} color={color}/>
+      </svg>
+    </div>
   </div>
 }
 

@@ -2,7 +2,8 @@
 """Runs a large survey through the built server, and checks the report against its own sums.
 
 It has the longest line with the largest figures, and TRIPS ordinary trips on a line of 30 stops.
-Last come enough trips on the longest line to make a download too large for one request's memory.
+Then come enough trips on the longest line to make a download too large for one request's memory,
+and last the largest crew with the largest figures.
 """
 import csv
 import datetime
@@ -55,6 +56,22 @@ def download_during_a_change(planner, counter):
         return (begun + file.read()).decode()
 
 
+def check_largest_crew(planner, counter):
+    stops = "\n".join(f"Stop {i}" for i in range(200))
+    details = dict(name="Crowded", color="red", capacity=2000, stops=stops, is_retired=False)
+    route = dict(line_id=planner.call("lines/add", details=details), direction="outbound")
+    figures = dict(date="2020-01-01", departure="08:00:00", counts=[dict(ons=2000, offs=0)] * 200)
+    for number in range(1, 9):
+        part = dict(number=number, crew_size=8)
+        sheet_id = counter.call("sheets/hand_in", route=route, figures=dict(figures, part=part))
+
+    crew = timed("largest crew", lambda: planner.call("sheet_page/get", id=sheet_id))["crew"]
+    assert crew["trip"]["repair"]["missed_offs"] == 3_200_000
+    planner.call("reviews/accept_crew", seen=[part["standing"] for part in crew["parts"]])
+    busiest = planner.call("report/routes", covering={})[0]["crowding"]
+    assert [it["total"] for it in busiest["stretches"]] == list(range(16_000, 3_200_000, 16_000))
+
+
 def check(planner):
     counter = invite(planner, "Ann")
 
@@ -79,6 +96,8 @@ def check(planner):
     for row in csv.reader(longer[len(rows) :]):
         downloaded[int(row[4]) - 1] += int(row[10])
     assert downloaded == wide_totals + [0]
+
+    check_largest_crew(planner, counter)
 
 
 run(check)

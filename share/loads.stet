@@ -19,10 +19,14 @@ pub data Sum { ons: CrewPeople = 0, offs: CrewPeople = 0 }
 
 pub type Sums = List<Sum> where 2 <= it.size <= max_stops
 
+pub spec fn as_sums(counts: [Count]) -> [Sum] {
+  counts.map(count => Sum { ons: count.ons, offs: count.offs })
+}
+
 // The sums for a tram that one person counted.
 pub fn alone(counts: Counts) -> Sums {
-  claim result.size == counts.size
-  claim every stop, sum in result { (sum.ons, sum.offs) == (counts[stop].ons, counts[stop].offs) }
+  claim result == as_sums(counts)
+  claim never panics
 
   counts.map(count => Sum { ons: count.ons, offs: count.offs })
 }

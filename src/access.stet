@@ -8,6 +8,7 @@ import ../share/review { Action, Status, max_versions }
 import ./crews
 import ./roles { Role }
 import ./sheet { CrewAcceptance, CrewKey, Sheet, TripKey }
+import ./sheet_rules { are_crewmates }
 import ./state { State }
 
 // Everyone who is signed in may see every line.
@@ -63,19 +64,39 @@ pub fn acceptance(db: State, user: User, id: Str) -> CrewAcceptance? {
   try open_acceptance(user, stored)
 }
 
+pub spec fn is_crewmate(db: State, part: Sheet, id: Str) -> Bool {
+  saved(db, id) is some(other) and are_crewmates(part, other)
+}
+
+pub spec fn has_part(db: State, user_id: Str, part: Sheet) -> Bool {
+  any id: Text {
+    is_crewmate(db, part, id) and db.sheets.row(id)?.owner == user_id
+  }
+}
+
+pub spec fn are_distinct(ids: [Text]) -> Bool {
+  every i in 0..ids.size {
+    every earlier in 0..i { ids[earlier] != ids[i] }
+  }
+}
+
 // The ids of the parts in this part's trip, its own among them. A single sheet has none, and nor
 // has a part that's returned or withdrawn. Only a planner may learn of the others.
 pub fn crew_ids(db: State, user: User, part: Sheet) -> List<Text> {
-  if not is_planner(user) or part.figures().part.is_alone() { return [] }
-  match part.status() {
-    :waiting => db.sheets.all_with_key(it => it.waiting_crew, part.crew_key()).keys()
-    :accepted => db.sheets.all_with_key(it => it.accepted_trip, part.trip_key()).keys()
-    :returned | :withdrawn => []
+  claim every id: Text {
+    result.has(id) == (user.role >= Role.planner.rank() and is_crewmate(db, part, id))
   }
+
+  claim are_distinct(result)
+
+  if not is_planner(user) { return [] }
+  db.sheets.all_with_key(it => it.crew, part.crew_key()).keys()
 }
 
 // Whether this planner counted any of the parts in this part's trip.
 fn is_in_crew(db: State, user: User, part: Sheet) -> Bool {
+  claim result == (user.role >= Role.planner.rank() and has_part(db, user.id, part))
+
   crew_ids(db, user, part).any(id => db.sheets.get(id)?.owner == user.id)
 }
 
@@ -138,6 +159,9 @@ pub fn sheet(db: State, user: User, id: Str) -> (Text, Sheet) {
 
 // The same, for an id that this user has just been given from the saved rows.
 pub fn listed_sheet(db: State, user: User, id: Str) -> (Text, Sheet) {
+  claim saved(db, id) is some(sheet) and identical(result.1, sheet)
+  claim db.sheets.row(id)?.owner == result.0
+
   found = find_sheet(db, user, id) else panic("a sheet is never removed")
   (found.counter_id, found.sheet)
 }

@@ -1,22 +1,45 @@
 // Finds the parts that make up a crew's trip.
 import server/backend { User }
-import ../share/loads { Sums }
+import ../share/loads { Sum, Sums }
 import ../share/repair
 import ./access
 import ./crowding { Trip }
 import ./roles { Role }
 import ./sheet { Sheet }
+import ./sheet_rules { latest_figures }
 import ./state { State }
 
 // The ids of a trip's sheets, for each of its parts in turn.
 pub data Roll { parts: List<List<Text>> }
 
+pub spec fn fills(db: State, part: Sheet, number: Int, id: Str) -> Bool {
+  access.is_crewmate(db, part, id)
+    and access.saved(db, id) is some(other)
+    and latest_figures(other).part.number == number
+}
+
 // Returns none if the sheet is in no crew's trip, or the user is a counter.
 pub fn roll(db: State, user: User, part: Sheet) -> Roll? {
+  claim (result is not none)
+    == (user.role >= Role.planner.rank() and any id: Text { access.is_crewmate(db, part, id) })
+  claim if result is some(found) {
+    found.parts.size == latest_figures(part).part.crew_size and every i, listed in found.parts {
+      access.are_distinct(listed)
+        and every id: Text { listed.has(id) == fills(db, part, i + 1, id) }
+    }
+  }
+
   ids = access.crew_ids(db, user, part)
   if ids.is_empty() { return none }
   var parts = List.filled(part.figures().part.crew_size, List<Text>())
-  for id in take ids {
+  for done, id in ids {
+    invariant parts.size == latest_figures(part).part.crew_size
+    invariant every i, listed in parts {
+      access.are_distinct(listed) and every other_id: Text {
+        listed.has(other_id) == (ids[..done].has(other_id) and fills(db, part, i + 1, other_id))
+      }
+    }
+
     (_, other) = access.listed_sheet(db, user, id)
     parts[other.figures().part.number - 1].push(id)
   }
@@ -44,8 +67,15 @@ pub fn Roll.gaps(self) -> List<Text> {
   found
 }
 
+// Each stop's sums are those of these sheets' latest figures.
+pub spec fn are_sums_of(sums: [Sum], db: State, ids: [Text]) -> Bool {
+  loads.are_sums_of(sums, ids.map(id => latest_figures(access.saved(db, id) else never).counts))
+}
+
 // Takes a complete trip's parts.
 pub fn sums_of(db: State, user: User, ids: [Text]) -> Sums {
+  claim are_sums_of(result, db, ids)
+
   loads.add_up(ids.map(id => access.listed_sheet(db, user, id).1.figures().counts))
 }
 
@@ -60,8 +90,8 @@ pub fn trip_of(db: State, user: User, part: Sheet) -> Trip? {
   }
 
   // This saves reading all of a trip's sheets when a part has been handed in many times over.
-  waiting = db.sheets.count_by(it => it.waiting_crew, part.crew_key())
-  if waiting != part.figures().part.crew_size { return none }
+  sheet_count = db.sheets.count_by(it => it.crew, part.crew_key())
+  if sheet_count != part.figures().part.crew_size { return none }
   sums = sums_of(db, user, try (try roll(db, user, part)).complete())
   Trip { repair: repair.propose(sums), counts: sums }
 }

@@ -4,7 +4,7 @@ import server/backend { Tx, User }
 import server/private_rows { Private }
 import ../share/loads
 import ../share/repair
-import ../share/review { Reason, Standing }
+import ../share/review { Reason, Standing, Verdict }
 import ./access
 import ./crews
 import ./roles { Role }
@@ -65,6 +65,31 @@ export mutation accept(user: User, edit db: State, edit tx: Tx, seen: Seen<Stand
 
 // `seen` has each of the trip's parts, in order.
 export mutation accept_crew(user: User, edit db: State, edit tx: Tx, seen: Seen<List<Standing>>) {
+  claim succeeds == may_accept_crew(old db, user, seen.value)
+
+  // Every part is accepted at the version that the planner saw, and no other sheet changes. What's
+  // saved for them is the sum of those versions, with the proposed repair.
+  claim if succeeds {
+    access.saved(db, seen.value[0].id)?.decisions.last()?.verdict
+        is some(:accepted_in_crew(crew_id))
+      and decides_only(
+        old db,
+        db,
+        seen.value.map(it => it.id),
+        :accepted_in_crew(crew_id),
+        tx.user_id,
+        tx.now,
+      )
+      and access.saved_acceptance(db, crew_id) is some(crew)
+      and crew.parts.size == seen.value.size
+      and (every i, it in seen.value {
+        crew.parts[i] == SheetVersion { id: it.id, version: it.version }
+      })
+      and crews.are_sums_of(crew.sums, old db, seen.value.map(it => it.id))
+      and crew.repair == repair.propose(crew.sums)
+      and repair.is_possible(crew.sums, crew.repair)
+  }
+
   check_crew(db, user, seen.value)
   ids = seen.value.map(standing => standing.id)
   sums = crews.sums_of(db, user, ids)
@@ -72,20 +97,39 @@ export mutation accept_crew(user: User, edit db: State, edit tx: Tx, seen: Seen<
   acceptance_id = tx.new_id()
   acceptance = CrewAcceptance { parts, repair: repair.propose(sums), sums }
   db.crew_acceptances.insert(acceptance_id, Private(tx.user_id, acceptance))
-  for id in ids {
-    var (counter_id, part) = access.listed_sheet(db, user, id)
-    part.decide(:accepted_in_crew(acceptance_id), tx.user_id, tx.now)
-    db.sheets.put(id, Private(counter_id, part))
-  }
+  decide_each(edit db, user, ids, :accepted_in_crew(acceptance_id), tx.user_id, tx.now)
+}
+
+// A planner who counted none of it saw one waiting sheet for each part, as each is now. No other is
+// waiting for any of those parts, and the trip hasn't been counted already.
+spec fn may_accept_crew(db: State, user: User, seen: [Standing]) -> Bool {
+  user.role >= Role.planner.rank()
+    and seen.size > 0
+    and access.saved(db, seen[0].id) is some(first)
+    and seen.size == latest_figures(first).part.crew_size
+    and (every standing in seen { may_accept_part(db, user, standing) })
+    and (every i, standing in seen {
+      every id: Text { crews.fills(db, first, i + 1, id) == (id == standing.id) }
+    })
+    and not is_counted(db, first)
+}
+
+spec fn may_accept_part(db: State, user: User, seen: Standing) -> Bool {
+  access.saved(db, seen.id) is some(part)
+    and user.role >= Role.planner.rank()
+    and db.sheets.row(seen.id)?.owner != user.id
+    and not access.has_part(db, user.id, part)
+    and is_as_seen(part, seen)
+    and status_of(part) is :waiting
 }
 
 fn check_crew(db: State, user: User, seen: [Standing]) {
-  for standing in seen {
-    check_part_unchanged(standing, access.sheet(db, user, standing.id).1)
-    _ = access.sheet_to(:accept, db, user, standing.id)
-  }
+  claim succeeds == may_accept_crew(db, user, seen)
+  claim if succeeds { access.are_distinct(seen.map(standing => standing.id)) }
 
-  (_, first) = access.sheet(db, user, seen.first()?.id else "")
+  for standing in seen { check_part(db, user, standing) }
+  first_id = seen.first()?.id else fail calls.not_found("There's no such trip.")
+  (_, first) = access.listed_sheet(db, user, first_id)
   roll = crews.roll(db, user, first) else fail calls.invalid("This sheet isn't part of a crew.")
   ids = roll.complete() else fail calls.invalid(roll.gaps().join(" "))
   Seen.of(seen.map(standing => standing.id)).check_unchanged(
@@ -95,7 +139,10 @@ fn check_crew(db: State, user: User, seen: [Standing]) {
   check_not_counted(db, first)
 }
 
-fn check_part_unchanged(seen: Standing, part: Sheet) {
+fn check_part(db: State, user: User, seen: Standing) {
+  claim succeeds == may_accept_part(db, user, seen)
+
+  (_, part) = access.sheet(db, user, seen.id)
   now = part.standing(seen.id)
   deed = if seen.version != now.version or now.status is :waiting {
     "changed"
@@ -107,6 +154,54 @@ fn check_part_unchanged(seen: Standing, part: Sheet) {
     now,
     message: "Part {part.figures().part.number} has been {deed} since you saw the trip. Look again, and then decide.",
   )
+  _ = access.sheet_to(:accept, db, user, seen.id)
+}
+
+// Each of these sheets has this decision added, about its latest version, and no other changes.
+spec fn decides_only(
+  before: State,
+  after: State,
+  ids: [Text],
+  verdict: Verdict,
+  by_id: Str,
+  at: Moment,
+) -> Bool {
+  every id: Text {
+    if ids.has(id) {
+      decides(before, after, id, verdict, by_id, at)
+    } else {
+      identical(after.sheets.row(id), before.sheets.row(id))
+    }
+  }
+}
+
+spec fn decides(
+  before: State,
+  after: State,
+  id: Str,
+  verdict: Verdict,
+  by_id: Str,
+  at: Moment,
+) -> Bool {
+  access.saved(before, id) is some(was)
+    and access.saved(after, id) is some(now)
+    and after.sheets.row(id)?.owner == before.sheets.row(id)?.owner
+    and adds_decision(was, now, Decision { version: was.versions.size, verdict, by_id, at })
+}
+
+fn decide_each(edit db: State, user: User, ids: [Text], verdict: Verdict, by_id: Str, at: Moment) {
+  proved require access.are_distinct(ids)
+  claim decides_only(old db, db, ids, verdict, by_id, at)
+  claim identical(db, State { ..old db, sheets: db.sheets })
+
+  for done, id in ids {
+    invariant decides_only(old db, db, ids[..done], verdict, by_id, at)
+    invariant identical(db, State { ..old db, sheets: db.sheets })
+
+    var (counter_id, sheet) = access.listed_sheet(db, user, id)
+    sheet.decide(verdict, by_id, at)
+    db.sheets.put(id, Private(counter_id, sheet))
+  }
 }
 
 // This also takes back an acceptance, so that the trip leaves the report. A crew's other parts then
@@ -118,15 +213,17 @@ export mutation send_back(
   seen: Seen<Standing>,
   reason: Reason,
 ) {
-  // It goes through just when another planner saw the sheet as it is, and it's waiting or accepted.
+  // It goes through just when a planner who counted none of its trip saw the sheet as it is, and
+  // it's waiting or accepted.
   claim succeeds
     == (access.saved(old db, seen.value.id) is some(was)
       and user.role >= Role.planner.rank()
       and (old db).sheets.row(seen.value.id)?.owner != user.id
+      and not access.has_part(old db, user.id, was)
       and is_as_seen(was, seen.value)
       and status_of(was) is :waiting | :accepted)
 
-  // The version that they saw is returned with their reason, and no other sheet changes.
+  // The version that they saw is returned with their reason.
   claim if succeeds {
     access.saved(old db, seen.value.id) is some(was)
       and access.saved(db, seen.value.id) is some(now)
@@ -138,18 +235,25 @@ export mutation send_back(
       })
   }
 
-  claim db.sheets.differs_only_at(old db.sheets, seen.value.id)
+  // If it was an accepted part, the rest of its crew is reopened. No other sheet changes.
+  claim if fails { identical(db, old db) }
+  claim if succeeds and access.saved(old db, seen.value.id) is some(was) {
+    every other_id: Text {
+      other_id == seen.value.id
+        or if status_of(was) is :accepted and access.is_crewmate(old db, was, other_id) {
+          decides(old db, db, other_id, :reopened, tx.user_id, tx.now)
+        } else {
+          identical(db.sheets.row(other_id), (old db).sheets.row(other_id))
+        }
+    }
+  }
 
   id = seen.value.id
   var (counter_id, sheet) = access.sheet_to(:send_back, db, user, id)
   check_unchanged(seen, sheet)
   if sheet.status() is :accepted {
-    for other_id in access.crew_ids(db, user, sheet) {
-      if other_id == id { continue }
-      var (other_counter_id, other) = access.listed_sheet(db, user, other_id)
-      other.decide(:reopened, tx.user_id, tx.now)
-      db.sheets.put(other_id, Private(other_counter_id, other))
-    }
+    others = access.crew_ids(db, user, sheet).filter(other_id => other_id != id)
+    decide_each(edit db, user, others, :reopened, tx.user_id, tx.now)
   }
 
   sheet.decide(:returned(reason), tx.user_id, tx.now)

@@ -65,10 +65,12 @@ pub fn Sheet.trip_key(self) -> TripKey {
   (@route.line_id, Int(@route.direction), figures.date, figures.departure.ms_since_midnight())
 }
 
-// Waiting parts with the same key make one trip.
-pub type CrewKey = (TripKey, Int)
+// Parts with the same key make one trip, if they're waiting or accepted.
+pub type CrewKey = (TripKey, Int, Int)
 
-pub fn Sheet.crew_key(self) -> CrewKey { (@trip_key(), Int(@figures().part.crew_size)) }
+pub fn Sheet.crew_key(self) -> CrewKey {
+  (@trip_key(), Int(@figures().part.crew_size), Int(@status()))
+}
 
 pub data SheetVersion { id: Text, version: Int }
 

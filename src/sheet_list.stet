@@ -75,7 +75,7 @@ export query list(user: User, db: State, asked: Pile?, query: Query) -> SheetLis
 
   // The search is only tried once for each route and counter.
   var searched = Map<(Route, Text), Frozen<SortNames>?>()
-  var crew_repairs = Map<(CrewKey, Status), Int>()
+  var crew_repairs = Map<CrewKey, Int>()
   access.each_sheet(db, user, visible => {
     status = visible.sheet.status()
     statuses.push(status)
@@ -117,13 +117,8 @@ fn entry_for(visible: VisibleSheet, repair_size: Int, names: Frozen<SortNames>) 
 }
 
 // `known` has the crews that have been added up, so that it isn't done again for each part.
-fn repair_size(
-  db: State,
-  user: User,
-  sheet: Sheet,
-  edit known: Map<(CrewKey, Status), Int>,
-) -> Int {
-  key = (sheet.crew_key(), sheet.status())
+fn repair_size(db: State, user: User, sheet: Sheet, edit known: Map<CrewKey, Int>) -> Int {
+  key = sheet.crew_key()
   if known.get(key) is some(size) { return size }
   size = trip_for(db, user, sheet).map(it => it.repair.missed_ons + it.repair.missed_offs) else 0
   if not sheet.figures().part.is_alone() { known[key] = size }

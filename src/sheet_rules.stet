@@ -45,6 +45,14 @@ pub fn are_same_trip(a: Sheet, b: Sheet) -> Bool {
     and latest_figures(a).departure == latest_figures(b).departure
 }
 
+// `part` is in a crew's trip, and `other` is in the same one.
+pub spec fn are_crewmates(part: Sheet, other: Sheet) -> Bool {
+  status_of(part) is :waiting | :accepted
+    and status_of(other) == status_of(part)
+    and are_same_trip(part, other)
+    and latest_figures(other).part.crew_size == latest_figures(part).part.crew_size > 1
+}
+
 // No sheet is removed, and all that was on one is still there, as it was.
 pub fn keep_history(before: State, after: State) -> Bool {
   after.sheets.all_changes(before.sheets, (_, old_row, new_row) => {
@@ -156,7 +164,8 @@ fn begins_with<T: Equal>(items: [T], start: [T]) -> Bool {
   start.size <= items.size and items[..start.size] == start
 }
 
-// The claim in main.stet stops anything but `State.rules` from reaching this.
+// The claim in main.stet stops anything but `State.rules` and `State.invariants` from reaching
+// this.
 pub fn inside<T>(stored: Private<T>) -> read T {
   from stored
 

@@ -18,7 +18,7 @@ pub type UserName = Text
 pub data SheetIndexes {
   counter: store.Index<Text>,
   waiting_since: store.Index<Moment>,
-  waiting_crew: store.Index<CrewKey>,
+  crew: store.Index<CrewKey>,
   accepted_trip: store.Index<TripKey>,
   counted_trip: store.Index<TripKey>,
 }
@@ -28,9 +28,9 @@ pub SheetIndexes is store.Indexes<Text, Private<Sheet>> {
     @counter.add(stored.owner)
     saved = stored.read_for_index(@accepted_trip)
     part = saved.figures().part
-    if saved.status() is :waiting {
-      @waiting_since.add(saved.latest().handed_in_at)
-      if not part.is_alone() { @waiting_crew.add(saved.crew_key()) }
+    if saved.status() is :waiting { @waiting_since.add(saved.latest().handed_in_at) }
+    if saved.status() is :waiting | :accepted and not part.is_alone() {
+      @crew.add(saved.crew_key())
     }
 
     if saved.status() is :accepted {
@@ -195,7 +195,16 @@ pub State is saved_state.Stored {
       "a crew's acceptance is never changed or removed",
       after.crew_acceptances.all_old_rows(before.crew_acceptances, _ => false),
     )
-    proved require if sound_sheets.is_valid(before) and checks.have_passed() {
+    checks.guard_rule(
+      "an accepted crew's trip is possible, and fits its parts",
+      sound_sheets.accepted_crews_are_sound(before, after),
+    )
+
+    // This repeats those tests at a start, in a way that the prover can follow. It doesn't find
+    // that `have_passed` includes this one, so the line below names it too.
+    all_pass = before.sheets.size() > 0 or sound_sheets.all_are_sound(after)
+    checks.guard_rule("all of the saved sheets are sound", all_pass)
+    proved require if sound_sheets.is_valid(before) and checks.have_passed() and all_pass {
       sound_sheets.is_valid(after)
     }
   }

@@ -307,7 +307,7 @@ test "a release only starts if each accepted crew's trip fits its line and is po
   ] {
     var found = waiting_crew()
     accept_crew(edit found, crew)
-    expect sound_sheets.changed_sheets_are_sound(State {}, found) == starts
+    expect sound_sheets.accepted_crews_are_sound(State {}, found) == starts
   }
 }
 

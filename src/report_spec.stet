@@ -20,7 +20,7 @@ spec fn trip_of(db: State, id: Text, covering: Survey, route: Route) -> (Period,
   if not covering.covers(figures.date, figures.departure) { return none }
   period = survey.period_of(figures.departure)
   match (try sheet.decisions.last()).verdict {
-    :accepted(repair) => (period, Trip { counts: loads.alone(figures.counts), repair })
+    :accepted(repair) => (period, Trip { counts: loads.as_sums(figures.counts), repair })
     :accepted_in_crew(acceptance_id) if figures.part.number == 1 => {
       crew = try access.saved_acceptance(db, acceptance_id)
       (period, Trip { counts: crew.sums, repair: crew.repair })

@@ -1,6 +1,6 @@
 # Ons and Offs
 
-Passenger counters hand in stop-by-stop tram counts. The app draws the load along each trip, notices when it goes below zero or doesn't end there, and proposes a small repair beside the counter's own figures. A planner accepts the repair or returns the sheet, and sees the busiest stretch across accepted trips. NOTES.md has the rules.
+Passenger counters hand in stop-by-stop tram counts. The app draws the load along each trip, notices when it goes below zero or doesn't end there, and proposes a small repair beside the counter's own figures. A planner accepts the repair or returns the sheet, and sees the busiest stretch across accepted trips. A crew of up to 8 can share one tram's doors, and their parts are added up, repaired and accepted as one trip. NOTES.md has the rules.
 
 ## First steps
 You need Node 22.15 or later, and no mail server. You'll play two people, since nobody reviews their own sheet.
@@ -17,6 +17,8 @@ You need Node 22.15 or later, and no mail server. You'll play two people, since 
 7. Press **Count a trip**, and then **To C**. Enter a time, 2 on at A, 5 off at B and 1 off at C, and press **Hand in**.
 8. In the admin's window, open **Sheets** and then Cy's sheet. It proposes 4 missed boardings at B. Press **Accept**, and the trip is in the **Report**.
 
+To try a crew, hand in two sheets for one time, with **People counting** set to 2 and a different **Your part** on each. The admin then sees both on either sheet, and one **Accept** covers them.
+
 To work on the code, start it with `SMTP=log SITE_URL=http://127.0.0.1:8081 stet run --watch`, and open that address. Without those settings, an invitation's link opens a blank page under `--watch`.
 
 ## Who gets an account
@@ -27,22 +29,24 @@ To open joining, set `anyone_may_join` to true in share/joining.stet, and remove
 ## What's proved
 | For every input | Where |
 |-|-|
-| A repaired trip never carries fewer than zero people and ends empty. No other way of adding people takes fewer boardings. They go where the load first fails, and counts that add up are left alone. | share/repair.stet |
+| A repaired trip never carries fewer than zero people and ends empty. No other way of adding people takes fewer boardings. They go where the load first fails, and counts that add up are left alone. That goes for a crew's sums too. | share/repair.stet |
 | In the rows that a sheet's table and the download are made from, each stop's counted and added people lead from the load before to the repaired load beside them. | `Repair.stops` |
 | A new sheet or a correction is saved with the figures that the counter sent. New figures get a new version number, and wait for review. | src/sheets.stet |
 | A correction only goes through if it gives the number of times that its sheet has been returned or withdrawn, and one that's refused saves nothing. The form is sent each of those, with its reason. That it shows them before it counts them is only tested. | src/sheets.stet, src/sheet_page.stet |
 | No mutation can change or remove an earlier version or decision, or change an accepted sheet's figures. Only a sheet's counter adds figures to it or withdraws it, and no sheet grows past 100 versions. | `State.rules` |
-| Only a waiting sheet is accepted, and the repair that's saved is the proposed one. Only a planner other than its counter accepts or returns a sheet. | `State.rules` |
-| Accept, Return and Withdraw only act on the version and status that the caller saw, and on no other sheet. Accept refuses a trip that's already counted. | src/reviews.stet, src/sheets.stet |
+| Only a waiting sheet is accepted, and the repair that's saved on a single sheet is the proposed one. A part never gets one of its own. Only a planner other than its counter accepts or returns a sheet. | `State.rules` |
+| Accept, Return and Withdraw only act on the version and status that the caller saw, and on no sheet outside its crew. Accept refuses a trip that's already counted, from a single sheet or a crew. | src/reviews.stet, src/sheets.stet |
+| A crew is accepted just when a planner who counted none of it saw the one waiting sheet for each part, as each still is. All of those are then accepted, and what's saved for them is their versions, their stop-by-stop sums and the proposed repair. | `accept_crew` in src/reviews.stet |
+| Returning an accepted part reopens each of the others at the version that it had, with no reason attached. Returning any other sheet changes just that one. A planner with a part in the trip is refused. | `send_back` in src/reviews.stet |
 | Handing in, correcting, withdrawing, accepting and returning aren't refused when NOTES.md allows them. | the same two |
-| Each route's report is made from the repaired loads of all its accepted trips that the filters cover, and no others. That goes for each stretch's total, highest load and share from repairs, for the busiest stretches, and for each time of day. | src/report.stet, src/crowding.stet, share/survey.stet |
+| Each route's report is made from the repaired loads of all its accepted trips that the filters cover, and no others. A crew adds its accepted sums once, by its part 1. That goes for each stretch's total, highest load and share from repairs, for the busiest stretches, and for each time of day. | src/report.stet, src/crowding.stet, share/survey.stet |
 | Routes are listed by their busiest stretch's average, and just those that tie for the highest are called the busiest. Every trip in the report is possible. | src/report.stet, src/report_spec.stet |
-| Each trip that's picked for the download is an accepted sheet's latest version, with the repair that was accepted, and the figures that are read for it are that version's. | src/download.stet |
+| Each trip that's picked for the download is an accepted sheet's latest version, with the repair that was accepted, and the figures that are read for it are that version's, or its crew's accepted sums. | src/download.stet |
 | An outbound trip's stops are the line's as they're listed, and an inbound one's are those in reverse. | share/trip.stet |
 | While joining is closed, a request to join fails before it can make an account or ask for a code to be mailed. | src/account.stet |
 | A counter's rank is below a planner's, and a planner's below an admin's. | src/roles.stet |
 | Only a planner changes a line. Its number of stops never changes, and no single edit takes a name from one position and gives it, spelled the same, to another. | `State.rules`, share/line.stet |
-| The one function through which a query can look inside a sheet opens it just for its counter and for planners. A sheet's screen is sent every version's figures as they were saved, with its own line and direction, and points a counter to nobody else's sheet. | src/access.stet, src/main.stet, src/sheet_page.stet |
+| The one function through which a query can look inside a sheet opens it just for its counter and for planners. A sheet's screen is sent every version's figures as they were saved, with its own line and direction, and points a counter to nobody else's sheet. A crew's sums and repair only open for planners, and a counter's screen is sent neither those nor the other parts. | src/access.stet, src/main.stet, src/sheet_page.stet |
 
 The rules have their own definitions of a sheet's status and of a moved stop, and the code's are proved equal to them.
 
@@ -50,32 +54,38 @@ The rules have their own definitions of a sheet's status and of a moved stop, an
 - **Stops can be reordered if they're reworded too.** A, B, C can become A, C Street, B Street. Sheets keep their figures by position, so those are then shown under the wrong names.
 - **A line's replacement is another line.** A trip that's accepted on both is in the download twice.
 - **`State.rules` can't tell what someone saw.** That's proved of Accept, Return, Withdraw and corrections themselves, so a new way to accept or correct, such as "Accept all", needs the same claims.
+- **That a crew's parts stay together is proved of Accept and Return,** and only checked for any other mutation, as below. The report and the download rely on it, since they go by part 1.
 - **They end at what the server returns,** and cover calls that don't panic or run out of memory. They assume that Stet's store and accounts work as documented, and for the report, that only planners reach an export that takes `Staff`.
 - **A sheet that another release saved may have over 100 versions.** It can be reviewed, but not corrected.
 - **`State.rules` is about this release's changes.** Sheets that another release saved are only checked, as below. Two of the sentences above rely on that check: that a correction waits for review, and that the report's trips are possible.
 
 ## What's checked as it runs
 - That no trip is counted twice, whichever mutation tries it. A unique index checks every change.
+- That an accepted crew is the sum of exactly one sheet for each part, with the proposed repair, that its parts are accepted and reopened all together, and that its acceptance is never changed or removed.
 - That a stop's earlier names are kept, and that none of them moves to another position, in any number of edits or in different capitals. Names that were replaced before this check was added aren't known.
 - That no line takes a title that another is shown under. Two retired lines that already share one keep it until either is edited.
 - That only a planner sets someone else's name.
-- That every saved version fits its line, every decision is about a version that exists, and every accepted repair makes its trip possible. No mutation can break that, and a release won't start on another's rows if they do (`State.invariants`).
+- That every saved version fits its line, every decision is about a version that exists, and every accepted repair makes its trip possible, a crew's included. No mutation can break that, and a release won't start on another's rows if they do (`State.invariants`).
 
 ## What's only tested
 - What each refusal says, and that a line is saved as it was typed.
 - That a line's two directions have different names.
 - The list of sheets, which is compared with a plain one, and which sheet is next to review.
-- That the list, the report and the download fit in a request's memory.
+- What a planner is shown of a crew: its parts, which are missing or doubled, the proposed sums and repair, and its earlier acceptances.
+- That the list, the report and the download fit in a request's memory. For parts, only slow/large_list.py tests that.
 - That the download has every accepted trip and nothing else, with each number in the right column.
-- That a counter can't tell what other sheets exist, or what was decided about them.
+- That a counter can't tell what other sheets exist, or what was decided about them, and that their list gives nothing of their crew away. They are told when their own trip is accepted or reopened.
+- That a survey and an unfinished count from before there were crews still open as they were.
 - That the app ships with joining closed, and that only a planner can invite. Signing in, and giving out roles.
 - Races and crashes. src/model.tests also compares the server with a plain list, over long mixes of fresh and stale calls.
-- All of the page, including its averages and that it sends the version that it showed. Scenes read back its figures and charts, and try stale screens, races, lost replies and crashes. That a stopped correction's reason is in sight on a phone takes a real browser, so run `stet test --browser src/correcting.tests` after changing that form.
+- All of the page, including its averages and that it sends the version that it showed. Scenes read back its figures and charts, and try stale screens, races, lost replies and crashes. That a stopped correction's reason is in sight on a phone takes a real browser, so run `stet test --browser src/correcting.tests` after changing that form. So does the charts' layout, which is in src/charts.tests.
 
 Run `stet prove --thorough`, and then `stet test --thorough --scripts`.
 
 ## How large it can get
 **The largest survey that has been tried is 160,000 sheets of 200 stops,** by slow/large_list.py, which the gate doesn't run. On our machine the list then opened in about 0.3 s, in every pile and order, and with a search. With all of them accepted, the report took 0.3 s, and the download was complete. The list and the report read every sheet, so they slow down in proportion.
+
+The same holds when the sheets are parts, as with `CREW=2` or `CREW=8`, though sorting waiting parts by repair takes up to 1 s. A planner's sheet also opens more slowly for each incomplete trip that "Review the next sheet" has to skip, by 0.05 s for 20,000. A part's screen has every sheet that's waiting for its trip, so the server took 3 s over one part that had been handed in 30,000 times.
 
 Stet's store takes 100,000 changes a day from one account, and refuses any more until some are a day old.
 
@@ -90,6 +100,8 @@ The page uses Stet's look, data tables, tabs, dialogs, toasts, drafts and icons.
 Stet has no part for charts, so they're SVG.
 
 ## Putting it online
+Once a part has been handed in, a release from before there were crews won't start on the data, so take a backup before you upgrade. A page that's open during that upgrade has to be reloaded before it can hand in or review.
+
 Stet's pages are experimental, and `stet doc KNOWN.pages` lists their known bugs.
 
 For a hosting service, run `stet release --verify --target x86_64-linux-gnu` and then `stet deploy docker`, which adds a Dockerfile and out/backup. Ship everything in out/, and give it these settings. `stet doc DEPLOY BACKUPS` has the rest.

@@ -1,8 +1,8 @@
 # Notes
 
 ## Open questions
-- **May a planner who counted a part see the rest of that trip?** The ticket says that a part's counter never sees the other parts, and that a planner who opens a part does. Today they see it, since planners see every sheet, but they can't accept or return any of it.
-- **Does a planner's late part bar them from returning the crew that was accepted?** Today it doesn't, since a late part "changes nothing in the accepted trip". Nor does a part of theirs that has been returned or withdrawn bar them from its trip.
+- **Should a routine trip that the planner can't accept be marked?** Nobody accepts their own count, and no trip is counted twice, so the button leaves out a trip that the planner counted any of, and one that's already in the report. Today those rows still say "Routine", since they meet the ticket's three tests, and the confirmation says that they're left out.
+- **If a page has two routine counts of the same trip, which should the button accept?** Only one can be. Today it's the one that's higher on the page, and the confirmation names its counter. The other keeps waiting.
 
 ## Rules that always hold
 ### Who may do what
@@ -30,20 +30,27 @@
 - Only a planner can accept or return a sheet, and never their own. So a team whose only planner also counts needs a second one.
 - An accepted sheet can't be changed until a planner returns it.
 - No trip is counted twice: of the sheets with the same line, direction, date and departure time, only one single sheet or one crew can be accepted at a time.
-- Every version of a sheet has figures for each stop of its line.
+- Every version of a sheet has figures for each stop of its line. A release refuses to start on saved sheets that don't.
 - No sheet grows past 100 versions. After that it can still be reviewed, and to change it, its counter withdraws it and hands in another.
 
 ### Crews
 - A sheet is one part of a crew of 1 to 8. A crew of 1 is a single sheet, as is every sheet and unfinished count from before there were crews. The rest of these rules are for larger crews.
 - A part has no load warnings or repair of its own.
 - A counter sees their own part's figures, status and history, and never the other parts, the sums, the trip's repair or the reason why another part was returned.
+- A planner sees the whole trip, even if they counted a part of it.
 - Waiting parts with the same line, direction, date, departure minute and crew size make one trip. It's complete when each part number has exactly one waiting sheet, and only then can it be accepted.
 - An accepted crew's trip is the sum of exactly one sheet for each part, each as the planner saw it. The sums get one repair, by the rules above, and may pass 2,000.
 - A crew's parts are accepted all together or not at all. A late part waits, and changes nothing in the accepted trip.
-- A planner with a part in a trip can neither accept it nor return any of it.
+- A planner with a part in a trip can neither accept it nor return any of it. A part of theirs that's returned or withdrawn doesn't bar them from its trip, and a late one doesn't bar them from returning the crew that was accepted.
 - Returning a part of an accepted trip takes the whole trip out of the report. Its other parts wait again at the same version, and their history says that the trip was reopened. That isn't a return of theirs, so it stops no correction.
 - A crew's acceptance is never changed or removed. Planners see each one, with its repair and the versions that it covered.
 - The report and the download have an accepted crew as one trip, with the sums as its counted figures.
+
+### Routine trips
+- A waiting trip is routine if its repair isn't large or it needs none, no repaired load is above the tram's capacity, and it has no note from its counter. A crew's trip is judged by its sums, and has to be complete, with no note on any part.
+- Only a routine trip is ever accepted from the list, and only by a planner. It has to be routine when they confirm, and all the rules for accepting a sheet or a crew still hold.
+- A trip that's accepted from the list has the same repair, history, report and download as if it had been accepted singly, and can be returned in the same way.
+- Only a planner is told which trips are routine.
 
 ### Lines and the report
 - Only a planner can add or change a line, and no line is ever removed.
@@ -61,7 +68,7 @@
 - If a sheet has been returned or withdrawn since its counter opened Correct, their next press saves nothing, and the form says what happened, with each planner's reason. That holds even if they've since handed it in again on another device. The press after that goes through, changed or not, unless it has been returned or withdrawn yet again. Figures that another device has changed also stop a press, and where both have changed a field, they choose which to keep.
 - The form for a correction also shows a return or a withdrawal that still stands just above its button.
 - Returning a sheet needs a reason. Returning an accepted one takes its trip out of the report.
-- A repair is called large if it adds more than a tenth to the ons and offs that were counted. That's only a warning, as is a load above the tram's capacity.
+- A repair is called large if it adds more than a tenth to the ons and offs that were counted. On a sheet's own screen that's only a warning, as is a load above the tram's capacity.
 - While counting or correcting, Enter moves to the next field. Only the button hands a sheet in.
 - A tally button leaves a figure that can't be read as it is, and goes to its field.
 - A count is offered the date on which it was begun, by the counter's own clock, however long the page has been open.
@@ -70,6 +77,9 @@
 - The crew's size and the part are kept with an unfinished count, and can be corrected like the time. Each new count starts as a crew of 1. One person may hand in several parts.
 - A part that's returned or withdrawn is in no trip, so a planner who opens it sees just its own figures and history.
 - In a planner's list, a part shows and sorts by its trip's load and repair. Without a repair it sorts as needing none, and if it's waiting it says "Incomplete", whether a part is missing or doubled. In a counter's list, a part has none of those.
+- A planner's list marks the rows of routine trips on any tab. Only the latest version's note counts, and a note of nothing but spaces is no note.
+- The Waiting tab's button covers the routine trips on the page that's showing, under its search and order. A crew is one trip, and any of its rows brings in all of it. With none to accept, there's no button.
+- The confirmation lists the trips as they were when the button was pressed, and takes in no later ones. A trip that has since changed, been decided on or stopped being routine is left as it is, and the rest are accepted. The planner is told how many were, and how many weren't.
 - A chart that's too wide for its screen says that it scrolls. The report's chart gives each average to one decimal place, as its headline does.
 - A line has 2 to 200 stops, and the way back has the same ones in reverse. A count is from 0 to 2,000.
 - A direction is named by its last stop. A loop's also names the first stop at which the two directions part, or says "outbound" or "inbound" if they never do.

@@ -65,7 +65,7 @@ The rules have their own definitions of a sheet's status and of a moved stop, an
 - That a stop's earlier names are kept, and that none of them moves to another position, in any number of edits or in different capitals. Names that were replaced before this check was added aren't known.
 - That no line takes a title that another is shown under. Two retired lines that already share one keep it until either is edited.
 - That only a planner sets someone else's name.
-- That every saved version fits its line, every decision is about a version that exists, and every accepted repair makes its trip possible, a crew's included. No mutation can break that, and a release won't start on another's rows if they do (`State.invariants`).
+- That every saved version fits its line, every decision is about a version that exists, and every accepted repair makes its trip possible, a crew's included. No mutation can break that, and a release won't start on another's rows if they do (`State.invariants`). It's proved that those checks are enough for any saved rows, and test/unsound_survey.py tests that a start really runs them.
 
 ## What's only tested
 - What each refusal says, and that a line is saved as it was typed.

@@ -200,11 +200,13 @@ pub State is saved_state.Stored {
       sound_sheets.accepted_crews_are_sound(before, after),
     )
 
-    // This repeats those tests at a start, in a way that the prover can follow. It doesn't find
-    // that `have_passed` includes this one, so the line below names it too.
-    all_pass = before.sheets.size() > 0 or sound_sheets.all_are_sound(after)
-    checks.guard_rule("all of the saved sheets are sound", all_pass)
-    proved require if sound_sheets.is_valid(before) and checks.have_passed() and all_pass {
+    // This repeats those tests at a start, in a way that the prover can follow. It can't if the
+    // `if` is written as an `or` inside the guard.
+    if before.sheets.size() == 0 {
+      checks.guard_rule("all of the saved sheets are sound", sound_sheets.all_are_sound(after))
+    }
+
+    proved require if sound_sheets.is_valid(before) and checks.have_passed() {
       sound_sheets.is_valid(after)
     }
   }

@@ -165,6 +165,8 @@ test "a planner with a part sees the trip, and is told why they can't review it"
     anns = tram.hand_in(tram.ann, part(1, 2, front_doors))
     _ = tram.hand_in(tram.pat, part(2, 2, back_doors))
     tab = tram.pat.open_tab("/sheets/{anns}")
+    expect tab.texts(css(".crew a")) == ["Part 1: ann", "Part 2: pat"]
+    expect tab.is_visible("2 missed boardings at B") and tab.is_visible("The parts added up")
     expect tab.has_text(css("aside"), "You counted part of this trip")
     expect not tab.is_visible("Accept") and not tab.is_visible("Return to counter")
   })

@@ -224,6 +224,24 @@ test "a planner with a part can neither accept the trip nor return any of it, an
   })
 }
 
+test "a planner isn't barred by a part of theirs that's returned, withdrawn or late" {
+  play(() => {
+    (tram, admin) = (Tram(), signed_in("admin"))
+    (anns, bos) = tram.hand_in_both()
+    pats = tram.hand_in(tram.pat, part(2, 2, back_doors))
+    if each(true, false) {
+      tram.withdraw(tram.pat, pats)
+    } else {
+      admin.send(Server.reviews.send_back(tram.team.seen(pats), "Why?"))
+    }
+
+    tram.accept([anns, bos])
+    _ = tram.hand_in(tram.pat, part(2, 2, back_doors))
+    tram.send_back(bos)
+    expect tram.status(anns) is :waiting and tram.status(bos) is :returned
+  })
+}
+
 test "the next sheet to review isn't in a trip with a missing part, or with the planner's own" {
   play(() => {
     (tram, admin) = (Tram(), signed_in("admin"))

@@ -67,6 +67,14 @@ pub fn Roll.gaps(self) -> List<Text> {
   found
 }
 
+// The ids of this part's trip, in order, if it's complete. A counter gets none.
+pub fn complete_parts(db: State, user: User, part: Sheet) -> List<Text>? {
+  // This saves reading all of a trip's sheets when a part has been handed in many times over.
+  sheet_count = db.sheets.count_by(it => it.crew, part.crew_key())
+  if sheet_count != part.figures().part.crew_size { return none }
+  (try roll(db, user, part)).complete()
+}
+
 // Each stop's sums are those of these sheets' latest figures.
 pub spec fn are_sums_of(sums: [Sum], db: State, ids: [Text]) -> Bool {
   loads.are_sums_of(sums, ids.map(id => latest_figures(access.saved(db, id) else never).counts))
@@ -89,9 +97,6 @@ pub fn trip_of(db: State, user: User, part: Sheet) -> Trip? {
     return Trip { counts: accepted.sums, repair: accepted.repair }
   }
 
-  // This saves reading all of a trip's sheets when a part has been handed in many times over.
-  sheet_count = db.sheets.count_by(it => it.crew, part.crew_key())
-  if sheet_count != part.figures().part.crew_size { return none }
-  sums = sums_of(db, user, try (try roll(db, user, part)).complete())
+  sums = sums_of(db, user, try complete_parts(db, user, part))
   Trip { repair: repair.propose(sums), counts: sums }
 }

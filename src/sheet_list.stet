@@ -13,6 +13,7 @@ import ./access { VisibleSheet }
 import ./account
 import ./crews
 import ./crowding { Trip }
+import ./routine
 import ./sheet { CrewKey, Sheet }
 import ./state { State }
 
@@ -29,7 +30,7 @@ table Pile.holds(self, status: Status) -> Bool {
 }
 
 // A part has no loads or repair of its own. A planner gets its trip's, or `is_incomplete` if that's
-// waiting with a part missing or doubled.
+// waiting with a part missing or doubled. Only a planner is told that a trip `is_routine`.
 pub data SheetRow {
   id: Text,
   line: Text,
@@ -43,6 +44,7 @@ pub data SheetRow {
   loads: List<Int>,
   repair: Repair?,
   is_incomplete: Bool,
+  is_routine: Bool,
 }
 
 pub SheetRow is fields.Fields
@@ -142,6 +144,7 @@ fn row_for(db: State, user: User, id: Str) -> SheetRow {
     loads: whole.map(it => loads.loads(it.counts)) else [],
     repair: whole?.repair,
     is_incomplete: access.is_planner(user) and sheet.status() is :waiting and whole is none,
+    is_routine: routine.trip_of(db, user, id) is not none,
   }
 }
 

@@ -32,7 +32,7 @@ test "a planner starts at the waiting sheets, and can sort and search them" {
     tab = busy_team().pat.open_tab("/")
     expect tab.texts(css("[role=tab]"))
       == ["All 5", "Waiting 2", "Returned 1", "Accepted 1", "Withdrawn 1"]
-    bos = "Green to Harbor|Mon, Mar 1, 2027, 08:00|bo||None needed|Waiting"
+    bos = "Green to Harbor|Mon, Mar 1, 2027, 08:00|bo||None needed|Waiting Routine"
     anns = "Green to Airport|Mon, Mar 1, 2027, 07:00|ann||+3 on +5 off|Waiting"
     expect rows(tab, 6) == [bos, anns]
     expect tab.count(css("rect[fill='var(--destructive)']")) == 3

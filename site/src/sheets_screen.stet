@@ -124,7 +124,10 @@ view Cell(row: SheetRow, field: Str) {
     } else if row.is_incomplete {
       <span class="muted">"Incomplete"</span>
     }
-    else => <StatusBadge status={row.status}/>
+    else => {
+      <StatusBadge status={row.status}/>
+      if row.is_routine { " " <span class="badge success routine">"Routine"</span> }
+    }
   }
 }
 

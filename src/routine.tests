@@ -1,0 +1,93 @@
+// Which trips are marked as routine. The tram has room for 40.
+import test_tabs { BrowserTab, css }
+import server/scenarios
+import /share/trip { Figures }
+import ./main { play }
+import ./tram { Tram, back_doors, front_doors, part }
+
+with scenarios, test_tabs
+
+pub const adds_up: [(Int, Int)] = [(10, 0), (0, 4), (0, 3), (0, 3)]
+
+// With `front_doors`, the loads are 6, 4, 4 and 0.
+pub const matching_doors: [(Int, Int)] = [(0, 0), (0, 3), (2, 0), (0, 3)]
+
+pub fn single(departure: Str, pairs: [(Int, Int)] = adds_up, note: Str = "") -> Figures {
+  Figures { ..part(1, 1, pairs, departure: departure), note }
+}
+
+// Returns their ids. The repairs are none, just a tenth, over a tenth, and 1 boarding at B.
+pub fn hand_in_four(tram: Tram) -> List<Text> {
+  [
+    tram.hand_in(tram.ann, single("08:00")),
+    tram.hand_in(tram.ann, single("08:10", pairs: [(11, 0), (0, 4), (0, 3), (0, 2)])),
+    tram.hand_in(tram.ann, single("08:20", pairs: [(11, 0), (0, 4), (0, 3), (0, 1)])),
+    tram.hand_in(tram.bo, single("08:30", pairs: [(10, 0), (0, 11), (5, 0), (0, 5)])),
+  ]
+}
+
+// The departure on each row that the selector picks.
+pub fn times(tab: BrowserTab, rows: Str = "tr") -> List<Text> {
+  tab.texts(css("tbody {rows} td:nth-child(2)")).map(text => Text(text.cut_last(' ').1 else never))
+}
+
+pub fn marked(tab: BrowserTab) -> List<Text> { times(tab, rows: "tr:has(.routine)") }
+
+test "a planner's list marks a waiting trip unless its repair is large, and a counter's marks none" {
+  play(() => {
+    tram = Tram()
+    ids = hand_in_four(tram)
+    address = each("/", "/?pile=everything")
+    tab = tram.pat.open_tab(address)
+    expect marked(tab) == ["08:30", "08:10", "08:00"] and tab.texts(css(".routine"))[0] == "Routine"
+    expect not tram.ann.open_tab("/?pile=waiting").has_text(css("main"), "outine")
+
+    tram.team.accept(ids[0])
+    tram.send_back(ids[1])
+    tram.withdraw(tram.bo, ids[3])
+    tab.reload()
+    expect marked(tab).is_empty()
+  })
+}
+
+test "a trip isn't routine if its repair overfills the tram, or while it has a note" {
+  play(() => {
+    tram = Tram()
+    _ = tram.hand_in(tram.ann, single("08:00", pairs: [(2, 0), (0, 3), (40, 0), (0, 39)]))
+    _ = tram.hand_in(tram.ann, single("08:10", pairs: [(2, 0), (0, 3), (41, 0), (0, 40)]))
+    noted = tram.hand_in(tram.ann, single("08:20", note: "Couldn't see the back door"))
+    _ = tram.hand_in(tram.ann, single("08:30", pairs: [(41, 0), (0, 0), (0, 0), (0, 41)]))
+    _ = tram.hand_in(tram.ann, single("08:40", pairs: List.filled(4, (0, 0)), note: " \n"))
+    tab = tram.pat.open_tab("/")
+    expect marked(tab) == ["08:40", "08:00"]
+
+    tram.correct(tram.ann, noted, single("08:20"))
+    tab.reload()
+    expect marked(tab) == ["08:40", "08:20", "08:00"]
+  })
+}
+
+test "a crew's rows are marked while it's complete, its sums are routine and no part has a note" {
+  play(() => {
+    tram = Tram()
+    (front, back) = (part(1, 2, front_doors), part(2, 2, matching_doors))
+    anns = tram.hand_in(tram.ann, front)
+    tab = tram.pat.open_tab("/")
+    expect marked(tab).is_empty()
+
+    bos = tram.hand_in(tram.bo, back)
+    tab.reload()
+    expect marked(tab) == ["08:00", "08:00"]
+
+    match each(0..5) {
+      0 => tram.correct(tram.bo, bos, part(2, 2, back_doors))
+      1 => tram.correct(tram.bo, bos, Figures { ..back, note: "Crowded" })
+      2 => tram.correct(tram.ann, anns, Figures { ..front, note: "Crowded" })
+      3 => tram.correct(tram.bo, bos, part(2, 2, [(35, 0), (0, 38), (2, 0), (0, 3)]))
+      else => { _ = tram.hand_in(tram.cy, back) }
+    }
+
+    tab.reload()
+    expect marked(tab).is_empty()
+  })
+}

@@ -24,6 +24,10 @@ pub fn line_of(db: State, saved: Sheet) -> Line {
 
 pub fn is_planner(user: User) -> Bool { user.role >= Role.planner.rank() }
 
+pub fn check_is_planner(user: User) {
+  if not is_planner(user) { fail calls.forbidden("Only a planner can review a sheet.") }
+}
+
 // No query or mutation has any other way to look inside a sheet, as main.stet claims.
 pub fn open(user: User, stored: Private<Sheet>) -> read Sheet? {
   from stored
@@ -146,7 +150,7 @@ pub fn accepted_for(db: State, user: User, trip: TripKey) -> Text? {
   try ids.first_where(id => find_sheet(db, user, id) is not none)
 }
 
-fn find_sheet(db: State, user: User, id: Str) -> VisibleSheet? {
+pub fn find_sheet(db: State, user: User, id: Str) -> VisibleSheet? {
   stored = try db.sheets.get(id)
   VisibleSheet { id, counter_id: stored.owner, sheet: try open(user, stored) }
 }

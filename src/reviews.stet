@@ -8,6 +8,7 @@ import ../share/review { Reason, Standing, Verdict }
 import ./access
 import ./crews
 import ./roles { Role }
+import ./routine
 import ./sheet { CrewAcceptance, Decision, Sheet, SheetVersion }
 import ./sheet_rules { adds_decision, are_same_trip, is_as_seen, latest_figures, status_of }
 import ./state { State }
@@ -202,6 +203,35 @@ fn decide_each(edit db: State, user: User, ids: [Text], verdict: Verdict, by_id:
     sheet.decide(verdict, by_id, at)
     db.sheets.put(id, Private(counter_id, sheet))
   }
+}
+
+// Each of `trips` has a single sheet, or a crew's parts in order, as the planner saw them. One that
+// isn't routine, or that its own Accept would refuse, is left as it is. Returns how many were accepted.
+export mutation accept_routine(user: User, edit db: State, edit tx: Tx, trips: List<List<Standing>>) -> Int {
+  access.check_is_planner(user)
+  routine_trips = trips.filter(seen => is_routine(db, user, seen))
+  var accepted_count = 0
+  for seen in routine_trips {
+    if try_to_accept(user, edit db, edit tx, seen) { accepted_count += 1 }
+  }
+
+  accepted_count
+}
+
+fn is_routine(db: State, user: User, seen: [Standing]) -> Bool {
+  first = seen.first() else return false
+  routine.trip_of(db, user, first.id)?.ids == seen.map(standing => standing.id)
+}
+
+// Does just what the Accept button on the trip's own screen does. Returns false if that's refused.
+fn try_to_accept(user: User, edit db: State, edit tx: Tx, seen: List<Standing>) -> Bool {
+  if seen is [single] {
+    accept(user, edit db, edit tx, Seen.of(single)) catch _ { return false }
+  } else {
+    accept_crew(user, edit db, edit tx, Seen.of(seen)) catch _ { return false }
+  }
+
+  true
 }
 
 // This also takes back an acceptance, so that the trip leaves the report. A crew's other parts then

@@ -12,7 +12,7 @@ pub data RoutineTrip { ids: List<Text>, repair: Repair }
 // The trip that this sheet is in, if that's routine. A counter gets none.
 pub fn trip_of(db: State, user: User, id: Str) -> RoutineTrip? {
   if not access.is_planner(user) { return none }
-  (_, sheet) = access.listed_sheet(db, user, id)
+  sheet = (try access.find_sheet(db, user, id)).sheet
   if sheet.status() != :waiting { return none }
   ids: List<Text> = if sheet.figures().part.is_alone() {
     [id]

@@ -55,6 +55,14 @@ pub fn Tram.seen(self, ids: [Text]) -> Seen<List<Standing>> {
 
 pub fn Tram.accept(self, ids: [Text]) { @pat.send(Server.reviews.accept_crew(@seen(ids))) }
 
+pub fn Tram.seen_trips(self, trips: [List<Text>]) -> List<List<Standing>> {
+  trips.map(ids => @seen(ids).value)
+}
+
+pub fn Tram.accept_routine(self, trips: [List<Text>]) -> Int {
+  @pat.send(Server.reviews.accept_routine(@seen_trips(trips)))
+}
+
 pub fn Tram.withdraw(self, counter: TestClient, id: Str) {
   Team { ..@team, ann: counter }.withdraw(id)
 }

@@ -13,6 +13,24 @@ pub fn Repair.is_large(self, counts: Sums) -> Bool {
   10 * (@missed_ons + @missed_offs) > loads.total_ons(counts) + loads.total_offs(counts)
 }
 
+// Who the repair adds, in words.
+pub fn Repair.additions(self, stops: [Text]) -> List<Text> {
+  var found = List<Text>()
+  if @missed_ons > 0 {
+    found.push(
+      "{@missed_ons.with_noun("missed boarding", "missed boardings")} at {stops[@stop]}"
+    )
+  }
+
+  if @missed_offs > 0 {
+    found.push(
+      "{@missed_offs.with_noun("missed exit", "missed exits")} at {stops[stops.size - 1]}"
+    )
+  }
+
+  found
+}
+
 fn Repair.ons_at(self, stop: Int) -> Int {
   if stop == @stop { @missed_ons } else { 0 }
 }

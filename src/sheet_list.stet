@@ -7,14 +7,14 @@ import server/backend { User }
 import ../share/line { Color }
 import ../share/loads
 import ../share/repair { Repair }
-import ../share/review { Status }
+import ../share/review { Standing, Status }
 import ../share/trip { Part, Route }
 import ./access { VisibleSheet }
 import ./account
 import ./crews
 import ./crowding { Trip }
 import ./routine
-import ./sheet { CrewKey, Sheet }
+import ./sheet { CrewKey, Sheet, TripKey }
 import ./state { State }
 
 // All the sheets, or those with one status.
@@ -49,12 +49,26 @@ pub data SheetRow {
 
 pub SheetRow is fields.Fields
 
-// `pile_sizes` is in the order of `Pile.all`.
+// A routine trip that the planner may accept from the list. `sheets` has its single sheet or all of
+// its parts. `additions` is its repair in words.
+pub data OfferedTrip {
+  sheets: List<Standing>,
+  line: Text,
+  color: Color,
+  destination: Text,
+  date: time.Date,
+  departure: time.TimeOfDay,
+  counters: List<Text>,
+  additions: List<Text>,
+}
+
+// `pile_sizes` is in the order of `Pile.all`. Only the waiting pile has `offered` trips.
 pub data SheetList {
   pile: Pile,
   page: ServerPage<SheetRow>,
   pile_sizes: List<Int>,
   returned_to_me: Int,
+  offered: List<OfferedTrip>,
 }
 
 // What the list is sorted by. One is held for every matching sheet, and they all have to fit in a
@@ -99,9 +113,10 @@ export query list(user: User, db: State, asked: Pile?, query: Query) -> SheetLis
   sort(edit entries, order)
   found = query.page_of(entries)
   rows = found.rows.map(entry => row_for(db, user, entry.id))
+  offered = if pile is :waiting { offered_trips(db, user, rows) } else { [] }
   page = ServerPage { rows, total: found.total, query: found.query }
   pile_sizes = Pile.all.map(other => Int(statuses.count(status => other.holds(status))))
-  SheetList { pile, page, pile_sizes, returned_to_me }
+  SheetList { pile, page, pile_sizes, returned_to_me, offered }
 }
 
 // Returns none unless the sheet's line, destination and counter have all of the words.
@@ -145,6 +160,43 @@ fn row_for(db: State, user: User, id: Str) -> SheetRow {
     repair: whole?.repair,
     is_incomplete: access.is_planner(user) and sheet.status() is :waiting and whole is none,
     is_routine: routine.trip_of(db, user, id) is not none,
+  }
+}
+
+// No trip is counted twice, so if the page has rival counts of one, only the first is offered.
+fn offered_trips(db: State, user: User, rows: [SheetRow]) -> List<OfferedTrip> {
+  var offered = Map<TripKey, OfferedTrip>()
+  for row in rows {
+    if not row.is_routine { continue }
+    (counter_id, sheet) = access.listed_sheet(db, user, row.id)
+    key = sheet.trip_key()
+    if offered.has(key) or access.accepted_for(db, user, key) is not none { continue }
+    if not access.allowed(db, user, counter_id, sheet).has(:accept) { continue }
+    offered[key] = offer_for(db, user, row, sheet)
+  }
+
+  offered.values()
+}
+
+fn offer_for(db: State, user: User, row: SheetRow, sheet: Sheet) -> OfferedTrip {
+  whole = routine.trip_of(db, user, row.id) else panic("only a routine trip is offered")
+  stops = trip.stops_along(access.line_of(db, sheet), sheet.route.direction)
+  var sheets = List<Standing>(), counters = Set<Text>()
+  for id in whole.ids {
+    (counter_id, part) = access.listed_sheet(db, user, id)
+    sheets.push(part.standing(id))
+    counters.add(account.name_of(db, counter_id))
+  }
+
+  OfferedTrip {
+    sheets,
+    line: row.line,
+    color: row.color,
+    destination: row.destination,
+    date: row.date,
+    departure: row.departure,
+    counters: counters.keys(),
+    additions: whole.repair.additions(stops),
   }
 }
 

@@ -22,23 +22,6 @@ pub fn faults(stops: [Text], counts: Sums) -> List<Text> {
   found
 }
 
-pub fn additions(stops: [Text], repair: Repair) -> List<Text> {
-  var found = List<Text>()
-  if repair.missed_ons > 0 {
-    found.push(
-      "{repair.missed_ons.with_noun("missed boarding", "missed boardings")} at {stops[repair.stop]}"
-    )
-  }
-
-  if repair.missed_offs > 0 {
-    found.push(
-      "{repair.missed_offs.with_noun("missed exit", "missed exits")} at {stops[stops.size - 1]}"
-    )
-  }
-
-  found
-}
-
 pub view Faults(stops: [Text], counts: Sums) {
   live found = faults(stops, counts)
 
@@ -57,7 +40,7 @@ pub view Faults(stops: [Text], counts: Sums) {
 
 pub view Additions(stops: [Text], counts: Sums, repair: Repair) {
   <ul class="findings">
-    for addition in additions(stops, repair) {
+    for addition in repair.additions(stops) {
       <li><Icon name={icons.circle_plus} class="warning"/><strong>{addition}</strong></li>
     }
   </ul>

@@ -3,7 +3,6 @@ import widgets/relative_time { RelativeTime }
 import ../../share/review { Verdict }
 import ../../share/trip { Figures }
 import ../../src/sheet_page { SheetPage, ShownAcceptance, ShownDecision }
-import ./findings
 import ./words
 
 // Lists what the counter changed between two versions.
@@ -96,7 +95,7 @@ view Acceptance(acceptance: ShownAcceptance, stops: [Text]) {
   }
   <small>
     if acceptance.repair.is_needed() {
-      "Repair: {findings.additions(stops, acceptance.repair).join(", and ")}"
+      "Repair: {acceptance.repair.additions(stops).join(", and ")}"
     } else {
       "The sums needed no repair."
     }

@@ -8,6 +8,7 @@ import ../../src/lines
 import ../../src/sheet_list { Pile, SheetRow }
 import ./layout { Shell }
 import ./line_views { LineBadge }
+import ./routine_trips { AcceptRoutine }
 import ./sparkline { Sparkline }
 import ./status_badge { StatusBadge }
 import ./words
@@ -103,6 +104,7 @@ view SheetsScreen(
     />
   </div>
   <tabs.Panel id="piles">
+    <AcceptRoutine offered={@found.offered} rows={@found.page.rows}/>
     <data_table.Table table={@table} label="Sheets" empty={when_empty(@found.pile)}>
       view cell(row, field) { <Cell row={row} field={field}/> }
     </data_table.Table>

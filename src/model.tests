@@ -84,6 +84,14 @@ fn is_taken(paper: Paper, papers: [Paper]) -> Bool {
   )
 }
 
+// Worked out by hand, a repair is only large if none of the trip's sheets adds up. No load here is
+// over the tram's 40.
+fn is_routine(trip: [Paper]) -> Bool {
+  is_complete(trip)
+    and trip.all(it => it.status is :waiting and it.latest().note == "")
+    and trip.any(it => it.adds_up())
+}
+
 // Returns the sheets that the action changes, as it leaves them, or none if it's refused. `look` is
 // all the sheets as they were when the person last opened this one.
 fn expected(
@@ -119,6 +127,39 @@ fn expected(
         trip.map(it => Paper { ..it, status: :accepted })
     else => none
   }
+}
+
+fn with_changes(papers: [Paper], changed: [Paper]) -> List<Paper> {
+  papers.map(paper => changed.first_where(it => it.id == paper.id) else paper)
+}
+
+// Accepts the routine trips of the sheets at these positions singly, in that order. Returns the
+// trips that went through, and all the sheets afterward.
+fn accept_singly(
+  who: Who,
+  positions: [Int],
+  look: [Paper],
+  papers: [Paper],
+) -> (List<List<Standing>>, List<Paper>) {
+  var accepted = List<List<Standing>>(), after: List<Paper> = papers
+  for at in positions {
+    trip = after[at].trip(after)
+    if not is_routine(trip) { continue }
+    changed = expected(:accept, who, at, look, after[at].latest(), after) else continue
+    accepted.push(trip.map(it => it.standing()))
+    after = with_changes(after, changed)
+  }
+
+  (accepted, after)
+}
+
+// Asks for every trip that the person saw, routine or not, and returns the sheets afterward.
+fn accept_together(person: TestClient, who: Who, look: [Paper], papers: [Paper]) -> List<Paper> {
+  asked = look.map(paper => paper.trip(look).map(it => it.standing()))
+  reply = person.post_call(Server.reviews.accept_routine(asked))
+  (accepted, after) = accept_singly(who, [0, 1, 2, 3], look, papers)
+  expect if who is :ann { reply.status() == 403 } else { reply.body.to_int() == accepted.size }
+  after
 }
 
 fn goes_through(
@@ -167,7 +208,13 @@ fn compare(crew: Team, papers: [Paper]) {
         == if has_repair { some(not trip.all(it => it.adds_up())) } else { none }
       expect listed[i].is_incomplete
         == (who is :pat and paper.status is :waiting and not has_repair)
+      expect listed[i].is_routine == (who is :pat and is_routine(trip))
     }
+
+    latest_first =
+      List.filled_by(4, at => Int(at)).sorted_by(at => papers[at].latest().departure).reversed()
+    expect person.send(Server.sheet_list.list(:waiting, Query {})).offered.map(it => it.sheets)
+      == accept_singly(who, latest_first, papers, papers).0
   }
 
   reports = crew.pat.send(Server.report.routes(Survey {}))
@@ -208,7 +255,12 @@ fn play_mix(seed: u8, draw: fn(edit random.Rng, [Paper]) -> Step) {
       outcome = expected(action, who, at, looks[at], typed, papers)
       expect goes_through(action, people[Int(who)], at, looks[at], typed) == (outcome is not none)
       if outcome is some(changed) {
-        papers = papers.map(paper => changed.first_where(it => it.id == paper.id) else paper)
+        papers = with_changes(papers, changed)
+        compare(crew, papers)
+      }
+
+      if dice.below(6) == 0 {
+        papers = accept_together(people[Int(who)], who, looks[at], papers)
         compare(crew, papers)
       }
     }
@@ -226,7 +278,10 @@ fn any_step(edit dice: random.Rng) -> Step {
     at: dice.below(4),
     action: Action.all[dice.below(4)],
     direction: Direction.all[dice.below(2)],
-    typed: figures([balanced, faulty][dice.below(2)], departure: "0{7 + dice.below(2)}:00"),
+    typed: Figures {
+      ..figures([balanced, faulty][dice.below(2)], departure: "0{7 + dice.below(2)}:00"),
+      note: if dice.below(6) == 0 { "Crowded" } else { "" },
+    },
   }
 }
 

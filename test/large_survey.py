@@ -2,8 +2,8 @@
 """Runs a large survey through the built server, and checks the report against its own sums.
 
 It has the longest line with the largest figures, and TRIPS ordinary trips on a line of 30 stops.
-Then come enough trips on the longest line to make a download too large for one request's memory,
-and last the largest crew with the largest figures.
+Next come enough trips on the longest line to make a download too large for one request's memory,
+then the largest crew with the largest figures, and last the largest page of routine trips.
 """
 import csv
 import datetime
@@ -72,6 +72,32 @@ def check_largest_crew(planner, counter):
     assert [it["total"] for it in busiest["stretches"]] == list(range(16_000, 3_200_000, 16_000))
 
 
+def check_largest_page(planner, counter):
+    """Each of the page's 1,000 rows brings in a crew of 8, on the longest line."""
+    stops = "\n".join(f"Stop {i}".ljust(60, "🚋") for i in range(200))
+    details = dict(name="Routine", color="red", capacity=2000, stops=stops, is_retired=False)
+    route = dict(line_id=planner.call("lines/add", details=details), direction="outbound")
+    counts = [dict(ons=250, offs=0)] + [dict(ons=2000, offs=2000)] * 199
+    leader = invite(planner, "Bo")
+
+    def hand_in(number):
+        trip, position = divmod(number, 8)
+        when = dict(date="2020-01-01", departure=f"{trip // 60:02}:{trip % 60:02}:00")
+        figures = dict(**when, counts=counts, note=" " * 1000, part=dict(number=position + 1, crew_size=8))
+        (counter if position else leader).call("sheets/hand_in", route=route, figures=figures)
+
+    with ThreadPoolExecutor(8) as pool:
+        list(pool.map(hand_in, range(8000)))
+    page = dict(asked="waiting", query=dict(search="Bo", page_size=1000))
+    offered = timed("largest page", lambda: planner.call("sheet_list/list", **page))["offered"]
+    assert [trip["additions"] for trip in offered] == [["2,000 missed exits at " + stops[-60:]]] * 1000
+    trips = [trip["sheets"] for trip in offered]
+    assert timed("accepting it", lambda: planner.call("reviews/accept_routine", trips=trips)) == 1000
+    report = planner.call("report/routes", covering={})
+    [routine] = [it["crowding"] for it in report if it["route"] == route]
+    assert [it["total"] for it in routine["stretches"]] == [2_000_000] * 199
+
+
 def check(planner):
     counter = invite(planner, "Ann")
 
@@ -98,6 +124,7 @@ def check(planner):
     assert downloaded == wide_totals + [0]
 
     check_largest_crew(planner, counter)
+    check_largest_page(planner, counter)
 
 
 run(check)

@@ -17,15 +17,11 @@ pub fn Repair.is_large(self, counts: Sums) -> Bool {
 pub fn Repair.additions(self, stops: [Text]) -> List<Text> {
   var found = List<Text>()
   if @missed_ons > 0 {
-    found.push(
-      "{@missed_ons.with_noun("missed boarding", "missed boardings")} at {stops[@stop]}"
-    )
+    found.push("{@missed_ons.with_noun("missed boarding", "missed boardings")} at {stops[@stop]}")
   }
 
   if @missed_offs > 0 {
-    found.push(
-      "{@missed_offs.with_noun("missed exit", "missed exits")} at {stops[stops.size - 1]}"
-    )
+    found.push("{@missed_offs.with_noun("missed exit", "missed exits")} at {stops[stops.size - 1]}")
   }
 
   found

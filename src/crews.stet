@@ -67,8 +67,19 @@ pub fn Roll.gaps(self) -> List<Text> {
   found
 }
 
+// Each of these is the only sheet for its part of the trip.
+pub spec fn are_parts_of(ids: [Text], db: State, part: Sheet) -> Bool {
+  ids.size == latest_figures(part).part.crew_size and every i, listed in ids {
+    every id: Text { fills(db, part, i + 1, id) == (id == listed) }
+  }
+}
+
 // The ids of this part's trip, in order, if it's complete. A counter gets none.
 pub fn complete_parts(db: State, user: User, part: Sheet) -> List<Text>? {
+  claim if result is some(ids) {
+    user.role >= Role.planner.rank() and are_parts_of(ids, db, part)
+  }
+
   // This saves reading all of a trip's sheets when a part has been handed in many times over.
   sheet_count = db.sheets.count_by(it => it.crew, part.crew_key())
   if sheet_count != part.figures().part.crew_size { return none }

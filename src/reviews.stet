@@ -11,6 +11,7 @@ import ./roles { Role }
 import ./routine
 import ./sheet { CrewAcceptance, Decision, Sheet, SheetVersion }
 import ./sheet_rules { adds_decision, are_same_trip, is_as_seen, latest_figures, status_of }
+import ./sound_sheets
 import ./state { State }
 
 // The repair is worked out here from the saved figures, so a caller can't supply their own.
@@ -67,6 +68,8 @@ export mutation accept(user: User, edit db: State, edit tx: Tx, seen: Seen<Stand
 // `seen` has each of the trip's parts, in order.
 export mutation accept_crew(user: User, edit db: State, edit tx: Tx, seen: Seen<List<Standing>>) {
   claim succeeds == may_accept_crew(old db, user, seen.value)
+
+  claim if sound_sheets.is_valid(old db) { sound_sheets.is_valid(db) }
 
   // Every part is accepted at the version that the planner saw, and no other sheet changes. What's
   // saved for them is the sum of those versions, with the proposed repair.
@@ -206,25 +209,97 @@ fn decide_each(edit db: State, user: User, ids: [Text], verdict: Verdict, by_id:
 }
 
 // Each of `trips` has a single sheet, or a crew's parts in order, as the planner saw them. One that
-// isn't routine, or that its own Accept would refuse, is left as it is. Returns how many were accepted.
-export mutation accept_routine(user: User, edit db: State, edit tx: Tx, trips: List<List<Standing>>) -> Int {
+// isn't routine, or that its own Accept would refuse, is left as it is. Returns how many were
+// accepted.
+export mutation accept_routine(
+  user: User,
+  edit db: State,
+  edit tx: Tx,
+  trips: List<List<Standing>>,
+) -> Int {
+  claim succeeds == (user.role >= Role.planner.rank())
+
+  // A sheet only changes if the planner named it in a routine trip, and saw it as it was.
+  claim every id: Text {
+    identical(db.sheets.row(id), (old db).sheets.row(id)) or any seen in trips {
+      routine.is_routine(old db, seen.map(it => it.id)) and names(seen, old db, id)
+    }
+  }
+
+  claim only_accepts(old db, db, user, tx.user_id, tx.now)
+
   access.check_is_planner(user)
   routine_trips = trips.filter(seen => is_routine(db, user, seen))
   var accepted_count = 0
   for seen in routine_trips {
+    invariant only_accepts(old db, db, user, tx.user_id, tx.now)
+    invariant (tx.user_id, tx.now, tx.role) == (old tx.user_id, old tx.now, old tx.role)
+    invariant if sound_sheets.is_valid(old db) { sound_sheets.is_valid(db) }
+    invariant every id: Text {
+      identical(db.sheets.row(id), (old db).sheets.row(id))
+        or any asked in routine_trips { names(asked, old db, id) }
+    }
+
     if try_to_accept(user, edit db, edit tx, seen) { accepted_count += 1 }
   }
 
   accepted_count
 }
 
+spec fn names(seen: [Standing], db: State, id: Str) -> Bool {
+  access.saved(db, id) is some(sheet) and any it in seen { it.id == id and is_as_seen(sheet, it) }
+}
+
+// All that changes is that some sheets are accepted, and their crews' acceptances are added.
+spec fn only_accepts(before: State, after: State, user: User, by_id: Str, at: Moment) -> Bool {
+  identical(after, State {
+    ..before,
+    sheets: after.sheets,
+    crew_acceptances: after.crew_acceptances,
+  })
+    and (every id: Text {
+      before.crew_acceptances.row(id) is none
+        or identical(after.crew_acceptances.row(id), before.crew_acceptances.row(id))
+    })
+    and every id: Text {
+      identical(after.sheets.row(id), before.sheets.row(id))
+        or (before.sheets.row(id)?.owner != user.id and accepts(before, after, id, by_id, at))
+    }
+}
+
+// The sheet was waiting, and has been accepted once, with the proposed repair.
+spec fn accepts(before: State, after: State, id: Str, by_id: Str, at: Moment) -> Bool {
+  access.saved(before, id) is some(was)
+    and status_of(was) is :waiting
+    and access.saved(after, id)?.decisions.last()?.verdict is some(verdict)
+    and decides(before, after, id, verdict, by_id, at)
+    and match verdict {
+      :accepted(accepted) => latest_figures(was).part.crew_size == 1
+        and accepted == repair.propose(loads.alone(latest_figures(was).counts))
+      :accepted_in_crew(crew_id) => access.saved_acceptance(after, crew_id) is some(crew)
+        and crew.repair == repair.propose(crew.sums)
+        and crew.parts.has(SheetVersion { id, version: was.versions.size })
+      else => false
+    }
+}
+
 fn is_routine(db: State, user: User, seen: [Standing]) -> Bool {
+  claim if result { routine.is_routine(db, seen.map(it => it.id)) }
+
   first = seen.first() else return false
   routine.trip_of(db, user, first.id)?.ids == seen.map(standing => standing.id)
 }
 
 // Does just what the Accept button on the trip's own screen does. Returns false if that's refused.
 fn try_to_accept(user: User, edit db: State, edit tx: Tx, seen: List<Standing>) -> Bool {
+  claim only_accepts(old db, db, user, tx.user_id, tx.now)
+  claim (tx.user_id, tx.now, tx.role) == (old tx.user_id, old tx.now, old tx.role)
+  claim if sound_sheets.is_valid(old db) { sound_sheets.is_valid(db) }
+  claim every id: Text {
+    identical(db.sheets.row(id), (old db).sheets.row(id))
+      == not (result and names(seen, old db, id))
+  }
+
   if seen is [single] {
     accept(user, edit db, edit tx, Seen.of(single)) catch _ { return false }
   } else {

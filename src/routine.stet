@@ -1,16 +1,48 @@
 // Which waiting trips are routine, so that a planner may accept them without opening them.
 import server/backend { User }
-import ../share/loads { Sums }
-import ../share/repair { Repair }
+import ../share/loads { Sum, Sums }
+import ../share/repair { Repair, repaired_load }
 import ./access
 import ./crews
+import ./roles { Role }
+import ./sheet_rules { latest_figures, status_of }
 import ./state { State }
+
+// These sheets are one whole trip, and it's routine.
+pub spec fn is_routine(db: State, ids: [Text]) -> Bool {
+  ids.size > 0
+    and access.saved(db, ids[0]) is some(first)
+    and ids.size == latest_figures(first).part.crew_size
+    and (ids.size == 1 or crews.are_parts_of(ids, db, first))
+    and (every id in ids { waits_with_no_note(db, id) })
+    and db.lines.row(first.route.line_id) is some(line)
+    and any sums: Sums {
+      crews.are_sums_of(sums, db, ids) and is_plausible(sums, repair.propose(sums), line.capacity)
+    }
+}
+
+spec fn waits_with_no_note(db: State, id: Str) -> Bool {
+  access.saved(db, id) is some(sheet)
+    and status_of(sheet) is :waiting
+    and latest_figures(sheet).note.is_blank()
+}
+
+// The repair adds at most a tenth to what was counted, and the tram is then never overfull.
+spec fn is_plausible(sums: [Sum], proposed: Repair, capacity: Int) -> Bool {
+  10 * (proposed.missed_ons + proposed.missed_offs)
+      <= sums.sum(it => it.ons) + sums.sum(it => it.offs)
+    and every stop in 0..sums.size { repaired_load(sums, proposed, stop) <= capacity }
+}
 
 // `ids` has the trip's single sheet, or each of its parts in order.
 pub data RoutineTrip { ids: List<Text>, repair: Repair }
 
 // The trip that this sheet is in, if that's routine. A counter gets none.
 pub fn trip_of(db: State, user: User, id: Str) -> RoutineTrip? {
+  claim if result is some(found) {
+    user.role >= Role.planner.rank() and found.ids.has(id) and is_routine(db, found.ids)
+  }
+
   if not access.is_planner(user) { return none }
   sheet = (try access.find_sheet(db, user, id)).sheet
   if sheet.status() != :waiting { return none }
@@ -20,6 +52,7 @@ pub fn trip_of(db: State, user: User, id: Str) -> RoutineTrip? {
     try crews.complete_parts(db, user, sheet)
   }
 
+  prove ids[sheet.figures().part.number - 1] == id
   if ids.any(it => not access.listed_sheet(db, user, it).1.figures().note.is_blank()) {
     return none
   }
@@ -31,5 +64,7 @@ pub fn trip_of(db: State, user: User, id: Str) -> RoutineTrip? {
 }
 
 fn has_warning(sums: Sums, proposed: Repair, capacity: Int) -> Bool {
+  claim result == not is_plausible(sums, proposed, capacity)
+
   proposed.is_large(sums) or proposed.loads(sums).any(load => load > capacity)
 }

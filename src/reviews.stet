@@ -227,6 +227,14 @@ export mutation accept_routine(
   }
 
   claim only_accepts(old db, db, user, tx.user_id, tx.now)
+  claim if sound_sheets.is_valid(old db) { sound_sheets.is_valid(db) }
+
+  // No counter's note goes unread, whatever the rule for routine trips says.
+  claim every id: Text {
+    if access.saved(old db, id) is some(was) and not latest_figures(was).note.is_blank() {
+      identical(db.sheets.row(id), (old db).sheets.row(id))
+    }
+  }
 
   access.check_is_planner(user)
   routine_trips = trips.filter(seen => is_routine(db, user, seen))

@@ -43,6 +43,8 @@ pub fn trip_of(db: State, user: User, id: Str) -> RoutineTrip? {
     user.role >= Role.planner.rank() and found.ids.has(id) and is_routine(db, found.ids)
   }
 
+  claim if user.role >= Role.planner.rank() and is_routine(db, [id]) { result is not none }
+
   if not access.is_planner(user) { return none }
   sheet = (try access.find_sheet(db, user, id)).sheet
   if sheet.status() != :waiting { return none }

@@ -1,6 +1,6 @@
 # Ons and Offs
 
-Passenger counters hand in stop-by-stop tram counts. The app draws the load along each trip, notices when it goes below zero or doesn't end there, and proposes a small repair beside the counter's own figures. A planner accepts the repair or returns the sheet, and sees the busiest stretch across accepted trips. A crew of up to 8 can share one tram's doors, and their parts are added up, repaired and accepted as one trip. NOTES.md has the rules.
+Passenger counters hand in stop-by-stop tram counts. The app draws the load along each trip, notices when it goes below zero or doesn't end there, and proposes a small repair beside the counter's own figures. A planner accepts the repair or returns the sheet, and sees the busiest stretch across accepted trips. A crew of up to 8 can share one tram's doors, and their parts are added up, repaired and accepted as one trip. Routine trips can be accepted a page at a time, from the list. NOTES.md has the rules.
 
 ## First steps
 You need Node 22.15 or later, and no mail server. You'll play two people, since nobody reviews their own sheet.
@@ -16,6 +16,8 @@ You need Node 22.15 or later, and no mail server. You'll play two people, since 
 6. There, choose a password of at least 8 characters, press **Set password** and then **Sign in with it**, and sign in as cy@example.com.
 7. Press **Count a trip**, and then **To C**. Enter a time, 2 on at A, 5 off at B and 1 off at C, and press **Hand in**.
 8. In the admin's window, open **Sheets** and then Cy's sheet. It proposes 4 missed boardings at B. Press **Accept**, and the trip is in the **Report**.
+
+To accept several trips at once, hand in some that add up. The admin's list marks them **Routine**, and its Waiting tab has a button for them.
 
 To try a crew, hand in two sheets for one time, with **People counting** set to 2 and a different **Your part** on each. The admin then sees both on either sheet, and one **Accept** covers them.
 
@@ -38,7 +40,9 @@ To open joining, set `anyone_may_join` to true in share/joining.stet, and remove
 | Accept, Return and Withdraw only act on the version and status that the caller saw, and on no sheet outside its crew. Accept refuses a trip that's already counted, from a single sheet or a crew. | src/reviews.stet, src/sheets.stet |
 | A crew is accepted just when a planner who counted none of it saw the one waiting sheet for each part, as each still is. All of those are then accepted, and what's saved for them is their versions, their stop-by-stop sums and the proposed repair. | `accept_crew` in src/reviews.stet |
 | Returning an accepted part reopens each of the others at the version that it had, with no reason attached. Returning any other sheet changes just that one. A planner with a part in the trip is refused. | `send_back` in src/reviews.stet |
-| Handing in, correcting, withdrawing, accepting and returning aren't refused when NOTES.md allows them. | the same two |
+| Handing in, correcting, withdrawing, accepting from a sheet's screen and returning aren't refused when NOTES.md allows them. | src/reviews.stet, src/sheets.stet |
+| Only a planner can accept from the list. A sheet only changes that way if they named it in a trip that's routine as they confirm, saw it as it is, and didn't count it. It's then accepted once, with the proposed repair, and nothing else changes. That the routine trips which they named do get accepted is only tested. | `accept_routine` in src/reviews.stet |
+| The function that finds routine trips finds no others, finds every routine single sheet, and finds none for a counter. That it finds every routine crew, and that the list marks what it finds, is only tested. | src/routine.stet |
 | Each route's report is made from the repaired loads of all its accepted trips that the filters cover, and no others. A crew adds its accepted sums once, by its part 1. That goes for each stretch's total, highest load and share from repairs, for the busiest stretches, and for each time of day. | src/report.stet, src/crowding.stet, share/survey.stet |
 | Routes are listed by their busiest stretch's average, and just those that tie for the highest are called the busiest. Every trip in the report is possible. | src/report.stet, src/report_spec.stet |
 | Each trip that's picked for the download is an accepted sheet's latest version, with the repair that was accepted, and the figures that are read for it are that version's, or its crew's accepted sums. | src/download.stet |
@@ -53,8 +57,9 @@ The rules have their own definitions of a sheet's status and of a moved stop, an
 ### Where the proofs stop
 - **Stops can be reordered if they're reworded too.** A, B, C can become A, C Street, B Street. Sheets keep their figures by position, so those are then shown under the wrong names.
 - **A line's replacement is another line.** A trip that's accepted on both is in the download twice.
-- **`State.rules` can't tell what someone saw.** That's proved of Accept, Return, Withdraw and corrections themselves, so a new way to accept or correct, such as "Accept all", needs the same claims.
+- **`State.rules` can't tell what someone saw.** That's proved of Accept, accepting from the list, Return, Withdraw and corrections themselves, so a new way to accept or correct needs the same claims.
 - **That a crew's parts stay together is proved of Accept and Return,** and only checked for any other mutation, as below. The report and the download rely on it, since they go by part 1.
+- **Accepting from the list calls each trip's own Accept,** whose claims say that a crew is accepted whole and with its parts' sums. The list's own claims don't repeat those two, so if it stopped doing that, they'd only be checked, as below.
 - **They end at what the server returns,** and cover calls that don't panic or run out of memory. They assume that Stet's store and accounts work as documented, and for the report, that only planners reach an export that takes `Staff`.
 - **A sheet that another release saved may have over 100 versions.** It can be reviewed, but not corrected.
 - **`State.rules` is about this release's changes.** Sheets that another release saved are only checked, as below. Two of the sentences above rely on that check: that a correction waits for review, and that the report's trips are possible.
@@ -71,6 +76,7 @@ The rules have their own definitions of a sheet's status and of a moved stop, an
 - What each refusal says, and that a line is saved as it was typed.
 - That a line's two directions have different names.
 - The list of sheets, which is compared with a plain one, and which sheet is next to review.
+- Which trips the list's button covers, how many are said to have been accepted, and that their history, report and download are what accepting them singly gives.
 - What a planner is shown of a crew: its parts, which are missing or doubled, the proposed sums and repair, and its earlier acceptances.
 - That the list, the report and the download fit in a request's memory. For parts, only slow/large_list.py tests that.
 - That the download has every accepted trip and nothing else, with each number in the right column.
@@ -78,7 +84,7 @@ The rules have their own definitions of a sheet's status and of a moved stop, an
 - That a survey and an unfinished count from before there were crews still open as they were.
 - That the app ships with joining closed, and that only a planner can invite. Signing in, and giving out roles.
 - Races and crashes. src/model.tests also compares the server with a plain list, over long mixes of fresh and stale calls.
-- All of the page, including its averages and that it sends the version that it showed. Scenes read back its figures and charts, and try stale screens, races, lost replies and crashes. That a stopped correction's reason is in sight on a phone takes a real browser, so run `stet test --browser src/correcting.tests` after changing that form. So does the charts' layout, which is in src/charts.tests.
+- All of the page, including its averages and that it sends the version that it showed. Scenes read back its figures and charts, and try stale screens, races, lost replies and crashes. That a stopped correction's reason is in sight on a phone takes a real browser, so run `stet test --browser src/correcting.tests` after changing that form. So does the charts' layout, which is in src/charts.tests, and that the list's confirmation fits a phone, in src/routine_page.tests.
 
 Run `stet prove --thorough`, and then `stet test --thorough --scripts`.
 
@@ -87,13 +93,16 @@ Run `stet prove --thorough`, and then `stet test --thorough --scripts`.
 
 The same holds when the sheets are parts, as with `CREW=2` or `CREW=8`, though sorting waiting parts by repair takes up to 1 s. A planner's sheet also opens more slowly for each incomplete trip that "Review the next sheet" has to skip, by 0.05 s for 20,000. A part's screen has every sheet that's waiting for its trip, so the server took 3 s over one part that had been handed in 30,000 times.
 
+A page of routine trips is accepted in one change. The largest page has 1,000 rows, and if each brings in a crew of 8 on a line of 200 stops, accepting them takes 0.8 s. A change can write 64 MiB, and saves each sheet's whole history again. So 15 such crews went through when every part had 100 versions with the longest notes, and 20 were refused. Nothing is saved then, and a smaller page works.
+
 Stet's store takes 100,000 changes a day from one account, and refuses any more until some are a day old.
 
 ## Finding your way
 share/ has the arithmetic that both sides use, so start at share/repair.stet. src/ is the server, with its data and rules in state.stet, and who may do what in access.stet. site/ is the page. After changing a saved type, run `stet accept`.
 
-The page uses Stet's look, data tables, tabs, dialogs, toasts, drafts and icons. It leaves out three parts that might have fitted:
+The page uses Stet's look, data tables, tabs, dialogs, toasts, drafts and icons. It leaves out four parts that might have fitted:
 - **The data table's grid,** for the counting form, since a counter needs large tally buttons and a draft that's kept on the phone.
+- **The data table,** for the trips in the list's confirmation, since they're only read, and a card for each would be too long on a phone.
 - **Sortable,** for a line's stops, since they're pasted in once and never reordered.
 - **The diff view,** for corrections, since it compares text, and "On at Market: 1 → 4" is plainer.
 

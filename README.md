@@ -29,57 +29,80 @@ Nobody can create their own. Planners invite counters on the People screen, and 
 To open joining, set `anyone_may_join` to true in share/joining.stet, and remove the test in src/joining.tests that expects it to be closed. **Anyone who can reach the server and has an email address can then join, under any name, see the lines, and hand in any number of sheets.** There's no quota, no sheet is ever removed, and disabling a counter leaves their sheets waiting. So a stranger could bury the real sheets, or fill the server's memory and disk until nobody can save anything. In a trial, two accounts handed in 160,000 long sheets in 75 seconds.
 
 ## What's proved
-| For every input | Where |
-|-|-|
-| A repaired trip never carries fewer than zero people and ends empty. No other way of adding people takes fewer boardings. They go where the load first fails, and counts that add up are left alone. That goes for a crew's sums too. | share/repair.stet |
-| In the rows that a sheet's table and the download are made from, each stop's counted and added people lead from the load before to the repaired load beside them. | `Repair.stops` |
-| A new sheet or a correction is saved with the figures that the counter sent. New figures get a new version number, and wait for review. | src/sheets.stet |
-| A correction only goes through if it gives the number of times that its sheet has been returned or withdrawn, and one that's refused saves nothing. The form is sent each of those, with its reason. That it shows them before it counts them is only tested. | src/sheets.stet, src/sheet_page.stet |
-| No mutation can change or remove an earlier version or decision, or change an accepted sheet's figures. Only a sheet's counter adds figures to it or withdraws it, and no sheet grows past 100 versions. | `State.rules` |
-| Only a waiting sheet is accepted, and the repair that's saved on a single sheet is the proposed one. A part never gets one of its own. Only a planner other than its counter accepts or returns a sheet. | `State.rules` |
-| Accept, Return and Withdraw only act on the version and status that the caller saw, and on no sheet outside its crew. Accept refuses a trip that's already counted, from a single sheet or a crew. | src/reviews.stet, src/sheets.stet |
-| A crew is accepted just when a planner who counted none of it saw the one waiting sheet for each part, as each still is. All of those are then accepted, and what's saved for them is their versions, their stop-by-stop sums and the proposed repair. | `accept_crew` in src/reviews.stet |
-| Returning an accepted part reopens each of the others at the version that it had, with no reason attached. Returning any other sheet changes just that one. A planner with a part in the trip is refused. | `send_back` in src/reviews.stet |
-| Handing in, correcting, withdrawing, accepting from a sheet's screen and returning aren't refused when NOTES.md allows them. | src/reviews.stet, src/sheets.stet |
-| Only a planner can accept from the list. A sheet only changes that way if they named it in a trip that's routine as they confirm, saw it as it is, and didn't count it. It's then accepted once, with the proposed repair, and nothing else changes. That the routine trips which they named do get accepted is only tested. | `accept_routine` in src/reviews.stet |
-| The function that finds routine trips finds no others, finds every routine single sheet, and finds none for a counter. That it finds every routine crew, and that the list marks what it finds, is only tested. | src/routine.stet |
-| Each route's report is made from the repaired loads of all its accepted trips that the filters cover, and no others. A crew adds its accepted sums once, by its part 1. That goes for each stretch's total, highest load and share from repairs, for the busiest stretches, and for each time of day. | src/report.stet, src/crowding.stet, share/survey.stet |
-| Routes are listed by their busiest stretch's average, and just those that tie for the highest are called the busiest. Every trip in the report is possible. | src/report.stet, src/report_spec.stet |
-| Each trip that's picked for the download is an accepted sheet's latest version, with the repair that was accepted, and the figures that are read for it are that version's, or its crew's accepted sums. | src/download.stet |
-| An outbound trip's stops are the line's as they're listed, and an inbound one's are those in reverse. | share/trip.stet |
-| While joining is closed, a request to join fails before it can make an account or ask for a code to be mailed. | src/account.stet |
-| A counter's rank is below a planner's, and a planner's below an admin's. | src/roles.stet |
-| Only a planner changes a line. Its number of stops never changes, and no single edit takes a name from one position and gives it, spelled the same, to another. | `State.rules`, share/line.stet |
-| The one function through which a query can look inside a sheet opens it just for its counter and for planners. A sheet's screen is sent every version's figures as they were saved, with its own line and direction, and points a counter to nobody else's sheet. A crew's sums and repair only open for planners, and a counter's screen is sent neither those nor the other parts. | src/access.stet, src/main.stet, src/sheet_page.stet |
+These hold for every input, within the limits under "Where the proofs stop". A *part* is one counter's sheet in a crew, and a crew's *sums* are its parts added up, stop by stop.
 
-The rules have their own definitions of a sheet's status and of a moved stop, and the code's are proved equal to them.
+| Repairs | Where |
+|-|-|
+| A repaired trip never carries fewer than zero people, and ends empty. That goes for a crew's sums too. | share/repair.stet |
+| A repair adds the fewest boardings that it can, where the load first fails. Counts that add up are left alone. | share/repair.stet |
+| The figures for each stop add up: the load before it, with the people who were counted and added there, gives its repaired load. | share/repair.stet |
+
+| Handing in and correcting | Where |
+|-|-|
+| A new sheet or a correction is saved with the figures that the counter sent. New figures get a new version number, and wait for review. | src/sheets.stet |
+| No version or decision is ever changed or removed. A sheet's figures can't change while it's accepted, and no sheet grows past 100 versions. | src/state.stet |
+| Only a sheet's counter can correct or withdraw it. | src/state.stet |
+| A correction is refused, and saves nothing, if its form has missed a return or a withdrawal. The form is sent each of those, with its reason. That the counter is shown them is only tested. | src/sheets.stet, src/sheet_page.stet |
+
+| Accepting and returning | Where |
+|-|-|
+| Only a planner can accept or return a sheet, and never one that they counted. | src/state.stet |
+| Only a waiting sheet is accepted. A single sheet gets the proposed repair, and a part gets none of its own. | src/state.stet |
+| Accept, Return and Withdraw are refused if the sheet has changed since the person saw it. They touch no other sheet, apart from the rest of its crew. | src/reviews.stet, src/sheets.stet |
+| Accept refuses a trip that's already in the report. | src/reviews.stet |
+| A crew is only accepted when each part has exactly one waiting sheet, and the planner saw them all as they are. They're accepted together, and their sums get the proposed repair. | src/reviews.stet |
+| Returning a part of an accepted crew makes its other parts wait again, unchanged and without the reason. Returning any other sheet changes just that one. | src/reviews.stet |
+| A planner with a part in a crew can neither accept it nor return any of it. | src/reviews.stet |
+| Handing in, correcting, withdrawing, returning and a sheet's own Accept go through when NOTES.md allows them, unless a check below or a limit of the store stops them. That their buttons are offered is only tested. | src/reviews.stet, src/sheets.stet |
+
+| Accepting from the list | Where |
+|-|-|
+| Only a planner can do this, and it only accepts trips that are routine when they confirm. | src/reviews.stet |
+| Each sheet that it accepts is one that they asked for, didn't count, and saw as it is. It gets the proposed repair, and nothing else changes. That every routine trip which they asked for is accepted is only tested. | src/reviews.stet |
+| No trip is taken for routine when it isn't, and no routine single sheet is missed. That no routine crew is missed, and that the list marks the right rows, is only tested. | src/routine.stet |
+
+| The report and the download | Where |
+|-|-|
+| The report is made from the repaired loads of all the accepted trips that its filters cover, and no others. A crew counts once. That goes for each stretch's total, highest load and share from repairs, for the busiest stretches, and for each time of day. | src/report.stet, src/crowding.stet, share/survey.stet |
+| Routes are listed by their busiest stretch's average, and just those that tie for the highest are called the busiest. | src/report.stet |
+| No trip in the report carries fewer than zero people, or ends with anyone aboard. | src/report_spec.stet |
+| The download takes a trip's figures and repair from the version, or the crew's sums, that was accepted. Which trips it has, and how it writes them, is only tested. | src/download.stet |
+
+| Lines, people and privacy | Where |
+|-|-|
+| Only a planner changes a line. Its number of stops never changes, and no single edit moves a name, spelled the same, to another stop. | src/state.stet, share/line.stet |
+| An outbound trip's stops are in the line's order, and an inbound one's in reverse. | share/trip.stet |
+| While joining is closed, a request to join makes no account and sends no mail. | src/account.stet |
+| A counter ranks below a planner, and a planner below an admin. | src/roles.stet |
+| Only a sheet's counter and planners can read its figures and history. That other counters can't tell that it exists, or its status, is only tested. | src/access.stet, src/main.stet |
+| Only planners can read a crew's sums and repair. A counter's screen is sent neither those nor the other parts, and points to nobody else's sheet. | src/access.stet, src/sheet_page.stet |
+| A sheet's screen is sent every version's figures as they were saved, with the right line and direction. | src/sheet_page.stet |
 
 ### Where the proofs stop
+- **They end at the server.** What someone "saw" is the version and status that their page says it showed. That the page tells the truth, and all that it draws, is only tested.
+- **The same trip means the same line, direction, date and minute.** So one tram can be accepted twice if a sheet has the wrong date or time, or if it's counted on both a line and its replacement.
 - **Stops can be reordered if they're reworded too.** A, B, C can become A, C Street, B Street. Sheets keep their figures by position, so those are then shown under the wrong names.
-- **A line's replacement is another line.** A trip that's accepted on both is in the download twice.
-- **`State.rules` can't tell what someone saw.** That's proved of Accept, accepting from the list, Return, Withdraw and corrections themselves, so a new way to accept or correct needs the same claims.
-- **That a crew's parts stay together is proved of Accept and Return,** and only checked for any other mutation, as below. The report and the download rely on it, since they go by part 1.
-- **Accepting from the list calls each trip's own Accept,** whose claims say that a crew is accepted whole and with its parts' sums. The list's own claims don't repeat those two, so if it stopped doing that, they'd only be checked, as below.
-- **They end at what the server returns,** and cover calls that don't panic or run out of memory. They assume that Stet's store and accounts work as documented, and for the report, that only planners reach an export that takes `Staff`.
-- **A sheet that another release saved may have over 100 versions.** It can be reviewed, but not corrected.
-- **`State.rules` is about this release's changes.** Sheets that another release saved are only checked, as below. Two of the sentences above rely on that check: that a correction waits for review, and that the report's trips are possible.
+- **That a crew stays whole, with the right sums, is proved of a sheet's own Accept and Return.** The list's button uses that same Accept, but its own claims don't say so. For it, and for any later feature, this is checked on every change, as below. The report and the download rely on it, since they count a crew by its part 1.
+- **A new way to accept or correct would need proofs of its own.** The rules in src/state.stet would cover it, but they can't tell what someone saw.
+- **Sheets that another release saved are only checked,** as below. That a correction waits for review, and that the report's trips are possible, both rely on that check. Such a sheet may have over 100 versions, and can then be reviewed but not corrected.
+- **They don't cover a call that panics or runs out of memory.** They assume that Stet's store and accounts work as documented, which includes keeping counters out of the report and the download.
 
 ## What's checked as it runs
-- That no trip is counted twice, whichever mutation tries it. A unique index checks every change.
+- That no trip is counted twice, whatever the change. A unique index checks each one.
 - That an accepted crew is the sum of exactly one sheet for each part, with the proposed repair, that its parts are accepted and reopened all together, and that its acceptance is never changed or removed.
 - That a stop's earlier names are kept, and that none of them moves to another position, in any number of edits or in different capitals. Names that were replaced before this check was added aren't known.
 - That no line takes a title that another is shown under. Two retired lines that already share one keep it until either is edited.
 - That only a planner sets someone else's name.
-- That every saved version fits its line, every decision is about a version that exists, and every accepted repair makes its trip possible, a crew's included. No mutation can break that, and a release won't start on another's rows if they do (`State.invariants`). It's proved that those checks are enough for any saved rows, and test/unsound_survey.py tests that a start really runs them.
+- That every saved version fits its line, every decision is about a version that exists, and every accepted repair makes its trip possible, a crew's included. No change can break that, and a release won't start on saved data that does (`State.invariants`). It's proved that those checks are enough for any saved rows, and test/unsound_survey.py tests that a start really runs them.
 
 ## What's only tested
 - What each refusal says, and that a line is saved as it was typed.
 - That a line's two directions have different names.
 - The list of sheets, which is compared with a plain one, and which sheet is next to review.
-- Which trips the list's button covers, how many are said to have been accepted, and that their history, report and download are what accepting them singly gives.
+- Which trips the list's button covers, that the repairs which it lists are the ones that get accepted, how many are said to have been accepted, and that their history, report and download are what accepting them singly gives.
 - What a planner is shown of a crew: its parts, which are missing or doubled, the proposed sums and repair, and its earlier acceptances.
 - That the list, the report and the download fit in a request's memory. For parts, only slow/large_list.py tests that.
-- That the download has every accepted trip and nothing else, with each number in the right column.
+- That the download has every accepted trip once and nothing else, with each number in the right column.
 - That a counter can't tell what other sheets exist, or what was decided about them, and that their list gives nothing of their crew away. They are told when their own trip is accepted or reopened.
 - That a survey and an unfinished count from before there were crews still open as they were.
 - That the app ships with joining closed, and that only a planner can invite. Signing in, and giving out roles.

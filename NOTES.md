@@ -1,7 +1,6 @@
 # Notes
 
 ## Open questions
-- **Should a routine trip that the planner can't accept be marked?** Nobody accepts their own count, and no trip is counted twice, so the button leaves out a trip that the planner counted any of, and one that's already in the report. Today those rows still say "Routine", since they meet the ticket's three tests, and the confirmation says that they're left out.
 - **If a page has two routine counts of the same trip, which should the button accept?** Only one can be. Today it's the one that's higher on the page, and the confirmation names its counter. The other keeps waiting.
 
 ## Rules that always hold
@@ -78,6 +77,8 @@
 - A part that's returned or withdrawn is in no trip, so a planner who opens it sees just its own figures and history.
 - In a planner's list, a part shows and sorts by its trip's load and repair. Without a repair it sorts as needing none, and if it's waiting it says "Incomplete", whether a part is missing or doubled. In a counter's list, a part has none of those.
 - A planner's list marks the rows of routine trips on any tab. Only the latest version's note counts, and a note of nothing but spaces is no note.
+- A routine trip is marked even if this planner can't accept it, because they counted some of it or it's already in the report. The button leaves it out, and the confirmation says so.
+- A disabled counter's sheets can be routine.
 - The Waiting tab's button covers the routine trips on the page that's showing, under its search and order. A crew is one trip, and any of its rows brings in all of it. With none to accept, there's no button.
 - The confirmation lists the trips as they were when the button was pressed, and takes in no later ones. A trip that has since changed, been decided on or stopped being routine is left as it is, and the rest are accepted. The planner is told how many were, and how many weren't.
 - A chart that's too wide for its screen says that it scrolls. The report's chart gives each average to one decimal place, as its headline does.
@@ -87,4 +88,8 @@
 - A retired line only takes trips up to the day that it was retired, and stays in the report. That's the latest day that had begun anywhere on Earth, so it may be the planner's tomorrow.
 - Stretches or routes that tie are all called the busiest.
 - A trip's time of day goes by when it left its first stop. The peaks are 07:00 to 09:59 and 16:00 to 18:59.
+- A day that doesn't exist, such as 31 November, switches its report filter off.
 - The download has every trip that was accepted when it began, whatever the report's filters say.
+- An invitation still works after its sender is disabled or demoted.
+- Inviting someone again sets their role.
+- Mail that can't be delivered is only logged.

@@ -1,6 +1,7 @@
 // Figures that are swapped on a sheet's screen stop the next press, however someone came to it.
 import test_tabs { BrowserTab, becomes_true, browser_only, css, wait }
 import server/scenarios
+import ./account { signed_in }
 import ./main { play }
 import ./tram { Tram, part }
 
@@ -97,5 +98,150 @@ test "a mouse that rests on Accept as the figures are swapped is stopped just on
     expect not case.is_accepted() and says_changed(tab)
     press(tab, "Accept")
     expect case.is_accepted()
+  })
+}
+
+// How Pat spends the time in which the sheet may change, and comes to it again.
+type Way = stay | hidden_tab | outage | back | forward | back_twice | link | reload
+
+// With `resubmitted`, Bo's sheet is returned before Pat opens it, so the change brings Accept.
+type Change = nothing | corrected | resubmitted | replaced
+
+fn Case.change(self, change: Change) {
+  match change {
+    :nothing => {}
+    :replaced if @crew_size > 1 => {
+      @tram.withdraw(@tram.bo, @bos)
+      _ = @tram.hand_in(@tram.cy, part(2, 2, corrected))
+    }
+    else => @correct()
+  }
+}
+
+fn leave(tab: BrowserTab, way: Way) {
+  match way {
+    :stay | :reload => {}
+    :hidden_tab => tab.hide()
+    :outage => tab.set_network(:offline)
+    :forward => tab.back()
+    :back | :back_twice | :link => tab.click("Sheets")
+  }
+}
+
+// Returns with the first figures on the screen, which may be out of date.
+fn come_again(tab: BrowserTab, way: Way, id: Str) {
+  match way {
+    :stay | :outage => {}
+    :reload => tab.reload()
+    :link => tab.click(css("a[href='/sheets/{id}']"))
+    :back | :back_twice => go_back_slowly(tab)
+    :hidden_tab => tab.show()
+    :forward => {
+      tab.set_network(:offline)
+      tab.forward()
+    }
+  }
+}
+
+fn figures_on(tab: BrowserTab) -> List<Text> { tab.texts(css(".figures td")) }
+
+test "however a planner comes to a sheet, a press is stopped just if figures were swapped" {
+  set_time_limit(5m)
+  play(() => {
+    (case, way, change) = (Case(each(1, 2)), Way.all[each(0..8)], Change.all[each(0..4)])
+    if change is :resubmitted { case.tram.send_back(case.bos) }
+    tab = case.tram.pat.open_tab("/?pile=everything")
+    tab.click(css("a[href='/sheets/{case.opened}']"))
+    var first_read = figures_on(tab)
+    leave(tab, way)
+    case.change(change)
+    come_again(tab, way, case.opened)
+    if way is :link | :reload { first_read = figures_on(tab) }
+    tab.set_network(:ok)
+    wait(15s)
+    if way is :back_twice {
+      tab.forward()
+      tab.back()
+    }
+
+    // A missing part that arrives takes the place of no figures.
+    is_addition = change is :resubmitted and case.crew_size > 1
+    if figures_on(tab) != first_read and not is_addition {
+      press(tab, "Accept")
+      expect not case.is_accepted() and says_changed(tab)
+    }
+
+    press(tab, "Accept")
+    expect case.tram.report() == (1, if change is :nothing { [11, 7, 4] } else { [31, 27, 24] })
+  })
+}
+
+test "after Back, a change stops a return and a withdrawal too" {
+  play(() => {
+    (case, is_planner) = (Case(1), each(true, false))
+    tab = (if is_planner { case.tram.pat } else { case.tram.bo }).open_tab("/sheets/{case.bos}")
+    tab.click("Sheets")
+    case.correct()
+    go_back_slowly(tab)
+    wait_for_correction(tab)
+    if is_planner {
+      press(tab, "Return to counter")
+      tab.type("What should the counter look at?", "Check D")
+    }
+
+    for goes_through in [false, true] {
+      if not is_planner { press(tab, "Withdraw") }
+      press(tab, if is_planner { "Return it" } else { "Withdraw it" })
+      expect (case.tram.status(case.bos) != :waiting) == goes_through
+      expect goes_through or says_changed(tab)
+    }
+  })
+}
+
+test "after Back, a return that the correction's form hadn't shown stops one press" {
+  play(() => {
+    case = Case(1)
+    tab = case.tram.bo.open_tab("/sheets/{case.bos}/correct")
+    tab.click("Sheets")
+    case.tram.send_back(case.bos)
+    go_back_slowly(tab)
+    expect not tab.has_text(css("main"), "Check B")
+    tab.set_network(:ok)
+    expect becomes_true(15s, () => tab.has_text(css("main"), "Check B"))
+    press(tab, "Hand in again")
+    expect case.tram.status(case.bos) is :returned
+      and tab.has_text(css("main"), "Nothing was saved")
+    press(tab, "Hand in again")
+    expect case.tram.status(case.bos) is :waiting
+  })
+}
+
+test "a press that's refused before the new figures have come is the only one that's stopped" {
+  play(() => {
+    case = Case(each(1, 2))
+    tab = case.open()
+    tab.click("Report")
+    case.correct()
+    go_back_slowly(tab)
+    tab.click("Accept")
+    wait_for_correction(tab)
+    expect becomes_true(15s, () => says_changed(tab)) and not case.is_accepted()
+    press(tab, "Accept")
+    expect case.is_accepted()
+  })
+}
+
+test "a planner's own Accept doesn't stop their Return, and another planner's does" {
+  play(() => {
+    (case, is_own) = (Case(each(1, 2)), each(true, false))
+    tab = case.open()
+    (if is_own { tab } else { signed_in("admin").open_tab("/sheets/{case.opened}") }).click(
+      "Accept"
+    )
+    wait(15s)
+    tab.click("Return to counter")
+    tab.type("What should the counter look at?", "Check D")
+    press(tab, "Return it")
+    expect case.is_accepted() == not is_own
   })
 }

@@ -23,6 +23,7 @@
 - The counter's original figures are always kept. A correction is a new version, a repair is saved beside the figures, and no version, decision or sheet is ever changed or removed.
 - Nobody but its counter can hand in, correct or withdraw a sheet.
 - A repair can't be accepted if the counter has since changed the sheet, even if they've changed it back.
+- A planner never accepts figures that were swapped on their screen without being told.
 - A correction never puts a sheet back in the queue over a return or a withdrawal that its counter hasn't been shown, and being stopped loses nothing that they typed.
 - Only a waiting sheet can be accepted. Accepting, returning and withdrawing act only on the version and status that the person saw, and not if its trip has been reopened since.
 - The repair that's accepted is the one that the app proposed for those figures.
@@ -66,6 +67,7 @@
 - A returned or withdrawn sheet goes back to the planners when it's handed in again, even unchanged. Saving a waiting sheet unchanged makes no new version.
 - If a sheet has been returned or withdrawn since its counter opened Correct, their next press saves nothing, and the form says what happened, with each planner's reason. That holds even if they've since handed it in again on another device. The press after that goes through, changed or not, unless it has been returned or withdrawn yet again. Figures that another device has changed also stop a press, and where both have changed a field, they choose which to keep.
 - The form for a correction also shows a return or a withdrawal that still stands just above its button.
+- If a sheet or any part of its trip changes on someone's screen, their next Accept, Return or Withdraw saves nothing and says so. That includes a change while they were away, if they come by Back or Forward. A link or a reload starts afresh, and a missing part's arrival stops nothing.
 - Returning a sheet needs a reason. Returning an accepted one takes its trip out of the report.
 - A repair is called large if it adds more than a tenth to the ons and offs that were counted. On a sheet's own screen that's only a warning, as is a load above the tram's capacity.
 - While counting or correcting, Enter moves to the next field. Only the button hands a sheet in.

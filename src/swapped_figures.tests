@@ -82,6 +82,18 @@ test "after Back, one press accepts a sheet that nobody has corrected" {
   })
 }
 
+test "a double click is one press, so it's stopped" {
+  play(() => {
+    case = Case(each(1, 2))
+    tab = case.open()
+    case.correct()
+    wait_for_correction(tab)
+    wait(1s)
+    tab.double_click("Accept")
+    expect not case.is_accepted() and says_changed(tab)
+  })
+}
+
 // Only a real browser drops a click on a button that has just been drawn under the pointer.
 test "a mouse that rests on Accept as the figures are swapped is stopped just once" {
   browser_only()

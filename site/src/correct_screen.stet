@@ -11,6 +11,10 @@ import ./layout { Shell }
 import ./line_views { LineBadge }
 import ./sheet_screen { ReturnNotice }
 
+// How many returns and withdrawals each sheet's form has shown, by its id. Back and Forward draw
+// the form from its old results and then start it over, so this is kept outside it.
+var shown_before = Map<Text, Int>()
+
 view CorrectScreen(id: Text) at "/sheets/{id}/correct" in Shell {
   live page = await Server.sheet_page.get(id)
   live latest = @page.versions[@page.versions.size - 1]
@@ -18,8 +22,18 @@ view CorrectScreen(id: Text) at "/sheets/{id}/correct" in Shell {
 
   // These count the sheet's returns and withdrawals. One that arrives while they're typing may not
   // be noticed, so it only counts as shown once a press has led to it.
-  var setbacks_at_first = @page.setbacks.size
-  var setbacks_shown = @page.setbacks.size
+  var setbacks_at_first = match @shown_before.get(id) {
+    some(count) if router.arrival is :back_forward => min(count, @page.setbacks.size)
+    else => @page.setbacks.size
+  }
+
+  var setbacks_shown = @setbacks_at_first
+
+  task remember_shown {
+    restart on @setbacks_shown
+
+    @shown_before[id] = @setbacks_shown
+  }
 
   // Those that still stand, and any that have come since the form was opened.
   live setbacks = @page.setbacks[..@setbacks_at_first].filter(it => it.version == @latest.number)

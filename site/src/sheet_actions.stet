@@ -1,40 +1,41 @@
 // The buttons with which a sheet is accepted, returned, corrected or withdrawn.
-import calls
 import icons { Icon }
 import widgets/dialog
 import widgets/toasts
-import ../../share/review { Action, Standing }
+import ../../share/review { Action, Reason, Standing }
 import ../../src/reviews
 import ../../src/sheets
+import ./deciding
 
 // `crew` has each part of the trip, if this sheet is one.
 pub view SheetActions(standing: Standing, crew: List<Standing>, allowed: [Action]) {
-  // If the sheet changes while it's on the screen, this stops the next press and says why. It lets
-  // a button through if its label is new, so "Accept" mustn't be worded to suit the figures.
-  live decision = calls.deciding_on(standing)
-  live crew_decision = calls.deciding_on(crew)
+  live look = deciding.watching(standing, crew)
   var is_returning = false
+
+  fn send_back(reason: Reason) {
+    await @look.decide(() => await Server.reviews.send_back(@look.seen, reason))
+  }
 
   action withdraw() {
     skip if running
 
     detail = "Planners won't review it. Its figures are kept, and you can hand it in again."
     if await dialog.confirm("Withdraw this sheet?", detail: detail, accept: "Withdraw it") {
-      await Server.sheets.withdraw(@decision.seen)
+      await @look.decide(() => await Server.sheets.withdraw(@look.seen))
     }
   }
 
-  if not allowed.is_empty() {
+  if @look.may_draw_buttons and not allowed.is_empty() {
     <div class="row">
       if allowed.has(:accept) {
         <button
           class="primary"
           on.click={
-            if crew.is_empty() {
-              await Server.reviews.accept(@decision.seen)
+            await @look.decide(() => if crew.is_empty() {
+              await Server.reviews.accept(@look.seen)
             } else {
-              await Server.reviews.accept_crew(@crew_decision.seen)
-            }
+              await Server.reviews.accept_crew(@look.crew_seen)
+            })
 
             toasts.show("Accepted. The trip is now in the report.", kind: :success)
           }
@@ -65,7 +66,7 @@ pub view SheetActions(standing: Standing, crew: List<Standing>, allowed: [Action
     <dialog.Dialog aria-label="Return this sheet" on.close={@is_returning = false}>
       <form
         on.submit={
-          await Server.reviews.send_back(@decision.seen, form)
+          await send_back(form)
           @is_returning = false
         }
       >

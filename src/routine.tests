@@ -91,3 +91,76 @@ test "a crew's rows are marked while it's complete, its sums are routine and no 
     expect marked(tab).is_empty()
   })
 }
+
+const heavy: [(Int, Int)] = [(30, 0), (0, 10), (0, 10), (0, 10)]
+pub const nobody: [(Int, Int)] = [(0, 0), (0, 0), (0, 0), (0, 0)]
+
+fn has_button(tab: BrowserTab) -> Bool { tab.count(css(".offer button")) > 0 }
+
+test "a trip isn't routine while another count of it waits, even one that isn't on the page" {
+  play(() => {
+    tram = Tram()
+    anns = tram.hand_in(tram.ann, single("08:00"))
+    rival = each(
+      single("08:00", pairs: heavy),
+      single("08:00", pairs: heavy, note: "Crowded"),
+      part(1, 2, heavy),
+    )
+    bos = tram.hand_in(tram.bo, rival)
+    tab = tram.pat.open_tab(each("/", "/?search=ann"))
+    expect marked(tab).is_empty() and not has_button(tab)
+
+    tram.withdraw(tram.bo, bos)
+    tab.reload()
+    expect marked(tab) == ["08:00"]
+    tab.click("Accept 1 routine trip")
+    tram.correct(tram.bo, bos, rival)
+    tab.click("Accept")
+    expect tab.has_text(css("body"), "0 trips were accepted.") and tram.status(anns) is :waiting
+  })
+}
+
+test "a trip with nobody counted isn't routine, but a crew's may have a part with nobody" {
+  play(() => {
+    tram = Tram()
+    empty = tram.hand_in(tram.ann, single("08:00", pairs: nobody))
+    _ = tram.hand_in(tram.ann, part(1, 2, adds_up, departure: "08:10"))
+    _ = tram.hand_in(tram.bo, part(2, 2, nobody, departure: "08:10"))
+    empty_crew = [1, 2].map(n => tram.hand_in(tram.cy, part(n, 2, nobody, departure: "08:20")))
+    tab = tram.pat.open_tab("/")
+    expect marked(tab) == ["08:10", "08:10"]
+    expect tram.accept_routine([[empty], empty_crew]) == 0
+
+    tab.visit("/sheets/{empty}")
+    tab.click("Accept")
+    expect tram.status(empty) is :accepted
+  })
+}
+
+test "a sheet that has ever been returned isn't routine, though one that was withdrawn is" {
+  play(() => {
+    tram = Tram()
+    returned = tram.hand_in(tram.ann, single("08:00"))
+    tram.send_back(returned, reason: "Wrong tram")
+    again: [(Int, Int)] = [(11, 0), (0, 4), (0, 3), (0, 4)]
+    tram.correct(tram.ann, returned, single("08:00", pairs: each(adds_up, again)))
+
+    back = part(2, 2, nobody, departure: "08:10")
+    crew: List<Text> = [
+      tram.hand_in(tram.ann, part(1, 2, adds_up, departure: "08:10")),
+      tram.hand_in(tram.bo, back),
+    ]
+    tram.send_back(crew[1])
+    tram.correct(tram.bo, crew[1], back)
+
+    withdrawn = tram.hand_in(tram.ann, single("08:20"))
+    tram.withdraw(tram.ann, withdrawn)
+    tram.correct(tram.ann, withdrawn, single("08:20"))
+    expect marked(tram.pat.open_tab("/")) == ["08:20"]
+    expect tram.accept_routine([[returned], crew]) == 0
+
+    tram.team.accept(returned)
+    tram.accept(crew)
+    expect tram.report().0 == 2
+  })
+}

@@ -28,6 +28,7 @@ data Paper {
   status: Status = :waiting,
   setbacks: Int = 0,  // How many times it has been returned or withdrawn.
   reopenings: Int = 0,
+  was_ever_returned: Bool = false,
 }
 
 fn Paper.latest(self) -> Figures { @versions[@versions.size - 1] }
@@ -85,11 +86,26 @@ fn is_taken(paper: Paper, papers: [Paper]) -> Bool {
 }
 
 // Worked out by hand, a repair is only large if none of the trip's sheets adds up. No load here is
-// over the tram's 40.
-fn is_routine(trip: [Paper]) -> Bool {
+// over the tram's 40, and no sheet is empty.
+fn is_routine(trip: [Paper], papers: [Paper]) -> Bool {
   is_complete(trip)
-    and trip.all(it => it.status is :waiting and it.latest().note == "")
+    and trip.all(
+      it => it.status is :waiting and it.latest().note == "" and not it.was_ever_returned
+    )
     and trip.any(it => it.adds_up())
+    and rivals(trip[0], papers).is_empty()
+}
+
+// The sheets that are waiting for its trip, apart from itself and its crew.
+fn rivals(paper: Paper, papers: [Paper]) -> List<Text> {
+  papers
+    .filter(
+      other => other.status is :waiting
+        and other.direction == paper.direction
+        and other.latest().departure == paper.latest().departure
+        and not paper.trip(papers).has(other)
+    )
+    .map(it => it.id)
 }
 
 // Returns the sheets that the action changes, as it leaves them, or none if it's refused. `look` is
@@ -120,7 +136,7 @@ fn expected(
     (:send_back, :waiting | :accepted) if may_review and is_current => {
       others = trip.filter(it => it.status is :accepted and it.id != now.id)
       others.map(it => Paper { ..it, status: :waiting, reopenings: it.reopenings + 1 })
-        + [Paper { ..now, status: :returned, setbacks: now.setbacks + 1 }]
+        + [Paper { ..now, status: :returned, setbacks: now.setbacks + 1, was_ever_returned: true }]
     }
     (:accept, :waiting)
       if may_review and is_trip_current and is_complete(trip) and not is_taken(now, papers) =>
@@ -144,7 +160,7 @@ fn accept_singly(
   var accepted = List<List<Standing>>(), after: List<Paper> = papers
   for at in positions {
     trip = after[at].trip(after)
-    if not is_routine(trip) { continue }
+    if not is_routine(trip, after) { continue }
     changed = expected(:accept, who, at, look, after[at].latest(), after) else continue
     accepted.push(trip.map(it => it.standing()))
     after = with_changes(after, changed)
@@ -208,7 +224,7 @@ fn compare(crew: Team, papers: [Paper]) {
         == if has_repair { some(not trip.all(it => it.adds_up())) } else { none }
       expect listed[i].is_incomplete
         == (who is :pat and paper.status is :waiting and not has_repair)
-      expect listed[i].is_routine == (who is :pat and is_routine(trip))
+      expect listed[i].is_routine == (who is :pat and is_routine(trip, papers))
     }
 
     latest_first =

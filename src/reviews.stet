@@ -236,6 +236,13 @@ export mutation accept_routine(
     }
   }
 
+  // Nor is a trip accepted with a rival count waiting, nobody counted or a past return.
+  claim every id: Text {
+    if has_rival(old db, id) or has_nobody(old db, id) or has_past_return(old db, id) {
+      identical(db.sheets.row(id), (old db).sheets.row(id))
+    }
+  }
+
   access.check_is_planner(user)
   routine_trips = trips.filter(seen => is_routine(db, user, seen))
   var accepted_count = 0
@@ -252,6 +259,37 @@ export mutation accept_routine(
   }
 
   accepted_count
+}
+
+spec fn has_rival(db: State, id: Str) -> Bool {
+  access.saved(db, id) is some(sheet) and any other_id: Text {
+    access.saved(db, other_id) is some(other)
+      and status_of(other) is :waiting
+      and are_same_trip(sheet, other)
+      and not counts_with(db, id, other_id)
+  }
+}
+
+spec fn has_nobody(db: State, id: Str) -> Bool {
+  every other_id: Text {
+    if counts_with(db, id, other_id) and access.saved(db, other_id) is some(other) {
+      every count in latest_figures(other).counts { count.ons == 0 and count.offs == 0 }
+    }
+  }
+}
+
+spec fn has_past_return(db: State, id: Str) -> Bool {
+  any other_id: Text {
+    counts_with(db, id, other_id)
+      and access.saved(db, other_id) is some(other)
+      and other.decisions.any(decision => decision.verdict is :returned(_))
+  }
+}
+
+// They're the same sheet, or parts of the same trip.
+spec fn counts_with(db: State, id: Str, other_id: Str) -> Bool {
+  other_id == id
+    or (access.saved(db, id) is some(sheet) and access.is_crewmate(db, sheet, other_id))
 }
 
 spec fn names(seen: [Standing], db: State, id: Str) -> Bool {

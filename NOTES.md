@@ -1,7 +1,7 @@
 # Notes
 
 ## Open questions
-- **If a page has two routine counts of the same trip, which should the button accept?** Only one can be. Today it's the one that's higher on the page, and the confirmation names its counter. The other keeps waiting.
+There are none.
 
 ## Rules that always hold
 ### Who may do what
@@ -48,6 +48,7 @@
 
 ### Routine trips
 - A waiting trip is routine if its repair isn't large or it needs none, no repaired load is above the tram's capacity, and it has no note from its counter. A crew's trip is judged by its sums, and has to be complete, with no note on any part.
+- A trip with a rival count waiting, nobody counted or a past return isn't routine, though it can be accepted from its own screen. A rival is any waiting sheet for the same line, direction, date and minute that isn't one of its parts. Nobody is counted if its figures, or a crew's sums, are all 0. A return counts if it was of its sheet or any of its parts, in any version, and a withdrawal or a reopening isn't one.
 - Only a routine trip is ever accepted from the list, and only by a planner. It has to be routine when they confirm, and all the rules for accepting a sheet or a crew still hold.
 - A trip that's accepted from the list has the same repair, history, report and download as if it had been accepted singly, and can be returned in the same way.
 - Only a planner is told which trips are routine.

@@ -156,8 +156,14 @@ test "a planner doesn't accept what they counted, and no trip is counted twice" 
       [tram.hand_in(tram.cy, single("09:00"))],
     ]
     asked = if each(true, false) { rivals } else { rivals.reversed() }
-    expect tram.accept_routine(asked) == 1 and tram.status(asked[0][0]) is :accepted
+    expect tram.accept_routine(asked) == 0
+
+    // The one that's left is routine, but its trip is in the report.
+    tram.team.accept(rivals[1][0])
+    tram.send_back(rivals[2][0])
     expect tram.accept_routine(asked) == 0 and tram.report().0 == 1
+    tram.send_back(rivals[1][0])
+    expect tram.accept_routine(asked) == 1 and tram.status(crew[0]) is :accepted
   })
 }
 

@@ -8,7 +8,7 @@ import ../share/review { Action, Status, max_versions }
 import ./crews
 import ./roles { Role }
 import ./sheet { CrewAcceptance, CrewKey, Sheet, TripKey }
-import ./sheet_rules { are_crewmates }
+import ./sheet_rules { are_crewmates, are_same_trip, status_of }
 import ./state { State }
 
 // Everyone who is signed in may see every line.
@@ -102,6 +102,35 @@ fn is_in_crew(db: State, user: User, part: Sheet) -> Bool {
   claim result == (user.role >= Role.planner.rank() and has_part(db, user.id, part))
 
   crew_ids(db, user, part).any(id => db.sheets.get(id)?.owner == user.id)
+}
+
+pub spec fn waits_for_trip(db: State, sheet: Sheet, id: Str) -> Bool {
+  saved(db, id) is some(other) and status_of(other) is :waiting and are_same_trip(sheet, other)
+}
+
+// Returns the id of a sheet that's waiting for the same trip, apart from the trip's own. Only a
+// planner may learn of one.
+pub fn rival_of(db: State, user: User, sheet: Sheet, own_ids: Set<Text>) -> Text? {
+  claim if result is some(id) {
+    user.role >= Role.planner.rank() and waits_for_trip(db, sheet, id) and not own_ids.has(id)
+  }
+
+  claim if result is none and user.role >= Role.planner.rank() {
+    every id: Text {
+      if waits_for_trip(db, sheet, id) { own_ids.has(id) }
+    }
+  }
+
+  if not is_planner(user) { return none }
+  for row in db.sheets.all_with_key(it => it.waiting_trip, sheet.trip_key()) {
+    invariant every id: Text {
+      if waits_for_trip(db, sheet, id) { own_ids.has(id) or _rest.rows_left().has(id) }
+    }
+
+    if not own_ids.has(row.key()) { return row.key() }
+  }
+
+  none
 }
 
 pub data VisibleSheet { id: Text, counter_id: Text, sheet: Sheet }

@@ -2,7 +2,7 @@
 import calls { Seen }
 import server/backend { Tx, User }
 import server/private_rows { Private }
-import ../share/loads
+import ../share/loads { Sums }
 import ../share/repair
 import ../share/review { Reason, Standing, Verdict }
 import ./access
@@ -245,6 +245,14 @@ export mutation accept_routine(
 
   access.check_is_planner(user)
   routine_trips = trips.filter(seen => is_routine(db, user, seen))
+  prove every seen in routine_trips {
+    every it in seen {
+      not has_rival(db, it.id) and not has_nobody(db, it.id) and not has_past_return(db, it.id)
+    }
+  } by {
+    routine_is_beyond_doubt(db, seen.map(standing => standing.id), it.id)
+  }
+
   var accepted_count = 0
   for seen in routine_trips {
     invariant only_accepts(old db, db, user, tx.user_id, tx.now)
@@ -290,6 +298,22 @@ spec fn has_past_return(db: State, id: Str) -> Bool {
 spec fn counts_with(db: State, id: Str, other_id: Str) -> Bool {
   other_id == id
     or (access.saved(db, id) is some(sheet) and access.is_crewmate(db, sheet, other_id))
+}
+
+proof fn routine_is_beyond_doubt(db: State, ids: [Text], id: Text) {
+  require routine.is_routine(db, ids) and ids.has(id)
+  claim not has_rival(db, id) and not has_nobody(db, id) and not has_past_return(db, id)
+
+  prove every other_id: Text { counts_with(db, id, other_id) == ids.has(other_id) }
+
+  if has_nobody(db, id) {
+    parts = ids.map(it => latest_figures(access.saved(db, it) else never).counts)
+    prove every sums: Sums {
+      if loads.are_sums_of(sums, parts) {
+        every sum in sums { sum.ons == 0 and sum.offs == 0 }
+      }
+    }
+  }
 }
 
 spec fn names(seen: [Standing], db: State, id: Str) -> Bool {

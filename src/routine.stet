@@ -5,6 +5,7 @@ import ../share/repair { Repair, repaired_load }
 import ./access
 import ./crews
 import ./roles { Role }
+import ./sheet { Sheet }
 import ./sheet_rules { latest_figures, status_of }
 import ./state { State }
 
@@ -14,22 +15,31 @@ pub spec fn is_routine(db: State, ids: [Text]) -> Bool {
     and access.saved(db, ids[0]) is some(first)
     and ids.size == latest_figures(first).part.crew_size
     and (ids.size == 1 or crews.are_parts_of(ids, db, first))
-    and (every id in ids { waits_with_no_note(db, id) })
+    and (every id in ids { waits_with_no_remark(db, id) })
+    and (every id: Text {
+      if access.waits_for_trip(db, first, id) { ids.has(id) }
+    })
     and db.lines.row(first.route.line_id) is some(line)
     and any sums: Sums {
       crews.are_sums_of(sums, db, ids) and is_plausible(sums, repair.propose(sums), line.capacity)
     }
 }
 
-spec fn waits_with_no_note(db: State, id: Str) -> Bool {
-  access.saved(db, id) is some(sheet)
-    and status_of(sheet) is :waiting
-    and latest_figures(sheet).note.is_blank()
+spec fn waits_with_no_remark(db: State, id: Str) -> Bool {
+  access.saved(db, id) is some(sheet) and status_of(sheet) is :waiting and has_no_remark(sheet)
 }
 
-// The repair adds at most a tenth to what was counted, and the tram is then never overfull.
+// It has no note from its counter, and no planner has ever returned it.
+spec fn has_no_remark(sheet: Sheet) -> Bool {
+  latest_figures(sheet).note.is_blank()
+    and every decision in sheet.decisions { decision.verdict is not :returned(_) }
+}
+
+// Somebody was counted, the repair adds at most a tenth to that, and the tram is then never
+// overfull.
 spec fn is_plausible(sums: [Sum], proposed: Repair, capacity: Int) -> Bool {
-  10 * (proposed.missed_ons + proposed.missed_offs)
+  (any sum in sums { sum.ons > 0 or sum.offs > 0 })
+    and 10 * (proposed.missed_ons + proposed.missed_offs)
       <= sums.sum(it => it.ons) + sums.sum(it => it.offs)
     and every stop in 0..sums.size { repaired_load(sums, proposed, stop) <= capacity }
 }
@@ -55,18 +65,29 @@ pub fn trip_of(db: State, user: User, id: Str) -> RoutineTrip? {
   }
 
   prove ids[sheet.figures().part.number - 1] == id
-  if ids.any(it => not access.listed_sheet(db, user, it).1.figures().note.is_blank()) {
-    return none
-  }
+  if access.rival_of(db, user, sheet, Set.of(ids)) is not none { return none }
+  if ids.any(it => has_remark(access.listed_sheet(db, user, it).1)) { return none }
 
   sums = crews.sums_of(db, user, ids)
+  prove every other: Sums {
+    if crews.are_sums_of(other, db, ids) { other == sums }
+  }
+
   proposed = repair.propose(sums)
   if has_warning(sums, proposed, access.line_of(db, sheet).capacity) { return none }
   RoutineTrip { ids, repair: proposed }
 }
 
+fn has_remark(sheet: Sheet) -> Bool {
+  claim result == not has_no_remark(sheet)
+
+  not sheet.figures().note.is_blank() or sheet.was_ever_returned()
+}
+
 fn has_warning(sums: Sums, proposed: Repair, capacity: Int) -> Bool {
   claim result == not is_plausible(sums, proposed, capacity)
 
-  proposed.is_large(sums) or proposed.loads(sums).any(load => load > capacity)
+  sums.all(sum => sum == Sum {})
+    or proposed.is_large(sums)
+    or proposed.loads(sums).any(load => load > capacity)
 }

@@ -57,7 +57,7 @@ test "a trip isn't routine if its repair overfills the tram, or while it has a n
     _ = tram.hand_in(tram.ann, single("08:10", pairs: [(2, 0), (0, 3), (41, 0), (0, 40)]))
     noted = tram.hand_in(tram.ann, single("08:20", note: "Couldn't see the back door"))
     _ = tram.hand_in(tram.ann, single("08:30", pairs: [(41, 0), (0, 0), (0, 0), (0, 41)]))
-    _ = tram.hand_in(tram.ann, single("08:40", pairs: List.filled(4, (0, 0)), note: " \n"))
+    _ = tram.hand_in(tram.ann, single("08:40", note: " \n"))
     tab = tram.pat.open_tab("/")
     expect marked(tab) == ["08:40", "08:00"]
 

@@ -141,10 +141,11 @@ test "the button leaves out what the planner counted, and a second count of a tr
     _ = tram.hand_in(tram.pat, single("07:00"))
     _ = tram.hand_in(tram.ann, part(1, 2, front_doors))
     _ = tram.hand_in(tram.pat, part(2, 2, matching_doors))
-    (anns, bos) = (tram.hand_in(tram.ann, single("09:00")), tram.hand_in(tram.bo, single("09:00")))
+    tram.team.accept(tram.hand_in(tram.bo, single("09:00")))
+    (anns, bos) = (tram.hand_in(tram.ann, single("09:00")), tram.hand_in(tram.bo, single("10:00")))
     tab = tram.pat.open_tab("/")
     tab.click("Accept 1 routine trip")
-    expect listed(tab) == ["Blue 09:00 to D|Mon, Jan 4, 2027, counted by bo|No repair needed"]
+    expect listed(tab) == ["Blue 10:00 to D|Mon, Jan 4, 2027, counted by bo|No repair needed"]
     expect tab.has_text(css("dialog"), "This leaves out 4 routine sheets on this page.")
     tab.click("Accept")
     expect tram.status(bos) is :accepted and tram.status(anns) is :waiting

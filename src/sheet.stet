@@ -48,6 +48,10 @@ pub fn Sheet.setbacks(self) -> List<Decision> {
   @decisions.filter(decision => decision.verdict is :returned(_) | :withdrawn)
 }
 
+pub fn Sheet.was_ever_returned(self) -> Bool {
+  @decisions.any(decision => decision.verdict is :returned(_))
+}
+
 pub fn Sheet.standing(self, id: Str) -> Standing {
   reopenings = @decisions.count(decision => decision.verdict is :reopened)
   Standing { id, version: @versions.size, status: @status(), reopenings }

@@ -163,7 +163,7 @@ fn row_for(db: State, user: User, id: Str) -> SheetRow {
   }
 }
 
-// No trip is counted twice, so if the page has rival counts of one, only the first is offered.
+// A crew is offered once, however many of its rows the page has.
 fn offered_trips(db: State, user: User, rows: [SheetRow]) -> List<OfferedTrip> {
   var offered = Map<TripKey, OfferedTrip>()
   for row in rows {

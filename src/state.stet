@@ -18,6 +18,7 @@ pub type UserName = Text
 pub data SheetIndexes {
   counter: store.Index<Text>,
   waiting_since: store.Index<Moment>,
+  waiting_trip: store.Index<TripKey>,
   crew: store.Index<CrewKey>,
   accepted_trip: store.Index<TripKey>,
   counted_trip: store.Index<TripKey>,
@@ -28,7 +29,11 @@ pub SheetIndexes is store.Indexes<Text, Private<Sheet>> {
     @counter.add(stored.owner)
     saved = stored.read_for_index(@accepted_trip)
     part = saved.figures().part
-    if saved.status() is :waiting { @waiting_since.add(saved.latest().handed_in_at) }
+    if saved.status() is :waiting {
+      @waiting_since.add(saved.latest().handed_in_at)
+      @waiting_trip.add(saved.trip_key())
+    }
+
     if saved.status() is :waiting | :accepted and not part.is_alone() {
       @crew.add(saved.crew_key())
     }

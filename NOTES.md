@@ -51,7 +51,7 @@ There are none.
 - A trip with a rival count waiting, nobody counted or a past return isn't routine, though it can be accepted from its own screen. A rival is any waiting sheet for the same line, direction, date and minute that isn't one of its parts. Nobody is counted if its figures, or a crew's sums, are all 0. A return counts if it was of its sheet or any of its parts, in any version, and a withdrawal or a reopening isn't one.
 - Only a routine trip is ever accepted from the list, and only by a planner. It has to be routine when they confirm, and all the rules for accepting a sheet or a crew still hold.
 - A trip that's accepted from the list has the same repair, history, report and download as if it had been accepted singly, and can be returned in the same way.
-- Only a planner is told which trips are routine.
+- Only a planner is told which trips are routine, or that a rival count is waiting. A waiting sheet's screen says so above Accept, and links to one.
 
 ### Lines and the report
 - Only a planner can add or change a line, and no line is ever removed.

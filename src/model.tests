@@ -209,6 +209,7 @@ fn compare(crew: Team, papers: [Paper]) {
       and page.versions.map(it => it.figures) == paper.versions
     trip = if paper.is_part() { paper.trip(papers) } else { [] }
     expect (page.crew?.parts.map(it => it.standing) else []) == trip.map(it => it.standing())
+    expect page.rival == if paper.status is :waiting { rivals(paper, papers).first() } else { none }
   }
 
   for (who, person) in [(Who.ann, crew.ann), (Who.pat, crew.pat)] {

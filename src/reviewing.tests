@@ -1,6 +1,7 @@
 // Reviewing and correcting a sheet on the page.
 import test_tabs { css, wait }
 import server/scenarios { becomes_true }
+import /share/trip { Figures, Part }
 import ./account { joined }
 import ./main { play }
 import ./sheet_page { SheetPage }
@@ -136,6 +137,38 @@ test "a planner is shown the sheet that was accepted for the same trip, and anot
     pat = crew.pat.open_tab("/sheets/{bos}")
     pat.click("Another sheet")
     expect pat.address() == "/sheets/{anns}" and not pat.is_visible("Another sheet")
+  })
+}
+
+test "a planner is told above Accept of another count that's waiting, and its counter isn't" {
+  play(() => {
+    (crew, bo) = (Team(), joined("bo"))
+    anns = crew.hand_in(figures(balanced))
+    pat = crew.pat.open_tab("/sheets/{anns}")
+    expect not pat.is_visible("Another count")
+
+    bos = bo.send(Server.sheets.hand_in(crew.route, Figures {
+      ..figures(faulty),
+      part: Part { crew_size: each(1, 2) },
+    }))
+
+    pat.reload()
+    expect pat.texts(css("aside :is(.rival, button)")) == [
+      "Another count of this trip is waiting, and only one can be accepted.",
+      "Accept",
+      "Return to counter",
+    ]
+    ann = crew.ann.open_tab("/sheets/{anns}")
+    expect not ann.is_visible("Another count") and not ann.received_text().contains(bos)
+
+    for next in [bos, anns] {
+      wait(1s)
+      pat.click("Another count")
+      expect pat.address() == "/sheets/{next}"
+    }
+
+    pat.click("Accept")
+    expect crew.page(anns).standing.status is :accepted and not pat.is_visible("Another count")
   })
 }
 

@@ -41,6 +41,7 @@ pub data SheetPage {
   setbacks: List<ShownDecision>,  // Its returns and withdrawals, oldest first.
   allowed: List<Action>,
   accepted_instead: Text?,  // The id of another sheet for the same trip.
+  rival: Text?,  // The id of another count that's waiting for it, for a planner.
   next_to_review: Text?,
   crew: ShownCrew?,                    // The trip that this part is in, for a planner.
   acceptances: List<ShownAcceptance>,  // Each time that it was accepted in a crew, for a planner.
@@ -79,6 +80,7 @@ export query get(user: User, db: State, id: Text) -> SheetPage {
   // A counter isn't pointed to anyone else's sheet.
   claim if succeeds and not is_planner {
     result.next_to_review is none
+      and result.rival is none
       and if result.accepted_instead is some(other) { db.sheets.row(other)?.owner == user.id }
   }
 
@@ -99,10 +101,20 @@ export query get(user: User, db: State, id: Text) -> SheetPage {
     allowed: access.allowed(db, user, counter_id, sheet)
       .filter(it => it != :accept or not is_incomplete),
     accepted_instead: if sheet.status() is :accepted { none } else { accepted_id },
+    rival: rival_of(db, user, id, sheet),
     next_to_review: access.next_to_review(db, user),
     crew,
     acceptances: sheet.decisions.filter_map(it => shown_acceptance(db, user, it.verdict)),
   }
+}
+
+fn rival_of(db: State, user: User, id: Str, sheet: Sheet) -> Text? {
+  claim user.role >= Role.planner.rank() or result is none
+
+  if sheet.status() != :waiting { return none }
+  var own_ids = Set.of(access.crew_ids(db, user, sheet))
+  own_ids.add(id)
+  access.rival_of(db, user, sheet, own_ids)
 }
 
 fn shown_crew(db: State, user: User, sheet: Sheet) -> ShownCrew? {

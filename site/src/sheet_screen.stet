@@ -136,6 +136,11 @@ view Assessment(
         "A part needn't add up by itself. The crew's parts are reviewed together."
       </p>
     }
+    if @is_latest and page.rival is some(id) {
+      <p class="alert warning rival">
+        <span><a href="/sheets/{id}">"Another count"</a>" of this trip is waiting, and only one can be accepted."</span>
+      </p>
+    }
     <SheetActions
       standing={page.standing}
       crew={standings(page)}

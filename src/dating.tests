@@ -1,4 +1,5 @@
-// The date that a count gets. Each scene opens the form just before midnight on 1 March.
+// The date that a count gets, when its form is opened just before midnight.
+import random
 import test_tabs { BrowserTab, css, wait }
 import time
 import server/scenarios
@@ -45,5 +46,99 @@ test "a count is dated at its first tap, unless she has set the date" {
     tab.click("One more on at A")
     wait(1m)
     expect hand_in(tram, tab) == date
+  })
+}
+
+// What she does before the count begins. `same_date` is setting the date that was offered.
+type Preparation = nothing | crew | other_date | same_date | false_start
+
+type Entry = tap | figure | zero | tap_and_undo | time | note
+
+// Returns the date that she has set, if any.
+fn prepare(tab: BrowserTab, preparation: Preparation, today: time.Date, so_far: Text?) -> Text? {
+  match preparation {
+    :nothing => {}
+    :crew => {
+      tab.type("People counting", "2")
+      tab.type("Your part", "Part 2 of 2")
+    }
+    :other_date | :same_date => {
+      tab.type("Date", "2027-02-27")
+      if preparation is :same_date { tab.type("Date", "{today}") }
+      return tab.value("Date")
+    }
+    :false_start => {
+      tab.click("One more on at A")
+      tab.click("Start over")
+      tab.click("Clear")
+      return none
+    }
+  }
+
+  so_far
+}
+
+fn enter(tab: BrowserTab, entry: Entry) {
+  match entry {
+    :tap => tab.click("One more off at C")
+    :figure => tab.type("On at B", "7")
+    :zero => tab.type("On at A", "0")
+    :time => tab.type("Left the first stop at", "00:05")
+    :note => tab.type("Note for the planner", "rain")
+    :tap_and_undo => for change in ["more", "fewer"] { tab.click("One {change} on at A") }
+  }
+}
+
+// Returns false if the form has started afresh, since it held nothing to keep.
+fn reload(tab: BrowserTab) -> Bool {
+  wait(5s)
+  was_kept = not tab.stored_keys(:unsent).filter(it => it.starts_with("stet-draft/")).is_empty()
+  tab.reload()
+  if tab.is_visible("Continue here") { tab.click("Continue here") }
+  was_kept
+}
+
+test "whatever comes before it, the first figure, time or note dates a count" (seed: u8) {
+  set_time_limit(5m)
+  play(() => {
+    tram = Tram()
+    var dice = random.new(seed)
+    for night in 0..6 {
+      (midnight, evening) = (24h * night, time.Date.parse("2027-03-0{1 + night}") else never)
+      wait_until(midnight - 2m + 5s)
+      tab = open_form(tram)
+      var own_date: Text? = none
+      for _ in 0..2 {
+        own_date = prepare(tab, Preparation.all[dice.below(5)], evening, own_date)
+      }
+
+      // A phone may reload the page on either side of midnight.
+      first_entry = [-2s, 3s, 1m][dice.below(3)]
+      if dice.below(2) == 0 {
+        wait_until(midnight + first_entry - 30s)
+        if not reload(tab) and first_entry == 1m { own_date = none }
+      }
+
+      wait_until(midnight + first_entry)
+      enter(tab, Entry.all[dice.below(6)])
+      wait(30s)
+      tab.click("One more on at B")
+      if dice.below(2) == 0 { _ = reload(tab) }
+      begun_on = evening.plus_days(if first_entry < 0s { 0 } else { 1 }) else never
+      expect hand_in(tram, tab) == (own_date else "{begun_on}")
+      tab.close()
+    }
+  })
+}
+
+test "a form that hasn't been begun goes on showing today's date, even with a crew chosen" {
+  set_time_limit(2m)
+  play(() => {
+    tram = Tram()
+    wait_until(-1m)
+    tab = open_form(tram)
+    tab.type("People counting", each("1", "2"))
+    wait_until(15s)
+    expect tab.value("Date") == "2027-03-02"
   })
 }

@@ -73,7 +73,7 @@ There are none.
 - A repair is called large if it adds more than a tenth to the ons and offs that were counted. On a sheet's own screen that's only a warning, as is a load above the tram's capacity.
 - While counting or correcting, Enter moves to the next field. Only the button hands a sheet in.
 - A tally button leaves a figure that can't be read as it is, and goes to its field.
-- A count is offered the date on which it was begun, by the counter's own clock, however long the page has been open.
+- A count begins with its first figure, time or note, and not with choosing the crew or the part. It gets the date on the counter's own clock at that moment, unless they've set the date themselves. It keeps that even if the entry is undone, until it's started over or discarded.
 - An unfinished count is kept on the counter's device, one for each line and direction. The page needs a signal to open.
 - "Review the next sheet" goes to the one that has waited longest. It skips the planner's own, and trips with a missing part or with a part of theirs. A reopened part has waited since it was handed in.
 - The crew's size and the part are kept with an unfinished count, and can be corrected like the time. Each new count starts as a crew of 1. One person may hand in several parts.

@@ -1,6 +1,6 @@
 // The date that a count gets, when its form is opened just before midnight.
 import random
-import test_tabs { BrowserTab, css, wait }
+import test_tabs { BrowserTab, open_blank_tab, wait }
 import time
 import server/scenarios
 import ./main { play }
@@ -55,7 +55,7 @@ type Preparation = nothing | crew | other_date | same_date | false_start
 type Entry = tap | figure | zero | tap_and_undo | time | note
 
 // Returns the date that she has set, if any.
-fn prepare(tab: BrowserTab, preparation: Preparation, today: time.Date, so_far: Text?) -> Text? {
+fn prepare(tab: BrowserTab, preparation: Preparation, so_far: Text?) -> Text? {
   match preparation {
     :nothing => {}
     :crew => {
@@ -64,7 +64,7 @@ fn prepare(tab: BrowserTab, preparation: Preparation, today: time.Date, so_far: 
     }
     :other_date | :same_date => {
       tab.type("Date", "2027-02-27")
-      if preparation is :same_date { tab.type("Date", "{today}") }
+      if preparation is :same_date { tab.type("Date", "2027-03-01") }
       return tab.value("Date")
     }
     :false_start => {
@@ -98,36 +98,60 @@ fn reload(tab: BrowserTab) -> Bool {
   was_kept
 }
 
-test "whatever comes before it, the first figure, time or note dates a count" (seed: u8) {
+test "whatever comes before it, the first figure, time or note dates a count" {
   set_time_limit(5m)
   play(() => {
     tram = Tram()
-    var dice = random.new(seed)
-    for night in 0..6 {
-      (midnight, evening) = (24h * night, time.Date.parse("2027-03-0{1 + night}") else never)
-      wait_until(midnight - 2m + 5s)
-      tab = open_form(tram)
-      var own_date: Text? = none
-      for _ in 0..2 {
-        own_date = prepare(tab, Preparation.all[dice.below(5)], evening, own_date)
-      }
-
-      // A phone may reload the page on either side of midnight.
-      first_entry = [-2s, 3s, 1m][dice.below(3)]
-      if dice.below(2) == 0 {
-        wait_until(midnight + first_entry - 30s)
-        if not reload(tab) and first_entry == 1m { own_date = none }
-      }
-
-      wait_until(midnight + first_entry)
-      enter(tab, Entry.all[dice.below(6)])
-      wait(30s)
-      tab.click("One more on at B")
-      if dice.below(2) == 0 { _ = reload(tab) }
-      begun_on = evening.plus_days(if first_entry < 0s { 0 } else { 1 }) else never
-      expect hand_in(tram, tab) == (own_date else "{begun_on}")
-      tab.close()
+    var dice = random.new(each(0..48))
+    wait_until(-2m + 5s)
+    tab = open_form(tram)
+    var own_date: Text? = none
+    for _ in 0..2 {
+      own_date = prepare(tab, Preparation.all[dice.below(5)], own_date)
     }
+
+    // A phone may reload the page on either side of midnight.
+    first_entry = [-2s, 3s, 1m][dice.below(3)]
+    if dice.below(2) == 0 {
+      wait_until(first_entry - 30s)
+      if not reload(tab) and first_entry == 1m { own_date = none }
+    }
+
+    wait_until(first_entry)
+    enter(tab, Entry.all[dice.below(6)])
+    wait(30s)
+    tab.click("One more on at B")
+    if dice.below(2) == 0 { _ = reload(tab) }
+    begun_on = if first_entry < 0s { "2027-03-01" } else { "2027-03-02" }
+    expect hand_in(tram, tab) == (own_date else begun_on)
+  })
+}
+
+test "a count that's discarded takes its date with it" {
+  set_time_limit(2m)
+  play(() => {
+    tram = Tram()
+    wait_until(-1m)
+    tab = open_form(tram)
+    tab.type("Date", "2027-02-27")
+    tab.type("Date", "2027-03-01")
+    enter(tab, :tap)
+    _ = reload(tab)
+    tab.click("Discard")
+    wait_until(3s)
+    expect hand_in(tram, tab) == "2027-03-02"
+  })
+}
+
+test "the date is by the counter's own clock" {
+  set_time_limit(2m)
+  play(() => {
+    tram = Tram()
+    open_blank_tab(browser: "phone").set_time_zone("Asia/Tokyo")
+    wait_until(-9h - 5s)
+    tab = tram.ann.open_tab("/count/{tram.team.route.line_id}/outbound", browser: "phone")
+    wait_until(-9h + 3s)
+    expect hand_in(tram, tab) == "2027-03-02"
   })
 }
 

@@ -41,7 +41,7 @@ pub data SheetPage {
   setbacks: List<ShownDecision>,  // Its returns and withdrawals, oldest first.
   allowed: List<Action>,
   accepted_instead: Text?,  // The id of another sheet for the same trip.
-  rival: Text?,  // The id of another count that's waiting for it, for a planner.
+  rival: Text?,             // The id of another count that's waiting for it, for a planner.
   next_to_review: Text?,
   crew: ShownCrew?,                    // The trip that this part is in, for a planner.
   acceptances: List<ShownAcceptance>,  // Each time that it was accepted in a crew, for a planner.

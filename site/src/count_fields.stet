@@ -12,12 +12,15 @@ import ./line_views { paint }
 import ./load_chart { LoadChart }
 import ./words
 
-// `children` are the form's buttons.
+// `children` are the form's buttons. `on.entry` hears of each figure, time or note that's entered,
+// and `on.date` of each change to the date.
 pub view CountFields(
   edit figures: Draft<Figures>,
   line: Line,
   direction: Direction,
   children: view(),
+  on.entry,
+  on.date,
 ) {
   live stops = trip.stops_along(line, direction)
 
@@ -44,6 +47,7 @@ pub view CountFields(
           type="date"
           on.keydown.enter={Window.focus("departure")}
           value={edit @figures.date}
+          on.input={on.date()}
           required
         />
         <Field
@@ -52,6 +56,7 @@ pub view CountFields(
           type="time"
           on.keydown.enter={Window.focus("figure-0")}
           value={edit @figures.departure}
+          on.input={on.entry()}
           required
         />
       </div>
@@ -64,6 +69,7 @@ pub view CountFields(
               stop={@stops[i]}
               load={if @is_alone { load } else { none }}
               count={edit @figures.counts[i]}
+              on.entry={on.entry()}
             />
           }
         </ol>
@@ -89,6 +95,7 @@ pub view CountFields(
         <textarea
           id="figure-{2 * @stops.size}"
           value={edit @figures.note}
+          on.input={on.entry()}
           placeholder="Optional"
         ></textarea>
       </label>
@@ -130,14 +137,33 @@ view PartFields(edit part: Draft<Part>) {
   </div>
 }
 
-view StopFields(position: Int, is_last: Bool, stop: Str, load: Int?, edit count: Draft<Count>) {
+view StopFields(
+  position: Int,
+  is_last: Bool,
+  stop: Str,
+  load: Int?,
+  edit count: Draft<Count>,
+  on.entry,
+) {
   <li>
     <strong>{stop}</strong>
     if load is some(aboard) {
       <span class="load" class.below-zero={aboard < 0}>"{words.signed(aboard)} aboard"</span>
     }
-    <Tally order={2 * position} what="On" stop={stop} people={edit @count.ons}/>
-    <Tally order={2 * position + 1} what="Off" stop={stop} people={edit @count.offs}/>
+    <Tally
+      order={2 * position}
+      what="On"
+      stop={stop}
+      people={edit @count.ons}
+      on.entry={on.entry()}
+    />
+    <Tally
+      order={2 * position + 1}
+      what="Off"
+      stop={stop}
+      people={edit @count.offs}
+      on.entry={on.entry()}
+    />
     if is_last {
       <small class="muted">"Leave out anyone who gets on for the next trip."</small>
     }
@@ -145,7 +171,7 @@ view StopFields(position: Int, is_last: Bool, stop: Str, load: Int?, edit count:
 }
 
 // Enter goes on to the field whose `order` is next.
-view Tally(order: Int, what: Str, stop: Str, edit people: Draft<People>) {
+view Tally(order: Int, what: Str, stop: Str, edit people: Draft<People>, on.entry) {
   live where_to = "{what.lower_ascii()} at {stop}"
 
   fn step(change: Int) {
@@ -155,7 +181,10 @@ view Tally(order: Int, what: Str, stop: Str, edit people: Draft<People>) {
       return
     }
 
-    if People.of((@people.value() else 0) + change) is some(next) { @people.set(next) }
+    if People.of((@people.value() else 0) + change) is some(next) {
+      @people.set(next)
+      on.entry()
+    }
   }
 
   <div class="tally">
@@ -177,6 +206,7 @@ view Tally(order: Int, what: Str, stop: Str, edit people: Draft<People>) {
       inputmode="numeric"
       autocomplete="off"
       value={edit @people}
+      on.input={on.entry()}
       required
     />
     <button

@@ -1,9 +1,11 @@
 // Choosing a tram, and counting its trip.
 import drafts
 import editing { Draft }
+import form_state
 import icons { Icon }
 import locale
 import router
+import storage
 import widgets/dialog
 import widgets/toasts
 import ../../share/line { Line }
@@ -58,6 +60,12 @@ view LineChoice(id: Str, line: Line) {
   </article>
 }
 
+fn has_entries(draft: Draft<Figures>) -> Bool {
+  draft.departure.text() != ""
+    or draft.note.text() != ""
+    or draft.counts.any(count => count.value() != Count {})
+}
+
 view CountScreen(line_id: Text, direction: Direction) at "/count/{line_id}/{direction}" in Shell {
   live line = await Server.lines.one(line_id)
   var today = locale.local_date(Clock.now())
@@ -66,11 +74,48 @@ view CountScreen(line_id: Text, direction: Direction) at "/count/{line_id}/{dire
     if @today is some(date) { new.date.set(date) }
   })
 
-  // The page may be left open overnight. A count that has begun keeps its date.
+  // A draft that comes back doesn't say whether its date was set or only offered, so that's stored.
+  live own_date = storage.slot<Text?>("own date {line_id} {direction.name}", none, area: :unsent)
+  var has_begun = false
+  var has_entered_blank = false  // The last entry left the form as it started, as a 0 does.
+  live is_dated = @has_begun or @own_date.value == @draft.date.text()
+
+  // This leaves the preset alone. If both changed at once, a reload would take them for a clash.
+  fn set_today() {
+    if locale.local_date(Clock.now()) is some(date) { @draft.date.set(date) }
+  }
+
+  // A count begins with its first figure, time or note, which may come just as the phone wakes.
+  fn note_entry() {
+    if not @is_dated { set_today() }
+    (@has_begun, @has_entered_blank) = (true, not has_entries(@draft))
+  }
+
+  fn start_afresh() {
+    @own_date.set(none)
+    (@has_begun, @has_entered_blank) = (false, false)
+    @today = locale.local_date(Clock.now())
+  }
+
+  // No handler runs when a draft comes back, or when it's discarded.
+  task follow_draft {
+    restart on has_entries(@draft)
+
+    if has_entries(@draft) {
+      @has_begun = true
+    } else if @has_begun and not @has_entered_blank {
+      start_afresh()
+    }
+  }
+
+  // The page may be left open overnight. A form ignores a new preset once it has any edit, such as
+  // the crew's size.
   task follow_date {
+    run while not @is_dated
+
     loop {
       await sleep(10s)
-      @today = locale.local_date(Clock.now())
+      if form_state.is_dirty("count") { set_today() } else { @today = locale.local_date(Clock.now()) }
     }
   }
 
@@ -88,9 +133,11 @@ view CountScreen(line_id: Text, direction: Direction) at "/count/{line_id}/{dire
     </p>
   }
   <form
+    id="count"
     class="full-form"
     edits={edit @draft}
     key="{line_id} {direction.name}"
+    on.reset={start_afresh()}
     on.submit={
       id = await Server.sheets.hand_in(Route { line_id, direction }, form)
       form.reset()
@@ -99,7 +146,13 @@ view CountScreen(line_id: Text, direction: Direction) at "/count/{line_id}/{dire
     }
   >
     <drafts.Autosave name="count"/>
-    <CountFields figures={edit @draft} line={@line} direction={direction}>
+    <CountFields
+      figures={edit @draft}
+      line={@line}
+      direction={direction}
+      on.date={@own_date.set(@draft.date.text())}
+      on.entry={note_entry()}
+    >
       <button
         type="button"
         on.click={

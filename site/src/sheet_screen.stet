@@ -138,7 +138,10 @@ view Assessment(
     }
     if @is_latest and page.rival is some(id) {
       <p class="alert warning rival">
-        <span><a href="/sheets/{id}">"Another count"</a>" of this trip is waiting, and only one can be accepted."</span>
+        <span>
+          <a href="/sheets/{id}">"Another count"</a>
+          " of this trip is waiting, and only one can be accepted."
+        </span>
       </p>
     }
     <SheetActions

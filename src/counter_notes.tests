@@ -1,0 +1,60 @@
+// A counter's note has to be in a planner's way.
+import test_tabs { BrowserTab, browser_only, css }
+import server/scenarios
+import /share/trip { Figures }
+import ./lines { LineDetails }
+import ./main { play }
+import ./routine { times }
+import ./team { Team, figures, green_line }
+
+with scenarios, test_tabs
+
+const warning = "Back door unseen, do not use"
+
+fn long_trip(note: Str) -> Figures {
+  Figures { ..figures([(5, 0)] + List.filled(19, (1, 1)) + [(0, 5)]), note }
+}
+
+// Returns the id of Ann's sheet, which is on a line of 21 stops.
+fn hand_in_long_trip(edit crew: Team) -> Text {
+  stops = List.filled_by(21, i => "Stop {i}").join("\n")
+  crew.route.line_id =
+    crew.pat.send(Server.lines.add(LineDetails { ..green_line(), name: "Long", stops }))
+  crew.hand_in(long_trip(warning))
+}
+
+// The notes and the Accept button, in the order that they come on the screen.
+fn notes_and_accept(tab: BrowserTab) -> List<Text> {
+  tab.texts(css("aside :is(.remark, button.primary)"))
+}
+
+fn noted_rows(tab: BrowserTab) -> List<Text> { times(tab, rows: "tr:has(.note)") }
+
+test "a single sheet's note is above Accept and marks its row, until a correction blanks it" {
+  play(() => {
+    var crew = Team()
+    id = hand_in_long_trip(edit crew)
+    (sheet, list) = (crew.pat.open_tab("/sheets/{id}"), crew.pat.open_tab("/"))
+    expect notes_and_accept(sheet) == [warning, "Accept"]
+    expect list.texts(css("tbody td:last-child")) == ["Waiting Note"]
+
+    crew.correct(id, long_trip("   "))
+    for tab in [sheet, list] { tab.reload() }
+    expect notes_and_accept(sheet) == ["Accept"] and noted_rows(list).is_empty()
+    expect sheet.texts(css(".history .remark")) == [warning]
+    sheet.click("the original")
+    expect notes_and_accept(sheet) == [warning]
+  })
+}
+
+test "a phone shows the note above Accept, with no scrolling" {
+  browser_only()
+  play(() => {
+    var crew = Team()
+    tab = crew.pat.open_tab("/sheets/{hand_in_long_trip(edit crew)}")
+    tab.resize(390, 800)
+    (note, accept) = (tab.bounding_box(css("aside .remark")), tab.bounding_box("Accept"))
+    expect 0.0 <= note.y and note.y + note.height <= accept.y
+    expect accept.y + accept.height <= tab.bounding_box(css("nav")).y
+  })
+}

@@ -4,8 +4,9 @@ import server/scenarios
 import /share/trip { Figures }
 import ./lines { LineDetails }
 import ./main { play }
-import ./routine { times }
+import ./routine { adds_up, times }
 import ./team { Team, figures, green_line }
+import ./tram { Tram, part }
 
 with scenarios, test_tabs
 
@@ -56,5 +57,26 @@ test "a phone shows the note above Accept, with no scrolling" {
     (note, accept) = (tab.bounding_box(css("aside .remark")), tab.bounding_box("Accept"))
     expect 0.0 <= note.y and note.y + note.height <= accept.y
     expect accept.y + accept.height <= tab.bounding_box(css("nav")).y
+  })
+}
+
+test "whatever the crew, each note that Accept covers is above it, and marks just its own row" {
+  play(() => {
+    tram = Tram()
+    notes = List.filled_by(each(1, 2), i => each(Text(""), " \n ", "Door {i} unseen"))
+    ids = List.filled_by(notes.size, i => tram.hand_in(tram.ann, Figures {
+      ..part(i + 1, notes.size, adds_up),
+      note: notes[i],
+    }))
+
+    written = notes.filter(note => note.starts_with("Door"))
+    list = tram.pat.open_tab("/?pile=everything")
+    for i, id in ids {
+      expect notes_and_accept(tram.pat.open_tab("/sheets/{id}")) == written + ["Accept"]
+      expect list.texts(css("tr:has([href='/sheets/{id}']) .note"))
+        == if written.has(notes[i]) { ["Note"] } else { [] }
+    }
+
+    expect noted_rows(tram.ann.open_tab("/")).is_empty()
   })
 }

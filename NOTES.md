@@ -79,7 +79,8 @@ There are none.
 - The crew's size and the part are kept with an unfinished count, and can be corrected like the time. Each new count starts as a crew of 1. One person may hand in several parts.
 - A part that's returned or withdrawn is in no trip, so a planner who opens it sees just its own figures and history.
 - In a planner's list, a part shows and sorts by its trip's load and repair. Without a repair it sorts as needing none, and if it's waiting it says "Incomplete", whether a part is missing or doubled. In a counter's list, a part has none of those.
-- A planner's list marks the rows of routine trips on any tab. Only the latest version's note counts, and a note of nothing but spaces is no note.
+- A single sheet's note is shown above Accept, as each of a crew's is.
+- On any tab, a planner's list marks the rows of routine trips, and says "Note" on each row whose own sheet has one. Only the latest version's note counts, and a note of nothing but spaces is no note.
 - A routine trip is marked even if this planner can't accept it, because they counted some of it or it's already in the report. The button leaves it out, and the confirmation says so.
 - A disabled counter's sheets can be routine.
 - The Waiting tab's button covers the routine trips on the page that's showing, under its search and order. A crew is one trip, and any of its rows brings in all of it. With none to accept, there's no button.

@@ -30,7 +30,7 @@ table Pile.holds(self, status: Status) -> Bool {
 }
 
 // A part has no loads or repair of its own. A planner gets its trip's, or `is_incomplete` if that's
-// waiting with a part missing or doubled. Only a planner is told that a trip `is_routine`.
+// waiting with a part missing or doubled. Only a planner's rows say `is_routine` or `has_note`.
 pub data SheetRow {
   id: Text,
   line: Text,
@@ -45,6 +45,7 @@ pub data SheetRow {
   repair: Repair?,
   is_incomplete: Bool,
   is_routine: Bool,
+  has_note: Bool,
 }
 
 pub SheetRow is fields.Fields
@@ -160,6 +161,7 @@ fn row_for(db: State, user: User, id: Str) -> SheetRow {
     repair: whole?.repair,
     is_incomplete: access.is_planner(user) and sheet.status() is :waiting and whole is none,
     is_routine: routine.trip_of(db, user, id) is not none,
+    has_note: access.is_planner(user) and not figures.note.is_blank(),
   }
 }
 

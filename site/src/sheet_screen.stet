@@ -122,6 +122,12 @@ view Assessment(
       }
     </div>
     if crew is some(parts) { <CrewList crew={parts} open_id={page.standing.id}/> }
+    if shown.figures.part.is_alone() and not shown.figures.note.is_blank() {
+      <div>
+        <strong>"Note from {page.counter}"</strong>
+        <blockquote class="remark">{shown.figures.note}</blockquote>
+      </div>
+    }
     if checked is some(CheckedTrip { sums, repair, is_accepted }) {
       if crew is not none { <h2>"What the check found in the sums"</h2> }
       <Faults stops={stops} counts={sums}/>

@@ -129,6 +129,7 @@ view Cell(row: SheetRow, field: Str) {
     else => {
       <StatusBadge status={row.status}/>
       if row.is_routine { " " <span class="badge success routine">"Routine"</span> }
+      if row.has_note { " " <span class="badge warning note">"Note"</span> }
     }
   }
 }

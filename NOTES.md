@@ -25,6 +25,7 @@ There are none.
 - A repair can't be accepted if the counter has since changed the sheet, even if they've changed it back.
 - A planner never accepts figures that were swapped on their screen without being told.
 - A correction never puts a sheet back in the queue over a return or a withdrawal that its counter hasn't been shown, and being stopped loses nothing that they typed.
+- A correction never undoes another device's change to a figure unless its counter chose that.
 - Only a waiting sheet can be accepted. Accepting, returning and withdrawing act only on the version and status that the person saw, and not if its trip has been reopened since.
 - The repair that's accepted is the one that the app proposed for those figures.
 - Only a planner can accept or return a sheet, and never their own. So a team whose only planner also counts needs a second one.
@@ -66,7 +67,8 @@ There are none.
 - A sheet can be handed in though it doesn't add up. It can be for any day that has begun somewhere on Earth, however long ago, and its time is in whole minutes.
 - A sheet's line and direction can't be corrected. The counter withdraws it and hands in another.
 - A returned or withdrawn sheet goes back to the planners when it's handed in again, even unchanged. Saving a waiting sheet unchanged makes no new version.
-- If a sheet has been returned or withdrawn since its counter opened Correct, their next press saves nothing, and the form says what happened, with each planner's reason. That holds even if they've since handed it in again on another device. The press after that goes through, changed or not, unless it has been returned or withdrawn yet again. Figures that another device has changed also stop a press, and where both have changed a field, they choose which to keep.
+- If a sheet has been returned or withdrawn since its counter opened Correct, their next press saves nothing, and the form says what happened, with each planner's reason. That holds even if they've since handed it in again on another device. The press after that goes through, changed or not, unless it has been returned or withdrawn yet again.
+- Figures that another device has changed also stop one press, even in an unfinished correction that's reopened, and the form then has both sets of changes. Each On and each Off is a field of its own. Where the two gave a field different values, the counter is shown both, and nothing is saved until they've chosen for that field.
 - The form for a correction also shows a return or a withdrawal that still stands just above its button.
 - If a sheet or any part of its trip changes on someone's screen, their next Accept, Return or Withdraw saves nothing and says so. That includes a change while they were away, if they come by Back or Forward. A link or a reload starts afresh, and a missing part's arrival stops nothing.
 - Returning a sheet needs a reason. Returning an accepted one takes its trip out of the report.

@@ -1,4 +1,4 @@
-import calls { Edit, Seen }
+import calls { Seen }
 import server/access_test { Customer }
 import server/scenarios { TestClient, anonymous }
 import server/two_worlds
@@ -8,7 +8,7 @@ import ./lines { LineDetails }
 import ./account { joined, signed_in }
 import ./main { play }
 import ./people { invited }
-import ./team { Team, balanced, faulty, figures, green_line }
+import ./team { Team, balanced, changing, faulty, figures, green_line }
 import ./tram { Tram, back_doors, front_doors, part }
 import ./reviews
 import ./sheets
@@ -70,7 +70,7 @@ test "a counter can't tell what was decided about someone else's sheet for the s
     )
     try_each_write(bo, crew.route)
     _ = bo.post_call(
-      Server.sheets.correct(seen.value.id, 0, Edit.of(figures(faulty), figures(balanced)))
+      Server.sheets.correct(seen.value.id, 0, changing(figures(faulty), figures(balanced)))
     )
     _ = bo.post_call(Server.sheets.withdraw(seen))
     _ = bo.post_call(Server.reviews.accept(seen))
@@ -100,7 +100,7 @@ test "a counter can't tell what the other part's figures are, or the repair, eve
     tram = Tram()
     (anns, bos) = tram.hand_in_both()
     was = part(1, 2, front_doors)
-    changes = [9, 90].map(ons => Edit.of(was, part(1, 2, [(ons, 0)] + front_doors[1..])))
+    changes = [9, 90].map(ons => changing(was, part(1, 2, [(ons, 0)] + front_doors[1..])))
     _ = worlds.secretly_either(
       owner: tram.ann,
       outsiders: [tram.bo, anonymous()],
@@ -117,7 +117,7 @@ fn try_each_write(outsider: TestClient, route: Route) {
   stop_count = outsider.send(Server.lines.one(route.line_id)).stops.size
   (first, second) = (figures(balanced[..stop_count]), figures(faulty[..stop_count]))
   id = outsider.send(Server.sheets.hand_in(route, first))
-  _ = outsider.send(Server.sheets.correct(id, 0, Edit.of(first, second)))
+  _ = outsider.send(Server.sheets.correct(id, 0, changing(first, second)))
   _ = outsider.post_call(Server.lines.add(green_line()))
   standing = Standing { id, version: 2, status: :waiting }
   _ = outsider.post_call(Server.reviews.accept_crew(Seen.of([standing])))
@@ -144,7 +144,7 @@ fn set_up_users(name: Str) -> Customer {
   ] {
     route = Route { line_id, direction }
     id = counter.send(Server.sheets.hand_in(route, figures(balanced)))
-    noted = Edit.of(figures(balanced), Figures { ..figures(balanced), note: name })
+    noted = changing(figures(balanced), Figures { ..figures(balanced), note: name })
     _ = counter.send(Server.sheets.correct(id, 0, noted))
   }
 

@@ -1,5 +1,4 @@
 // A correction that crosses a return or a withdrawal.
-import calls { Edit }
 import random
 import tasks
 import test_tabs { BrowserTab, becomes_true, browser_only, css, wait }
@@ -10,7 +9,7 @@ import ./lines { LineDetails }
 import ./main { play }
 import ./reviews
 import ./sheets
-import ./team { Team, figures, green_line }
+import ./team { Team, changing, figures, green_line }
 
 with scenarios, test_tabs
 
@@ -153,7 +152,7 @@ test "a correction and a return that are sent at once never both go through" {
   play(() => {
     case = Case()
     (crew, seen) = (case.crew, case.crew.seen(case.id))
-    change = Edit.of(figures(original), figures(original, departure: "09:00"))
+    change = changing(figures(original), figures(original, departure: "09:00"))
     replies = simulate(only: [], () => tasks.map_index(2, i => if i == 0 {
       crew.ann.post_call(Server.sheets.correct(case.id, 0, change))
     } else {

@@ -1,5 +1,4 @@
 // What the server does with a crew's parts.
-import calls { Edit }
 import tasks
 import server/scenarios { kill, start }
 import /share/review { Standing }
@@ -7,6 +6,7 @@ import ./account { signed_in }
 import ./main { play }
 import ./people { invited }
 import ./reviews
+import ./team { changing }
 import ./tram { Tram, back_doors, front_doors, part }
 import ./sheets
 import ./sheet_page
@@ -180,7 +180,7 @@ test "a reopening stops no correction, but does stop a return that was meant for
       and e.message.starts_with("This trip has been reopened")
 
     tram.send_back(cys)
-    change = Edit.of(part(1, 2, front_doors), part(1, 2, back_doors))
+    change = changing(part(1, 2, front_doors), part(1, 2, back_doors))
     _ = tram.ann.send(Server.sheets.correct(anns, 0, change))
   })
 }

@@ -1,6 +1,6 @@
 // Runs long mixes of calls on both the server and a plain list, which is written from NOTES.md and
 // uses none of the server's code. People often act on what they saw some steps ago.
-import calls { Edit, Seen }
+import calls { Seen }
 import random
 import extra/data_table { Query }
 import server/scenarios { TestClient, kill, start }
@@ -13,7 +13,7 @@ import ./report
 import ./reviews
 import ./sheet_list
 import ./sheets
-import ./team { Team, balanced, faulty, figures }
+import ./team { Team, balanced, changing, faulty, figures }
 
 with scenarios
 
@@ -188,8 +188,9 @@ fn goes_through(
   seen = look[at]
   standing = Seen.of(seen.standing())
   reply = match action {
-    :correct =>
-      person.post_call(Server.sheets.correct(seen.id, seen.setbacks, Edit.of(seen.latest(), typed)))
+    :correct => person.post_call(
+      Server.sheets.correct(seen.id, seen.setbacks, changing(seen.latest(), typed))
+    )
     :withdraw => person.post_call(Server.sheets.withdraw(standing))
     :accept if seen.is_part() => person.post_call(
       Server.reviews.accept_crew(Seen.of(seen.trip(look).map(it => it.standing())))

@@ -1,5 +1,4 @@
 // What happens between a counter and the planners.
-import calls { Edit }
 import tasks
 import test_tabs { css }
 import server/scenarios { TestClient, kill, start }
@@ -8,7 +7,7 @@ import /share/review { Action, Status }
 import ./main { play }
 import ./people { invited }
 import ./sheets
-import ./team { Team, balanced, faulty, figures }
+import ./team { Team, balanced, changing, faulty, figures }
 import ./sheet_page
 
 with scenarios
@@ -64,7 +63,7 @@ test "a correction is checked as a new sheet is, and doesn't overwrite another d
     expect crew.correct(id, figures(faulty[1..])) fails e
       and e.message.starts_with("This line has 5 stops")
     crew.correct(id, figures(balanced))
-    late = Edit.of(figures(faulty), figures(faulty, departure: "09:00"))
+    late = changing(figures(faulty), figures(faulty, departure: "09:00"))
     expect crew.ann.send(Server.sheets.correct(id, 0, late)) fails e
       and e.code == "changed_elsewhere"
   })
@@ -95,7 +94,7 @@ test "a planner can't review a sheet that they counted" {
 }
 
 fn succeeds_at(action: Action, person: TestClient, crew: Team, id: Str) -> Bool {
-  change = Edit.of(crew.page(id).versions[0].figures, figures(balanced))
+  change = changing(crew.page(id).versions[0].figures, figures(balanced))
   reply = match action {
     :correct => person.post_call(Server.sheets.correct(id, crew.page(id).setbacks.size, change))
     :withdraw => person.post_call(Server.sheets.withdraw(crew.seen(id)))
@@ -145,7 +144,7 @@ test "when two planners and the counter act at once, just one of them does" {
         0 => crew.pat.post_call(Server.reviews.accept(seen))
         1 => quinn.post_call(Server.reviews.accept(seen))
         else => crew.ann.post_call(
-          Server.sheets.correct(id, 0, Edit.of(figures(faulty), figures(balanced)))
+          Server.sheets.correct(id, 0, changing(figures(faulty), figures(balanced)))
         )
       })
 
@@ -196,7 +195,7 @@ test "a sheet takes 100 versions and no more, and can then still be reviewed or 
     id = crew.hand_in(at_version[1])
     for number in 2..=100 {
       _ = crew.ann.send(
-        Server.sheets.correct(id, 0, Edit.of(at_version[number - 1], at_version[number]))
+        Server.sheets.correct(id, 0, changing(at_version[number - 1], at_version[number]))
       )
     }
 

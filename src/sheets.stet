@@ -3,6 +3,7 @@ import calls { Edit, Seen }
 import time
 import server/backend { Tx, User }
 import server/private_rows { Private }
+import ../share/correction { Correction }
 import ../share/line { Line }
 import ../share/review { Standing }
 import ../share/trip { Figures, Route }
@@ -49,8 +50,8 @@ export mutation correct(
   edit tx: Tx,
   id: Text,
   setbacks_shown: Int,
-  change: Edit<Figures>,
-) -> Figures {
+  change: Edit<Correction>,
+) -> Correction {
   // It never goes through over a return or a withdrawal that they haven't been shown.
   claim if succeeds {
     access.saved(old db, id) is some(was) and setbacks_of(was).size == setbacks_shown
@@ -68,8 +69,8 @@ export mutation correct(
   claim if succeeds {
     access.saved(old db, id) is some(was)
       and access.saved(db, id) is some(now)
-      and latest_figures(was) == change.stand_in().was
-      and latest_figures(now) == change.stand_in().now
+      and latest_figures(was) == change.stand_in().was.figures()
+      and latest_figures(now) == change.stand_in().now.figures()
   }
 
   // It goes through if the sheet is theirs, isn't accepted or full, and is as they saw it.
@@ -77,10 +78,10 @@ export mutation correct(
       and (old db).sheets.row(id)?.owner == user.id
       and status_of(was) != :accepted
       and was.versions.size < 100
-      and latest_figures(was) == change.stand_in().was
+      and latest_figures(was) == change.stand_in().was.figures()
       and setbacks_of(was).size == setbacks_shown
       and (old db).lines.row(was.route.line_id) is some(line)
-      and are_valid(change.stand_in().now, line, tx.now) {
+      and are_valid(change.stand_in().now.figures(), line, tx.now) {
     succeeds
   }
 
@@ -88,7 +89,7 @@ export mutation correct(
   claim if succeeds and not identical(db, old db) {
     access.saved(old db, id) is some(was)
       and db.lines.row(was.route.line_id) is some(line)
-      and are_valid(result, line, tx.now)
+      and are_valid(result.figures(), line, tx.now)
   }
 
   // No earlier decision covers the new figures, so they wait for a planner.
@@ -107,32 +108,34 @@ export mutation correct(
       and status_of(was) != :accepted
       and was.versions.size < 100
       and identical((now.route, now.decisions), (was.route, was.decisions))
-      and now.versions == was.versions + [Version { figures: result, handed_in_at: tx.now }]
+      and now.versions
+        == was.versions + [Version { figures: result.figures(), handed_in_at: tx.now }]
   }
 
   // New figures always get a new number, which is how a planner's out-of-date screen is noticed.
   claim if succeeds {
     access.saved(old db, id) is some(was)
       and access.saved(db, id) is some(now)
-      and now.figures() == result
-      and (result == was.figures() or now.versions.size > was.versions.size)
+      and now.figures() == result.figures()
+      and (result.figures() == was.figures() or now.versions.size > was.versions.size)
       and (now.versions.size == was.versions.size)
-        == (result == was.figures() and status_of(was) is :waiting)
+        == (result.figures() == was.figures() and status_of(was) is :waiting)
   }
 
   var (counter_id, sheet) = access.sheet_to(:correct, db, user, id)
-  figures = change.over(sheet.figures())
+  typed = change.over(Correction.of(sheet.figures()))
+  figures = typed.figures()
   if sheet.setbacks().size != setbacks_shown {
     fail calls.invalid("This sheet has been returned or withdrawn since you opened the form.")
       .with_code("set_back")
   }
 
-  if figures == sheet.figures() and sheet.status() is :waiting { return figures }
+  if figures == sheet.figures() and sheet.status() is :waiting { return typed }
 
   check_figures(figures, access.line_of(db, sheet), tx.now)
   sheet.versions.push(Version { figures, handed_in_at: tx.now })
   db.sheets.put(id, Private(counter_id, sheet))
-  figures
+  typed
 }
 
 export mutation withdraw(user: User, edit db: State, edit tx: Tx, seen: Seen<Standing>) {

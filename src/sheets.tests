@@ -1,9 +1,8 @@
-import calls { Edit }
 import server/scenarios { anonymous, kill, start }
 import ./account { joined }
 import ./main { play }
 import ./reviews
-import ./team { Team, balanced, faulty, figures }
+import ./team { Team, balanced, changing, faulty, figures }
 import ./sheet_page
 
 with scenarios
@@ -33,7 +32,7 @@ test "nobody but its counter can correct or withdraw a sheet, and no counter can
   play(() => {
     (crew, bo) = (Team(), joined("bo"))
     id = crew.hand_in(figures(faulty))
-    change = Edit.of(figures(faulty), figures(balanced))
+    change = changing(figures(faulty), figures(balanced))
     expect bo.send(Server.sheets.correct(id, 0, change)) fails e and e.kind is :not_found
     expect bo.send(Server.sheets.withdraw(crew.seen(id))) fails e and e.kind is :not_found
     expect bo.send(Server.reviews.accept(crew.seen(id))) fails e and e.kind is :not_found

@@ -3,6 +3,7 @@
 import calls { Edit, Seen }
 import time
 import server/scenarios { TestClient }
+import /share/correction { Correction }
 import /share/loads { counted }
 import /share/review { Standing }
 import /share/trip { Figures, Route }
@@ -31,6 +32,11 @@ pub fn figures(pairs: [(Int, Int)], date: Str = "2027-03-01", departure: Str = "
   }
 }
 
+// What the form for a correction sends.
+pub fn changing(was: Figures, now: Figures) -> Edit<Correction> {
+  Edit.of(Correction.of(was), Correction.of(now))
+}
+
 // Ann is a counter and Pat is a planner. The route is the Green line, toward the airport.
 pub data Team { ann: TestClient, pat: TestClient, route: Route }
 
@@ -57,7 +63,7 @@ pub fn Team.seen(self, id: Str) -> Seen<Standing> { Seen.of(@page(id).standing) 
 pub fn Team.correct(self, id: Str, sheet: Figures) {
   page = @page(id)
   latest = page.versions.last()?.figures else never
-  _ = @ann.send(Server.sheets.correct(id, page.setbacks.size, Edit.of(latest, sheet)))
+  _ = @ann.send(Server.sheets.correct(id, page.setbacks.size, changing(latest, sheet)))
 }
 
 pub fn Team.withdraw(self, id: Str) { @ann.send(Server.sheets.withdraw(@seen(id))) }

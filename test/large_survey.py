@@ -42,6 +42,10 @@ def survey(planner, counter, name, trips, filler="x"):
     return [sum(loads) for loads in zip(*map(repaired_loads, trips))]
 
 
+def as_correction(figures):
+    return dict(figures, counts=[dict(stop=i, count=count) for i, count in enumerate(figures["counts"])])
+
+
 def download_during_a_change(planner, counter):
     """Has the newest sheet returned and corrected once the download has begun."""
     with planner.opener.open(os.environ["URL"] + "/accepted-trips.csv", timeout=60) as file:
@@ -51,7 +55,8 @@ def download_during_a_change(planner, counter):
         page = planner.call("sheet_page/get", id=sheet_id)
         planner.call("reviews/send_back", seen=page["standing"], reason="Why?")
         was = page["versions"][0]["figures"]
-        change = dict(was=was, now=dict(was, counts=[dict(ons=1, offs=0)] * 200))
+        now = dict(was, counts=[dict(ons=1, offs=0)] * 200)
+        change = dict(was=as_correction(was), now=as_correction(now))
         counter.call("sheets/correct", id=sheet_id, setbacks_shown=1, change=change)
         return (begun + file.read()).decode()
 

@@ -1,12 +1,16 @@
 // Where a counter corrects a sheet that they've handed in.
+import calls { Edit }
 import drafts
 import editing { Draft }
+import notices { Notice }
 import router
 import widgets/toasts
+import ../../share/correction { Correction }
+import ../../share/loads { Count, People }
 import ../../share/review { max_versions }
 import ../../src/sheet_page { ShownDecision }
 import ../../src/sheets
-import ./count_fields { CountFields }
+import ./count_fields { CountFields, Tallies }
 import ./layout { Shell }
 import ./line_views { LineBadge }
 import ./sheet_screen { ReturnNotice }
@@ -18,7 +22,7 @@ var shown_before = Map<Text, Int>()
 view CorrectScreen(id: Text) at "/sheets/{id}/correct" in Shell {
   live page = await Server.sheet_page.get(id)
   live latest = @page.versions[@page.versions.size - 1]
-  var draft = Draft.of(@latest.figures)
+  var draft = Draft.of(Correction.of(@latest.figures))
 
   // These count the sheet's returns and withdrawals. One that arrives while they're typing may not
   // be noticed, so it only counts as shown once a press has led to it.
@@ -46,6 +50,29 @@ view CorrectScreen(id: Text) at "/sheets/{id}/correct" in Shell {
     Window.scroll_to("setbacks")
   }
 
+  // The form stops a press if the figures change while it's open, but not if they did while an
+  // unfinished correction was put away. So the version that its counter knows of is stored with it.
+  live version_key = "known version {id}"
+  var has_missed_version = drafts.exists("correction")
+    and Storage.get(:unsent, @version_key)?.to_int() is some(known)
+    and known < @latest.number
+
+  fn note_version() {
+    @has_missed_version = false
+    _ = Storage.set(:unsent, @version_key, "{@latest.number}")
+  }
+
+  task begin_from_latest {
+    if not @has_missed_version { note_version() }
+  }
+
+  // This is given the form so that the same press asks about any clash.
+  fn stop_press(_change: Edit<Correction>) {
+    fail calls.invalid(
+      "That wasn't saved, because another device has changed this sheet since you began. Check the figures, and hand it in again."
+    )
+  }
+
   <title>"Correct a sheet"</title>
   <hgroup>
     <h1><LineBadge name={@page.line.title()} color={@page.line.color}/>" Correct a sheet"</h1>
@@ -62,26 +89,45 @@ view CorrectScreen(id: Text) at "/sheets/{id}/correct" in Shell {
     edits={edit @draft}
     key={id}
     on.submit={
-      shown = @setbacks_shown
+      (shown, had_missed_version) = (@setbacks_shown, @has_missed_version)
 
       // The form ends this handler if another device has changed the figures, and one press should
       // tell of both. If a figure can't be read, it takes them to that instead.
-      if @draft.value() is not none { show_setbacks() }
+      if @draft.value() is not none {
+        show_setbacks()
+        note_version()
+      }
+
+      if had_missed_version { stop_press(form) }
       await Server.sheets.correct(id, shown, form) catch error {
         show_setbacks()
+        note_version()
         if error.code == "set_back" and @setbacks_shown > shown { return }
         fail error
       }
 
+      _ = Storage.set(:unsent, @version_key, none)
       toasts.show("Your sheet has been handed in again.", kind: :success)
       router.push("/sheets/{id}")
     }
   >
     <drafts.Autosave name="correction"/>
-    <CountFields figures={edit @draft} line={@page.line} direction={@page.route.direction}>
+    <CountFields
+      part={edit @draft.part}
+      date={edit @draft.date}
+      departure={edit @draft.departure}
+      note={edit @draft.note}
+      typed_counts={@draft.counts.map(row => row.count)}
+      line={@page.line}
+      direction={@page.route.direction}
+    >
+      view tallies(i, stop) {
+        <Tallies position={i} stop={stop} count={edit @draft.counts[i].count}/>
+      }
       if not @setbacks.is_empty() {
         <Setbacks setbacks={@setbacks} has_stopped={@setbacks_shown > @setbacks_at_first}/>
       }
+      <Clashes typed={@draft.counts.map(row => row.count)} saved={@latest.figures.counts}/>
       <button
         type="button"
         on.click={
@@ -111,4 +157,36 @@ view Setbacks(setbacks: [ShownDecision], has_stopped: Bool) {
       </p>
     }
   </div>
+}
+
+// Asks about each figure that two devices gave different values. The form's own question doesn't
+// name it, and is beside a field that may be screens away from the button.
+view Clashes(typed: List<Draft<Count>>, saved: [Count]) {
+  <notices.Notices class="stack clashes">
+    view show(notice) {
+      if clash(notice, typed, saved) is some((mine, theirs)) {
+        <div class="alert warning">
+          <div class="stack">
+            <p>
+              <strong>"{notice.label}: "</strong>
+              "you typed {mine}, and another device saved {theirs}."
+            </p>
+            <div class="row"><notices.Buttons notice={notice}/></div>
+          </div>
+        </div>
+      }
+    }
+  </notices.Notices>
+}
+
+// Returns both values, if the notice is a question about a figure.
+fn clash(notice: Notice, typed: [Draft<Count>], saved: [Count]) -> (Text, People)? {
+  if not notice.choices.any(it => it.choice is :keep_mine) { return none }
+  ["counts", position, "count", side] = (try notice.field).split('.').list() else return none
+  at = try position.to_int()
+  if side == "ons" {
+    (typed[at].ons.text(), saved[at].ons)
+  } else {
+    (typed[at].offs.text(), saved[at].offs)
+  }
 }

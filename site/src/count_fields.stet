@@ -3,21 +3,28 @@
 import browser
 import editing { Draft }
 import icons { Icon }
+import time
 import ../../share/line { Line }
 import ../../share/loads { Count, People, Sum, Sums, max_crew }
-import ../../share/trip { Direction, Figures, Part }
+import ../../share/trip { Direction, Note, Part }
 import ./findings { Faults }
 import ./layout { Field }
 import ./line_views { paint }
 import ./load_chart { LoadChart }
 import ./words
 
-// `children` are the form's buttons. `on.entry` hears of each figure, time or note that's entered,
-// and `on.date` of each change to the date.
+// The two forms keep their counts differently, so each draws a stop's `Tallies` itself, given the
+// stop's position and name. `children` are the form's buttons. `on.entry` hears of each change to
+// the time or the note, and `on.date` of each one to the date.
 pub view CountFields(
-  edit figures: Draft<Figures>,
+  edit part: Draft<Part>,
+  edit date: Draft<time.Date>,
+  edit departure: Draft<time.TimeOfDay>,
+  edit note: Draft<Note>,
+  typed_counts: List<Draft<Count>>,
   line: Line,
   direction: Direction,
+  tallies: view(Int, Str),
   children: view(),
   on.entry,
   on.date,
@@ -25,13 +32,13 @@ pub view CountFields(
   live stops = trip.stops_along(line, direction)
 
   // A figure that can't be read is drawn as 0, and stops the form from being sent.
-  live counts = Sums.of(@figures.counts.map(count => Sum {
+  live counts = Sums.of(typed_counts.map(count => Sum {
     ons: count.ons.value() else 0,
     offs: count.offs.value() else 0,
   }))
 
   // A part needn't add up by itself, so it has no load.
-  live is_alone = @figures.part.crew_size.value() == 1
+  live is_alone = @part.crew_size.value() == 1
 
   <div class="sheet">
     // A browser would send the form at an Enter in any of these fields, and hand in half a trip.
@@ -39,14 +46,14 @@ pub view CountFields(
       class="stack"
       on.keydown={if event.key == "Enter" and event.in_text_field { event.prevent_default() }}
     >
-      <PartFields part={edit @figures.part}/>
+      <PartFields part={edit @part}/>
       <div class="when">
         <Field
           label="Date"
           id="date"
           type="date"
           on.keydown.enter={Window.focus("departure")}
-          value={edit @figures.date}
+          value={edit @date}
           on.input={on.date()}
           required
         />
@@ -55,7 +62,7 @@ pub view CountFields(
           id="departure"
           type="time"
           on.keydown.enter={Window.focus("figure-0")}
-          value={edit @figures.departure}
+          value={edit @departure}
           on.input={on.entry()}
           required
         />
@@ -63,14 +70,13 @@ pub view CountFields(
       if @counts is some(counts) and counts.size == @stops.size {
         <ol style.color={paint(line.color)}>
           for i, load in loads.loads(counts) key i {
-            <StopFields
+            <StopRow
               is_last={i == counts.size - 1}
-              position={i}
               stop={@stops[i]}
               load={if @is_alone { load } else { none }}
-              count={edit @figures.counts[i]}
-              on.entry={on.entry()}
-            />
+            >
+              tallies(i, @stops[i])
+            </StopRow>
           }
         </ol>
       }
@@ -94,7 +100,7 @@ pub view CountFields(
         "Note for the planner"
         <textarea
           id="figure-{2 * @stops.size}"
-          value={edit @figures.note}
+          value={edit @note}
           on.input={on.entry()}
           placeholder="Optional"
         ></textarea>
@@ -137,37 +143,29 @@ view PartFields(edit part: Draft<Part>) {
   </div>
 }
 
-view StopFields(
-  position: Int,
-  is_last: Bool,
-  stop: Str,
-  load: Int?,
-  edit count: Draft<Count>,
-  on.entry,
-) {
+view StopRow(is_last: Bool, stop: Str, load: Int?, children: view()) {
   <li>
     <strong>{stop}</strong>
     if load is some(aboard) {
       <span class="load" class.below-zero={aboard < 0}>"{words.signed(aboard)} aboard"</span>
     }
-    <Tally
-      order={2 * position}
-      what="On"
-      stop={stop}
-      people={edit @count.ons}
-      on.entry={on.entry()}
-    />
-    <Tally
-      order={2 * position + 1}
-      what="Off"
-      stop={stop}
-      people={edit @count.offs}
-      on.entry={on.entry()}
-    />
+    children()
     if is_last {
       <small class="muted">"Leave out anyone who gets on for the next trip."</small>
     }
   </li>
+}
+
+// `on.entry` hears of each figure that's typed or tapped.
+pub view Tallies(position: Int, stop: Str, edit count: Draft<Count>, on.entry) {
+  <Tally order={2 * position} what="On" stop={stop} people={edit @count.ons} on.entry={on.entry()}/>
+  <Tally
+    order={2 * position + 1}
+    what="Off"
+    stop={stop}
+    people={edit @count.offs}
+    on.entry={on.entry()}
+  />
 }
 
 // Enter goes on to the field whose `order` is next.

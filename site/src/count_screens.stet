@@ -13,7 +13,7 @@ import ../../share/loads { Count }
 import ../../share/trip { Direction, Figures, Route }
 import ../../src/lines
 import ../../src/sheets
-import ./count_fields { CountFields }
+import ./count_fields { CountFields, Tallies }
 import ./layout { Shell }
 import ./line_views { LineBadge }
 
@@ -115,7 +115,11 @@ view CountScreen(line_id: Text, direction: Direction) at "/count/{line_id}/{dire
 
     loop {
       await sleep(10s)
-      if form_state.is_dirty("count") { set_today() } else { @today = locale.local_date(Clock.now()) }
+      if form_state.is_dirty("count") {
+        set_today()
+      } else {
+        @today = locale.local_date(Clock.now())
+      }
     }
   }
 
@@ -147,12 +151,20 @@ view CountScreen(line_id: Text, direction: Direction) at "/count/{line_id}/{dire
   >
     <drafts.Autosave name="count"/>
     <CountFields
-      figures={edit @draft}
+      part={edit @draft.part}
+      date={edit @draft.date}
+      departure={edit @draft.departure}
+      note={edit @draft.note}
+      typed_counts={@draft.counts.map(count => copy count)}
       line={@line}
       direction={direction}
       on.date={@own_date.set(@draft.date.text())}
       on.entry={note_entry()}
     >
+      view tallies(i, stop) {
+        // allow(old-index): a trip's stops never move.
+        <Tallies position={i} stop={stop} count={edit @draft.counts[i]} on.entry={note_entry()}/>
+      }
       <button
         type="button"
         on.click={

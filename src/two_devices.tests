@@ -226,3 +226,43 @@ test "a phone shows the question without scrolling" {
     expect question.y + question.height <= phone.bounding_box(css("nav")).y
   })
 }
+
+// The last release without keys stored this, after 12 on at A and a note had been typed.
+const correction_before_keys: Str = embed "correction_before_keys.json"
+
+fn Case.open_older_form(self, typed: Str = "12") -> BrowserTab {
+  (tab, key) = (@tram.ann.open_tab("/"), "stet-draft/e3c45222-ce4e-41f1-be00-3960bac4e181")
+  stored = correction_before_keys.replace("SHEET_ID", @id).replace(`"12"`, "\"{typed}\"")
+  tab.store(:unsent, key, stored)
+  tab.visit("/sheets/{@id}/correct")
+  tab
+}
+
+test "a correction that an earlier release left unfinished is put back, just once" {
+  play(() => {
+    case = Case()
+    phone = case.open_older_form()
+    expect in_form(phone) == "12/0 0/4 0/3 0/3" and phone.value("Note for the planner") == "rain"
+    phone.type("On at A", "13")
+    wait(5s)
+    phone.reload()
+    press(phone)
+    expect case.versions()[1..] == ["13/0 0/4 0/3 0/3"] and phone.stored_keys(:unsent).is_empty()
+  })
+}
+
+test "if it has a figure that can't be read, it's listed to copy" {
+  play(() => {
+    phone = Case().open_older_form(typed: "12.")
+    expect in_form(phone) == "10/0 0/4 0/3 0/3" and phone.screen().contains("On at A\n12.\n")
+  })
+}
+
+test "if the sheet has been corrected, it's listed to copy, and undoes nothing" {
+  play(() => {
+    case = Case()
+    case.save_elsewhere([(10, 0), (0, 4), (0, 3), (0, 5)])
+    phone = case.open_older_form()
+    expect in_form(phone) == "10/0 0/4 0/3 0/5" and phone.screen().contains("On at A\n12\n")
+  })
+}

@@ -13,6 +13,7 @@ import ../../src/sheets
 import ./count_fields { CountFields, Tallies }
 import ./layout { Shell }
 import ./line_views { LineBadge }
+import ./older_correction { OlderCorrection }
 import ./sheet_screen { ReturnNotice }
 
 // How many returns and withdrawals each sheet's form has shown, by its id. Back and Forward draw
@@ -53,7 +54,7 @@ view CorrectScreen(id: Text) at "/sheets/{id}/correct" in Shell {
   // The form stops a press if the figures change while it's open, but not if they did while an
   // unfinished correction was put away. So the version that its counter knows of is stored with it.
   live version_key = "known version {id}"
-  var has_missed_version = drafts.exists("correction")
+  var has_missed_version = drafts.exists("figures")
     and Storage.get(:unsent, @version_key)?.to_int() is some(known)
     and known < @latest.number
 
@@ -84,6 +85,7 @@ view CorrectScreen(id: Text) at "/sheets/{id}/correct" in Shell {
       "A sheet can only be corrected by its counter, and not while it's accepted or once it has {max_versions} versions."
     </p>
   }
+  <OlderCorrection page={@page} on.found={@draft.set(Correction.of(value))}/>
   <form
     class="full-form"
     edits={edit @draft}
@@ -111,7 +113,7 @@ view CorrectScreen(id: Text) at "/sheets/{id}/correct" in Shell {
       router.push("/sheets/{id}")
     }
   >
-    <drafts.Autosave name="correction"/>
+    <drafts.Autosave name="figures"/>
     <CountFields
       part={edit @draft.part}
       date={edit @draft.date}

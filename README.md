@@ -39,7 +39,8 @@ These hold for every input, within the limits under "Where the proofs stop". A *
 
 | Handing in and correcting | Where |
 |-|-|
-| A new sheet or a correction is saved with the figures that the counter sent. New figures get a new version number, and wait for review. | src/sheets.stet |
+| A new sheet or a correction is saved with the figures that the counter sent. New figures get a new version number, and wait for review. | src/sheets.stet, share/correction.stet |
+| A correction is refused unless its form had the latest figures. That the form merges them with what was typed, and asks about each clash, is only tested. | src/sheets.stet |
 | No version or decision is ever changed or removed. A sheet's figures can't change while it's accepted, and no sheet grows past 100 versions. | src/state.stet |
 | Only a sheet's counter can correct or withdraw it. | src/state.stet |
 | A correction is refused, and saves nothing, if its form has missed a return or a withdrawal. The form is sent each of those, with its reason. That the counter is shown them is only tested. | src/sheets.stet, src/sheet_page.stet |
@@ -58,6 +59,7 @@ These hold for every input, within the limits under "Where the proofs stop". A *
 | Accepting from the list | Where |
 |-|-|
 | Only a planner can do this, and it only accepts trips that are routine when they confirm. | src/reviews.stet |
+| It never accepts a trip with a counter's note, another count waiting, nobody counted on or off, or a sheet that has ever been returned. | src/reviews.stet |
 | Each sheet that it accepts is one that they asked for, didn't count, and saw as it is. It gets the proposed repair, and nothing else changes. That every routine trip which they asked for is accepted is only tested. | src/reviews.stet |
 | No trip is taken for routine when it isn't, and no routine single sheet is missed. That no routine crew is missed, and that the list marks the right rows, is only tested. | src/routine.stet |
 
@@ -79,7 +81,7 @@ These hold for every input, within the limits under "Where the proofs stop". A *
 | A sheet's screen is sent every version's figures as they were saved, with the right line and direction. | src/sheet_page.stet |
 
 ### Where the proofs stop
-- **They end at the server.** What someone "saw" is the version and status that their page says it showed. That the page tells the truth, and all that it draws, is only tested.
+- **They end at the server.** What someone "saw" is the version and status that their page says it showed. That the page tells the truth, that it stops a press when figures were swapped on the screen, and all that it draws, is only tested.
 - **The same trip means the same line, direction, date and minute.** So one tram can be accepted twice if a sheet has the wrong date or time, or if it's counted on both a line and its replacement.
 - **Stops can be reordered if they're reworded too.** A, B, C can become A, C Street, B Street. Sheets keep their figures by position, so those are then shown under the wrong names.
 - **That a crew stays whole, with the right sums, is proved of a sheet's own Accept and Return.** The list's button uses that same Accept, but its own claims don't say so. For it, and for any later feature, this is checked on every change, as below. The report and the download rely on it, since they count a crew by its part 1.
@@ -100,14 +102,20 @@ These hold for every input, within the limits under "Where the proofs stop". A *
 - That a line's two directions have different names.
 - The list of sheets, which is compared with a plain one, and which sheet is next to review.
 - Which trips the list's button covers, that the repairs which it lists are the ones that get accepted, how many are said to have been accepted, and that their history, report and download are what accepting them singly gives.
+- That a planner's screen shows each note and links to a rival count, and that their list marks the rows with notes.
+- The date that a count gets.
 - What a planner is shown of a crew: its parts, which are missing or doubled, the proposed sums and repair, and its earlier acceptances.
 - That the list, the report and the download fit in a request's memory. For parts, only slow/large_list.py tests that.
 - That the download has every accepted trip once and nothing else, with each number in the right column.
 - That a counter can't tell what other sheets exist, or what was decided about them, and that their list gives nothing of their crew away. They are told when their own trip is accepted or reopened.
-- That a survey and an unfinished count from before there were crews still open as they were.
+- That a survey and an unfinished count from before there were crews still open as they were, and that an unfinished correction from before each figure was its own field is put back or listed.
 - That the app ships with joining closed, and that only a planner can invite. Signing in, and giving out roles.
 - Races and crashes. src/model.tests also compares the server with a plain list, over long mixes of fresh and stale calls.
-- All of the page, including its averages and that it sends the version that it showed. Scenes read back its figures and charts, and try stale screens, races, lost replies and crashes. That a stopped correction's reason is in sight on a phone takes a real browser, so run `stet test --browser src/correcting.tests` after changing that form. So does the charts' layout, which is in src/charts.tests, and that the list's confirmation fits a phone, in src/routine_page.tests.
+- All of the page, including its averages and that it sends the version that it showed. Scenes read back its figures and charts, and try stale screens, Back and Forward, races, lost replies and crashes. These take a real browser, so run `stet test --browser` on the file after changing what it covers:
+  - That a stopped correction's reason or question is in sight on a phone, in src/correcting.tests and src/two_devices.tests.
+  - That a note is too, in src/counter_notes.tests, and that the list's confirmation fits one, in src/routine_page.tests.
+  - That a mouse resting on Accept is stopped just once after Back, in src/swapped_figures.tests.
+  - The charts' layout, in src/charts.tests.
 
 Run `stet prove --thorough`, and then `stet test --thorough --scripts`.
 
@@ -133,6 +141,8 @@ Stet has no part for charts, so they're SVG.
 
 ## Putting it online
 Once a part has been handed in, a release from before there were crews won't start on the data, so take a backup before you upgrade. A page that's open during that upgrade has to be reloaded before it can hand in or review.
+
+A page from before each figure was its own field has to be reloaded before it can correct a sheet. A correction that it left unfinished is put back if the sheet has only one version, and is otherwise listed for its counter to copy.
 
 Stet's pages are experimental, and `stet doc KNOWN.pages` lists their known bugs.
 

@@ -28,6 +28,7 @@ pub view OlderCorrection(page: SheetPage, on.found: Figures) {
 
 // This has no fields. `on.restored` gets none if something that was typed can't be read.
 view OlderForm(id: Text, saved: Figures, on.restored: Figures?) {
+  // allow(unchecked-edit): this form is never sent.
   var draft = Draft.of(saved)
 
   task pass_on {
@@ -36,6 +37,5 @@ view OlderForm(id: Text, saved: Figures, on.restored: Figures?) {
     on.restored(@draft.value())
   }
 
-  // allow(unchecked-edit): this form is never sent.
   <form edits={edit @draft} key={id}><drafts.Autosave name="correction"/></form>
 }

@@ -30,27 +30,27 @@ test "each route keeps users apart" with scenarios {
 test "only planners can tell what a counter's email address is" with scenarios {
   set_time_limit(5m)
   two_worlds.run(play, worlds => {
-    (crew, admin, (bo, _)) = (Team(), signed_in("admin"), invited("bo"))
+    (team, admin, (bo, _)) = (Team(), signed_in("admin"), invited("bo"))
     _ = worlds.secretly_either(
       owner: admin,
       outsiders: [bo, anonymous()],
       () => admin.post_call(Server.people.invite("Cy", "cy@example.com", :counter)),
       () => admin.post_call(Server.people.invite("Cy", "di@example.com", :counter)),
     )
-    try_each_write(bo, crew.route)
+    try_each_write(bo, team.route)
   })
 }
 
 test "a counter can't tell that someone else has handed in a sheet" with scenarios {
   set_time_limit(5m)
   two_worlds.run(play, worlds => {
-    (crew, bo) = (Team(), joined("bo"))
+    (team, bo) = (Team(), joined("bo"))
     _ = worlds.secretly(
-      owner: crew.ann,
+      owner: team.ann,
       outsiders: [bo, anonymous()],
-      () => crew.ann.post_call(Server.sheets.hand_in(crew.route, figures(balanced))),
+      () => team.ann.post_call(Server.sheets.hand_in(team.route, figures(balanced))),
     )
-    try_each_write(bo, crew.route)
+    try_each_write(bo, team.route)
   })
 }
 
@@ -60,15 +60,15 @@ test "a counter can't tell what was decided about someone else's sheet for the s
     with scenarios {
   set_time_limit(5m)
   two_worlds.run(play, worlds => {
-    (crew, bo) = (Team(), joined("bo"))
-    seen = crew.seen(crew.hand_in(figures(faulty)))
+    (team, bo) = (Team(), joined("bo"))
+    seen = team.seen(team.hand_in(figures(faulty)))
     _ = worlds.secretly_either(
-      owner: crew.pat,
+      owner: team.pat,
       outsiders: [bo, anonymous()],
-      () => crew.pat.post_call(Server.reviews.accept(seen)),
-      () => crew.pat.post_call(Server.reviews.send_back(seen, "Check Market.")),
+      () => team.pat.post_call(Server.reviews.accept(seen)),
+      () => team.pat.post_call(Server.reviews.send_back(seen, "Check Market.")),
     )
-    try_each_write(bo, crew.route)
+    try_each_write(bo, team.route)
     _ = bo.post_call(
       Server.sheets.correct(seen.value.id, 0, changing(figures(faulty), figures(balanced)))
     )

@@ -9,11 +9,11 @@ import ./team { Team, figures, green_line }
 with scenarios, test_tabs
 
 pub fn team_with_stops(count: Int) -> Team {
-  var crew = Team()
+  var team = Team()
   stops = List.filled_by(count, i => "Stop {i + 1}").join("\n")
   details = LineDetails { ..green_line(), name: "Blue", capacity: 200, stops }
-  crew.route.line_id = crew.pat.send(Server.lines.add(details))
-  crew
+  team.route.line_id = team.pat.send(Server.lines.add(details))
+  team
 }
 
 // Takes the load on each stretch.
@@ -26,12 +26,12 @@ fn trip_with(loads: [Int]) -> List<(Int, Int)> {
 
 // The fullest trip is from nothing to 24 people above the average, and the busiest average is 89.5.
 pub fn open_report() -> BrowserTab {
-  crew = team_with_stops(16)
+  team = team_with_stops(16)
   quiet: [Int] = [10, 10, 10, 10, 10, 10, 10, 10, 10, 10, 10, 10, 10, 40, 85]
   full: [Int] = [10, 12, 14, 17, 20, 23, 26, 29, 32, 35, 38, 42, 58, 60, 94]
-  crew.accept(crew.hand_in(figures(trip_with(quiet), departure: "07:00")))
-  crew.accept(crew.hand_in(figures(trip_with(full), departure: "08:00")))
-  crew.pat.open_tab("/report")
+  team.accept(team.hand_in(figures(trip_with(quiet), departure: "07:00")))
+  team.accept(team.hand_in(figures(trip_with(full), departure: "08:00")))
+  team.pat.open_tab("/report")
 }
 
 test "the busiest stretch's label agrees with the headline, and no label is on a pale bar's top" {
@@ -68,9 +68,9 @@ test "a chart says that it scrolls just when it does" {
   browser_only()
   play(() => {
     stop_count = each(5, 16)
-    crew = team_with_stops(stop_count)
-    id = crew.hand_in(figures(List.filled(stop_count - 3, (2, 0)) + [(0, 40), (9, 0), (0, 1)]))
-    tab = crew.pat.open_tab("/sheets/{id}")
+    team = team_with_stops(stop_count)
+    id = team.hand_in(figures(List.filled(stop_count - 3, (2, 0)) + [(0, 40), (9, 0), (0, 1)]))
+    tab = team.pat.open_tab("/sheets/{id}")
     for width in [320, 390, 480, 1280] {
       tab.resize(width, 800)
       does_scroll = tab.overflows_horizontally(css(".profile"))

@@ -16,27 +16,27 @@ with scenarios, test_tabs
 const original: [(Int, Int)] = [(2, 0), (0, 5), (0, 1)]
 
 // Ann's waiting sheet, which is on the line A, B, C unless a test says otherwise.
-data Case { crew: Team, id: Text }
+data Case { team: Team, id: Text }
 
 fn Case.new(stops: Str = "A\nB\nC", counted: [(Int, Int)] = original) -> Case {
-  var crew = Team()
+  var team = Team()
   details = LineDetails { ..green_line(), name: "Blue", stops }
-  crew.route.line_id = crew.pat.send(Server.lines.add(details))
-  Case { id: crew.hand_in(figures(counted)), crew }
+  team.route.line_id = team.pat.send(Server.lines.add(details))
+  Case { id: team.hand_in(figures(counted)), team }
 }
 
-fn Case.open_form(self) -> BrowserTab { @crew.ann.open_tab("/sheets/{@id}/correct") }
+fn Case.open_form(self) -> BrowserTab { @team.ann.open_tab("/sheets/{@id}/correct") }
 
 fn Case.send_back(self, reason: Reason) {
-  @crew.pat.send(Server.reviews.send_back(@crew.seen(@id), reason))
+  @team.pat.send(Server.reviews.send_back(@team.seen(@id), reason))
 }
 
 fn Case.standing(self) -> (Status, Int) {
-  standing = @crew.page(@id).standing
+  standing = @team.page(@id).standing
   (standing.status, standing.version)
 }
 
-fn Case.versions(self) -> List<Figures> { @crew.page(@id).versions.map(it => it.figures) }
+fn Case.versions(self) -> List<Figures> { @team.page(@id).versions.map(it => it.figures) }
 
 // The pause keeps a press from being taken for half of a double click.
 fn press(form: BrowserTab) {
@@ -81,7 +81,7 @@ test "a withdrawal on another device stops one press" {
     case = Case()
     phone = case.open_form()
     phone.type("On at A", "6")
-    case.crew.withdraw(case.id)
+    case.team.withdraw(case.id)
     press(phone)
     expect case.standing() == (:withdrawn, 1)
     expect phone.has_text(css("main"), "This sheet has been withdrawn")
@@ -96,7 +96,7 @@ test "a second return stops a form that was opened after the first" {
     case = Case()
     case.send_back("Check B")
     phone = case.open_form()
-    case.crew.correct(case.id, figures(original))
+    case.team.correct(case.id, figures(original))
     case.send_back("B is still wrong")
     press(phone)
     expect case.standing() == (:returned, 2)
@@ -151,12 +151,12 @@ test "a reload keeps what a stopped press held, with the reason beside the butto
 test "a correction and a return that are sent at once never both go through" {
   play(() => {
     case = Case()
-    (crew, seen) = (case.crew, case.crew.seen(case.id))
+    (team, seen) = (case.team, case.team.seen(case.id))
     change = changing(figures(original), figures(original, departure: "09:00"))
     replies = simulate(only: [], () => tasks.map_index(2, i => if i == 0 {
-      crew.ann.post_call(Server.sheets.correct(case.id, 0, change))
+      team.ann.post_call(Server.sheets.correct(case.id, 0, change))
     } else {
-      crew.pat.post_call(Server.reviews.send_back(seen, "Check B"))
+      team.pat.post_call(Server.reviews.send_back(seen, "Check B"))
     }))
 
     expect replies.count(reply => reply.status() == 200) == 1
@@ -177,13 +177,13 @@ fn Case.happen(self, event: Event, step: Int) -> Text? {
       return "pat returned this sheet: Reason {step}."
     }
     (:withdraw, :waiting | :returned) => {
-      @crew.withdraw(@id)
+      @team.withdraw(@id)
       return "This sheet has been withdrawn"
     }
-    (:accept, :waiting) => @crew.accept(@id)
-    (:hand_in_same, :returned | :withdrawn) => @crew.correct(@id, latest)
+    (:accept, :waiting) => @team.accept(@id)
+    (:hand_in_same, :returned | :withdrawn) => @team.correct(@id, latest)
     (:amend, :returned | :withdrawn) =>
-      @crew.correct(@id, Figures { ..latest, date: latest.date.plus_days(-1) else never })
+      @team.correct(@id, Figures { ..latest, date: latest.date.plus_days(-1) else never })
     else => {}
   }
 
@@ -253,7 +253,7 @@ test "a phone shows the whole reason without scrolling, on a long form" {
     }
 
     if trouble is :amended | :late_and_amended {
-      case.crew.correct(case.id, figures(counted, departure: "09:00"))
+      case.team.correct(case.id, figures(counted, departure: "09:00"))
     }
 
     case.send_back("Check the offs at B.".repeat(if trouble is :longest_reason { 50 } else { 1 }))

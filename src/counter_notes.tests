@@ -17,11 +17,11 @@ fn long_trip(note: Str) -> Figures {
 }
 
 // Returns the id of Ann's sheet, which is on a line of 21 stops.
-fn hand_in_long_trip(edit crew: Team) -> Text {
+fn hand_in_long_trip(edit team: Team) -> Text {
   stops = List.filled_by(21, i => "Stop {i}").join("\n")
-  crew.route.line_id =
-    crew.pat.send(Server.lines.add(LineDetails { ..green_line(), name: "Long", stops }))
-  crew.hand_in(long_trip(warning))
+  team.route.line_id =
+    team.pat.send(Server.lines.add(LineDetails { ..green_line(), name: "Long", stops }))
+  team.hand_in(long_trip(warning))
 }
 
 // The notes and the Accept button, in the order that they come on the screen.
@@ -33,13 +33,13 @@ fn noted_rows(tab: BrowserTab) -> List<Text> { times(tab, rows: "tr:has(.note)")
 
 test "a single sheet's note is above Accept and marks its row, until a correction blanks it" {
   play(() => {
-    var crew = Team()
-    id = hand_in_long_trip(edit crew)
-    (sheet, list) = (crew.pat.open_tab("/sheets/{id}"), crew.pat.open_tab("/"))
+    var team = Team()
+    id = hand_in_long_trip(edit team)
+    (sheet, list) = (team.pat.open_tab("/sheets/{id}"), team.pat.open_tab("/"))
     expect notes_and_accept(sheet) == [warning, "Accept"]
     expect list.texts(css("tbody td:last-child")) == ["Waiting Note"]
 
-    crew.correct(id, long_trip("   "))
+    team.correct(id, long_trip("   "))
     for tab in [sheet, list] { tab.reload() }
     expect notes_and_accept(sheet) == ["Accept"] and noted_rows(list).is_empty()
     expect sheet.texts(css(".history .remark")) == [warning]
@@ -51,8 +51,8 @@ test "a single sheet's note is above Accept and marks its row, until a correctio
 test "a phone shows the note above Accept, with no scrolling" {
   browser_only()
   play(() => {
-    var crew = Team()
-    tab = crew.pat.open_tab("/sheets/{hand_in_long_trip(edit crew)}")
+    var team = Team()
+    tab = team.pat.open_tab("/sheets/{hand_in_long_trip(edit team)}")
     tab.resize(390, 800)
     (note, accept) = (tab.bounding_box(css("aside .remark")), tab.bounding_box("Accept"))
     expect 0.0 <= note.y and note.y + note.height <= accept.y

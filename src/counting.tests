@@ -6,8 +6,8 @@ import ./team { Team, faulty, figures }
 
 with scenarios, test_tabs
 
-fn start_counting(crew: Team, tram: Str = "Green to Airport") -> BrowserTab {
-  tab = crew.ann.open_tab("/count")
+fn start_counting(team: Team, tram: Str = "Green to Airport") -> BrowserTab {
+  tab = team.ann.open_tab("/count")
   tab.click(tram)
   tab.type("Left the first stop at", "08:15")
   tab
@@ -19,8 +19,8 @@ fn shown_sheet_id(tab: BrowserTab) -> Text {
 
 test "a counter types a trip, sees its load as they go, and hands it in" {
   play(() => {
-    crew = Team()
-    tab = start_counting(crew)
+    team = Team()
+    tab = start_counting(team)
     for i, stop in ["Harbor", "Market", "Museum", "College", "Airport"] {
       tab.type("On at {stop}", "{faulty[i].0}")
       tab.type("Off at {stop}", "{faulty[i].1}")
@@ -30,21 +30,21 @@ test "a counter types a trip, sees its load as they go, and hands it in" {
     expect tab.is_visible("14 on, 12 off")
       and tab.is_visible("The trip ends with 2 people still aboard.")
     tab.click("Hand in")
-    expect crew.page(shown_sheet_id(tab)).versions[0].figures == figures(faulty)
+    expect team.page(shown_sheet_id(tab)).versions[0].figures == figures(faulty)
   })
 }
 
 test "the way back has the stops in reverse, and the buttons tally but never go below zero" {
   play(() => {
-    crew = Team()
-    tab = start_counting(crew, tram: "Green to Harbor")
+    team = Team()
+    tab = start_counting(team, tram: "Green to Harbor")
     expect tab.texts(css("li strong")) == ["Airport", "College", "Museum", "Market", "Harbor"]
     for _ in 0..3 { tab.click("One more on at Airport") }
     tab.click("One fewer on at Airport")
     tab.click("One fewer off at College")
     tab.click("One more off at Market")
     tab.click("Hand in")
-    expect crew.page(shown_sheet_id(tab)).versions[0].figures
+    expect team.page(shown_sheet_id(tab)).versions[0].figures
       == figures([(2, 0), (0, 0), (0, 0), (0, 1), (0, 0)])
     expect tab.is_visible("1 missed exit at Harbor")
   })
@@ -97,8 +97,8 @@ test "a mistake is explained, and what was counted stays" {
 
 test "a count survives a tunnel, a reload and a look at another screen" {
   play(() => {
-    crew = Team()
-    tab = start_counting(crew)
+    team = Team()
+    tab = start_counting(team)
     tab.set_network(:offline)
     tab.click("One more on at Harbor")
     wait(10m)
@@ -113,7 +113,7 @@ test "a count survives a tunnel, a reload and a look at another screen" {
       and not tab.has_text("Green to Harbor", "Unfinished")
     tab.click("Green to Airport")
     tab.click("Hand in")
-    expect crew.page(shown_sheet_id(tab)).versions[0].figures.counts[0].ons == 2
+    expect team.page(shown_sheet_id(tab)).versions[0].figures.counts[0].ons == 2
   })
 }
 
@@ -137,9 +137,9 @@ test "the next trip starts from zero, as does one that's started over" {
 test "a count that's started over the next day has that day's date" {
   set_time_limit(2m)
   play(() => {
-    crew = Team()
+    team = Team()
     wait(14h + 55m)
-    tab = start_counting(crew)
+    tab = start_counting(team)
     wait(10m)
     tab.click("Start over")
     tab.click("Clear")
@@ -150,9 +150,9 @@ test "a count that's started over the next day has that day's date" {
 test "however long the page has been open, a trip has the date on which its count began" {
   set_time_limit(2m)
   play(() => {
-    crew = Team()
+    team = Team()
     wait(14h + 55m)
-    tab = crew.ann.open_tab("/count/{crew.route.line_id}/outbound")
+    tab = team.ann.open_tab("/count/{team.route.line_id}/outbound")
     tab.set_network(:offline)
 
     // It's 23:55, so either of these waits passes midnight.
@@ -164,7 +164,7 @@ test "however long the page has been open, a trip has the date on which its coun
     tab.set_network(:ok)
     tab.click("Hand in")
     date = if before == 0m { "2027-03-01" } else { "2027-03-02" }
-    expect crew.page(shown_sheet_id(tab)).versions[0].figures
+    expect team.page(shown_sheet_id(tab)).versions[0].figures
       == figures([(1, 0), (0, 0), (0, 0), (0, 0), (0, 0)], date: date)
   })
 }
@@ -172,9 +172,9 @@ test "however long the page has been open, a trip has the date on which its coun
 test "a count that goes on past midnight keeps its date through a reload" {
   set_time_limit(2m)
   play(() => {
-    crew = Team()
+    team = Team()
     wait(14h + 55m)
-    tab = start_counting(crew)
+    tab = start_counting(team)
     wait(10m)
     tab.click("One more on at Harbor")
     wait(5s)
@@ -206,16 +206,16 @@ test "Enter after the departure time goes on to the first figure" {
 test "only the button hands a sheet in, and no Enter in a field does, when counting or correcting" {
   set_time_limit(2m)
   play(() => {
-    crew = Team()
-    id = crew.hand_in(figures(faulty))
+    team = Team()
+    id = team.hand_in(figures(faulty))
     (address, button) = each(
-      ("/count/{crew.route.line_id}/outbound", "Hand in"),
+      ("/count/{team.route.line_id}/outbound", "Hand in"),
       ("/sheets/{id}/correct", "Hand in again"),
     )
-    tab = crew.ann.open_tab(address)
+    tab = team.ann.open_tab(address)
     tab.type("Left the first stop at", "08:30")
     var fields: List<Text> = ["Date", "Left the first stop at"]
-    for stop in crew.page(id).line.stops { fields.extend(["On at {stop}", "Off at {stop}"]) }
+    for stop in team.page(id).line.stops { fields.extend(["On at {stop}", "Off at {stop}"]) }
     expect tab.count(css("form input")) == fields.size
 
     for field in fields {
@@ -226,14 +226,14 @@ test "only the button hands a sheet in, and no Enter in a field does, when count
     }
 
     tab.press_in(button, "enter")
-    expect crew.page(shown_sheet_id(tab)).versions.last()?.figures.departure.minute == 30
+    expect team.page(shown_sheet_id(tab)).versions.last()?.figures.departure.minute == 30
   })
 }
 
 test "a sheet that can't be sent stays on the phone, and is handed in the next day with its own date" {
   play(() => {
-    crew = Team()
-    tab = start_counting(crew)
+    team = Team()
+    tab = start_counting(team)
     tab.type("On at Harbor", "7")
     tab.set_network(:offline)
     tab.click("Hand in")
@@ -243,11 +243,11 @@ test "a sheet that can't be sent stays on the phone, and is handed in the next d
     tab.close()
 
     wait(24h)
-    later = crew.ann.open_tab(address)
+    later = team.ann.open_tab(address)
     later.set_network(:ok)
     later.click("Continue here")
     later.click("Hand in")
-    expect crew.page(shown_sheet_id(later)).versions[0].figures
+    expect team.page(shown_sheet_id(later)).versions[0].figures
       == figures([(7, 0), (0, 0), (0, 0), (0, 0), (0, 0)])
   })
 }
@@ -266,14 +266,14 @@ const count_before_crews: Str = embed "count_before_crews.json"
 
 test "a count that was left unfinished before there were crews is still there" {
   play(() => {
-    (crew, key) = (Team(), "stet-draft/f15670ec-abe4-4296-b461-e52157b7b00e")
-    tab = crew.ann.open_tab("/count")
-    tab.store(:unsent, key, count_before_crews.replace("LINE_ID", crew.route.line_id))
+    (team, key) = (Team(), "stet-draft/f15670ec-abe4-4296-b461-e52157b7b00e")
+    tab = team.ann.open_tab("/count")
+    tab.store(:unsent, key, count_before_crews.replace("LINE_ID", team.route.line_id))
     tab.reload()
     expect tab.has_text("Green to Airport", "Unfinished")
     tab.click("Green to Airport")
     tab.click("Hand in")
-    expect crew.page(shown_sheet_id(tab)).versions[0].figures
+    expect team.page(shown_sheet_id(tab)).versions[0].figures
       == figures([(7, 0), (0, 0), (0, 0), (0, 0), (0, 0)])
   })
 }

@@ -14,10 +14,10 @@ with scenarios
 
 test "the download has each accepted trip, with its repair beside the counted figures" {
   play(() => {
-    crew = Team()
-    crew.accept(crew.hand_in(figures(faulty)))
-    _ = crew.hand_in(figures(balanced, departure: "08:30"))
-    expect crew.pat.get("/accepted-trips.csv").body.lines()[1..] == [
+    team = Team()
+    team.accept(team.hand_in(figures(faulty)))
+    _ = team.hand_in(figures(balanced, departure: "08:30"))
+    expect team.pat.get("/accepted-trips.csv").body.lines()[1..] == [
       "Green,Airport,2027-03-01,08:15:00,1,Harbor,4,0,0,0,4",
       "Green,Airport,2027-03-01,08:15:00,2,Market,1,6,3,0,2",
       "Green,Airport,2027-03-01,08:15:00,3,Museum,0,2,0,0,0",
@@ -29,29 +29,29 @@ test "the download has each accepted trip, with its repair beside the counted fi
 
 test "a trip on the way back has its stops in the order that it reached them" {
   play(() => {
-    crew = Team()
-    crew.accept(crew.hand_in_way_back(figures(faulty)))
-    expect crew.pat.get("/accepted-trips.csv").body.lines()[2]
+    team = Team()
+    team.accept(team.hand_in_way_back(figures(faulty)))
+    expect team.pat.get("/accepted-trips.csv").body.lines()[2]
       == "Green,Harbor,2027-03-01,08:15:00,2,College,1,6,3,0,2"
   })
 }
 
 test "a retired line's trips stay in the download and the report, apart from its replacement's" {
   play(() => {
-    crew = Team()
-    crew.accept(crew.hand_in(figures(faulty)))
+    team = Team()
+    team.accept(team.hand_in(figures(faulty)))
     retiring = Edit.of(green_line(), LineDetails { ..green_line(), is_retired: true })
-    _ = crew.pat.send(Server.lines.update(crew.route.line_id, retiring))
+    _ = team.pat.send(Server.lines.update(team.route.line_id, retiring))
     next = Team {
-      ..crew,
-      route: Route { ..crew.route, line_id: crew.pat.send(Server.lines.add(green_line())) },
+      ..team,
+      route: Route { ..team.route, line_id: team.pat.send(Server.lines.add(green_line())) },
     }
 
     next.accept(next.hand_in(figures(balanced)))
-    rows = crew.pat.get("/accepted-trips.csv").body.lines()
+    rows = team.pat.get("/accepted-trips.csv").body.lines()
     expect rows[1] == "Green (retired),Airport,2027-03-01,08:15:00,1,Harbor,4,0,0,0,4"
     expect rows[6] == "Green,Airport,2027-03-01,08:15:00,1,Harbor,10,0,0,0,10"
-    expect crew.pat.send(Server.report.routes(Survey {})).map(it => it.line.title())
+    expect team.pat.send(Server.report.routes(Survey {})).map(it => it.line.title())
       == ["Green", "Green (retired)"]
   })
 }

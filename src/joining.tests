@@ -18,11 +18,11 @@ with scenarios, test_tabs
 
 test "a visitor is told to ask a planner, and the server gives them no account and no mail" {
   play(() => {
-    (crew, tab) = (Team(), open_tab("/"))
+    (team, tab) = (Team(), open_tab("/"))
     expect tab.is_visible("No account yet? Ask a planner for an invitation.")
     expect tab.texts(css("button")) == ["Sign in"]
 
-    (people_before, since) = (crew.pat.send(Server.people.list()), checkpoint())
+    (people_before, since) = (team.pat.send(Server.people.list()), checkpoint())
     for code in [none, some("k7qm-2x9d-ht4b")] {
       expect anonymous()
           .send(Server.account.join("Bo", "bo@example.com", "a-password", code)) fails e
@@ -32,17 +32,17 @@ test "a visitor is told to ask a planner, and the server gives them no account a
     anonymous().send(Server.reset.send_link("bo@example.com"))
     inviting = Server.people.invite("Bo", "bo@example.com", :counter)
     expect anonymous().send(inviting) fails e and e.kind is :signed_out
-    expect crew.ann.send(inviting) fails e and e.kind is :forbidden
+    expect team.ann.send(inviting) fails e and e.kind is :forbidden
     wait(1m)
     expect since.outgoing_calls("MAIL").is_empty()
-    expect crew.pat.send(Server.people.list()) == people_before
+    expect team.pat.send(Server.people.list()) == people_before
   })
 }
 
 test "a planner invites a counter, who chooses a password by the link and hands in a sheet" {
   play(() => {
-    crew = Team()
-    (pat, since) = (crew.pat.open_tab("/people"), checkpoint())
+    team = Team()
+    (pat, since) = (team.pat.open_tab("/people"), checkpoint())
     pat.type("Their name", "Cy")
     pat.type("Their email", "cy@example.com")
     pat.click("Invite")

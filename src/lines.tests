@@ -46,47 +46,47 @@ test "a line needs two stops with short names, and a name of its own" {
 
 test "a line can't be given a running line's name, or come back from retirement under one" {
   play(() => {
-    crew = Team()
+    team = Team()
     retired = LineDetails { ..green_line(), is_retired: true }
     other = each(retired, LineDetails { ..green_line(), name: "Blue" })
-    id = crew.pat.send(Server.lines.add(other))
-    expect crew.pat.send(Server.lines.update(id, Edit.of(other, green_line()))) fails e
+    id = team.pat.send(Server.lines.add(other))
+    expect team.pat.send(Server.lines.update(id, Edit.of(other, green_line()))) fails e
       and e.message == "Another line has that name."
   })
 }
 
 test "a line that's replaced twice needs another name to retire under" {
   play(() => {
-    crew = Team()
+    team = Team()
     retired = LineDetails { ..green_line(), is_retired: true }
-    _ = crew.pat.send(Server.lines.update(crew.route.line_id, Edit.of(green_line(), retired)))
-    second = crew.pat.send(Server.lines.add(green_line()))
-    expect crew.pat.send(Server.lines.update(second, Edit.of(green_line(), retired))) fails e
+    _ = team.pat.send(Server.lines.update(team.route.line_id, Edit.of(green_line(), retired)))
+    second = team.pat.send(Server.lines.add(green_line()))
+    expect team.pat.send(Server.lines.update(second, Edit.of(green_line(), retired))) fails e
       and e.message == "A retired line has that name. Give this one another, such as with its year."
 
     renamed = LineDetails { ..retired, name: "Green 2027" }
-    _ = crew.pat.send(Server.lines.update(second, Edit.of(green_line(), renamed)))
-    _ = crew.pat.send(Server.lines.add(green_line()))
-    expect crew.ann.send(Server.lines.list()).map(it => it.line.title())
+    _ = team.pat.send(Server.lines.update(second, Edit.of(green_line(), renamed)))
+    _ = team.pat.send(Server.lines.add(green_line()))
+    expect team.ann.send(Server.lines.list()).map(it => it.line.title())
       == ["Green (retired)", "Green 2027 (retired)", "Green"]
   })
 }
 
 test "a counter can't add or edit a line, and a visitor can't see any" {
   play(() => {
-    crew = Team()
-    expect crew.ann.send(Server.lines.add(green_line())) fails e and e.kind is :forbidden
-    editing = Server.lines.update(crew.route.line_id, Edit.of(green_line(), green_line()))
-    expect crew.ann.send(editing) fails e and e.kind is :forbidden
+    team = Team()
+    expect team.ann.send(Server.lines.add(green_line())) fails e and e.kind is :forbidden
+    editing = Server.lines.update(team.route.line_id, Edit.of(green_line(), green_line()))
+    expect team.ann.send(editing) fails e and e.kind is :forbidden
     expect anonymous().send(Server.lines.list()) fails e and e.kind is :signed_out
   })
 }
 
 test "a planner corrects a stop's name, but can't move a stop" with test_tabs {
   play(() => {
-    crew = Team()
-    id = crew.hand_in(figures(balanced))
-    tab = crew.pat.open_tab("/lines")
+    team = Team()
+    id = team.hand_in(figures(balanced))
+    tab = team.pat.open_tab("/lines")
     tab.click("Edit Green")
     tab.type("Stops", "Harbor\nMuseum\nMarket\nCollege\nAirport")
     tab.click("Save")
@@ -96,32 +96,32 @@ test "a planner corrects a stop's name, but can't move a stop" with test_tabs {
     )
     tab.type("Stops", "Harbor\nFish Market\nMuseum\nCollege\nAirport")
     tab.click("Save")
-    expect tab.address() == "/lines" and crew.page(id).line.stops[1] == "Fish Market"
+    expect tab.address() == "/lines" and team.page(id).line.stops[1] == "Fish Market"
   })
 }
 
-fn rename_stops(crew: Team, stops: Str) {
-  saved = crew.pat.send(Server.lines.details(crew.route.line_id)) else never
+fn rename_stops(team: Team, stops: Str) {
+  saved = team.pat.send(Server.lines.details(team.route.line_id)) else never
   renaming = Edit.of(saved, LineDetails { ..saved, stops })
-  _ = crew.pat.send(Server.lines.update(crew.route.line_id, renaming))
+  _ = team.pat.send(Server.lines.update(team.route.line_id, renaming))
 }
 
 test "two stops can't change places in two edits, or in capitals, but a renaming can be undone" {
   play(() => {
-    crew = Team()
-    crew.accept(crew.hand_in(figures(balanced)))
-    download = crew.pat.get("/accepted-trips.csv").body
+    team = Team()
+    team.accept(team.hand_in(figures(balanced)))
+    download = team.pat.get("/accepted-trips.csv").body
     (first, swapped) = each(
       ("Harbor\nX\nY\nCollege\nAirport", "Harbor\nMuseum\nMarket\nCollege\nAirport"),
       (green_line().stops, "Harbor\nMUSEUM\nMARKET\nCollege\nAirport"),
     )
-    rename_stops(crew, first)
+    rename_stops(team, first)
     kill()
     start([])
-    expect rename_stops(crew, swapped) fails e
+    expect rename_stops(team, swapped) fails e
       and e.message.starts_with("Stops can be renamed, but not added, removed or moved.")
-    rename_stops(crew, green_line().stops)
-    expect crew.pat.get("/accepted-trips.csv").body == download
+    rename_stops(team, green_line().stops)
+    expect team.pat.get("/accepted-trips.csv").body == download
   })
 }
 
@@ -129,7 +129,7 @@ test "two stops can't change places in two edits, or in capitals, but a renaming
 test "a renaming goes through just when it gives no name a second position" (seed: u8) {
   set_time_limit(2m)
   play(() => {
-    crew = Team()
+    team = Team()
     var dice = random.new(seed), stops = green_line().stops.lines().map(name => Text(name))
     var positions = Map<Text, Int>()
     for at, name in stops { positions[name.lower_ascii()] = at }
@@ -140,22 +140,22 @@ test "a renaming goes through just when it gives no name a second position" (see
       var renamed = copy stops
       renamed[at] = name
       if positions.get_or_insert(name.lower_ascii(), at) == at {
-        rename_stops(crew, renamed.join("\n"))
+        rename_stops(team, renamed.join("\n"))
         stops = renamed
       } else {
-        expect rename_stops(crew, renamed.join("\n")) fails e and e.kind is :invalid
+        expect rename_stops(team, renamed.join("\n")) fails e and e.kind is :invalid
       }
     }
 
-    expect crew.ann.send(Server.lines.one(crew.route.line_id)).stops == stops
+    expect team.ann.send(Server.lines.one(team.route.line_id)).stops == stops
   })
 }
 
 test "a line is retired and copied with a new stop, and still takes trips from when it ran"
     with test_tabs {
   play(() => {
-    crew = Team()
-    tab = crew.pat.open_tab("/lines")
+    team = Team()
+    tab = team.pat.open_tab("/lines")
     tab.click("Edit Green")
     tab.click("This line no longer runs")
     tab.click("Save")
@@ -163,7 +163,7 @@ test "a line is retired and copied with a new stop, and still takes trips from w
     tab.type("Stops", "{tab.value("Stops")}\nCargo")
     tab.click("Save")
     expect tab.texts(css(".line-badge")) == ["Green", "Green (retired)"]
-    choices = crew.ann.open_tab("/count")
+    choices = team.ann.open_tab("/count")
     expect choices.is_visible("Green to Cargo")
       and not choices.is_visible("Green (retired) to Airport")
     tab.close()
@@ -172,27 +172,27 @@ test "a line is retired and copied with a new stop, and still takes trips from w
     // Editing it again doesn't move the day on which it was retired.
     wait(24h)
     retired = LineDetails { ..green_line(), is_retired: true }
-    _ = crew.pat.send(Server.lines.update(crew.route.line_id, Edit.of(retired, LineDetails {
+    _ = team.pat.send(Server.lines.update(team.route.line_id, Edit.of(retired, LineDetails {
       ..retired,
       capacity: 50,
     })))
 
-    _ = crew.hand_in(figures(balanced, date: "2027-03-01"))
-    expect crew.hand_in(figures(balanced, date: "2027-03-02")) fails e
+    _ = team.hand_in(figures(balanced, date: "2027-03-01"))
+    expect team.hand_in(figures(balanced, date: "2027-03-02")) fails e
       and e.message == "This line had been retired by that day."
   })
 }
 
 test "a planner's edit doesn't undo one that they haven't seen" {
   play(() => {
-    crew = Team()
-    id = crew.route.line_id
-    _ = crew.pat.send(Server.lines.update(id, Edit.of(green_line(), LineDetails {
+    team = Team()
+    id = team.route.line_id
+    _ = team.pat.send(Server.lines.update(id, Edit.of(green_line(), LineDetails {
       ..green_line(),
       capacity: 90,
     })))
 
     late = Edit.of(green_line(), LineDetails { ..green_line(), name: "Lime" })
-    expect crew.pat.send(Server.lines.update(id, late)) fails e and e.code == "changed_elsewhere"
+    expect team.pat.send(Server.lines.update(id, late)) fails e and e.code == "changed_elsewhere"
   })
 }

@@ -203,9 +203,9 @@ fn goes_through(
   reply.status() == 200
 }
 
-fn compare(crew: Team, papers: [Paper]) {
+fn compare(team: Team, papers: [Paper]) {
   for paper in papers {
-    page = crew.page(paper.id)
+    page = team.page(paper.id)
     expect page.standing == paper.standing()
       and page.versions.map(it => it.figures) == paper.versions
     trip = if paper.is_part() { paper.trip(papers) } else { [] }
@@ -213,7 +213,7 @@ fn compare(crew: Team, papers: [Paper]) {
     expect page.rival == if paper.status is :waiting { rivals(paper, papers).first() } else { none }
   }
 
-  for (who, person) in [(Who.ann, crew.ann), (Who.pat, crew.pat)] {
+  for (who, person) in [(Who.ann, team.ann), (Who.pat, team.pat)] {
     theirs = papers.filter(it => who is :pat or it.counter == who)
     listed =
       person.send(Server.sheet_list.list(:everything, Query {})).page.rows.sorted_by(row => row.id)
@@ -235,7 +235,7 @@ fn compare(crew: Team, papers: [Paper]) {
       == accept_singly(who, latest_first, papers, papers).0
   }
 
-  reports = crew.pat.send(Server.report.routes(Survey {}))
+  reports = team.pat.send(Server.report.routes(Survey {}))
   accepted = papers.filter(paper => paper.status is :accepted and paper.latest().part.number == 1)
   for direction in Direction.all {
     trips = accepted.filter(paper => paper.direction == direction)
@@ -247,7 +247,7 @@ fn compare(crew: Team, papers: [Paper]) {
   }
 
   // The download's last column is the repaired load.
-  rows = crew.pat.get("/accepted-trips.csv").body.lines()
+  rows = team.pat.get("/accepted-trips.csv").body.lines()
   expect rows[1..].map(row => row.cut_last(',').1?.to_int() else -1)
     == accepted.flat_map(paper => loads_of(paper.trip(papers)))
 }
@@ -257,12 +257,12 @@ data Step { who: Who, at: Int, action: Action, direction: Direction, typed: Figu
 // The first four steps hand in a sheet each, and the rest act on one of them.
 fn play_mix(seed: u8, draw: fn(edit random.Rng, [Paper]) -> Step) {
   play(() => {
-    (crew, (quinn, _)) = (Team(), invited("quinn", :planner))
-    people = [crew.ann, crew.pat, quinn]
+    (team, (quinn, _)) = (Team(), invited("quinn", :planner))
+    people = [team.ann, team.pat, quinn]
     var dice = random.new(seed), papers = List<Paper>()
     for _ in 0..4 {
       Step { who, direction, typed, .. } = draw(edit dice, papers)
-      id = people[Int(who)].send(Server.sheets.hand_in(Route { ..crew.route, direction }, typed))
+      id = people[Int(who)].send(Server.sheets.hand_in(Route { ..team.route, direction }, typed))
       papers.push(Paper { id, counter: who, direction, versions: [typed] })
     }
 
@@ -274,18 +274,18 @@ fn play_mix(seed: u8, draw: fn(edit random.Rng, [Paper]) -> Step) {
       expect goes_through(action, people[Int(who)], at, looks[at], typed) == (outcome is not none)
       if outcome is some(changed) {
         papers = with_changes(papers, changed)
-        compare(crew, papers)
+        compare(team, papers)
       }
 
       if dice.below(6) == 0 {
         papers = accept_together(people[Int(who)], who, looks[at], papers)
-        compare(crew, papers)
+        compare(team, papers)
       }
     }
 
     kill()
     start([])
-    compare(crew, papers)
+    compare(team, papers)
   })
 }
 

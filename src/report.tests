@@ -7,28 +7,28 @@ import ./team { Team, balanced, faulty, figures }
 
 with scenarios
 
-fn totals(crew: Team) -> List<List<Int>> {
-  crew.pat.send(Server.report.routes(Survey {}))
+fn totals(team: Team) -> List<List<Int>> {
+  team.pat.send(Server.report.routes(Survey {}))
     .map(it => it.crowding.stretches.map(stretch => stretch.total))
 }
 
 test "only accepted trips count, with their repairs and their latest figures" {
   play(() => {
-    crew = Team()
-    _ = crew.hand_in(figures(balanced, departure: "05:00"))
-    crew.send_back(crew.hand_in(figures(balanced, departure: "06:00")))
-    crew.withdraw(crew.hand_in(figures(balanced, departure: "07:00")))
-    expect totals(crew).is_empty()
+    team = Team()
+    _ = team.hand_in(figures(balanced, departure: "05:00"))
+    team.send_back(team.hand_in(figures(balanced, departure: "06:00")))
+    team.withdraw(team.hand_in(figures(balanced, departure: "07:00")))
+    expect totals(team).is_empty()
 
-    id = crew.hand_in(figures(faulty))
-    crew.accept(id)
-    expect totals(crew) == [[4, 2, 0, 8]]
-    crew.send_back(id)
-    expect totals(crew).is_empty()
-    crew.correct(id, figures(balanced))
-    expect totals(crew).is_empty()
-    crew.accept(id)
-    expect totals(crew) == [[10, 14, 9, 6]]
+    id = team.hand_in(figures(faulty))
+    team.accept(id)
+    expect totals(team) == [[4, 2, 0, 8]]
+    team.send_back(id)
+    expect totals(team).is_empty()
+    team.correct(id, figures(balanced))
+    expect totals(team).is_empty()
+    team.accept(id)
+    expect totals(team) == [[10, 14, 9, 6]]
   })
 }
 
@@ -40,11 +40,11 @@ test "a counter can't read the report" {
 
 test "two routes with the same average are both the busiest" {
   play(() => {
-    crew = Team()
-    crew.accept(crew.hand_in(figures(balanced)))
-    crew.accept(crew.hand_in(figures(balanced, departure: "09:00")))
-    crew.accept(crew.hand_in_way_back(figures(balanced)))
-    expect crew.pat.send(Server.report.routes(Survey {})).map(it => it.is_busiest) == [true, true]
+    team = Team()
+    team.accept(team.hand_in(figures(balanced)))
+    team.accept(team.hand_in(figures(balanced, departure: "09:00")))
+    team.accept(team.hand_in_way_back(figures(balanced)))
+    expect team.pat.send(Server.report.routes(Survey {})).map(it => it.is_busiest) == [true, true]
   })
 }
 

@@ -9,17 +9,17 @@ with scenarios, test_tabs
 // Toward the airport, the loads are 10 14 9 6 and 4 2 0 8 on Monday morning, and 1 1 42 0 on
 // Saturday evening. One trip comes back, with 20 20 3 3. That's fewer in all, but more on average.
 fn surveyed_team() -> Team {
-  crew = Team()
-  crew.accept(crew.hand_in(figures(balanced, departure: "07:30")))
-  crew.accept(crew.hand_in(figures(faulty)))
-  crew.accept(
-    crew.hand_in(
+  team = Team()
+  team.accept(team.hand_in(figures(balanced, departure: "07:30")))
+  team.accept(team.hand_in(figures(faulty)))
+  team.accept(
+    team.hand_in(
       figures([(1, 0), (0, 0), (41, 0), (0, 42), (0, 0)], date: "2027-02-27", departure: "17:00")
     )
   )
   back = figures([(20, 0), (0, 0), (0, 17), (0, 0), (0, 3)], departure: "08:00")
-  crew.accept(crew.hand_in_way_back(back))
-  crew
+  team.accept(team.hand_in_way_back(back))
+  team
 }
 
 test "routes are ranked by their busiest stretch's average, and a tie is shown as one" {
@@ -83,9 +83,9 @@ test "the filters narrow the trips, and last through a reload" {
 
 test "the report is empty at first, and a counter has no link to it" {
   play(() => {
-    crew = Team()
-    expect not crew.ann.open_tab("/").is_visible("Report")
-    tab = crew.pat.open_tab("/")
+    team = Team()
+    expect not team.ann.open_tab("/").is_visible("Report")
+    tab = team.pat.open_tab("/")
     tab.click("Report")
     expect tab.has_text(css("main"), "Once you've accepted a sheet")
   })

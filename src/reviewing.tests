@@ -12,9 +12,9 @@ with scenarios, test_tabs
 
 test "a sheet is returned, corrected and accepted, and its original can still be seen" {
   play(() => {
-    crew = Team()
-    id = crew.hand_in(figures(faulty))
-    (pat, ann) = (crew.pat.open_tab("/sheets/{id}"), crew.ann.open_tab("/sheets/{id}"))
+    team = Team()
+    id = team.hand_in(figures(faulty))
+    (pat, ann) = (team.pat.open_tab("/sheets/{id}"), team.ann.open_tab("/sheets/{id}"))
     expect not ann.is_visible("Accept") and not pat.is_visible("Correct")
     pat.click("Return to counter")
     pat.type("What should the counter look at?", "Six off at Market?")
@@ -49,49 +49,49 @@ test "a sheet is returned, corrected and accepted, and its original can still be
 
 test "a correction that overtakes Accept stops it, and the planner is told" {
   play(() => {
-    crew = Team()
-    id = crew.hand_in(figures(faulty))
-    pat = crew.pat.open_tab("/sheets/{id}")
+    team = Team()
+    id = team.hand_in(figures(faulty))
+    pat = team.pat.open_tab("/sheets/{id}")
     pat.set_network(:late_request(2s))
     pat.click("Accept")
-    crew.correct(id, figures(balanced))
+    team.correct(id, figures(balanced))
     expect becomes_true(10s, () => pat.has_text(css("body"), "The counter has changed this sheet"))
-    expect crew.page(id).standing.status is :waiting
+    expect team.page(id).standing.status is :waiting
   })
 }
 
 test "Accept is stopped once if the figures have changed before the planner's eyes" {
   play(() => {
-    crew = Team()
-    id = crew.hand_in(figures(balanced))
-    pat = crew.pat.open_tab("/sheets/{id}")
-    crew.correct(id, figures(faulty))
+    team = Team()
+    id = team.hand_in(figures(balanced))
+    pat = team.pat.open_tab("/sheets/{id}")
+    team.correct(id, figures(faulty))
     expect becomes_true(15s, () => pat.is_visible("Proposed repair"))
     pat.click("Accept")
-    expect pat.has_text(css("body"), "changed since") and crew.page(id).standing.status is :waiting
+    expect pat.has_text(css("body"), "changed since") and team.page(id).standing.status is :waiting
     pat.click("Accept")
-    expect crew.page(id).standing.status is :accepted
+    expect team.page(id).standing.status is :accepted
   })
 }
 
 test "a counter whose sheet is accepted while they correct it is told, and keeps their typing" {
   play(() => {
-    crew = Team()
-    id = crew.hand_in(figures(faulty))
-    ann = crew.ann.open_tab("/sheets/{id}/correct")
+    team = Team()
+    id = team.hand_in(figures(faulty))
+    ann = team.ann.open_tab("/sheets/{id}/correct")
     ann.type("On at Harbor", "7")
-    crew.accept(id)
+    team.accept(id)
     ann.click("Hand in again")
     expect ann.is_visible("This sheet has been accepted. To change it, ask a planner to return it.")
-    expect ann.value("On at Harbor") == "7" and crew.page(id).versions.size == 1
+    expect ann.value("On at Harbor") == "7" and team.page(id).versions.size == 1
   })
 }
 
 test "a counter withdraws a sheet, and hands it in again once though the reply is lost" {
   play(() => {
-    crew = Team()
-    id = crew.hand_in(figures(faulty))
-    ann = crew.ann.open_tab("/sheets/{id}")
+    team = Team()
+    id = team.hand_in(figures(faulty))
+    ann = team.ann.open_tab("/sheets/{id}")
     ann.click("Withdraw")
     ann.click("Withdraw it")
     expect ann.is_visible("Withdrawn") and ann.is_visible("ann withdrew it")
@@ -106,15 +106,15 @@ test "a counter withdraws a sheet, and hands it in again once though the reply i
 
 test "a planner is led to the sheet that has waited longest, passing over their own" {
   play(() => {
-    crew = Team()
-    _ = crew.pat.send(Server.sheets.hand_in(crew.route, figures(faulty, departure: "05:00")))
-    corrected = crew.hand_in(figures(faulty, departure: "06:00"))
+    team = Team()
+    _ = team.pat.send(Server.sheets.hand_in(team.route, figures(faulty, departure: "05:00")))
+    corrected = team.hand_in(figures(faulty, departure: "06:00"))
     (second, first) =
-      (crew.hand_in(figures(faulty)), crew.hand_in(figures(faulty, departure: "07:00")))
+      (team.hand_in(figures(faulty)), team.hand_in(figures(faulty, departure: "07:00")))
     wait(1m)
-    crew.correct(corrected, figures(balanced, departure: "06:00"))
+    team.correct(corrected, figures(balanced, departure: "06:00"))
 
-    pat = crew.pat.open_tab("/sheets/{first}")
+    pat = team.pat.open_tab("/sheets/{first}")
     for next in [second, corrected] {
       pat.click("Accept")
       pat.click("Review the next sheet")
@@ -128,13 +128,13 @@ test "a planner is led to the sheet that has waited longest, passing over their 
 
 test "a planner is shown the sheet that was accepted for the same trip, and another counter isn't" {
   play(() => {
-    (crew, bo) = (Team(), joined("bo"))
+    (team, bo) = (Team(), joined("bo"))
     (anns, bos) =
-      (crew.hand_in(figures(faulty)), bo.send(Server.sheets.hand_in(crew.route, figures(balanced))))
-    crew.accept(anns)
+      (team.hand_in(figures(faulty)), bo.send(Server.sheets.hand_in(team.route, figures(balanced))))
+    team.accept(anns)
     expect bo.send(Server.sheet_page.get(bos))
       is SheetPage { accepted_instead: none, next_to_review: none, .. }
-    pat = crew.pat.open_tab("/sheets/{bos}")
+    pat = team.pat.open_tab("/sheets/{bos}")
     pat.click("Another sheet")
     expect pat.address() == "/sheets/{anns}" and not pat.is_visible("Another sheet")
   })
@@ -142,12 +142,12 @@ test "a planner is shown the sheet that was accepted for the same trip, and anot
 
 test "a planner is told above Accept of another count that's waiting, and its counter isn't" {
   play(() => {
-    (crew, bo) = (Team(), joined("bo"))
-    anns = crew.hand_in(figures(balanced))
-    pat = crew.pat.open_tab("/sheets/{anns}")
+    (team, bo) = (Team(), joined("bo"))
+    anns = team.hand_in(figures(balanced))
+    pat = team.pat.open_tab("/sheets/{anns}")
     expect not pat.is_visible("Another count")
 
-    bos = bo.send(Server.sheets.hand_in(crew.route, Figures {
+    bos = bo.send(Server.sheets.hand_in(team.route, Figures {
       ..figures(faulty),
       part: Part { crew_size: each(1, 2) },
     }))
@@ -158,7 +158,7 @@ test "a planner is told above Accept of another count that's waiting, and its co
       "Accept",
       "Return to counter",
     ]
-    ann = crew.ann.open_tab("/sheets/{anns}")
+    ann = team.ann.open_tab("/sheets/{anns}")
     expect not ann.is_visible("Another count") and not ann.received_text().contains(bos)
 
     for next in [bos, anns] {
@@ -168,17 +168,17 @@ test "a planner is told above Accept of another count that's waiting, and its co
     }
 
     pat.click("Accept")
-    expect crew.page(anns).standing.status is :accepted and not pat.is_visible("Another count")
+    expect team.page(anns).standing.status is :accepted and not pat.is_visible("Another count")
   })
 }
 
 test "each correction is compared with the version just before it" {
   play(() => {
-    crew = Team()
-    id = crew.hand_in(figures(faulty))
-    crew.correct(id, figures(faulty, date: "2027-02-28"))
-    crew.correct(id, figures(faulty, date: "2027-02-28", departure: "09:05"))
-    expect crew.pat.open_tab("/sheets/{id}").texts(css(".history small"))
+    team = Team()
+    id = team.hand_in(figures(faulty))
+    team.correct(id, figures(faulty, date: "2027-02-28"))
+    team.correct(id, figures(faulty, date: "2027-02-28", departure: "09:05"))
+    expect team.pat.open_tab("/sheets/{id}").texts(css(".history small"))
       == ["Time: 08:15 → 09:05", "Date: Mon, Mar 1, 2027 → Sun, Feb 28, 2027"]
   })
 }

@@ -13,14 +13,14 @@ with scenarios, test_tabs
 
 // Ann has a sheet with each status, and Bo has one that's waiting.
 fn busy_team() -> Team {
-  crew = Team()
-  _ = crew.hand_in(figures(faulty, departure: "07:00"))
-  crew.accept(crew.hand_in(figures(balanced, date: "2027-02-27", departure: "18:00")))
-  crew.send_back(crew.hand_in(figures(faulty, departure: "06:00")))
-  crew.withdraw(crew.hand_in(figures(faulty, departure: "05:00")))
-  way_back = Route { ..crew.route, direction: :inbound }
+  team = Team()
+  _ = team.hand_in(figures(faulty, departure: "07:00"))
+  team.accept(team.hand_in(figures(balanced, date: "2027-02-27", departure: "18:00")))
+  team.send_back(team.hand_in(figures(faulty, departure: "06:00")))
+  team.withdraw(team.hand_in(figures(faulty, departure: "05:00")))
+  way_back = Route { ..team.route, direction: :inbound }
   _ = joined("bo").send(Server.sheets.hand_in(way_back, figures(balanced, departure: "08:00")))
-  crew
+  team
 }
 
 fn rows(tab: BrowserTab, columns: Int) -> List<Text> {
@@ -68,12 +68,12 @@ test "a counter sees only their own sheets, newest trip first, and is told of a 
 
 test "the second page starts where the first one ends" {
   play(() => {
-    crew = Team()
+    team = Team()
     for minute in 10..37 {
-      _ = crew.hand_in(figures(balanced, departure: "07:{minute}"))
+      _ = team.hand_in(figures(balanced, departure: "07:{minute}"))
     }
 
-    tab = crew.pat.open_tab("/?page=2")
+    tab = team.pat.open_tab("/?page=2")
     expect tab.texts(css("tbody td:nth-child(2)"))
       == ["Mon, Mar 1, 2027, 07:11", "Mon, Mar 1, 2027, 07:10"]
   })
@@ -91,8 +91,8 @@ test "a new server tells each person where to begin" {
 
 test "a sheet is listed once, whatever the network does while it's handed in" {
   play(() => {
-    crew = Team()
-    tab = crew.ann.open_tab("/count/{crew.route.line_id}/outbound")
+    team = Team()
+    tab = team.ann.open_tab("/count/{team.route.line_id}/outbound")
     tab.type("Left the first stop at", "08:15")
     tab.set_network(each(:lost_request(1), :lost_reply(1), :repeat(5s)))
     tab.click("Hand in")
@@ -104,9 +104,9 @@ test "a sheet is listed once, whatever the network does while it's handed in" {
 
 test "sorting by tram puts a route's sheets together" {
   play(() => {
-    crew = busy_team()
-    _ = crew.hand_in(figures(faulty, departure: "08:30"))
-    tab = crew.pat.open_tab("/")
+    team = busy_team()
+    _ = team.hand_in(figures(faulty, departure: "08:30"))
+    tab = team.pat.open_tab("/")
     tab.click("Tram")
     expect tab.texts(css(".row-link"))
       == ["Green to Airport", "Green to Airport", "Green to Harbor"]
@@ -175,19 +175,19 @@ fn in_order(listed: [Listed], sort: Str) -> List<Text> {
 }
 
 // There are few dates, times and repairs, so that sheets often tie.
-fn hand_in_at_random(crew: Team, seed: u8) -> List<Listed> {
-  amber = crew.pat.send(Server.lines.add(LineDetails { ..green_line(), name: "amber" }))
-  counters = [("ann", crew.ann), ("bo", joined("bo"))]
+fn hand_in_at_random(team: Team, seed: u8) -> List<Listed> {
+  amber = team.pat.send(Server.lines.add(LineDetails { ..green_line(), name: "amber" }))
+  counters = [("ann", team.ann), ("bo", joined("bo"))]
   var dice = random.new(seed), listed = List<Listed>()
   for _ in 0..12 {
     ((counter, person), is_green) = (counters[dice.below(2)], dice.below(2) == 0)
     (direction, is_faulty) = (Direction.all[dice.below(2)], dice.below(2) == 0)
     (date, departure) = ("2027-02-0{1 + dice.below(2)}", "0{7 + dice.below(2)}:00")
-    route = Route { line_id: if is_green { crew.route.line_id } else { amber }, direction }
+    route = Route { line_id: if is_green { team.route.line_id } else { amber }, direction }
     sheet = figures(if is_faulty { faulty } else { balanced }, date: date, departure: departure)
     id = person.send(Server.sheets.hand_in(route, sheet))
     status: Status = if dice.below(3) == 0 { :returned } else { :waiting }
-    if status is :returned { crew.send_back(id) }
+    if status is :returned { team.send_back(id) }
     line_name = if is_green { "green" } else { "amber" }
     tram = "{line_name} {if direction is :outbound { "airport" } else { "harbor" }}"
     added = if is_faulty { 8 } else { 0 }
@@ -200,8 +200,8 @@ fn hand_in_at_random(crew: Team, seed: u8) -> List<Listed> {
 test "each pile, search, order and page has the rows that a plain list does" (seed: u8) {
   set_time_limit(2m)
   play(() => {
-    crew = Team()
-    listed = hand_in_at_random(crew, seed)
+    team = Team()
+    listed = hand_in_at_random(team, seed)
     for (pile, search) in [(Pile.everything, ""), (:waiting, "ann"), (:everything, "harbor bo")] {
       matching = listed.filter(
         it => (pile is :everything or it.status is :waiting)
@@ -214,7 +214,7 @@ test "each pile, search, order and page has the rows that a plain list does" (se
         // A page that's past the end gives the last one.
         for (page, expected) in [(1, pages.first()), (3, pages.last())] {
           query = Query { search, sort, page, page_size: 7 }
-          found = crew.pat.send(Server.sheet_list.list(pile, query))
+          found = team.pat.send(Server.sheet_list.list(pile, query))
           expect found.page.rows.map(row => row.id) == (expected else [])
           expect found.page.total == matching.size and found.page.query == query
           expect found.pile_sizes == [12, 12 - returned, returned, 0, 0]

@@ -7,8 +7,8 @@ import ./team { Team, balanced, faulty, figures }
 with scenarios, test_tabs
 
 fn open_sheet(pairs: [(Int, Int)]) -> BrowserTab {
-  crew = Team()
-  crew.ann.open_tab("/sheets/{crew.hand_in(figures(pairs))}")
+  team = Team()
+  team.ann.open_tab("/sheets/{team.hand_in(figures(pairs))}")
 }
 
 fn measures(tab: BrowserTab, bar: Str) -> (F64, F64) {

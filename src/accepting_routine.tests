@@ -9,24 +9,16 @@ import ./lines { LineDetails }
 import ./main { play }
 import ./people { invited }
 import ./reviews
-import ./routine { hand_in_four, matching_doors, single }
+import ./sample_trips { back_doors, front_doors, matching_doors, part, single }
 import ./sheets
-import ./tram { Tram, back_doors, front_doors, part }
+import ./tram { Tram }
 
 with scenarios
-
-// Returns the ids of the 09:00's two parts, whose sums need no repair.
-pub fn hand_in_crew(tram: Tram) -> List<Text> {
-  [
-    tram.hand_in(tram.ann, part(1, 2, front_doors, departure: "09:00")),
-    tram.hand_in(tram.bo, part(2, 2, matching_doors, departure: "09:00")),
-  ]
-}
 
 test "a counter's request is refused, and a planner's passes over a trip that isn't routine" {
   play(() => {
     tram = Tram()
-    ids = hand_in_four(tram)
+    ids = tram.hand_in_four()
     for asked in [tram.seen_trips([[ids[3]]]), []] {
       expect tram.ann.send(Server.reviews.accept_routine(asked)) fails e and e.kind is :forbidden
     }
@@ -45,7 +37,7 @@ test "a counter's request is refused, and a planner's passes over a trip that is
 test "a request has to name a whole trip and nothing else, and naming it twice accepts it once" {
   play(() => {
     tram = Tram()
-    (crew, alone) = (hand_in_crew(tram), tram.hand_in(tram.cy, single("08:00")))
+    (crew, alone) = (tram.hand_in_routine_crew(), tram.hand_in(tram.cy, single("08:00")))
     (front, back) = (crew[0], crew[1])
     expect tram.accept_routine([[], [front], [back], [back, front], [alone, front], crew + [alone]])
       == 0
@@ -59,7 +51,7 @@ test "a request has to name a whole trip and nothing else, and naming it twice a
 test "trips that are accepted together end up as they would singly, and are returned alike" {
   play(() => {
     tram = Tram()
-    bos = hand_in_four(tram)[3]
+    bos = tram.hand_in_four()[3]
     crew: List<Text> = [
       tram.hand_in(tram.ann, part(1, 2, front_doors, departure: "09:00")),
       tram.hand_in(tram.bo, part(2, 2, [(0, 0), (0, 3), (2, 0), (0, 2)], departure: "09:00")),
@@ -101,7 +93,7 @@ test "trips that are accepted together end up as they would singly, and are retu
 test "a trip that has changed since it was listed is left, even if it's still routine" {
   play(() => {
     (tram, admin) = (Tram(), signed_in("admin"))
-    (ids, crew) = (hand_in_four(tram), hand_in_crew(tram))
+    (ids, crew) = (tram.hand_in_four(), tram.hand_in_routine_crew())
     back = part(2, 2, matching_doors, departure: "09:00")
     seen = tram.seen_trips([[ids[0]], crew, [ids[3]]])
     tram.correct(tram.ann, ids[0], single("08:01"))
@@ -128,7 +120,7 @@ test "a trip that has changed since it was listed is left, even if it's still ro
 test "a trip is judged by the tram's capacity when it's confirmed" {
   play(() => {
     tram = Tram()
-    (ids, line_id) = (hand_in_four(tram), tram.team.route.line_id)
+    (ids, line_id) = (tram.hand_in_four(), tram.team.route.line_id)
     was = tram.pat.send(Server.lines.details(line_id)) else never
     _ = tram.pat.send(Server.lines.update(line_id, Edit.of(was, LineDetails {
       ..was,
@@ -149,7 +141,7 @@ test "a planner doesn't accept what they counted, and no trip is counted twice" 
     ]
     expect tram.accept_routine([[own], shared]) == 0
 
-    crew = hand_in_crew(tram)
+    crew = tram.hand_in_routine_crew()
     rivals: List<List<Text>> = [
       crew,
       [tram.hand_in(tram.ann, single("09:00"))],
@@ -170,7 +162,7 @@ test "a planner doesn't accept what they counted, and no trip is counted twice" 
 test "when two planners accept a page as a counter withdraws, each trip is accepted once" {
   play(() => {
     (tram, (quinn, _)) = (Tram(), invited("quinn", :planner))
-    (ids, crew) = (hand_in_four(tram), hand_in_crew(tram))
+    (ids, crew) = (tram.hand_in_four(), tram.hand_in_routine_crew())
     accepting = Server.reviews.accept_routine(tram.seen_trips([[ids[0]], crew, [ids[3]]]))
     withdrawing = Server.sheets.withdraw(tram.team.seen(crew[1]))
     replies = simulate(only: [], () => tasks.map_index(3, i => match i {
@@ -191,7 +183,7 @@ test "when two planners accept a page as a counter withdraws, each trip is accep
 test "a page is accepted once and whole, even if the server crashes or its disk fails" {
   play(() => {
     tram = Tram()
-    (ids, crew) = (hand_in_four(tram), hand_in_crew(tram))
+    (ids, crew) = (tram.hand_in_four(), tram.hand_in_routine_crew())
     same_call = tram.pat.with_header("idempotency-key", "k1")
     accepting = Server.reviews.accept_routine(tram.seen_trips([[ids[0]], crew, [ids[3]]]))
     _ = simulate(() => same_call.post_call(accepting))

@@ -8,10 +8,13 @@ import ./lines { LineDetails }
 import ./account { joined, signed_in }
 import ./main { play }
 import ./people { invited }
-import ./team { Team, balanced, changing, faulty, figures, green_line }
-import ./tram { Tram, back_doors, front_doors, part }
 import ./reviews
+import ./sample_trips {
+  back_doors, balanced, changing, faulty, figures, front_doors, green_line, part,
+}
 import ./sheets
+import ./team { Team }
+import ./tram { Tram }
 
 // This fails if a user can see or change what's another's, or use what's only for staff. It finds
 // each export by itself, so whatever is meant to be shared is listed here.

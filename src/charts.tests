@@ -4,11 +4,12 @@ import test_tabs { BrowserTab, browser_only, css }
 import server/scenarios
 import ./lines { LineDetails }
 import ./main { play }
-import ./team { Team, figures, green_line }
+import ./sample_trips { figures, green_line }
+import ./team { Team }
 
 with scenarios, test_tabs
 
-pub fn team_with_stops(count: Int) -> Team {
+fn team_with_stops(count: Int) -> Team {
   var team = Team()
   stops = List.filled_by(count, i => "Stop {i + 1}").join("\n")
   details = LineDetails { ..green_line(), name: "Blue", capacity: 200, stops }
@@ -25,7 +26,7 @@ fn trip_with(loads: [Int]) -> List<(Int, Int)> {
 }
 
 // The fullest trip is from nothing to 24 people above the average, and the busiest average is 89.5.
-pub fn open_report() -> BrowserTab {
+fn open_report() -> BrowserTab {
   team = team_with_stops(16)
   quiet: [Int] = [10, 10, 10, 10, 10, 10, 10, 10, 10, 10, 10, 10, 10, 40, 85]
   full: [Int] = [10, 12, 14, 17, 20, 23, 26, 29, 32, 35, 38, 42, 58, 60, 94]

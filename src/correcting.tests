@@ -5,11 +5,13 @@ import test_tabs { BrowserTab, becomes_true, browser_only, css, wait }
 import server/scenarios { TestClient }
 import /share/review { Reason, Status }
 import /share/trip { Figures, Route }
+import ./browsing { press }
 import ./lines { LineDetails }
 import ./main { play }
 import ./reviews
+import ./sample_trips { changing, figures, green_line }
 import ./sheets
-import ./team { Team, changing, figures, green_line }
+import ./team { Team }
 
 with scenarios, test_tabs
 
@@ -38,26 +40,20 @@ fn Case.standing(self) -> (Status, Int) {
 
 fn Case.versions(self) -> List<Figures> { @team.page(@id).versions.map(it => it.figures) }
 
-// The pause keeps a press from being taken for half of a double click.
-fn press(form: BrowserTab) {
-  wait(1s)
-  form.click("Hand in again")
-}
-
 test "a return stops the next press, and the form keeps what was typed and gives the reason" {
   play(() => {
     case = Case()
     ann = case.open_form()
     ann.type("Note for the planner", "rain")
     case.send_back("Check the offs at B")
-    press(ann)
+    press(ann, "Hand in again")
     expect case.standing() == (:returned, 1)
     expect ann.is_visible("pat returned this sheet: Check the offs at B")
     expect ann.has_text(css("main"), "Nothing was saved") and ann.is_focused(css("#setbacks"))
     expect ann.value("Note for the planner") == "rain"
 
     ann.type("Off at B", "1")
-    press(ann)
+    press(ann, "Hand in again")
     expect case.standing() == (:waiting, 2)
       and ann.texts(css("aside h2")) == ["What the check found"]
     expect case.versions()
@@ -71,7 +67,7 @@ test "a counter who opens the form after the return is shown the reason, and pre
     case.send_back("Check the offs at B")
     ann = case.open_form()
     expect ann.is_visible("pat returned this sheet: Check the offs at B")
-    press(ann)
+    press(ann, "Hand in again")
     expect case.standing() == (:waiting, 2)
   })
 }
@@ -82,10 +78,10 @@ test "a withdrawal on another device stops one press" {
     phone = case.open_form()
     phone.type("On at A", "6")
     case.team.withdraw(case.id)
-    press(phone)
+    press(phone, "Hand in again")
     expect case.standing() == (:withdrawn, 1)
     expect phone.has_text(css("main"), "This sheet has been withdrawn")
-    press(phone)
+    press(phone, "Hand in again")
     expect case.standing() == (:waiting, 2)
     expect case.versions()[1] == figures([(6, 0), (0, 5), (0, 1)])
   })
@@ -98,7 +94,7 @@ test "a second return stops a form that was opened after the first" {
     phone = case.open_form()
     case.team.correct(case.id, figures(original))
     case.send_back("B is still wrong")
-    press(phone)
+    press(phone, "Hand in again")
     expect case.standing() == (:returned, 2)
     expect phone.texts(css("form .returned")) == ["pat returned this sheet: B is still wrong"]
   })
@@ -110,12 +106,12 @@ test "a return that lands while the correction is on its way stops it" {
     ann = case.open_form()
     ann.type("Note for the planner", "rain")
     ann.set_network(:late_request(1s))
-    press(ann)
+    press(ann, "Hand in again")
     case.send_back("Check the offs at B")
     wait(5s)
     expect case.standing() == (:returned, 1)
     expect ann.is_visible("pat returned this sheet: Check the offs at B")
-    press(ann)
+    press(ann, "Hand in again")
     expect case.standing() == (:waiting, 2) and case.versions()[1].note == "rain"
   })
 }
@@ -126,9 +122,9 @@ test "a press that goes to an unreadable figure doesn't count as showing the rea
     ann = case.open_form()
     ann.type("On at A", "6.")
     case.send_back("Check B")
-    press(ann)
+    press(ann, "Hand in again")
     ann.type("On at A", "6")
-    press(ann)
+    press(ann, "Hand in again")
     expect case.standing() == (:returned, 1) and ann.is_focused(css("#setbacks"))
   })
 }
@@ -140,7 +136,7 @@ test "a reload keeps what a stopped press held, with the reason beside the butto
     ann = case.open_form()
     ann.type("Note for the planner", "rain")
     case.send_back("Check B")
-    press(ann)
+    press(ann, "Hand in again")
     wait(5s)
     ann.reload()
     expect ann.value("Note for the planner") == "rain"
@@ -206,7 +202,7 @@ test "whatever happens to a sheet, a press is stopped just when there's somethin
       is_on_its_way = dice.below(2) == 0
       if is_on_its_way {
         phone.set_network(:late_request(1s))
-        press(phone)
+        press(phone, "Hand in again")
       }
 
       for step in 0..dice.below(5) {
@@ -216,7 +212,7 @@ test "whatever happens to a sheet, a press is stopped just when there's somethin
       }
 
       before = case.standing()
-      if not is_on_its_way { press(phone) }
+      if not is_on_its_way { press(phone, "Hand in again") }
       wait(2s)
 
       // Figures that another device has changed stop a press too.
@@ -249,7 +245,7 @@ test "a phone shows the whole reason without scrolling, on a long form" {
     phone.type("Note for the planner", "rain")
     if is_late {
       phone.set_network(:late_request(1s))
-      press(phone)
+      press(phone, "Hand in again")
     }
 
     if trouble is :amended | :late_and_amended {
@@ -257,13 +253,13 @@ test "a phone shows the whole reason without scrolling, on a long form" {
     }
 
     case.send_back("Check the offs at B.".repeat(if trouble is :longest_reason { 50 } else { 1 }))
-    if not is_late { press(phone) }
+    if not is_late { press(phone, "Hand in again") }
     wait(3s)
     (header, reason) =
       (phone.bounding_box(css("header")), phone.bounding_box(css("form .returned")))
     expect header.y + header.height <= reason.y
     expect reason.y + reason.height <= phone.bounding_box(css("nav")).y
-    press(phone)
+    press(phone, "Hand in again")
     expect becomes_true(5s, () => case.standing().0 is :waiting)
   })
 }

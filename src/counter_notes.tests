@@ -2,11 +2,12 @@
 import test_tabs { BrowserTab, browser_only, css }
 import server/scenarios
 import /share/trip { Figures }
+import ./browsing { departures }
 import ./lines { LineDetails }
 import ./main { play }
-import ./routine { adds_up, times }
-import ./team { Team, figures, green_line }
-import ./tram { Tram, part }
+import ./sample_trips { adds_up, figures, green_line, part }
+import ./team { Team }
+import ./tram { Tram }
 
 with scenarios, test_tabs
 
@@ -29,7 +30,7 @@ fn notes_and_accept(tab: BrowserTab) -> List<Text> {
   tab.texts(css("aside :is(.remark, button.primary)"))
 }
 
-fn noted_rows(tab: BrowserTab) -> List<Text> { times(tab, rows: "tr:has(.note)") }
+fn noted_rows(tab: BrowserTab) -> List<Text> { departures(tab, rows: "tr:has(.note)") }
 
 test "a single sheet's note is above Accept and marks its row, until a correction blanks it" {
   play(() => {

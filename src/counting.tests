@@ -1,8 +1,10 @@
 // Counting a trip on the page.
 import test_tabs { BrowserTab, css, wait }
 import server/scenarios
+import ./browsing { shown_sheet_id }
 import ./main { play }
-import ./team { Team, faulty, figures }
+import ./sample_trips { faulty, figures }
+import ./team { Team }
 
 with scenarios, test_tabs
 
@@ -11,10 +13,6 @@ fn start_counting(team: Team, tram: Str = "Green to Airport") -> BrowserTab {
   tab.click(tram)
   tab.type("Left the first stop at", "08:15")
   tab
-}
-
-fn shown_sheet_id(tab: BrowserTab) -> Text {
-  tab.address().strip_prefix("/sheets/") else panic("no sheet is open")
 }
 
 test "a counter types a trip, sees its load as they go, and hands it in" {

@@ -1,29 +1,18 @@
 // What a part's screen shows a planner, compared with answers that were worked out by hand.
 import test_tabs { BrowserTab, css, wait }
 import server/scenarios { becomes_true }
+import ./browsing { press, return_by_dialog, table_rows }
 import ./main { play }
-import ./tram { Tram, back_doors, front_doors, part }
+import ./sample_trips { back_doors, front_doors, part }
+import ./tram { Tram }
 
 with scenarios, test_tabs
-
-fn rows(tab: BrowserTab, table: Str, columns: Int) -> List<Text> {
-  tab.texts(css("{table} tbody td")).chunks(columns).map(row => row.join("|"))
-}
 
 const parts_table = ".parts"
 const sums_table = ".figures > :not(.parts)"
 
-// The pause lets the page catch up, and keeps a press from being taken for half of a double click.
-fn press(tab: BrowserTab, button: Str) {
-  wait(15s)
-  tab.click(button)
-}
-
-fn send_back(tab: BrowserTab, reason: Str) {
-  tab.click("Return to counter")
-  tab.type("What should the counter look at?", reason)
-  tab.click("Return it")
-}
+// By then the page has had other people's changes.
+const time_to_catch_up = 15s
 
 test "either part shows both, with their sums and one repair, and one press accepts them" {
   play(() => {
@@ -31,9 +20,10 @@ test "either part shows both, with their sums and one repair, and one press acce
     (anns, bos) = tram.hand_in_both()
     tab = tram.pat.open_tab("/sheets/{each(anns, bos)}")
     expect tab.texts(css(".parts th")) == ["Stop", "Part 1: ann", "Part 2: bo"]
-    expect rows(tab, parts_table, 3)
+    expect table_rows(tab, 3, within: parts_table)
       == ["A|6 / 0|0 / 0", "B|1 / 0|0 / 9", "C|0 / 2|5 / 0", "D|0 / 1|0 / 1"]
-    expect rows(tab, sums_table, 5) == ["A|6|0|6|6", "B|+2 1|9|−2|0", "C|5|2|1|3", "D|0|+1 2|−1|0"]
+    expect table_rows(tab, 5, within: sums_table)
+      == ["A|6|0|6|6", "B|+2 1|9|−2|0", "C|5|2|1|3", "D|0|+1 2|−1|0"]
     expect tab.texts(css(".findings li")) == [
       "The load drops to −2 at B.",
       "In all, 1 more got off than got on.",
@@ -58,7 +48,7 @@ test "nothing that a counter is sent has the other part, the sums or the repair"
     if each(true, false) { tram.accept([anns, bos]) }
     tab = tram.bo.open_tab("/")
     tab.click(css(".row-link"))
-    expect rows(tab, sums_table, 3) == ["A|0|0", "B|0|9", "C|5|0", "D|0|1"]
+    expect table_rows(tab, 3, within: sums_table) == ["A|0|0", "B|0|9", "C|5|0", "D|0|1"]
     for secret in ["\"ann\"", anns, ":1234", "missed_o"] {
       expect not tab.received_text().contains(secret)
     }
@@ -72,7 +62,7 @@ test "Accept is stopped each time that another part changes or is replaced" {
     tab = tram.pat.open_tab("/sheets/{anns}")
     tram.correct(tram.bo, bos, part(2, 2, [(0, 0), (0, 3), (5, 0), (0, 1)]))
     tram.correct(tram.bo, bos, part(2, 2, back_doors))
-    press(tab, "Accept")
+    press(tab, "Accept", pause: time_to_catch_up)
     expect tab.has_text(css("body"), "changed since") and tram.status(anns) is :waiting
 
     tram.withdraw(tram.bo, bos)
@@ -81,9 +71,9 @@ test "Accept is stopped each time that another part changes or is replaced" {
     }
 
     cys = tram.hand_in(tram.cy, part(2, 2, back_doors))
-    press(tab, "Accept")
+    press(tab, "Accept", pause: time_to_catch_up)
     expect tram.status(anns) is :waiting
-    press(tab, "Accept")
+    press(tab, "Accept", pause: time_to_catch_up)
     expect [anns, bos, cys].map(id => tram.status(id)) == [:accepted, :withdrawn, :accepted]
   })
 }
@@ -106,19 +96,20 @@ test "a missing or doubled part is named, and there's no repair or Accept until 
     anns = tram.hand_in(tram.ann, part(1, 2, front_doors))
     bos = tram.hand_in(tram.bo, part(2, 3, back_doors))
     tab = tram.pat.open_tab("/sheets/{anns}")
-    expect tab.is_visible("Part 2 is missing.") and rows(tab, parts_table, 2)[0] == "A|6 / 0"
+    expect tab.is_visible("Part 2 is missing.")
+      and table_rows(tab, 2, within: parts_table)[0] == "A|6 / 0"
     expect tab.count(css(".findings, .profile")) == 0 and not tab.is_visible("Accept")
 
     tram.correct(tram.bo, bos, part(2, 2, back_doors))
     _ = tram.hand_in(tram.cy, part(2, 2, front_doors))
     tab.reload()
     expect tab.is_visible("Part 2 is doubled, with 2 sheets waiting.")
-    expect rows(tab, parts_table, 4)[1] == "B|1 / 0|0 / 9|1 / 0"
+    expect table_rows(tab, 4, within: parts_table)[1] == "B|1 / 0|0 / 9|1 / 0"
     expect tab.count(css(".findings, .profile")) == 0 and not tab.is_visible("Accept")
     expect not tab.is_visible("Review the next sheet")
 
     tab.click(css("a", text: "Part 2: cy"))
-    send_back(tab, "Bo counted those doors.")
+    return_by_dialog(tab, "Bo counted those doors.")
     tab.click("Review the next sheet")
     tab.click("Accept")
     expect tram.status(anns) is :accepted and tram.status(bos) is :accepted
@@ -131,7 +122,7 @@ test "a reopened part's counter isn't told why, and planners still see the first
     (anns, bos) = tram.hand_in_both()
     tram.accept([anns, bos])
     pat = tram.pat.open_tab("/sheets/{bos}")
-    send_back(pat, "Check B")
+    return_by_dialog(pat, "Check B")
     expect tram.bo.open_tab("/sheets/{bos}").is_visible("pat returned this sheet: Check B")
 
     ann = tram.ann.open_tab("/")
@@ -155,7 +146,7 @@ test "a reopened part's counter isn't told why, and planners still see the first
       "Repair: 2 missed boardings at B, and 1 missed exit at D",
     ]
     pat.click(css(".history a[href='/sheets/{bos}?version=1']"))
-    expect rows(pat, sums_table, 3)[1] == "B|0|9" and pat.count(css(".findings")) == 0
+    expect table_rows(pat, 3, within: sums_table)[1] == "B|0|9" and pat.count(css(".findings")) == 0
   })
 }
 

@@ -6,10 +6,10 @@ import ./account { signed_in }
 import ./main { play }
 import ./people { invited }
 import ./reviews
-import ./team { changing }
-import ./tram { Tram, back_doors, front_doors, part }
+import ./sample_trips { back_doors, changing, front_doors, part }
 import ./sheets
 import ./sheet_page
+import ./tram { Tram }
 
 with scenarios
 

@@ -3,6 +3,7 @@ import random
 import test_tabs { BrowserTab, open_blank_tab, wait }
 import time
 import server/scenarios
+import ./browsing { shown_sheet_id }
 import ./main { play }
 import ./tram { Tram }
 
@@ -22,8 +23,7 @@ fn open_form(tram: Tram) -> BrowserTab {
 fn hand_in(tram: Tram, tab: BrowserTab) -> Text {
   tab.type("Left the first stop at", "08:00")
   tab.click("Hand in")
-  id = tab.address().strip_prefix("/sheets/") else panic("no sheet is open")
-  "{tram.team.page(id).versions[0].figures.date}"
+  "{tram.team.page(shown_sheet_id(tab)).versions[0].figures.date}"
 }
 
 test "a count is dated at its first tap, unless she has set the date" {

@@ -8,7 +8,8 @@ import ./lines { LineDetails }
 import ./main { play }
 import ./memory
 import ./report
-import ./team { Team, balanced, faulty, figures, green_line }
+import ./sample_trips { balanced, faulty, figures, green_line }
+import ./team { Team }
 
 with scenarios
 

@@ -10,9 +10,10 @@ import ./main { play }
 import ./lines
 import ./people
 import ./reset
+import ./sample_trips { faulty, figures, green_line }
 import ./sheets
 import ./state { database }
-import ./team { Team, faulty, figures, green_line }
+import ./team { Team }
 
 with scenarios, test_tabs
 

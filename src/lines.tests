@@ -4,7 +4,8 @@ import test_tabs { css }
 import server/scenarios { anonymous, kill, start, wait }
 import ./account { joined, signed_in }
 import ./main { play }
-import ./team { Team, balanced, figures, green_line }
+import ./sample_trips { balanced, figures, green_line }
+import ./team { Team }
 
 with scenarios
 

@@ -8,10 +8,10 @@ import /share/line { Line }
 import /share/loads
 import /share/repair
 import /share/trip { Direction, Figures, Route }
+import ./sample_trips { figures }
 import ./sheet { Sheet, Version }
 import ./sheet_list
 import ./state { State }
-import ./team { figures }
 
 pub const sheet_count = 2_000
 

@@ -11,9 +11,10 @@ import ./main { play }
 import ./people { invited }
 import ./report
 import ./reviews
+import ./sample_trips { balanced, changing, faulty, figures }
 import ./sheet_list
 import ./sheets
-import ./team { Team, balanced, changing, faulty, figures }
+import ./team { Team }
 
 with scenarios
 

@@ -2,8 +2,10 @@
 import test_tabs { BrowserTab, css, wait }
 import server/scenarios
 import /share/trip { Figures, Part }
+import ./browsing { shown_sheet_id, table_rows }
 import ./main { play }
-import ./tram { Tram, back_doors, front_doors, part }
+import ./sample_trips { back_doors, part }
+import ./tram { Tram }
 
 with scenarios, test_tabs
 
@@ -14,8 +16,7 @@ fn start_counting(tram: Tram) -> BrowserTab {
 }
 
 fn shown_figures(tram: Tram, tab: BrowserTab) -> List<Figures> {
-  id = tab.address().strip_prefix("/sheets/") else panic("no sheet is open")
-  tram.team.page(id).versions.map(it => it.figures)
+  tram.team.page(shown_sheet_id(tab)).versions.map(it => it.figures)
 }
 
 const load_warnings = ".load, .findings, .profile, .fault, ins, .badge.warning, tbody svg"
@@ -40,8 +41,7 @@ test "a part is kept with an unfinished count, and its form, sheet and list show
     tab.click("Hand in")
     expect shown_figures(tram, tab) == [part(2, 2, back_doors)]
     expect tab.is_visible("Part 2 of 2") and tab.count(css(load_warnings)) == 0
-    expect tab.texts(css("tbody td")).chunks(3).map(row => row.join("|"))
-      == ["A|0|0", "B|0|9", "C|5|0", "D|0|1"]
+    expect table_rows(tab, 3) == ["A|0|0", "B|0|9", "C|5|0", "D|0|1"]
 
     tab.click("Sheets")
     expect tab.texts(css("tbody td"))

@@ -3,7 +3,8 @@ import server/backend { fake_user }
 import server/scenarios
 import ./main { play }
 import ./memory
-import ./team { Team, balanced, faulty, figures }
+import ./sample_trips { balanced, faulty, figures }
+import ./team { Team }
 
 with scenarios
 

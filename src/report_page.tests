@@ -1,8 +1,10 @@
 // What the report's screen shows, compared with answers that were worked out by hand.
 import test_tabs { css, wait }
 import server/scenarios
+import ./browsing { table_rows }
 import ./main { play }
-import ./team { Team, balanced, faulty, figures }
+import ./sample_trips { balanced, faulty, figures }
+import ./team { Team }
 
 with scenarios, test_tabs
 
@@ -40,7 +42,7 @@ test "a route shows its loads on each stretch and through the day" {
     tab.click("Green to Airport")
     expect not tab.has_text(css("main"), "Busiest of all routes")
     expect tab.texts(css(".stats dd")) == ["17.0", "43% of a full tram", "42", "Room for 40", "3"]
-    expect tab.texts(css("tbody td")).chunks(4).map(row => row.join("|")) == [
+    expect table_rows(tab, 4) == [
       "Harbor → Market|5.0|0.0|10",
       "Market → Museum|5.7|1.0|14",
       "Museum → College|17.0|1.0|42",

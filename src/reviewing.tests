@@ -3,10 +3,12 @@ import test_tabs { css, wait }
 import server/scenarios { becomes_true }
 import /share/trip { Figures, Part }
 import ./account { joined }
+import ./browsing { return_by_dialog }
 import ./main { play }
+import ./sample_trips { balanced, faulty, figures }
 import ./sheet_page { SheetPage }
 import ./sheets
-import ./team { Team, balanced, faulty, figures }
+import ./team { Team }
 
 with scenarios, test_tabs
 
@@ -16,9 +18,7 @@ test "a sheet is returned, corrected and accepted, and its original can still be
     id = team.hand_in(figures(faulty))
     (pat, ann) = (team.pat.open_tab("/sheets/{id}"), team.ann.open_tab("/sheets/{id}"))
     expect not ann.is_visible("Accept") and not pat.is_visible("Correct")
-    pat.click("Return to counter")
-    pat.type("What should the counter look at?", "Six off at Market?")
-    pat.click("Return it")
+    return_by_dialog(pat, "Six off at Market?")
     expect becomes_true(15s, () => ann.is_visible("pat returned this sheet: Six off at Market?"))
 
     ann.click("Correct")

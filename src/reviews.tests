@@ -6,9 +6,10 @@ import /share/repair { Repair }
 import /share/review { Action, Status }
 import ./main { play }
 import ./people { invited }
+import ./sample_trips { balanced, changing, faulty, figures }
 import ./sheets
-import ./team { Team, balanced, changing, faulty, figures }
 import ./sheet_page
+import ./team { Team }
 
 with scenarios
 

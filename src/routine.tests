@@ -2,51 +2,28 @@
 import test_tabs { BrowserTab, css }
 import server/scenarios
 import /share/trip { Figures }
+import ./browsing { marked_routine }
 import ./main { play }
-import ./tram { Tram, back_doors, front_doors, part }
+import ./sample_trips { adds_up, back_doors, front_doors, matching_doors, part, single }
+import ./tram { Tram }
 
 with scenarios, test_tabs
-
-pub const adds_up: [(Int, Int)] = [(10, 0), (0, 4), (0, 3), (0, 3)]
-
-// With `front_doors`, the loads are 6, 4, 4 and 0.
-pub const matching_doors: [(Int, Int)] = [(0, 0), (0, 3), (2, 0), (0, 3)]
-
-pub fn single(departure: Str, pairs: [(Int, Int)] = adds_up, note: Str = "") -> Figures {
-  Figures { ..part(1, 1, pairs, departure: departure), note }
-}
-
-// Returns their ids. The repairs are none, just a tenth, over a tenth, and 1 boarding at B.
-pub fn hand_in_four(tram: Tram) -> List<Text> {
-  [
-    tram.hand_in(tram.ann, single("08:00")),
-    tram.hand_in(tram.ann, single("08:10", pairs: [(11, 0), (0, 4), (0, 3), (0, 2)])),
-    tram.hand_in(tram.ann, single("08:20", pairs: [(11, 0), (0, 4), (0, 3), (0, 1)])),
-    tram.hand_in(tram.bo, single("08:30", pairs: [(10, 0), (0, 11), (5, 0), (0, 5)])),
-  ]
-}
-
-// The departure on each row that the selector picks.
-pub fn times(tab: BrowserTab, rows: Str = "tr") -> List<Text> {
-  tab.texts(css("tbody {rows} td:nth-child(2)")).map(text => Text(text.cut_last(' ').1 else never))
-}
-
-pub fn marked(tab: BrowserTab) -> List<Text> { times(tab, rows: "tr:has(.routine)") }
 
 test "a planner's list marks a waiting trip unless its repair is large, and a counter's marks none" {
   play(() => {
     tram = Tram()
-    ids = hand_in_four(tram)
+    ids = tram.hand_in_four()
     address = each("/", "/?pile=everything")
     tab = tram.pat.open_tab(address)
-    expect marked(tab) == ["08:30", "08:10", "08:00"] and tab.texts(css(".routine"))[0] == "Routine"
+    expect marked_routine(tab) == ["08:30", "08:10", "08:00"]
+      and tab.texts(css(".routine"))[0] == "Routine"
     expect not tram.ann.open_tab("/?pile=waiting").has_text(css("main"), "outine")
 
     tram.team.accept(ids[0])
     tram.send_back(ids[1])
     tram.withdraw(tram.bo, ids[3])
     tab.reload()
-    expect marked(tab).is_empty()
+    expect marked_routine(tab).is_empty()
   })
 }
 
@@ -59,11 +36,11 @@ test "a trip isn't routine if its repair overfills the tram, or while it has a n
     _ = tram.hand_in(tram.ann, single("08:30", pairs: [(41, 0), (0, 0), (0, 0), (0, 41)]))
     _ = tram.hand_in(tram.ann, single("08:40", note: " \n"))
     tab = tram.pat.open_tab("/")
-    expect marked(tab) == ["08:40", "08:00"]
+    expect marked_routine(tab) == ["08:40", "08:00"]
 
     tram.correct(tram.ann, noted, single("08:20"))
     tab.reload()
-    expect marked(tab) == ["08:40", "08:20", "08:00"]
+    expect marked_routine(tab) == ["08:40", "08:20", "08:00"]
   })
 }
 
@@ -73,11 +50,11 @@ test "a crew's rows are marked while it's complete, its sums are routine and no 
     (front, back) = (part(1, 2, front_doors), part(2, 2, matching_doors))
     anns = tram.hand_in(tram.ann, front)
     tab = tram.pat.open_tab("/")
-    expect marked(tab).is_empty()
+    expect marked_routine(tab).is_empty()
 
     bos = tram.hand_in(tram.bo, back)
     tab.reload()
-    expect marked(tab) == ["08:00", "08:00"]
+    expect marked_routine(tab) == ["08:00", "08:00"]
 
     match each(0..5) {
       0 => tram.correct(tram.bo, bos, part(2, 2, back_doors))
@@ -88,12 +65,12 @@ test "a crew's rows are marked while it's complete, its sums are routine and no 
     }
 
     tab.reload()
-    expect marked(tab).is_empty()
+    expect marked_routine(tab).is_empty()
   })
 }
 
 const heavy: [(Int, Int)] = [(30, 0), (0, 10), (0, 10), (0, 10)]
-pub const nobody: [(Int, Int)] = [(0, 0), (0, 0), (0, 0), (0, 0)]
+const nobody: [(Int, Int)] = [(0, 0), (0, 0), (0, 0), (0, 0)]
 
 fn has_button(tab: BrowserTab) -> Bool { tab.count(css(".offer button")) > 0 }
 
@@ -108,11 +85,11 @@ test "a trip isn't routine while another count of it waits, even one that isn't 
     )
     bos = tram.hand_in(tram.bo, rival)
     tab = tram.pat.open_tab(each("/", "/?search=ann"))
-    expect marked(tab).is_empty() and not has_button(tab)
+    expect marked_routine(tab).is_empty() and not has_button(tab)
 
     tram.withdraw(tram.bo, bos)
     tab.reload()
-    expect marked(tab) == ["08:00"]
+    expect marked_routine(tab) == ["08:00"]
     tab.click("Accept 1 routine trip")
     tram.correct(tram.bo, bos, rival)
     tab.click("Accept")
@@ -128,7 +105,7 @@ test "a trip with nobody counted isn't routine, but a crew's may have a part wit
     _ = tram.hand_in(tram.bo, part(2, 2, nobody, departure: "08:10"))
     empty_crew = [1, 2].map(n => tram.hand_in(tram.cy, part(n, 2, nobody, departure: "08:20")))
     tab = tram.pat.open_tab("/")
-    expect marked(tab) == ["08:10", "08:10"]
+    expect marked_routine(tab) == ["08:10", "08:10"]
     expect tram.accept_routine([[empty], empty_crew]) == 0
 
     tab.visit("/sheets/{empty}")
@@ -156,7 +133,7 @@ test "a sheet that has ever been returned isn't routine, though one that was wit
     withdrawn = tram.hand_in(tram.ann, single("08:20"))
     tram.withdraw(tram.ann, withdrawn)
     tram.correct(tram.ann, withdrawn, single("08:20"))
-    expect marked(tram.pat.open_tab("/")) == ["08:20"]
+    expect marked_routine(tram.pat.open_tab("/")) == ["08:20"]
     expect tram.accept_routine([[returned], crew]) == 0
 
     tram.team.accept(returned)

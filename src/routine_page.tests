@@ -2,11 +2,11 @@
 import test_tabs { BrowserTab, browser_only, css, wait }
 import server/scenarios { becomes_true }
 import /share/trip { Route }
-import ./accepting_routine { hand_in_crew }
+import ./browsing { departures, marked_routine, return_by_dialog }
 import ./main { play }
-import ./routine { hand_in_four, marked, matching_doors, single, times }
+import ./sample_trips { front_doors, matching_doors, part, single }
 import ./sheets
-import ./tram { Tram, front_doors, part }
+import ./tram { Tram }
 
 with scenarios, test_tabs
 
@@ -22,7 +22,7 @@ fn search(tab: BrowserTab, words: Str) {
   wait(1s)
 }
 
-pub fn hand_in_thirty(tram: Tram) {
+fn hand_in_thirty(tram: Tram) {
   for minute in 0..30 {
     _ = tram.hand_in(tram.ann, single("10:{minute.zero_pad(2)}"))
   }
@@ -31,7 +31,7 @@ pub fn hand_in_thirty(tram: Tram) {
 test "the button lists the routine trips, and accepts just those once that's confirmed" {
   play(() => {
     tram = Tram()
-    ids = hand_in_four(tram)
+    ids = tram.hand_in_four()
     tab = tram.pat.open_tab("/")
     tab.click("Accept 3 routine trips")
     expect listed(tab) == [
@@ -46,7 +46,7 @@ test "the button lists the routine trips, and accepts just those once that's con
     tab.click("Accept 3 routine trips")
     tab.click("Accept")
     expect tab.is_visible("3 trips were accepted.") and tab.address() == "/"
-    expect times(tab) == ["08:20"] and button(tab).is_empty() and listed(tab).is_empty()
+    expect departures(tab) == ["08:20"] and button(tab).is_empty() and listed(tab).is_empty()
     tab.click("Report")
     expect tab.texts(css("text.figure")) == ["10.3", "4.3", "4.0"] and tram.report().0 == 3
 
@@ -59,7 +59,7 @@ test "the button lists the routine trips, and accepts just those once that's con
 test "a search narrows the button, and the trip that it accepts can be returned" {
   play(() => {
     tram = Tram()
-    ids = hand_in_four(tram)
+    ids = tram.hand_in_four()
     tab = tram.pat.open_tab("/")
     search(tab, "Bo")
     tab.click("Accept 1 routine trip")
@@ -70,9 +70,7 @@ test "a search narrows the button, and the trip that it accepts can be returned"
     tab.visit("/sheets/{ids[3]}")
     expect tab.texts(css(".history p")) == ["pat accepted it", "bo handed in the original"]
     expect tab.is_visible("Accepted repair") and tab.is_visible("1 missed boarding at B")
-    tab.click("Return to counter")
-    tab.type("What should the counter look at?", "Check B")
-    tab.click("Return it")
+    return_by_dialog(tab, "Check B")
     expect tram.status(ids[3]) is :returned and tram.report().0 == 0
   })
 }
@@ -80,7 +78,7 @@ test "a search narrows the button, and the trip that it accepts can be returned"
 test "only a planner's Waiting tab has the button" {
   play(() => {
     tram = Tram()
-    _ = hand_in_four(tram)
+    _ = tram.hand_in_four()
     expect button(tram.ann.open_tab("/?pile=waiting")).is_empty()
     tab = tram.pat.open_tab("/?pile=everything")
     expect button(tab).is_empty()
@@ -92,11 +90,11 @@ test "only a planner's Waiting tab has the button" {
 test "a crew is one trip, and one of its rows brings in all of it" {
   play(() => {
     tram = Tram()
-    crew = hand_in_crew(tram)
+    crew = tram.hand_in_routine_crew()
     tab = tram.pat.open_tab("/")
-    expect marked(tab).size == 2 and button(tab) == ["Accept 1 routine trip"]
+    expect marked_routine(tab).size == 2 and button(tab) == ["Accept 1 routine trip"]
     search(tab, "Bo")
-    expect times(tab) == ["09:00"]
+    expect departures(tab) == ["09:00"]
     tab.click("Accept 1 routine trip")
     expect listed(tab) == ["Blue 09:00 to D|Mon, Jan 4, 2027, counted by ann, bo|No repair needed"]
     tab.click("Accept")
@@ -116,7 +114,7 @@ test "one confirmation accepts just the page that's showing" {
     tab.click("Accept 25 routine trips")
     tab.click("Accept")
     expect tab.is_visible("25 trips were accepted.") and tab.address() == address
-    expect times(tab).join(" ") == left and button(tab) == ["Accept 5 routine trips"]
+    expect departures(tab).join(" ") == left and button(tab) == ["Accept 5 routine trips"]
   })
 }
 
@@ -149,14 +147,14 @@ test "the button leaves out what the planner counted, and a second count of a tr
     expect tab.has_text(css("dialog"), "This leaves out 4 routine sheets on this page.")
     tab.click("Accept")
     expect tram.status(bos) is :accepted and tram.status(anns) is :waiting
-    expect marked(tab) == ["09:00", "08:00", "08:00", "07:00"] and button(tab).is_empty()
+    expect marked_routine(tab) == ["09:00", "08:00", "08:00", "07:00"] and button(tab).is_empty()
   })
 }
 
 test "nothing that's handed in or changed while the question is open is accepted" {
   play(() => {
     tram = Tram()
-    ids = hand_in_four(tram)
+    ids = tram.hand_in_four()
     tab = tram.pat.open_tab("/")
     tab.click("Accept 3 routine trips")
     first_look = listed(tab)
@@ -175,7 +173,7 @@ test "nothing that's handed in or changed while the question is open is accepted
 test "the planner is told the true number, whatever the network does" {
   play(() => {
     tram = Tram()
-    _ = hand_in_four(tram)
+    _ = tram.hand_in_four()
     tab = tram.pat.open_tab("/")
     tab.click("Accept 3 routine trips")
     tab.set_network(each(:lost_request(1), :lost_reply(1), :repeat(5s)))
@@ -189,7 +187,7 @@ test "the planner is told the true number, whatever the network does" {
 test "a planner who closes the question after confirming is still told" {
   play(() => {
     tram = Tram()
-    _ = hand_in_four(tram)
+    _ = tram.hand_in_four()
     tab = tram.pat.open_tab("/")
     tab.click("Accept 3 routine trips")
     tab.set_network(:late_request(2s))

@@ -3,11 +3,13 @@ import test_tabs { BrowserTab, css, wait }
 import server/scenarios
 import /share/trip { Direction, Route }
 import ./account { joined, signed_in }
+import ./browsing { table_rows }
 import ./lines { LineDetails }
 import ./main { play }
+import ./sample_trips { back_doors, balanced, faulty, figures, front_doors, green_line, part }
 import ./sheets
-import ./team { Team, balanced, faulty, figures, green_line }
-import ./tram { Tram, back_doors, front_doors, part }
+import ./team { Team }
+import ./tram { Tram }
 
 with scenarios, test_tabs
 
@@ -23,10 +25,6 @@ fn busy_team() -> Team {
   team
 }
 
-fn rows(tab: BrowserTab, columns: Int) -> List<Text> {
-  tab.texts(css("tbody td")).chunks(columns).map(row => row.join("|"))
-}
-
 test "a planner starts at the waiting sheets, and can sort and search them" {
   play(() => {
     tab = busy_team().pat.open_tab("/")
@@ -34,7 +32,7 @@ test "a planner starts at the waiting sheets, and can sort and search them" {
       == ["All 5", "Waiting 2", "Returned 1", "Accepted 1", "Withdrawn 1"]
     bos = "Green to Harbor|Mon, Mar 1, 2027, 08:00|bo||None needed|Waiting Routine"
     anns = "Green to Airport|Mon, Mar 1, 2027, 07:00|ann||+3 on +5 off|Waiting"
-    expect rows(tab, 6) == [bos, anns]
+    expect table_rows(tab, 6) == [bos, anns]
     expect tab.count(css("rect[fill='var(--destructive)']")) == 3
     expect not tab.is_visible("Show returned sheets")
 
@@ -44,12 +42,12 @@ test "a planner starts at the waiting sheets, and can sort and search them" {
     expect bars == ["-4", "0", "0", "-5", "-2"]
 
     tab.click("Counter")
-    expect rows(tab, 6) == [anns, bos]
+    expect table_rows(tab, 6) == [anns, bos]
     tab.click("Repair")
-    expect rows(tab, 6) == [bos, anns]
+    expect table_rows(tab, 6) == [bos, anns]
     tab.type(css("input[type=search]"), "green ANN")
     wait(1s)
-    expect rows(tab, 6) == [anns]
+    expect table_rows(tab, 6) == [anns]
   })
 }
 
@@ -124,7 +122,7 @@ test "a part's row has its trip's repair for a planner, and sorts by it" {
     if status == "Accepted" { tram.accept([anns, bos]) }
 
     tab = tram.pat.open_tab("/?pile=everything&sort=repair")
-    expect rows(tab, 6) == [
+    expect table_rows(tab, 6) == [
       "Blue to D Part 1 of 2|Mon, Jan 4, 2027, 08:00|cy|||Returned",
       "Blue to D Part 2 of 3|Mon, Jan 4, 2027, 10:00|bo||Incomplete|Waiting",
       "Blue to D|Mon, Jan 4, 2027, 09:00|cy||+1 off|Waiting",
@@ -134,7 +132,7 @@ test "a part's row has its trip's repair for a planner, and sorts by it" {
     expect tab.count(css("svg[aria-label='From -2 to 6 aboard']")) == 2
 
     // Bo's order would give the repair away.
-    expect rows(tram.bo.open_tab("/?sort=repair"), 5) == [
+    expect table_rows(tram.bo.open_tab("/?sort=repair"), 5) == [
       "Blue to D Part 2 of 2|Mon, Jan 4, 2027, 08:00|||{status}",
       "Blue to D Part 2 of 3|Mon, Jan 4, 2027, 10:00|||Waiting",
     ]

@@ -1,8 +1,10 @@
 // What a sheet's screen shows, compared with answers that were worked out by hand.
 import test_tabs { BrowserTab, css }
 import server/scenarios
+import ./browsing { table_rows }
 import ./main { play }
-import ./team { Team, balanced, faulty, figures }
+import ./sample_trips { balanced, faulty, figures }
+import ./team { Team }
 
 with scenarios, test_tabs
 
@@ -29,7 +31,7 @@ test "a faulty sheet shows its faults, and its repair beside the counted figures
     ]
     expect tab.has_text(css("aside"), "This is a large repair.")
     expect tab.texts(css(".stats dd")) == ["14", "12", "8", "With the repair"]
-    expect tab.texts(css("tbody td")).chunks(5).map(row => row.join("|")) == [
+    expect table_rows(tab, 5) == [
       "Harbor|4|0|4|4",
       "Market|+3 1|6|−1|2",
       "Museum|0|2|−3|0",

@@ -2,8 +2,9 @@ import server/scenarios { anonymous, kill, start }
 import ./account { joined }
 import ./main { play }
 import ./reviews
-import ./team { Team, balanced, changing, faulty, figures }
+import ./sample_trips { balanced, changing, faulty, figures }
 import ./sheet_page
+import ./team { Team }
 
 with scenarios
 

@@ -1,7 +1,7 @@
 // These tests break each rule on purpose. The mutations never do, so nothing else would notice if
 // one were weakened.
+import ./sample_trips { figures }
 import ./sheet { Decision, SheetVersion, Version }
-import ./team { figures }
 import /share/line { Stops }
 import /share/loads { summed }
 import /share/repair { Repair }

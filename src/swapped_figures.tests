@@ -2,8 +2,10 @@
 import test_tabs { BrowserTab, becomes_true, browser_only, css, wait }
 import server/scenarios
 import ./account { signed_in }
+import ./browsing { press }
 import ./main { play }
-import ./tram { Tram, part }
+import ./sample_trips { part }
+import ./tram { Tram }
 
 with scenarios, test_tabs
 
@@ -43,12 +45,6 @@ fn wait_for_correction(tab: BrowserTab) {
 }
 
 fn says_changed(tab: BrowserTab) -> Bool { tab.has_text(css("body"), "changed") }
-
-// The pause keeps a press from being taken for half of a double click.
-fn press(tab: BrowserTab, button: Str) {
-  wait(1s)
-  tab.click(button)
-}
 
 test "after Back, a correction that takes the old figures' place stops one Accept" {
   play(() => {

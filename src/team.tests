@@ -1,41 +1,16 @@
 // The people and the trips that the scenes share. A scene starts on Monday 2027-03-01, at 09:00
 // UTC.
 import calls { Edit, Seen }
-import time
 import server/scenarios { TestClient }
-import /share/correction { Correction }
-import /share/loads { counted }
 import /share/review { Standing }
 import /share/trip { Figures, Route }
 import ./account { joined }
 import ./lines { LineDetails }
 import ./people { invited }
 import ./reviews
+import ./sample_trips { changing, green_line }
 import ./sheet_page { SheetPage }
 import ./sheets
-
-pub fn green_line() -> LineDetails {
-  LineDetails { name: "Green", capacity: 40, stops: "Harbor\nMarket\nMuseum\nCollege\nAirport" }
-}
-
-// The ons and offs at each stop. The loads are 10, 14, 9, 6 and 0.
-pub const balanced: [(Int, Int)] = [(10, 0), (6, 2), (1, 6), (2, 5), (0, 6)]
-
-// The loads are 4, -1, -3, 5 and 2, so it needs 3 boardings at the second stop and 5 exits.
-pub const faulty: [(Int, Int)] = [(4, 0), (1, 6), (0, 2), (9, 1), (0, 3)]
-
-pub fn figures(pairs: [(Int, Int)], date: Str = "2027-03-01", departure: Str = "08:15") -> Figures {
-  Figures {
-    date: time.Date.parse(date) else panic("that isn't a date"),
-    departure: time.TimeOfDay.parse(departure) else panic("that isn't a time"),
-    counts: counted(pairs),
-  }
-}
-
-// What the form for a correction sends.
-pub fn changing(was: Figures, now: Figures) -> Edit<Correction> {
-  Edit.of(Correction.of(was), Correction.of(now))
-}
 
 // Ann is a counter and Pat is a planner. The route is the Green line, toward the airport.
 pub data Team { ann: TestClient, pat: TestClient, route: Route }

@@ -9,27 +9,16 @@ import ./account { joined }
 import ./lines { LineDetails }
 import ./report
 import ./reviews
+import ./sample_trips { back_doors, blue_line, front_doors, matching_doors, part, single }
 import ./sheets
-import ./team { Team, figures, green_line }
-
-// The sums are 6/0, 1/9, 5/2 and 0/2, so they need 2 boardings at B and 1 exit.
-pub const front_doors: [(Int, Int)] = [(6, 0), (1, 0), (0, 2), (0, 1)]
-pub const back_doors: [(Int, Int)] = [(0, 0), (0, 9), (5, 0), (0, 1)]
-
-pub fn part(number: Int, crew_size: Int, pairs: [(Int, Int)], departure: Str = "08:00") -> Figures {
-  Figures {
-    ..figures(pairs, date: "2027-01-04", departure: departure),
-    part: Part { number, crew_size },
-  }
-}
+import ./team { Team }
 
 // Ann, Bo and Cy are counters, and Pat is a planner.
 pub data Tram { team: Team, ann: TestClient, bo: TestClient, cy: TestClient, pat: TestClient }
 
 pub fn Tram.new() -> Tram {
   var team = Team()
-  details = LineDetails { ..green_line(), name: "Blue", stops: "A\nB\nC\nD" }
-  team.route.line_id = team.pat.send(Server.lines.add(details))
+  team.route.line_id = team.pat.send(Server.lines.add(blue_line()))
   Tram { ann: team.ann, bo: joined("bo"), cy: joined("cy"), pat: team.pat, team }
 }
 
@@ -40,6 +29,24 @@ pub fn Tram.hand_in(self, counter: TestClient, sheet: Figures) -> Text {
 // Returns the ids of Ann's part 1 of 2 and Bo's part 2 of 2.
 pub fn Tram.hand_in_both(self) -> (Text, Text) {
   (@hand_in(@ann, part(1, 2, front_doors)), @hand_in(@bo, part(2, 2, back_doors)))
+}
+
+// Returns their ids. The repairs are none, just a tenth, over a tenth, and 1 boarding at B.
+pub fn Tram.hand_in_four(self) -> List<Text> {
+  [
+    @hand_in(@ann, single("08:00")),
+    @hand_in(@ann, single("08:10", pairs: [(11, 0), (0, 4), (0, 3), (0, 2)])),
+    @hand_in(@ann, single("08:20", pairs: [(11, 0), (0, 4), (0, 3), (0, 1)])),
+    @hand_in(@bo, single("08:30", pairs: [(10, 0), (0, 11), (5, 0), (0, 5)])),
+  ]
+}
+
+// Returns the ids of the 09:00's two parts, whose sums need no repair.
+pub fn Tram.hand_in_routine_crew(self) -> List<Text> {
+  [
+    @hand_in(@ann, part(1, 2, front_doors, departure: "09:00")),
+    @hand_in(@bo, part(2, 2, matching_doors, departure: "09:00")),
+  ]
 }
 
 pub fn Tram.correct(self, counter: TestClient, id: Str, sheet: Figures) {

@@ -2,8 +2,9 @@
 import random
 import test_tabs { BrowserTab, browser_only, css, wait }
 import server/scenarios
+import ./browsing { press }
 import ./main { play }
-import ./routine { adds_up, single }
+import ./sample_trips { single }
 import ./tram { Tram }
 
 with scenarios, test_tabs
@@ -33,12 +34,6 @@ fn in_form(tab: BrowserTab) -> Text {
   stops.map(stop => "{tab.value("On at {stop}")}/{tab.value("Off at {stop}")}").join(" ")
 }
 
-// The pause keeps a press from being taken for half of a double click.
-fn press(form: BrowserTab) {
-  wait(1s)
-  form.click("Hand in again")
-}
-
 fn question_count(tab: BrowserTab) -> Int { tab.count(css("button", text: "Keep mine")) }
 
 test "changes to different figures stop one press, and are then both saved" {
@@ -47,10 +42,10 @@ test "changes to different figures stop one press, and are then both saved" {
     phone = case.open_form()
     phone.type("On at A", "12")
     case.save_elsewhere([(each(10, 12), 0), (0, 4), (0, 3), (0, 5)])
-    press(phone)
+    press(phone, "Hand in again")
     expect case.versions().size == 2
     expect in_form(phone) == "12/0 0/4 0/3 0/5" and question_count(phone) == 0
-    press(phone)
+    press(phone, "Hand in again")
     expect case.versions().last() == "12/0 0/4 0/3 0/5"
   })
 }
@@ -61,13 +56,13 @@ test "she chooses only for the figure that both changed, and is shown both of it
     phone = case.open_form()
     phone.type("On at A", "12")
     case.save_elsewhere([(11, 0), (0, 4), (0, 3), (0, 5)])
-    press(phone)
+    press(phone, "Hand in again")
     expect case.versions().size == 2 and question_count(phone) == 1
     expect in_form(phone) == "12/0 0/4 0/3 0/5"
     phone.click(if keeps_hers { "Keep mine" } else { "Use theirs" })
     chosen = if keeps_hers { "12/0 0/4 0/3 0/5" } else { "11/0 0/4 0/3 0/5" }
     expect in_form(phone) == chosen
-    press(phone)
+    press(phone, "Hand in again")
     expect case.versions().last() == chosen
   })
 }
@@ -101,7 +96,7 @@ fn Case.cross(self, phone: BrowserTab, whereabouts: Whereabouts, theirs: [Int]) 
     :open | :reloaded => {}
     :sending => {
       phone.set_network(:late_request(1s))
-      press(phone)
+      press(phone, "Hand in again")
     }
     :closed => phone.close()
     :left => phone.click("Sheets")
@@ -132,7 +127,7 @@ test "each figure keeps the change that either device made, and she chooses wher
     }
 
     phone = case.cross(phone, whereabouts, theirs)
-    if whereabouts != :sending { press(phone) }
+    if whereabouts != :sending { press(phone, "Hand in again") }
     expect case.versions() == [written(original), written(theirs)]
 
     var merged =
@@ -147,7 +142,7 @@ test "each figure keeps the change that either device made, and she chooses wher
 
     // Nothing is saved until she has chosen for each.
     for at in clashes {
-      press(phone)
+      press(phone, "Hand in again")
       expect case.versions().size == 2
       keeps_hers = dice.below(2) == 0
       if not keeps_hers { merged[at] = theirs[at] }
@@ -159,7 +154,7 @@ test "each figure keeps the change that either device made, and she chooses wher
       )
     }
 
-    press(phone)
+    press(phone, "Hand in again")
     expect phone.address() == "/sheets/{case.id}" and case.versions().last() == written(merged)
   })
 }
@@ -172,7 +167,7 @@ test "a reopened correction that nothing has crossed takes one press" {
     phone.type("On at A", "12")
     wait(5s)
     phone.reload()
-    press(phone)
+    press(phone, "Hand in again")
     expect case.versions()[2..] == ["12/0 0/4 0/3 0/5"]
   })
 }
@@ -183,13 +178,13 @@ test "a choice doesn't cover a later change to the same figure" {
     phone = case.open_form()
     phone.type("On at A", "12")
     case.save_elsewhere([(11, 0), (0, 4), (0, 3), (0, 3)])
-    press(phone)
+    press(phone, "Hand in again")
     is_chosen_first = each(true, false)
     if is_chosen_first { phone.click("Keep mine") }
     case.save_elsewhere([(13, 0), (0, 4), (0, 3), (0, 3)])
     wait(15s)
     if not is_chosen_first and phone.is_visible("Keep mine") { phone.click("Keep mine") }
-    press(phone)
+    press(phone, "Hand in again")
     expect case.versions().last() == "13/0 0/4 0/3 0/3"
   })
 }
@@ -203,7 +198,7 @@ test "typing the old figure again doesn't undo a change that she hasn't been sho
     wait(15s)
     phone.type("On at A", "10")
     for _ in 0..2 {
-      if phone.is_visible("Hand in again") { press(phone) }
+      if phone.is_visible("Hand in again") { press(phone, "Hand in again") }
     }
 
     expect case.versions().last() == "11/0 0/4 0/3 0/3"
@@ -219,7 +214,7 @@ test "a phone shows the question without scrolling" {
     phone.type("On at A", "12")
     case.save_elsewhere([(11, 0), (0, 4), (0, 3), (0, 3)])
     wait(each(0s, 15s))
-    press(phone)
+    press(phone, "Hand in again")
     wait(2s)
     (header, question) = (phone.bounding_box(css("header")), phone.bounding_box(css(".clashes")))
     expect header.y + header.height <= question.y
@@ -246,7 +241,7 @@ test "a correction that an earlier release left unfinished is put back, just onc
     phone.type("On at A", "13")
     wait(5s)
     phone.reload()
-    press(phone)
+    press(phone, "Hand in again")
     expect case.versions()[1..] == ["13/0 0/4 0/3 0/3"] and phone.stored_keys(:unsent).is_empty()
   })
 }

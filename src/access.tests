@@ -10,11 +10,10 @@ import ./main { play }
 import ./people { invited }
 import ./reviews
 import ./sample_trips {
-  back_doors, balanced, changing, faulty, figures, front_doors, green_line, part,
+  back_doors, balanced, blue_line, changing, faulty, figures, front_doors, green_line, part,
 }
 import ./sheets
 import ./team { Team }
-import ./tram { Tram }
 
 // This fails if a user can see or change what's another's, or use what's only for staff. It finds
 // each export by itself, so whatever is meant to be shared is listed here.
@@ -33,27 +32,27 @@ test "each route keeps users apart" with scenarios {
 test "only planners can tell what a counter's email address is" with scenarios {
   set_time_limit(5m)
   two_worlds.run(play, worlds => {
-    (team, admin, (bo, _)) = (Team(), signed_in("admin"), invited("bo"))
+    (team, admin) = (Team(), signed_in("admin"))
     _ = worlds.secretly_either(
       owner: admin,
-      outsiders: [bo, anonymous()],
-      () => admin.post_call(Server.people.invite("Cy", "cy@example.com", :counter)),
-      () => admin.post_call(Server.people.invite("Cy", "di@example.com", :counter)),
+      outsiders: [team.bo, anonymous()],
+      () => admin.post_call(Server.people.invite("Di", "di@example.com", :counter)),
+      () => admin.post_call(Server.people.invite("Di", "eve@example.com", :counter)),
     )
-    try_each_write(bo, team.route)
+    try_each_write(team.bo, team.route)
   })
 }
 
 test "a counter can't tell that someone else has handed in a sheet" with scenarios {
   set_time_limit(5m)
   two_worlds.run(play, worlds => {
-    (team, bo) = (Team(), joined("bo"))
+    team = Team()
     _ = worlds.secretly(
       owner: team.ann,
-      outsiders: [bo, anonymous()],
+      outsiders: [team.bo, anonymous()],
       () => team.ann.post_call(Server.sheets.hand_in(team.route, figures(balanced))),
     )
-    try_each_write(bo, team.route)
+    try_each_write(team.bo, team.route)
   })
 }
 
@@ -63,21 +62,21 @@ test "a counter can't tell what was decided about someone else's sheet for the s
     with scenarios {
   set_time_limit(5m)
   two_worlds.run(play, worlds => {
-    (team, bo) = (Team(), joined("bo"))
+    team = Team()
     seen = team.seen(team.hand_in(figures(faulty)))
     _ = worlds.secretly_either(
       owner: team.pat,
-      outsiders: [bo, anonymous()],
+      outsiders: [team.bo, anonymous()],
       () => team.pat.post_call(Server.reviews.accept(seen)),
       () => team.pat.post_call(Server.reviews.send_back(seen, "Check Market.")),
     )
-    try_each_write(bo, team.route)
-    _ = bo.post_call(
+    try_each_write(team.bo, team.route)
+    _ = team.bo.post_call(
       Server.sheets.correct(seen.value.id, 0, changing(figures(faulty), figures(balanced)))
     )
-    _ = bo.post_call(Server.sheets.withdraw(seen))
-    _ = bo.post_call(Server.reviews.accept(seen))
-    _ = bo.post_call(Server.reviews.send_back(seen, "Why?"))
+    _ = team.bo.post_call(Server.sheets.withdraw(seen))
+    _ = team.bo.post_call(Server.reviews.accept(seen))
+    _ = team.bo.post_call(Server.reviews.send_back(seen, "Why?"))
   })
 }
 
@@ -85,14 +84,14 @@ test "a counter can't tell what was decided about someone else's sheet for the s
 test "a counter can't tell whether their trip is complete" with scenarios {
   set_time_limit(5m)
   two_worlds.run(play, worlds => {
-    tram = Tram()
-    _ = tram.hand_in(tram.bo, part(2, 2, back_doors))
+    team = Team().on(blue_line())
+    _ = team.hand_in(part(2, 2, back_doors), by: team.bo)
     _ = worlds.secretly(
-      owner: tram.ann,
-      outsiders: [tram.bo, anonymous()],
-      () => tram.ann.post_call(Server.sheets.hand_in(tram.team.route, part(1, 2, front_doors))),
+      owner: team.ann,
+      outsiders: [team.bo, anonymous()],
+      () => team.ann.post_call(Server.sheets.hand_in(team.route, part(1, 2, front_doors))),
     )
-    try_each_write(tram.bo, tram.team.route)
+    try_each_write(team.bo, team.route)
   })
 }
 
@@ -100,18 +99,18 @@ test "a counter can't tell what the other part's figures are, or the repair, eve
     with scenarios {
   set_time_limit(5m)
   two_worlds.run(play, worlds => {
-    tram = Tram()
-    (anns, bos) = tram.hand_in_both()
+    team = Team().on(blue_line())
+    (anns, bos) = team.hand_in_both()
     was = part(1, 2, front_doors)
     changes = [9, 90].map(ons => changing(was, part(1, 2, [(ons, 0)] + front_doors[1..])))
     _ = worlds.secretly_either(
-      owner: tram.ann,
-      outsiders: [tram.bo, anonymous()],
-      () => tram.ann.post_call(Server.sheets.correct(anns, 0, changes[0])),
-      () => tram.ann.post_call(Server.sheets.correct(anns, 0, changes[1])),
+      owner: team.ann,
+      outsiders: [team.bo, anonymous()],
+      () => team.ann.post_call(Server.sheets.correct(anns, 0, changes[0])),
+      () => team.ann.post_call(Server.sheets.correct(anns, 0, changes[1])),
     )
-    tram.accept([anns, bos])
-    try_each_write(tram.bo, tram.team.route)
+    team.accept_crew([anns, bos])
+    try_each_write(team.bo, team.route)
   })
 }
 

@@ -4,17 +4,13 @@ import test_tabs { BrowserTab, browser_only, css }
 import server/scenarios
 import ./lines { LineDetails }
 import ./main { play }
-import ./sample_trips { figures, green_line }
+import ./sample_trips { blue_line, figures, numbered_stops }
 import ./team { Team }
 
 with scenarios, test_tabs
 
 fn team_with_stops(count: Int) -> Team {
-  var team = Team()
-  stops = List.filled_by(count, i => "Stop {i + 1}").join("\n")
-  details = LineDetails { ..green_line(), name: "Blue", capacity: 200, stops }
-  team.route.line_id = team.pat.send(Server.lines.add(details))
-  team
+  Team().on(LineDetails { ..blue_line(stops: numbered_stops(count)), capacity: 200 })
 }
 
 // Takes the load on each stretch.

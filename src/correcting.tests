@@ -6,10 +6,9 @@ import server/scenarios { TestClient }
 import /share/review { Reason, Status }
 import /share/trip { Figures, Route }
 import ./browsing { press }
-import ./lines { LineDetails }
 import ./main { play }
 import ./reviews
-import ./sample_trips { changing, figures, green_line }
+import ./sample_trips { blue_line, changing, figures, numbered_stops }
 import ./sheets
 import ./team { Team }
 
@@ -21,17 +20,13 @@ const original: [(Int, Int)] = [(2, 0), (0, 5), (0, 1)]
 data Case { team: Team, id: Text }
 
 fn Case.new(stops: Str = "A\nB\nC", counted: [(Int, Int)] = original) -> Case {
-  var team = Team()
-  details = LineDetails { ..green_line(), name: "Blue", stops }
-  team.route.line_id = team.pat.send(Server.lines.add(details))
+  team = Team().on(blue_line(stops: stops))
   Case { id: team.hand_in(figures(counted)), team }
 }
 
 fn Case.open_form(self) -> BrowserTab { @team.ann.open_tab("/sheets/{@id}/correct") }
 
-fn Case.send_back(self, reason: Reason) {
-  @team.pat.send(Server.reviews.send_back(@team.seen(@id), reason))
-}
+fn Case.send_back(self, reason: Reason) { @team.send_back(@id, reason: reason) }
 
 fn Case.standing(self) -> (Status, Int) {
   standing = @team.page(@id).standing
@@ -238,8 +233,8 @@ test "a phone shows the whole reason without scrolling, on a long form" {
   browser_only()
   set_time_limit(5m)
   play(() => {
-    (stops, counted) = (List.filled_by(30, i => "Stop {i}"), List.filled(30, (1, 1)))
-    (case, trouble) = (Case(stops: stops.join("\n"), counted: counted), Trouble.all[each(0..5)])
+    (stops, counted) = (numbered_stops(30), List.filled(30, (1, 1)))
+    (case, trouble) = (Case(stops: stops, counted: counted), Trouble.all[each(0..5)])
     (phone, is_late) = (case.open_form(), trouble is :late | :late_and_amended)
     phone.resize(360, 640)
     phone.type("Note for the planner", "rain")

@@ -5,24 +5,17 @@ import /share/trip { Figures }
 import ./browsing { departures }
 import ./lines { LineDetails }
 import ./main { play }
-import ./sample_trips { adds_up, figures, green_line, part }
+import ./sample_trips { adds_up, blue_line, figures, numbered_stops, part }
 import ./team { Team }
-import ./tram { Tram }
 
 with scenarios, test_tabs
 
 const warning = "Back door unseen, do not use"
 
+fn long_line() -> LineDetails { blue_line(stops: numbered_stops(21)) }
+
 fn long_trip(note: Str) -> Figures {
   Figures { ..figures([(5, 0)] + List.filled(19, (1, 1)) + [(0, 5)]), note }
-}
-
-// Returns the id of Ann's sheet, which is on a line of 21 stops.
-fn hand_in_long_trip(edit team: Team) -> Text {
-  stops = List.filled_by(21, i => "Stop {i}").join("\n")
-  team.route.line_id =
-    team.pat.send(Server.lines.add(LineDetails { ..green_line(), name: "Long", stops }))
-  team.hand_in(long_trip(warning))
 }
 
 // The notes and the Accept button, in the order that they come on the screen.
@@ -34,8 +27,8 @@ fn noted_rows(tab: BrowserTab) -> List<Text> { departures(tab, rows: "tr:has(.no
 
 test "a single sheet's note is above Accept and marks its row, until a correction blanks it" {
   play(() => {
-    var team = Team()
-    id = hand_in_long_trip(edit team)
+    team = Team().on(long_line())
+    id = team.hand_in(long_trip(warning))
     (sheet, list) = (team.pat.open_tab("/sheets/{id}"), team.pat.open_tab("/"))
     expect notes_and_accept(sheet) == [warning, "Accept"]
     expect list.texts(css("tbody td:last-child")) == ["Waiting Note"]
@@ -52,8 +45,8 @@ test "a single sheet's note is above Accept and marks its row, until a correctio
 test "a phone shows the note above Accept, with no scrolling" {
   browser_only()
   play(() => {
-    var team = Team()
-    tab = team.pat.open_tab("/sheets/{hand_in_long_trip(edit team)}")
+    team = Team().on(long_line())
+    tab = team.pat.open_tab("/sheets/{team.hand_in(long_trip(warning))}")
     tab.resize(390, 800)
     (note, accept) = (tab.bounding_box(css("aside .remark")), tab.bounding_box("Accept"))
     expect 0.0 <= note.y and note.y + note.height <= accept.y
@@ -63,21 +56,21 @@ test "a phone shows the note above Accept, with no scrolling" {
 
 test "whatever the crew, each note that Accept covers is above it, and marks just its own row" {
   play(() => {
-    tram = Tram()
+    team = Team().on(blue_line())
     notes = List.filled_by(each(1, 2), i => each(Text(""), " \n ", "Door {i} unseen"))
-    ids = List.filled_by(notes.size, i => tram.hand_in(tram.ann, Figures {
+    ids = List.filled_by(notes.size, i => team.hand_in(Figures {
       ..part(i + 1, notes.size, adds_up),
       note: notes[i],
     }))
 
     written = notes.filter(note => note.starts_with("Door"))
-    list = tram.pat.open_tab("/?pile=everything")
+    list = team.pat.open_tab("/?pile=everything")
     for i, id in ids {
-      expect notes_and_accept(tram.pat.open_tab("/sheets/{id}")) == written + ["Accept"]
+      expect notes_and_accept(team.pat.open_tab("/sheets/{id}")) == written + ["Accept"]
       expect list.texts(css("tr:has([href='/sheets/{id}']) .note"))
         == if written.has(notes[i]) { ["Note"] } else { [] }
     }
 
-    expect noted_rows(tram.ann.open_tab("/")).is_empty()
+    expect noted_rows(team.ann.open_tab("/")).is_empty()
   })
 }

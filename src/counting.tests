@@ -150,7 +150,7 @@ test "however long the page has been open, a trip has the date on which its coun
   play(() => {
     team = Team()
     wait(14h + 55m)
-    tab = team.ann.open_tab("/count/{team.route.line_id}/outbound")
+    tab = team.ann.open_tab(team.count_address())
     tab.set_network(:offline)
 
     // It's 23:55, so either of these waits passes midnight.
@@ -206,10 +206,8 @@ test "only the button hands a sheet in, and no Enter in a field does, when count
   play(() => {
     team = Team()
     id = team.hand_in(figures(faulty))
-    (address, button) = each(
-      ("/count/{team.route.line_id}/outbound", "Hand in"),
-      ("/sheets/{id}/correct", "Hand in again"),
-    )
+    (address, button) =
+      each((team.count_address(), "Hand in"), ("/sheets/{id}/correct", "Hand in again"))
     tab = team.ann.open_tab(address)
     tab.type("Left the first stop at", "08:30")
     var fields: List<Text> = ["Date", "Left the first stop at"]

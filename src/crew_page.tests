@@ -3,8 +3,8 @@ import test_tabs { BrowserTab, css, wait }
 import server/scenarios { becomes_true }
 import ./browsing { press, return_by_dialog, table_rows }
 import ./main { play }
-import ./sample_trips { back_doors, front_doors, part }
-import ./tram { Tram }
+import ./sample_trips { back_doors, blue_line, front_doors, part }
+import ./team { Team }
 
 with scenarios, test_tabs
 
@@ -16,9 +16,9 @@ const time_to_catch_up = 15s
 
 test "either part shows both, with their sums and one repair, and one press accepts them" {
   play(() => {
-    tram = Tram()
-    (anns, bos) = tram.hand_in_both()
-    tab = tram.pat.open_tab("/sheets/{each(anns, bos)}")
+    team = Team().on(blue_line())
+    (anns, bos) = team.hand_in_both()
+    tab = team.pat.open_tab("/sheets/{each(anns, bos)}")
     expect tab.texts(css(".parts th")) == ["Stop", "Part 1: ann", "Part 2: bo"]
     expect table_rows(tab, 3, within: parts_table)
       == ["A|6 / 0|0 / 0", "B|1 / 0|0 / 9", "C|0 / 2|5 / 0", "D|0 / 1|0 / 1"]
@@ -33,7 +33,7 @@ test "either part shows both, with their sums and one repair, and one press acce
     expect tab.texts(css(".marker")) == ["+2 on", "+1 off"] and tab.is_visible("Proposed repair")
 
     tab.click("Accept")
-    expect tram.status(anns) is :accepted and tram.status(bos) is :accepted
+    expect team.status(anns) is :accepted and team.status(bos) is :accepted
     expect tab.is_visible("Accepted repair") and not tab.is_visible("Another sheet")
     tab.click("Report")
     expect tab.texts(css(".headline")) == ["A → B"]
@@ -42,11 +42,11 @@ test "either part shows both, with their sums and one repair, and one press acce
 
 test "nothing that a counter is sent has the other part, the sums or the repair" {
   play(() => {
-    tram = Tram()
-    (anns, bos) = tram.hand_in_both()
-    tram.correct(tram.ann, anns, part(1, 2, [(1_234, 0)] + front_doors[1..]))
-    if each(true, false) { tram.accept([anns, bos]) }
-    tab = tram.bo.open_tab("/")
+    team = Team().on(blue_line())
+    (anns, bos) = team.hand_in_both()
+    team.correct(anns, part(1, 2, [(1_234, 0)] + front_doors[1..]))
+    if each(true, false) { team.accept_crew([anns, bos]) }
+    tab = team.bo.open_tab("/")
     tab.click(css(".row-link"))
     expect table_rows(tab, 3, within: sums_table) == ["A|0|0", "B|0|9", "C|5|0", "D|0|1"]
     for secret in ["\"ann\"", anns, ":1234", "missed_o"] {
@@ -57,51 +57,51 @@ test "nothing that a counter is sent has the other part, the sums or the repair"
 
 test "Accept is stopped each time that another part changes or is replaced" {
   play(() => {
-    tram = Tram()
-    (anns, bos) = tram.hand_in_both()
-    tab = tram.pat.open_tab("/sheets/{anns}")
-    tram.correct(tram.bo, bos, part(2, 2, [(0, 0), (0, 3), (5, 0), (0, 1)]))
-    tram.correct(tram.bo, bos, part(2, 2, back_doors))
+    team = Team().on(blue_line())
+    (anns, bos) = team.hand_in_both()
+    tab = team.pat.open_tab("/sheets/{anns}")
+    team.correct(bos, part(2, 2, [(0, 0), (0, 3), (5, 0), (0, 1)]), by: team.bo)
+    team.correct(bos, part(2, 2, back_doors), by: team.bo)
     press(tab, "Accept", pause: time_to_catch_up)
-    expect tab.has_text(css("body"), "changed since") and tram.status(anns) is :waiting
+    expect tab.has_text(css("body"), "changed since") and team.status(anns) is :waiting
 
-    tram.withdraw(tram.bo, bos)
+    team.withdraw(bos, by: team.bo)
     if each(true, false) {
       expect becomes_true(15s, () => tab.is_visible("Part 2 is missing."))
     }
 
-    cys = tram.hand_in(tram.cy, part(2, 2, back_doors))
+    cys = team.hand_in(part(2, 2, back_doors), by: team.cy)
     press(tab, "Accept", pause: time_to_catch_up)
-    expect tram.status(anns) is :waiting
+    expect team.status(anns) is :waiting
     press(tab, "Accept", pause: time_to_catch_up)
-    expect [anns, bos, cys].map(id => tram.status(id)) == [:accepted, :withdrawn, :accepted]
+    expect [anns, bos, cys].map(id => team.status(id)) == [:accepted, :withdrawn, :accepted]
   })
 }
 
 test "a change that overtakes Accept stops it, and the planner is told which part it was" {
   play(() => {
-    tram = Tram()
-    (anns, bos) = tram.hand_in_both()
-    tab = tram.pat.open_tab("/sheets/{anns}")
+    team = Team().on(blue_line())
+    (anns, bos) = team.hand_in_both()
+    tab = team.pat.open_tab("/sheets/{anns}")
     tab.set_network(:late_request(2s))
     tab.click("Accept")
-    tram.withdraw(tram.bo, bos)
+    team.withdraw(bos, by: team.bo)
     expect becomes_true(10s, () => tab.has_text(css("body"), "Part 2 has been withdrawn since"))
   })
 }
 
 test "a missing or doubled part is named, and there's no repair or Accept until that's settled" {
   play(() => {
-    tram = Tram()
-    anns = tram.hand_in(tram.ann, part(1, 2, front_doors))
-    bos = tram.hand_in(tram.bo, part(2, 3, back_doors))
-    tab = tram.pat.open_tab("/sheets/{anns}")
+    team = Team().on(blue_line())
+    anns = team.hand_in(part(1, 2, front_doors))
+    bos = team.hand_in(part(2, 3, back_doors), by: team.bo)
+    tab = team.pat.open_tab("/sheets/{anns}")
     expect tab.is_visible("Part 2 is missing.")
       and table_rows(tab, 2, within: parts_table)[0] == "A|6 / 0"
     expect tab.count(css(".findings, .profile")) == 0 and not tab.is_visible("Accept")
 
-    tram.correct(tram.bo, bos, part(2, 2, back_doors))
-    _ = tram.hand_in(tram.cy, part(2, 2, front_doors))
+    team.correct(bos, part(2, 2, back_doors), by: team.bo)
+    _ = team.hand_in(part(2, 2, front_doors), by: team.cy)
     tab.reload()
     expect tab.is_visible("Part 2 is doubled, with 2 sheets waiting.")
     expect table_rows(tab, 4, within: parts_table)[1] == "B|1 / 0|0 / 9|1 / 0"
@@ -112,20 +112,20 @@ test "a missing or doubled part is named, and there's no repair or Accept until 
     return_by_dialog(tab, "Bo counted those doors.")
     tab.click("Review the next sheet")
     tab.click("Accept")
-    expect tram.status(anns) is :accepted and tram.status(bos) is :accepted
+    expect team.status(anns) is :accepted and team.status(bos) is :accepted
   })
 }
 
 test "a reopened part's counter isn't told why, and planners still see the first acceptance" {
   play(() => {
-    tram = Tram()
-    (anns, bos) = tram.hand_in_both()
-    tram.accept([anns, bos])
-    pat = tram.pat.open_tab("/sheets/{bos}")
+    team = Team().on(blue_line())
+    (anns, bos) = team.hand_in_both()
+    team.accept_crew([anns, bos])
+    pat = team.pat.open_tab("/sheets/{bos}")
     return_by_dialog(pat, "Check B")
-    expect tram.bo.open_tab("/sheets/{bos}").is_visible("pat returned this sheet: Check B")
+    expect team.bo.open_tab("/sheets/{bos}").is_visible("pat returned this sheet: Check B")
 
-    ann = tram.ann.open_tab("/")
+    ann = team.ann.open_tab("/")
     expect not ann.is_visible("Show returned sheets")
     ann.click(css(".row-link"))
     expect ann.is_visible("Waiting") and not ann.received_text().contains("Check B")
@@ -133,7 +133,7 @@ test "a reopened part's counter isn't told why, and planners still see the first
       == ["pat reopened the trip", "pat accepted it", "ann handed in the original"]
     expect ann.texts(css(".history small")) == ["This part went back to waiting, as it was."]
 
-    tram.correct(tram.bo, bos, part(2, 2, [(0, 0), (0, 3), (2, 0), (0, 3)]))
+    team.correct(bos, part(2, 2, [(0, 0), (0, 3), (2, 0), (0, 3)]), by: team.bo)
     pat.visit("/sheets/{anns}")
     pat.click("Accept")
     expect pat.texts(css(".history small")) == [
@@ -152,10 +152,10 @@ test "a reopened part's counter isn't told why, and planners still see the first
 
 test "a planner with a part sees the trip, and is told why they can't review it" {
   play(() => {
-    tram = Tram()
-    anns = tram.hand_in(tram.ann, part(1, 2, front_doors))
-    _ = tram.hand_in(tram.pat, part(2, 2, back_doors))
-    tab = tram.pat.open_tab("/sheets/{anns}")
+    team = Team().on(blue_line())
+    anns = team.hand_in(part(1, 2, front_doors))
+    _ = team.hand_in(part(2, 2, back_doors), by: team.pat)
+    tab = team.pat.open_tab("/sheets/{anns}")
     expect tab.texts(css(".crew a")) == ["Part 1: ann", "Part 2: pat"]
     expect tab.is_visible("2 missed boardings at B") and tab.is_visible("The parts added up")
     expect tab.has_text(css("aside"), "You counted part of this trip")
@@ -165,12 +165,12 @@ test "a planner with a part sees the trip, and is told why they can't review it"
 
 test "a crew of eight's sums and repair pass 2,000" {
   play(() => {
-    tram = Tram()
+    team = Team().on(blue_line())
     full: [(Int, Int)] = [(2_000, 0), (0, 0), (0, 0), (0, 0)]
-    ids = List.filled_by(8, i => tram.hand_in(tram.cy, part(i + 1, 8, full)))
-    tab = tram.pat.open_tab("/sheets/{ids[5]}")
+    ids = List.filled_by(8, i => team.hand_in(part(i + 1, 8, full), by: team.cy))
+    tab = team.pat.open_tab("/sheets/{ids[5]}")
     expect tab.is_visible("16,000 missed exits at D") and tab.count(css(".parts th")) == 9
     tab.click("Accept")
-    expect tram.report() == (1, [16_000, 16_000, 16_000])
+    expect team.report() == (1, [16_000, 16_000, 16_000])
   })
 }

@@ -5,7 +5,8 @@ import time
 import server/scenarios
 import ./browsing { shown_sheet_id }
 import ./main { play }
-import ./tram { Tram }
+import ./sample_trips { blue_line }
+import ./team { Team }
 
 with scenarios, test_tabs
 
@@ -15,15 +16,13 @@ fn wait_until(after_midnight: Duration) {
   wait(midnight + after_midnight - Clock.now())
 }
 
-fn open_form(tram: Tram) -> BrowserTab {
-  tram.ann.open_tab("/count/{tram.team.route.line_id}/outbound")
-}
+fn open_form(team: Team) -> BrowserTab { team.ann.open_tab(team.count_address()) }
 
 // Returns the date that the sheet was saved with.
-fn hand_in(tram: Tram, tab: BrowserTab) -> Text {
+fn hand_in(team: Team, tab: BrowserTab) -> Text {
   tab.type("Left the first stop at", "08:00")
   tab.click("Hand in")
-  "{tram.team.page(shown_sheet_id(tab)).versions[0].figures.date}"
+  "{team.page(shown_sheet_id(tab)).versions[0].figures.date}"
 }
 
 test "a count is dated at its first tap, unless she has set the date" {
@@ -35,17 +34,17 @@ test "a count is dated at its first tap, unless she has set the date" {
       ("", "", -2s, "2027-03-01"),
       ("Date", "2027-02-27", 3s, "2027-02-27"),
     )
-    tram = Tram()
+    team = Team().on(blue_line())
 
     // The odd seconds keep the page's timers from falling between midnight and the tap.
     wait_until(-10m + 5s)
-    tab = open_form(tram)
+    tab = open_form(team)
     wait_until(-9m)
     if field != "" { tab.type(field, entry) }
     wait_until(first_tap)
     tab.click("One more on at A")
     wait(1m)
-    expect hand_in(tram, tab) == date
+    expect hand_in(team, tab) == date
   })
 }
 
@@ -101,10 +100,10 @@ fn reload(tab: BrowserTab) -> Bool {
 test "whatever comes before it, the first figure, time or note dates a count" {
   set_time_limit(5m)
   play(() => {
-    tram = Tram()
+    team = Team().on(blue_line())
     var dice = random.new(each(0..48))
     wait_until(-2m + 5s)
-    tab = open_form(tram)
+    tab = open_form(team)
     var own_date: Text? = none
     for _ in 0..2 {
       own_date = prepare(tab, Preparation.all[dice.below(5)], own_date)
@@ -123,44 +122,44 @@ test "whatever comes before it, the first figure, time or note dates a count" {
     tab.click("One more on at B")
     if dice.below(2) == 0 { _ = reload(tab) }
     begun_on = if first_entry < 0s { "2027-03-01" } else { "2027-03-02" }
-    expect hand_in(tram, tab) == (own_date else begun_on)
+    expect hand_in(team, tab) == (own_date else begun_on)
   })
 }
 
 test "a count that's discarded takes its date with it" {
   set_time_limit(2m)
   play(() => {
-    tram = Tram()
+    team = Team().on(blue_line())
     wait_until(-1m)
-    tab = open_form(tram)
+    tab = open_form(team)
     tab.type("Date", "2027-02-27")
     tab.type("Date", "2027-03-01")
     enter(tab, :tap)
     _ = reload(tab)
     tab.click("Discard")
     wait_until(3s)
-    expect hand_in(tram, tab) == "2027-03-02"
+    expect hand_in(team, tab) == "2027-03-02"
   })
 }
 
 test "the date is by the counter's own clock" {
   set_time_limit(2m)
   play(() => {
-    tram = Tram()
+    team = Team().on(blue_line())
     open_blank_tab(browser: "phone").set_time_zone("Asia/Tokyo")
     wait_until(-9h - 5s)
-    tab = tram.ann.open_tab("/count/{tram.team.route.line_id}/outbound", browser: "phone")
+    tab = team.ann.open_tab(team.count_address(), browser: "phone")
     wait_until(-9h + 3s)
-    expect hand_in(tram, tab) == "2027-03-02"
+    expect hand_in(team, tab) == "2027-03-02"
   })
 }
 
 test "a form that hasn't been begun goes on showing today's date, even with a crew chosen" {
   set_time_limit(2m)
   play(() => {
-    tram = Tram()
+    team = Team().on(blue_line())
     wait_until(-1m)
-    tab = open_form(tram)
+    tab = open_form(team)
     tab.type("People counting", each("1", "2"))
     wait_until(15s)
     expect tab.value("Date") == "2027-03-02"

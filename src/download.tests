@@ -3,7 +3,6 @@ import tasks
 import server/backend { fake_user }
 import server/scenarios { anonymous }
 import /share/survey { Survey }
-import /share/trip { Route }
 import ./lines { LineDetails }
 import ./main { play }
 import ./memory
@@ -31,7 +30,7 @@ test "the download has each accepted trip, with its repair beside the counted fi
 test "a trip on the way back has its stops in the order that it reached them" {
   play(() => {
     team = Team()
-    team.accept(team.hand_in_way_back(figures(faulty)))
+    team.accept(team.way_back().hand_in(figures(faulty)))
     expect team.pat.get("/accepted-trips.csv").body.lines()[2]
       == "Green,Harbor,2027-03-01,08:15:00,2,College,1,6,3,0,2"
   })
@@ -43,11 +42,7 @@ test "a retired line's trips stay in the download and the report, apart from its
     team.accept(team.hand_in(figures(faulty)))
     retiring = Edit.of(green_line(), LineDetails { ..green_line(), is_retired: true })
     _ = team.pat.send(Server.lines.update(team.route.line_id, retiring))
-    next = Team {
-      ..team,
-      route: Route { ..team.route, line_id: team.pat.send(Server.lines.add(green_line())) },
-    }
-
+    next = team.on(green_line())
     next.accept(next.hand_in(figures(balanced)))
     rows = team.pat.get("/accepted-trips.csv").body.lines()
     expect rows[1] == "Green (retired),Airport,2027-03-01,08:15:00,1,Harbor,4,0,0,0,4"

@@ -26,12 +26,12 @@ test "a visitor is told to ask a planner, and the server gives them no account a
     (people_before, since) = (team.pat.send(Server.people.list()), checkpoint())
     for code in [none, some("k7qm-2x9d-ht4b")] {
       expect anonymous()
-          .send(Server.account.join("Bo", "bo@example.com", "a-password", code)) fails e
+          .send(Server.account.join("Di", "di@example.com", "a-password", code)) fails e
         and e.message == "You need an invitation to join."
     }
 
-    anonymous().send(Server.reset.send_link("bo@example.com"))
-    inviting = Server.people.invite("Bo", "bo@example.com", :counter)
+    anonymous().send(Server.reset.send_link("di@example.com"))
+    inviting = Server.people.invite("Di", "di@example.com", :counter)
     expect anonymous().send(inviting) fails e and e.kind is :signed_out
     expect team.ann.send(inviting) fails e and e.kind is :forbidden
     wait(1m)
@@ -44,22 +44,22 @@ test "a planner invites a counter, who chooses a password by the link and hands 
   play(() => {
     team = Team()
     (pat, since) = (team.pat.open_tab("/people"), checkpoint())
-    pat.type("Their name", "Cy")
-    pat.type("Their email", "cy@example.com")
+    pat.type("Their name", "Di")
+    pat.type("Their email", "di@example.com")
     pat.click("Invite")
 
-    cy = open_tab("/reset#{mailed_code("cy", since)}", browser: "phone")
-    cy.type("Password", "cys-own-password")
-    cy.click("Set password")
-    cy.click("Sign in with it")
-    sign_in_by_form(cy, "cy", "cys-own-password")
-    expect cy.is_visible("Your sheets") and not cy.is_visible("People")
-    cy.click("Count a trip")
-    cy.click("Green to Airport")
-    cy.type("Left the first stop at", "08:15")
-    cy.click("Hand in")
+    di = open_tab("/reset#{mailed_code("di", since)}", browser: "phone")
+    di.type("Password", "dis-own-password")
+    di.click("Set password")
+    di.click("Sign in with it")
+    sign_in_by_form(di, "di", "dis-own-password")
+    expect di.is_visible("Your sheets") and not di.is_visible("People")
+    di.click("Count a trip")
+    di.click("Green to Airport")
+    di.type("Left the first stop at", "08:15")
+    di.click("Hand in")
     pat.click("Sheets")
-    expect pat.texts(css("tbody td:nth-child(3)")) == ["Cy"]
+    expect pat.texts(css("tbody td:nth-child(3)")) == ["Di"]
   })
 }
 

@@ -44,7 +44,7 @@ test "two routes with the same average are both the busiest" {
     team = Team()
     team.accept(team.hand_in(figures(balanced)))
     team.accept(team.hand_in(figures(balanced, departure: "09:00")))
-    team.accept(team.hand_in_way_back(figures(balanced)))
+    team.accept(team.way_back().hand_in(figures(balanced)))
     expect team.pat.send(Server.report.routes(Survey {})).map(it => it.is_busiest) == [true, true]
   })
 }

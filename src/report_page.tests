@@ -20,7 +20,7 @@ fn surveyed_team() -> Team {
     )
   )
   back = figures([(20, 0), (0, 0), (0, 17), (0, 0), (0, 3)], departure: "08:00")
-  team.accept(team.hand_in_way_back(back))
+  team.accept(team.way_back().hand_in(back))
   team
 }
 

@@ -2,12 +2,10 @@
 import test_tabs { css, wait }
 import server/scenarios { becomes_true }
 import /share/trip { Figures, Part }
-import ./account { joined }
 import ./browsing { return_by_dialog }
 import ./main { play }
 import ./sample_trips { balanced, faulty, figures }
 import ./sheet_page { SheetPage }
-import ./sheets
 import ./team { Team }
 
 with scenarios, test_tabs
@@ -56,7 +54,7 @@ test "a correction that overtakes Accept stops it, and the planner is told" {
     pat.click("Accept")
     team.correct(id, figures(balanced))
     expect becomes_true(10s, () => pat.has_text(css("body"), "The counter has changed this sheet"))
-    expect team.page(id).standing.status is :waiting
+    expect team.status(id) is :waiting
   })
 }
 
@@ -68,9 +66,9 @@ test "Accept is stopped once if the figures have changed before the planner's ey
     team.correct(id, figures(faulty))
     expect becomes_true(15s, () => pat.is_visible("Proposed repair"))
     pat.click("Accept")
-    expect pat.has_text(css("body"), "changed since") and team.page(id).standing.status is :waiting
+    expect pat.has_text(css("body"), "changed since") and team.status(id) is :waiting
     pat.click("Accept")
-    expect team.page(id).standing.status is :accepted
+    expect team.status(id) is :accepted
   })
 }
 
@@ -107,7 +105,7 @@ test "a counter withdraws a sheet, and hands it in again once though the reply i
 test "a planner is led to the sheet that has waited longest, passing over their own" {
   play(() => {
     team = Team()
-    _ = team.pat.send(Server.sheets.hand_in(team.route, figures(faulty, departure: "05:00")))
+    _ = team.hand_in(figures(faulty, departure: "05:00"), by: team.pat)
     corrected = team.hand_in(figures(faulty, departure: "06:00"))
     (second, first) =
       (team.hand_in(figures(faulty)), team.hand_in(figures(faulty, departure: "07:00")))
@@ -128,11 +126,10 @@ test "a planner is led to the sheet that has waited longest, passing over their 
 
 test "a planner is shown the sheet that was accepted for the same trip, and another counter isn't" {
   play(() => {
-    (team, bo) = (Team(), joined("bo"))
-    (anns, bos) =
-      (team.hand_in(figures(faulty)), bo.send(Server.sheets.hand_in(team.route, figures(balanced))))
+    team = Team()
+    (anns, bos) = (team.hand_in(figures(faulty)), team.hand_in(figures(balanced), by: team.bo))
     team.accept(anns)
-    expect bo.send(Server.sheet_page.get(bos))
+    expect team.bo.send(Server.sheet_page.get(bos))
       is SheetPage { accepted_instead: none, next_to_review: none, .. }
     pat = team.pat.open_tab("/sheets/{bos}")
     pat.click("Another sheet")
@@ -142,16 +139,13 @@ test "a planner is shown the sheet that was accepted for the same trip, and anot
 
 test "a planner is told above Accept of another count that's waiting, and its counter isn't" {
   play(() => {
-    (team, bo) = (Team(), joined("bo"))
+    team = Team()
     anns = team.hand_in(figures(balanced))
     pat = team.pat.open_tab("/sheets/{anns}")
     expect not pat.is_visible("Another count")
 
-    bos = bo.send(Server.sheets.hand_in(team.route, Figures {
-      ..figures(faulty),
-      part: Part { crew_size: each(1, 2) },
-    }))
-
+    rival = Figures { ..figures(faulty), part: Part { crew_size: each(1, 2) } }
+    bos = team.hand_in(rival, by: team.bo)
     pat.reload()
     expect pat.texts(css("aside :is(.rival, button)")) == [
       "Another count of this trip is waiting, and only one can be accepted.",
@@ -168,7 +162,7 @@ test "a planner is told above Accept of another count that's waiting, and its co
     }
 
     pat.click("Accept")
-    expect team.page(anns).standing.status is :accepted and not pat.is_visible("Another count")
+    expect team.status(anns) is :accepted and not pat.is_visible("Another count")
   })
 }
 

@@ -78,7 +78,7 @@ test "only one sheet for a trip can be accepted at a time" {
     expect team.accept(second) fails e and e.message.starts_with("Another sheet for this trip")
     team.accept(team.hand_in(figures(faulty, departure: "08:16")))
     team.accept(team.hand_in(figures(faulty, date: "2027-02-28")))
-    team.accept(team.hand_in_way_back(figures(faulty)))
+    team.accept(team.way_back().hand_in(figures(faulty)))
     team.send_back(first)
     team.accept(second)
   })
@@ -87,7 +87,7 @@ test "only one sheet for a trip can be accepted at a time" {
 test "a planner can't review a sheet that they counted" {
   play(() => {
     team = Team()
-    id = team.pat.send(Server.sheets.hand_in(team.route, figures(faulty)))
+    id = team.hand_in(figures(faulty), by: team.pat)
     refusal = "You counted this trip, so another planner has to review it."
     expect team.accept(id) fails e and e.message == refusal
     expect team.send_back(id) fails e and e.message == refusal
@@ -168,8 +168,7 @@ test "when two planners accept different sheets for one trip at once, it's count
     )
     expect replies.map(reply => reply.status()).sorted() == [200, 400]
     for i, id in ids {
-      expect team.page(id).standing.status
-        == if replies[i].status() == 200 { :accepted } else { :waiting }
+      expect team.status(id) == if replies[i].status() == 200 { :accepted } else { :waiting }
     }
   })
 }

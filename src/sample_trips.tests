@@ -28,6 +28,8 @@ pub fn blue_line(stops: Str = "A\nB\nC\nD") -> LineDetails {
   LineDetails { ..green_line(), name: "Blue", stops }
 }
 
+pub fn numbered_stops(count: Int) -> Text { List.filled_by(count, i => "Stop {i + 1}").join("\n") }
+
 // On the Blue line, the loads are 10, 6, 3 and 0.
 pub const adds_up: [(Int, Int)] = [(10, 0), (0, 4), (0, 3), (0, 3)]
 

@@ -6,10 +6,11 @@ import ./account { joined, signed_in }
 import ./browsing { table_rows }
 import ./lines { LineDetails }
 import ./main { play }
-import ./sample_trips { back_doors, balanced, faulty, figures, front_doors, green_line, part }
+import ./sample_trips {
+  back_doors, balanced, blue_line, faulty, figures, front_doors, green_line, part,
+}
 import ./sheets
 import ./team { Team }
-import ./tram { Tram }
 
 with scenarios, test_tabs
 
@@ -18,10 +19,9 @@ fn busy_team() -> Team {
   team = Team()
   _ = team.hand_in(figures(faulty, departure: "07:00"))
   team.accept(team.hand_in(figures(balanced, date: "2027-02-27", departure: "18:00")))
-  team.send_back(team.hand_in(figures(faulty, departure: "06:00")))
+  team.send_back(team.hand_in(figures(faulty, departure: "06:00")), reason: "Check Market.")
   team.withdraw(team.hand_in(figures(faulty, departure: "05:00")))
-  way_back = Route { ..team.route, direction: :inbound }
-  _ = joined("bo").send(Server.sheets.hand_in(way_back, figures(balanced, departure: "08:00")))
+  _ = team.way_back().hand_in(figures(balanced, departure: "08:00"), by: team.bo)
   team
 }
 
@@ -90,7 +90,7 @@ test "a new server tells each person where to begin" {
 test "a sheet is listed once, whatever the network does while it's handed in" {
   play(() => {
     team = Team()
-    tab = team.ann.open_tab("/count/{team.route.line_id}/outbound")
+    tab = team.ann.open_tab(team.count_address())
     tab.type("Left the first stop at", "08:15")
     tab.set_network(each(:lost_request(1), :lost_reply(1), :repeat(5s)))
     tab.click("Hand in")
@@ -113,15 +113,15 @@ test "sorting by tram puts a route's sheets together" {
 
 test "a part's row has its trip's repair for a planner, and sorts by it" {
   play(() => {
-    tram = Tram()
-    (anns, bos) = tram.hand_in_both()
-    _ = tram.hand_in(tram.cy, part(1, 1, [(1, 0), (0, 0), (0, 0), (0, 0)], departure: "09:00"))
-    _ = tram.hand_in(tram.bo, part(2, 3, back_doors, departure: "10:00"))
-    tram.send_back(tram.hand_in(tram.cy, part(1, 2, front_doors)))
+    team = Team().on(blue_line())
+    (anns, bos) = team.hand_in_both()
+    _ = team.hand_in(part(1, 1, [(1, 0), (0, 0), (0, 0), (0, 0)], departure: "09:00"), by: team.cy)
+    _ = team.hand_in(part(2, 3, back_doors, departure: "10:00"), by: team.bo)
+    team.send_back(team.hand_in(part(1, 2, front_doors), by: team.cy))
     status = each("Waiting", "Accepted")
-    if status == "Accepted" { tram.accept([anns, bos]) }
+    if status == "Accepted" { team.accept_crew([anns, bos]) }
 
-    tab = tram.pat.open_tab("/?pile=everything&sort=repair")
+    tab = team.pat.open_tab("/?pile=everything&sort=repair")
     expect table_rows(tab, 6) == [
       "Blue to D Part 1 of 2|Mon, Jan 4, 2027, 08:00|cy|||Returned",
       "Blue to D Part 2 of 3|Mon, Jan 4, 2027, 10:00|bo||Incomplete|Waiting",
@@ -132,7 +132,7 @@ test "a part's row has its trip's repair for a planner, and sorts by it" {
     expect tab.count(css("svg[aria-label='From -2 to 6 aboard']")) == 2
 
     // Bo's order would give the repair away.
-    expect table_rows(tram.bo.open_tab("/?sort=repair"), 5) == [
+    expect table_rows(team.bo.open_tab("/?sort=repair"), 5) == [
       "Blue to D Part 2 of 2|Mon, Jan 4, 2027, 08:00|||{status}",
       "Blue to D Part 2 of 3|Mon, Jan 4, 2027, 10:00|||Waiting",
     ]
@@ -141,12 +141,12 @@ test "a part's row has its trip's repair for a planner, and sorts by it" {
 
 test "a doubled trip is incomplete, and so is a late part beside its accepted trip" {
   play(() => {
-    tram = Tram()
-    (anns, bos) = tram.hand_in_both()
+    team = Team().on(blue_line())
+    (anns, bos) = team.hand_in_both()
     is_late = each(true, false)
-    if is_late { tram.accept([anns, bos]) }
-    _ = tram.hand_in(tram.cy, part(2, 2, back_doors))
-    expect tram.pat.open_tab("/?pile=everything&sort=repair").texts(css("tbody td:nth-child(5)"))
+    if is_late { team.accept_crew([anns, bos]) }
+    _ = team.hand_in(part(2, 2, back_doors), by: team.cy)
+    expect team.pat.open_tab("/?pile=everything&sort=repair").texts(css("tbody td:nth-child(5)"))
       == if is_late {
         ["Incomplete", "+2 on +1 off", "+2 on +1 off"]
       } else {
@@ -174,8 +174,8 @@ fn in_order(listed: [Listed], sort: Str) -> List<Text> {
 
 // There are few dates, times and repairs, so that sheets often tie.
 fn hand_in_at_random(team: Team, seed: u8) -> List<Listed> {
-  amber = team.pat.send(Server.lines.add(LineDetails { ..green_line(), name: "amber" }))
-  counters = [("ann", team.ann), ("bo", joined("bo"))]
+  amber = team.on(LineDetails { ..green_line(), name: "amber" }).route.line_id
+  counters = [("ann", team.ann), ("bo", team.bo)]
   var dice = random.new(seed), listed = List<Listed>()
   for _ in 0..12 {
     ((counter, person), is_green) = (counters[dice.below(2)], dice.below(2) == 0)

@@ -1,5 +1,4 @@
 import server/scenarios { anonymous, kill, start }
-import ./account { joined }
 import ./main { play }
 import ./reviews
 import ./sample_trips { balanced, changing, faulty, figures }
@@ -24,19 +23,19 @@ test "a sheet can't be read by another counter or a visitor" {
     team = Team()
     reading = Server.sheet_page.get(team.hand_in(figures(balanced)))
     _ = team.ann.send(reading)
-    expect joined("bo").send(reading) fails e and e.message == "There's no such sheet."
+    expect team.bo.send(reading) fails e and e.message == "There's no such sheet."
     expect anonymous().send(reading) fails e and e.kind is :signed_out
   })
 }
 
 test "nobody but its counter can correct or withdraw a sheet, and no counter can review one" {
   play(() => {
-    (team, bo) = (Team(), joined("bo"))
+    team = Team()
     id = team.hand_in(figures(faulty))
     change = changing(figures(faulty), figures(balanced))
-    expect bo.send(Server.sheets.correct(id, 0, change)) fails e and e.kind is :not_found
-    expect bo.send(Server.sheets.withdraw(team.seen(id))) fails e and e.kind is :not_found
-    expect bo.send(Server.reviews.accept(team.seen(id))) fails e and e.kind is :not_found
+    expect team.bo.send(Server.sheets.correct(id, 0, change)) fails e and e.kind is :not_found
+    expect team.bo.send(Server.sheets.withdraw(team.seen(id))) fails e and e.kind is :not_found
+    expect team.bo.send(Server.reviews.accept(team.seen(id))) fails e and e.kind is :not_found
     expect team.ann.send(Server.reviews.accept(team.seen(id))) fails e
       and e.message == "Only a planner can review a sheet."
     expect team.pat.send(Server.sheets.correct(id, 0, change)) fails e

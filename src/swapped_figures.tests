@@ -4,8 +4,8 @@ import server/scenarios
 import ./account { signed_in }
 import ./browsing { press }
 import ./main { play }
-import ./sample_trips { part }
-import ./tram { Tram }
+import ./sample_trips { blue_line, part }
+import ./team { Team }
 
 with scenarios, test_tabs
 
@@ -15,22 +15,22 @@ const corrected: [(Int, Int)] = [(31, 0), (0, 4), (0, 3), (0, 21)]
 
 // The sheet that Pat opens, and the one of Bo's that may change. They're the same unless it's a
 // crew.
-data Case { tram: Tram, crew_size: Int, opened: Text, bos: Text }
+data Case { team: Team, crew_size: Int, opened: Text, bos: Text }
 
 fn Case.new(crew_size: Int) -> Case {
-  tram = Tram()
-  bos = tram.hand_in(tram.bo, part(crew_size, crew_size, original))
-  if crew_size == 1 { return Case { tram, crew_size, opened: bos, bos } }
-  Case { opened: tram.hand_in(tram.ann, part(1, 2, List.filled(4, (0, 0)))), tram, crew_size, bos }
+  team = Team().on(blue_line())
+  bos = team.hand_in(part(crew_size, crew_size, original), by: team.bo)
+  if crew_size == 1 { return Case { team, crew_size, opened: bos, bos } }
+  Case { opened: team.hand_in(part(1, 2, List.filled(4, (0, 0)))), team, crew_size, bos }
 }
 
-fn Case.open(self) -> BrowserTab { @tram.pat.open_tab("/sheets/{@opened}") }
+fn Case.open(self) -> BrowserTab { @team.pat.open_tab("/sheets/{@opened}") }
 
 fn Case.correct(self) {
-  @tram.correct(@tram.bo, @bos, part(@crew_size, @crew_size, corrected))
+  @team.correct(@bos, part(@crew_size, @crew_size, corrected), by: @team.bo)
 }
 
-fn Case.is_accepted(self) -> Bool { @tram.status(@opened) is :accepted }
+fn Case.is_accepted(self) -> Bool { @team.status(@opened) is :accepted }
 
 // A step waits for a slow reply, so an outage stands in for one.
 fn go_back_slowly(tab: BrowserTab) {
@@ -61,7 +61,7 @@ test "after Back, a correction that takes the old figures' place stops one Accep
 
     press(tab, "Accept")
     expect case.is_accepted() and tab.is_visible("Accepted repair")
-    expect tab.is_visible("3 missed exits at D") and case.tram.report() == (1, [31, 27, 24])
+    expect tab.is_visible("3 missed exits at D") and case.team.report() == (1, [31, 27, 24])
   })
 }
 
@@ -119,8 +119,8 @@ fn Case.change(self, change: Change) {
   match change {
     :nothing => {}
     :replaced if @crew_size > 1 => {
-      @tram.withdraw(@tram.bo, @bos)
-      _ = @tram.hand_in(@tram.cy, part(2, 2, corrected))
+      @team.withdraw(@bos, by: @team.bo)
+      _ = @team.hand_in(part(2, 2, corrected), by: @team.cy)
     }
     else => @correct()
   }
@@ -157,8 +157,8 @@ test "however a planner comes to a sheet, a press is stopped just if figures wer
   set_time_limit(5m)
   play(() => {
     (case, way, change) = (Case(each(1, 2)), Way.all[each(0..8)], Change.all[each(0..4)])
-    if change is :resubmitted { case.tram.send_back(case.bos) }
-    tab = case.tram.pat.open_tab("/?pile=everything")
+    if change is :resubmitted { case.team.send_back(case.bos) }
+    tab = case.team.pat.open_tab("/?pile=everything")
     tab.click(css("a[href='/sheets/{case.opened}']"))
     var first_read = figures_on(tab)
     leave(tab, way)
@@ -180,14 +180,14 @@ test "however a planner comes to a sheet, a press is stopped just if figures wer
     }
 
     press(tab, "Accept")
-    expect case.tram.report() == (1, if change is :nothing { [11, 7, 4] } else { [31, 27, 24] })
+    expect case.team.report() == (1, if change is :nothing { [11, 7, 4] } else { [31, 27, 24] })
   })
 }
 
 test "after Back, a change stops a return and a withdrawal too" {
   play(() => {
     (case, is_planner) = (Case(1), each(true, false))
-    tab = (if is_planner { case.tram.pat } else { case.tram.bo }).open_tab("/sheets/{case.bos}")
+    tab = (if is_planner { case.team.pat } else { case.team.bo }).open_tab("/sheets/{case.bos}")
     tab.click("Sheets")
     case.correct()
     go_back_slowly(tab)
@@ -200,7 +200,7 @@ test "after Back, a change stops a return and a withdrawal too" {
     for goes_through in [false, true] {
       if not is_planner { press(tab, "Withdraw") }
       press(tab, if is_planner { "Return it" } else { "Withdraw it" })
-      expect (case.tram.status(case.bos) != :waiting) == goes_through
+      expect (case.team.status(case.bos) != :waiting) == goes_through
       expect goes_through or says_changed(tab)
     }
   })
@@ -209,18 +209,18 @@ test "after Back, a change stops a return and a withdrawal too" {
 test "after Back, a return that the correction's form hadn't shown stops one press" {
   play(() => {
     case = Case(1)
-    tab = case.tram.bo.open_tab("/sheets/{case.bos}/correct")
+    tab = case.team.bo.open_tab("/sheets/{case.bos}/correct")
     tab.click("Sheets")
-    case.tram.send_back(case.bos)
+    case.team.send_back(case.bos, reason: "Check B")
     go_back_slowly(tab)
     expect not tab.has_text(css("main"), "Check B")
     tab.set_network(:ok)
     expect becomes_true(15s, () => tab.has_text(css("main"), "Check B"))
     press(tab, "Hand in again")
-    expect case.tram.status(case.bos) is :returned
+    expect case.team.status(case.bos) is :returned
       and tab.has_text(css("main"), "Nothing was saved")
     press(tab, "Hand in again")
-    expect case.tram.status(case.bos) is :waiting
+    expect case.team.status(case.bos) is :waiting
   })
 }
 

@@ -4,27 +4,27 @@ import test_tabs { BrowserTab, browser_only, css, wait }
 import server/scenarios
 import ./browsing { press }
 import ./main { play }
-import ./sample_trips { single }
-import ./tram { Tram }
+import ./sample_trips { blue_line, single }
+import ./team { Team }
 
 with scenarios, test_tabs
 
 // The sheet starts as 10/0, 0/4, 0/3, 0/3.
-data Case { tram: Tram, id: Text }
+data Case { team: Team, id: Text }
 
 fn Case.new() -> Case {
-  tram = Tram()
-  Case { id: tram.hand_in(tram.ann, single("08:00")), tram }
+  team = Team().on(blue_line())
+  Case { id: team.hand_in(single("08:00")), team }
 }
 
-fn Case.open_form(self) -> BrowserTab { @tram.ann.open_tab("/sheets/{@id}/correct") }
+fn Case.open_form(self) -> BrowserTab { @team.ann.open_tab("/sheets/{@id}/correct") }
 
 fn Case.save_elsewhere(self, pairs: [(Int, Int)]) {
-  @tram.correct(@tram.ann, @id, single("08:00", pairs: pairs))
+  @team.correct(@id, single("08:00", pairs: pairs))
 }
 
 fn Case.versions(self) -> List<Text> {
-  @tram.team.page(@id).versions
+  @team.page(@id).versions
     .map(it => it.figures.counts.map(count => "{count.ons}/{count.offs}").join(" "))
 }
 
@@ -226,7 +226,7 @@ test "a phone shows the question without scrolling" {
 const correction_before_keys: Str = embed "correction_before_keys.json"
 
 fn Case.open_older_form(self, typed: Str = "12") -> BrowserTab {
-  (tab, key) = (@tram.ann.open_tab("/"), "stet-draft/e3c45222-ce4e-41f1-be00-3960bac4e181")
+  (tab, key) = (@team.ann.open_tab("/"), "stet-draft/e3c45222-ce4e-41f1-be00-3960bac4e181")
   stored = correction_before_keys.replace("SHEET_ID", @id).replace(`"12"`, "\"{typed}\"")
   tab.store(:unsent, key, stored)
   tab.visit("/sheets/{@id}/correct")

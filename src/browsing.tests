@@ -1,10 +1,19 @@
 // What the scenes share for working a page and reading it back.
 import test_tabs { BrowserTab, css, wait }
+import ./team { Team }
 
 // The pause keeps a press from being taken for half of a double click.
 pub fn press(tab: BrowserTab, button: Str, pause: Duration = 1s) {
   wait(pause)
   tab.click(button)
+}
+
+// Opens Ann's form, and enters the time.
+pub fn start_counting(team: Team, tram: Str = "Green to Airport") -> BrowserTab {
+  tab = team.ann.open_tab("/count")
+  tab.click(tram)
+  tab.type("Left the first stop at", "08:15")
+  tab
 }
 
 pub fn return_by_dialog(tab: BrowserTab, reason: Str) {

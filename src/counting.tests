@@ -1,19 +1,12 @@
 // Counting a trip on the page.
 import test_tabs { BrowserTab, css, wait }
 import server/scenarios
-import ./browsing { shown_sheet_id }
+import ./browsing { shown_sheet_id, start_counting }
 import ./main { play }
 import ./sample_trips { faulty, figures }
 import ./team { Team }
 
 with scenarios, test_tabs
-
-fn start_counting(team: Team, tram: Str = "Green to Airport") -> BrowserTab {
-  tab = team.ann.open_tab("/count")
-  tab.click(tram)
-  tab.type("Left the first stop at", "08:15")
-  tab
-}
 
 test "a counter types a trip, sees its load as they go, and hands it in" {
   play(() => {
@@ -132,57 +125,6 @@ test "the next trip starts from zero, as does one that's started over" {
   })
 }
 
-test "a count that's started over the next day has that day's date" {
-  set_time_limit(2m)
-  play(() => {
-    team = Team()
-    wait(14h + 55m)
-    tab = start_counting(team)
-    wait(10m)
-    tab.click("Start over")
-    tab.click("Clear")
-    expect tab.value("Date") == "2027-03-02"
-  })
-}
-
-test "however long the page has been open, a trip has the date on which its count began" {
-  set_time_limit(2m)
-  play(() => {
-    team = Team()
-    wait(14h + 55m)
-    tab = team.ann.open_tab(team.count_address())
-    tab.set_network(:offline)
-
-    // It's 23:55, so either of these waits passes midnight.
-    (before, during) = (each(0m, 10m), each(0m, 10m))
-    wait(before)
-    tab.type("Left the first stop at", "08:15")
-    tab.click("One more on at Harbor")
-    wait(during)
-    tab.set_network(:ok)
-    tab.click("Hand in")
-    date = if before == 0m { "2027-03-01" } else { "2027-03-02" }
-    expect team.page(shown_sheet_id(tab)).versions[0].figures
-      == figures([(1, 0), (0, 0), (0, 0), (0, 0), (0, 0)], date: date)
-  })
-}
-
-test "a count that goes on past midnight keeps its date through a reload" {
-  set_time_limit(2m)
-  play(() => {
-    team = Team()
-    wait(14h + 55m)
-    tab = start_counting(team)
-    wait(10m)
-    tab.click("One more on at Harbor")
-    wait(5s)
-    tab.reload()
-    tab.click("Continue here")
-    wait(1m)
-    expect tab.value("Date") == "2027-03-01" and tab.value("On at Harbor") == "1"
-  })
-}
-
 test "Enter moves to the next figure, and doesn't hand the sheet in" {
   play(() => {
     tab = start_counting(Team())
@@ -223,28 +165,6 @@ test "only the button hands a sheet in, and no Enter in a field does, when count
 
     tab.press_in(button, "enter")
     expect team.page(shown_sheet_id(tab)).versions.last()?.figures.departure.minute == 30
-  })
-}
-
-test "a sheet that can't be sent stays on the phone, and is handed in the next day with its own date" {
-  play(() => {
-    team = Team()
-    tab = start_counting(team)
-    tab.type("On at Harbor", "7")
-    tab.set_network(:offline)
-    tab.click("Hand in")
-    wait(1m)
-    expect tab.has_text(css("body"), "can't be reached") and tab.value("On at Harbor") == "7"
-    address = tab.address()
-    tab.close()
-
-    wait(24h)
-    later = team.ann.open_tab(address)
-    later.set_network(:ok)
-    later.click("Continue here")
-    later.click("Hand in")
-    expect team.page(shown_sheet_id(later)).versions[0].figures
-      == figures([(7, 0), (0, 0), (0, 0), (0, 0), (0, 0)])
   })
 }
 

@@ -1,11 +1,11 @@
-// The date that a count gets, when its form is opened just before midnight.
+// The date that a count gets and keeps, mostly when its form is opened just before midnight.
 import random
-import test_tabs { BrowserTab, open_blank_tab, wait }
+import test_tabs { BrowserTab, css, open_blank_tab, wait }
 import time
 import server/scenarios
-import ./browsing { shown_sheet_id }
+import ./browsing { shown_sheet_id, start_counting }
 import ./main { play }
-import ./sample_trips { blue_line }
+import ./sample_trips { blue_line, figures }
 import ./team { Team }
 
 with scenarios, test_tabs
@@ -163,5 +163,78 @@ test "a form that hasn't been begun goes on showing today's date, even with a cr
     tab.type("People counting", each("1", "2"))
     wait_until(15s)
     expect tab.value("Date") == "2027-03-02"
+  })
+}
+
+test "a count that's started over the next day has that day's date" {
+  set_time_limit(2m)
+  play(() => {
+    team = Team()
+    wait_until(-5m)
+    tab = start_counting(team)
+    wait(10m)
+    tab.click("Start over")
+    tab.click("Clear")
+    expect tab.value("Date") == "2027-03-02"
+  })
+}
+
+test "however long the page has been open, a trip has the date on which its count began" {
+  set_time_limit(2m)
+  play(() => {
+    team = Team()
+    wait_until(-5m)
+    tab = open_form(team)
+    tab.set_network(:offline)
+
+    // It's 23:55, so either of these waits passes midnight.
+    (before, during) = (each(0m, 10m), each(0m, 10m))
+    wait(before)
+    tab.type("Left the first stop at", "08:15")
+    tab.click("One more on at Harbor")
+    wait(during)
+    tab.set_network(:ok)
+    tab.click("Hand in")
+    date = if before == 0m { "2027-03-01" } else { "2027-03-02" }
+    expect team.page(shown_sheet_id(tab)).versions[0].figures
+      == figures([(1, 0), (0, 0), (0, 0), (0, 0), (0, 0)], date: date)
+  })
+}
+
+test "a count that goes on past midnight keeps its date through a reload" {
+  set_time_limit(2m)
+  play(() => {
+    team = Team()
+    wait_until(-5m)
+    tab = start_counting(team)
+    wait(10m)
+    tab.click("One more on at Harbor")
+    wait(5s)
+    tab.reload()
+    tab.click("Continue here")
+    wait(1m)
+    expect tab.value("Date") == "2027-03-01" and tab.value("On at Harbor") == "1"
+  })
+}
+
+test "a sheet that can't be sent stays on the phone, and is handed in the next day with its own date" {
+  play(() => {
+    team = Team()
+    tab = start_counting(team)
+    tab.type("On at Harbor", "7")
+    tab.set_network(:offline)
+    tab.click("Hand in")
+    wait(1m)
+    expect tab.has_text(css("body"), "can't be reached") and tab.value("On at Harbor") == "7"
+    address = tab.address()
+    tab.close()
+
+    wait(24h)
+    later = team.ann.open_tab(address)
+    later.set_network(:ok)
+    later.click("Continue here")
+    later.click("Hand in")
+    expect team.page(shown_sheet_id(later)).versions[0].figures
+      == figures([(7, 0), (0, 0), (0, 0), (0, 0), (0, 0)])
   })
 }

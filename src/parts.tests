@@ -9,7 +9,7 @@ import ./team { Team }
 
 with scenarios, test_tabs
 
-fn start_counting(team: Team) -> BrowserTab {
+fn open_bos_form(team: Team) -> BrowserTab {
   tab = team.bo.open_tab(team.count_address())
   tab.type("Left the first stop at", "08:00")
   tab
@@ -24,7 +24,7 @@ const load_warnings = ".load, .findings, .profile, .fault, ins, .badge.warning, 
 test "a part is kept with an unfinished count, and its form, sheet and list show no load" {
   play(() => {
     team = Team().on(blue_line())
-    tab = start_counting(team)
+    tab = open_bos_form(team)
     expect tab.value("People counting") == "1" and not tab.is_visible("Your part")
     tab.type("People counting", "2")
     tab.type("Your part", "Part 2 of 2")
@@ -56,7 +56,7 @@ test "a part is kept with an unfinished count, and its form, sheet and list show
 test "a smaller crew takes the part down with it, and Enter goes on without handing in" {
   play(() => {
     team = Team().on(blue_line())
-    tab = start_counting(team)
+    tab = open_bos_form(team)
     tab.type("People counting", "8")
     tab.type("Your part", "Part 7 of 8")
     tab.press_in("People counting", "enter")

@@ -1,6 +1,7 @@
 // What the server does when it's asked to accept several trips at once.
 import calls { Edit }
 import tasks
+import extra/data_table { Query }
 import server/scenarios { kill, start }
 import /share/review { Standing }
 import /share/trip { Figures }
@@ -10,6 +11,7 @@ import ./main { play }
 import ./people { invited }
 import ./reviews
 import ./sample_trips { back_doors, blue_line, front_doors, matching_doors, part, single }
+import ./sheet_list
 import ./sheets
 import ./team { Team }
 
@@ -90,28 +92,47 @@ test "trips that are accepted together end up as they would singly, and are retu
   })
 }
 
+fn is_marked_routine(team: Team, id: Str) -> Bool {
+  rows = team.pat.send(Server.sheet_list.list(:waiting, Query {})).page.rows
+  rows.any(row => row.id == id and row.is_routine)
+}
+
 test "a trip that has changed since it was listed is left, even if it's still routine" {
   play(() => {
-    (team, admin) = (Team().on(blue_line()), signed_in("admin"))
+    team = Team().on(blue_line())
     (ids, crew) = (team.hand_in_four(), team.hand_in_routine_crew())
     back = part(2, 2, matching_doors, departure: "09:00")
     seen = team.seen_trips([[ids[0]], crew, [ids[3]]])
     team.correct(ids[0], single("08:01"))
     team.correct(ids[0], single("08:00"))
-    match each(0..4) {
-      0 => team.correct(crew[1], Figures { ..back, note: " " }, by: team.bo)
-      1 => { _ = team.hand_in(back, by: team.cy) }
-      2 => {
-        team.withdraw(crew[1], by: team.bo)
-        _ = team.hand_in(back, by: team.cy)
-      }
-      else => {
-        admin.send(Server.reviews.accept_crew(team.seen_crew(crew)))
-        team.send_back(crew[1])
-        team.correct(crew[1], back, by: team.bo)
-      }
+    if each(true, false) {
+      team.correct(crew[1], Figures { ..back, note: " " }, by: team.bo)
+    } else {
+      team.withdraw(crew[1], by: team.bo)
+      _ = team.hand_in(back, by: team.cy)
     }
 
+    expect is_marked_routine(team, ids[0]) and is_marked_routine(team, crew[0])
+    expect team.pat.send(Server.reviews.accept_routine(seen)) == 1
+    expect (ids + crew).filter(id => team.status(id) is :accepted) == [ids[3]]
+  })
+}
+
+test "a crew that has stopped being routine since it was listed is left" {
+  play(() => {
+    (team, admin) = (Team().on(blue_line()), signed_in("admin"))
+    (ids, crew) = (team.hand_in_four(), team.hand_in_routine_crew())
+    back = part(2, 2, matching_doors, departure: "09:00")
+    seen = team.seen_trips([crew, [ids[3]]])
+    if each(true, false) {
+      _ = team.hand_in(back, by: team.cy)
+    } else {
+      admin.send(Server.reviews.accept_crew(team.seen_crew(crew)))
+      team.send_back(crew[1])
+      team.correct(crew[1], back, by: team.bo)
+    }
+
+    expect not is_marked_routine(team, crew[0])
     expect team.pat.send(Server.reviews.accept_routine(seen)) == 1
     expect (ids + crew).filter(id => team.status(id) is :accepted) == [ids[3]]
   })

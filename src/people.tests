@@ -8,13 +8,19 @@ import ./roles { Role }
 
 // Returns someone whom the admin has invited, and their account's id.
 pub fn invited(name: Str, role: Role = :counter) -> (TestClient, Text) {
-  (admin, since) = (signed_in("admin"), checkpoint())
-  admin.send(Server.people.invite(name, "{name}@example.com", role))
-  anonymous().send(Server.reset.set_password(mailed_code(name, since), "a-password"))
+  admin = signed_in("admin")
+  anonymous().send(Server.reset.set_password(invite_by(admin, name, role), "a-password"))
   (signed_in(name), id_of(admin, name))
 }
 
-fn id_of(staff: TestClient, name: Str) -> Text {
+// Returns the code in the link that they're mailed.
+fn invite_by(staff: TestClient, name: Str, role: Role) -> Text {
+  since = checkpoint()
+  staff.send(Server.people.invite(name, "{name}@example.com", role))
+  mailed_code(name, since)
+}
+
+pub fn id_of(staff: TestClient, name: Str) -> Text {
   everyone = staff.send(Server.people.list())
   copy (everyone.first_where(it => it.email == "{name}@example.com") else panic("not listed")).id
 }
@@ -56,5 +62,29 @@ test "an admin can disable another, even the first, but not themselves" with sce
     ann.send(Server.people.set_disabled(id_of(ann, "admin"), true))
     expect first.send(Server.people.list()) fails e and e.kind is :signed_out
     expect ann.send(Server.people.set_disabled(ann_id, true)) fails e and e.kind is :forbidden
+  })
+}
+
+fn role_of(name: Str) -> Role? {
+  signed_in("admin").send(Server.people.list()).first_where(it => it.name == name)?.role
+}
+
+test "an invitation still works after its sender is disabled" with scenarios {
+  play(() => {
+    (pat, pat_id) = invited("pat", :planner)
+    code = invite_by(pat, "di", :counter)
+    signed_in("admin").send(Server.people.set_disabled(pat_id, true))
+    anonymous().send(Server.reset.set_password(code, "a-password"))
+    expect signed_in("di").send(Server.account.my_name()) == "di" and role_of("di") == :counter
+  })
+}
+
+test "inviting someone again ends their first link, and sets their role" with scenarios {
+  play(() => {
+    admin = signed_in("admin")
+    (first, second) = (invite_by(admin, "eve", :planner), invite_by(admin, "eve", :counter))
+    expect anonymous().send(Server.reset.set_password(first, "a-password")) fails _
+    anonymous().send(Server.reset.set_password(second, "a-password"))
+    expect not signed_in("eve").send(Server.account.is_planner()) and role_of("eve") == :counter
   })
 }

@@ -1,9 +1,9 @@
 // What the report's screen shows, compared with answers that were worked out by hand.
-import test_tabs { css, wait }
+import test_tabs { BrowserTab, css, wait }
 import server/scenarios
 import ./browsing { table_rows }
 import ./main { play }
-import ./sample_trips { balanced, faulty, figures }
+import ./sample_trips { balanced, blue_line, faulty, figures, part, single }
 import ./team { Team }
 
 with scenarios, test_tabs
@@ -90,5 +90,43 @@ test "the report is empty at first, and a counter has no link to it" {
     tab = team.pat.open_tab("/")
     tab.click("Report")
     expect tab.has_text(css("main"), "Once you've accepted a sheet")
+  })
+}
+
+// The loads are 50 30 0 on 30 November, and then 0 30 0 and a crew's 0 28 0 on 4 January.
+fn team_with_a_crowded_november() -> Team {
+  team = Team().on(blue_line())
+  team.accept(
+    team.hand_in(
+      figures([(50, 0), (0, 20), (0, 30), (0, 0)], date: "2026-11-30", departure: "08:00")
+    )
+  )
+  team.accept(team.hand_in(single("08:00", pairs: [(0, 0), (30, 0), (0, 30), (0, 0)])))
+  team.accept_crew([
+    team.hand_in(part(1, 2, [(0, 0), (28, 0), (0, 0), (0, 0)], departure: "17:00")),
+    team.hand_in(part(2, 2, [(0, 0), (0, 0), (0, 30), (0, 0)], departure: "17:00"), by: team.bo),
+  ])
+  team
+}
+
+// The busiest stretch, its average, its fullest trip and the number of trips.
+fn headline(tab: BrowserTab) -> List<Text> { tab.texts(css(".headline, .stats dt + dd")) }
+
+test "the headline's fullest trip is the busiest stretch's, and a crew is one trip" {
+  play(() => {
+    team = team_with_a_crowded_november()
+    tab = team.pat.open_tab("/report")
+    expect headline(tab) == ["B → C", "29.3", "30", "3"]
+    expect table_rows(tab, 4)[0] == "A → B|16.7|0.0|50"
+    rows = team.pat.get("/accepted-trips.csv").body.lines()[1..]
+    expect rows.size == 12 and rows[10] == "Blue,D,2027-01-04,17:00:00,3,C,0,30,2,0,0"
+  })
+}
+
+test "a day that doesn't exist switches its filter off" {
+  play(() => {
+    pat = team_with_a_crowded_november().pat
+    expect headline(pat.open_tab("/report?to=2026-11-30")) == ["A → B", "50.0", "50", "1"]
+    expect headline(pat.open_tab("/report?to=2026-11-31")) == ["B → C", "29.3", "30", "3"]
   })
 }

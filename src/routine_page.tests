@@ -3,6 +3,7 @@ import test_tabs { BrowserTab, browser_only, css, wait }
 import server/scenarios { becomes_true }
 import ./browsing { departures, marked_routine, return_by_dialog }
 import ./main { play }
+import ./people { id_of }
 import ./sample_trips { blue_line, front_doors, matching_doors, part, single }
 import ./team { Team }
 
@@ -209,5 +210,66 @@ test "a full page's question fits a phone, with its buttons in sight" {
 
     expect not tab.overflows_horizontally(css("html"))
       and not tab.overflows_horizontally(css("dialog .trips"))
+  })
+}
+
+fn accept_the_only_routine_trip(team: Team) {
+  tab = team.pat.open_tab("/")
+  tab.click("Accept 1 routine trip")
+  tab.click("Accept")
+  expect tab.is_visible("1 trip was accepted.")
+}
+
+test "a part that's handed in as a single sheet is a rival count, until it's corrected" {
+  play(() => {
+    team = Team().on(blue_line())
+    anns = team.hand_in(single("08:00", pairs: front_doors))
+    bos = team.hand_in(part(2, 2, matching_doors), by: team.bo)
+    screens = [anns, bos].map(id => team.pat.open_tab("/sheets/{id}"))
+    expect screens.map(tab => tab.attribute(css(".rival a"), "href") else "")
+      == ["/sheets/{bos}", "/sheets/{anns}"]
+    expect screens[1].is_visible("Part 1 is missing.")
+    expect marked_routine(team.pat.open_tab("/")).is_empty()
+
+    team.correct(anns, part(1, 2, front_doors))
+    for tab in screens {
+      tab.reload()
+      expect not tab.is_visible("Another count")
+    }
+
+    accept_the_only_routine_trip(team)
+    expect team.report() == (1, [6, 4, 4])
+  })
+}
+
+test "a reopened trip is routine again once another sheet takes its returned part's place" {
+  play(() => {
+    team = Team().on(blue_line())
+    back = part(2, 2, matching_doors)
+    (anns, bos) = (team.hand_in(part(1, 2, front_doors)), team.hand_in(back, by: team.bo))
+    accept_the_only_routine_trip(team)
+    team.send_back(bos)
+    _ = team.hand_in(back, by: team.cy)
+    expect marked_routine(team.pat.open_tab("/")) == ["08:00", "08:00"]
+
+    accept_the_only_routine_trip(team)
+    expect team.report() == (1, [6, 4, 4]) and team.status(bos) is :returned
+    expect team.pat.open_tab("/sheets/{anns}").texts(css(".history p")) == [
+      "pat accepted it",
+      "pat reopened the trip",
+      "pat accepted it",
+      "ann handed in the original",
+    ]
+  })
+}
+
+test "a disabled counter's trip is routine" {
+  play(() => {
+    team = Team().on(blue_line())
+    cys = team.hand_in(single("08:00"), by: team.cy)
+    team.pat.send(Server.people.set_disabled(id_of(team.pat, "cy"), true))
+    expect marked_routine(team.pat.open_tab("/")) == ["08:00"]
+    accept_the_only_routine_trip(team)
+    expect team.status(cys) is :accepted
   })
 }

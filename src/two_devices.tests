@@ -4,7 +4,7 @@ import test_tabs { BrowserTab, browser_only, css, wait }
 import server/scenarios
 import ./browsing { press }
 import ./main { play }
-import ./sample_trips { blue_line, single }
+import ./sample_trips { adds_up, blue_line, single }
 import ./team { Team }
 
 with scenarios, test_tabs
@@ -64,6 +64,24 @@ test "she chooses only for the figure that both changed, and is shown both of it
     expect in_form(phone) == chosen
     press(phone, "Hand in again")
     expect case.versions().last() == chosen
+  })
+}
+
+test "she's asked only about the note, if the other device changed that and the time" {
+  play(() => {
+    (case, keeps_hers) = (Case(), each(true, false))
+    phone = case.open_form()
+    phone.type("On at A", "12")
+    phone.type("Note for the planner", "rain")
+    case.team.correct(case.id, single("08:05", note: "snow"))
+    press(phone, "Hand in again")
+    expect case.versions().size == 2 and phone.value("Left the first stop at") == "08:05"
+    expect question_count(phone) == 1
+    phone.click(if keeps_hers { "Keep mine" } else { "Use theirs" })
+    press(phone, "Hand in again")
+    note = if keeps_hers { "rain" } else { "snow" }
+    expect case.team.page(case.id).versions[2..].map(it => it.figures)
+      == [single("08:05", pairs: [(12, 0)] + adds_up[1..], note: note)]
   })
 }
 

@@ -16,7 +16,7 @@ import tempfile
 from concurrent.futures import ThreadPoolExecutor
 
 sys.path.append(os.path.abspath("test"))
-from built_server import invite, run, timed
+from built_server import add_line, invite, run, stop_names, timed
 
 SHEETS = int(os.environ.get("SHEETS", 160_000))
 CREW = int(os.environ.get("CREW", 1))
@@ -38,9 +38,7 @@ def repair_size(parts):
 
 
 def hand_in(planner, counters):
-    stops = "\n".join(f"Stop {i:03}".ljust(60, "🚋") for i in range(200))
-    details = dict(name="Long".ljust(30, "🚋"), color="red", capacity=200, stops=stops, is_retired=False)
-    line_id = planner.call("lines/add", details=details)
+    outbound = add_line(planner, "Long".ljust(30, "🚋"), stop_names(200), capacity=200)
     draw = random.Random(1).randrange
     trips = [[dict(ons=draw(20), offs=draw(20)) for _ in range(200)] for _ in range(101)]
     repairs = [repair_size([trips[(first + i) % 101] for i in range(CREW)]) for first in range(101)]
@@ -53,7 +51,7 @@ def hand_in(planner, counters):
         when = dict(date=str(date), departure=f"{minute // 60:02}:{minute % 60:02}:00")
         part = dict(number=position + 1, crew_size=CREW)
         figures = dict(**when, counts=trips[number % 101], note="", part=part)
-        route = dict(line_id=line_id, direction=direction)
+        route = dict(outbound, direction=direction)
         id = counters[counter].call("sheets/hand_in", route=route, figures=figures)
         repair = repairs[trip * CREW % 101]
         return dict(id=id, counter=counter, direction=direction, repair=repair, **when)

@@ -52,6 +52,17 @@ def invite(planner, name, shown=None, role="counter"):
     return person
 
 
+def stop_names(count, filler="🚋"):
+    """Each is filled out to the longest that a name can be."""
+    return [f"Stop {i:03}".ljust(60, filler) for i in range(count)]
+
+
+def add_line(planner, name, stops, capacity=2000):
+    """Returns the new line's outbound route."""
+    details = dict(name=name, color="red", capacity=capacity, stops="\n".join(stops), is_retired=False)
+    return dict(line_id=planner.call("lines/add", details=details), direction="outbound")
+
+
 def timed(what, work):
     start = time.monotonic()
     result = work()
@@ -59,8 +70,8 @@ def timed(what, work):
     return result
 
 
-def run(check):
-    """Starts the server in the current folder, and calls `check` with its admin."""
+def run(*trials):
+    """Starts the server in the current folder, and calls each trial in turn with its admin."""
     settings = dict(os.environ, SMTP="log", ADMIN_EMAIL="admin@example.com", ADMIN_PASSWORD=PASSWORD)
     with open("server.log", "w") as log:
         server = subprocess.Popen([os.environ["PROGRAM"]], env=settings, stdout=log, stderr=log)
@@ -68,7 +79,8 @@ def run(check):
             admin = Person()
             eventually(lambda: admin.get("/healthz"))
             admin.call("account/sign_in", email="admin@example.com", password=PASSWORD)
-            check(admin)
+            for trial in trials:
+                trial(admin)
         finally:
             server.terminate()
             server.wait()

@@ -1,10 +1,5 @@
 #!/usr/bin/env python3
-"""Runs a large survey through the built server, and checks the report against its own sums.
-
-It has the longest line with the largest figures, and TRIPS ordinary trips on a line of 30 stops.
-Next come enough trips on the longest line to make a download too large for one request's memory,
-then the largest crew with the largest figures, and last the largest page of routine trips.
-"""
+"""Runs the largest inputs through the built server, in four trials that each add their own lines."""
 import csv
 import datetime
 import itertools
@@ -12,10 +7,15 @@ import os
 import random
 from concurrent.futures import ThreadPoolExecutor
 
-from built_server import invite, run, timed
+from built_server import add_line, invite, run, stop_names, timed
 
 TRIPS = int(os.environ.get("TRIPS", 1000))
 WIDE_TRIPS = 1500
+
+
+def random_trips(count, stop_count):
+    draw = random.Random(1).randrange
+    return [[dict(ons=draw(20), offs=draw(20)) for _ in range(stop_count)] for _ in range(count)]
 
 
 def repaired_loads(counts):
@@ -26,9 +26,7 @@ def repaired_loads(counts):
 
 def survey(planner, counter, name, trips, filler="x"):
     """Has the trips handed in and accepted on a new line, and returns each stretch's total."""
-    stops = "\n".join(f"Stop {i}".ljust(60, filler) for i in range(len(trips[0])))
-    details = dict(name=name, color="red", capacity=2000, stops=stops, is_retired=False)
-    route = dict(line_id=planner.call("lines/add", details=details), direction="outbound")
+    route = add_line(planner, name, stop_names(len(trips[0]), filler))
 
     def hand_in_and_accept(number):
         date = datetime.date(2020, 1, 1) + datetime.timedelta(number // 24)
@@ -40,6 +38,22 @@ def survey(planner, counter, name, trips, filler="x"):
     with ThreadPoolExecutor(8) as pool:
         list(pool.map(hand_in_and_accept, range(len(trips))))
     return [sum(loads) for loads in zip(*map(repaired_loads, trips))]
+
+
+def try_long_survey(planner):
+    """The longest line has the largest figures, and a line of 30 stops has TRIPS ordinary trips."""
+    counter = invite(planner, "Ann")
+    largest = [[dict(ons=2000, offs=0)] * 200, [dict(ons=0, offs=2000)] * 200]
+    ordinary = random_trips(TRIPS, stop_count=30)
+    expected = [survey(planner, counter, "Long", largest), survey(planner, counter, "Busy", ordinary)]
+
+    report = timed("report", lambda: planner.call("report/routes", covering={}))
+    totals = [[it["total"] for it in route["crowding"]["stretches"]] for route in report]
+    assert totals == expected
+    listed = timed("list", lambda: planner.call("sheet_list/list", asked="accepted", query={}))
+    assert listed["page"]["total"] == TRIPS + 2
+    rows = timed("download", lambda: planner.get("/accepted-trips.csv")).splitlines()
+    assert len(rows) == 1 + 2 * 200 + TRIPS * 30
 
 
 def as_correction(figures):
@@ -61,10 +75,22 @@ def download_during_a_change(planner, counter):
         return (begun + file.read()).decode()
 
 
-def check_largest_crew(planner, counter):
-    stops = "\n".join(f"Stop {i}" for i in range(200))
-    details = dict(name="Crowded", color="red", capacity=2000, stops=stops, is_retired=False)
-    route = dict(line_id=planner.call("lines/add", details=details), direction="outbound")
+def try_large_download(planner):
+    """The download is too large for one request's memory, and a trip changes while it's read."""
+    counter = invite(planner, "Cy")
+    rows = planner.get("/accepted-trips.csv").splitlines()
+    totals = survey(planner, counter, "Wide", random_trips(WIDE_TRIPS, stop_count=200), filler="🚋")
+    longer = timed("large download", lambda: download_during_a_change(planner, counter)).splitlines()
+    assert longer[: len(rows)] == rows and len(longer) == len(rows) + WIDE_TRIPS * 200
+    downloaded = [0] * 200
+    for row in csv.reader(longer[len(rows) :]):
+        downloaded[int(row[4]) - 1] += int(row[10])
+    assert downloaded == totals + [0]
+
+
+def try_largest_crew(planner):
+    """A crew of 8 has the largest figures, on the longest line."""
+    counter, route = invite(planner, "Di"), add_line(planner, "Crowded", stop_names(200))
     figures = dict(date="2020-01-01", departure="08:00:00", counts=[dict(ons=2000, offs=0)] * 200)
     for number in range(1, 9):
         part = dict(number=number, crew_size=8)
@@ -77,13 +103,12 @@ def check_largest_crew(planner, counter):
     assert [it["total"] for it in busiest["stretches"]] == list(range(16_000, 3_200_000, 16_000))
 
 
-def check_largest_page(planner, counter):
+def try_largest_page(planner):
     """Each of the page's 1,000 rows brings in a crew of 8, on the longest line."""
-    stops = "\n".join(f"Stop {i}".ljust(60, "🚋") for i in range(200))
-    details = dict(name="Routine", color="red", capacity=2000, stops=stops, is_retired=False)
-    route = dict(line_id=planner.call("lines/add", details=details), direction="outbound")
+    leader, counter = invite(planner, "Bo"), invite(planner, "Eve")
+    stops = stop_names(200)
+    route = add_line(planner, "Routine", stops)
     counts = [dict(ons=250, offs=0)] + [dict(ons=2000, offs=2000)] * 199
-    leader = invite(planner, "Bo")
 
     def hand_in(number):
         trip, position = divmod(number, 8)
@@ -95,7 +120,7 @@ def check_largest_page(planner, counter):
         list(pool.map(hand_in, range(8000)))
     page = dict(asked="waiting", query=dict(search="Bo", page_size=1000))
     offered = timed("largest page", lambda: planner.call("sheet_list/list", **page))["offered"]
-    assert [trip["additions"] for trip in offered] == [["2,000 missed exits at " + stops[-60:]]] * 1000
+    assert [trip["additions"] for trip in offered] == [["2,000 missed exits at " + stops[-1]]] * 1000
     trips = [trip["sheets"] for trip in offered]
     assert timed("accepting it", lambda: planner.call("reviews/accept_routine", trips=trips)) == 1000
     report = planner.call("report/routes", covering={})
@@ -103,33 +128,4 @@ def check_largest_page(planner, counter):
     assert [it["total"] for it in routine["stretches"]] == [2_000_000] * 199
 
 
-def check(planner):
-    counter = invite(planner, "Ann")
-
-    draw = random.Random(1).randrange
-    ordinary = [[dict(ons=draw(20), offs=draw(20)) for _ in range(30)] for _ in range(TRIPS)]
-    largest = [[dict(ons=2000, offs=0)] * 200, [dict(ons=0, offs=2000)] * 200]
-    expected = [survey(planner, counter, "Long", largest), survey(planner, counter, "Busy", ordinary)]
-
-    report = timed("report", lambda: planner.call("report/routes", covering={}))
-    totals = [[it["total"] for it in route["crowding"]["stretches"]] for route in report]
-    assert totals == expected
-    listed = timed("list", lambda: planner.call("sheet_list/list", asked="accepted", query={}))
-    assert listed["page"]["total"] == TRIPS + 2
-    rows = timed("download", lambda: planner.get("/accepted-trips.csv")).splitlines()
-    assert len(rows) == 1 + 2 * 200 + TRIPS * 30
-
-    wide = [[dict(ons=draw(20), offs=draw(20)) for _ in range(200)] for _ in range(WIDE_TRIPS)]
-    wide_totals = survey(planner, counter, "Wide", wide, filler="🚋")
-    longer = timed("large download", lambda: download_during_a_change(planner, counter)).splitlines()
-    assert longer[: len(rows)] == rows and len(longer) == len(rows) + WIDE_TRIPS * 200
-    downloaded = [0] * 200
-    for row in csv.reader(longer[len(rows) :]):
-        downloaded[int(row[4]) - 1] += int(row[10])
-    assert downloaded == wide_totals + [0]
-
-    check_largest_crew(planner, counter)
-    check_largest_page(planner, counter)
-
-
-run(check)
+run(try_long_survey, try_large_download, try_largest_crew, try_largest_page)

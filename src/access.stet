@@ -1,14 +1,15 @@
-// Who may see and do what. Queries and mutations get their rows from these functions, and don't
-// test the user themselves. An export that's only for planners takes `Staff`.
+// Who may see and do what. Queries and mutations get their rows from these functions, and ask them
+// about the user, unless they're only for planners and take `Staff`. `State.rules` tests the user
+// again by itself, and so do Stet's accounts.
 import calls
-import server/backend { User }
+import server/backend { Staff, User }
 import server/private_rows { Private }
 import ../share/line { Line }
 import ../share/review { Action, Status, max_versions }
-import ./crews
+import ./lists
 import ./roles { Role }
-import ./sheet { CrewAcceptance, CrewKey, Sheet, TripKey }
-import ./sheet_rules { are_crewmates, are_same_trip, status_of }
+import ./sheet { CrewAcceptance, Sheet, TripKey }
+import ./sheet_rules { are_crewmates }
 import ./state { State }
 
 // Everyone who is signed in may see every line.
@@ -23,9 +24,24 @@ pub fn line_of(db: State, saved: Sheet) -> Line {
 }
 
 pub fn is_planner(user: User) -> Bool { user.role >= Role.planner.rank() }
+pub fn is_admin(user: User) -> Bool { user.role >= Role.admin.rank() }
+pub fn is_own(user: User, counter_id: Str) -> Bool { counter_id == user.id }
 
 pub fn check_is_planner(user: User) {
   if not is_planner(user) { fail calls.forbidden("Only a planner can review a sheet.") }
+}
+
+// Only an admin gives out roles, though any planner may invite a counter.
+pub fn check_may_set_roles(staff: Staff) { roles.check_at_least(staff.role, :admin) }
+
+pub fn check_may_invite(staff: Staff, role: Role) {
+  if role is not :counter { check_may_set_roles(staff) }
+}
+
+// Planners and admins can change the accounts of a lower rank, and admins can also demote or
+// disable each other. Nobody can change their own, so an admin is always left.
+pub fn may_change_account(staff: Staff, id: Str, rank: Int) -> Bool {
+  rank < staff.role or (rank == staff.role and staff.role >= Role.admin.rank() and id != staff.id)
 }
 
 // No query or mutation has any other way to look inside a sheet, as main.stet claims.
@@ -35,7 +51,7 @@ pub fn open(user: User, stored: Private<Sheet>) -> read Sheet? {
   // A sheet can be read by its counter and by planners, and by nobody else.
   claim (result is not none) == (stored.owner == user.id or user.role >= Role.planner.rank())
 
-  if stored.owner != user.id and not is_planner(user) { return none }
+  if not is_own(user, stored.owner) and not is_planner(user) { return none }
   stored.read(private_rows.read_as(stored.owner))
 }
 
@@ -78,12 +94,6 @@ pub spec fn has_part(db: State, user_id: Str, part: Sheet) -> Bool {
   }
 }
 
-pub spec fn are_distinct(ids: [Text]) -> Bool {
-  every i in 0..ids.size {
-    every earlier in 0..i { ids[earlier] != ids[i] }
-  }
-}
-
 // The ids of the parts in this part's trip, its own among them. A single sheet has none, and nor
 // has a part that's returned or withdrawn. Only a planner may learn of the others.
 pub fn crew_ids(db: State, user: User, part: Sheet) -> List<Text> {
@@ -91,46 +101,17 @@ pub fn crew_ids(db: State, user: User, part: Sheet) -> List<Text> {
     result.has(id) == (user.role >= Role.planner.rank() and is_crewmate(db, part, id))
   }
 
-  claim are_distinct(result)
+  claim lists.are_distinct(result)
 
   if not is_planner(user) { return [] }
   db.sheets.all_with_key(it => it.crew, part.crew_key()).keys()
 }
 
 // Whether this planner counted any of the parts in this part's trip.
-fn is_in_crew(db: State, user: User, part: Sheet) -> Bool {
+pub fn is_in_crew(db: State, user: User, part: Sheet) -> Bool {
   claim result == (user.role >= Role.planner.rank() and has_part(db, user.id, part))
 
   crew_ids(db, user, part).any(id => db.sheets.get(id)?.owner == user.id)
-}
-
-pub spec fn waits_for_trip(db: State, sheet: Sheet, id: Str) -> Bool {
-  saved(db, id) is some(other) and status_of(other) is :waiting and are_same_trip(sheet, other)
-}
-
-// Returns the id of a sheet that's waiting for the same trip, apart from the trip's own. Only a
-// planner may learn of one.
-pub fn rival_of(db: State, user: User, sheet: Sheet, own_ids: Set<Text>) -> Text? {
-  claim if result is some(id) {
-    user.role >= Role.planner.rank() and waits_for_trip(db, sheet, id) and not own_ids.has(id)
-  }
-
-  claim if result is none and user.role >= Role.planner.rank() {
-    every id: Text {
-      if waits_for_trip(db, sheet, id) { own_ids.has(id) }
-    }
-  }
-
-  if not is_planner(user) { return none }
-  for row in db.sheets.all_with_key(it => it.waiting_trip, sheet.trip_key()) {
-    invariant every id: Text {
-      if waits_for_trip(db, sheet, id) { own_ids.has(id) or _rest.rows_left().has(id) }
-    }
-
-    if not own_ids.has(row.key()) { return row.key() }
-  }
-
-  none
 }
 
 pub data VisibleSheet { id: Text, counter_id: Text, sheet: Sheet }
@@ -154,23 +135,6 @@ pub fn each_sheet(db: State, user: User, visit: fn(VisibleSheet)) {
   for id in sheet_ids(db, user) {
     if find_sheet(db, user, id) is some(visible) { visit(visible) }
   }
-}
-
-// Returns the id of the sheet that has waited longest, of those that this user may review. A trip
-// with a missing part isn't ready for that.
-pub fn next_to_review(db: State, user: User) -> Text? {
-  if not is_planner(user) { return none }
-  var skipped = Set<CrewKey>()
-  for row in db.sheets.all_by(it => it.waiting_since) {
-    stored = row.value()
-    waiting = open(user, stored) else never
-    if stored.owner == user.id or skipped.has(waiting.crew_key()) { continue }
-    roll = crews.roll(db, user, waiting) else return row.key()
-    if not roll.has_missing_part() and not is_in_crew(db, user, waiting) { return row.key() }
-    skipped.add(waiting.crew_key())
-  }
-
-  none
 }
 
 // Returns the id of an accepted sheet for this trip, if there is one that the user may see.
@@ -215,7 +179,7 @@ pub fn allowed(db: State, user: User, counter_id: Str, found: Sheet) -> List<Act
 }
 
 fn refusal_for(action: Action, db: State, user: User, counter_id: Str, found: Sheet) -> Text? {
-  if refusal(action, found.status(), is_own: counter_id == user.id, is_planner: is_planner(user))
+  if refusal(action, found.status(), is_own: is_own(user, counter_id), is_planner: is_planner(user))
       is some(reason) {
     return reason
   }

@@ -4,6 +4,7 @@ import ../share/loads { Sum, Sums }
 import ../share/repair
 import ./access
 import ./crowding { Trip }
+import ./lists
 import ./roles { Role }
 import ./sheet { Sheet }
 import ./sheet_rules { latest_figures }
@@ -24,8 +25,7 @@ pub fn roll(db: State, user: User, part: Sheet) -> Roll? {
     == (user.role >= Role.planner.rank() and any id: Text { access.is_crewmate(db, part, id) })
   claim if result is some(found) {
     found.parts.size == latest_figures(part).part.crew_size and every i, listed in found.parts {
-      access.are_distinct(listed)
-        and every id: Text { listed.has(id) == fills(db, part, i + 1, id) }
+      lists.are_distinct(listed) and every id: Text { listed.has(id) == fills(db, part, i + 1, id) }
     }
   }
 
@@ -35,7 +35,7 @@ pub fn roll(db: State, user: User, part: Sheet) -> Roll? {
   for done, id in ids {
     invariant parts.size == latest_figures(part).part.crew_size
     invariant every i, listed in parts {
-      access.are_distinct(listed) and every other_id: Text {
+      lists.are_distinct(listed) and every other_id: Text {
         listed.has(other_id) == (ids[..done].has(other_id) and fills(db, part, i + 1, other_id))
       }
     }

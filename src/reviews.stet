@@ -7,6 +7,7 @@ import ../share/repair
 import ../share/review { Reason, Standing, Verdict }
 import ./access
 import ./crews
+import ./lists
 import ./roles { Role }
 import ./routine
 import ./sheet { CrewAcceptance, Decision, Sheet, SheetVersion }
@@ -129,7 +130,7 @@ spec fn may_accept_part(db: State, user: User, seen: Standing) -> Bool {
 
 fn check_crew(db: State, user: User, seen: [Standing]) {
   claim succeeds == may_accept_crew(db, user, seen)
-  claim if succeeds { access.are_distinct(seen.map(standing => standing.id)) }
+  claim if succeeds { lists.are_distinct(seen.map(standing => standing.id)) }
 
   for standing in seen { check_part(db, user, standing) }
   first_id = seen.first()?.id else fail calls.not_found("There's no such trip.")
@@ -194,7 +195,7 @@ spec fn decides(
 }
 
 fn decide_each(edit db: State, user: User, ids: [Text], verdict: Verdict, by_id: Str, at: Moment) {
-  proved require access.are_distinct(ids)
+  proved require lists.are_distinct(ids)
   claim decides_only(old db, db, ids, verdict, by_id, at)
   claim identical(db, State { ..old db, sheets: db.sheets })
 

@@ -4,6 +4,7 @@ import ../share/loads { Sum, Sums }
 import ../share/repair { Repair, repaired_load }
 import ./access
 import ./crews
+import ./review_queue
 import ./roles { Role }
 import ./sheet { Sheet }
 import ./sheet_rules { latest_figures, status_of }
@@ -17,7 +18,7 @@ pub spec fn is_routine(db: State, ids: [Text]) -> Bool {
     and (ids.size == 1 or crews.are_parts_of(ids, db, first))
     and (every id in ids { waits_with_no_remark(db, id) })
     and (every id: Text {
-      if access.waits_for_trip(db, first, id) { ids.has(id) }
+      if review_queue.waits_for_trip(db, first, id) { ids.has(id) }
     })
     and db.lines.row(first.route.line_id) is some(line)
     and any sums: Sums {
@@ -65,7 +66,7 @@ pub fn trip_of(db: State, user: User, id: Str) -> RoutineTrip? {
   }
 
   prove ids[sheet.figures().part.number - 1] == id
-  if access.rival_of(db, user, sheet, Set.of(ids)) is not none { return none }
+  if review_queue.find_rival(db, user, sheet, Set.of(ids)) is not none { return none }
   if ids.any(it => has_remark(access.listed_sheet(db, user, it).1)) { return none }
 
   sums = crews.sums_of(db, user, ids)

@@ -96,7 +96,7 @@ export query list(user: User, db: State, asked: Pile?, query: Query) -> SheetLis
   access.each_sheet(db, user, visible => {
     status = visible.sheet.status()
     statuses.push(status)
-    if status is :returned and visible.counter_id == user.id { returned_to_me += 1 }
+    if status is :returned and access.is_own(user, visible.counter_id) { returned_to_me += 1 }
     if not pile.holds(status) { return }
 
     key = (visible.sheet.route, visible.counter_id)

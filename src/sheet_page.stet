@@ -8,6 +8,7 @@ import ./access
 import ./account
 import ./crews
 import ./crowding { Trip }
+import ./review_queue
 import ./roles { Role }
 import ./sheet { Decision, Sheet }
 import ./sheet_rules
@@ -101,20 +102,20 @@ export query get(user: User, db: State, id: Text) -> SheetPage {
     allowed: access.allowed(db, user, counter_id, sheet)
       .filter(it => it != :accept or not is_incomplete),
     accepted_instead: if sheet.status() is :accepted { none } else { accepted_id },
-    rival: rival_of(db, user, id, sheet),
-    next_to_review: access.next_to_review(db, user),
+    rival: shown_rival(db, user, id, sheet),
+    next_to_review: review_queue.next_to_review(db, user),
     crew,
     acceptances: sheet.decisions.filter_map(it => shown_acceptance(db, user, it.verdict)),
   }
 }
 
-fn rival_of(db: State, user: User, id: Str, sheet: Sheet) -> Text? {
+fn shown_rival(db: State, user: User, id: Str, sheet: Sheet) -> Text? {
   claim user.role >= Role.planner.rank() or result is none
 
   if sheet.status() != :waiting { return none }
   var own_ids = Set.of(access.crew_ids(db, user, sheet))
   own_ids.add(id)
-  access.rival_of(db, user, sheet, own_ids)
+  review_queue.find_rival(db, user, sheet, own_ids)
 }
 
 fn shown_crew(db: State, user: User, sheet: Sheet) -> ShownCrew? {

@@ -148,47 +148,43 @@ pub fn find_sheet(db: State, user: User, id: Str) -> VisibleSheet? {
   VisibleSheet { id, counter_id: stored.owner, sheet: try open(user, stored) }
 }
 
-// Returns the counter's id and the sheet. Someone who may not see it can't tell that it exists.
-pub fn sheet(db: State, user: User, id: Str) -> (Text, Sheet) {
-  found = find_sheet(db, user, id) else fail calls.not_found("There's no such sheet.")
-  (found.counter_id, found.sheet)
+// Someone who may not see the sheet can't tell that it exists.
+pub fn sheet(db: State, user: User, id: Str) -> VisibleSheet {
+  find_sheet(db, user, id) else fail calls.not_found("There's no such sheet.")
 }
 
 // The same, for an id that this user has just been given from the saved rows.
-pub fn listed_sheet(db: State, user: User, id: Str) -> (Text, Sheet) {
-  claim saved(db, id) is some(sheet) and identical(result.1, sheet)
-  claim db.sheets.row(id)?.owner == result.0
+pub fn listed_sheet(db: State, user: User, id: Str) -> VisibleSheet {
+  claim saved(db, id) is some(sheet) and identical(result.sheet, sheet)
+  claim result.id == id and db.sheets.row(id)?.owner == result.counter_id
 
-  found = find_sheet(db, user, id) else panic("a sheet is never removed")
-  (found.counter_id, found.sheet)
+  find_sheet(db, user, id) else panic("a sheet is never removed")
 }
 
 // The same, for someone who means to do `action`. If they may not, the page shows them why.
-pub fn sheet_to(action: Action, db: State, user: User, id: Str) -> (Text, Sheet) {
-  (counter_id, found) = sheet(db, user, id)
-  if refusal_for(action, db, user, counter_id, found) is some(reason) {
-    fail calls.forbidden(reason)
-  }
-
-  (counter_id, found)
+pub fn sheet_to(action: Action, db: State, user: User, id: Str) -> VisibleSheet {
+  found = sheet(db, user, id)
+  if refusal_for(action, db, user, found) is some(reason) { fail calls.forbidden(reason) }
+  found
 }
 
 // The page offers just these, so it can't disagree with the server.
-pub fn allowed(db: State, user: User, counter_id: Str, found: Sheet) -> List<Action> {
-  Action.all.filter(action => refusal_for(action, db, user, counter_id, found) is none)
+pub fn allowed(db: State, user: User, found: VisibleSheet) -> List<Action> {
+  Action.all.filter(action => refusal_for(action, db, user, found) is none)
 }
 
-fn refusal_for(action: Action, db: State, user: User, counter_id: Str, found: Sheet) -> Text? {
-  if refusal(action, found.status(), is_own: is_own(user, counter_id), is_planner: is_planner(user))
+fn refusal_for(action: Action, db: State, user: User, found: VisibleSheet) -> Text? {
+  is_theirs = is_own(user, found.counter_id)
+  if refusal(action, found.sheet.status(), is_own: is_theirs, is_planner: is_planner(user))
       is some(reason) {
     return reason
   }
 
-  if action is :accept | :send_back and is_in_crew(db, user, found) {
+  if action is :accept | :send_back and is_in_crew(db, user, found.sheet) {
     return "You counted part of this trip, so another planner has to review it."
   }
 
-  if action is :correct and found.versions.size >= max_versions {
+  if action is :correct and found.sheet.versions.size >= max_versions {
     return "This sheet has had {max_versions} versions. Withdraw it, and hand in a new one."
   }
 

@@ -40,7 +40,7 @@ pub fn roll(db: State, user: User, part: Sheet) -> Roll? {
       }
     }
 
-    (_, other) = access.listed_sheet(db, user, id)
+    other = access.listed_sheet(db, user, id).sheet
     parts[other.figures().part.number - 1].push(id)
   }
 
@@ -95,7 +95,7 @@ pub spec fn are_sums_of(sums: [Sum], db: State, ids: [Text]) -> Bool {
 pub fn sums_of(db: State, user: User, ids: [Text]) -> Sums {
   claim are_sums_of(result, db, ids)
 
-  loads.add_up(ids.map(id => access.listed_sheet(db, user, id).1.figures().counts))
+  loads.add_up(ids.map(id => access.listed_sheet(db, user, id).sheet.figures().counts))
 }
 
 // The sums and the repair of the trip that this part is in, if that's accepted or complete. A

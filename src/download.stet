@@ -91,7 +91,7 @@ fn read_trip(db: State, user: User, picked: PickedTrip) -> AcceptedTrip {
     else => false
   }
 
-  (_, sheet) = access.listed_sheet(db, user, picked.id)
+  sheet = access.listed_sheet(db, user, picked.id).sheet
   figures = sheet.versions[picked.version - 1].figures
   match picked.verdict {
     :accepted(repair) => AcceptedTrip {

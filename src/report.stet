@@ -127,7 +127,7 @@ fn accepted_trips(db: State, user: User, covering: Survey) -> Map<Route, RouteTa
   for done, id in ids {
     invariant groups(by_route, db, ids[..done], covering)
 
-    (_, sheet) = access.sheet(db, user, id)
+    sheet = access.sheet(db, user, id).sheet
     figures = sheet.figures()
     if covering.covers(figures.date, figures.departure)
         and counted_trip(db, user, sheet) is some(accepted) {

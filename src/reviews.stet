@@ -5,7 +5,7 @@ import server/private_rows { Private }
 import ../share/loads { Sums }
 import ../share/repair
 import ../share/review { Reason, Standing, Verdict }
-import ./access
+import ./access { VisibleSheet }
 import ./crews
 import ./lists
 import ./roles { Role }
@@ -55,7 +55,7 @@ export mutation accept(user: User, edit db: State, edit tx: Tx, seen: Seen<Stand
   claim db.sheets.differs_only_at(old db.sheets, seen.value.id)
 
   id = seen.value.id
-  var (counter_id, sheet) = access.sheet_to(:accept, db, user, id)
+  var VisibleSheet { counter_id, sheet, .. } = access.sheet_to(:accept, db, user, id)
   check_unchanged(seen, sheet)
   if not sheet.figures().part.is_alone() {
     fail calls.invalid("A part can only be accepted with the rest of its crew.")
@@ -134,7 +134,7 @@ fn check_crew(db: State, user: User, seen: [Standing]) {
 
   for standing in seen { check_part(db, user, standing) }
   first_id = seen.first()?.id else fail calls.not_found("There's no such trip.")
-  (_, first) = access.listed_sheet(db, user, first_id)
+  first = access.listed_sheet(db, user, first_id).sheet
   roll = crews.roll(db, user, first) else fail calls.invalid("This sheet isn't part of a crew.")
   ids = roll.complete() else fail calls.invalid(roll.gaps().join(" "))
   Seen.of(seen.map(standing => standing.id)).check_unchanged(
@@ -147,7 +147,7 @@ fn check_crew(db: State, user: User, seen: [Standing]) {
 fn check_part(db: State, user: User, seen: Standing) {
   claim succeeds == may_accept_part(db, user, seen)
 
-  (_, part) = access.sheet(db, user, seen.id)
+  part = access.sheet(db, user, seen.id).sheet
   now = part.standing(seen.id)
   deed = if seen.version != now.version or now.status is :waiting {
     "changed"
@@ -203,7 +203,7 @@ fn decide_each(edit db: State, user: User, ids: [Text], verdict: Verdict, by_id:
     invariant decides_only(old db, db, ids[..done], verdict, by_id, at)
     invariant identical(db, State { ..old db, sheets: db.sheets })
 
-    var (counter_id, sheet) = access.listed_sheet(db, user, id)
+    var VisibleSheet { counter_id, sheet, .. } = access.listed_sheet(db, user, id)
     sheet.decide(verdict, by_id, at)
     db.sheets.put(id, Private(counter_id, sheet))
   }
@@ -425,7 +425,7 @@ export mutation send_back(
   }
 
   id = seen.value.id
-  var (counter_id, sheet) = access.sheet_to(:send_back, db, user, id)
+  var VisibleSheet { counter_id, sheet, .. } = access.sheet_to(:send_back, db, user, id)
   check_unchanged(seen, sheet)
   if sheet.status() is :accepted {
     others = access.crew_ids(db, user, sheet).filter(other_id => other_id != id)

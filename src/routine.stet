@@ -67,7 +67,7 @@ pub fn trip_of(db: State, user: User, id: Str) -> RoutineTrip? {
 
   prove ids[sheet.figures().part.number - 1] == id
   if review_queue.find_rival(db, user, sheet, Set.of(ids)) is not none { return none }
-  if ids.any(it => has_remark(access.listed_sheet(db, user, it).1)) { return none }
+  if ids.any(it => has_remark(access.listed_sheet(db, user, it).sheet)) { return none }
 
   sums = crews.sums_of(db, user, ids)
   prove every other: Sums {

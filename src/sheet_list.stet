@@ -144,7 +144,7 @@ fn repair_size(db: State, user: User, sheet: Sheet, edit known: Map<CrewKey, Int
 }
 
 fn row_for(db: State, user: User, id: Str) -> SheetRow {
-  (counter_id, sheet) = access.sheet(db, user, id)
+  VisibleSheet { counter_id, sheet, .. } = access.sheet(db, user, id)
   (line, figures) = (access.line_of(db, sheet), sheet.figures())
   whole = trip_for(db, user, sheet)
   SheetRow {
@@ -170,11 +170,11 @@ fn offered_trips(db: State, user: User, rows: [SheetRow]) -> List<OfferedTrip> {
   var offered = Map<TripKey, OfferedTrip>()
   for row in rows {
     if not row.is_routine { continue }
-    (counter_id, sheet) = access.listed_sheet(db, user, row.id)
-    key = sheet.trip_key()
+    found = access.listed_sheet(db, user, row.id)
+    key = found.sheet.trip_key()
     if offered.has(key) or access.accepted_for(db, user, key) is not none { continue }
-    if not access.allowed(db, user, counter_id, sheet).has(:accept) { continue }
-    offered[key] = offer_for(db, user, row, sheet)
+    if not access.allowed(db, user, found).has(:accept) { continue }
+    offered[key] = offer_for(db, user, row, found.sheet)
   }
 
   offered.values()
@@ -185,9 +185,9 @@ fn offer_for(db: State, user: User, row: SheetRow, sheet: Sheet) -> OfferedTrip 
   stops = trip.stops_along(access.line_of(db, sheet), sheet.route.direction)
   var sheets = List<Standing>(), counters = Set<Text>()
   for id in whole.ids {
-    (counter_id, part) = access.listed_sheet(db, user, id)
-    sheets.push(part.standing(id))
-    counters.add(account.name_of(db, counter_id))
+    part = access.listed_sheet(db, user, id)
+    sheets.push(part.sheet.standing(id))
+    counters.add(account.name_of(db, part.counter_id))
   }
 
   OfferedTrip {

@@ -88,7 +88,8 @@ export query get(user: User, db: State, id: Text) -> SheetPage {
   // Nor are they sent another part, the sums or a crew's repair.
   claim if succeeds and not is_planner { result.crew is none and result.acceptances.is_empty() }
 
-  (counter_id, sheet) = access.sheet(db, user, id)
+  found = access.sheet(db, user, id)
+  sheet = found.sheet
   crew = shown_crew(db, user, sheet)
   is_incomplete = crew is some(shown) and shown.trip is none
   accepted_id = access.accepted_for(db, user, sheet.trip_key())
@@ -96,11 +97,10 @@ export query get(user: User, db: State, id: Text) -> SheetPage {
     standing: sheet.standing(id),
     route: sheet.route,
     line: access.line_of(db, sheet),
-    counter: account.name_of(db, counter_id),
+    counter: account.name_of(db, found.counter_id),
     versions: List.filled_by(sheet.versions.size, index => shown_version(db, sheet, index + 1)),
     setbacks: sheet.setbacks().map(it => shown_decision(db, it)),
-    allowed: access.allowed(db, user, counter_id, sheet)
-      .filter(it => it != :accept or not is_incomplete),
+    allowed: access.allowed(db, user, found).filter(it => it != :accept or not is_incomplete),
     accepted_instead: if sheet.status() is :accepted { none } else { accepted_id },
     rival: shown_rival(db, user, id, sheet),
     next_to_review: review_queue.next_to_review(db, user),
@@ -125,11 +125,11 @@ fn shown_crew(db: State, user: User, sheet: Sheet) -> ShownCrew? {
 }
 
 fn shown_part(db: State, user: User, id: Str) -> ShownPart {
-  (counter_id, part) = access.listed_sheet(db, user, id)
+  part = access.listed_sheet(db, user, id)
   ShownPart {
-    standing: part.standing(id),
-    counter: account.name_of(db, counter_id),
-    figures: part.figures(),
+    standing: part.sheet.standing(id),
+    counter: account.name_of(db, part.counter_id),
+    figures: part.sheet.figures(),
   }
 }
 
@@ -139,7 +139,7 @@ fn shown_acceptance(db: State, user: User, verdict: Verdict) -> ShownAcceptance?
   parts = accepted.parts.map(part => CoveredPart {
     id: part.id,
     version: part.version,
-    counter: account.name_of(db, access.listed_sheet(db, user, part.id).0),
+    counter: account.name_of(db, access.listed_sheet(db, user, part.id).counter_id),
   })
 
   ShownAcceptance { id, parts, repair: accepted.repair }

@@ -7,7 +7,7 @@ import ../share/correction { Correction }
 import ../share/line { Line }
 import ../share/review { Standing }
 import ../share/trip { Figures, Route }
-import ./access
+import ./access { VisibleSheet }
 import ./sheet { Decision, Sheet, Version }
 import ./sheet_rules { adds_decision, is_as_seen, latest_figures, setbacks_of, status_of }
 import ./sound_sheets
@@ -122,7 +122,7 @@ export mutation correct(
         == (result.figures() == was.figures() and status_of(was) is :waiting)
   }
 
-  var (counter_id, sheet) = access.sheet_to(:correct, db, user, id)
+  var VisibleSheet { counter_id, sheet, .. } = access.sheet_to(:correct, db, user, id)
   typed = change.over(Correction.of(sheet.figures()))
   figures = typed.figures()
   if sheet.setbacks().size != setbacks_shown {
@@ -161,7 +161,7 @@ export mutation withdraw(user: User, edit db: State, edit tx: Tx, seen: Seen<Sta
   claim db.sheets.differs_only_at(old db.sheets, seen.value.id)
 
   id = seen.value.id
-  var (counter_id, sheet) = access.sheet_to(:withdraw, db, user, id)
+  var VisibleSheet { counter_id, sheet, .. } = access.sheet_to(:withdraw, db, user, id)
   seen.check_unchanged(sheet.standing(id))
   sheet.decide(:withdrawn, tx.user_id, tx.now)
   db.sheets.put(id, Private(counter_id, sheet))

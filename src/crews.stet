@@ -1,9 +1,7 @@
 // Finds the parts that make up a crew's trip.
 import server/backend { User }
 import ../share/loads { Sum, Sums }
-import ../share/repair
 import ./access
-import ./crowding { Trip }
 import ./lists
 import ./roles { Role }
 import ./sheet { Sheet }
@@ -96,18 +94,4 @@ pub fn sums_of(db: State, user: User, ids: [Text]) -> Sums {
   claim are_sums_of(result, db, ids)
 
   loads.add_up(ids.map(id => access.listed_sheet(db, user, id).sheet.figures().counts))
-}
-
-// The sums and the repair of the trip that this part is in, if that's accepted or complete. A
-// counter gets none.
-pub fn trip_of(db: State, user: User, part: Sheet) -> Trip? {
-  claim user.role >= Role.planner.rank() or result is none
-
-  if part.verdict() is some(:accepted_in_crew(id)) {
-    accepted = try access.acceptance(db, user, id)
-    return Trip { counts: accepted.sums, repair: accepted.repair }
-  }
-
-  sums = sums_of(db, user, try complete_parts(db, user, part))
-  Trip { repair: repair.propose(sums), counts: sums }
 }

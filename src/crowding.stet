@@ -1,9 +1,8 @@
 // Adds up trips on one route, to find its busiest stretch. Stretch 0 is from the first stop to the
 // second.
-import ../share/loads { Sums, load_after }
-import ../share/repair { Repair, repaired_load }
-
-pub data Trip { counts: Sums, repair: Repair }
+import ../share/loads { load_after }
+import ../share/repair { repaired_load }
+import ../share/repaired_trip { RepairedTrip }
 
 // `total` is the sum of the trips' loads, and `repaired` is the part of that which repairs added.
 pub data Stretch { total: Int = 0, repaired: Int = 0, highest: Int = 0 }
@@ -12,7 +11,7 @@ pub data Stretch { total: Int = 0, repaired: Int = 0, highest: Int = 0 }
 pub data Crowding { trip_count: Int, stretches: List<Stretch>, busiest: List<Int> }
 
 // Every figure in `crowding` is right for these trips.
-pub spec fn describes(crowding: Crowding, trips: [Trip]) -> Bool {
+pub spec fn describes(crowding: Crowding, trips: [RepairedTrip]) -> Bool {
   Crowding { trip_count, stretches, busiest } = crowding
   trip_count == trips.size > 0
     and (every trip in trips { trip.counts.size == stretches.size + 1 })
@@ -26,7 +25,7 @@ pub spec fn describes(crowding: Crowding, trips: [Trip]) -> Bool {
     }
 }
 
-spec fn describes_stretch(stretch: Stretch, trips: [Trip], at: Int) -> Bool {
+spec fn describes_stretch(stretch: Stretch, trips: [RepairedTrip], at: Int) -> Bool {
   stretch.total == carried(trips, at)
     and stretch.repaired == carried(trips, at) - trips.sum(trip => load_after(trip.counts, at))
     and stretch.highest >= 0
@@ -34,24 +33,24 @@ spec fn describes_stretch(stretch: Stretch, trips: [Trip], at: Int) -> Bool {
     and (stretch.highest == 0 or any trip in trips { load_on(trip, at) == stretch.highest })
 }
 
-spec fn carried(trips: [Trip], at: Int) -> Int { trips.sum(trip => load_on(trip, at)) }
-spec fn load_on(trip: Trip, at: Int) -> Int { repaired_load(trip.counts, trip.repair, at) }
+spec fn carried(trips: [RepairedTrip], at: Int) -> Int { trips.sum(trip => load_on(trip, at)) }
+spec fn load_on(trip: RepairedTrip, at: Int) -> Int { repaired_load(trip.counts, trip.repair, at) }
 
 // The sums of the trips that have been added so far. A large survey's trips don't all fit in a
 // request's memory, so none of them is kept.
 pub data Tally { trip_count: Int = 0, stretches: List<Stretch> = [] }
 
-pub spec fn sums(tally: Tally, trips: [Trip]) -> Bool {
+pub spec fn sums(tally: Tally, trips: [RepairedTrip]) -> Bool {
   tally.trip_count == trips.size
     and (every trip in trips { trip.counts.size == tally.stretches.size + 1 })
     and every at, stretch in tally.stretches { describes_stretch(stretch, trips, at) }
 }
 
 // All of the trips have to have the same stops.
-pub fn Tally.add(edit self, trip: Trip) {
+pub fn Tally.add(edit self, trip: RepairedTrip) {
   require @trip_count == 0 or trip.counts.size == @stretches.size + 1
 
-  claim every trips: [Trip] {
+  claim every trips: [RepairedTrip] {
     if sums(old self, trips) { sums(self, trips + [trip]) }
   }
 
@@ -69,7 +68,7 @@ pub fn Tally.add(edit self, trip: Trip) {
 pub fn Tally.crowding(self) -> Crowding {
   require @trip_count > 0 and not @stretches.is_empty()
 
-  claim every trips: [Trip] {
+  claim every trips: [RepairedTrip] {
     if sums(self, trips) { describes(result, trips) }
   }
 

@@ -1,10 +1,8 @@
 import /share/loads { summed }
 
-fn repaired(pairs: [(Int, Int)]) -> Trip {
-  Trip { counts: summed(pairs), repair: repair.propose(summed(pairs)) }
-}
+fn repaired(pairs: [(Int, Int)]) -> RepairedTrip { repaired_trip.proposed(summed(pairs)) }
 
-fn add_up(trips: [Trip]) -> Crowding {
+fn add_up(trips: [RepairedTrip]) -> Crowding {
   var tally = Tally {}
   for trip in trips { tally.add(trip) }
   tally.crowding()

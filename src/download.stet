@@ -6,14 +6,15 @@ import server/http
 import server/sheets
 import server/verbs { Verbs }
 import ../share/line { Line }
-import ../share/loads { Sums }
-import ../share/repair { Repair }
+import ../share/loads
+import ../share/repaired_trip { RepairedTrip }
 import ../share/review { Verdict }
 import ../share/trip { Figures, Route }
 import ./access
 import ./sheet { Sheet }
 import ./sheet_rules
 import ./state { State, database }
+import ./trips
 
 // The file repeats several names on every row, so it can be too large to hold. So can all the
 // trips' figures. The trips are picked all at one time, and then each is read and written as fast
@@ -47,22 +48,21 @@ const headings: List<Text> = [
 ]
 
 // A saved version never changes, and nor does a crew's acceptance, so this names the same figures
-// whatever happens to its sheet. A crew is picked by its part 1.
+// whatever happens to its sheet.
 data PickedTrip { id: Text, version: Int, verdict: Verdict }
 
-data AcceptedTrip { route: Route, figures: Figures, sums: Sums, repair: Repair }
+// `figures` gives its date and time.
+data DownloadedTrip { route: Route, figures: Figures, repaired: RepairedTrip }
 
 // `lines` is by id.
-data AcceptedTrips { trips: List<PickedTrip> = [], lines: Map<Text, Line> = Map() }
+data PickedTrips { trips: List<PickedTrip> = [], lines: Map<Text, Line> = Map() }
 
-fn accepted_trips(db: State, user: User) -> AcceptedTrips {
-  var found = AcceptedTrips {}
+fn accepted_trips(db: State, user: User) -> PickedTrips {
+  var found = PickedTrips {}
   for row in db.lines.all() { found.lines[row.key()] = row.value() }
   access.each_sheet(db, user, visible => {
-    verdict = visible.sheet.verdict() else return
-    if verdict is :accepted(_) | :accepted_in_crew(_) and visible.sheet.figures().part.number == 1 {
-      found.trips.push(pick(visible.id, visible.sheet, verdict))
-    }
+    verdict = trips.counted_verdict(visible.sheet) else return
+    found.trips.push(pick(visible.id, visible.sheet, verdict))
   })
 
   found
@@ -78,37 +78,26 @@ fn pick(id: Str, sheet: Sheet, verdict: Verdict) -> PickedTrip {
   PickedTrip { id, version: sheet.versions.size, verdict }
 }
 
-fn read_trip(db: State, user: User, picked: PickedTrip) -> AcceptedTrip {
+fn read_trip(db: State, user: User, picked: PickedTrip) -> DownloadedTrip {
   claim access.saved(db, picked.id) is some(saved)
     and result.route == saved.route
     and saved.versions.get(picked.version - 1)?.figures == result.figures
   claim match picked.verdict {
-    :accepted(repair) =>
-      result.sums == loads.alone(result.figures.counts) and result.repair == repair
+    :accepted(repair) => result.repaired.counts == loads.alone(result.figures.counts)
+      and result.repaired.repair == repair
     :accepted_in_crew(id) => access.saved_acceptance(db, id) is some(crew)
-      and result.sums == crew.sums
-      and result.repair == crew.repair
+      and result.repaired.counts == crew.sums
+      and result.repaired.repair == crew.repair
     else => false
   }
 
   sheet = access.listed_sheet(db, user, picked.id).sheet
   figures = sheet.versions[picked.version - 1].figures
-  match picked.verdict {
-    :accepted(repair) => AcceptedTrip {
-      route: sheet.route,
-      sums: loads.alone(figures.counts),
-      figures,
-      repair,
-    }
-    :accepted_in_crew(id) => {
-      crew = access.acceptance(db, user, id) else panic("an acceptance is never removed")
-      AcceptedTrip { route: sheet.route, figures, sums: crew.sums, repair: crew.repair }
-    }
-    else => panic("only accepted sheets are picked")
-  }
+  repaired = trips.accepted(db, user, figures, picked.verdict)
+  DownloadedTrip { route: sheet.route, figures, repaired }
 }
 
-fn write_trip(edit file: csv.Writer, line: Line, accepted: AcceptedTrip) {
+fn write_trip(edit file: csv.Writer, line: Line, accepted: DownloadedTrip) {
   (figures, direction) = (accepted.figures, accepted.route.direction)
   which: List<Text> = [
     line.title(),
@@ -116,9 +105,9 @@ fn write_trip(edit file: csv.Writer, line: Line, accepted: AcceptedTrip) {
     "{figures.date}",
     "{figures.departure}",
   ]
-  repaired = accepted.repair.stops(accepted.sums)
+  rows = accepted.repaired.repair.stops(accepted.repaired.counts)
   for at, stop in trip.stops_along(line, direction) {
-    row = repaired[at]
+    row = rows[at]
     numbers: [Int] = [row.counted.ons, row.counted.offs, row.added_ons, row.added_offs, row.load]
     for cell in which { file.write_cell(cell) }
     file.write_cell("{at + 1}")

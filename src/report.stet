@@ -1,18 +1,18 @@
 // The busiest stretch of each route, across accepted trips.
 import server/backend { Staff, User }
 import ../share/line { Line }
-import ../share/loads
+import ../share/repaired_trip { RepairedTrip }
 import ../share/survey { Period, Survey }
 import ../share/trip { Route }
 import ./access
-import ./crowding { Crowding, Tally, Trip }
+import ./crowding { Crowding, Tally }
 import ./report_spec {
   are_in_order, are_marked, chosen, groups, has_higher_peak, names_peak, reports_on, tallies,
 }
 import ./roles { Role }
-import ./sheet { Sheet }
 import ./sound_sheets
 import ./state { State }
+import ./trips
 
 pub data PeriodReport { key period: Period, crowding: Crowding }
 
@@ -108,8 +108,8 @@ fn mark_busiest(edit reports: List<RouteReport>) {
 // `periods` only has those that had a trip.
 pub data RouteTally { day: Tally = Tally {}, periods: Map<Period, Tally> = Map() }
 
-fn RouteTally.add(edit self, period: Period, trip: Trip) {
-  claim every trips: [(Period, Trip)] {
+fn RouteTally.add(edit self, period: Period, trip: RepairedTrip) {
+  claim every trips: [(Period, RepairedTrip)] {
     if tallies(old self, trips) { tallies(self, trips + [(period, trip)]) }
   }
 
@@ -130,7 +130,8 @@ fn accepted_trips(db: State, user: User, covering: Survey) -> Map<Route, RouteTa
     sheet = access.sheet(db, user, id).sheet
     figures = sheet.figures()
     if covering.covers(figures.date, figures.departure)
-        and counted_trip(db, user, sheet) is some(accepted) {
+        and trips.counted_verdict(sheet) is some(verdict) {
+      accepted = trips.accepted(db, user, figures, verdict)
       by_route.get_or_insert(sheet.route, RouteTally {})
         .add(survey.period_of(figures.departure), accepted)
     }
@@ -139,21 +140,9 @@ fn accepted_trips(db: State, user: User, covering: Survey) -> Map<Route, RouteTa
   by_route
 }
 
-// A crew's trip is counted once, by its part 1.
-fn counted_trip(db: State, user: User, sheet: Sheet) -> Trip? {
-  match sheet.verdict() {
-    some(:accepted(repair)) => Trip { counts: loads.alone(sheet.figures().counts), repair }
-    some(:accepted_in_crew(id)) if sheet.figures().part.number == 1 => {
-      crew = access.acceptance(db, user, id) else panic("an acceptance is never removed")
-      Trip { counts: crew.sums, repair: crew.repair }
-    }
-    else => none
-  }
-}
-
 fn route_report(route: Route, line: Line, tally: RouteTally) -> RouteReport {
   claim result.route == route and result.line == line and names_peak(result.crowding)
-  claim every trips: [(Period, Trip)] {
+  claim every trips: [(Period, RepairedTrip)] {
     if tallies(tally, trips) { reports_on(result, trips) }
   }
 

@@ -2,10 +2,11 @@
 // written apart from that code, so that one slip can't get into both.
 import ../share/loads
 import ../share/repair
+import ../share/repaired_trip { RepairedTrip }
 import ../share/survey { Period, Survey }
 import ../share/trip { Route }
 import ./access
-import ./crowding { Crowding, Trip, describes, sums }
+import ./crowding { Crowding, describes, sums }
 import ./report { RouteReport, RouteTally }
 import ./sheet_rules { latest_figures, status_of }
 import ./sound_sheets
@@ -13,23 +14,28 @@ import ./state { State }
 
 // What one sheet adds to a route's report: its latest figures, with the repair that was accepted.
 // A crew's part 1 adds the sums and the repair that were accepted, and its other parts add nothing.
-spec fn trip_of(db: State, id: Text, covering: Survey, route: Route) -> (Period, Trip)? {
+spec fn trip_of(db: State, id: Text, covering: Survey, route: Route) -> (Period, RepairedTrip)? {
   sheet = try access.saved(db, id)
   figures = latest_figures(sheet)
   if sheet.route != route or status_of(sheet) != :accepted { return none }
   if not covering.covers(figures.date, figures.departure) { return none }
   period = survey.period_of(figures.departure)
   match (try sheet.decisions.last()).verdict {
-    :accepted(repair) => (period, Trip { counts: loads.as_sums(figures.counts), repair })
+    :accepted(repair) => (period, RepairedTrip { counts: loads.as_sums(figures.counts), repair })
     :accepted_in_crew(acceptance_id) if figures.part.number == 1 => {
       crew = try access.saved_acceptance(db, acceptance_id)
-      (period, Trip { counts: crew.sums, repair: crew.repair })
+      (period, RepairedTrip { counts: crew.sums, repair: crew.repair })
     }
     else => none
   }
 }
 
-pub spec fn chosen(db: State, ids: [Text], covering: Survey, route: Route) -> [(Period, Trip)] {
+pub spec fn chosen(
+  db: State,
+  ids: [Text],
+  covering: Survey,
+  route: Route,
+) -> [(Period, RepairedTrip)] {
   ids.filter_map(id => trip_of(db, id, covering, route))
 }
 
@@ -49,11 +55,11 @@ pub spec fn groups(
     }
 }
 
-pub spec fn trips_in(period: Period, trips: [(Period, Trip)]) -> [Trip] {
+pub spec fn trips_in(period: Period, trips: [(Period, RepairedTrip)]) -> [RepairedTrip] {
   trips.filter(it => it.0 == period).map(it => it.1)
 }
 
-pub spec fn tallies(tally: RouteTally, trips: [(Period, Trip)]) -> Bool {
+pub spec fn tallies(tally: RouteTally, trips: [(Period, RepairedTrip)]) -> Bool {
   sums(tally.day, trips.map(it => it.1)) and every period: Period {
     if tally.periods.get(period) is some(part) {
       sums(part, trips_in(period, trips))
@@ -64,7 +70,7 @@ pub spec fn tallies(tally: RouteTally, trips: [(Period, Trip)]) -> Bool {
 }
 
 // The figures are right for the whole day, and for each period that had a trip.
-pub spec fn reports_on(found: RouteReport, trips: [(Period, Trip)]) -> Bool {
+pub spec fn reports_on(found: RouteReport, trips: [(Period, RepairedTrip)]) -> Bool {
   describes(found.crowding, trips.map(it => it.1))
     and (every part in found.periods { describes(part.crowding, trips_in(part.period, trips)) })
     and every period: Period {

@@ -358,7 +358,7 @@ fn is_routine(db: State, user: User, seen: [Standing]) -> Bool {
   claim if result { routine.is_routine(db, seen.map(it => it.id)) }
 
   first = seen.first() else return false
-  routine.trip_of(db, user, first.id)?.ids == seen.map(standing => standing.id)
+  routine.find(db, user, first.id)?.ids == seen.map(standing => standing.id)
 }
 
 // Does just what the Accept button on the trip's own screen does. Returns false if that's refused.

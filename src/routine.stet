@@ -9,6 +9,7 @@ import ./roles { Role }
 import ./sheet { Sheet }
 import ./sheet_rules { latest_figures, status_of }
 import ./state { State }
+import ./trips
 
 // These sheets are one whole trip, and it's routine.
 pub spec fn is_routine(db: State, ids: [Text]) -> Bool {
@@ -49,7 +50,7 @@ spec fn is_plausible(sums: [Sum], proposed: Repair, capacity: Int) -> Bool {
 pub data RoutineTrip { ids: List<Text>, repair: Repair }
 
 // The trip that this sheet is in, if that's routine. A counter gets none.
-pub fn trip_of(db: State, user: User, id: Str) -> RoutineTrip? {
+pub fn find(db: State, user: User, id: Str) -> RoutineTrip? {
   claim if result is some(found) {
     user.role >= Role.planner.rank() and found.ids.has(id) and is_routine(db, found.ids)
   }
@@ -59,24 +60,18 @@ pub fn trip_of(db: State, user: User, id: Str) -> RoutineTrip? {
   if not access.is_planner(user) { return none }
   sheet = (try access.find_sheet(db, user, id)).sheet
   if sheet.status() != :waiting { return none }
-  ids: List<Text> = if sheet.figures().part.is_alone() {
-    [id]
-  } else {
-    try crews.complete_parts(db, user, sheet)
-  }
-
+  ids = try trips.sheet_ids(db, user, id, sheet)
   prove ids[sheet.figures().part.number - 1] == id
   if review_queue.find_rival(db, user, sheet, Set.of(ids)) is not none { return none }
   if ids.any(it => has_remark(access.listed_sheet(db, user, it).sheet)) { return none }
 
-  sums = crews.sums_of(db, user, ids)
+  whole = trips.proposed(db, user, ids)
   prove every other: Sums {
-    if crews.are_sums_of(other, db, ids) { other == sums }
+    if crews.are_sums_of(other, db, ids) { other == whole.counts }
   }
 
-  proposed = repair.propose(sums)
-  if has_warning(sums, proposed, access.line_of(db, sheet).capacity) { return none }
-  RoutineTrip { ids, repair: proposed }
+  if has_warning(whole.counts, whole.repair, access.line_of(db, sheet).capacity) { return none }
+  RoutineTrip { ids, repair: whole.repair }
 }
 
 fn has_remark(sheet: Sheet) -> Bool {

@@ -11,11 +11,10 @@ import ../share/review { Standing, Status }
 import ../share/trip { Part, Route }
 import ./access { VisibleSheet }
 import ./account
-import ./crews
-import ./crowding { Trip }
 import ./routine
 import ./sheet { CrewKey, Sheet, TripKey }
 import ./state { State }
+import ./trips
 
 // All the sheets, or those with one status.
 pub type Pile = everything | waiting | returned | accepted | withdrawn
@@ -138,7 +137,7 @@ fn entry_for(visible: VisibleSheet, repair_size: Int, names: Frozen<SortNames>) 
 fn repair_size(db: State, user: User, sheet: Sheet, edit known: Map<CrewKey, Int>) -> Int {
   key = sheet.crew_key()
   if known.get(key) is some(size) { return size }
-  size = trip_for(db, user, sheet).map(it => it.repair.missed_ons + it.repair.missed_offs) else 0
+  size = trips.of(db, user, sheet).map(it => it.repair.missed_ons + it.repair.missed_offs) else 0
   if not sheet.figures().part.is_alone() { known[key] = size }
   size
 }
@@ -146,7 +145,7 @@ fn repair_size(db: State, user: User, sheet: Sheet, edit known: Map<CrewKey, Int
 fn row_for(db: State, user: User, id: Str) -> SheetRow {
   VisibleSheet { counter_id, sheet, .. } = access.sheet(db, user, id)
   (line, figures) = (access.line_of(db, sheet), sheet.figures())
-  whole = trip_for(db, user, sheet)
+  whole = trips.of(db, user, sheet)
   SheetRow {
     id,
     line: line.title(),
@@ -160,7 +159,7 @@ fn row_for(db: State, user: User, id: Str) -> SheetRow {
     loads: whole.map(it => loads.loads(it.counts)) else [],
     repair: whole?.repair,
     is_incomplete: access.is_planner(user) and sheet.status() is :waiting and whole is none,
-    is_routine: routine.trip_of(db, user, id) is not none,
+    is_routine: routine.find(db, user, id) is not none,
     has_note: access.is_planner(user) and not figures.note.is_blank(),
   }
 }
@@ -181,7 +180,7 @@ fn offered_trips(db: State, user: User, rows: [SheetRow]) -> List<OfferedTrip> {
 }
 
 fn offer_for(db: State, user: User, row: SheetRow, sheet: Sheet) -> OfferedTrip {
-  whole = routine.trip_of(db, user, row.id) else panic("only a routine trip is offered")
+  whole = routine.find(db, user, row.id) else panic("only a routine trip is offered")
   stops = trip.stops_along(access.line_of(db, sheet), sheet.route.direction)
   var sheets = List<Standing>(), counters = Set<Text>()
   for id in whole.ids {
@@ -200,12 +199,6 @@ fn offer_for(db: State, user: User, row: SheetRow, sheet: Sheet) -> OfferedTrip 
     counters: counters.keys(),
     additions: whole.repair.additions(stops),
   }
-}
-
-fn trip_for(db: State, user: User, sheet: Sheet) -> Trip? {
-  if not sheet.figures().part.is_alone() { return crews.trip_of(db, user, sheet) }
-  sums = loads.alone(sheet.figures().counts)
-  Trip { repair: repair.propose(sums), counts: sums }
 }
 
 // Sheets that tie stay in the order of their trips.

@@ -2,17 +2,18 @@
 import server/backend { User }
 import ../share/line { Line }
 import ../share/repair { Repair }
+import ../share/repaired_trip { RepairedTrip }
 import ../share/review { Action, Standing, Verdict }
 import ../share/trip { Figures, Route }
 import ./access
 import ./account
 import ./crews
-import ./crowding { Trip }
 import ./review_queue
 import ./roles { Role }
 import ./sheet { Decision, Sheet }
 import ./sheet_rules
 import ./state { State }
+import ./trips
 
 pub data ShownDecision { version: Int, verdict: Verdict, by_name: Text, at: Moment }
 
@@ -27,7 +28,7 @@ pub data ShownPart { standing: Standing, counter: Text, figures: Figures }
 
 // `parts` is in the order of their numbers. There's no `trip` while one is missing or doubled, and
 // `gaps` then says which.
-pub data ShownCrew { parts: List<ShownPart>, gaps: List<Text>, trip: Trip? }
+pub data ShownCrew { parts: List<ShownPart>, gaps: List<Text>, trip: RepairedTrip? }
 
 pub data CoveredPart { id: Text, version: Int, counter: Text }
 
@@ -121,7 +122,7 @@ fn shown_rival(db: State, user: User, id: Str, sheet: Sheet) -> Text? {
 fn shown_crew(db: State, user: User, sheet: Sheet) -> ShownCrew? {
   roll = try crews.roll(db, user, sheet)
   parts = roll.parts.flat_map(ids => ids.map(id => shown_part(db, user, id)))
-  ShownCrew { parts, gaps: roll.gaps(), trip: crews.trip_of(db, user, sheet) }
+  ShownCrew { parts, gaps: roll.gaps(), trip: trips.of(db, user, sheet) }
 }
 
 fn shown_part(db: State, user: User, id: Str) -> ShownPart {

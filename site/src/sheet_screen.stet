@@ -2,6 +2,7 @@
 import icons { Icon }
 import ../../share/loads { Sums }
 import ../../share/repair { Repair }
+import ../../share/repaired_trip { RepairedTrip }
 import ../../share/review { Standing }
 import ../../share/trip
 import ../../src/sheet_page { SheetPage, ShownCrew, ShownDecision, ShownVersion }
@@ -24,7 +25,9 @@ view SheetScreen(id: Text, version: Int? = none) at "/sheets/{id}" in Shell {
   live counts = loads.alone(@shown.figures.counts)
   live stops = trip.stops_along(@page.line, @page.route.direction)
   live crew = if @shown.number == @latest.number { @page.crew } else { none }
-  live checked = checked_trip(@shown, @crew)
+  live own =
+    repaired_trip.of_single_sheet(@shown.figures, verdict: @shown.decisions.last()?.verdict)
+  live checked = if @own is none { @crew?.trip } else { @own }
   live heading = "{words.clock(@shown.figures.departure)} to {trip.destination(@page.line, @page.route.direction)}"
 
   <title>{@heading}</title>
@@ -50,14 +53,14 @@ view SheetScreen(id: Text, version: Int? = none) at "/sheets/{id}" in Shell {
   <div class="sheet">
     <Assessment page={@page} shown={@shown} stops={@stops} crew={@crew} checked={@checked}/>
     <div class="stack figures">
-      if @checked is some(CheckedTrip { sums, repair, .. }) {
+      if @checked is some(RepairedTrip { counts: sums, repair }) {
         <div class="card stack">
           <Totals counts={sums} repair={repair} capacity={@page.line.capacity}/>
           <LoadChart stops={@stops} color={@page.line.color} counts={sums} repair={repair}/>
         </div>
       }
       if @crew is some(crew) { <PartsTable stops={@stops} parts={crew.parts}/> }
-      if @checked is some(CheckedTrip { sums, repair, .. }) {
+      if @checked is some(RepairedTrip { counts: sums, repair }) {
         if @crew is not none { <h2>"The parts added up"</h2> }
         <StopTable stops={@stops} counts={sums} repair={repair}/>
       } else if @crew is none {
@@ -69,25 +72,6 @@ view SheetScreen(id: Text, version: Int? = none) at "/sheets/{id}" in Shell {
       <History page={@page} stops={@stops} shown_number={@shown.number}/>
     </div>
   </div>
-}
-
-data CheckedTrip { sums: Sums, repair: Repair, is_accepted: Bool }
-
-// A part needn't add up by itself, so only its crew's whole trip is checked.
-fn checked_trip(version: ShownVersion, crew: ShownCrew?) -> CheckedTrip? {
-  verdict = version.decisions.last()?.verdict
-  if not version.figures.part.is_alone() {
-    whole = try crew?.trip
-    is_accepted = verdict is some(:accepted_in_crew(_))
-    return CheckedTrip { sums: whole.counts, repair: whole.repair, is_accepted }
-  }
-
-  sums = loads.alone(version.figures.counts)
-  if verdict is some(:accepted(accepted)) {
-    CheckedTrip { sums, repair: accepted, is_accepted: true }
-  } else {
-    CheckedTrip { sums, repair: repair.propose(sums), is_accepted: false }
-  }
 }
 
 pub view ReturnNotice(decision: ShownDecision) {
@@ -104,9 +88,10 @@ view Assessment(
   shown: ShownVersion,
   stops: [Text],
   crew: ShownCrew?,
-  checked: CheckedTrip?,
+  checked: RepairedTrip?,
 ) {
   live is_latest = shown.number == page.standing.version
+  live is_accepted = shown.decisions.last()?.verdict is some(:accepted(_) | :accepted_in_crew(_))
 
   <aside class="card stack">
     <div class="row">
@@ -128,12 +113,12 @@ view Assessment(
         <blockquote class="remark">{shown.figures.note}</blockquote>
       </div>
     }
-    if checked is some(CheckedTrip { sums, repair, is_accepted }) {
+    if checked is some(RepairedTrip { counts: sums, repair }) {
       if crew is not none { <h2>"What the check found in the sums"</h2> }
       <Faults stops={stops} counts={sums}/>
       if repair.is_needed() {
         <h2>
-          if is_accepted { "Accepted repair" } else { "Proposed repair" }
+          if @is_accepted { "Accepted repair" } else { "Proposed repair" }
         </h2>
         <Additions stops={stops} counts={sums} repair={repair}/>
       }

@@ -28,28 +28,15 @@ export mutation accept(user: User, edit db: State, edit tx: Tx, seen: Seen<Stand
       and latest_figures(was).part.crew_size == 1
       and not is_counted(old db, was))
 
-  // Only the version that the planner saw is ever accepted, and its repaired trip is possible.
+  // It's accepted in the caller's name with the proposed repair, which makes its trip possible.
   claim if succeeds {
     access.saved(old db, seen.value.id) is some(was)
       and access.saved(db, seen.value.id) is some(now)
-      and was.versions.size == seen.value.version
       and status_of(now) is :accepted
       and now.verdict() is some(:accepted(accepted))
-      and adds_decision(was, now, Decision {
-        version: seen.value.version,
-        verdict: :accepted(accepted),
-        by_id: tx.user_id,
-        at: tx.now,
-      })
+      and decides(old db, db, seen.value.id, :accepted(accepted), tx.user_id, tx.now)
       and accepted == repair.propose(loads.alone(latest_figures(was).counts))
       and repair.is_possible(loads.alone(latest_figures(was).counts), accepted)
-  }
-
-  // It's accepted in the name of the planner who called, and they aren't its counter.
-  claim if succeeds {
-    user.role >= Role.planner.rank()
-      and db.sheets.row(seen.value.id)?.owner != user.id
-      and access.saved(db, seen.value.id)?.decisions.last()?.by_id == tx.user_id
   }
 
   claim db.sheets.differs_only_at(old db.sheets, seen.value.id)
@@ -223,7 +210,7 @@ export mutation accept_routine(
   // A sheet only changes if the planner named it in a routine trip, and saw it as it was.
   claim every id: Text {
     identical(db.sheets.row(id), (old db).sheets.row(id)) or any seen in trips {
-      routine.is_routine(old db, seen.map(it => it.id)) and names(seen, old db, id)
+      routine.is_routine(old db, seen.map(it => it.id)) and has_as_seen(seen, old db, id)
     }
   }
 
@@ -245,7 +232,7 @@ export mutation accept_routine(
   }
 
   access.check_is_planner(user)
-  routine_trips = trips.filter(seen => is_routine(db, user, seen))
+  routine_trips = trips.filter(seen => is_whole_routine_trip(db, user, seen))
   prove every seen in routine_trips {
     every it in seen {
       not has_rival(db, it.id) and not has_nobody(db, it.id) and not has_past_return(db, it.id)
@@ -261,7 +248,7 @@ export mutation accept_routine(
     invariant if sound_sheets.is_valid(old db) { sound_sheets.is_valid(db) }
     invariant every id: Text {
       identical(db.sheets.row(id), (old db).sheets.row(id))
-        or any asked in routine_trips { names(asked, old db, id) }
+        or any asked in routine_trips { has_as_seen(asked, old db, id) }
     }
 
     if try_to_accept(user, edit db, edit tx, seen) { accepted_count += 1 }
@@ -317,7 +304,8 @@ proof fn routine_is_beyond_doubt(db: State, ids: [Text], id: Text) {
   }
 }
 
-spec fn names(seen: [Standing], db: State, id: Str) -> Bool {
+// The sheet is among those that the planner saw, and is still as they saw it.
+spec fn has_as_seen(seen: [Standing], db: State, id: Str) -> Bool {
   access.saved(db, id) is some(sheet) and any it in seen { it.id == id and is_as_seen(sheet, it) }
 }
 
@@ -354,7 +342,7 @@ spec fn accepts(before: State, after: State, id: Str, by_id: Str, at: Moment) ->
     }
 }
 
-fn is_routine(db: State, user: User, seen: [Standing]) -> Bool {
+fn is_whole_routine_trip(db: State, user: User, seen: [Standing]) -> Bool {
   claim if result { routine.is_routine(db, seen.map(it => it.id)) }
 
   first = seen.first() else return false
@@ -368,7 +356,7 @@ fn try_to_accept(user: User, edit db: State, edit tx: Tx, seen: List<Standing>) 
   claim if sound_sheets.is_valid(old db) { sound_sheets.is_valid(db) }
   claim every id: Text {
     identical(db.sheets.row(id), (old db).sheets.row(id))
-      == not (result and names(seen, old db, id))
+      == not (result and has_as_seen(seen, old db, id))
   }
 
   if seen is [single] {

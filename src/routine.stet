@@ -2,6 +2,7 @@
 import server/backend { User }
 import ../share/loads { Sum, Sums }
 import ../share/repair { Repair, repaired_load }
+import ../share/repaired_trip { RepairedTrip }
 import ./access
 import ./crews
 import ./review_queue
@@ -17,7 +18,7 @@ pub spec fn is_routine(db: State, ids: [Text]) -> Bool {
     and access.saved(db, ids[0]) is some(first)
     and ids.size == latest_figures(first).part.crew_size
     and (ids.size == 1 or crews.are_parts_of(ids, db, first))
-    and (every id in ids { waits_with_no_remark(db, id) })
+    and (every id in ids { waits_with_no_note_or_return(db, id) })
     and (every id: Text {
       if review_queue.waits_for_trip(db, first, id) { ids.has(id) }
     })
@@ -27,12 +28,13 @@ pub spec fn is_routine(db: State, ids: [Text]) -> Bool {
     }
 }
 
-spec fn waits_with_no_remark(db: State, id: Str) -> Bool {
-  access.saved(db, id) is some(sheet) and status_of(sheet) is :waiting and has_no_remark(sheet)
+spec fn waits_with_no_note_or_return(db: State, id: Str) -> Bool {
+  access.saved(db, id) is some(sheet)
+    and status_of(sheet) is :waiting
+    and has_no_note_or_return(sheet)
 }
 
-// It has no note from its counter, and no planner has ever returned it.
-spec fn has_no_remark(sheet: Sheet) -> Bool {
+spec fn has_no_note_or_return(sheet: Sheet) -> Bool {
   latest_figures(sheet).note.is_blank()
     and every decision in sheet.decisions { decision.verdict is not :returned(_) }
 }
@@ -63,27 +65,27 @@ pub fn find(db: State, user: User, id: Str) -> RoutineTrip? {
   ids = try trips.sheet_ids(db, user, id, sheet)
   prove ids[sheet.figures().part.number - 1] == id
   if review_queue.find_rival(db, user, sheet, Set.of(ids)) is not none { return none }
-  if ids.any(it => has_remark(access.listed_sheet(db, user, it).sheet)) { return none }
+  if ids.any(it => has_note_or_return(access.listed_sheet(db, user, it).sheet)) { return none }
 
   whole = trips.proposed(db, user, ids)
   prove every other: Sums {
     if crews.are_sums_of(other, db, ids) { other == whole.counts }
   }
 
-  if has_warning(whole.counts, whole.repair, access.line_of(db, sheet).capacity) { return none }
+  if has_doubtful_figures(whole, access.line_of(db, sheet).capacity) { return none }
   RoutineTrip { ids, repair: whole.repair }
 }
 
-fn has_remark(sheet: Sheet) -> Bool {
-  claim result == not has_no_remark(sheet)
+fn has_note_or_return(sheet: Sheet) -> Bool {
+  claim result == not has_no_note_or_return(sheet)
 
   not sheet.figures().note.is_blank() or sheet.was_ever_returned()
 }
 
-fn has_warning(sums: Sums, proposed: Repair, capacity: Int) -> Bool {
-  claim result == not is_plausible(sums, proposed, capacity)
+fn has_doubtful_figures(whole: RepairedTrip, capacity: Int) -> Bool {
+  claim result == not is_plausible(whole.counts, whole.repair, capacity)
 
-  sums.all(sum => sum == Sum {})
-    or proposed.is_large(sums)
-    or proposed.loads(sums).any(load => load > capacity)
+  whole.counts.all(sum => sum == Sum {})
+    or whole.repair.is_large(whole.counts)
+    or whole.repair.loads(whole.counts).any(load => load > capacity)
 }

@@ -1,11 +1,8 @@
 // Choosing a tram, and counting its trip.
 import drafts
 import editing { Draft }
-import form_state
 import icons { Icon }
-import locale
 import router
-import storage
 import widgets/dialog
 import widgets/toasts
 import ../../share/line { Line }
@@ -13,6 +10,7 @@ import ../../share/loads { Count }
 import ../../share/trip { Direction, Figures, Route }
 import ../../src/lines
 import ../../src/sheets
+import ./count_date
 import ./count_fields { CountFields, Tallies }
 import ./layout { Shell }
 import ./line_views { LineBadge }
@@ -60,68 +58,21 @@ view LineChoice(id: Str, line: Line) {
   </article>
 }
 
-fn has_entries(draft: Draft<Figures>) -> Bool {
-  draft.departure.text() != ""
-    or draft.note.text() != ""
-    or draft.counts.any(count => count.value() != Count {})
-}
-
 view CountScreen(line_id: Text, direction: Direction) at "/count/{line_id}/{direction}" in Shell {
   live line = await Server.lines.one(line_id)
-  var today = locale.local_date(Clock.now())
+  var offered_date = count_date.today()
   var draft = Draft<Figures>.blank().preset((edit new) => {
     new.counts.set(List.filled(@line.stops.size, Count {}))
-    if @today is some(date) { new.date.set(date) }
+    if @offered_date is some(date) { new.date.set(date) }
   })
 
-  // A draft that comes back doesn't say whether its date was set or only offered, so that's stored.
-  live own_date = storage.slot<Text?>("own date {line_id} {direction.name}", none, area: :unsent)
-  var has_begun = false
-  var has_entered_blank = false  // The last entry left the form as it started, as a 0 does.
-  live is_dated = @has_begun or @own_date.value == @draft.date.text()
-
-  // This leaves the preset alone. If both changed at once, a reload would take them for a clash.
-  fn set_today() {
-    if locale.local_date(Clock.now()) is some(date) { @draft.date.set(date) }
-  }
-
-  // A count begins with its first figure, time or note, which may come just as the phone wakes.
-  fn note_entry() {
-    if not @is_dated { set_today() }
-    (@has_begun, @has_entered_blank) = (true, not has_entries(@draft))
-  }
-
-  fn start_afresh() {
-    @own_date.set(none)
-    (@has_begun, @has_entered_blank) = (false, false)
-    @today = locale.local_date(Clock.now())
-  }
-
-  // No handler runs when a draft comes back, or when it's discarded.
-  task follow_draft {
-    restart on has_entries(@draft)
-
-    if has_entries(@draft) {
-      @has_begun = true
-    } else if @has_begun and not @has_entered_blank {
-      start_afresh()
-    }
-  }
-
-  // The page may be left open overnight. A form ignores a new preset once it has any edit, such as
-  // the crew's size.
-  task follow_date {
-    run while not @is_dated
-
-    loop {
-      await sleep(10s)
-      if form_state.is_dirty("count") {
-        set_today()
-      } else {
-        @today = locale.local_date(Clock.now())
-      }
-    }
-  }
+  live dating = count_date.dating(
+    "{line_id} {direction.name}",
+    @draft.date.text(),
+    count_date.has_entries(@draft),
+    on.offer: @offered_date = value,
+    on.enter: @draft.date.set(value),
+  )
 
   <title>"Count a trip"</title>
   <hgroup>
@@ -141,7 +92,7 @@ view CountScreen(line_id: Text, direction: Direction) at "/count/{line_id}/{dire
     class="full-form"
     edits={edit @draft}
     key="{line_id} {direction.name}"
-    on.reset={start_afresh()}
+    on.reset={@dating.start_afresh()}
     on.submit={
       id = await Server.sheets.hand_in(Route { line_id, direction }, form)
       form.reset()
@@ -158,12 +109,17 @@ view CountScreen(line_id: Text, direction: Direction) at "/count/{line_id}/{dire
       typed_counts={@draft.counts.map(count => copy count)}
       line={@line}
       direction={direction}
-      on.date={@own_date.set(@draft.date.text())}
-      on.entry={note_entry()}
+      on.date={@dating.keep_own_date(@draft)}
+      on.entry={@dating.after_entry(@draft)}
     >
       view tallies(i, stop) {
         // allow(old-index): a trip's stops never move.
-        <Tallies position={i} stop={stop} count={edit @draft.counts[i]} on.entry={note_entry()}/>
+        <Tallies
+          position={i}
+          stop={stop}
+          count={edit @draft.counts[i]}
+          on.entry={@dating.after_entry(@draft)}
+        />
       }
       <button
         type="button"

@@ -141,8 +141,9 @@ test "a reload keeps what a stopped press held, with the reason beside the butto
 
 test "a correction and a return that are sent at once never both go through" {
   play(() => {
-    case = Case()
-    (team, seen) = (case.team, case.team.seen(case.id))
+    team = Team.of_two().on(blue_line(stops: "A\nB\nC"))
+    case = Case { id: team.hand_in(figures(original)), team }
+    seen = team.seen(case.id)
     change = changing(figures(original), figures(original, departure: "09:00"))
     replies = simulate(only: [], () => tasks.map_index(2, i => if i == 0 {
       team.ann.post_call(Server.sheets.correct(case.id, 0, change))

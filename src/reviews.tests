@@ -137,7 +137,7 @@ test "at each status, the page is offered just what the server allows" {
 
 test "when two planners and the counter act at once, just one of them does" {
   play(() => {
-    (team, (quinn, _)) = (Team(), invited("quinn", :planner))
+    (team, (quinn, _)) = (Team.of_two(), invited("quinn", :planner))
     id = team.hand_in(figures(faulty))
     seen = team.seen(id)
     simulate(only: [], () => {
@@ -159,7 +159,7 @@ test "when two planners and the counter act at once, just one of them does" {
 
 test "when two planners accept different sheets for one trip at once, it's counted once" {
   play(() => {
-    (team, (quinn, _)) = (Team(), invited("quinn", :planner))
+    (team, (quinn, _)) = (Team.of_two(), invited("quinn", :planner))
     ids = [team.hand_in(figures(faulty)), team.hand_in(figures(balanced))]
     (planners, seen) = ([team.pat, quinn], ids.map(id => team.seen(id)))
     replies = simulate(

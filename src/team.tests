@@ -1,7 +1,7 @@
 // The people that the scenes share, and the calls that they make. A scene starts on Monday
 // 2027-03-01, at 09:00 UTC.
 import calls { Seen }
-import server/scenarios { TestClient }
+import server/scenarios { TestClient, anonymous }
 import /share/review { Reason, Standing, Status }
 import /share/survey { Survey }
 import /share/trip { Figures, Route }
@@ -21,10 +21,14 @@ import ./sheets
 pub data Team { ann: TestClient, bo: TestClient, cy: TestClient, pat: TestClient, route: Route }
 
 // They start on the Green line, toward the airport.
-pub fn Team.new() -> Team {
+pub fn Team.new() -> Team { Team { ..Team.of_two(), bo: joined("bo"), cy: joined("cy") } }
+
+// This leaves Bo and Cy with no accounts. A simulation tries fewer orders the longer its scene is,
+// so it's for races that only need Ann and Pat.
+pub fn Team.of_two() -> Team {
   (pat, _) = invited("pat", :planner)
   route = Route { line_id: pat.send(Server.lines.add(green_line())), direction: :outbound }
-  Team { ann: joined("ann"), bo: joined("bo"), cy: joined("cy"), pat, route }
+  Team { ann: joined("ann"), bo: anonymous(), cy: anonymous(), pat, route }
 }
 
 // Has Pat add another line, which they then count.

@@ -42,7 +42,7 @@
 - Only a trip that's routine when the planner confirms is ever accepted from the list. It's accepted just as its own Accept would do it, under the same rules and with the same result.
 
 ### Lines and the report
-- No line is ever removed, and its number of stops never changes. A sheet's figures stay at their positions, under whatever names those have now. For new stops, a planner retires the line and copies it.
+- Only a planner can add or change a line. No line is ever removed, and its number of stops never changes. A sheet's figures stay at their positions, under whatever names those have now. For new stops, a planner retires the line and copies it.
 - A stop can be renamed at any time, and a renaming can always be undone. But no edit, and no series of them, takes a name from one position and gives it to another, even in different capitals, and even if it was put on the wrong stop by mistake. The earlier names are kept for this, and no screen shows them.
 - The busiest stretch is the one with the highest average load, for each line in each direction. It's worked out from the repaired loads of accepted trips, and from no others.
 

@@ -57,7 +57,7 @@ A few tests of layout and the mouse need a real browser. They say `browser_only`
 - A line has 2 to 200 stops, a figure is from 0 to 2,000, a crew has up to 8 people, and a sheet has up to 100 versions.
 - The app knows a trip by its line, direction, date and minute. So one tram can be accepted twice if a sheet has the wrong date or time.
 - It can't tell that a reworded name is the same stop, so A, B, C can become A, C Street, B Street. Figures stay at their positions, and are then shown under the wrong names.
-- The largest survey that has been tried is 160,000 sheets of 200 stops, by slow/large_list.py, which is run by hand. On our machine the list and the report each took about 0.3 s, and sorting crews' parts by repair took up to 1 s. Both read every sheet, so they slow down in proportion.
+- The largest survey that has been tried is 160,000 sheets of 200 stops, by slow/large_list.py, which is run by hand. On our machine the list took about 0.3 s and the report 0.3 to 0.7 s, and sorting crews' parts by repair took up to 1 s. They read every sheet, so they slow down in proportion.
 - A planner's sheet opens 0.05 s more slowly for each 20,000 incomplete trips that are waiting. A part that had been handed in 30,000 times took 3 s.
 - A page of routine trips is accepted in one change, which can write 64 MiB. The largest page, of 1,000 crews of 8, takes 0.8 s. But each sheet's whole history is saved again, so with 100 long versions of every part, 15 such crews went through and 20 were refused. Nothing is saved then, and a smaller page works.
 - Stet's store takes 100,000 changes a day from one account, and refuses any more until some are a day old.
